@@ -1,0 +1,55 @@
+import ./picture { ShadeBits }
+import ./samples { random_picture }
+
+type Percent = Int where 0 <= it <= 100
+
+test "the format, worked by hand" {
+  corners = [(0, 0, 0), (2, 0, 1), (0, 1, 1), (2, 1, 0)]
+  picture = Picture {
+    grid: Grid { across: 2, down: 1 },
+    shade_bits: 1,
+    palette: [[31, 0, 0], [0, 0, 1]],
+    points: corners.map(((x, y, shade)) => Point { x: u8(x), y: u8(y), shade: u8(shade) }),
+  }
+
+  // Header   000 001 000010 000001 000
+  // Palette  11111 00000 00000, 00000 00000 00001
+  // Points   0, 10 1, 0 1, 10 0
+  expect write(picture) == "BCBHwAAAKs"
+  expect read("BCBHwAAAKs") == picture
+}
+
+test "a picture reads back as it was written" (
+  grid: Grid,
+  shade_bits: ShadeBits,
+  percent: Percent,
+  seed: u32,
+) {
+  picture = random_picture(grid, shade_bits, percent, seed)
+  expect read(write(picture)) == picture
+}
+
+test "the largest grid reads back, both empty and full" {
+  picture = random_picture(Grid { across: 63, down: 63 }, 7, each(0, 100), 1)
+  expect read(write(picture)) == picture
+}
+
+test "a string that's cut short anywhere is refused" {
+  text = write(random_picture(Grid { across: 12, down: 9 }, 3, 20, 1))
+  for size in 0..text.size { expect read(text[..size]) fails :truncated }
+}
+
+test "a refusal says what's wrong" {
+  expect read("BCB HwAAAKs") fails :bad_character(3)
+  expect read("JCBHwAAAKs") fails :unknown_version
+  expect read("BCBHwAAAKsA") fails :trailing_data
+  expect read("BABHwAAAKs") fails :bad_grid  // There are no cells across.
+  expect read("BCBHwAAAL_") fails :bad_grid  // The first gap runs past the end.
+  expect read("BCBHwAAALQ") fails :bad_grid  // It skips the top right corner.
+  expect read("BCBHwAAALw") fails :bad_grid  // It skips two corners.
+}
+
+test "padding has to be zeros" {
+  expect read("ABBAAAA") succeeds
+  expect read("ABBAAAB") fails :trailing_data
+}

@@ -1,0 +1,39 @@
+// What a string holds: a grid, a palette, and colored points where the grid's lines cross.
+
+pub const max_cells = 63
+pub const max_level = 31
+pub const max_shade_bits = 7
+
+// A grid's size along one side. Its lines are numbered from 0 to that size.
+pub type Cells = Int where 1 <= it <= max_cells
+pub type Line = u8 where it <= max_cells
+pub type Level = u8 where it <= max_level
+pub type ShadeBits = Int where 0 <= it <= max_shade_bits
+
+pub data Grid { across: Cells, down: Cells }
+
+// Red, green and blue, in five bits each.
+pub type Color = [Level; 3]
+
+// The origin is the top left corner. A shade is a position in the palette.
+pub data Point { x: Line, y: Line, shade: u8 }
+
+// The palette has 2^shade_bits colors. The points are in reading order, each at a place of its own,
+// and include the grid's four corners.
+pub data Picture { grid: Grid, shade_bits: ShadeBits, palette: List<Color>, points: List<Point> }
+
+// How many places there are for a point.
+pub fn Grid.places(self) -> Size { (@across + 1) * (@down + 1) }
+
+// Numbers the grid's places in reading order, from 0.
+pub fn Grid.place_of(self, point: Point) -> Size { Int(point.y) * (@across + 1) + point.x }
+
+pub fn Grid.point_at(self, place: Size, shade: u8) -> Point {
+  require place < @places()
+
+  Point { x: u8(place % (@across + 1)), y: u8(place / (@across + 1)), shade }
+}
+
+pub fn Grid.is_corner(self, point: Point) -> Bool {
+  (point.x == 0 or point.x == @across) and (point.y == 0 or point.y == @down)
+}
