@@ -1,7 +1,5 @@
 import ./picture { ShadeBits }
-import ./samples { random_picture }
-
-type Percent = Int where 0 <= it <= 100
+import ./samples { Percent, random_picture }
 
 test "the format, worked by hand" {
   corners = [(0, 0, 0), (2, 0, 1), (0, 1, 1), (2, 1, 0)]

@@ -37,3 +37,11 @@ pub fn Grid.point_at(self, place: Size, shade: u8) -> Point {
 pub fn Grid.is_corner(self, point: Point) -> Bool {
   (point.x == 0 or point.x == @across) and (point.y == 0 or point.y == @down)
 }
+
+// Sorts points into reading order, on any grid.
+pub fn Point.rank(self) -> Int { Int(@y) * (max_cells + 1) + @x }
+
+pub fn Point.is_at(self, other: Point) -> Bool { @rank() == other.rank() }
+
+// The square of the distance from the origin.
+pub fn Point.squares(self) -> Int { Int(@x) * @x + Int(@y) * @y }

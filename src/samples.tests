@@ -3,8 +3,11 @@
 import random
 import ./picture { Color, Grid, Picture, ShadeBits }
 
+pub type Percent = Int where 0 <= it <= 100
+pub type SmallGrid = Grid where it.across <= 6 and it.down <= 6
+
 // Each place has a point with a chance of `percent` in 100, so ties on a circle are common.
-pub fn random_picture(grid: Grid, shade_bits: ShadeBits, percent: Int, seed: u32) -> Picture {
+pub fn random_picture(grid: Grid, shade_bits: ShadeBits, percent: Percent, seed: u32) -> Picture {
   var rng = random.new(seed)
   var picture = Picture { grid, shade_bits, palette: [], points: [] }
   for _ in 0..1 << shade_bits {

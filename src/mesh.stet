@@ -1,0 +1,147 @@
+// Keeps a picture's triangles as its points come and go.
+//
+// A change is first planned as a Patch, which leaves the mesh alone, since the search throws most
+// changes away. Triangles don't know their neighbors. The ones that a point affects are found by
+// testing it against every circle, in vectors, which is quick for the few hundred of a placeholder.
+
+import ./picture { Picture, Point }
+import ./triangle { Circle, Triangle, turn }
+
+const lanes = 32
+
+// A triangle's slot is its position in the list. The circles are in the same order.
+pub type Mesh { pub readonly triangles: List<Triangle>, circles: List<CircleBlock> }
+
+// No point reaches the circles past the last triangle.
+const no_circle = Circle { squares: 0, along_x: 0, along_y: 0, constant: 1 }
+
+type CircleBlock {
+  squares: [i32; lanes] = [no_circle.squares; lanes],
+  along_x: [i32; lanes] = [no_circle.along_x; lanes],
+  along_y: [i32; lanes] = [no_circle.along_y; lanes],
+  constant: [i32; lanes] = [no_circle.constant; lanes],
+}
+
+// The slots of the triangles that a change takes out, and the triangles that cover the same ground.
+pub type Patch {
+  pub readonly removed: List<Size> = [],
+  pub readonly added: List<Triangle> = [],
+  rim: List<Edge> = [],    // The edges of the hole that's being filled, which is on their right.
+  found: List<Size> = [],  // Scratch space.
+}
+
+data Edge { from: Point, to: Point }
+
+pub fn Patch.new() -> Patch { Patch {} }
+
+pub fn Patch.clear(edit self) {
+  @removed.clear()
+  @added.clear()
+}
+
+// Changes a list that has an item for each slot, as applying the patch changes the triangles.
+pub fn Patch.splice<T: Copy + Owned>(self, edit items: List<T>, added: [T]) {
+  for slot in reverse @removed.sorted() { _ = items.swap_remove(slot) }
+  items.extend(added)
+}
+
+pub fn Mesh.of(picture: Picture) -> Mesh {
+  corners = picture.points.filter(point => picture.grid.is_corner(point))
+  [top_left, top_right, bottom_left, bottom_right] = corners else panic("a grid has four corners")
+  var mesh = Mesh { triangles: [], circles: [] }, patch = Patch.new()
+  patch.added.push(Triangle.of(top_left, top_right, bottom_right))
+  patch.added.push(Triangle.of(top_left, bottom_right, bottom_left))
+  mesh.apply(patch)
+  for point in picture.points {
+    if picture.grid.is_corner(point) { continue }
+    patch.clear()
+    mesh.plan_insertion(point, edit patch)
+    mesh.apply(patch)
+  }
+
+  mesh
+}
+
+pub fn Mesh.apply(edit self, patch: Patch) {
+  size_before = @triangles.size
+  patch.splice(edit @triangles, patch.added)
+  @circles.grow_to(max(@circles.size, @triangles.size.ceil_div(lanes)), CircleBlock {})
+  for slot in patch.removed { @refresh_circle(slot) }
+  for slot in size_before - patch.removed.size..max(size_before, @triangles.size) {
+    @refresh_circle(slot)
+  }
+}
+
+fn Mesh.refresh_circle(edit self, slot: Size) {
+  circle = if slot < @triangles.size { @triangles[slot].circle() } else { no_circle }
+  edit block = @circles[slot / lanes]
+  block.squares[slot % lanes] = circle.squares
+  block.along_x[slot % lanes] = circle.along_x
+  block.along_y[slot % lanes] = circle.along_y
+  block.constant[slot % lanes] = circle.constant
+}
+
+// Lists the slots of the circles that have the point in them or on them.
+simd fn find_reaching(circles: [CircleBlock], point: Point, edit found: List<Size>) {
+  found.clear()
+  x = i32(point.x)
+  y = i32(point.y)
+  squares = i32(point.squares())
+  for index, block in circles {
+    var reaching: u32 = 0
+    for k in 0..lanes {
+      // Each term is below 2^28, so nothing wraps. These operators only spare the guards.
+      power = block.squares[k] *% squares
+        +% block.along_x[k] *% x
+        +% block.along_y[k] *% y
+        +% block.constant[k]
+      reaching |= if power <= 0 { u32(1) << k } else { 0 }
+    }
+
+    while reaching != 0 {
+      found.push(index * lanes + reaching.trailing_zeros())
+      reaching &= reaching - 1
+    }
+  }
+}
+
+// Extends a patch so that it also adds a point, at a place that the patched mesh has free. It takes
+// out the triangles that the point displaces, and joins the point to the rim of the hole.
+pub fn Mesh.plan_insertion(self, point: Point, edit patch: Patch) {
+  patch.rim.clear()
+  for index in reverse 0..patch.added.size {
+    if patch.added[index].is_displaced_by(point) { patch.open(patch.added.swap_remove(index)) }
+  }
+
+  find_reaching(@circles, point, edit patch.found)
+  for index in 0..patch.found.size {
+    slot = patch.found[index]
+    if not patch.removed.has(slot) and @triangles[slot].is_displaced_by(point) {
+      patch.removed.push(slot)
+      patch.open(@triangles[slot])
+    }
+  }
+
+  for edge in patch.rim {
+    // A point on the picture's border is in line with one edge, which it splits.
+    if turn(edge.from, edge.to, point) > 0 {
+      patch.added.push(Triangle.of(edge.from, edge.to, point))
+    }
+  }
+}
+
+// Makes a triangle part of the hole.
+fn Patch.open(edit self, triangle: Triangle) {
+  @join_rim(triangle.a, triangle.b)
+  @join_rim(triangle.b, triangle.c)
+  @join_rim(triangle.c, triangle.a)
+}
+
+// An edge and its reverse cancel out.
+fn Patch.join_rim(edit self, from: Point, to: Point) {
+  if @rim.find_where(edge => edge.from.is_at(to) & edge.to.is_at(from)) is some(index) {
+    _ = @rim.swap_remove(index)
+  } else {
+    @rim.push(Edge { from, to })
+  }
+}

@@ -1,0 +1,58 @@
+import ./picture { Grid }
+import ./samples { Percent, SmallGrid, random_picture }
+
+fn area(a: Point, b: Point, c: Point) -> Int {
+  Int(a.x) * (Int(b.y) - c.y) + Int(b.x) * (Int(c.y) - a.y) + Int(c.x) * (Int(a.y) - b.y)
+}
+
+// The textbook's determinant, which is positive if p is inside the circle.
+fn in_circle(a: Point, b: Point, c: Point, p: Point) -> Int {
+  var total = 0
+  for (u, v, w) in [(a, b, c), (b, c, a), (c, a, b)] {
+    total += ((Int(u.x) - p.x).pow(2) + (Int(u.y) - p.y).pow(2)) * area(p, v, w)
+  }
+
+  total
+}
+
+// The rule as it's worded, tried on every three points. They have to be in reading order.
+fn plain_triangles(points: [Point]) -> List<Triangle> {
+  var triangles = List<Triangle>()
+  for index, a in points {
+    for b in points[index + 1..] {
+      for c in points[index + 1..] {
+        if area(a, b, c) <= 0 or points.any(p => in_circle(a, b, c, p) > 0) { continue }
+        polygon = points.filter(p => in_circle(a, b, c, p) == 0)
+        is_in_fan = polygon[0] == a and polygon.all(p => area(b, c, p) >= 0)
+        if is_in_fan { triangles.push(Triangle { a, b, c }) }
+      }
+    }
+  }
+
+  triangles
+}
+
+fn in_order(triangles: [Triangle]) -> List<Triangle> {
+  triangles.sorted_by(t => (t.a.y, t.a.x, t.b.y, t.b.x, t.c.y, t.c.x))
+}
+
+test "a square is cut from its top left corner" {
+  picture = random_picture(Grid { across: 1, down: 1 }, 0, 0, 0)
+  [p, q, r, s] = picture.points else panic("there are four points")
+  expect Mesh.of(picture).triangles
+    == [Triangle { a: p, b: q, c: s }, Triangle { a: p, b: s, c: r }]
+}
+
+test "the triangles follow the rule on a crowded grid" (
+  grid: SmallGrid,
+  percent: Percent,
+  seed: u32,
+) {
+  picture = random_picture(grid, 2, percent, seed)
+  expect in_order(Mesh.of(picture).triangles) == plain_triangles(picture.points)
+}
+
+test "the triangles follow the rule on the largest grid" {
+  picture = random_picture(Grid { across: 63, down: 63 }, 2, 1, each(1, 2, 3))
+  expect in_order(Mesh.of(picture).triangles) == plain_triangles(picture.points)
+}

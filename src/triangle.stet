@@ -1,0 +1,58 @@
+// Triangles on the grid, and the rule that says which ones a set of points has.
+//
+// The rule is Delaunay's: no point is inside the circle through a triangle's corners. On a grid,
+// four or more points are often on one such circle, and then their polygon is cut into a fan from
+// the first of them in reading order. That leaves exactly one answer, so the triangles don't depend
+// on the order in which the points were added or moved.
+
+import ./picture { Point }
+
+// The corners go clockwise on the screen, from the one that's first in reading order.
+pub data Triangle { a: Point, b: Point, c: Point }
+
+// Twice the area of a triangle. It's positive if the corners go clockwise, and 0 if they're in
+// line.
+pub fn turn(a: Point, b: Point, c: Point) -> Int {
+  (Int(b.x) - a.x) * (Int(c.y) - a.y) - (Int(b.y) - a.y) * (Int(c.x) - a.x)
+}
+
+// The corners have to go clockwise, and may start anywhere.
+pub fn Triangle.of(a: Point, b: Point, c: Point) -> Triangle {
+  first = min(a.rank(), min(b.rank(), c.rank()))
+  if first == a.rank() { return Triangle { a, b, c } }
+  if first == b.rank() { Triangle { a: b, b: c, c: a } } else { Triangle { a: c, b: a, c: b } }
+}
+
+pub fn Triangle.corners(self) -> [Point; 3] { [@a, @b, @c] }
+
+// Whether the rule forbids this triangle once there's a point here, which isn't one of its corners.
+pub fn Triangle.is_displaced_by(self, point: Point) -> Bool {
+  power = @circle().power(point)
+  if power != 0 { return power < 0 }
+  point.rank() < @a.rank() or turn(@b, @c, point) < 0
+}
+
+// The circle on which squares * (x² + y²) + along_x * x + along_y * y + constant is 0.
+pub data Circle { squares: i32, along_x: i32, along_y: i32, constant: i32 }
+
+pub fn Triangle.circle(self) -> Circle {
+  ax = Int(@a.x)
+  ay = Int(@a.y)
+  rise_b = @b.squares() - @a.squares()
+  rise_c = @c.squares() - @a.squares()
+  squares = turn(@a, @b, @c)
+  along_x = rise_c * (@b.y - ay) - rise_b * (@c.y - ay)
+  along_y = rise_b * (@c.x - ax) - rise_c * (@b.x - ax)
+  constant = -(squares * @a.squares() + along_x * ax + along_y * ay)
+  Circle {
+    squares: i32(squares),
+    along_x: i32(along_x),
+    along_y: i32(along_y),
+    constant: i32(constant),
+  }
+}
+
+// Negative inside the circle, 0 on it and positive outside.
+fn Circle.power(self, point: Point) -> Int {
+  @squares * point.squares() + Int(@along_x) * point.x + Int(@along_y) * point.y + @constant
+}
