@@ -45,3 +45,6 @@ pub fn Point.is_at(self, other: Point) -> Bool { @rank() == other.rank() }
 
 // The square of the distance from the origin.
 pub fn Point.squares(self) -> Int { Int(@x) * @x + Int(@y) * @y }
+
+// Stretches five bits over a byte, so that 0 is black and 31 is pure white.
+pub fn brightness(level: Level) -> u8 { level * 8 + level / 4 }
