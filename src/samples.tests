@@ -1,7 +1,8 @@
-// Pictures for the other tests.
+// Pictures, photos and plain versions for the other tests.
 
 import random
 import ./picture { Color, Grid, Picture, ShadeBits }
+import ./thumbnail { Thumbnail }
 
 pub type Percent = Int where 0 <= it <= 100
 pub type SmallGrid = Grid where it.across <= 6 and it.down <= 6
@@ -24,4 +25,22 @@ pub fn random_picture(grid: Grid, shade_bits: ShadeBits, percent: Percent, seed:
   }
 
   picture
+}
+
+pub fn noise(size: Size, seed: u32) -> List<u8> {
+  var rng = random.new(seed), bytes = List<u8>()
+  for _ in 0..size { bytes.push(u8(rng.below(256))) }
+  bytes
+}
+
+// The error of a whole drawing, worked out a pixel at a time.
+pub fn plain_error(drawing: [u8], thumbnail: Thumbnail) -> Int {
+  var total = 0
+  for index in 0..drawing.size / 4 {
+    for channel, wanted in thumbnail.color_at(index % thumbnail.width, index / thumbnail.width) {
+      total += (Int(drawing[4 * index + channel]) - wanted).pow(2)
+    }
+  }
+
+  total
 }
