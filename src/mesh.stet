@@ -26,8 +26,9 @@ type CircleBlock {
 pub type Patch {
   pub readonly removed: List<Size> = [],
   pub readonly added: List<Triangle> = [],
-  rim: List<Edge> = [],    // The edges of the hole that's being filled, which is on their right.
+  rim: List<Edge> = [],  // The edges of the hole that's being filled, which is on their right.
   found: List<Size> = [],  // Scratch space.
+  neighbors: List<Point> = [],  // Scratch space.
 }
 
 data Edge { from: Point, to: Point }
@@ -127,6 +128,61 @@ pub fn Mesh.plan_insertion(self, point: Point, edit patch: Patch) {
     if turn(edge.from, edge.to, point) > 0 {
       patch.added.push(Triangle.of(edge.from, edge.to, point))
     }
+  }
+}
+
+// Plans to take out a point, which isn't one of the grid's corners. Its triangles leave a hole, and
+// each edge of the rim gets the neighbor that the rule prefers, until the hole is filled.
+pub fn Mesh.plan_removal(self, point: Point, edit patch: Patch) {
+  @take_triangles_at(point, edit patch)
+  patch.rim.clear()
+  patch.neighbors.clear()
+  for slot in patch.removed {
+    (from, to) = @triangles[slot].edge_opposite(point)
+    patch.rim.push(Edge { from, to })
+    patch.neighbors.push_unique(from)
+    patch.neighbors.push_unique(to)
+  }
+
+  while patch.rim.pop() is some(edge) {
+    // Only an edge on the picture's border has nothing beyond it.
+    apex = best_apex(edge, patch.neighbors) else continue
+    patch.added.push(Triangle.of(edge.from, edge.to, apex))
+    patch.join_rim(apex, edge.to)
+    patch.join_rim(edge.from, apex)
+  }
+}
+
+// The candidate on the edge's right that makes a triangle which none of the others displaces.
+fn best_apex(edge: Edge, candidates: [Point]) -> Point? {
+  var best: Point? = none
+  for candidate in candidates {
+    if turn(edge.from, edge.to, candidate) <= 0 { continue }
+    if best is some(apex) and not Triangle.of(edge.from, edge.to, apex).is_displaced_by(candidate) {
+      continue
+    }
+
+    best = candidate
+  }
+
+  best
+}
+
+// Plans to give this point's shade to the one that's at its place.
+pub fn Mesh.plan_recoloring(self, point: Point, edit patch: Patch) {
+  @take_triangles_at(point, edit patch)
+  for slot in patch.removed {
+    (from, to) = @triangles[slot].edge_opposite(point)
+    patch.added.push(Triangle.of(from, to, point))
+  }
+}
+
+// Starts a patch that takes out the triangles with a corner at the point.
+fn Mesh.take_triangles_at(self, point: Point, edit patch: Patch) {
+  patch.clear()
+  find_reaching(@circles, point, edit patch.found)
+  for slot in patch.found {
+    if @triangles[slot].corners().any(corner => corner.is_at(point)) { patch.removed.push(slot) }
   }
 }
 

@@ -1,3 +1,4 @@
+import random
 import ./picture { Grid }
 import ./samples { Percent, SmallGrid, random_picture }
 
@@ -55,4 +56,56 @@ test "the triangles follow the rule on a crowded grid" (
 test "the triangles follow the rule on the largest grid" {
   picture = random_picture(Grid { across: 63, down: 63 }, 2, 1, each(1, 2, 3))
   expect in_order(Mesh.of(picture).triangles) == plain_triangles(picture.points)
+}
+
+// Adds, removes, moves and recolors points at random, and calls check after each change.
+fn edit_at_random(grid: Grid, percent: Percent, seed: u32, check: fn(Mesh, [Point])) {
+  picture = random_picture(grid, 2, percent, seed)
+  var rng = random.new(seed)
+  var points = copy picture.points
+  var mesh = Mesh.of(picture)
+  var patch = Patch.new()
+  for _ in 0..12 {
+    index = rng.below(points.size)
+    patch.clear()
+    if rng.below(4) == 0 {
+      points[index].shade = u8(rng.below(4))
+      mesh.plan_recoloring(points[index], edit patch)
+    } else {
+      if rng.below(3) > 0 and not grid.is_corner(points[index]) {
+        mesh.plan_removal(points.remove(index), edit patch)
+      }
+
+      point = grid.point_at(rng.below(grid.places()), 3)
+      if not points.any(other => other.is_at(point)) {
+        mesh.plan_insertion(point, edit patch)
+        points.push(point)
+        points.sort_by(p => (p.y, p.x))
+      }
+    }
+
+    mesh.apply(patch)
+    check(mesh, points)
+  }
+}
+
+test "the triangles follow the rule after any changes" (
+  grid: SmallGrid,
+  percent: Percent,
+  seed: u32,
+) {
+  edit_at_random(grid, percent, seed, (mesh, points) => {
+    expect in_order(mesh.triangles) == plain_triangles(points)
+  })
+}
+
+test "a changed mesh is the one that a decoder would build" (
+  grid: Grid,
+  percent: Percent,
+  seed: u32,
+) {
+  edit_at_random(grid, percent / 8, seed, (mesh, points) => {
+    rebuilt = Mesh.of(Picture { grid, shade_bits: 0, palette: [], points })
+    expect in_order(mesh.triangles) == in_order(rebuilt.triangles)
+  })
 }

@@ -25,6 +25,11 @@ pub fn Triangle.of(a: Point, b: Point, c: Point) -> Triangle {
 
 pub fn Triangle.corners(self) -> [Point; 3] { [@a, @b, @c] }
 
+// The other two corners, clockwise.
+pub fn Triangle.edge_opposite(self, corner: Point) -> (Point, Point) {
+  if corner.is_at(@a) { (@b, @c) } else if corner.is_at(@b) { (@c, @a) } else { (@a, @b) }
+}
+
 // Whether the rule forbids this triangle once there's a point here, which isn't one of its corners.
 pub fn Triangle.is_displaced_by(self, point: Point) -> Bool {
   power = @circle().power(point)
