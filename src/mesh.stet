@@ -177,6 +177,17 @@ pub fn Mesh.plan_recoloring(self, point: Point, edit patch: Patch) {
   }
 }
 
+// Plans to replace each triangle that uses a shade with itself.
+pub fn Mesh.plan_redrawing(self, shade: u8, edit patch: Patch) {
+  patch.clear()
+  for slot, triangle in @triangles {
+    if triangle.corners().any(corner => corner.shade == shade) {
+      patch.removed.push(slot)
+      patch.added.push(triangle)
+    }
+  }
+}
+
 // Starts a patch that takes out the triangles with a corner at the point.
 fn Mesh.take_triangles_at(self, point: Point, edit patch: Patch) {
   patch.clear()

@@ -48,3 +48,46 @@ pub fn Point.squares(self) -> Int { Int(@x) * @x + Int(@y) * @y }
 
 // Stretches five bits over a byte, so that 0 is black and 31 is pure white.
 pub fn brightness(level: Level) -> u8 { level * 8 + level / 4 }
+
+// Where a point at this place is in the list, or would go.
+fn Picture.position_of(self, point: Point) -> Size {
+  @points.partition_point(other => other.rank() < point.rank())
+}
+
+pub fn Picture.is_free(self, point: Point) -> Bool {
+  not (@points.get(@position_of(point)) is some(other) and other.is_at(point))
+}
+
+// A change that the search can try.
+pub type Move =
+  | add(Point)
+  | remove(Point)
+  | relocate(Point, Point)  // The second replaces the first, and may have another shade.
+  | recolor(Point)          // The point that's at this place gets this shade.
+  | remix(u8, Color)        // This shade gets this color.
+
+// Whether a move would leave each point at a place of its own, and the grid's corners in place.
+pub fn Picture.allows(self, move: Move) -> Bool {
+  match move {
+    :add(point) => @is_free(point)
+    :remove(point) => not @is_free(point) and not @grid.is_corner(point)
+    :relocate(from, to) => not @is_free(from) and not @grid.is_corner(from) and @is_free(to)
+    :recolor(point) => not @is_free(point)
+    :remix(_, _) => true
+  }
+}
+
+pub fn Picture.after(take self, move: Move) -> Picture {
+  match move {
+    :add(point) => @points.insert(@position_of(point), point)
+    :remove(point) => _ = @points.remove(@position_of(point))
+    :relocate(from, to) => {
+      _ = @points.remove(@position_of(from))
+      @points.insert(@position_of(to), to)
+    }
+    :recolor(point) => @points[@position_of(point)] = point
+    :remix(shade, color) => @palette[shade] = color
+  }
+
+  self
+}

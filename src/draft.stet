@@ -1,0 +1,43 @@
+// The picture that the search has so far. The search can propose what it likes, but only
+// `try_move` changes the picture, and it enforces the rules.
+
+import ./format
+import ./picture { Move, Picture }
+import ./scorer { Scorer }
+import ./thumbnail { Thumbnail }
+
+pub type Draft {
+  pub readonly picture: Picture,
+  pub readonly max_length: Size,
+  pub readonly error: Int,
+  pub readonly scorer: Scorer,
+}
+  claim format.length_of(@picture) <= @max_length
+
+pub fn Draft.new(take picture: Picture, take thumbnail: Thumbnail, max_length: Size) -> Draft {
+  proved require format.length_of(picture) <= max_length
+  claim result.max_length == max_length
+
+  scorer = Scorer.new(picture, thumbnail)
+  Draft { picture, max_length, error: scorer.errors.sum(), scorer }
+}
+
+// How much a move would lower the error, or none if the picture doesn't allow it.
+pub fn Draft.gain(edit self, move: Move) -> Int? {
+  if not @picture.allows(move) { return none }
+  @scorer.gain(move)
+}
+
+// Keeps a move if it lowers the error, and the string still fits. Returns whether it did.
+pub fn Draft.try_move(edit self, move: Move) -> Bool {
+  claim if result { @error < old @error } else { @error == old @error and @picture == old @picture }
+
+  gain = @gain(move) else return false
+  if gain <= 0 { return false }
+  changed = @picture.after(move)
+  if format.length_of(changed) > @max_length { return false }
+  @scorer.keep()
+  @picture = changed
+  @error -= gain
+  true
+}

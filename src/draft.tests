@@ -1,0 +1,55 @@
+import random
+import ./mesh { Mesh }
+import ./picture { Point }
+import ./raster { Canvas }
+import ./samples { Percent, SmallGrid, noise, plain_error, random_picture }
+import ./thumbnail { Photo }
+
+// Goes the whole way round: to a string, back to a picture, and to every pixel.
+fn decoded_error(picture: Picture, thumbnail: Thumbnail) -> Int {
+  decoded = format.read(format.write(picture))
+  canvas = Canvas.new(decoded.grid, thumbnail.width, thumbnail.height)
+  plain_error(canvas.draw(Mesh.of(decoded).triangles, decoded.palette), thumbnail)
+}
+
+fn random_move(picture: Picture, edit rng: random.Rng) -> Move {
+  anywhere = picture.grid.point_at(rng.below(picture.grid.places()), u8(rng.below(4)))
+  existing = picture.points[rng.below(picture.points.size)]
+  match rng.below(6) {
+    0 => :add(anywhere)
+    1 => :remove(anywhere)
+    2 => :recolor(anywhere)
+    3 => :remix(anywhere.shade, [u8(rng.below(32)), u8(rng.below(32)), u8(rng.below(32))])
+    else => :relocate(existing, anywhere)
+  }
+}
+
+test "a move is kept exactly when the decoded string gets closer, and still fits" (
+  grid: SmallGrid,
+  percent: Percent,
+  seed: u32,
+) {
+  photo = Photo { pixels: noise(3 * 5 * 4, seed), width: 5, height: 4, channels: 3 }
+  thumbnail = Thumbnail.of(photo, [0, 0, 0], 19, 12)
+  start = random_picture(grid, 2, percent, seed)
+  max_length = format.write(start).size + 1
+  var draft = Draft.new(start, thumbnail, max_length), rng = random.new(seed)
+  for _ in 0..30 {
+    before = copy draft.picture
+    move = random_move(before, edit rng)
+    after = if before.allows(move) { before.after(move) } else { before }
+    is_closer = decoded_error(after, thumbnail) < decoded_error(before, thumbnail)
+    should_keep = is_closer and format.write(after).size <= max_length
+    expect draft.try_move(move) == should_keep
+    expect draft.picture == if should_keep { after } else { before }
+    expect draft.error == decoded_error(draft.picture, thumbnail)
+  }
+}
+
+test "a move that changes no pixel isn't kept" {
+  photo = Photo { pixels: noise(3, 1), width: 1, height: 1, channels: 3 }
+  start = random_picture(picture.Grid { across: 4, down: 4 }, 0, 0, 1)
+  var draft = Draft.new(start, Thumbnail.of(photo, [0, 0, 0], 8, 8), 100)
+  expect draft.gain(:add(Point { x: 2, y: 1, shade: 0 })) == 0
+  expect not draft.try_move(:add(Point { x: 2, y: 1, shade: 0 }))
+}
