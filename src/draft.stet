@@ -15,7 +15,7 @@ pub type Draft {
   claim format.length_of(@picture) <= @max_length
 
 pub fn Draft.new(take picture: Picture, take thumbnail: Thumbnail, max_length: Size) -> Draft {
-  proved require format.length_of(picture) <= max_length
+  require format.length_of(picture) <= max_length
   claim result.max_length == max_length
 
   scorer = Scorer.new(picture, thumbnail)
