@@ -3,12 +3,19 @@
 
 pub module
 
+import ./src/bits
 import ./src/format
 import ./src/mesh { Mesh }
 import ./src/raster { Canvas, Side }
+import ./src/search
+import ./src/start
+import ./src/thumbnail { Photo }
 
 // The most pixels that a photo or a drawing can have along one side.
 export const max_side = raster.max_side
+
+// The shortest length that can be asked for. It has room for one color.
+export const min_length = start.min_length
 
 // Why a string couldn't be drawn.
 pub type Damaged = format.Damaged
@@ -20,6 +27,58 @@ BadSize is Shown {
   fn text(self) -> Text {
     "{@width} by {@height} pixels: each side has to be from 1 to {max_side}"
   }
+}
+
+// Why a photo couldn't be encoded.
+pub type BadRequest =
+  | length_too_short(Int)  // This is less than min_length.
+  | wrong_byte_count(Int)  // This is neither three nor four bytes for each pixel.
+
+BadRequest is Shown {
+  fn text(self) -> Text {
+    match self {
+      :length_too_short(length) => "a placeholder needs {min_length} characters, not {length}"
+      :wrong_byte_count(count) => "{count} bytes is neither 3 nor 4 for each of the photo's pixels"
+    }
+  }
+}
+
+pub data Options {
+  // The red, green and blue that show through a transparent photo.
+  background: [u8; 3] = [255, 255, 255],
+  // How many times the search goes over the picture. More is slower, and never worse.
+  rounds: u16 = 8,
+}
+
+// Returns a string of at most max_length characters, all from A-Z, a-z, 0-9, - and _. About 200
+// makes most products recognizable. The same arguments always give the same string.
+//
+// The pixels are rows from the top down, with no padding. Each pixel has a red, a green and a blue
+// byte, and either all or none of them have a fourth for alpha, which isn't premultiplied.
+export fn encode(
+  pixels: [u8],
+  width: Int,
+  height: Int,
+  max_length: Int,
+  options: Options = Options {},
+) -> Text fails BadRequest | BadSize {
+  claim if succeeds { result.size <= max_length }
+  claim if succeeds { bits.is_safe(result.bytes) }
+  claim succeeds
+    == (max_length >= 7
+      and 1 <= width <= 1 << 20
+      and 1 <= height <= 1 << 20
+      and (pixels.size == 3 * width * height or pixels.size == 4 * width * height))
+
+  (columns, rows) = sides(width, height)
+  if max_length < min_length { fail BadRequest.length_too_short(max_length) }
+  channels = if pixels.size == 3 * columns * rows { 3 } else { 4 }
+  if pixels.size != channels * columns * rows { fail BadRequest.wrong_byte_count(pixels.size) }
+
+  photo = Photo { pixels, width: columns, height: rows, channels }
+  var draft = start.first_draft(photo, options.background, max_length)
+  search.improve(edit draft, options.rounds)
+  format.write(draft.picture)
 }
 
 // Draws a string, stretched to the size that's given. Returns rows from the top down, with a red,

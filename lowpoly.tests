@@ -1,5 +1,5 @@
 import ./src/picture { Grid }
-import ./src/samples { random_picture }
+import ./src/samples { noise, random_picture }
 
 const alphabet = "ABCDEFGHIJKLMNOPQRSTUVWXYZabcdefghijklmnopqrstuvwxyz0123456789-_"
 
@@ -29,4 +29,104 @@ test "a string with any one character changed is refused, or draws a whole pictu
   }
 
   expect text.size < drawn < 64 * text.size
+}
+
+// A red disk with a dark blue square in it, on white.
+fn product(width: Int, height: Int) -> List<u8> {
+  var pixels = List<u8>()
+  for row in 0..height {
+    for column in 0..width {
+      x = 200 * column / width - 100
+      y = 200 * row / height - 100
+      if 0 < x < 40 and -40 < y < 10 {
+        pixels.extend([20, 30, 120])
+      } else if x * x + y * y < 70 * 70 {
+        pixels.extend([220, 40, 30])
+      } else {
+        pixels.extend([255, 255, 255])
+      }
+    }
+  }
+
+  pixels
+}
+
+// The root of the mean squared difference in a channel, at the photo's own size.
+fn typical_miss(text: Str, photo: [u8], width: Int, height: Int) -> Int {
+  drawing = draw(text, width, height)
+  var total = 0
+  for at, wanted in photo { total += (Int(drawing[at / 3 * 4 + at % 3]) - wanted).pow(2) }
+  (total / photo.size).isqrt()
+}
+
+type SmallSide = Int where 1 <= it <= 12
+type ShortLength = Int where 7 <= it <= 40
+
+test "any photo gets a safe string that fits and draws" (
+  width: SmallSide,
+  height: SmallSide,
+  has_alpha: Bool,
+  max_length: ShortLength,
+  seed: u32,
+) {
+  pixels = noise((3 + Int(has_alpha)) * width * height, seed)
+  text = encode(pixels, width, height, max_length, Options { rounds: 1 })
+  expect text.size <= max_length and text.bytes.all(c => alphabet.has(c))
+  expect is_opaque(draw(text, 7, 5))
+}
+
+test "a longer string is closer to the photo, and is used up" {
+  photo = product(120, 90)
+  var misses = List<Int>()
+  for max_length in [7, 30, 80, 200] {
+    text = encode(photo, 120, 90, max_length, Options { rounds: 3 })
+    expect max_length - 2 <= text.size <= max_length
+    misses.push(typical_miss(text, photo, 120, 90))
+  }
+
+  expect misses[0] > misses[1] > misses[2] > misses[3]
+  expect misses[2] <= 22 and misses[3] <= 16
+}
+
+test "more rounds get closer to the photo" {
+  photo = product(120, 90)
+  misses = [0, 1, 4].map(
+    rounds => typical_miss(
+      encode(photo, 120, 90, 80, Options { rounds: u16(rounds) }),
+      photo,
+      120,
+      90,
+    )
+  )
+  expect misses[0] > misses[1] > misses[2]
+}
+
+test "the same photo gets the same string, with or without an alpha channel" {
+  photo = product(30, 20)
+  with_alpha = List.filled_by(4 * 30 * 20, at => if at % 4 == 3 {
+    u8(255)
+  } else {
+    photo[at / 4 * 3 + at % 4]
+  })
+
+  expect encode(photo, 30, 20, 40) == encode(with_alpha, 30, 20, 40)
+}
+
+test "a transparent photo shows the background, which is white unless it's chosen" {
+  expect draw(encode([9, 9, 9, 0], 1, 1, 20), 1, 1) == [255, 255, 255, 255]
+  on_blue = encode([9, 9, 9, 0], 1, 1, 20, Options { background: [0, 0, 255] })
+  expect draw(on_blue, 1, 1) == [0, 0, 255, 255]
+}
+
+test "there's no limit on the length that can be asked for" {
+  text = encode(product(16, 16), 16, 16, Int.max_value(), Options { rounds: 0 })
+  expect is_opaque(draw(text, 70, 70))
+}
+
+test "a request that makes no sense is refused" {
+  expect encode([1, 2, 3], 1, 1, 6) fails BadRequest.length_too_short(6)
+  expect encode([1, 2, 3], 1, 1, -1) fails BadRequest.length_too_short(-1)
+  expect encode([1, 2, 3, 4, 5, 6, 7], 2, 1, 20) fails BadRequest.wrong_byte_count(7)
+  expect encode([], 0, 0, 20) fails BadSize { width: 0, height: 0 }
+  expect encode([1, 2, 3], -1, -1, 20) fails BadSize { width: -1, height: -1 }
 }

@@ -8,13 +8,16 @@ import ./thumbnail { Thumbnail }
 
 pub type Draft {
   pub readonly picture: Picture,
-  pub readonly max_length: Size,
+  pub readonly max_length: Int,
   pub readonly error: Int,
   pub readonly scorer: Scorer,
 }
   claim format.length_of(@picture) <= @max_length
+  claim every method {
+    @error < old @error or (@error == old @error and @picture == old @picture)
+  }
 
-pub fn Draft.new(take picture: Picture, take thumbnail: Thumbnail, max_length: Size) -> Draft {
+pub fn Draft.new(take picture: Picture, take thumbnail: Thumbnail, max_length: Int) -> Draft {
   require format.length_of(picture) <= max_length
   claim result.max_length == max_length
 

@@ -21,7 +21,7 @@ type Budget = Int where min_length <= it <= ample_length
 const pixels_per_cell = 3
 const min_thumbnail_side = 32
 
-pub fn first_draft(photo: Photo, background: Rgb, max_length: Size) -> Draft {
+pub fn first_draft(photo: Photo, background: Rgb, max_length: Int) -> Draft {
   require max_length >= min_length
   claim result.max_length == max_length
 
@@ -47,7 +47,7 @@ pub fn matching_point(picture: Picture, thumbnail: Thumbnail, x: Line, y: Line) 
 fn thumbnail_side(cells: Cells) -> Int { max(pixels_per_cell * cells, min_thumbnail_side) }
 
 // A black picture that fits. Coloring it won't change its length.
-fn blank_picture(width: Side, height: Side, max_length: Size) -> Picture {
+fn blank_picture(width: Side, height: Side, max_length: Int) -> Picture {
   var budget: Budget = min(max_length, ample_length)
   loop {
     picture = lay_out(width, height, budget)
@@ -60,7 +60,7 @@ fn blank_picture(width: Side, height: Side, max_length: Size) -> Picture {
 
 // The numbers here and in the table did best on a set of sample pictures.
 fn lay_out(width: Side, height: Side, budget: Budget) -> Picture {
-  (across, down) = divide(width, height, 10 * (budget - min_length), max_cells, max_cells)
+  (across, down) = divide(width, height, 14 * (budget - min_length), max_cells, max_cells)
   shade_bits = shade_bits_for(budget)
 
   // A point's place takes about six bits.
@@ -82,13 +82,12 @@ fn lay_out(width: Side, height: Side, budget: Budget) -> Picture {
 }
 
 table shade_bits_for(budget: Budget) -> ShadeBits {
-  7..=9       => 0
-  10..=25     => 1
-  26..=89     => 2
-  90..=329    => 3
-  330..=999   => 4
-  1000..=2499 => 5
-  else        => 6
+  7..=9      => 0
+  10..=25    => 1
+  26..=129   => 2
+  130..=349  => 3
+  350..=1499 => 4
+  else       => 5
 }
 
 // Cuts the photo into at most that many cells, as square as the limits on each side allow.

@@ -1,5 +1,3 @@
-import ./samples { noise }
-
 const shapes = [(1, 1), (4, 3), (2, 3), (20, 1), (1, 20), (1 << 20, 1), (1, 1 << 20)]
 
 fn expect_start_fits(width: Side, height: Side, max_length: Size) {
@@ -20,8 +18,8 @@ test "so does any other length" (width: Side, height: Side, extra: u16) {
 }
 
 test "the grid has the photo's shape" {
-  expect blank_picture(800, 800, 200).grid == Grid { across: 43, down: 44 }
-  expect blank_picture(1200, 600, 200).grid == Grid { across: 62, down: 31 }
+  expect blank_picture(800, 800, 200).grid == Grid { across: 51, down: 52 }
+  expect blank_picture(1200, 600, 100).grid == Grid { across: 52, down: 25 }
 }
 
 test "an ample length has a point at every place" {
