@@ -25,18 +25,17 @@ pub fn Draft.new(take picture: Picture, take thumbnail: Thumbnail, max_length: I
   Draft { picture, max_length, error: scorer.errors.sum(), scorer }
 }
 
-// How much a move would lower the error, or none if the picture doesn't allow it.
-pub fn Draft.gain(edit self, move: Move) -> Int? {
+// How much a move would lower the error, if the picture allows it and that's more than `to_beat`.
+pub fn Draft.gain(edit self, move: Move, to_beat: Int = Int.min_value()) -> Int? {
   if not @picture.allows(move) { return none }
-  @scorer.gain(move)
+  @scorer.gain(move, to_beat)
 }
 
 // Keeps a move if it lowers the error, and the string still fits. Returns whether it did.
 pub fn Draft.try_move(edit self, move: Move) -> Bool {
   claim if result { @error < old @error } else { @error == old @error and @picture == old @picture }
 
-  gain = @gain(move) else return false
-  if gain <= 0 { return false }
+  gain = @gain(move, to_beat: 0) else return false
   changed = @picture.after(move)
   if format.length_of(changed) > @max_length { return false }
   @scorer.keep()

@@ -1,16 +1,7 @@
 import random
-import ./mesh { Mesh }
 import ./picture { Point }
-import ./raster { Canvas }
-import ./samples { Percent, SmallGrid, noise, plain_error, random_picture }
+import ./samples { Percent, SmallGrid, decoded_error, noise, random_picture }
 import ./thumbnail { Photo }
-
-// Goes the whole way round: to a string, back to a picture, and to every pixel.
-fn decoded_error(picture: Picture, thumbnail: Thumbnail) -> Int {
-  decoded = format.read(format.write(picture))
-  canvas = Canvas.new(decoded.grid, thumbnail.width, thumbnail.height)
-  plain_error(canvas.draw(Mesh.of(decoded).triangles, decoded.palette), thumbnail)
-}
 
 fn random_move(picture: Picture, edit rng: random.Rng) -> Move {
   anywhere = picture.grid.point_at(rng.below(picture.grid.places()), u8(rng.below(4)))

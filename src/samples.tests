@@ -1,7 +1,10 @@
 // Pictures, photos and plain versions for the other tests.
 
 import random
+import ./format
+import ./mesh { Mesh }
 import ./picture { Color, Grid, Picture, ShadeBits }
+import ./raster { Canvas }
 import ./thumbnail { Thumbnail }
 
 pub type Percent = Int where 0 <= it <= 100
@@ -43,4 +46,11 @@ pub fn plain_error(drawing: [u8], thumbnail: Thumbnail) -> Int {
   }
 
   total
+}
+
+// Goes the whole way round: to a string, back to a picture, and to every pixel.
+pub fn decoded_error(picture: Picture, thumbnail: Thumbnail) -> Int {
+  decoded = format.read(format.write(picture))
+  canvas = Canvas.new(decoded.grid, thumbnail.width, thumbnail.height)
+  plain_error(canvas.draw(Mesh.of(decoded).triangles, decoded.palette), thumbnail)
 }

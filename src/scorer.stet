@@ -1,6 +1,7 @@
 // Keeps the error of each of a picture's triangles, so that a move is judged by redrawing only the
 // triangles that it affects.
 
+import ./memo { Memo }
 import ./mesh { Mesh, Patch }
 import ./picture { Color, Move, Picture }
 import ./raster { Canvas }
@@ -12,6 +13,7 @@ pub type Scorer {
   pub readonly errors: List<Int>,  // One for each of the mesh's slots.
   canvas: Canvas,
   palette: List<Color>,
+  memo: Memo,
   // What the last move that was scored would change.
   patch: Patch = Patch.new(),
   added_errors: List<Int> = [],
@@ -22,11 +24,21 @@ pub fn Scorer.new(picture: Picture, take thumbnail: Thumbnail) -> Scorer {
   canvas = Canvas.new(picture.grid, thumbnail.width, thumbnail.height)
   mesh = Mesh.of(picture)
   errors = mesh.triangles.map(triangle => thumbnail.error_in(canvas, triangle, picture.palette))
-  Scorer { thumbnail, mesh, errors, canvas, palette: picture.palette }
+  Scorer {
+    thumbnail,
+    mesh,
+    errors,
+    canvas,
+    palette: picture.palette,
+    memo: Memo.new(mesh.triangles.size),
+  }
 }
 
-// How much a move would lower the error. The picture has to allow the move.
-pub fn Scorer.gain(edit self, move: Move) -> Int {
+// How much a move would lower the error, if that's more than `to_beat`. It stops drawing as soon as
+// it can't be. The picture has to allow the move.
+pub fn Scorer.gain(edit self, move: Move, to_beat: Int) -> Int? {
+  claim if result is some(gain) { gain > to_beat }
+
   @new_palette.clear()
   @new_palette.extend(@palette)
   @patch.clear()
@@ -44,15 +56,23 @@ pub fn Scorer.gain(edit self, move: Move) -> Int {
     }
   }
 
+  var gain = @patch.removed.sum(slot => @errors[slot])
   @added_errors.clear()
   for triangle in @patch.added {
-    @added_errors.push(@thumbnail.error_in(@canvas, triangle, @new_palette))
+    error = @memo.get_or_compute(
+      triangle,
+      @new_palette,
+      () => @thumbnail.error_in(@canvas, triangle, @new_palette),
+    )
+    gain -= error
+    if gain <= to_beat { break }
+    @added_errors.push(error)
   }
 
-  @patch.removed.sum(slot => @errors[slot]) - @added_errors.sum()
+  if gain > to_beat { gain } else { none }
 }
 
-// Makes the move that was last scored.
+// Makes the move that was last scored, for which `gain` has to have returned a number.
 pub fn Scorer.keep(edit self) {
   @mesh.apply(@patch)
   @patch.splice(edit @errors, @added_errors)
