@@ -17,8 +17,6 @@ const triangles_compared = 8
 // How many other shades a point tries, from those that are closest to its own.
 const shades_tried = 3
 
-const max_misses = 8
-
 const neighbors = [(1, 0), (-1, 0), (0, 1), (0, -1), (1, 1), (-1, -1), (1, -1), (-1, 1)]
 
 // Fills the string with points, and then improves them for a number of rounds.
@@ -36,10 +34,11 @@ pub fn improve(edit draft: Draft, rounds: Size) {
   }
 }
 
-// Stops after a few misses in a row, when the string is full or more points don't help.
+// Stops after a run of misses, when the string is full or more points don't help. The more points
+// there are, the harder a good place is to hit, so the longer that run has to be.
 fn add_points(edit draft: Draft, edit rng: random.Rng) {
   var misses = 0
-  while misses < max_misses {
+  while misses < 8 + draft.picture.points.size / 8 {
     target = find_new_point(edit draft, edit rng)
     if target is some(point) and draft.try_move(:add(point)) { misses = 0 } else { misses += 1 }
   }
