@@ -130,3 +130,16 @@ test "a request that makes no sense is refused" {
   expect encode([], 0, 0, 20) fails BadSize { width: 0, height: 0 }
   expect encode([1, 2, 3], -1, -1, 20) fails BadSize { width: -1, height: -1 }
 }
+
+fn fingerprint(pixels: [u8]) -> u32 {
+  var hash: u32 = 0
+  for value in pixels { hash = hash *% 31 +% u32(value) }
+  hash
+}
+
+// Shops have strings like this stored. If these numbers change, the format needs a new version.
+test "a stored string still draws the same pixels" {
+  mug = "ChYne8DCP9lUYhgPiBlvUC0-MkdrUqQlhg5VKICTy2xAEL3EOHMiFTgK3qPQMEGA"
+  expect [(32, 24), (401, 299), (3, 1000)].map(((w, h)) => fingerprint(draw(mug, w, h)))
+    == [318672637, 3228598008, 2056088309]
+}

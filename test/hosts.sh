@@ -1,0 +1,28 @@
+#!/bin/sh
+# A string that's made on a server is drawn in a browser, so both have to paint the same pixels.
+set -e
+if ! command -v node > /dev/null; then
+  echo "node isn't installed" > "$SKIP_FILE"
+  exit 0
+fi
+
+work=$(mktemp -d)
+trap 'rm -rf "$work"' EXIT
+stet build demo/main.stet -o "$work/demo"
+"$work/demo" --out "$work/native.ppm" > "$work/text"
+stet build lowpoly.stet --lib wasm -o "$work/dist"
+
+cat > "$work/check.mjs" <<'END'
+import assert from "node:assert";
+import { readFileSync } from "node:fs";
+import { Damaged, draw, encode } from "./dist/index.js";
+
+const text = readFileSync("text", "utf8").trim();
+const pixels = draw(text, 800, 600);
+const native = readFileSync("native.ppm").subarray(-3 * 800 * 600);
+assert(native.equals(pixels.filter((_, at) => at % 4 != 3)), "the pixels differ");
+assert.match(encode(pixels, 800, 600, 64), /^[A-Za-z0-9_-]{7,64}$/);
+assert.throws(() => draw(text.slice(0, -1), 8, 8), Damaged);
+END
+cd "$work"
+node check.mjs
