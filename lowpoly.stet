@@ -46,7 +46,7 @@ BadRequest is Shown {
 pub data Options {
   // The red, green and blue that show through a transparent photo.
   background: [u8; 3] = [255, 255, 255],
-  // How many times the search goes over the picture. More is slower, and never worse.
+  // How many times the search goes over the picture. More is slower, and gains little past 8.
   rounds: u16 = 8,
 }
 
