@@ -1,6 +1,5 @@
 // Chooses the palette that the search starts from.
 
-import arrays
 import ./picture { Color, brightness, max_level }
 import ./thumbnail { Rgb, Thumbnail }
 
@@ -61,16 +60,19 @@ fn refine(edit palette: [Color], samples: [Rgb]) -> List<Group> {
   }
 
   for shade, group in groups {
-    if group.count > 0 {
-      palette[shade] = quantize(arrays.map(group.sums, sum => u8(sum / group.count)))
-    }
+    if group.count == 0 { continue }
+    [red, green, blue] = group.sums
+    palette[shade] =
+      quantize([u8(red / group.count), u8(green / group.count), u8(blue / group.count)])
   }
 
   groups
 }
 
 fn quantize(rgb: Rgb) -> Color {
-  arrays.map(rgb, value => u8((Int(value) * max_level + 127) / 255))
+  var color: Color = [0; 3]
+  for channel, value in rgb { color[channel] = u8((Int(value) * max_level + 127) / 255) }
+  color
 }
 
 pub fn distance(color: Color, rgb: Rgb) -> Int {

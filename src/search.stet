@@ -1,7 +1,6 @@
 // Proposes moves, and lets the draft keep the good ones. Nothing here can make a picture worse or
 // too long, so these are only guesses about where to look.
 
-import arrays
 import random
 import ./draft { Draft }
 import ./palette
@@ -91,7 +90,8 @@ fn random_point(draft: Draft, edit rng: random.Rng) -> Point {
 // A point in a few similar shades, and then one step away in each direction.
 fn variations(draft: Draft, point: Point) -> List<Point> {
   colors = draft.picture.palette
-  own = arrays.map(colors[point.shade], level => brightness(level))
+  [red, green, blue] = colors[point.shade]
+  own = [brightness(red), brightness(green), brightness(blue)]
   var shades = List.filled_by(colors.size, shade => u8(shade))
   _ = shades.swap_remove(point.shade)
   shades.sort_by(shade => palette.distance(colors[shade], own))
