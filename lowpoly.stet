@@ -5,10 +5,10 @@ pub module
 
 import ./src/bits
 import ./src/format
-import ./src/mesh { Mesh }
 import ./src/raster { Canvas, Side }
 import ./src/search
 import ./src/start
+import ./src/sweep
 import ./src/thumbnail { Photo }
 
 // The most pixels that a photo or a drawing can have along one side.
@@ -88,7 +88,7 @@ export fn draw(text: Str, width: Int, height: Int) -> List<u8> fails Damaged | B
 
   (columns, rows) = sides(width, height)
   picture = format.read(text)
-  Canvas.new(picture.grid, columns, rows).draw(Mesh.of(picture).triangles, picture.palette)
+  Canvas.new(picture.grid, columns, rows).draw(sweep.triangles(picture.points), picture.palette)
 }
 
 fn sides(width: Int, height: Int) -> (Side, Side) fails BadSize {

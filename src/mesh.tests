@@ -1,6 +1,6 @@
 import random
 import ./picture { Grid }
-import ./samples { Percent, SmallGrid, random_picture }
+import ./samples { Percent, SmallGrid, in_order, random_picture }
 
 fn area(a: Point, b: Point, c: Point) -> Int {
   Int(a.x) * (Int(b.y) - c.y) + Int(b.x) * (Int(c.y) - a.y) + Int(c.x) * (Int(a.y) - b.y)
@@ -31,10 +31,6 @@ fn plain_triangles(points: [Point]) -> List<Triangle> {
   }
 
   triangles
-}
-
-fn in_order(triangles: [Triangle]) -> List<Triangle> {
-  triangles.sorted_by(t => (t.a.y, t.a.x, t.b.y, t.b.x, t.c.y, t.c.x))
 }
 
 test "a square is cut from its top left corner" {

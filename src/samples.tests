@@ -6,6 +6,7 @@ import ./mesh { Mesh }
 import ./picture { Color, Grid, Picture, ShadeBits }
 import ./raster { Canvas }
 import ./thumbnail { Thumbnail }
+import ./triangle { Triangle }
 
 pub type Percent = Int where 0 <= it <= 100
 pub type SmallGrid = Grid where it.across <= 6 and it.down <= 6
@@ -28,6 +29,10 @@ pub fn random_picture(grid: Grid, shade_bits: ShadeBits, percent: Percent, seed:
   }
 
   picture
+}
+
+pub fn in_order(triangles: [Triangle]) -> List<Triangle> {
+  triangles.sorted_by(t => (t.a.y, t.a.x, t.b.y, t.b.x, t.c.y, t.c.x))
 }
 
 pub fn noise(size: Size, seed: u32) -> List<u8> {

@@ -37,6 +37,17 @@ pub fn Triangle.is_displaced_by(self, point: Point) -> Bool {
   point.rank() < @a.rank() or turn(@b, @c, point) < 0
 }
 
+// Whether a point is inside the circle through three others, which go clockwise.
+pub inline fn is_in_circle(a: Point, b: Point, c: Point, point: Point, if_on_it: Bool) -> Bool {
+  (ax, ay) = (Int(a.x) - point.x, Int(a.y) - point.y)
+  (bx, by) = (Int(b.x) - point.x, Int(b.y) - point.y)
+  (cx, cy) = (Int(c.x) - point.x, Int(c.y) - point.y)
+  depth = (ax * ax + ay * ay) * (bx * cy - by * cx)
+    + (bx * bx + by * by) * (cx * ay - cy * ax)
+    + (cx * cx + cy * cy) * (ax * by - ay * bx)
+  depth + Int(if_on_it) > 0
+}
+
 // The circle on which squares * (x² + y²) + along_x * x + along_y * y + constant is 0.
 pub data Circle { squares: i32, along_x: i32, along_y: i32, constant: i32 }
 
