@@ -51,36 +51,35 @@ pub fn Writer.text(self) -> Text {
 // A byte that isn't in the alphabet, and its position.
 pub data Foreign { at: Size }
 
-pub type Reader { digits: List<u8>, at: Size = 0 }
+// What each byte stands for, or 64 if it isn't in the alphabet.
+const digits = List.filled_by(256, c => u8(alphabet.bytes.find_or_end(u8(c))))
+
+// The low `held` bits of `window` have been taken from the text, and not yet read.
+pub type Reader { rest: [u8], window: u64 = 0, held: Held = 0 }
+
+type Held = Int where 0 <= it < 14
 
 pub fn Reader.new(text: [u8]) -> Reader {
-  var digits = List<u8>()
-  for at, c in text {
-    digits.push(u8(alphabet.bytes.find(c) else fail Foreign { at }))
-  }
-
-  Reader { digits }
+  if text.find_where(c => digits[c] == 64) is some(at) { fail Foreign { at } }
+  Reader { rest: text }
 }
 
 // Returns none if the text ends first.
-pub fn Reader.next(edit self, width: Width) -> u8? {
+pub inline fn Reader.next(edit self, width: Width) -> u8? {
   claim if result is some(number) { number < 1 << width }
 
-  if @at + width > 6 * @digits.size { return none }
-  var number = 0
-  for done in 0..width {
-    invariant 0 <= number < 1 << done
-
-    at = @at + done
-    number = 2 * number + ((@digits[at / 6] >> (5 - at % 6)) & 1)
+  while @held < width {
+    c = try @rest.first()
+    @window = (@window <<% 6) | u64(digits[c])
+    @rest = @rest[1..]
+    @held += 6
   }
 
-  @at += width
-  u8(number)
+  @held -= width
+  u8((@window >> @held) % (1 << width))
 }
 
 // Whether all that's left is the zeros that pad the last character.
 pub fn Reader.is_finished(self) -> Bool {
-  left = 6 * @digits.size - @at
-  left == 0 or (0 < left < 6 and @digits[@at / 6] % (1 << left) == 0)
+  @rest.is_empty() and @held < 6 and @window % (1 << @held) == 0
 }

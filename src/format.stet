@@ -147,7 +147,7 @@ pub fn read(text: [u8]) -> Picture fails Damaged {
   Picture { grid, shade_bits, palette, points }
 }
 
-fn field(edit reader: Reader, width: Width) -> u8 fails Damaged {
+inline fn field(edit reader: Reader, width: Width) -> u8 fails Damaged {
   claim if succeeds { result < 1 << width }
 
   reader.next(width) else fail :truncated
