@@ -5,6 +5,7 @@ pub module
 
 import ./src/bits
 import ./src/format
+import ./src/paint
 import ./src/raster { Canvas, Side }
 import ./src/search
 import ./src/start
@@ -88,7 +89,11 @@ export fn draw(text: Str, width: Int, height: Int) -> List<u8> fails Damaged | B
 
   (columns, rows) = sides(width, height)
   picture = format.read(text)
-  Canvas.new(picture.grid, columns, rows).draw(sweep.triangles(picture.points), picture.palette)
+  paint.draw(
+    Canvas.new(picture.grid, columns, rows),
+    sweep.triangles(picture.points),
+    picture.palette,
+  )
 }
 
 fn sides(width: Int, height: Int) -> (Side, Side) fails BadSize {

@@ -13,14 +13,19 @@ import ./triangle { Triangle, turn }
 pub const max_side = 1 << 20
 
 pub type Side = Int where 1 <= it <= max_side
-type Offset = Int where 0 <= it <= max_side
+pub type Offset = Int where 0 <= it <= max_side
 
 pub type Canvas {
   grid: Grid,
   pub readonly width: Side,
   pub readonly height: Side,
   // The first row of pixels at or below each line of the grid.
-  first_rows: [Offset; max_cells + 1],
+  pub readonly first_rows: [Offset; max_cells + 1],
+  // In pixels.
+  cell_width: F64,
+  cell_height: F64,
+  cell_shape: F64,   // The width over the height.
+  nearly_half: F64,  // See max_float_pixels.
 }
 
 pub fn Canvas.new(grid: Grid, width: Side, height: Side) -> Canvas {
@@ -29,55 +34,106 @@ pub fn Canvas.new(grid: Grid, width: Side, height: Side) -> Canvas {
     first_rows[line] = (2 * height * line + grid.down - 1) / (2 * grid.down)
   }
 
-  Canvas { grid, width, height, first_rows }
-}
-
-// Follows an edge down the rows. `column` is the first pixel whose center is on or right of it, and
-// is the whole part of a fraction whose remainder is carried, so that no row needs a division.
-type Walk { column: Int, remainder: Int, step: Int, remainder_step: Int, divisor: Int }
-
-inline fn Canvas.walk(self, top: Point, bottom: Point, row: Offset) -> Walk {
-  run = Int(bottom.x) - top.x
-  drop = Int(bottom.y) - top.y
-
-  // The edge crosses the middle of the row at x = crossing / (2 * height * drop), in cells.
-  crossing = 2 * @height * (top.x * drop - top.y * run) + run * (2 * row + 1) * @grid.down
-  half = @grid.across * @height * drop
-  divisor = 2 * half
-  start = @width * crossing + half - 1
-  slope = 2 * @width * run * @grid.down
-  step = slope.floor_div(divisor)
-  Walk {
-    column: start / divisor,
-    remainder: start % divisor,
-    step,
-    remainder_step: slope - step * divisor,
-    divisor,
+  cell_width = F64(width) / F64(grid.across)
+  cell_height = F64(height) / F64(grid.down)
+  Canvas {
+    grid,
+    width,
+    height,
+    first_rows,
+    cell_width,
+    cell_height,
+    cell_shape: cell_width / cell_height,
+    nearly_half: 0.5 - 1.0 / F64(height << 14),
   }
 }
 
-inline fn Walk.advance(edit self) {
-  @remainder += @remainder_step
-  carry = Int(@remainder >= @divisor)
-  @column += @step + carry
-  @remainder -= carry * @divisor
+// How many rows or pixels are worked on at once.
+pub const lanes = 16
+
+// In row `top + k`, a triangle paints the columns from `from[k]` up to `to[k]`. Only the first
+// `size` lanes mean anything.
+pub data Band { top: Offset, size: BandSize, from: Columns, to: Columns }
+
+pub type BandSize = Int where 0 <= it <= lanes
+pub type Column = i32 where 0 <= it <= max_side
+pub type Columns = [Column; lanes]
+
+// In a row, the first pixel whose center is on or right of an edge is the whole part of
+// start + slope * row.
+data Edge { start: F64, slope: F64 }
+
+// An edge's true position in a row is a multiple of 1 / (2 * across * height * drop), which is at
+// least 2^-13 / height. Moving it left by half of that settles a center that's right on the edge.
+// Rounding moves it by under 2^-42 * width, so up to this many pixels it can't change a column.
+const max_float_pixels = 1 << 26
+
+inline fn Canvas.edge(self, top: Point, bottom: Point) -> Edge {
+  slope = F64(Int(bottom.x) - top.x) * @cell_shape / F64(Int(bottom.y) - top.y)
+  Edge {
+    start: F64(top.x) * @cell_width + (0.5 - F64(top.y) * @cell_height) * slope + @nearly_half,
+    slope,
+  }
 }
 
-// Calls visit with each row that a triangle crosses, and the columns from..to that it paints there.
-pub inline fn Canvas.each_span(self, triangle: Triangle, visit: fn(Int, Int, Int)) {
+// The columns of one side of a triangle, which follows `upper` until the row `bend`.
+inline fn columns(top: Offset, upper: Edge, bend: Offset, lower: Edge) -> Columns {
+  var found: Columns = [0; lanes]
+  for k in 0..lanes {
+    row = F64(top) + F64(k)
+    start = if row < F64(bend) { upper.start } else { lower.start }
+    slope = if row < F64(bend) { upper.slope } else { lower.slope }
+
+    // Only the lanes past the triangle's end can be out of range.
+    found[k] = i32((start + slope * row).to_int_clamped(0, max_side))
+  }
+
+  found
+}
+
+// The same columns in whole numbers, for a canvas of any size. The side goes from the triangle's
+// top through `corner`, and on to `last` if that's lower.
+fn Canvas.exact_columns(self, top: Offset, first: Point, corner: Point, last: Point) -> Columns {
+  var found: Columns = [0; lanes]
+  for row in top..min(top + lanes, @first_rows[max(corner.y, last.y)]) {
+    (upper, lower) = if row < @first_rows[corner.y] { (first, corner) } else { (corner, last) }
+    run = Int(lower.x) - upper.x
+    drop = Int(lower.y) - upper.y
+
+    // The edge crosses the middle of the row at x = crossing / (2 * height * drop), in cells.
+    crossing = 2 * @height * (upper.x * drop - upper.y * run) + run * (2 * row + 1) * @grid.down
+    half = @grid.across * @height * drop
+    found[row - top] = i32((@width * crossing + half - 1) / (2 * half))
+  }
+
+  found
+}
+
+// Calls visit with the rows that a triangle crosses, out of those from `first` up to `end`.
+pub inline fn Canvas.each_band(
+  self,
+  triangle: Triangle,
+  first: Offset,
+  end: Offset,
+  visit: fn(Band),
+) {
   Triangle { a, b, c } = triangle
-  top = @first_rows[a.y]
-  middle = @first_rows[min(b.y, c.y)]
-  bottom = @first_rows[max(b.y, c.y)]
-  var left = @walk(a, c, top), right = if b.y > a.y { @walk(a, b, top) } else { @walk(b, c, top) }
-  for row in top..bottom {
-    if row == middle and b.y > a.y {
-      if b.y < c.y { right = @walk(b, c, row) } else { left = @walk(c, b, row) }
+  left = @edge(a, c)
+  right = @edge(a, b)
+  base = @edge(b, c)
+  bottom = min(@first_rows[max(b.y, c.y)], end)
+  var top = max(@first_rows[a.y], first)
+  while top < bottom {
+    var from = columns(top, left, @first_rows[c.y], base)
+    var to = columns(top, right, @first_rows[b.y], base)
+    if @width * @height > max_float_pixels {
+      from = @exact_columns(top, a, c, b)
+      to = @exact_columns(top, a, b, c)
     }
 
-    visit(row, left.column, right.column)
-    left.advance()
-    right.advance()
+    size = min(bottom - top, lanes)
+    visit(Band { top, size, from, to })
+    top += size
   }
 }
 
@@ -121,26 +177,28 @@ pub inline fn Canvas.blend(self, triangle: Triangle, palette: [Color]) -> [Ramp;
   ramps
 }
 
-// Returns rows of red, green, blue and alpha bytes.
-pub simd fn Canvas.draw(self, triangles: [Triangle], palette: [Color]) -> List<u8> {
-  claim result.size == 4 * @width * @height
-
-  var pixels = List.filled(4 * @width * @height, u8(0))
-  for triangle in triangles {
-    ramps = @blend(triangle, palette)
-    @each_span(triangle, (row, from, to) => {
-      paint(edit pixels[4 * (row * @width + from)..4 * (row * @width + to)], ramps, row, from)
-    })
+// What a ramp adds across a vector of pixels.
+pub inline fn offsets_of(ramps: [Ramp; 3]) -> [[u32; lanes]; 3] {
+  var offsets = [[u32(0); lanes]; 3]
+  for channel in 0..3 {
+    for k in 0..lanes { offsets[channel][k] = ramps[channel].per_column *% u32(k) }
   }
 
-  pixels
+  offsets
 }
 
-inline fn paint(edit span: [u8], ramps: [Ramp; 3], row: Int, from: Int) {
-  for index in 0..span.size / 4 {
-    red = ramps[0].at(row, from + index) >> 24
-    green = ramps[1].at(row, from + index) >> 24
-    blue = ramps[2].at(row, from + index) >> 24
-    span.store_le32(4 * index, red | (green << 8) | (blue << 16) | 0xff00_0000)
+// The ramps' values at the first pixel of each row.
+pub inline fn Band.starts(self, ramps: [Ramp; 3]) -> [[u32; lanes]; 3] {
+  var starts = [[u32(0); lanes]; 3]
+  for channel in 0..3 {
+    for k in 0..lanes { starts[channel][k] = ramps[channel].at(@top + k, @from[k]) }
   }
+
+  starts
+}
+
+pub inline fn Canvas.each_span(self, triangle: Triangle, visit: fn(Int, Int, Int)) {
+  @each_band(triangle, 0, @height, band => {
+    for k in 0..band.size { visit(band.top + k, band.from[k], band.to[k]) }
+  })
 }

@@ -1,5 +1,7 @@
 import ./mesh { Mesh }
+import ./paint
 import ./picture { Picture }
+import ./plain_raster
 import ./samples { Percent, SmallGrid, random_picture }
 
 type SmallSide = Int where 1 <= it <= 40
@@ -32,7 +34,7 @@ fn weights(canvas: Canvas, triangle: Triangle, row: Int, column: Int) -> List<In
 // range, and the middle.
 fn expect_true_blend(picture: Picture, width: Side, height: Side, tolerance: F64) {
   canvas = Canvas.new(picture.grid, width, height)
-  pixels = canvas.draw(Mesh.of(picture).triangles, picture.palette)
+  pixels = paint.draw(canvas, Mesh.of(picture).triangles, picture.palette)
   for triangle in Mesh.of(picture).triangles {
     canvas.each_span(triangle, (row, from, to) => {
       if from == to or (height > 1000 and row % 997 != 0) { return }
@@ -111,4 +113,33 @@ test "the largest canvas has no cracks" {
 
 test "levels run from black to white" {
   expect brightness(0) == 0 and brightness(16) == 132 and brightness(31) == 255
+}
+
+fn expect_plain_spans(picture: Picture, width: Side, height: Side, row: Offset) {
+  canvas = Canvas.new(picture.grid, width, height)
+  for triangle in Mesh.of(picture).triangles {
+    canvas.each_band(triangle, row, min(row + 50, height), band => {
+      for k in 0..band.size {
+        expect (Int(band.from[k]), Int(band.to[k]))
+          == plain_raster.span(picture.grid, width, height, triangle, band.top + k)
+      }
+    })
+  }
+}
+
+test "spans are those of whole numbers, at any size" (
+  grid: Grid,
+  seed: u32,
+  width: Side,
+  height: Side,
+) {
+  expect_plain_spans(random_picture(grid, 0, 2, seed), width, height, seed % height)
+}
+
+// Sizes that the grid divides put many centers right on an edge.
+test "spans are those of whole numbers, on the largest canvases that use floats" (seed: u32) {
+  for (width, height) in [(8190, 8190), (63 << 14, 63), (63, 63 << 14), (8191, 8193)] {
+    picture = random_picture(Grid { across: 63, down: 63 }, 0, 1, seed)
+    expect_plain_spans(picture, width, height, seed % height)
+  }
 }

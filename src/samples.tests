@@ -3,6 +3,7 @@
 import random
 import ./format
 import ./mesh { Mesh }
+import ./paint
 import ./picture { Color, Grid, Picture, ShadeBits }
 import ./raster { Canvas }
 import ./thumbnail { Thumbnail }
@@ -57,5 +58,5 @@ pub fn plain_error(drawing: [u8], thumbnail: Thumbnail) -> Int {
 pub fn decoded_error(picture: Picture, thumbnail: Thumbnail) -> Int {
   decoded = format.read(format.write(picture))
   canvas = Canvas.new(decoded.grid, thumbnail.width, thumbnail.height)
-  plain_error(canvas.draw(Mesh.of(decoded).triangles, decoded.palette), thumbnail)
+  plain_error(paint.draw(canvas, Mesh.of(decoded).triangles, decoded.palette), thumbnail)
 }

@@ -49,7 +49,8 @@ pub fn triangles(points: [Point]) -> List<Triangle> {
 
 // Returns the side that points to `to`.
 inline fn Sweep.add_edge(edit self, from: Point, to: Point) -> u16 {
-  @sides.extend([EdgeSide { to }, EdgeSide { to: from }])
+  @sides.push(EdgeSide { to })
+  @sides.push(EdgeSide { to: from })
   u16(@sides.size - 2)
 }
 

@@ -1,4 +1,5 @@
 import ./mesh { Mesh }
+import ./paint
 import ./picture { Grid, Picture }
 import ./samples { Percent, SmallGrid, noise, plain_error, random_picture }
 
@@ -30,7 +31,7 @@ test "the background shows through what's transparent" {
 fn expect_error_of_drawing(picture: Picture, thumbnail: Thumbnail) {
   canvas = Canvas.new(picture.grid, thumbnail.width, thumbnail.height)
   triangles = Mesh.of(picture).triangles
-  expected = plain_error(canvas.draw(triangles, picture.palette), thumbnail)
+  expected = plain_error(paint.draw(canvas, triangles, picture.palette), thumbnail)
   expect triangles.sum(triangle => thumbnail.error_in(canvas, triangle, picture.palette))
     == expected
 }

@@ -1,0 +1,121 @@
+// Paints a picture's triangles into pixels.
+
+import ./picture { Color }
+import ./raster { Band, Canvas, Offset, Ramp, Side, lanes, offsets_of }
+import ./triangle { Triangle }
+
+// A smaller drawing fits in one core's cache, and moving it to others costs more than it saves.
+const min_shared_bytes = 1_500_000
+const strips = 16
+
+// Returns rows of red, green, blue and alpha bytes.
+pub fn draw(canvas: Canvas, triangles: [Triangle], palette: [Color]) -> List<u8> {
+  claim result.size == 4 * canvas.width * canvas.height
+
+  row_size = 4 * canvas.width
+  var pixels = List.filled(row_size * canvas.height, u8(0))
+  if pixels.size < min_shared_bytes {
+    paint_rows(canvas, edit pixels, 0, triangles, palette)
+  } else {
+    pixels.parallel_chunks(row_size * canvas.height.ceil_div(strips), (start, edit strip) => {
+      paint_rows(canvas, edit strip, start / row_size, triangles, palette)
+    })
+  }
+
+  pixels
+}
+
+// Paints whole rows, starting with row `first` of the canvas.
+simd fn paint_rows(
+  canvas: Canvas,
+  edit pixels: [u8],
+  first: Offset,
+  triangles: [Triangle],
+  palette: [Color],
+) {
+  end: Offset = first + pixels.size / (4 * canvas.width)
+  for triangle in triangles {
+    bottom = canvas.first_rows[max(triangle.b.y, triangle.c.y)]
+    if (bottom <= first) | (canvas.first_rows[triangle.a.y] >= end) { continue }
+    ramps = canvas.blend(triangle, palette)
+    offsets = offsets_of(ramps)
+    canvas.each_band(triangle, first, end, band => {
+      paint_band(
+        edit pixels[4 * canvas.width * (band.top - first)..],
+        canvas.width,
+        band,
+        ramps,
+        offsets,
+      )
+    })
+  }
+}
+
+// The pixels start with the band's first row.
+inline fn paint_band(
+  edit pixels: [u8],
+  width: Side,
+  band: Band,
+  ramps: [Ramp; 3],
+  offsets: [[u32; lanes]; 3],
+) {
+  starts = band.starts(ramps)
+  var firsts = [u32(0); lanes], counts = [i32(0); lanes]
+  for k in 0..lanes {
+    firsts[k] = 4 * (u32(k) * u32(width) + u32(band.from[k]))
+    counts[k] = band.to[k] - band.from[k]
+  }
+
+  // A counted loop would be unrolled, which is slower.
+  var rows = u32((1 << band.size) - 1)
+  while rows != 0 {
+    row = rows.trailing_zeros() % lanes
+    rows &= rows - 1
+    var values = offsets, at = Int(firsts[row]), left = Int(counts[row])
+    for channel in 0..3 {
+      for edit value in values[channel] { value +%= starts[channel][row] }
+    }
+
+    while left > lanes {
+      edit vector = pixels[at..at + 4 * lanes]
+      for k in 0..lanes { vector.store_le32(4 * k, pixel_at(values, k)) }
+      for channel in 0..3 {
+        for edit value in values[channel] { value +%= ramps[channel].per_column *% lanes }
+      }
+
+      at += 4 * lanes
+      left -= lanes
+    }
+
+    // A whole vector would run past the last pixel.
+    if at > pixels.size - 4 * lanes {
+      var value = [values[0][0], values[1][0], values[2][0]]
+      while left > 0 {
+        pixels.store_le32(at, pixel_of(value[0], value[1], value[2]))
+        for channel in 0..3 { value[channel] +%= ramps[channel].per_column }
+        (at, left) = (at + 4, left - 1)
+      }
+
+      continue
+    }
+
+    // The pixels past the span's end are put back as they were.
+    edit vector = pixels[at..at + 4 * lanes]
+    var merged = [u32(0); lanes]
+    for k in 0..lanes {
+      kept = vector.load_le32(4 * k)
+      painted = pixel_at(values, k)
+      merged[k] = if i32(k) < i32(left) { painted } else { kept }
+    }
+
+    for k in 0..lanes { vector.store_le32(4 * k, merged[k]) }
+  }
+}
+
+inline fn pixel_at(values: [[u32; lanes]; 3], k: Int) -> u32 {
+  pixel_of(values[0][k], values[1][k], values[2][k])
+}
+
+inline fn pixel_of(red: u32, green: u32, blue: u32) -> u32 {
+  (red >> 24) | ((green >> 16) & 0xff00) | ((blue >> 8) & 0xff_0000) | 0xff00_0000
+}

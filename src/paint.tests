@@ -1,0 +1,28 @@
+import ./picture { Grid, Picture }
+import ./plain_raster
+import ./samples { Percent, random_picture }
+import ./sweep
+
+type SmallSide = Int where 1 <= it <= 70
+
+fn expect_plain_drawing(picture: Picture, width: Side, height: Side) {
+  canvas = Canvas.new(picture.grid, width, height)
+  expect draw(canvas, sweep.triangles(picture.points), picture.palette)
+    == plain_raster.draw(picture, width, height)
+}
+
+test "a drawing has the plain version's pixels" (
+  grid: Grid,
+  percent: Percent,
+  seed: u32,
+  width: SmallSide,
+  height: SmallSide,
+) {
+  expect_plain_drawing(random_picture(grid, 3, percent / 10, seed), width, height)
+}
+
+test "so does one that's large enough to be painted in strips" {
+  (width, height) = each((701, 541), (130_000, 3))
+  expect 4 * width * height >= min_shared_bytes
+  expect_plain_drawing(random_picture(Grid { across: 51, down: 52 }, 3, 4, 1), width, height)
+}
