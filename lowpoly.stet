@@ -10,7 +10,7 @@ import ./src/raster { Canvas, Side }
 import ./src/search
 import ./src/start
 import ./src/sweep
-import ./src/thumbnail { Photo }
+import ./src/photo { Photo }
 
 // The most pixels that a photo or a drawing can have along one side.
 export const max_side = raster.max_side

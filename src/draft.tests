@@ -1,7 +1,7 @@
 import random
 import ./picture { Point }
 import ./samples { Percent, SmallGrid, decoded_error, noise, random_picture }
-import ./thumbnail { Photo }
+import ./photo { Photo }
 
 fn random_move(picture: Picture, edit rng: random.Rng) -> Move {
   anywhere = picture.grid.point_at(rng.below(picture.grid.places()), u8(rng.below(4)))

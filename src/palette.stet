@@ -1,7 +1,8 @@
 // Chooses the palette that the search starts from.
 
+import ./photo { Rgb }
 import ./picture { Color, brightness, max_level }
-import ./thumbnail { Rgb, Thumbnail }
+import ./thumbnail { Thumbnail }
 
 const max_samples = 2000
 const refining_passes = 4

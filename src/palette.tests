@@ -1,4 +1,4 @@
-import ./thumbnail { Photo }
+import ./photo { Photo }
 
 fn thumbnail_of(pixels: [u8]) -> Thumbnail {
   Thumbnail.of(

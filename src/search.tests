@@ -1,5 +1,5 @@
 import ./samples { decoded_error, noise }
-import ./thumbnail { Photo }
+import ./photo { Photo }
 
 // A real search repeats triangles all the time, so this is what tries the memo.
 test "after a search, the error that it was going by is the decoded string's" {

@@ -6,9 +6,10 @@
 import ./draft { Draft }
 import ./format
 import ./palette
+import ./photo { Photo, Rgb }
 import ./picture { Cells, Grid, Line, Picture, Point, ShadeBits, max_cells }
 import ./raster { Side }
-import ./thumbnail { Photo, Rgb, Thumbnail }
+import ./thumbnail { Thumbnail }
 
 // The length of a single color on a grid of one cell.
 pub const min_length = 7

@@ -1,19 +1,14 @@
 // A small copy of the photo, which the search compares its picture with.
 
-import ./raster { Canvas, Side }
+import ./photo { Photo, Rgb }
 import ./picture { Color }
+import ./raster { Canvas }
 import ./triangle { Triangle }
 
 // The error is summed in 32-bit lanes. One lane sees at most 256 * 256 / lanes pixels of a
 // triangle, and each adds less than 2^18.
 const lanes = 8
 pub type ThumbnailSide = Int where 1 <= it <= 256
-
-pub type Rgb = [u8; 3]
-
-// Rows of red, green and blue bytes. If there's a fourth channel it's alpha, not premultiplied.
-pub data Photo { pixels: [u8], width: Side, height: Side, channels: Int }
-  where 3 <= channels <= 4 and pixels.size == channels * width * height
 
 // A pixel has red in its lowest byte. Spare pixels at the end let a vector be read from anywhere.
 pub type Thumbnail {
@@ -29,65 +24,9 @@ pub fn Thumbnail.of(
   width: ThumbnailSide,
   height: ThumbnailSide,
 ) -> Thumbnail {
-  row_size = photo.width * photo.channels
-  var pixels = List<u32>(), sums = List.filled(row_size, u32(0))
-  for row in 0..height {
-    (top, bottom) = box(row, height, photo.height)
-    sums.fill(0)
-    for source in top..bottom {
-      line = photo.pixels[source * row_size..(source + 1) * row_size]
-      if photo.channels == 3 {
-        add_opaque(line, edit sums)
-      } else {
-        add_over(line, background, edit sums)
-      }
-    }
-
-    for column in 0..width {
-      (left, right) = box(column, width, photo.width)
-      count = (right - left) * (bottom - top)
-      var pixel: u32 = 0
-      for channel in 0..3 {
-        var total = 0
-        for source in left..right { total += sums[source * photo.channels + channel] }
-        pixel |= u32((total + count / 2) / count) << (8 * channel)
-      }
-
-      pixels.push(pixel)
-    }
-  }
-
-  pixels.grow_by(lanes, 0)
+  var pixels = List.filled(width * height + lanes, u32(0))
+  photo.shrink_into(edit pixels[..width * height], width, background)
   Thumbnail { width, height, pixels }
-}
-
-// The photo's rows or columns that one of the thumbnail's stands for. A small photo repeats them.
-fn box(index: Int, count: ThumbnailSide, photo_count: Side) -> (Int, Int) {
-  if photo_count < count {
-    nearest = (2 * index + 1) * photo_count / (2 * count)
-    return (nearest, nearest + 1)
-  }
-
-  (index * photo_count / count, (index + 1) * photo_count / count)
-}
-
-// A sum has at most 2^20 bytes in it, so it can't wrap. The operator only spares the guard.
-simd fn add_opaque(line: [u8], edit sums: [u32]) {
-  require sums.size == line.size
-
-  for at, value in line { sums[at] = sums[at] +% u32(value) }
-}
-
-simd fn add_over(line: [u8], background: Rgb, edit sums: [u32]) {
-  require sums.size == line.size
-
-  for index in 0..line.size / 4 {
-    alpha = u32(line[4 * index + 3])
-    for channel in 0..3 {
-      mixed = u32(line[4 * index + channel]) * alpha + u32(background[channel]) * (255 - alpha)
-      sums[4 * index + channel] = sums[4 * index + channel] +% (mixed + 127) / 255
-    }
-  }
 }
 
 pub fn Thumbnail.color_at(self, column: Int, row: Int) -> Rgb {

@@ -1,0 +1,134 @@
+// The caller's photo, and how it's shrunk.
+
+import ./raster { Offset, Side }
+
+pub type Rgb = [u8; 3]
+
+// Rows of red, green and blue bytes. If there's a fourth channel it's alpha, not premultiplied.
+pub data Photo { pixels: [u8], width: Side, height: Side, channels: Int }
+  where 3 <= channels <= 4 and pixels.size == channels * width * height
+
+// Bytes are summed down the rows in 16 bits, which is room for this many.
+const max_summed_rows = 256
+const lanes = 32
+
+// Each core reads a strip of the photo, as one core alone can't keep the memory busy.
+const max_strips = 16
+const min_strip_rows = 16
+
+// Makes each pixel the mean of a box of the photo's, with red in its lowest byte.
+pub fn Photo.shrink_into(self, edit pixels: [u32], width: Side, background: Rgb) {
+  height = pixels.size / width
+  strips = (@height / min_strip_rows).clamp(1, max_strips)
+  boxes = List.filled_by(width, column => box(column, width, @width))
+  pixels.parallel_chunks(width * height.ceil_div(strips), (start, edit strip) => {
+    // The spare sum lets the last pixel be read as four channels.
+    var sums = List.filled(@width * @channels + 1, u16(0))
+    var totals = List.filled(width, [0; 4])
+    for row in 0..strip.size / width {
+      rows = box(start / width + row, height, @height)
+      @shrink_row(edit strip.chunk(row, width), rows, boxes, background, edit sums, edit totals)
+    }
+  })
+}
+
+// The photo's rows or columns that one of the small copy's stands for.
+data Range { from: Offset, to: Offset }
+
+// A small photo repeats its rows and columns.
+fn box(index: Int, count: Int, photo_count: Side) -> Range {
+  if photo_count < count {
+    nearest = (2 * index + 1) * photo_count / (2 * count)
+    return Range { from: nearest, to: nearest + 1 }
+  }
+
+  Range { from: index * photo_count / count, to: (index + 1) * photo_count / count }
+}
+
+simd fn Photo.shrink_row(
+  self,
+  edit pixels: [u32],
+  rows: Range,
+  boxes: [Range],
+  background: Rgb,
+  edit sums: [u16],
+  edit totals: [[Int; 4]],
+) {
+  row_size = @width * @channels
+  totals.fill([0; 4])
+  for top in rows.from..rows.to by max_summed_rows {
+    sums.fill(0)
+    for row in top..min(top + max_summed_rows, rows.to) {
+      rest = @pixels[row * row_size..]
+      if @channels == 3 {
+        add_opaque(rest, edit sums[..row_size])
+      } else {
+        add_over(rest, background, edit sums[..row_size])
+      }
+    }
+
+    for column, range in boxes {
+      // A box has at most 2^20 sums, so these can't wrap.
+      var total = totals[column]
+      for source in range.from..range.to {
+        four = sums[source * @channels..][..4]
+        for channel in 0..4 { total[channel] +%= Int(four[channel]) }
+      }
+
+      totals[column] = total
+    }
+  }
+
+  for column, range in boxes {
+    count = (range.to - range.from) * (rows.to - rows.from)
+    var pixel: u32 = 0
+    for channel in 0..3 {
+      pixel |= u32(u8((totals[column][channel] + count / 2) / count)) << (8 * channel)
+    }
+
+    pixels[column] = pixel
+  }
+}
+
+// How many bytes ahead the photo is fetched. The processor doesn't look past a page by itself.
+const lookahead = 2048
+
+// Adds the first of the bytes, one to each sum. No sum can wrap, given max_summed_rows.
+inline fn add_opaque(bytes: [u8], edit sums: [u16]) {
+  require sums.size <= bytes.size
+
+  var at = 0
+  while at + 2 * lanes <= sums.size {
+    bytes.prefetch(at + lookahead)
+    for k in 0..2 * lanes { sums[at + k] +%= u16(bytes[at + k]) }
+    at += 2 * lanes
+  }
+
+  for last in at..sums.size { sums[last] +%= u16(bytes[last]) }
+}
+
+// The same for a photo with alpha. Its own sums, in the fourth channel, aren't used.
+inline fn add_over(bytes: [u8], background: Rgb, edit sums: [u16]) {
+  require sums.size <= bytes.size
+
+  var behind = [u8(0); lanes], at = 0
+  for k in 0..lanes {
+    behind[k] = if k % 4 < 3 { background[k % 4] } else { 0 }
+  }
+
+  while at + lanes <= sums.size {
+    bytes.prefetch(at + lookahead)
+    var values = [u8(0); lanes]
+    for k in 0..lanes { values[k] = bytes[at + k] }
+    for k in 0..lanes { sums[at + k] +%= mix(values[k], values[k | 3], behind[k]) }
+    at += lanes
+  }
+
+  for last in at..sums.size {
+    sums[last] +%= mix(bytes[last], bytes[last | 3], behind[last % 4])
+  }
+}
+
+inline fn mix(value: u8, alpha: u8, behind: u8) -> u16 {
+  (u16(value) * u16(alpha) + u16(behind) * u16(255 - alpha) + 127) / 255
+}
