@@ -66,8 +66,7 @@ inline fn paint_band(
     counts[k] = band.to[k] - band.from[k]
   }
 
-  // A counted loop would be unrolled, which is slower.
-  var rows = u32((1 << band.size) - 1)
+  var rows = band.rows()
   while rows != 0 {
     row = rows.trailing_zeros() % lanes
     rows &= rows - 1

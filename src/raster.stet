@@ -59,6 +59,9 @@ pub type BandSize = Int where 0 <= it <= lanes
 pub type Column = i32 where 0 <= it <= max_side
 pub type Columns = [Column; lanes]
 
+// A bit for each of its rows. Loop over these, as a counted loop gets unrolled, which is slower.
+pub inline fn Band.rows(self) -> u32 { u32((1 << @size) - 1) }
+
 // In a row, the first pixel whose center is on or right of an edge is the whole part of
 // start + slope * row.
 data Edge { start: F64, slope: F64 }
@@ -195,10 +198,4 @@ pub inline fn Band.starts(self, ramps: [Ramp; 3]) -> [[u32; lanes]; 3] {
   }
 
   starts
-}
-
-pub inline fn Canvas.each_span(self, triangle: Triangle, visit: fn(Int, Int, Int)) {
-  @each_band(triangle, 0, @height, band => {
-    for k in 0..band.size { visit(band.top + k, band.from[k], band.to[k]) }
-  })
 }

@@ -6,6 +6,12 @@ import ./samples { Percent, SmallGrid, random_picture }
 
 type SmallSide = Int where 1 <= it <= 40
 
+fn Canvas.each_span(self, triangle: Triangle, visit: fn(Int, Int, Int)) {
+  @each_band(triangle, 0, @height, band => {
+    for k in 0..band.size { visit(band.top + k, band.from[k], band.to[k]) }
+  })
+}
+
 fn expect_each_pixel_once(picture: Picture, width: Side, height: Side) {
   canvas = Canvas.new(picture.grid, width, height)
   var coats = List.filled(width * height, 0)

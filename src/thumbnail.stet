@@ -1,13 +1,11 @@
 // A small copy of the photo, which the search compares its picture with.
 
+import masks
 import ./photo { Photo, Rgb }
 import ./picture { Color }
-import ./raster { Canvas }
+import ./raster { Canvas, lanes, offsets_of }
 import ./triangle { Triangle }
 
-// The error is summed in 32-bit lanes. One lane sees at most 256 * 256 / lanes pixels of a
-// triangle, and each adds less than 2^18.
-const lanes = 8
 pub type ThumbnailSide = Int where 1 <= it <= 256
 
 // A pixel has red in its lowest byte. Spare pixels at the end let a vector be read from anywhere.
@@ -41,38 +39,75 @@ pub simd fn Thumbnail.error_in(self, canvas: Canvas, triangle: Triangle, palette
   require canvas.width == @width, canvas.height == @height
 
   ramps = canvas.blend(triangle, palette)
-  var sums = [u32(0); lanes], offsets = [[u32(0); lanes]; 3]
-  for channel in 0..3 {
-    for k in 0..lanes { offsets[channel][k] = ramps[channel].per_column *% u32(k) }
-  }
+  offsets = offsets_of(ramps)
 
-  canvas.each_span(triangle, (row, from, to) => {
-    var column = from
+  // A lane sees at most 256 * 256 / lanes pixels, and each adds less than 2^18, so none wraps.
+  var sums = [i32(0); lanes]
+  canvas.each_band(triangle, 0, @height, band => {
+    var starts = band.starts(ramps), firsts = [u32(0); lanes], counts = [i32(0); lanes]
+    for k in 0..lanes {
+      firsts[k] = (u32(band.top) + u32(k)) * u32(@width) + u32(band.from[k])
+      counts[k] = band.to[k] - band.from[k]
+    }
 
-    // The first vector is read even if the span is empty, which saves a branch that's hard to
-    // predict.
+    // Each pass takes the next vector of the rows that have pixels left. Most need just one.
+    var rows = band.rows()
     loop {
-      wanted = @pixels[row * @width + column..][..lanes]
-      left = i32.wrap(to - column)
-      var squares = [u32(0); lanes]
-      for channel in 0..3 {
-        start = ramps[channel].at(row, column)
+      var waiting = rows
+      while waiting != 0 {
+        row = waiting.trailing_zeros() % lanes
+        waiting &= waiting - 1
+        var values = copy offsets
+        for channel in 0..3 {
+          for edit value in values[channel] { value +%= starts[channel][row] }
+        }
+
+        at = Int(firsts[row])
+        misses = squared_misses(values, @pixels[at..at + lanes])
         for k in 0..lanes {
-          miss = ((start +% offsets[channel][k]) >> 24) -% ((wanted[k] >> (8 * channel)) & 255)
-          squares[k] = squares[k] +% miss *% miss
+          sums[k] = if i32(k) < counts[row] { sums[k] +% misses[k] } else { sums[k] }
         }
       }
 
+      rows &= u32(masks.bitmask_x16(k => counts[k] > lanes))
+      if rows == 0 { break }
       for k in 0..lanes {
-        sums[k] = sums[k] +% if i32(k) < left { squares[k] } else { 0 }
+        counts[k] -%= lanes
+        firsts[k] +%= lanes
+        for channel in 0..3 { starts[channel][k] +%= ramps[channel].per_column *% lanes }
       }
-
-      column += lanes
-      if column >= to { break }
     }
   })
 
   var total = 0
   for k in 0..lanes { total += sums[k] }
   total
+}
+
+// Works on two 16-bit channels in each lane, which one instruction squares and adds.
+inline fn squared_misses(values: [[u32; lanes]; 3], wanted: [u32]) -> [i32; lanes] {
+  require wanted.size == lanes
+
+  var red_blue = [u32(0); lanes], green = [u32(0); lanes], pixels = [u32(0); lanes]
+  for k in 0..lanes {
+    red_blue[k] = (values[0][k] >> 24) | ((values[2][k] >> 8) & 0xff_0000)
+    green[k] = values[1][k] >> 24
+    pixels[k] = wanted[k]
+  }
+
+  var outer = [i16(0); 2 * lanes], inner = [i16(0); 2 * lanes]
+  for k in 0..2 * lanes {
+    outer[k] = i16.wrap(half(red_blue, k) -% (half(pixels, k) & 255))
+    inner[k] = i16.wrap(half(green, k) -% (half(pixels, k) >> 8))
+  }
+
+  var misses = [i32(0); lanes]
+  for k in 0..lanes { misses[k] = squares(outer, k) +% squares(inner, k) }
+  misses
+}
+
+inline fn half(words: [u32; lanes], k: Int) -> u16 { u16.wrap(words[k / 2] >> (16 * (k % 2))) }
+
+inline fn squares(halves: [i16; 2 * lanes], k: Int) -> i32 {
+  i32(halves[2 * k]) * i32(halves[2 * k]) +% i32(halves[2 * k + 1]) * i32(halves[2 * k + 1])
 }
