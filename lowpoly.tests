@@ -1,3 +1,4 @@
+import ./bench/product as catalog
 import ./src/picture { Grid }
 import ./src/samples { noise, random_picture }
 
@@ -142,4 +143,17 @@ test "a stored string still draws the same pixels" {
   mug = "ChYne8DCP9lUYhgPiBlvUC0-MkdrUqQlhg5VKICTy2xAEL3EOHMiFTgK3qPQMEGA"
   expect [(32, 24), (401, 299), (3, 1000)].map(((w, h)) => fingerprint(draw(mug, w, h)))
     == [318672637, 3228598008, 2056088309]
+}
+
+// These came from the version before any tuning. A better search may change them, but a faster one
+// mustn't.
+test "a catalog's photos get the strings that they always did" {
+  (seed, backdrop, max_length, expected) = each(
+    (1, catalog.Backdrop.white, 200, 1802247092),
+    (2, catalog.Backdrop.light_gray, 64, 1058645131),
+    (3, catalog.Backdrop.busy, 400, 2260823604),
+    (4, catalog.Backdrop.transparent, 130, 2565161493),
+  )
+  photo = catalog.photo(seed, 240, 180, backdrop)
+  expect fingerprint(encode(photo.pixels, 240, 180, max_length, Options { rounds: 3 })) == expected
 }

@@ -1,3 +1,4 @@
+import ./plain_search
 import ./samples { decoded_error, noise }
 import ./photo { Photo }
 
@@ -11,4 +12,28 @@ test "after a search, the error that it was going by is the decoded string's" {
     expect draft.error == decoded_error(draft.picture, draft.scorer.thumbnail)
     expect draft.error <= before
   }
+}
+
+type SmallSide = Int where 1 <= it <= 14
+type ShortLength = Int where 7 <= it <= 70
+
+fn expect_plain_search(photo: Photo, max_length: Int, rounds: Size) {
+  var draft = start.first_draft(photo, [255, 255, 255], max_length)
+  var plain = copy draft
+  improve(edit draft, rounds)
+  plain_search.improve(edit plain, rounds)
+  expect draft.picture == plain.picture
+}
+
+// Few levels leave flat areas, where moves tie, and faint ones leave it to rounding.
+test "the search keeps the moves that the plain one does" (
+  width: SmallSide,
+  height: SmallSide,
+  max_length: ShortLength,
+  look: u8,
+  seed: u32,
+) {
+  mask = u8([0xff, 0x80, 0x0f][look % 3])
+  pixels = noise(3 * width * height, seed).map(value => value & mask)
+  expect_plain_search(Photo { pixels, width, height, channels: 3 }, max_length, 2)
 }
