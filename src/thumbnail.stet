@@ -34,6 +34,14 @@ pub fn Thumbnail.color_at(self, column: Int, row: Int) -> Rgb {
   [red, green, blue]
 }
 
+// The pixels from this one on. They may run into the next row, or past the last.
+pub inline fn Thumbnail.vector_at(self, column: Int, row: Int) -> [u32; lanes] {
+  source = @pixels[row * @width + column..][..lanes]
+  var vector = [u32(0); lanes]
+  for k in 0..lanes { vector[k] = source[k] }
+  vector
+}
+
 // The sum of squared differences between the pixels that a triangle paints and the thumbnail's.
 pub simd fn Thumbnail.error_in(self, canvas: Canvas, triangle: Triangle, palette: [Color]) -> Int {
   require canvas.width == @width, canvas.height == @height

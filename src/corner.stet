@@ -1,0 +1,54 @@
+// A point with its actual color, in one word. The search handles these in place of points, since
+// they're quick to copy, to compare and to put in vectors.
+
+import ./picture { Color, Level, Line, Point }
+import ./triangle { Triangle }
+
+// The point's rank is in the high half, and its red, green and blue are in the low 15 bits.
+pub type Corner = u32
+
+// The corners go clockwise, and may start anywhere.
+pub type Face = [Corner; 3]
+
+pub type Rank = Int where 0 <= it < 4096
+
+pub inline fn of(point: Point, palette: [Color]) -> Corner {
+  painted(u32(point.rank()) << 16, palette[point.shade])
+}
+
+pub inline fn painted(corner: Corner, color: Color) -> Corner {
+  (corner & 0xffff_0000) | u32(color[0]) | (u32(color[1]) << 5) | (u32(color[2]) << 10)
+}
+
+pub inline fn face_of(triangle: Triangle, palette: [Color]) -> Face {
+  [of(triangle.a, palette), of(triangle.b, palette), of(triangle.c, palette)]
+}
+
+pub inline fn rank_of(corner: Corner) -> Rank { Int((corner >> 16) & 0xfff) }
+
+pub inline fn x_of(corner: Corner) -> Line { u8((corner >> 16) & 63) }
+
+pub inline fn y_of(corner: Corner) -> Line { u8((corner >> 22) & 63) }
+
+pub type Channel = Int where 0 <= it < 3
+
+pub inline fn level_of(corner: Corner, channel: Channel) -> Level {
+  u8((corner >> (5 * channel)) & 31)
+}
+
+// The corner's place, with any shade.
+pub inline fn point_of(corner: Corner, shade: u8 = 0) -> Point {
+  Point { x: x_of(corner), y: y_of(corner), shade }
+}
+
+// A face as a triangle, with a palette of its three colors.
+pub inline fn unpack(face: Face) -> (Triangle, [Color; 3]) {
+  (
+    Triangle.of(point_of(face[0], 0), point_of(face[1], 1), point_of(face[2], 2)),
+    [color_of(face[0]), color_of(face[1]), color_of(face[2])],
+  )
+}
+
+inline fn color_of(corner: Corner) -> Color {
+  [level_of(corner, 0), level_of(corner, 1), level_of(corner, 2)]
+}
