@@ -10,6 +10,11 @@ pub type Corner = u32
 // The corners go clockwise, and may start anywhere.
 pub type Face = [Corner; 3]
 
+// The ranks of two points: the one that it's from in the high half, and the one it goes to.
+pub type Edge = u32
+
+pub inline fn edge(from: Corner, to: Corner) -> Edge { (from & 0xffff_0000) | (to >> 16) }
+
 pub type Rank = Int where 0 <= it < 4096
 
 pub inline fn of(point: Point, palette: [Color]) -> Corner {

@@ -53,6 +53,19 @@ pub fn length_of(picture: Picture) -> Size {
   (header_bits + color_bits * picture.palette.size + point_bits).ceil_div(6)
 }
 
+// False if the string would be too long with one more point, wherever that went. It would split a
+// gap, which saves at most one of the ones.
+pub fn may_fit_another(picture: Picture, max_length: Int) -> Bool {
+  gaps = gaps_in(picture)
+  fixed_bits =
+    header_bits + color_bits * picture.palette.size + picture.shade_bits * (picture.points.size + 1)
+  for gap_bits in 0..=7 {
+    if (fixed_bits + gaps_size(gaps, gap_bits) + gap_bits).ceil_div(6) <= max_length { return true }
+  }
+
+  false
+}
+
 pub fn write(picture: Picture) -> Text {
   claim result.size == length_of(picture)
   claim bits.is_safe(result.bytes)

@@ -1,5 +1,5 @@
 import ./picture { ShadeBits }
-import ./samples { Percent, random_picture }
+import ./samples { Percent, SmallGrid, random_picture }
 
 test "the format, worked by hand" {
   corners = [(0, 0, 0), (2, 0, 1), (0, 1, 1), (2, 1, 0)]
@@ -50,4 +50,21 @@ test "a refusal says what's wrong" {
 test "padding has to be zeros" {
   expect read("ABBAAAA") succeeds
   expect read("ABBAAAB") fails :trailing_data
+}
+
+test "a string that's said to be full has no room for a point anywhere" (
+  grid: SmallGrid,
+  shade_bits: ShadeBits,
+  percent: Percent,
+  seed: u32,
+) {
+  picture = random_picture(grid, shade_bits, percent, seed)
+  for place in 0..grid.places() {
+    point = grid.point_at(place, 0)
+    if picture.is_free(point) {
+      expect may_fit_another(picture, write(picture.after(:add(point))).size)
+    }
+  }
+
+  expect not may_fit_another(picture, length_of(picture) - 1)
 }

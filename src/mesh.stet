@@ -4,22 +4,30 @@
 // changes away. Triangles don't know their neighbors. The ones that a point affects are found by
 // testing it against every circle, in vectors, which is quick for the few hundred of a placeholder.
 
-import ./picture { Picture, Point }
+import masks
+import ./picture { Picture, Point, max_cells }
 import ./triangle { Circle, Triangle, turn }
 
-const lanes = 32
+const lanes = 64
 
 // A triangle's slot is its position in the list. The circles are in the same order.
-pub type Mesh { pub readonly triangles: List<Triangle>, circles: List<CircleBlock> }
+pub type Mesh {
+  pub readonly triangles: List<Triangle> = [],
+  pub readonly circles: List<Circle> = [],
+  disks: List<DiskBlock> = [],
+  taken: [u64; max_cells + 1] = [0; max_cells + 1],  // For each line, a bit for each point on it.
+}
 
-// No point reaches the circles past the last triangle.
-const no_circle = Circle { squares: 0, along_x: 0, along_y: 0, constant: 1 }
+// A disk has all of a circle in it, with a margin for rounding.
+data Disk { x: F32, y: F32, radius: F32 }
 
-type CircleBlock {
-  squares: [i32; lanes] = [no_circle.squares; lanes],
-  along_x: [i32; lanes] = [no_circle.along_x; lanes],
-  along_y: [i32; lanes] = [no_circle.along_y; lanes],
-  constant: [i32; lanes] = [no_circle.constant; lanes],
+// No point reaches the disks past the last triangle.
+const no_disk = Disk { x: -100.0, y: 0.0, radius: 0.0 }
+
+type DiskBlock {
+  x: [F32; lanes] = [no_disk.x; lanes],
+  y: [F32; lanes] = [no_disk.y; lanes],
+  radius: [F32; lanes] = [no_disk.radius; lanes],
 }
 
 // The slots of the triangles that a change takes out, and the triangles that cover the same ground.
@@ -49,7 +57,7 @@ pub fn Patch.splice<T: Copy + Owned>(self, edit items: List<T>, added: [T]) {
 pub fn Mesh.of(picture: Picture) -> Mesh {
   corners = picture.points.filter(point => picture.grid.is_corner(point))
   [top_left, top_right, bottom_left, bottom_right] = corners else panic("a grid has four corners")
-  var mesh = Mesh { triangles: [], circles: [] }, patch = Patch.new()
+  var mesh = Mesh {}, patch = Patch.new()
   patch.added.push(Triangle.of(top_left, top_right, bottom_right))
   patch.added.push(Triangle.of(top_left, bottom_right, bottom_left))
   mesh.apply(patch)
@@ -64,40 +72,54 @@ pub fn Mesh.of(picture: Picture) -> Mesh {
 }
 
 pub fn Mesh.apply(edit self, patch: Patch) {
-  size_before = @triangles.size
-  patch.splice(edit @triangles, patch.added)
-  @circles.grow_to(max(@circles.size, @triangles.size.ceil_div(lanes)), CircleBlock {})
-  for slot in patch.removed { @refresh_circle(slot) }
-  for slot in size_before - patch.removed.size..max(size_before, @triangles.size) {
-    @refresh_circle(slot)
+  for slot in reverse patch.removed.sorted() {
+    for point in @triangles.swap_remove(slot).corners() { @taken[point.y] &= ~(u64(1) << point.x) }
+    _ = @circles.swap_remove(slot)
+    last = @triangles.size
+    @put_disk(slot, @disks[last / lanes].at(last % lanes))
+    @put_disk(last, no_disk)
+  }
+
+  for triangle in patch.added {
+    for point in triangle.corners() { @taken[point.y] |= u64(1) << point.x }
+    if @triangles.size == lanes * @disks.size { @disks.push(DiskBlock {}) }
+    circle = triangle.circle()
+    @put_disk(@triangles.size, disk_around(circle, triangle.a))
+    @triangles.push(triangle)
+    @circles.push(circle)
   }
 }
 
-fn Mesh.refresh_circle(edit self, slot: Size) {
-  circle = if slot < @triangles.size { @triangles[slot].circle() } else { no_circle }
-  edit block = @circles[slot / lanes]
-  block.squares[slot % lanes] = circle.squares
-  block.along_x[slot % lanes] = circle.along_x
-  block.along_y[slot % lanes] = circle.along_y
-  block.constant[slot % lanes] = circle.constant
+// The floats here and in find_reaching are off by a few parts in 2^24 of the radius and the grid.
+inline fn disk_around(circle: Circle, corner: Point) -> Disk {
+  scale = -0.5 / F32(circle.squares)
+  (x, y) = (F32(circle.along_x) * scale, F32(circle.along_y) * scale)
+  (right, down) = (F32(corner.x) - x, F32(corner.y) - y)
+  Disk { x, y, radius: (right * right + down * down).sqrt() * 1.000_01 + 0.001 }
 }
 
-// Lists the slots of the circles that have the point in them or on them.
-simd fn find_reaching(circles: [CircleBlock], point: Point, edit found: List<Size>) {
+inline fn DiskBlock.at(self, k: Int) -> Disk { Disk { x: @x[k], y: @y[k], radius: @radius[k] } }
+
+inline fn Mesh.put_disk(edit self, slot: Size, disk: Disk) {
+  edit block = @disks[slot / lanes]
+  block.x[slot % lanes] = disk.x
+  block.y[slot % lanes] = disk.y
+  block.radius[slot % lanes] = disk.radius
+}
+
+pub fn Mesh.is_free(self, point: Point) -> Bool { (@taken[point.y] >> point.x) & 1 == 0 }
+
+// Lists the slots of the circles that have the point in them or on them, and perhaps a few more.
+// With `or_neighbors`, any of the eight places around it will do too.
+pub inline fn Mesh.find_reaching(self, point: Point, or_neighbors: Bool, edit found: List<Size>) {
   found.clear()
-  x = i32(point.x)
-  y = i32(point.y)
-  squares = i32(point.squares())
-  for index, block in circles {
-    var reaching: u32 = 0
-    for k in 0..lanes {
-      // Each term is below 2^28, so nothing wraps. These operators only spare the guards.
-      power = block.squares[k] *% squares
-        +% block.along_x[k] *% x
-        +% block.along_y[k] *% y
-        +% block.constant[k]
-      reaching |= if power <= 0 { u32(1) << k } else { 0 }
-    }
+  (x, y) = (F32(point.x), F32(point.y))
+  margin: F32 = if or_neighbors { 1.415 } else { 0.0 }
+  for index, block in @disks {
+    var reaching = masks.bitmask_x64(k => {
+      (right, down, reach) = (block.x[k] - x, block.y[k] - y, block.radius[k] + margin)
+      right * right + down * down <= reach * reach
+    })
 
     while reaching != 0 {
       found.push(index * lanes + reaching.trailing_zeros())
@@ -108,13 +130,13 @@ simd fn find_reaching(circles: [CircleBlock], point: Point, edit found: List<Siz
 
 // Extends a patch so that it also adds a point, at a place that the patched mesh has free. It takes
 // out the triangles that the point displaces, and joins the point to the rim of the hole.
-pub fn Mesh.plan_insertion(self, point: Point, edit patch: Patch) {
+pub simd fn Mesh.plan_insertion(self, point: Point, edit patch: Patch) {
   patch.rim.clear()
   for index in reverse 0..patch.added.size {
     if patch.added[index].is_displaced_by(point) { patch.open(patch.added.swap_remove(index)) }
   }
 
-  find_reaching(@circles, point, edit patch.found)
+  @find_reaching(point, false, edit patch.found)
   for index in 0..patch.found.size {
     slot = patch.found[index]
     if not patch.removed.has(slot) and @triangles[slot].is_displaced_by(point) {
@@ -189,9 +211,9 @@ pub fn Mesh.plan_redrawing(self, shade: u8, edit patch: Patch) {
 }
 
 // Starts a patch that takes out the triangles with a corner at the point.
-fn Mesh.take_triangles_at(self, point: Point, edit patch: Patch) {
+simd fn Mesh.take_triangles_at(self, point: Point, edit patch: Patch) {
   patch.clear()
-  find_reaching(@circles, point, edit patch.found)
+  @find_reaching(point, false, edit patch.found)
   for slot in patch.found {
     if @triangles[slot].corners().any(corner => corner.is_at(point)) { patch.removed.push(slot) }
   }

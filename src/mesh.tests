@@ -92,6 +92,10 @@ test "the triangles follow the rule after any changes" (
 ) {
   edit_at_random(grid, percent, seed, (mesh, points) => {
     expect in_order(mesh.triangles) == plain_triangles(points)
+    for place in 0..grid.places() {
+      point = grid.point_at(place, 0)
+      expect mesh.is_free(point) == not points.any(other => other.is_at(point))
+    }
   })
 }
 

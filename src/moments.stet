@@ -1,88 +1,48 @@
-// Puts bounds on a triangle's error without drawing it.
-//
-// Before it's rounded, a triangle's color is a plane, so its error is a polynomial in a few sums
-// over its pixels: the moments. A table has those sums along each row, which leaves one lookup for
-// each row of each edge. Rounding then moves a pixel by at most half a level, and that gives the
-// bounds.
+// Sums over the pixels of a triangle, from which its error can be bounded without drawing it. A
+// table has those sums along each row of the thumbnail, which leaves one lookup for each row of
+// each edge.
 
-import ./corner { Channel, Corner, Face, level_of, x_of, y_of }
-import ./picture { Grid, max_cells }
-import ./raster { Canvas }
-import ./thumbnail { Thumbnail }
+import ./corner { Edge }
+import ./picture { Grid }
+import ./thumbnail { Thumbnail, side_for }
 
-// Sums over pixels, where x is the column, y is the row, and t is a channel's value less `middle`.
-// They wrap along an edge, but a triangle has little over 2^15 pixels, so its own sums fit.
+// Sums over pixels, where x is the column, y is the row, and t is a channel's value. They wrap, and
+// their user takes differences that fit.
 pub type Moments = [i32; 16]
 
-const count = 0
-const sum_x = 1
-const sum_y = 2
-const sum_xx = 3
-const sum_xy = 4
-const sum_yy = 5
-const sum_t = 6  // This and the next two have one for each channel.
-const sum_xt = 9
-const sum_yt = 12
-const sum_tt = 15  // All three channels together.
+pub const count = 0
+pub const sum_x = 1
+pub const sum_y = 2
+pub const sum_xx = 3
+pub const sum_xy = 4
+pub const sum_yy = 5
+pub const sum_t = 6  // This and the next two have one for each channel.
+pub const sum_xt = 9
+pub const sum_yt = 12
+pub const sum_tt = 15  // All three channels together.
 
-const middle = 128
-
-// How many pixels or triangles are worked on at once.
+// How many pixels, rows, edges or triangles are worked on at once.
 pub const lanes = 16
 
-// An edge is followed in 2^-44ths of a pixel. Its true position in a row is a multiple of more than
-// 2^-21, and the steps lose under 2^-23 in all. So starting 2^-22 to the left gives Canvas's
-// column.
-const fraction_bits = 44
-const nearly_half = (1 << (fraction_bits - 1)) - (1 << (fraction_bits - 22))
+// The thumbnail along one of the grid's sides. These are whole numbers.
+pub data Axis { cells: F32, pixels: F32 }
 
 pub type MomentTable {
+  pub readonly across: Axis,
+  pub readonly down: Axis,
   // For each row, the moments of the pixels to the left of each column and of the row's end.
   sums: List<Moments>,
-  row_size: RowSize,
-  lines: [GridLine; max_cells + 1],
-  // A row is this many of the steps that edges are followed in.
-  steps_per_row: u8,
-  cell_width: F64,
-  cell_height: F64,
-}
-
-type RowSize = Int where 0 <= it <= 257
-
-// What depends on a number from 0 to max_cells.
-data GridLine {
-  // As an x: the line's position.
-  position: Int where 0 <= it <= 257 << fraction_bits = 0,
-  // As a y: the first row at or below the line, and the steps from the line to that row's middle.
-  first_row: RowSize = 0,
-  steps_to_row: u8 = 0,
-  // As an edge's drop: how far a step moves it, for each cell of its run.
-  shift: Int where 0 <= it <= 128 << fraction_bits = 0,
+  row_size: u8,
 }
 
 pub fn MomentTable.new(grid: Grid, thumbnail: Thumbnail) -> MomentTable {
-  (width, height) = (thumbnail.width, thumbnail.height)
-  canvas = Canvas.new(grid, width, height)
-  var lines = [GridLine {}; max_cells + 1]
-  for x in 0..=grid.across {
-    lines[x].position = ((x * width) << fraction_bits) / grid.across + nearly_half
-  }
-
-  for y in 0..=grid.down {
-    lines[y].first_row = canvas.first_rows[y]
-    lines[y].steps_to_row = u8((2 * canvas.first_rows[y] + 1) * grid.down - 2 * y * height)
-    if y > 0 {
-      lines[y].shift = (width << fraction_bits) / (2 * grid.across * height * y)
-    }
-  }
+  require thumbnail.width == side_for(grid.across), thumbnail.height == side_for(grid.down)
 
   MomentTable {
+    across: Axis { cells: F32(grid.across), pixels: F32(thumbnail.width) },
+    down: Axis { cells: F32(grid.down), pixels: F32(thumbnail.height) },
     sums: row_sums(thumbnail),
-    row_size: width + 1,
-    lines,
-    steps_per_row: u8(2 * grid.down),
-    cell_width: F64(width) / F64(grid.across),
-    cell_height: F64(height) / F64(grid.down),
+    row_size: u8(thumbnail.width + 1),
   }
 }
 
@@ -126,7 +86,7 @@ inline fn terms_of(pixels: [u32; lanes], first: u8, row: u8) -> [[i32; lanes]; 1
     terms[sum_yy][k] = y * y
     var squares: i32 = 0
     for channel in 0..3 {
-      t = i32((pixels[k] >> (8 * channel)) & 255) - middle
+      t = i32((pixels[k] >> (8 * channel)) & 255)
       terms[sum_t + channel][k] = t
       terms[sum_xt + channel][k] = x * t
       terms[sum_yt + channel][k] = y * t
@@ -139,31 +99,130 @@ inline fn terms_of(pixels: [u32; lanes], first: u8, row: u8) -> [[i32; lanes]; 1
   terms
 }
 
-// The moments of the pixels to the left of an edge that goes down, or their negative if it goes up.
-// So those of a triangle's edges, taken clockwise, add up to its own.
-pub inline fn MomentTable.along(self, from: Corner, to: Corner) -> Moments {
-  (top, bottom) = (min(from, to), max(from, to))
-  start = @lines[y_of(top)]
-  shift = (Int(x_of(bottom)) - x_of(top)) * @lines[Int(y_of(bottom)) - y_of(top)].shift
+// At the sizes that side_for gives, an edge crosses the middle of a row at a multiple of at least
+// 1 / 3402 of a pixel, and the floats here are off by less than 2^-13. So a position plus this has
+// the column that a Canvas gives as its whole part.
+const nearly_half: F32 = 0.5 - 1.0 / 8192.0
 
-  // The position's whole part is an index into the sums, so each step also goes down a row.
-  step = shift * @steps_per_row + (@row_size << fraction_bits)
-  var position = @lines[x_of(top)].position
-    + shift * start.steps_to_row
-    + ((start.first_row * @row_size) << fraction_bits)
-  var total: Moments = [0; 16]
-  for _ in start.first_row..@lines[y_of(bottom)].first_row {
-    total = plus(total, @sums[position >> fraction_bits])
-    position += step
-  }
+// Rows are added up in threes, which is a cell's height in all but the smallest grids.
+const step = 3
 
-  flip = -i32(from > to)
-  for edit sum in total { sum = (sum ^ flip) -% flip }
-  total
+// How many rows of an edge are listed at once.
+const stride = lanes / step * step
+
+// A thumbnail has at most 189 rows.
+const max_rows = 189
+
+// An edge, and where its moments go.
+pub data Task { edge: Edge, register: u32 }
+
+// Scratch space for sum_edges.
+pub type Walker {
+  // The table's entries that a block of edges goes through, one edge after another.
+  indexes: [u32; lanes * max_rows + lanes] = [0; lanes * max_rows + lanes],
+  // The total of those entries before each step.
+  totals: List<Moments> = List.filled(lanes * max_rows / step + 1, [0; 16]),
 }
 
-pub inline fn MomentTable.inside(self, face: Face) -> Moments {
-  plus(plus(@along(face[0], face[1]), @along(face[1], face[2])), @along(face[2], face[0]))
+pub fn Walker.new() -> Walker { Walker {} }
+
+// Finds the moments of the pixels to the left of each edge that goes down, and their negative for
+// each that goes up. So those of a triangle's edges, taken clockwise, add up to its own.
+//
+// Edges have all sorts of lengths, and a loop for each would end at a time that's hard to predict.
+// So their entries are listed first, and then added up in one loop.
+pub simd fn MomentTable.sum_edges(
+  self,
+  tasks: [Task],
+  edit registers: [Moments],
+  edit walker: Walker,
+) {
+  require tasks.size == lanes
+
+  var edges = [u32(0); lanes]
+  for k in 0..lanes { edges[k] = tasks[k].edge }
+  paths = @paths_of(edges)
+  var row_starts = [u32(0); lanes]
+  for k in 0..lanes { row_starts[k] = u32(k) * u32(@row_size) }
+
+  // Each edge's steps end where the next one's start.
+  var ends = [u32(0); lanes + 1], listed: u32 = 0, edge = 0
+  while edge != lanes {
+    rows = paths.rows[edge]
+    var done: i32 = 0
+    loop {
+      var indexes = [u32(0); lanes]
+      first = paths.first[edge] +% u32.wrap(done) *% u32(@row_size)
+      for k in 0..lanes {
+        row = done +% i32(k)
+        column = (paths.start[edge] +% paths.slope[edge] *% row) >> 22
+
+        // The first entry is all zeros, so it pads the last step.
+        indexes[k] = if row < rows { first +% row_starts[k] +% u32.wrap(column) } else { 0 }
+      }
+
+      walker.indexes[Int(listed) * step + done..][..lanes].copy_from(indexes)
+      done +%= stride
+      if done >= rows { break }
+    }
+
+    listed += paths.steps[edge]
+    edge += 1
+    ends[edge] = listed
+  }
+
+  var total: Moments = [0; 16]
+  indexes = walker.indexes[..Int(listed) * step]
+  edit totals = walker.totals[1..Int(listed) + 1]
+  for at in 0..totals.size {
+    for k in 0..step { total = plus(total, @sums[indexes[step * at + k]]) }
+    totals[at] = total
+  }
+
+  for k in 0..lanes {
+    goes_up = (edges[k] >> 16) > (edges[k] & 0xffff)
+    (from, to) = if goes_up { (ends[k + 1], ends[k]) } else { (ends[k], ends[k + 1]) }
+    registers[tasks[k].register] = minus(walker.totals[to], walker.totals[from])
+  }
+}
+
+// Edges from the top down. The columns are in 2^-22ths of a pixel.
+data Paths {
+  first: [u32; lanes] = [0; lanes],  // Where the first row starts in the table.
+  rows: [i32; lanes] = [0; lanes],
+  steps: [u32; lanes] = [0; lanes],
+  start: [i32; lanes] = [0; lanes],
+  slope: [i32; lanes] = [0; lanes],
+}
+
+inline fn MomentTable.paths_of(self, edges: [Edge; lanes]) -> Paths {
+  cell_width = @across.pixels / @across.cells
+  cell_height = @down.pixels / @down.cells
+  var paths = Paths {}
+  for k in 0..lanes {
+    (from, to) = (i32(edges[k] >> 16), i32(edges[k] & 0xffff))
+    (top, bottom) = (min(from, to), max(from, to))
+    (x, y) = (F32(top & 63), F32(top >> 6))
+    run = F32(bottom & 63) - x
+    drop = F32(max((bottom >> 6) - (top >> 6), 1))
+    first_row = i32((y * cell_height + nearly_half).to_int_clamped(0, max_rows))
+    end_row = i32((F32(bottom >> 6) * cell_height + nearly_half).to_int_clamped(0, max_rows))
+    slope = run * (cell_width / cell_height) / drop
+
+    // How far the first row's middle is below the line, in rows. The difference is exact.
+    below = ((F32(first_row) + 0.5) * @down.cells - y * @down.pixels) * (1.0 / @down.cells)
+    paths.first[k] = u32(first_row) * u32(@row_size)
+    paths.rows[k] = end_row - first_row
+    paths.steps[k] = u32(u16.wrap(end_row - first_row + step - 1) / step)
+    paths.start[k] = fixed(x * cell_width + below * slope + nearly_half)
+    paths.slope[k] = fixed(slope)
+  }
+
+  paths
+}
+
+inline fn fixed(pixels: F32) -> i32 {
+  i32((pixels * F32(1 << 22)).to_int_clamped(-(1 << 30), 1 << 30))
 }
 
 pub inline fn plus(take a: Moments, b: Moments) -> Moments {
@@ -174,80 +233,4 @@ pub inline fn plus(take a: Moments, b: Moments) -> Moments {
 pub inline fn minus(take a: Moments, b: Moments) -> Moments {
   for index in 0..16 { a[index] -%= b[index] }
   a
-}
-
-// A drawn channel is within this of the plane: half a level, and a little for the ramps' steps.
-const max_rounding = 0.501
-
-// For each pixel and channel, more than the floats can lose, even in the thinnest triangle.
-const max_float_loss = 0.125
-
-// Works out the least and the most that each triangle's error can be, as whole numbers. They're
-// equal for a triangle of one color, which nothing rounds.
-pub simd fn MomentTable.bound_errors(
-  self,
-  faces: [Face],
-  moments: [Moments],
-  edit lows: [F64],
-  edit highs: [F64],
-) {
-  require faces.size == lanes, moments.size == lanes, lows.size == lanes, highs.size == lanes
-
-  var sums = [[i32(0); lanes]; 16], corners = [[u32(0); lanes]; 3]
-  for index in 0..16 {
-    for k in 0..lanes { sums[index][k] = moments[k][index] }
-  }
-
-  for index in 0..3 {
-    for k in 0..lanes { corners[index][k] = faces[k][index] }
-  }
-
-  per_column = 1.0 / @cell_width
-  per_row = 1.0 / @cell_height
-  var errors = [0.0; lanes], rounded = [0.0; lanes]
-  for k in 0..lanes {
-    (a, b, c) = (corners[0][k], corners[1][k], corners[2][k])
-    (bx, by) = (i32(x_of(b)) - i32(x_of(a)), i32(y_of(b)) - i32(y_of(a)))
-    (cx, cy) = (i32(x_of(c)) - i32(x_of(a)), i32(y_of(c)) - i32(y_of(a)))
-    per_area = 1.0 / F64(bx * cy - by * cx)
-
-    // Where the first corner is, in pixels from the middle of the top left one.
-    origin_x = F64(i32(x_of(a))) * @cell_width - 0.5
-    origin_y = F64(i32(y_of(a))) * @cell_height - 0.5
-    var error = F64(sums[sum_tt][k]), blended: i32 = 0
-    for channel in 0..3 {
-      base = brightness_of(a, channel)
-      rise_b = brightness_of(b, channel) - base
-      rise_c = brightness_of(c, channel) - base
-      blended += i32((rise_b | rise_c) != 0)
-
-      // The plane is level + along_x * x + along_y * y.
-      along_x = F64(rise_b * cy - rise_c * by) * (per_area * per_column)
-      along_y = F64(rise_c * bx - rise_b * cx) * (per_area * per_row)
-      level = F64(base - middle) - along_x * origin_x - along_y * origin_y
-      cross = along_x * F64(sums[sum_x][k])
-        + along_y * F64(sums[sum_y][k])
-        - F64(sums[sum_t + channel][k])
-      cross_x = along_y * F64(sums[sum_xy][k]) - F64(sums[sum_xt + channel][k])
-      error += level * (level * F64(sums[count][k]) + 2.0 * cross)
-        + along_x * (along_x * F64(sums[sum_xx][k]) + 2.0 * cross_x)
-        + along_y * (along_y * F64(sums[sum_yy][k]) - 2.0 * F64(sums[sum_yt + channel][k]))
-    }
-
-    errors[k] = error
-    rounded[k] = F64(blended) * F64(sums[count][k])
-  }
-
-  // By the triangle inequality, rounding changes the error's root by at most its own length.
-  for k in 0..lanes {
-    loss = max_float_loss * rounded[k]
-    slack = loss + 2.0 * max_rounding * (rounded[k] * (errors[k] + loss)).sqrt()
-    lows[k] = if errors[k] > slack { (errors[k] - slack).ceil() } else { 0.0 }
-    highs[k] = (errors[k] + slack + max_rounding * max_rounding * rounded[k]).floor()
-  }
-}
-
-// The same as picture's brightness, in a form that stays in 32-bit lanes.
-inline fn brightness_of(corner: Corner, channel: Channel) -> i32 {
-  (33 * i32(level_of(corner, channel))) >> 2
 }

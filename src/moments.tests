@@ -1,90 +1,59 @@
-import ./mesh { Mesh }
-import ./photo { Photo }
-import ./picture { Picture, Point }
+import random
+import ./picture { Point }
 import ./plain_raster
-import ./samples { Percent, SmallGrid, noise, random_picture }
-import ./thumbnail { ThumbnailSide }
+import ./samples { SmallGrid, noisy_thumbnail }
 
-type SmallSide = Int where 1 <= it <= 40
-
-fn plain_moments(canvas: Canvas, thumbnail: Thumbnail, face: Face) -> List<Int> {
-  var sums = List.filled(16, 0)
-  canvas.each_band(corner.unpack(face).0, 0, canvas.height, band => {
-    for k in 0..band.size {
-      y = band.top + k
-      for x in Int(band.from[k])..Int(band.to[k]) {
-        [r, g, b] = thumbnail.color_at(x, y).map(value => Int(value) - 128) else panic("it's RGB")
-        terms = [1, x, y, x * x, x * y, y * y, r, g, b, x * r, x * g, x * b, y * r, y * g, y * b]
-        for index, term in terms { sums[index] += term }
-        sums[15] += r * r + g * g + b * b
-      }
+// Goes over every pixel to the left of an edge.
+fn plain_moments(grid: Grid, thumbnail: Thumbnail, from: Point, to: Point) -> List<i32> {
+  (top, bottom, sign) = if from.y < to.y { (from, to, 1) } else { (to, from, -1) }
+  (width, height) = (thumbnail.width, thumbnail.height)
+  var sums = [0; 16]
+  for y in plain_raster.first_row(grid, height, top.y)..plain_raster.first_row(
+    grid, height, bottom.y,
+  ) {
+    for x in 0..plain_raster.column(grid, width, height, top, bottom, y) {
+      rgb = thumbnail.color_at(x, y)
+      (r, g, b) = (Int(rgb[0]), Int(rgb[1]), Int(rgb[2]))
+      terms = [1, x, y, x * x, x * y, y * y, r, g, b, x * r, x * g, x * b, y * r, y * g, y * b]
+      for index, term in terms { sums[index] += term }
+      sums[15] += r * r + g * g + b * b
     }
+  }
+
+  sums.map(sum => i32.wrap(sign * sum))
+}
+
+fn expect_plain_moments(grid: Grid, seed: u32, any_point: fn(edit random.Rng) -> Point) {
+  thumbnail = noisy_thumbnail(grid, seed)
+  var rng = random.new(seed), ends = List<(Point, Point)>(), tasks = List<Task>()
+  for k in 0..lanes {
+    (from, to) = (any_point(edit rng), any_point(edit rng))
+    ends.push((from, to))
+    tasks.push(Task { edge: u32((from.rank() << 16) | to.rank()), register: u32(lanes - 1 - k) })
+  }
+
+  var registers: List<Moments> = List.filled(lanes, [0; 16]), walker = Walker.new()
+  MomentTable.new(grid, thumbnail).sum_edges(tasks, edit registers, edit walker)
+  for k, (from, to) in ends {
+    expect registers[lanes - 1 - k].list() == plain_moments(grid, thumbnail, from, to)
+  }
+}
+
+test "an edge has the moments of the pixels to its left" (grid: Grid, seed: u32) {
+  expect_plain_moments(grid, seed, (edit rng) => grid.point_at(rng.below(grid.places()), 0))
+}
+
+// A short side has more than three pixels to a cell, so edges pass closer to their centers.
+test "it does on a grid with a short side" (grid: Grid, small: SmallGrid, seed: u32) {
+  for mixed in [Grid { ..grid, across: small.across + 4 }, Grid { ..grid, down: small.down + 4 }] {
+    expect_plain_moments(mixed, seed, (edit rng) => mixed.point_at(rng.below(mixed.places()), 0))
+  }
+}
+
+test "a block of the longest edges fits" {
+  var count = 0
+  expect_plain_moments(Grid { across: 63, down: 63 }, 1, (edit rng) => {
+    count += 1
+    Point { x: u8(63 * rng.below(2)), y: u8(63 * (count % 2)), shade: 0 }
   })
-
-  sums
-}
-
-fn expect_true_bounds(picture: Picture, thumbnail: Thumbnail) {
-  canvas = Canvas.new(picture.grid, thumbnail.width, thumbnail.height)
-  table = MomentTable.new(picture.grid, thumbnail)
-  for index, triangle in Mesh.of(picture).triangles {
-    var face = corner.face_of(triangle, picture.palette), lows = [0.0; lanes], highs = [0.0; lanes]
-    face.rotate_left(index % 3)
-    moments = table.inside(face)
-    expect moments.map(sum => Int(sum)) == plain_moments(canvas, thumbnail, face)
-
-    table.bound_errors([face; lanes], [moments; lanes], edit lows, edit highs)
-    error = F64(thumbnail.error_in(canvas, triangle, picture.palette))
-    (low, high) = (lows[index % lanes], highs[index % lanes])
-    expect low <= error <= high
-
-    // They're no further apart than rounding calls for.
-    values = 3.0 * F64(moments[count])
-    expect high - low <= 2.1 * (values * error).sqrt() + 3.0 * values
-    if triangle.corners().all(point => point.shade == triangle.a.shade) { expect low == high }
-  }
-}
-
-fn noisy_thumbnail(width: ThumbnailSide, height: ThumbnailSide, seed: u32) -> Thumbnail {
-  photo = Photo { pixels: noise(3 * 9 * 7, seed), width: 9, height: 7, channels: 3 }
-  Thumbnail.of(photo, [0, 0, 0], width, height)
-}
-
-test "a triangle's error is within its bounds" (
-  grid: Grid,
-  percent: Percent,
-  seed: u32,
-  width: SmallSide,
-  height: SmallSide,
-) {
-  expect_true_bounds(
-    random_picture(grid, 1, percent / 25, seed),
-    noisy_thumbnail(width, height, seed),
-  )
-}
-
-test "it is when centers are right on the edges" (grid: SmallGrid, percent: Percent, seed: u32) {
-  thumbnail = noisy_thumbnail(3 * grid.across, 3 * grid.down, seed)
-  expect_true_bounds(random_picture(grid, 2, percent, seed), thumbnail)
-}
-
-// The error is then nothing but rounding, and rounding works against the plane's error.
-test "it is when the photo is the drawing itself" (grid: SmallGrid, percent: Percent, seed: u32) {
-  picture = random_picture(grid, 2, percent, seed)
-  pixels = plain_raster.draw(picture, 23, 19)
-  photo = Photo { pixels, width: 23, height: 19, channels: 4 }
-  expect_true_bounds(picture, Thumbnail.of(photo, [0, 0, 0], 23, 19))
-}
-
-test "it is on the largest thumbnail, for the largest and the thinnest triangles" {
-  var picture = random_picture(Grid { across: 63, down: 63 }, 1, 0, 1)
-  if each(false, true) {
-    for x in [1, 2, 62] {
-      picture = picture.after(:add(Point { x: u8(x), y: 63, shade: u8(x % 2) }))
-    }
-  }
-
-  picture.palette = [[0, 0, 0], [31, 31, 31]]
-  black = Photo { pixels: [0, 0, 0], width: 1, height: 1, channels: 3 }
-  expect_true_bounds(picture, Thumbnail.of(black, [0, 0, 0], 256, each(1, 255, 256)))
 }

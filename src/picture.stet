@@ -38,6 +38,11 @@ pub fn Grid.is_corner(self, point: Point) -> Bool {
   (point.x == 0 or point.x == @across) and (point.y == 0 or point.y == @down)
 }
 
+// Whether both points are on the same side of the grid's border.
+pub fn Grid.is_on_border(self, a: Point, b: Point) -> Bool {
+  (a.x == b.x and (a.x == 0 or a.x == @across)) or (a.y == b.y and (a.y == 0 or a.y == @down))
+}
+
 // Sorts points into reading order, on any grid.
 pub fn Point.rank(self) -> Int { Int(@y) * (max_cells + 1) + @x }
 

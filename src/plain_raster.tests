@@ -4,11 +4,11 @@ import ./mesh { Mesh }
 import ./picture { Color, Grid, Picture, Point, brightness }
 import ./triangle { Triangle, turn }
 
-fn first_row(grid: Grid, height: Int, line: Int) -> Int {
+pub fn first_row(grid: Grid, height: Int, line: Int) -> Int {
   (2 * height * line + grid.down - 1) / (2 * grid.down)
 }
 
-fn column(grid: Grid, width: Int, height: Int, top: Point, bottom: Point, row: Int) -> Int {
+pub fn column(grid: Grid, width: Int, height: Int, top: Point, bottom: Point, row: Int) -> Int {
   run = Int(bottom.x) - top.x
   drop = Int(bottom.y) - top.y
   crossing = 2 * height * (top.x * drop - top.y * run) + run * (2 * row + 1) * grid.down

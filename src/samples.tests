@@ -4,9 +4,10 @@ import random
 import ./format
 import ./mesh { Mesh }
 import ./paint
+import ./photo { Photo }
 import ./picture { Color, Grid, Picture, ShadeBits }
 import ./raster { Canvas }
-import ./thumbnail { Thumbnail }
+import ./thumbnail { Thumbnail, side_for }
 import ./triangle { Triangle }
 
 pub type Percent = Int where 0 <= it <= 100
@@ -40,6 +41,12 @@ pub fn noise(size: Size, seed: u32) -> List<u8> {
   var rng = random.new(seed), bytes = List<u8>()
   for _ in 0..size { bytes.push(u8(rng.below(256))) }
   bytes
+}
+
+// Patches of color, at the size that the search uses for this grid.
+pub fn noisy_thumbnail(grid: Grid, seed: u32) -> Thumbnail {
+  photo = Photo { pixels: noise(3 * 19 * 17, seed), width: 19, height: 17, channels: 3 }
+  Thumbnail.of(photo, [0, 0, 0], side_for(grid.across), side_for(grid.down))
 }
 
 // The error of a whole drawing, worked out a pixel at a time.

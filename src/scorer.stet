@@ -1,9 +1,9 @@
 // Keeps the error of each of a picture's triangles, so that a move is judged by redrawing only the
 // triangles that it affects.
 
-import ./memo { Memo }
+import ./corner { Face }
 import ./mesh { Mesh, Patch }
-import ./picture { Color, Move, Picture }
+import ./picture { Color, Grid, Move, Picture }
 import ./raster { Canvas }
 import ./thumbnail { Thumbnail }
 
@@ -11,9 +11,10 @@ pub type Scorer {
   pub readonly thumbnail: Thumbnail,
   pub readonly mesh: Mesh,
   pub readonly errors: List<Int>,  // One for each of the mesh's slots.
+  pub readonly faces: List<Face>,  // Likewise.
+  pub readonly grid: Grid,
+  pub readonly palette: List<Color>,
   canvas: Canvas,
-  palette: List<Color>,
-  memo: Memo,
   // What the last move that was scored would change.
   patch: Patch = Patch.new(),
   added_errors: List<Int> = [],
@@ -28,10 +29,16 @@ pub fn Scorer.new(picture: Picture, take thumbnail: Thumbnail) -> Scorer {
     thumbnail,
     mesh,
     errors,
+    faces: mesh.triangles.map(triangle => corner.face_of(triangle, picture.palette)),
+    grid: picture.grid,
     canvas,
     palette: picture.palette,
-    memo: Memo.new(mesh.triangles.size),
   }
+}
+
+pub fn Scorer.error_of(self, face: Face) -> Int {
+  (triangle, colors) = corner.unpack(face)
+  @thumbnail.error_in(@canvas, triangle, colors)
 }
 
 // How much a move would lower the error, if that's more than `to_beat`. It stops drawing as soon as
@@ -59,11 +66,7 @@ pub fn Scorer.gain(edit self, move: Move, to_beat: Int) -> Int? {
   var gain = @patch.removed.sum(slot => @errors[slot])
   @added_errors.clear()
   for triangle in @patch.added {
-    error = @memo.get_or_compute(
-      triangle,
-      @new_palette,
-      () => @thumbnail.error_in(@canvas, triangle, @new_palette),
-    )
+    error = @thumbnail.error_in(@canvas, triangle, @new_palette)
     gain -= error
     if gain <= to_beat { break }
     @added_errors.push(error)
@@ -77,4 +80,5 @@ pub fn Scorer.keep(edit self) {
   @mesh.apply(@patch)
   @patch.splice(edit @errors, @added_errors)
   swap(edit @palette, edit @new_palette)
+  @patch.splice(edit @faces, @patch.added.map(triangle => corner.face_of(triangle, @palette)))
 }

@@ -2,9 +2,14 @@
 // too long, so these are only guesses about where to look.
 
 import random
+import ./corner { Channel }
 import ./draft { Draft }
+import ./format
+import ./moments { MomentTable }
 import ./palette
-import ./picture { Level, Move, Point, brightness }
+import ./picture { Color, Level, Line, Move, Point, brightness }
+import ./scout { Scout }
+import ./shortlist { Shortlist }
 import ./start
 
 // How many places are compared for each point that's added.
@@ -18,105 +23,144 @@ const shades_tried = 3
 
 const neighbors = [(1, 0), (-1, 0), (0, 1), (0, -1), (1, 1), (-1, -1), (1, -1), (-1, 1)]
 
+// What the search keeps beside the draft.
+type Search {
+  rng: random.Rng,
+  scout: Scout,
+  // The moves that are being compared, and the points that they'd place.
+  shortlist: Shortlist = Shortlist.new(),
+  targets: List<Point> = [],
+  // For each shade, those that a point of it tries.
+  similar_shades: List<List<u8>>,
+}
+
 // Fills the string with points, and then improves them for a number of rounds.
 pub fn improve(edit draft: Draft, rounds: Size) {
   claim draft.max_length == old draft.max_length
 
-  // A fixed seed gives the same string for the same photo.
-  var rng = random.new(0)
-  add_points(edit draft, edit rng)
+  var search = Search {
+    // A fixed seed gives the same string for the same photo.
+    rng: random.new(0),
+    scout: Scout.new(MomentTable.new(draft.picture.grid, draft.scorer.thumbnail)),
+    similar_shades: similar_shades(draft.picture.palette),
+  }
+
+  search.add_points(edit draft)
   for _ in 0..rounds {
-    adjust_points(edit draft)
-    adjust_palette(edit draft)
-    relocate_points(edit draft, edit rng)
-    add_points(edit draft, edit rng)
+    search.adjust_points(edit draft)
+    search.adjust_palette(edit draft)
+    search.relocate_points(edit draft)
+    search.add_points(edit draft)
   }
 }
 
 // Stops after a run of misses, when the string is full or more points don't help. The more points
 // there are, the harder a good place is to hit, so the longer that run has to be.
-fn add_points(edit draft: Draft, edit rng: random.Rng) {
-  var misses = 0
+fn Search.add_points(edit self, edit draft: Draft) {
+  var misses = 0, has_room = format.may_fit_another(draft.picture, draft.max_length)
   while misses < 8 + draft.picture.points.size / 8 {
-    target = find_new_point(edit draft, edit rng)
-    if target is some(point) and draft.try_move(:add(point)) { misses = 0 } else { misses += 1 }
+    misses += 1
+    if not has_room {
+      // The random numbers are still used up, so that the rest of the search goes the same way.
+      for _ in 0..places_tried { _ = @random_place(draft) }
+    } else if @find_new_point(draft) is some(move)
+        and @shortlist.gains(move, draft.scorer)
+        and draft.try_move(:add(@targets[move])) {
+      misses = 0
+      has_room = format.may_fit_another(draft.picture, draft.max_length)
+    }
   }
 }
 
 // The best of a few places in triangles that fit badly, or a variation of it that's better still.
-fn find_new_point(edit draft: Draft, edit rng: random.Rng) -> Point? {
-  var places = List<Point>()
-  for _ in 0..places_tried { places.push(random_point(draft, edit rng)) }
-  rough = try best_addition(edit draft, places)
-  best_addition(edit draft, [rough] + variations(draft, rough))
-}
-
-// Returns none if all their places are taken.
-fn best_addition(edit draft: Draft, candidates: [Point]) -> Point? {
-  var best: Point? = none, best_gain = Int.min_value()
-  for point in candidates {
-    gain = draft.gain(:add(point)) else continue
-    if gain > best_gain { (best, best_gain) = (some(point), gain) }
+// Returns its number in the shortlist, or none if all the places are taken.
+fn Search.find_new_point(edit self, draft: Draft) -> Size? {
+  @shortlist.clear()
+  @targets.clear()
+  for _ in 0..places_tried {
+    (x, y) = @random_place(draft)
+    if not draft.scorer.mesh.is_free(Point { x, y, shade: 0 }) { continue }
+    point = start.matching_point(draft.picture, draft.scorer.thumbnail, x, y)
+    @targets.push(point)
+    @scout.list_placings(draft.scorer, none, point, [point], edit @shortlist)
   }
 
-  best
+  @scout.estimate(edit @shortlist)
+  rough = @targets[try @shortlist.take_best(draft.scorer)]
+  @targets.clear()
+  @targets.push(rough)
+  @add_variations(draft, rough)
+  @list_targets(draft, none, rough)
+  @shortlist.take_best(draft.scorer)
 }
 
-// A place in the worst of a few triangles, in the shade that the photo has there.
-fn random_point(draft: Draft, edit rng: random.Rng) -> Point {
+fn Search.list_targets(edit self, draft: Draft, leaving: Point?, center: Point) {
+  @shortlist.clear()
+  @scout.list_placings(draft.scorer, leaving, center, @targets, edit @shortlist)
+  @scout.estimate(edit @shortlist)
+}
+
+// A place in the worst of a few triangles.
+fn Search.random_place(edit self, draft: Draft) -> (Line, Line) {
   errors = draft.scorer.errors
-  var slot = rng.below(errors.size)
+  var slot = @rng.below(errors.size)
   for _ in 1..triangles_compared {
-    rival = rng.below(errors.size)
-    if errors[rival] > errors[slot] { slot = rival }
+    rival = @rng.below(errors.size)
+    slot = if errors[rival] > errors[slot] { rival } else { slot }
   }
 
   var x = 0, y = 0, total = 0
   for corner in draft.scorer.mesh.triangles[slot].corners() {
-    weight = 1 + rng.below(16).pow(2)
+    root = @rng.below(16)
+    weight = 1 + root * root
     x += weight * corner.x
     y += weight * corner.y
     total += weight
   }
 
-  start.matching_point(
-    draft.picture,
-    draft.scorer.thumbnail,
-    u8((x + total / 2) / total),
-    u8((y + total / 2) / total),
-  )
+  (u8((x + total / 2) / total), u8((y + total / 2) / total))
 }
 
-// A point in a few similar shades, and then one step away in each direction.
-fn variations(draft: Draft, point: Point) -> List<Point> {
-  colors = draft.picture.palette
-  [red, green, blue] = colors[point.shade]
-  own = [brightness(red), brightness(green), brightness(blue)]
-  var shades = List.filled_by(colors.size, shade => u8(shade))
-  _ = shades.swap_remove(point.shade)
-  shades.sort_by(shade => palette.distance(colors[shade], own))
-  var points = shades.first_items(shades_tried).map(shade => Point { ..point, shade })
+fn similar_shades(colors: [Color]) -> List<List<u8>> {
+  List.filled_by(colors.size, own => {
+    [red, green, blue] = colors[own]
+    rgb = [brightness(red), brightness(green), brightness(blue)]
+    var shades = List.filled_by(colors.size, shade => u8(shade))
+    _ = shades.swap_remove(own)
+    shades.sort_by(shade => palette.distance(colors[shade], rgb))
+    copy shades.first_items(shades_tried)
+  })
+}
+
+// Adds a point to the targets in a few similar shades, and then at each free place a step away.
+fn Search.add_variations(edit self, draft: Draft, point: Point) {
+  for shade in @similar_shades[point.shade] { @targets.push(Point { ..point, shade }) }
+  grid = draft.picture.grid
+  if grid.is_corner(point) { return }
   for (right, down) in neighbors {
     x = point.x + right
     y = point.y + down
-    if 0 <= x <= draft.picture.grid.across and 0 <= y <= draft.picture.grid.down {
-      points.push(Point { ..point, x: u8(x), y: u8(y) })
-    }
+    if not (0 <= x <= grid.across and 0 <= y <= grid.down) { continue }
+    moved = Point { ..point, x: u8(x), y: u8(y) }
+    if draft.scorer.mesh.is_free(moved) { @targets.push(moved) }
   }
-
-  points
 }
 
 // Gives each point its first variation that helps, for as long as one does.
-fn adjust_points(edit draft: Draft) {
+fn Search.adjust_points(edit self, edit draft: Draft) {
   for first in copy draft.picture.points {
     var point = first
-    while adjust_point(edit draft, point) is some(better) { point = better }
+    while @adjust_point(edit draft, point) is some(better) { point = better }
   }
 }
 
-fn adjust_point(edit draft: Draft, point: Point) -> Point? {
-  for other in variations(draft, point) {
+fn Search.adjust_point(edit self, edit draft: Draft, point: Point) -> Point? {
+  @targets.clear()
+  @add_variations(draft, point)
+  if @targets.is_empty() { return none }
+  @list_targets(draft, point, point)
+  for index, other in @targets {
+    if not @shortlist.gains(index, draft.scorer) { continue }
     move: Move = if other.is_at(point) { :recolor(other) } else { :relocate(point, other) }
     if draft.try_move(move) { return other }
   }
@@ -125,34 +169,66 @@ fn adjust_point(edit draft: Draft, point: Point) -> Point? {
 }
 
 // Steps each channel of each color up or down, for as long as that helps.
-fn adjust_palette(edit draft: Draft) {
-  for shade in 0..draft.picture.palette.size {
-    for channel in 0..3 {
-      for step in [1, -1] {
-        var color = draft.picture.palette[shade]
-        while Level.of(color[channel] + step) is some(level) {
-          color[channel] = level
-          if not draft.try_move(:remix(u8(shade), color)) { break }
-        }
-      }
+fn Search.adjust_palette(edit self, edit draft: Draft) {
+  for shade in 0..draft.picture.palette.size { @adjust_color(edit draft, u8(shade)) }
+  @similar_shades = similar_shades(draft.picture.palette)
+}
+
+fn Search.adjust_color(edit self, edit draft: Draft, shade: u8) {
+  // The channels' errors are separate, so a step in one doesn't change what helps another, and all
+  // the first steps can be listed together.
+  var steps = List<(Channel, Int)>(), colors = List<Color>()
+  for channel in 0..3 {
+    for step in [1, -1] {
+      colors.push(stepped(draft.picture.palette[shade], channel, step) else continue)
+      steps.push((channel, step))
+    }
+  }
+
+  @shortlist.clear()
+  @scout.list_remixes(draft.scorer, shade, colors, edit @shortlist)
+  @scout.estimate(edit @shortlist)
+  var improved: Channel? = none
+  for index, (channel, step) in steps {
+    // A step back down would undo the last one up.
+    if improved == channel or not @shortlist.gains(index, draft.scorer) { continue }
+    improved = channel
+    while stepped(draft.picture.palette[shade], channel, step) is some(color) {
+      if not draft.try_move(:remix(shade, color)) { break }
     }
   }
 }
 
-// Offers the points that would be missed least a jump to where one is needed.
-fn relocate_points(edit draft: Draft, edit rng: random.Rng) {
-  var spare = List<(Int, Point)>()
-  for point in copy draft.picture.points {
-    if draft.gain(:remove(point)) is some(gain) { spare.push((gain, point)) }
-  }
+fn stepped(take color: Color, channel: Channel, step: Int) -> Color? {
+  color[channel] = try Level.of(color[channel] + step)
+  color
+}
 
-  spare.sort_by(((gain, _)) => gain)
+// Offers the points that would be missed least a jump to where one is needed.
+fn Search.relocate_points(edit self, edit draft: Draft) {
+  // Of points that tie, the last goes first.
+  spare =
+    draft.picture.points.reversed().into_filtered(point => not draft.picture.grid.is_corner(point))
+  var removals = Shortlist.new()
+  for point in spare { @scout.list_removal(draft.scorer, point, edit removals) }
+  @scout.estimate(edit removals)
+
+  var jumping: Point? = none
   for _ in 0..spare.size / 2 {
-    (_, point) = spare.last() else return
-    if draft.try_move(:remove(point)) or try_jump(edit draft, point, edit rng) { _ = spare.pop() }
+    if jumping is none {
+      point = spare[removals.take_best(draft.scorer) else return]
+      if draft.try_move(:remove(point)) { continue }
+      jumping = point
+    }
+
+    if jumping is some(point) and @try_jump(edit draft, point) { jumping = none }
   }
 }
 
-fn try_jump(edit draft: Draft, point: Point, edit rng: random.Rng) -> Bool {
-  find_new_point(edit draft, edit rng) is some(target) and draft.try_move(:relocate(point, target))
+fn Search.try_jump(edit self, edit draft: Draft, point: Point) -> Bool {
+  target = @targets[@find_new_point(draft) else return false]
+  @targets.clear()
+  @targets.push(target)
+  @list_targets(draft, point, target)
+  @shortlist.gains(0, draft.scorer) and draft.try_move(:relocate(point, target))
 }

@@ -9,7 +9,7 @@ import ./palette
 import ./photo { Photo, Rgb }
 import ./picture { Cells, Grid, Line, Picture, Point, ShadeBits, max_cells }
 import ./raster { Side }
-import ./thumbnail { Thumbnail }
+import ./thumbnail { Thumbnail, side_for }
 
 // The length of a single color on a grid of one cell.
 pub const min_length = 7
@@ -19,20 +19,13 @@ const ample_length = 12_500
 
 type Budget = Int where min_length <= it <= ample_length
 
-const pixels_per_cell = 3
-const min_thumbnail_side = 32
-
 pub fn first_draft(photo: Photo, background: Rgb, max_length: Int) -> Draft {
   require max_length >= min_length
   claim result.max_length == max_length
 
   var picture = blank_picture(photo.width, photo.height, max_length)
-  thumbnail = Thumbnail.of(
-    photo,
-    background,
-    thumbnail_side(picture.grid.across),
-    thumbnail_side(picture.grid.down),
-  )
+  thumbnail =
+    Thumbnail.of(photo, background, side_for(picture.grid.across), side_for(picture.grid.down))
   picture.palette = palette.choose(thumbnail, picture.palette.size)
   picture.points = picture.points.map(point => matching_point(picture, thumbnail, point.x, point.y))
   Draft.new(picture, thumbnail, max_length)
@@ -44,8 +37,6 @@ pub fn matching_point(picture: Picture, thumbnail: Thumbnail, x: Line, y: Line) 
   row = y * (thumbnail.height - 1) / picture.grid.down
   Point { x, y, shade: palette.nearest(picture.palette, thumbnail.color_at(column, row)) }
 }
-
-fn thumbnail_side(cells: Cells) -> Int { max(pixels_per_cell * cells, min_thumbnail_side) }
 
 // A black picture that fits. Coloring it won't change its length.
 fn blank_picture(width: Side, height: Side, max_length: Int) -> Picture {

@@ -2,11 +2,17 @@
 
 import masks
 import ./photo { Photo, Rgb }
-import ./picture { Color }
+import ./picture { Cells, Color }
 import ./raster { Canvas, lanes, offsets_of }
 import ./triangle { Triangle }
 
 pub type ThumbnailSide = Int where 1 <= it <= 256
+
+const pixels_per_cell = 3
+const min_side = 32
+
+// The size that the search uses for a side of the grid. MomentTable's precision depends on it.
+pub fn side_for(cells: Cells) -> ThumbnailSide { max(pixels_per_cell * cells, min_side) }
 
 // A pixel has red in its lowest byte. Spare pixels at the end let a vector be read from anywhere.
 pub type Thumbnail {

@@ -34,6 +34,11 @@ pub fn Triangle.edge_opposite(self, corner: Point) -> (Point, Point) {
 pub fn Triangle.is_displaced_by(self, point: Point) -> Bool {
   power = @circle().power(point)
   if power != 0 { return power < 0 }
+  @loses_tie_to(point)
+}
+
+// The same, for a point that's on the triangle's circle.
+pub fn Triangle.loses_tie_to(self, point: Point) -> Bool {
   point.rank() < @a.rank() or turn(@b, @c, point) < 0
 }
 
@@ -71,4 +76,9 @@ pub fn Triangle.circle(self) -> Circle {
 // Negative inside the circle, 0 on it and positive outside.
 fn Circle.power(self, point: Point) -> Int {
   @squares * point.squares() + Int(@along_x) * point.x + Int(@along_y) * point.y + @constant
+}
+
+// The same, for a loop in vectors. Each term is below 2^28, so nothing wraps.
+pub inline fn Circle.power_at(self, x: i32, y: i32) -> i32 {
+  @squares *% (x *% x +% y *% y) +% @along_x *% x +% @along_y *% y +% @constant
 }

@@ -1,0 +1,176 @@
+// Moves that are being compared. Each has bounds on its gain, and its triangles are drawn only
+// while those leave a question open. So every answer is the one that drawing them all would give.
+
+import ./bounds { Bounds }
+import ./corner { Edge, Face }
+import ./moments { MomentTable, Moments, Task, Walker, lanes, minus, plus }
+import ./scorer { Scorer }
+
+// Errors are whole numbers, so their sums in floats are exact.
+pub type Shortlist {
+  entries: List<Entry> = [],
+  // These have an item for each triangle that a move would add.
+  pieces: List<Piece> = [],
+  lows: List<F64> = [],
+  highs: List<F64> = [],
+  // The edges that they need, and the registers that those edges' moments go in. The first register
+  // is for padding.
+  tasks: List<Task> = [],
+  registers: List<Moments> = [],
+  registers_used: u32 = 1,
+}
+
+// A triangle's three corners, and then the registers of its edges: from the last corner to the
+// first, from the first to the second, and from the last to the second. The rest isn't read.
+pub type Piece = [u32; 8]
+
+// A move adds the triangles from `first` up to `end`, and gains from `least` to `most`.
+data Entry {
+  first: Size,
+  end: Size,
+  least: F64,
+  most: F64,
+  looked_at: Size = 0,
+  is_taken: Bool = false,
+}
+
+pub fn Shortlist.new() -> Shortlist { Shortlist {} }
+
+pub fn Shortlist.clear(edit self) {
+  @entries.clear()
+  @pieces.clear()
+  @tasks.clear()
+  @registers_used = 1
+}
+
+// Returns the first of that many new registers.
+pub inline fn Shortlist.take_registers(edit self, count: u32) -> u32 {
+  @registers_used += count
+  @registers_used - count
+}
+
+// Asks for an edge's moments in a register, which any number of triangles can use.
+pub inline fn Shortlist.add_edge(edit self, edge: Edge, register: u32) {
+  @tasks.push(Task { edge, register })
+}
+
+// Asks for the edges of a triangle that shares none.
+pub inline fn Shortlist.piece_of(edit self, face: Face) -> Piece {
+  [a, b, c] = face
+  first = @take_registers(3)
+  @add_edge(corner.edge(c, a), first)
+  @add_edge(corner.edge(a, b), first + 1)
+  @add_edge(corner.edge(c, b), first + 2)
+  [a, b, c, first, first + 1, first + 2, 0, 0]
+}
+
+// Adds a triangle to the move that's being listed.
+pub inline fn Shortlist.add_piece(edit self, piece: Piece) { @pieces.push(piece) }
+
+// Ends a move, given the error of the triangles that it takes out. Moves are numbered from 0.
+pub inline fn Shortlist.end_move(edit self, removed: Int) {
+  first = @entries.last()?.end else 0
+  @entries.push(Entry { first, end: @pieces.size, least: F64(removed), most: F64(removed) })
+}
+
+// Call this once, after the moves have been listed and before any question.
+pub simd fn Shortlist.estimate(edit self, table: MomentTable, edit walker: Walker) {
+  @tasks.grow_to(@tasks.size.round_up(lanes), Task { edge: 0, register: 0 })
+  @registers.grow_to(max(@registers_used, @registers.size), [0; 16])
+  for block in 0..@tasks.size / lanes {
+    table.sum_edges(@tasks.chunk(block, lanes), edit @registers, edit walker)
+  }
+
+  @pieces.grow_to(@pieces.size.round_up(lanes), [0; 8])
+  @lows.grow_to(max(@pieces.size, @lows.size), 0.0)
+  @highs.grow_to(max(@pieces.size, @highs.size), 0.0)
+  for block in 0..@pieces.size / lanes {
+    found = bound_errors(table, @pieces.chunk(block, lanes), @registers)
+    @lows.chunk(block, lanes).copy_from(found.lows)
+    @highs.chunk(block, lanes).copy_from(found.highs)
+  }
+
+  for edit entry in @entries {
+    var least = entry.least, most = entry.most
+    for index in entry.first..entry.end {
+      least -= @highs[index]
+      most -= @lows[index]
+    }
+
+    (entry.least, entry.most) = (least, most)
+  }
+}
+
+inline fn bound_errors(table: MomentTable, pieces: [Piece], moments: [Moments]) -> Bounds {
+  require pieces.size == lanes
+
+  var inside: [Moments; lanes] = [[0; 16]; lanes]
+  for k in 0..lanes {
+    inside[k] = minus(plus(moments[pieces[k][3]], moments[pieces[k][4]]), moments[pieces[k][5]])
+  }
+
+  var sums = [[i32(0); lanes]; 16], words = [[u32(0); lanes]; 8]
+  for index in 0..16 {
+    for k in 0..lanes { sums[index][k] = inside[k][index] }
+  }
+
+  for index in 0..8 {
+    for k in 0..lanes { words[index][k] = pieces[k][index] }
+  }
+
+  bounds.of(table.across, table.down, [words[0], words[1], words[2]], sums)
+}
+
+// Whether a move would lower the error.
+pub fn Shortlist.gains(edit self, move: Size, scorer: Scorer) -> Bool {
+  while @entries[move].least <= 0.0 < @entries[move].most { @narrow(move, scorer) }
+  @entries[move].least > 0.0
+}
+
+// Returns the move that gains most, or the first of those that tie, and doesn't return it again.
+pub fn Shortlist.take_best(edit self, scorer: Scorer) -> Size? {
+  loop {
+    var leader: Size = 0, most = taken, rival = taken
+    for move, entry in @entries {
+      hope = if entry.is_taken { taken } else { entry.most }
+      lesser = if hope > most { most } else { hope }
+      rival = if lesser > rival { lesser } else { rival }
+      leader = if hope > most { move } else { leader }
+      most = if hope > most { hope } else { most }
+    }
+
+    if most == taken { return none }
+    edit entry = @entries[leader]
+    if entry.least == most or entry.least > rival {
+      entry.is_taken = true
+      return leader
+    }
+
+    @narrow(leader, scorer)
+  }
+}
+
+const taken = -F64.max_value()
+
+// Draws one more triangle of a move whose gain isn't known. It goes over them twice, and the first
+// time passes over those with less than their share of the doubt.
+fn Shortlist.narrow(edit self, move: Size, scorer: Scorer) {
+  edit entry = @entries[move]
+  count = entry.end - entry.first
+  loop {
+    is_first_pass = entry.looked_at < count
+    index = entry.first + entry.looked_at - if is_first_pass { 0 } else { count }
+    entry.looked_at += 1
+    doubt = @highs[index] - @lows[index]
+    if doubt == 0.0 or (is_first_pass and doubt * F64(count) < entry.most - entry.least) {
+      continue
+    }
+
+    piece = @pieces[index]
+    error = F64(scorer.error_of([piece[0], piece[1], piece[2]]))
+    entry.least += @highs[index] - error
+    entry.most -= error - @lows[index]
+    (@lows[index], @highs[index]) = (error, error)
+    return
+  }
+}
