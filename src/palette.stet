@@ -1,11 +1,12 @@
 // Chooses the palette that the search starts from.
 
 import ./photo { Rgb }
-import ./picture { Color, brightness, max_level }
+import ./picture { Color, Level, brightness, max_level }
 import ./thumbnail { Thumbnail }
 
 const max_samples = 2000
 const refining_passes = 4
+const lanes = 16
 
 // Groups the photo's colors by k-means. Each new group starts at the worst pixel of the worst one.
 pub fn choose(thumbnail: Thumbnail, size: Size) -> List<Color> {
@@ -13,7 +14,7 @@ pub fn choose(thumbnail: Thumbnail, size: Size) -> List<Color> {
   claim result.size == size
 
   samples = sample(thumbnail)
-  var palette: List<Color> = [quantize(samples[0])]
+  var palette: List<Color> = [quantize(thumbnail.color_at(0, 0))]
   var groups = refine(edit palette, samples)
   while palette.size < size {
     // Splitting several groups at a time keeps a large palette quick.
@@ -22,17 +23,34 @@ pub fn choose(thumbnail: Thumbnail, size: Size) -> List<Color> {
       palette.push(quantize(group.worst))
     }
 
-    for _ in 0..refining_passes { groups = refine(edit palette, samples) }
+    for _ in 0..refining_passes {
+      before = copy palette
+      groups = refine(edit palette, samples)
+
+      // Another pass would find the same groups.
+      if palette == before { break }
+    }
   }
 
   palette
 }
 
-fn sample(thumbnail: Thumbnail) -> List<Rgb> {
+// Each block has a row for each channel. The last may not be full.
+type Samples { count: Size = 0, blocks: List<[[u8; lanes]; 3]> = [] }
+
+fn sample(thumbnail: Thumbnail) -> Samples {
   step = (thumbnail.width * thumbnail.height / max_samples).isqrt() + 1
-  var samples = List<Rgb>()
+  var samples = Samples {}
   for row in 0..thumbnail.height by step {
-    for column in 0..thumbnail.width by step { samples.push(thumbnail.color_at(column, row)) }
+    for column in 0..thumbnail.width by step {
+      if samples.count % lanes == 0 { samples.blocks.push([[0; lanes]; 3]) }
+      edit block = samples.blocks[samples.count / lanes]
+      for channel, value in thumbnail.color_at(column, row) {
+        block[channel][samples.count % lanes] = value
+      }
+
+      samples.count += 1
+    }
   }
 
   samples
@@ -48,16 +66,25 @@ data Group {
 }
 
 // Moves each color to the mean of its group.
-fn refine(edit palette: [Color], samples: [Rgb]) -> List<Group> {
+simd fn refine(edit palette: [Color], samples: Samples) -> List<Group> {
   var groups = List.filled(palette.size, Group {})
-  for rgb in samples {
-    shade = nearest(palette, rgb)
-    error = distance(palette[shade], rgb)
-    edit group = groups[shade]
-    group.count += 1
-    group.error += error
-    for channel in 0..3 { group.sums[channel] += rgb[channel] }
-    if error > group.worst_error { (group.worst, group.worst_error) = (rgb, error) }
+  for index, block in samples.blocks {
+    var best = [u32.max_value(); lanes]
+    for shade, color in palette {
+      for k in 0..lanes {
+        best[k] = min(best[k], ranking(color, u8(shade), [block[0][k], block[1][k], block[2][k]]))
+      }
+    }
+
+    for k in 0..min(lanes, samples.count - index * lanes) {
+      rgb = [block[0][k], block[1][k], block[2][k]]
+      error = Int(best[k] >> 8)
+      edit group = groups[best[k] & 255]
+      group.count += 1
+      group.error += error
+      for channel in 0..3 { group.sums[channel] += rgb[channel] }
+      if error > group.worst_error { (group.worst, group.worst_error) = (rgb, error) }
+    }
   }
 
   for shade, group in groups {
@@ -76,16 +103,24 @@ fn quantize(rgb: Rgb) -> Color {
   color
 }
 
-pub fn distance(color: Color, rgb: Rgb) -> Int {
-  var total = 0
-  for channel in 0..3 {
-    miss = Int(brightness(color[channel])) - rgb[channel]
-    total += miss * miss
-  }
+pub inline fn distance(color: Color, rgb: Rgb) -> u32 {
+  square(color[0], rgb[0]) + square(color[1], rgb[1]) + square(color[2], rgb[2])
+}
 
-  total
+inline fn square(level: Level, value: u8) -> u32 {
+  miss = u16(max(brightness(level), value) - min(brightness(level), value))
+  u32(miss * miss)
+}
+
+// The distance, and then the shade in the low byte. The least is the first of the nearest shades.
+inline fn ranking(color: Color, shade: u8, rgb: Rgb) -> u32 {
+  (distance(color, rgb) << 8) | u32(shade)
 }
 
 pub fn nearest(palette: [Color], rgb: Rgb) -> u8 {
-  u8(palette.find_min_by(color => distance(color, rgb)) else panic("a palette has a color"))
+  require palette.size >= 1
+
+  var best = u32.max_value()
+  for shade, color in palette { best = min(best, ranking(color, u8(shade), rgb)) }
+  u8(best & 255)
 }

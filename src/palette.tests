@@ -1,4 +1,6 @@
 import ./photo { Photo }
+import ./plain_palette
+import ./samples { noise }
 
 fn thumbnail_of(pixels: [u8]) -> Thumbnail {
   Thumbnail.of(
@@ -28,4 +30,23 @@ test "every color survives being quantized again" {
     value = brightness(u8(level))
     expect quantize([value; 3]) == [u8(level); 3]
   }
+}
+
+type SmallSide = Int where 1 <= it <= 20
+
+// Few levels make samples tie.
+test "the palette is the plain version's" (
+  width: SmallSide,
+  height: SmallSide,
+  size: SmallSide,
+  has_few_levels: Bool,
+  seed: u32,
+) {
+  pixels =
+    noise(3 * width * height, seed).map(value => if has_few_levels { value & 0xc0 } else { value })
+  thumbnail = Thumbnail.of(Photo { pixels, width, height, channels: 3 }, [0, 0, 0], width, height)
+  palette = choose(thumbnail, size)
+  expect palette == plain_palette.choose(thumbnail, size)
+  rgb = thumbnail.color_at(0, 0)
+  expect nearest(palette, rgb) == plain_palette.nearest(palette, rgb)
 }

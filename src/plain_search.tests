@@ -2,8 +2,8 @@
 
 import random
 import ./draft { Draft }
-import ./palette
 import ./picture { Level, Move, Point, brightness }
+import ./plain_palette
 import ./start
 
 // How many places are compared for each point that's added.
@@ -91,7 +91,7 @@ fn variations(draft: Draft, point: Point) -> List<Point> {
   own = [brightness(red), brightness(green), brightness(blue)]
   var shades = List.filled_by(colors.size, shade => u8(shade))
   _ = shades.swap_remove(point.shade)
-  shades.sort_by(shade => palette.distance(colors[shade], own))
+  shades.sort_by(shade => plain_palette.distance(colors[shade], own))
   var points = shades.first_items(shades_tried).map(shade => Point { ..point, shade })
   for (right, down) in neighbors {
     x = point.x + right

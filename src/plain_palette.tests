@@ -1,0 +1,90 @@
+// Choosing a palette as it was before it was tuned, a sample at a time.
+
+import ./photo { Rgb }
+import ./picture { Color, brightness, max_level }
+import ./thumbnail { Thumbnail }
+
+const max_samples = 2000
+const refining_passes = 4
+
+// Groups the photo's colors by k-means. Each new group starts at the worst pixel of the worst one.
+pub fn choose(thumbnail: Thumbnail, size: Size) -> List<Color> {
+  require size >= 1
+
+  samples = sample(thumbnail)
+  var palette: List<Color> = [quantize(samples[0])]
+  var groups = refine(edit palette, samples)
+  while palette.size < size {
+    // Splitting several groups at a time keeps a large palette quick.
+    groups.sort_by(group => -group.error)
+    for group in groups.first_items(min(palette.size / 4 + 1, size - palette.size)) {
+      palette.push(quantize(group.worst))
+    }
+
+    for _ in 0..refining_passes { groups = refine(edit palette, samples) }
+  }
+
+  palette
+}
+
+fn sample(thumbnail: Thumbnail) -> List<Rgb> {
+  step = (thumbnail.width * thumbnail.height / max_samples).isqrt() + 1
+  var samples = List<Rgb>()
+  for row in 0..thumbnail.height by step {
+    for column in 0..thumbnail.width by step { samples.push(thumbnail.color_at(column, row)) }
+  }
+
+  samples
+}
+
+// The samples that are nearest to one of the palette's colors.
+data Group {
+  count: Int = 0,
+  sums: [Int; 3] = [0; 3],
+  error: Int = 0,
+  worst: Rgb = [0; 3],
+  worst_error: Int = -1,
+}
+
+// Moves each color to the mean of its group.
+fn refine(edit palette: [Color], samples: [Rgb]) -> List<Group> {
+  var groups = List.filled(palette.size, Group {})
+  for rgb in samples {
+    shade = nearest(palette, rgb)
+    error = distance(palette[shade], rgb)
+    edit group = groups[shade]
+    group.count += 1
+    group.error += error
+    for channel in 0..3 { group.sums[channel] += rgb[channel] }
+    if error > group.worst_error { (group.worst, group.worst_error) = (rgb, error) }
+  }
+
+  for shade, group in groups {
+    if group.count == 0 { continue }
+    [red, green, blue] = group.sums
+    palette[shade] =
+      quantize([u8(red / group.count), u8(green / group.count), u8(blue / group.count)])
+  }
+
+  groups
+}
+
+fn quantize(rgb: Rgb) -> Color {
+  var color: Color = [0; 3]
+  for channel, value in rgb { color[channel] = u8((Int(value) * max_level + 127) / 255) }
+  color
+}
+
+pub fn distance(color: Color, rgb: Rgb) -> Int {
+  var total = 0
+  for channel in 0..3 {
+    miss = Int(brightness(color[channel])) - rgb[channel]
+    total += miss * miss
+  }
+
+  total
+}
+
+pub fn nearest(palette: [Color], rgb: Rgb) -> u8 {
+  u8(palette.find_min_by(color => distance(color, rgb)) else panic("a palette has a color"))
+}
