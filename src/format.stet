@@ -18,11 +18,12 @@
 // There's no checksum, so a changed character may give another picture.
 
 import ./bits { Reader, Width, Writer }
-import ./picture { Cells, Color, Grid, Level, Picture, Point }
+import ./picture { Cells, Color, Grid, Level, Picture, Point, max_cells }
 
 const version = 0
 const header_bits = 21
 const color_bits = 15
+const max_places = (max_cells + 1) * (max_cells + 1)
 
 type GapBits = Int where 0 <= it <= 7
 
@@ -111,9 +112,17 @@ fn gaps_in(picture: Picture) -> List<u16> {
 }
 
 fn gaps_size(gaps: [u16], gap_bits: GapBits) -> Int {
+  require gaps.size < max_places
   claim result == coded_size(gaps, gap_bits)
 
-  gaps.sum(gap => (Int(gap) >> gap_bits) + 1 + gap_bits)
+  var size: u32 = 0
+  for index, gap in gaps {
+    invariant size <= (1 << 17) * index
+
+    size += (u32(gap) >> gap_bits) + u32(1 + gap_bits)
+  }
+
+  size
 }
 
 // The same sum, in a form that a proof can use on any part of the gaps.
@@ -123,9 +132,14 @@ spec fn coded_size(gaps: [u16], gap_bits: GapBits) -> Int {
 
 // Each further low bit saves less than the one before, so the first that saves nothing ends it.
 fn best_gap_bits(gaps: [u16]) -> GapBits {
-  var best: GapBits = 0
-  while best < 7 and gaps_size(gaps, best + 1) < gaps_size(gaps, best) { best += 1 }
-  best
+  var size = gaps_size(gaps, 0)
+  for best in 0..7 {
+    next = gaps_size(gaps, best + 1)
+    if next >= size { return best }
+    size = next
+  }
+
+  7
 }
 
 pub fn read(text: [u8]) -> Picture fails Damaged {

@@ -119,9 +119,9 @@ pub data Task { edge: Edge, register: u32 }
 // Scratch space for sum_edges.
 pub type Walker {
   // The table's entries that a block of edges goes through, one edge after another.
-  indexes: [u32; lanes * max_rows + lanes] = [0; lanes * max_rows + lanes],
+  indexes: List<u32> = [],
   // The total of those entries before each step.
-  totals: List<Moments> = List.filled(lanes * max_rows / step + 1, [0; 16]),
+  totals: List<Moments> = [],
 }
 
 pub fn Walker.new() -> Walker { Walker {} }
@@ -144,6 +144,12 @@ pub simd fn MomentTable.sum_edges(
   paths = @paths_of(edges)
   var row_starts = [u32(0); lanes]
   for k in 0..lanes { row_starts[k] = u32(k) * u32(@row_size) }
+
+  steps = paths.steps.sum()
+  if walker.totals.size <= steps {
+    walker.totals.grow_to(steps + 1, [0; 16])
+    walker.indexes.grow_to(step * steps + lanes, 0)
+  }
 
   // Each edge's steps end where the next one's start.
   var ends = [u32(0); lanes + 1], listed: u32 = 0, edge = 0
