@@ -5,7 +5,7 @@
 // center. A center that's on an edge goes to the triangle on the right, or if the edge is level, to
 // the one below. That's worked out exactly, so neighbors can't leave a crack or overlap.
 
-import ./picture { Color, Grid, Point, brightness, max_cells }
+import ./picture { Color, Grid, Level, Point, brightness, max_cells }
 import ./triangle { Triangle, turn }
 
 // A blend's step is off by at most 2^-24 of a level. Over sides this long that adds up to an eighth
@@ -157,27 +157,33 @@ pub inline fn Canvas.blend(self, triangle: Triangle, palette: [Color]) -> [Ramp;
   per_cell = (1 << 40) / area
   per_column = (@grid.across << 40) / (area * @width)
   per_row = (@grid.down << 40) / (area * @height)
-  var ramps = [Ramp { origin: 0, per_column: 0, per_row: 0 }; 3]
-  for channel in 0..3 {
-    base = Int(brightness(palette[a.shade][channel]))
-    rise_b = brightness(palette[b.shade][channel]) - base
-    rise_c = brightness(palette[c.shade][channel]) - base
-    slope_x = rise_b * (Int(c.y) - a.y) - rise_c * (Int(b.y) - a.y)
-    slope_y = rise_c * (Int(b.x) - a.x) - rise_b * (Int(c.x) - a.x)
-    step_x = (slope_x * per_column + (1 << 15)) >> 16
-    step_y = (slope_y * per_row + (1 << 15)) >> 16
-    at_corner = (base << 24) - (((slope_x * a.x + slope_y * a.y) * per_cell) >> 16)
+  (first, second, third) = (palette[a.shade], palette[b.shade], palette[c.shade])
+  scales = Scales { per_cell, per_column, per_row }
+  [
+    ramp(triangle, scales, first[0], second[0], third[0]),
+    ramp(triangle, scales, first[1], second[1], third[1]),
+    ramp(triangle, scales, first[2], second[2], third[2]),
+  ]
+}
 
-    // Half a step reaches the first pixel's center, and half a level rounds to the nearest.
-    origin = at_corner + ((step_x + step_y) >> 1) + (1 << 23)
-    ramps[channel] = Ramp {
-      origin: u32.wrap(origin),
-      per_column: u32.wrap(step_x),
-      per_row: u32.wrap(step_y),
-    }
-  }
+type Scale = Int where 0 <= it <= max_cells << 40
+data Scales { per_cell: Int where 0 <= it <= 1 << 40, per_column: Scale, per_row: Scale }
 
-  ramps
+// As a loop over the channels, this would become slow multiplications of 64-bit lanes.
+inline fn ramp(triangle: Triangle, scales: Scales, at_a: Level, at_b: Level, at_c: Level) -> Ramp {
+  Triangle { a, b, c } = triangle
+  base = Int(brightness(at_a))
+  rise_b = brightness(at_b) - base
+  rise_c = brightness(at_c) - base
+  slope_x = rise_b * (Int(c.y) - a.y) - rise_c * (Int(b.y) - a.y)
+  slope_y = rise_c * (Int(b.x) - a.x) - rise_b * (Int(c.x) - a.x)
+  step_x = (slope_x * scales.per_column + (1 << 15)) >> 16
+  step_y = (slope_y * scales.per_row + (1 << 15)) >> 16
+  at_corner = (base << 24) - (((slope_x * a.x + slope_y * a.y) * scales.per_cell) >> 16)
+
+  // Half a step reaches the first pixel's center, and half a level rounds to the nearest.
+  origin = at_corner + ((step_x + step_y) >> 1) + (1 << 23)
+  Ramp { origin: u32.wrap(origin), per_column: u32.wrap(step_x), per_row: u32.wrap(step_y) }
 }
 
 // What a ramp adds across a vector of pixels.
