@@ -154,22 +154,27 @@ pub simd fn MomentTable.sum_edges(
   // Each edge's steps end where the next one's start.
   var ends = [u32(0); lanes + 1], listed: u32 = 0, edge = 0
   while edge != lanes {
-    rows = paths.rows[edge]
-    var done: i32 = 0
-    loop {
-      var indexes = [u32(0); lanes]
-      first = paths.first[edge] +% u32.wrap(done) *% u32(@row_size)
-      for k in 0..lanes {
-        row = done +% i32(k)
-        column = (paths.start[edge] +% paths.slope[edge] *% row) >> 22
+    var rows = paths.rows[edge], at = Int(listed) * step
+    var columns = [i32(0); lanes], starts = [u32(0); lanes]
+    for k in 0..lanes {
+      columns[k] = paths.start[edge] +% paths.slope[edge] *% i32(k)
+      starts[k] = paths.first[edge] +% row_starts[k]
+    }
 
-        // The first entry is all zeros, so it pads the last step.
-        indexes[k] = if row < rows { first +% row_starts[k] +% u32.wrap(column) } else { 0 }
+    loop {
+      // The first entry is all zeros, so it pads the last step.
+      var indexes = [u32(0); lanes]
+      for k in 0..lanes {
+        indexes[k] = if i32(k) < rows { starts[k] +% u32.wrap(columns[k] >> 22) } else { 0 }
       }
 
-      walker.indexes[Int(listed) * step + done..][..lanes].copy_from(indexes)
-      done +%= stride
-      if done >= rows { break }
+      walker.indexes[at..at + lanes].copy_from(indexes)
+      if rows <= stride { break }
+      (rows, at) = (rows - stride, at + stride)
+      for k in 0..lanes {
+        columns[k] +%= paths.slope[edge] *% stride
+        starts[k] +%= u32(@row_size) * stride
+      }
     }
 
     listed += paths.steps[edge]

@@ -5,7 +5,8 @@
 
 import masks
 import ./corner { Corner, Edge, Face, rank_of }
-import ./moments { MomentTable, Walker }
+import ./edge_sums { EdgeSums }
+import ./moments { MomentTable }
 import ./picture { Color, Point }
 import ./scorer { Scorer }
 import ./shortlist { Piece, Shortlist }
@@ -16,10 +17,9 @@ const lanes = 16
 // A bit for each lane.
 type Lanes = u32
 
-// The lists are all scratch space.
 pub type Scout {
-  table: MomentTable,
-  walker: Walker = Walker.new(),
+  sums: EdgeSums,
+  // The rest is scratch space. These two are slots in the mesh.
   found: List<Size> = [],
   elsewhere: List<Size> = [],
   // The neighbors of a point that's taken out, clockwise, and the triangles that fill its hole.
@@ -41,10 +41,20 @@ type Notes = [u32; 4097]
 
 data Side { edge: Edge, lanes: Lanes, from: Corner, to: Corner }
 
-pub fn Scout.new(take table: MomentTable) -> Scout { Scout { table } }
+pub fn Scout.new(take table: MomentTable) -> Scout { Scout { sums: EdgeSums.new(table) } }
 
+// Gives bounds to the moves that were listed since the last call, which share one shortlist.
 pub fn Scout.estimate(edit self, edit shortlist: Shortlist) {
-  shortlist.estimate(@table, edit @walker)
+  @sums.finish_batch()
+  shortlist.estimate(@sums)
+}
+
+// Asks for the edges of a triangle.
+inline fn piece_of(face: Face, edit sums: EdgeSums) -> Piece {
+  [a, b, c] = face
+  first = sums.register_of(corner.edge(c, a))
+  second = sums.register_of(corner.edge(a, b))
+  [a, b, c, first, second, sums.register_of(corner.edge(c, b)), 0, 0]
 }
 
 // Lists a move for each target, which puts a point there, after taking out `leaving` if it's given.
@@ -72,7 +82,7 @@ pub simd fn Scout.list_placings(
   var removed = [0; lanes], gone = 4096
   if leaving is some(point) {
     gone = point.rank()
-    removed = [@open_hole(scorer, point, center, places, edit shortlist); lanes]
+    removed = [@open_hole(scorer, point, center, places); lanes]
   }
 
   for slot in @found {
@@ -87,7 +97,7 @@ pub simd fn Scout.list_placings(
     }
   }
 
-  @find_rim(u32(targets.size), edit shortlist)
+  @find_rim(u32(targets.size))
   for lane, target in targets {
     apex = corner.of(target, scorer.palette)
     is_repeat = lane > 0 and target.is_at(targets[0])
@@ -138,7 +148,6 @@ inline fn Scout.open_hole(
   point: Point,
   center: Point,
   places: Places,
-  edit shortlist: Shortlist,
 ) -> Int {
   if scorer.grid.is_corner(point) {
     var error = 0
@@ -165,7 +174,7 @@ inline fn Scout.open_hole(
 
     displacing = places.displacing(face, circle)
     add_sides(edit @sides, face, displacing)
-    if displacing != places.all { @survivors.push((shortlist.piece_of(face), ~displacing)) }
+    if displacing != places.all { @survivors.push((piece_of(face, edit @sums), ~displacing)) }
   }
 
   error
@@ -246,7 +255,7 @@ inline fn fill_ring(ring: [Corner], edit stretches: List<(Size, Size)>, edit fil
 }
 
 // A side is on the rim of a lane's hole unless that lane also displaces the triangle across it.
-inline fn Scout.find_rim(edit self, lane_count: u32, edit shortlist: Shortlist) {
+inline fn Scout.find_rim(edit self, lane_count: u32) {
   @rim.clear()
   @rim_lanes.clear()
   count = @sides.size
@@ -272,9 +281,8 @@ inline fn Scout.find_rim(edit self, lane_count: u32, edit shortlist: Shortlist) 
       side = sides[k]
 
       // The side has a register, and its start has one for the spoke from each lane.
-      register = shortlist.take_registers(1 + lane_count)
-      shortlist.add_edge(side.edge, register)
-      @notes[rank_of(side.from)] = register + 1
+      register = @sums.register_of(side.edge)
+      @notes[rank_of(side.from)] = @sums.take_registers(lane_count)
       @rim.push([side.from, side.to, 0, 0, register, 0, 0, 0])
       @rim_lanes.push(on_rim[k])
     }
@@ -291,7 +299,7 @@ inline fn Scout.find_rim(edit self, lane_count: u32, edit shortlist: Shortlist) 
 
 // Joins a point to the rim of its lane's hole. On the picture's border, one triangle has no area.
 inline fn Scout.add_fan(
-  self,
+  edit self,
   apex: Corner,
   lane: Int,
   has_spokes: Bool,
@@ -308,9 +316,7 @@ inline fn Scout.add_fan(
       var piece: Piece = [0; 8]
       for k in 0..8 { piece[k] = side[k] +% own[k] }
       shortlist.add_piece(piece)
-      if not has_spokes {
-        shortlist.add_edge(corner.edge(apex, side[0]), side[3] + u32(lane))
-      }
+      if not has_spokes { @sums.ask(corner.edge(apex, side[0]), side[3] + u32(lane)) }
     }
   }
 
@@ -324,7 +330,7 @@ pub simd fn Scout.list_removal(edit self, scorer: Scorer, point: Point, edit sho
   scorer.mesh.find_reaching(point, false, edit @found)
   error = find_ring(scorer, point, @found, edit @notes, edit @ring)
   fill_ring(@ring, edit @stretches, edit @fill)
-  for face in @fill { shortlist.add_piece(shortlist.piece_of(face)) }
+  for face in @fill { shortlist.add_piece(piece_of(face, edit @sums)) }
   shortlist.end_move(error)
 }
 
@@ -342,7 +348,7 @@ pub simd fn Scout.list_remixes(
     var using: Lanes = 0
     for k, point in triangle.corners() { using |= u32(point.shade == shade) << k }
     if using == 0 { continue }
-    @survivors.push((shortlist.piece_of(scorer.faces[slot]), using))
+    @survivors.push((piece_of(scorer.faces[slot], edit @sums), using))
     error += scorer.errors[slot]
   }
 

@@ -2,8 +2,8 @@
 // while those leave a question open. So every answer is the one that drawing them all would give.
 
 import ./bounds { Bounds }
-import ./corner { Edge, Face }
-import ./moments { MomentTable, Moments, Task, Walker, lanes, minus, plus }
+import ./edge_sums { EdgeSums }
+import ./moments { MomentTable, Moments, lanes, minus, plus }
 import ./scorer { Scorer }
 
 // Errors are whole numbers, so their sums in floats are exact.
@@ -13,11 +13,6 @@ pub type Shortlist {
   pieces: List<Piece> = [],
   lows: List<F64> = [],
   highs: List<F64> = [],
-  // The edges that they need, and the registers that those edges' moments go in. The first register
-  // is for padding.
-  tasks: List<Task> = [],
-  registers: List<Moments> = [],
-  registers_used: u32 = 1,
 }
 
 // A triangle's three corners, and then the registers of its edges: from the last corner to the
@@ -39,29 +34,6 @@ pub fn Shortlist.new() -> Shortlist { Shortlist {} }
 pub fn Shortlist.clear(edit self) {
   @entries.clear()
   @pieces.clear()
-  @tasks.clear()
-  @registers_used = 1
-}
-
-// Returns the first of that many new registers.
-pub inline fn Shortlist.take_registers(edit self, count: u32) -> u32 {
-  @registers_used += count
-  @registers_used - count
-}
-
-// Asks for an edge's moments in a register, which any number of triangles can use.
-pub inline fn Shortlist.add_edge(edit self, edge: Edge, register: u32) {
-  @tasks.push(Task { edge, register })
-}
-
-// Asks for the edges of a triangle that shares none.
-pub inline fn Shortlist.piece_of(edit self, face: Face) -> Piece {
-  [a, b, c] = face
-  first = @take_registers(3)
-  @add_edge(corner.edge(c, a), first)
-  @add_edge(corner.edge(a, b), first + 1)
-  @add_edge(corner.edge(c, b), first + 2)
-  [a, b, c, first, first + 1, first + 2, 0, 0]
 }
 
 // Adds a triangle to the move that's being listed.
@@ -73,19 +45,13 @@ pub inline fn Shortlist.end_move(edit self, removed: Int) {
   @entries.push(Entry { first, end: @pieces.size, least: F64(removed), most: F64(removed) })
 }
 
-// Call this once, after the moves have been listed and before any question.
-pub simd fn Shortlist.estimate(edit self, table: MomentTable, edit walker: Walker) {
-  @tasks.grow_to(@tasks.size.round_up(lanes), Task { edge: 0, register: 0 })
-  @registers.grow_to(max(@registers_used, @registers.size), [0; 16])
-  for block in 0..@tasks.size / lanes {
-    table.sum_edges(@tasks.chunk(block, lanes), edit @registers, edit walker)
-  }
-
+// Call this once, after the moves are listed and their edges summed, and before any question.
+pub simd fn Shortlist.estimate(edit self, sums: EdgeSums) {
   @pieces.grow_to(@pieces.size.round_up(lanes), [0; 8])
   @lows.grow_to(max(@pieces.size, @lows.size), 0.0)
   @highs.grow_to(max(@pieces.size, @highs.size), 0.0)
   for block in 0..@pieces.size / lanes {
-    found = bound_errors(table, @pieces.chunk(block, lanes), @registers)
+    found = bound_errors(sums.table, @pieces.chunk(block, lanes), sums.registers)
     @lows.chunk(block, lanes).copy_from(found.lows)
     @highs.chunk(block, lanes).copy_from(found.highs)
   }

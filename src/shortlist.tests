@@ -7,6 +7,7 @@ import ./samples { Percent, SmallGrid, noisy_thumbnail, random_picture }
 import ./scout { Scout }
 import ./thumbnail { Thumbnail, side_for }
 import ./triangle
+import ./corner
 
 // Checks a shortlist of these moves against the draft, which draws them.
 fn expect_true_answers(edit shortlist: Shortlist, edit draft: Draft, moves: [Move]) {
