@@ -1,28 +1,71 @@
 // Paints a picture's triangles into pixels.
 
-import ./picture { Color }
+import ./picture { Color, brightness }
 import ./raster { Band, Canvas, Offset, Ramp, Side, lanes, offsets_of }
-import ./triangle { Triangle }
+import ./triangle { Triangle, turn }
 
-// A smaller drawing fits in one core's cache, and moving it to others costs more than it saves.
-const min_shared_bytes = 1_500_000
+// A smaller drawing mostly fits in one core's cache, and moving it to others costs more than it
+// saves.
+const min_shared_bytes = 3_000_000
 const strips = 16
+
+const run_pixels = 512
 
 // Returns rows of red, green, blue and alpha bytes.
 pub fn draw(canvas: Canvas, triangles: [Triangle], palette: [Color]) -> List<u8> {
   claim result.size == 4 * canvas.width * canvas.height
 
   row_size = 4 * canvas.width
-  var pixels = List.filled(row_size * canvas.height, u8(0))
-  if pixels.size < min_shared_bytes {
-    paint_rows(canvas, edit pixels, 0, triangles, palette)
-  } else {
-    pixels.parallel_chunks(row_size * canvas.height.ceil_div(strips), (start, edit strip) => {
-      paint_rows(canvas, edit strip, start / row_size, triangles, palette)
-    })
+  if row_size * canvas.height < min_shared_bytes {
+    return draw_on_backdrop(canvas, triangles, palette)
   }
 
+  var pixels = List.filled(row_size * canvas.height, u8(0))
+  pixels.parallel_chunks(row_size * canvas.height.ceil_div(strips), (start, edit strip) => {
+    paint_rows(canvas, edit strip, start / row_size, triangles, palette)
+  })
+
   pixels
+}
+
+// The pixels have to start as something, and one color costs little more than zeros. Then the
+// triangles that are all that color are done, and behind a product they're much of the picture.
+fn draw_on_backdrop(canvas: Canvas, triangles: [Triangle], palette: [Color]) -> List<u8> {
+  claim result.size == 4 * canvas.width * canvas.height
+
+  var areas = List.filled(palette.size, 0)
+  for triangle in triangles {
+    areas[triangle.a.shade] += turn(triangle.a, triangle.b, triangle.c)
+      * Int(is_all(triangle, triangle.a.shade))
+  }
+
+  backdrop = u8(areas.find_max_by(area => area) else panic("a palette has a color"))
+  [red, green, blue] = palette[backdrop]
+  pixel = [brightness(red), brightness(green), brightness(blue), 255]
+
+  // Copying a short run over and over keeps its source in the nearest cache.
+  size = 4 * canvas.width * canvas.height
+  run = pixel.repeat(min(canvas.width * canvas.height, run_pixels))
+  var pixels = List<u8>()
+  pixels.reserve_exact(size)
+  while pixels.size < size {
+    invariant pixels.size <= size
+
+    pixels.extend(run.first_items(size - pixels.size))
+  }
+
+  paint_rows(
+    canvas,
+    edit pixels,
+    0,
+    triangles.filter(triangle => not is_all(triangle, backdrop)),
+    palette,
+  )
+  pixels
+}
+
+inline fn is_all(triangle: Triangle, shade: u8) -> Bool {
+  (triangle.a.shade == shade) & (triangle.b.shade == shade) & (triangle.c.shade == shade)
 }
 
 // Paints whole rows, starting with row `first` of the canvas.

@@ -18,11 +18,11 @@ test "a drawing has the plain version's pixels" (
   width: SmallSide,
   height: SmallSide,
 ) {
-  expect_plain_drawing(random_picture(grid, 3, percent / 10, seed), width, height)
+  expect_plain_drawing(random_picture(grid, seed % 4, percent / 10, seed), width, height)
 }
 
 test "so does one that's large enough to be painted in strips" {
-  (width, height) = each((701, 541), (130_000, 3))
+  (width, height) = each((1001, 751), (250_001, 3))
   expect 4 * width * height >= min_shared_bytes
   expect_plain_drawing(random_picture(Grid { across: 51, down: 52 }, 3, 4, 1), width, height)
 }
