@@ -27,10 +27,14 @@ data Known { edge: Edge = 0, batch: u32 = 0 }
 
 pub fn EdgeSums.new(take table: MomentTable) -> EdgeSums { EdgeSums { table } }
 
-// Returns the first of that many new registers.
+// Returns the first of that many new registers. It's a multiple of the count, so that `|` can add
+// a position among them.
 pub inline fn EdgeSums.take_registers(edit self, count: u32) -> u32 {
-  @registers_used += count
-  @registers_used - count
+  require count.is_power_of_two()
+
+  first = (@registers_used + count - 1) & ~(count - 1)
+  @registers_used = first + count
+  first
 }
 
 // Asks for an edge's moments, in a register that was taken.

@@ -2,7 +2,8 @@
 //
 // A change is first planned as a Patch, which leaves the mesh alone, since the search throws most
 // changes away. Triangles don't know their neighbors. The ones that a point affects are found by
-// testing it against every circle, in vectors, which is quick for the few hundred of a placeholder.
+// testing it against a disk around every circle, in vectors, which is quick for the few hundred of
+// a placeholder.
 
 import masks
 import ./picture { Picture, Point, max_cells }
@@ -10,7 +11,7 @@ import ./triangle { Circle, Triangle, turn }
 
 const lanes = 64
 
-// A triangle's slot is its position in the list. The circles are in the same order.
+// A triangle's slot is its position in the list. The circles and the disks are in the same order.
 pub type Mesh {
   pub readonly triangles: List<Triangle> = [],
   pub readonly circles: List<Circle> = [],

@@ -142,7 +142,7 @@ pub simd fn MomentTable.sum_edges(
   var edges = [u32(0); lanes]
   for k in 0..lanes { edges[k] = tasks[k].edge }
   paths = @paths_of(edges)
-  var row_starts = [u32(0); lanes]
+  var row_starts: [Index; lanes] = [0; lanes]
   for k in 0..lanes { row_starts[k] = u32(k) * u32(@row_size) }
 
   steps = paths.steps.sum()
@@ -154,11 +154,12 @@ pub simd fn MomentTable.sum_edges(
   // Each edge's steps end where the next one's start.
   var ends = [u32(0); lanes + 1], listed: u32 = 0, edge = 0
   while edge != lanes {
+    // A column wraps only in the lanes past the edge's end.
     var rows = paths.rows[edge], at = Int(listed) * step
     var columns = [i32(0); lanes], starts = [u32(0); lanes]
     for k in 0..lanes {
       columns[k] = paths.start[edge] +% paths.slope[edge] *% i32(k)
-      starts[k] = paths.first[edge] +% row_starts[k]
+      starts[k] = paths.first[edge] + row_starts[k]
     }
 
     loop {
@@ -173,7 +174,7 @@ pub simd fn MomentTable.sum_edges(
       (rows, at) = (rows - stride, at + stride)
       for k in 0..lanes {
         columns[k] +%= paths.slope[edge] *% stride
-        starts[k] +%= u32(@row_size) * stride
+        starts[k] += u32(@row_size) * stride
       }
     }
 
@@ -197,9 +198,11 @@ pub simd fn MomentTable.sum_edges(
   }
 }
 
+type Index = u32 where it < 1 << 16
+
 // Edges from the top down. The columns are in 2^-22ths of a pixel.
 data Paths {
-  first: [u32; lanes] = [0; lanes],  // Where the first row starts in the table.
+  first: [Index; lanes] = [0; lanes],  // Where the first row starts in the table.
   rows: [i32; lanes] = [0; lanes],
   steps: [u32; lanes] = [0; lanes],
   start: [i32; lanes] = [0; lanes],

@@ -9,6 +9,7 @@ import ./triangle { Triangle, turn }
 const min_shared_bytes = 3_000_000
 const strips = 16
 
+// How much of a backdrop is copied at once.
 const run_pixels = 512
 
 // Returns rows of red, green, blue and alpha bytes.

@@ -68,14 +68,15 @@ simd fn Photo.shrink_row(
     }
 
     for column, range in boxes {
-      // A box has at most 2^20 sums, so these can't wrap.
-      var total = totals[column]
+      var total = [0; 4]
       for source in range.from..range.to {
+        invariant every channel in 0..4 { 0 <= total[channel] <= 65_535 * source }
+
         four = sums[source * @channels..][..4]
-        for channel in 0..4 { total[channel] +%= Int(four[channel]) }
+        for channel in 0..4 { total[channel] += Int(four[channel]) }
       }
 
-      totals[column] = total
+      for channel in 0..3 { totals[column][channel] += total[channel] }
     }
   }
 

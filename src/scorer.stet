@@ -36,6 +36,7 @@ pub fn Scorer.new(picture: Picture, take thumbnail: Thumbnail) -> Scorer {
   }
 }
 
+// Draws one triangle, which needn't be in the mesh.
 pub fn Scorer.error_of(self, face: Face) -> Int {
   (triangle, colors) = corner.unpack(face)
   @thumbnail.error_in(@canvas, triangle, colors)

@@ -34,10 +34,13 @@ pub type Scout {
   rim: List<Piece> = [],
   rim_lanes: List<Lanes> = [],
   // A note for each corner, by its rank. The last item takes writes that aren't wanted.
-  notes: Notes = [0; 4097],
+  notes: Notes = [0; nowhere + 1],
 }
 
-type Notes = [u32; 4097]
+// A rank that no corner has.
+const nowhere = 4096
+
+type Notes = [u32; nowhere + 1]
 
 data Side { edge: Edge, lanes: Lanes, from: Corner, to: Corner }
 
@@ -79,10 +82,10 @@ pub simd fn Scout.list_placings(
   scorer.mesh.find_reaching(center, targets.size > 1 or not targets[0].is_at(center), edit @found)
   @sides.clear()
   @survivors.clear()
-  var removed = [0; lanes], gone = 4096
+  var removed = [0.0; lanes], gone = nowhere
   if leaving is some(point) {
     gone = point.rank()
-    removed = [@open_hole(scorer, point, center, places); lanes]
+    removed = [F64(@open_hole(scorer, point, center, places)); lanes]
   }
 
   for slot in @found {
@@ -91,13 +94,13 @@ pub simd fn Scout.list_placings(
     displacing = places.displacing(face, scorer.mesh.circles[slot])
     if displacing == 0 { continue }
     add_sides(edit @sides, face, displacing)
-    error = scorer.errors[slot]
+    error = F64(scorer.errors[slot])
     for k in 0..lanes {
-      removed[k] +%= if (displacing >> k) & 1 == 1 { error } else { 0 }
+      removed[k] += if (displacing >> k) & 1 == 1 { error } else { 0.0 }
     }
   }
 
-  @find_rim(u32(targets.size))
+  @find_rim(if targets.size == 1 { 1 } else { lanes })
   for lane, target in targets {
     apex = corner.of(target, scorer.palette)
     is_repeat = lane > 0 and target.is_at(targets[0])
@@ -196,7 +199,7 @@ inline fn find_ring(
     is_its = at_a | at_b | (rank_of(c) == rank)
     from = if at_a { b } else if at_b { c } else { a }
     to = if at_a { c } else if at_b { a } else { b }
-    following[if is_its { rank_of(from) } else { 4096 }] = to
+    following[if is_its { rank_of(from) } else { nowhere }] = to
     start = if is_its { from } else { start }
     ends ^= if is_its { from ^ to } else { 0 }
     error += scorer.errors[slot] * Int(is_its)
@@ -298,6 +301,7 @@ inline fn Scout.find_rim(edit self, lane_count: u32) {
 }
 
 // Joins a point to the rim of its lane's hole. On the picture's border, one triangle has no area.
+// Its spokes have been asked for already if another shade was listed at the same place.
 inline fn Scout.add_fan(
   edit self,
   apex: Corner,
@@ -314,9 +318,9 @@ inline fn Scout.add_fan(
       side = @rim[block * lanes + left.trailing_zeros()]
       left &= left - 1
       var piece: Piece = [0; 8]
-      for k in 0..8 { piece[k] = side[k] +% own[k] }
+      for k in 0..8 { piece[k] = side[k] | own[k] }
       shortlist.add_piece(piece)
-      if not has_spokes { @sums.ask(corner.edge(apex, side[0]), side[3] + u32(lane)) }
+      if not has_spokes { @sums.ask(corner.edge(apex, side[0]), side[3] | u32(lane)) }
     }
   }
 
@@ -331,7 +335,7 @@ pub simd fn Scout.list_removal(edit self, scorer: Scorer, point: Point, edit sho
   error = find_ring(scorer, point, @found, edit @notes, edit @ring)
   fill_ring(@ring, edit @stretches, edit @fill)
   for face in @fill { shortlist.add_piece(piece_of(face, edit @sums)) }
-  shortlist.end_move(error)
+  shortlist.end_move(F64(error))
 }
 
 // Lists a move for each color, which gives it to a shade.
@@ -342,18 +346,18 @@ pub simd fn Scout.list_remixes(
   colors: [Color],
   edit shortlist: Shortlist,
 ) {
-  @survivors.clear()
-  var error = 0
+  // Each triangle that has the shade, with a bit for each corner that does.
+  var affected = List<(Piece, u32)>(), error = 0
   for slot, triangle in scorer.mesh.triangles {
-    var using: Lanes = 0
+    var using: u32 = 0
     for k, point in triangle.corners() { using |= u32(point.shade == shade) << k }
     if using == 0 { continue }
-    @survivors.push((piece_of(scorer.faces[slot], edit @sums), using))
+    affected.push((piece_of(scorer.faces[slot], edit @sums), using))
     error += scorer.errors[slot]
   }
 
   for color in colors {
-    for (before, using) in @survivors {
+    for (before, using) in affected {
       var piece: Piece = [0; 8]
       for k in 0..8 {
         piece[k] = if (using >> k) & 1 == 1 { corner.painted(before[k], color) } else { before[k] }
@@ -362,6 +366,6 @@ pub simd fn Scout.list_remixes(
       shortlist.add_piece(piece)
     }
 
-    shortlist.end_move(error)
+    shortlist.end_move(F64(error))
   }
 }

@@ -1,5 +1,6 @@
 // Proposes moves, and lets the draft keep the good ones. Nothing here can make a picture worse or
-// too long, so these are only guesses about where to look.
+// too long, so these are only guesses about where to look. Most moves don't help, and a shortlist
+// rules those out more cheaply than the draft can.
 
 import random
 import ./corner { Channel }

@@ -40,9 +40,9 @@ pub fn Shortlist.clear(edit self) {
 pub inline fn Shortlist.add_piece(edit self, piece: Piece) { @pieces.push(piece) }
 
 // Ends a move, given the error of the triangles that it takes out. Moves are numbered from 0.
-pub inline fn Shortlist.end_move(edit self, removed: Int) {
+pub inline fn Shortlist.end_move(edit self, removed: F64) {
   first = @entries.last()?.end else 0
-  @entries.push(Entry { first, end: @pieces.size, least: F64(removed), most: F64(removed) })
+  @entries.push(Entry { first, end: @pieces.size, least: removed, most: removed })
 }
 
 // Call this once, after the moves are listed and their edges summed, and before any question.
@@ -67,6 +67,7 @@ pub simd fn Shortlist.estimate(edit self, sums: EdgeSums) {
   }
 }
 
+// Turns a block of pieces on its side, so that each is in a lane.
 inline fn bound_errors(table: MomentTable, pieces: [Piece], moments: [Moments]) -> Bounds {
   require pieces.size == lanes
 
@@ -96,16 +97,16 @@ pub fn Shortlist.gains(edit self, move: Size, scorer: Scorer) -> Bool {
 // Returns the move that gains most, or the first of those that tie, and doesn't return it again.
 pub fn Shortlist.take_best(edit self, scorer: Scorer) -> Size? {
   loop {
-    var leader: Size = 0, most = taken, rival = taken
+    var leader: Size = 0, most = hopeless, rival = hopeless
     for move, entry in @entries {
-      hope = if entry.is_taken { taken } else { entry.most }
+      hope = if entry.is_taken { hopeless } else { entry.most }
       lesser = if hope > most { most } else { hope }
       rival = if lesser > rival { lesser } else { rival }
       leader = if hope > most { move } else { leader }
       most = if hope > most { hope } else { most }
     }
 
-    if most == taken { return none }
+    if most == hopeless { return none }
     edit entry = @entries[leader]
     if entry.least == most or entry.least > rival {
       entry.is_taken = true
@@ -116,7 +117,8 @@ pub fn Shortlist.take_best(edit self, scorer: Scorer) -> Size? {
   }
 }
 
-const taken = -F64.max_value()
+// Less than any move can gain.
+const hopeless = -F64.max_value()
 
 // Draws one more triangle of a move whose gain isn't known. It goes over them twice, and the first
 // time passes over those with less than their share of the doubt.

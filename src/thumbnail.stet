@@ -86,8 +86,8 @@ pub simd fn Thumbnail.error_in(self, canvas: Canvas, triangle: Triangle, palette
       rows &= u32(masks.bitmask_x16(k => counts[k] > lanes))
       if rows == 0 { break }
       for k in 0..lanes {
-        counts[k] -%= lanes
-        firsts[k] +%= lanes
+        counts[k] -= lanes
+        firsts[k] += lanes
         for channel in 0..3 { starts[channel][k] +%= ramps[channel].per_column *% lanes }
       }
     }

@@ -24,6 +24,11 @@ expect_safe_string 7
 expect_safe_string 200
 expect_safe_string 20000
 expect_round_trip 6000 4000 200
+
+# That photo was shrunk and drawn on all cores, and one core has to get the same.
+STET_CORES=1 "$work/demo" --length 200 "$work/in.ppm" --out "$work/alone.ppm" | cmp - "$work/text"
+cmp "$work/alone.ppm" "$work/out.ppm"
+
 expect_round_trip 1048576 4 200
 expect_round_trip 4 1048576 200
 expect_round_trip 1 1 200
