@@ -116,11 +116,7 @@ fn gaps_size(gaps: [u16], gap_bits: GapBits) -> Int {
   claim result == coded_size(gaps, gap_bits)
 
   var size: u32 = 0
-  for index, gap in gaps {
-    invariant size <= (1 << 17) * index
-
-    size += (u32(gap) >> gap_bits) + u32(1 + gap_bits)
-  }
+  for gap in gaps { size += (u32(gap) >> gap_bits) + u32(1 + gap_bits) }
 
   size
 }

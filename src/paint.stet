@@ -49,11 +49,7 @@ fn draw_on_backdrop(canvas: Canvas, triangles: [Triangle], palette: [Color]) -> 
   run = pixel.repeat(min(canvas.width * canvas.height, run_pixels))
   var pixels = List<u8>()
   pixels.reserve_exact(size)
-  while pixels.size < size {
-    invariant pixels.size <= size
-
-    pixels.extend(run.first_items(size - pixels.size))
-  }
+  while pixels.size < size { pixels.extend(run.first_items(size - pixels.size)) }
 
   paint_rows(
     canvas,

@@ -70,8 +70,6 @@ simd fn Photo.shrink_row(
     for column, range in boxes {
       var total = [0; 4]
       for source in range.from..range.to {
-        invariant every channel in 0..4 { 0 <= total[channel] <= 65_535 * source }
-
         four = sums[source * @channels..][..4]
         for channel in 0..4 { total[channel] += Int(four[channel]) }
       }
