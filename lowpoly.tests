@@ -1,6 +1,7 @@
 import ./bench/product as catalog
 import ./src/picture { Grid }
 import ./src/samples { noise, random_picture }
+import ./src/version_0
 
 const alphabet = "ABCDEFGHIJKLMNOPQRSTUVWXYZabcdefghijklmnopqrstuvwxyz0123456789-_"
 
@@ -30,6 +31,42 @@ test "a string with any one character changed is refused, or draws a whole pictu
   }
 
   expect text.size < drawn < 64 * text.size
+}
+
+type FewPoints = Int where 0 <= it <= 24
+type DrawnSide = Int where 1 <= it <= 40
+
+// The second decoder also expects each pixel's center to be in exactly one triangle.
+test "a string draws what version 0 says" (
+  grid: Grid,
+  point_count: FewPoints,
+  seed: u32,
+  width: DrawnSide,
+  height: DrawnSide,
+) {
+  text = version_0.random_string(grid.across, grid.down, point_count, seed)
+  expect version_0.draw(text, width, height) == draw(text, width, height)
+}
+
+// A full grid has ties on every circle, and small sizes put centers right on edges and points.
+test "it does at every small size" {
+  text = version_0.random_string(4, 3, each(0, 8, 20), 2)
+  for width in 1..=12 {
+    for height in 1..=9 {
+      expect version_0.draw(text, width, height) == draw(text, width, height)
+    }
+  }
+}
+
+test "a string with a changed character is refused or drawn just as version 0 says" {
+  text = version_0.random_string(5, 4, 6, 3)
+  for at in 0..text.size {
+    for c in "ABCEIQg_".chars {
+      changed = "{text[..at]}{c}{text[at + 1..]}"
+      drawn: List<u8>? = draw(changed, 5, 3) catch Damaged(_) { none }
+      expect drawn == version_0.draw(changed, 5, 3)
+    }
+  }
 }
 
 // A red disk with a dark blue square in it, on white.
