@@ -23,6 +23,20 @@ const native = readFileSync("native.ppm").subarray(-3 * 800 * 600);
 assert(native.equals(pixels.filter((_, at) => at % 4 != 3)), "the pixels differ");
 assert.match(encode(pixels, 800, 600, 64), /^[A-Za-z0-9_-]{7,64}$/);
 assert.throws(() => draw(text.slice(0, -1), 8, 8), Damaged);
+
+// test/stored.stet describes this file, and checks it natively. The last size is slow here, so only
+// the last string tries it.
+const [sizes, ...lines] = readFileSync("stored.txt", "utf8").trim().split("\n");
+for (let line = 0; line < lines.length; line += 2) {
+  const tried = sizes.split(" ").slice(0, line + 2 < lines.length ? -1 : undefined);
+  for (const [index, size] of tried.entries()) {
+    const drawing = draw(lines[line], ...size.split("x").map(Number));
+    let hash = 0;
+    for (let at = 0; at < drawing.length; at++) hash = (Math.imul(hash, 31) + drawing[at]) | 0;
+    assert.equal(hash >>> 0, Number(lines[line + 1].split(" ")[index]), `${lines[line]} at ${size}`);
+  }
+}
 END
+cp golden/stored.txt "$work"
 cd "$work"
 node check.mjs
