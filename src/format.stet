@@ -18,7 +18,7 @@
 // There's no checksum, so a changed character may give another picture.
 
 import ./bits { Reader, Width, Writer }
-import ./picture { Cells, Color, Grid, Level, Picture, Point, max_cells }
+import ./picture { Cells, Color, Grid, Level, Picture, Point, is_in_reading_order, max_cells }
 
 const version = 0
 const header_bits = 21
@@ -140,6 +140,8 @@ fn best_gap_bits(gaps: [u16]) -> GapBits {
 
 pub fn read(text: [u8]) -> Picture fails Damaged {
   claim never panics
+  claim terminates
+  claim if succeeds { result.is_valid() }
 
   var reader = Reader.new(text) catch e { fail Damaged.bad_character(e.at) }
   if field(edit reader, 3) != version { fail :unknown_version }
@@ -150,7 +152,9 @@ pub fn read(text: [u8]) -> Picture fails Damaged {
   gap_bits = Int(field(edit reader, 3))
 
   var palette = List<Color>()
-  for _ in 0..1 << shade_bits {
+  for index in 0..1 << shade_bits {
+    invariant palette.size == index
+
     var color: Color = [0; 3]
     for edit level in color { level = field(edit reader, 5) }
     palette.push(color)
@@ -159,13 +163,20 @@ pub fn read(text: [u8]) -> Picture fails Damaged {
   var points: List<Point> = [grid.point_at(0, field(edit reader, shade_bits))]
   var place = 0
   while place < grid.places() - 1 {
+    invariant points.size > 0 and points[0].rank() == 0 and is_in_reading_order(points)
+    invariant grid.place_of(points[points.size - 1]) == place
+    invariant every point in points { grid.has(point) and point.shade < palette.size }
+
     while place < grid.places() and field(edit reader, 1) == 1 { place += 1 << gap_bits }
     place += field(edit reader, gap_bits) + 1
     if place >= grid.places() { fail :bad_grid }
-    points.push(grid.point_at(place, field(edit reader, shade_bits)))
+    point = grid.point_at(place, field(edit reader, shade_bits))
+    proof grid.places_follow_ranks(points[points.size - 1], point)
+    points.push(point)
   }
 
-  if points.count(point => grid.is_corner(point)) != 4 { fail :bad_grid }
+  if not points.any(point => point.x == across and point.y == 0) { fail :bad_grid }
+  if not points.any(point => point.x == 0 and point.y == down) { fail :bad_grid }
   if not reader.is_finished() { fail :trailing_data }
   Picture { grid, shade_bits, palette, points }
 }

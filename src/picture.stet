@@ -18,9 +18,33 @@ pub type Color = [Level; 3]
 // The origin is the top left corner. A shade is a position in the palette.
 pub data Point { x: Line, y: Line, shade: u8 }
 
-// The palette has 2^shade_bits colors. The points are in reading order, each at a place of its own,
-// and include the grid's four corners.
 pub data Picture { grid: Grid, shade_bits: ShadeBits, palette: List<Color>, points: List<Point> }
+
+pub spec fn Picture.is_valid(self) -> Bool {
+  @palette.size == 1 << @shade_bits
+    and (every point in @points { point.shade < @palette.size })
+    and @grid.is_spanned_by(@points)
+}
+
+// The points are in reading order, each at a place of its own, and include the grid's four corners.
+pub spec fn Grid.is_spanned_by(self, points: [Point]) -> Bool {
+  (every point in points { @has(point) })
+    and is_in_reading_order(points)
+    and points.size > 0
+    and points[0].rank() == 0
+    and points[points.size - 1].x == @across
+    and points[points.size - 1].y == @down
+    and (any point in points { point.x == @across and point.y == 0 })
+    and (any point in points { point.x == 0 and point.y == @down })
+}
+
+pub spec fn is_in_reading_order(points: [Point]) -> Bool {
+  every j in 0..points.size {
+    every i in 0..j { points[i].rank() < points[j].rank() }
+  }
+}
+
+pub spec fn Grid.has(self, point: Point) -> Bool { point.x <= @across and point.y <= @down }
 
 // How many places there are for a point.
 pub fn Grid.places(self) -> Size { (@across + 1) * (@down + 1) }
@@ -30,6 +54,7 @@ pub fn Grid.place_of(self, point: Point) -> Size { Int(point.y) * (@across + 1) 
 
 pub fn Grid.point_at(self, place: Size, shade: u8) -> Point {
   require place < @places()
+  claim @has(result) and @place_of(result) == place and result.shade == shade
 
   Point { x: u8(place % (@across + 1)), y: u8(place / (@across + 1)), shade }
 }
@@ -45,6 +70,12 @@ pub fn Grid.is_on_border(self, a: Point, b: Point) -> Bool {
 
 // Sorts points into reading order, on any grid.
 pub fn Point.rank(self) -> Int { Int(@y) * (max_cells + 1) + @x }
+
+// Places and ranks put a grid's points in the same order.
+pub proof fn Grid.places_follow_ranks(self, a: Point, b: Point) {
+  require @has(a), @has(b)
+  claim (@place_of(a) < @place_of(b)) == (a.rank() < b.rank())
+}
 
 pub fn Point.is_at(self, other: Point) -> Bool { @rank() == other.rank() }
 
