@@ -23,6 +23,11 @@ pub fn Triangle.of(a: Point, b: Point, c: Point) -> Triangle {
   if first == b.rank() { Triangle { a: b, b: c, c: a } } else { Triangle { a: c, b: a, c: b } }
 }
 
+// What the type's comment says. A triangle like this has some area.
+pub spec fn Triangle.is_proper(self) -> Bool {
+  turn(@a, @b, @c) > 0 and @a.rank() < @b.rank() and @a.rank() < @c.rank()
+}
+
 pub fn Triangle.corners(self) -> [Point; 3] { [@a, @b, @c] }
 
 // The other two corners, clockwise.
@@ -51,6 +56,29 @@ pub inline fn is_in_circle(a: Point, b: Point, c: Point, point: Point, if_on_it:
     + (bx * bx + by * by) * (cx * ay - cy * ax)
     + (cx * cx + cy * cy) * (ax * by - ay * bx)
   depth + Int(if_on_it) > 0
+}
+
+// If two triangles share an edge, and one has the other's far corner in its circle or on it, then
+// the other diagonal also cuts them into two clockwise triangles.
+pub proof fn flip_stays_clockwise(from: Point, to: Point, apex: Point, beyond: Point) {
+  require turn(from, to, apex) > 0, turn(to, from, beyond) > 0
+  require is_in_circle(from, to, apex, beyond, true)
+  claim turn(from, beyond, apex) > 0 and turn(beyond, to, apex) > 0
+
+  prove squared_distance(from, to) * turn(from, beyond, apex)
+    >= squared_distance(from, apex) * turn(to, from, beyond)
+      + squared_distance(from, beyond) * turn(from, to, apex)
+  prove squared_distance(from, to) * turn(beyond, to, apex)
+    >= squared_distance(to, apex) * turn(to, from, beyond)
+      + squared_distance(to, beyond) * turn(from, to, apex)
+  prove not from.is_at(apex) and not to.is_at(apex)
+  prove squared_distance(from, apex) > 0 and squared_distance(to, apex) > 0
+}
+
+spec fn squared_distance(a: Point, b: Point) -> Int {
+  claim result >= 0 and (result == 0) == (a.x == b.x and a.y == b.y)
+
+  (Int(a.x) - b.x) * (Int(a.x) - b.x) + (Int(a.y) - b.y) * (Int(a.y) - b.y)
 }
 
 // The circle on which squares * (x² + y²) + along_x * x + along_y * y + constant is 0.
