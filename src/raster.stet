@@ -5,7 +5,10 @@
 // center. A center that's on an edge goes to the triangle on the right, or if the edge is level, to
 // the one below. That's worked out exactly, so neighbors can't leave a crack or overlap.
 
-import ./picture { Color, Grid, Level, Point, brightness, max_cells }
+part proofs/spans, proofs/rounding
+
+import ./cover { Spot }
+import ./picture { Cells, Color, Grid, Level, Point, brightness, max_cells }
 import ./triangle { Triangle, turn }
 
 // A blend's step is off by at most 2^-24 of a level. Over sides this long that adds up to an eighth
@@ -16,7 +19,7 @@ pub type Side = Int where 1 <= it <= max_side
 pub type Offset = Int where 0 <= it <= max_side
 
 pub type Canvas {
-  grid: Grid,
+  pub readonly grid: Grid,
   pub readonly width: Side,
   pub readonly height: Side,
   // The first row of pixels at or below each line of the grid.
@@ -27,10 +30,19 @@ pub type Canvas {
   cell_shape: F64,   // The width over the height.
   nearly_half: F64,  // See max_float_pixels.
 }
+  claim every line in 0..=@grid.down { @first_rows[line] == first_row(@height, @grid.down, line) }
+  claim identical(@cell_width, ratio(@width, @grid.across))
+  claim identical(@cell_height, ratio(@height, @grid.down))
+  claim identical(@cell_shape, @cell_width / @cell_height)
+  claim identical(@nearly_half, 0.5 - nudge(@height))
 
 pub fn Canvas.new(grid: Grid, width: Side, height: Side) -> Canvas {
+  claim result.grid == grid and result.width == width and result.height == height
+
   var first_rows: [Offset; max_cells + 1] = [0; max_cells + 1]
-  for line in 0..=grid.down {
+  for line in 0..grid.down + 1 {
+    invariant every done in 0..line { first_rows[done] == first_row(height, grid.down, done) }
+
     first_rows[line] = (2 * height * line + grid.down - 1) / (2 * grid.down)
   }
 
@@ -45,6 +57,27 @@ pub fn Canvas.new(grid: Grid, width: Side, height: Side) -> Canvas {
     cell_height,
     cell_shape: cell_width / cell_height,
     nearly_half: 0.5 - 1.0 / F64(height << 14),
+  }
+}
+
+// The middle of a pixel, once the grid is stretched over the canvas.
+pub spec fn Canvas.center(self, row: Int, column: Int) -> Spot {
+  Spot {
+    x: (2 * column + 1) * @grid.across,
+    x_unit: 2 * @width,
+    y: (2 * row + 1) * @grid.down,
+    y_unit: 2 * @height,
+  }
+}
+
+pub spec fn Canvas.can_draw(self, triangle: Triangle) -> Bool {
+  triangle.is_proper() and @grid.has(triangle.a) and @grid.has(triangle.b) and @grid.has(triangle.c)
+}
+
+// These columns are all of a row's pixels whose centers are in the triangle.
+pub spec fn Canvas.is_span(self, triangle: Triangle, row: Int, from: Int, to: Int) -> Bool {
+  0 <= from <= to <= @width and every column in 0..@width {
+    @center(row, column).is_in(triangle) == (from <= column < to)
   }
 }
 
@@ -68,7 +101,8 @@ data Edge { start: F64, slope: F64 }
 
 // An edge's true position in a row is a multiple of 1 / (2 * across * height * drop), which is at
 // least 2^-13 / height. Moving it left by half of that settles a center that's right on the edge.
-// Rounding moves it by under 2^-42 * width, so up to this many pixels it can't change a column.
+// Rounding moves it by under 8.5e-13 * width, so up to this many pixels it can't change a column.
+// proofs/rounding.stet proves that.
 const max_float_pixels = 1 << 26
 
 inline fn Canvas.edge(self, top: Point, bottom: Point) -> Edge {
@@ -81,8 +115,17 @@ inline fn Canvas.edge(self, top: Point, bottom: Point) -> Edge {
 
 // The columns of one side of a triangle, which follows `upper` until the row `bend`.
 inline fn columns(top: Offset, upper: Edge, bend: Offset, lower: Edge) -> Columns {
+  claim every k in 0..lanes {
+    result[k] == (if top + k < bend { upper } else { lower }).at(top + k)
+  }
+
   var found: Columns = [0; lanes]
   for k in 0..lanes {
+    invariant every j in 0..k {
+      found[j] == (if top + j < bend { upper } else { lower }).at(top + j)
+    }
+
+    prove identical(F64(top) + F64(k), F64(top + k))
     row = F64(top) + F64(k)
     start = if row < F64(bend) { upper.start } else { lower.start }
     slope = if row < F64(bend) { upper.slope } else { lower.slope }
@@ -97,9 +140,21 @@ inline fn columns(top: Offset, upper: Edge, bend: Offset, lower: Edge) -> Column
 // The same columns in whole numbers, for a canvas of any size. The side goes from the triangle's
 // top through `corner`, and on to `last` if that's lower.
 fn Canvas.exact_columns(self, top: Offset, first: Point, corner: Point, last: Point) -> Columns {
+  spec is_in_range =
+    @grid.has(first) and @grid.has(corner) and @grid.has(last) and @first_rows[first.y] <= top
+  spec end = min(top + lanes, @first_rows[max(corner.y, last.y)])
+  claim if is_in_range {
+    every row in top..end { result[row - top] == @side_column(first, corner, last, row) }
+  }
+
   var found: Columns = [0; lanes]
   for row in top..min(top + lanes, @first_rows[max(corner.y, last.y)]) {
+    invariant if is_in_range {
+      every done in top..row { found[done - top] == @side_column(first, corner, last, done) }
+    }
+
     (upper, lower) = if row < @first_rows[corner.y] { (first, corner) } else { (corner, last) }
+    proof if is_in_range { @column_is_on_canvas(upper, lower, row) }
     run = Int(lower.x) - upper.x
     drop = Int(lower.y) - upper.y
 
@@ -112,7 +167,17 @@ fn Canvas.exact_columns(self, top: Offset, first: Point, corner: Point, last: Po
   found
 }
 
-// Calls visit with the rows that a triangle crosses, out of those from `first` up to `end`.
+// The rows that a triangle crosses, out of those from `first` up to `end`.
+pub inline fn Canvas.rows_of(
+  self,
+  triangle: Triangle,
+  first: Offset,
+  end: Offset,
+) -> (Offset, Offset) {
+  (max(@first_rows[triangle.a.y], first), min(@first_rows[max(triangle.b.y, triangle.c.y)], end))
+}
+
+// Calls visit with those rows.
 pub inline fn Canvas.each_band(
   self,
   triangle: Triangle,
@@ -120,24 +185,48 @@ pub inline fn Canvas.each_band(
   end: Offset,
   visit: fn(Band),
 ) {
-  Triangle { a, b, c } = triangle
-  left = @edge(a, c)
-  right = @edge(a, b)
-  base = @edge(b, c)
-  bottom = min(@first_rows[max(b.y, c.y)], end)
-  var top = max(@first_rows[a.y], first)
-  while top < bottom {
-    var from = columns(top, left, @first_rows[c.y], base)
-    var to = columns(top, right, @first_rows[b.y], base)
-    if @width * @height > max_float_pixels {
-      from = @exact_columns(top, a, c, b)
-      to = @exact_columns(top, a, b, c)
-    }
+  (start, bottom) = @rows_of(triangle, first, end)
+  for top in start..bottom by lanes { visit(@band(triangle, top, bottom)) }
+}
 
-    size = min(bottom - top, lanes)
-    visit(Band { top, size, from, to })
-    top += size
+// The next of a triangle's rows, from `top` but not as far as `bottom`.
+pub inline fn Canvas.band(self, triangle: Triangle, top: Offset, bottom: Offset) -> Band {
+  require top < bottom
+  spec is_in_range =
+    @can_draw(triangle) and @crosses(triangle, top) and @crosses(triangle, bottom - 1)
+  claim result.top == top and result.size == min(bottom - top, lanes)
+  claim if is_in_range {
+    every k in 0..result.size { @is_span(triangle, top + k, result.from[k], result.to[k]) }
   }
+
+  Triangle { a, b, c } = triangle
+  base = if b.y < c.y { @edge(b, c) } else { @edge(c, b) }
+  var from = columns(top, @edge(a, c), @first_rows[c.y], base)
+  var to = columns(top, @edge(a, b), @first_rows[b.y], base)
+  if @width * @height > max_float_pixels {
+    from = @exact_columns(top, a, c, b)
+    to = @exact_columns(top, a, b, c)
+  }
+
+  size = min(bottom - top, lanes)
+  prove every k in 0..size {
+    if is_in_range {
+      from[k] == @side_column(a, c, b, top + k) and to[k] == @side_column(a, b, c, top + k)
+    }
+  } by {
+    if @width * @height <= max_float_pixels {
+      @floats_find_side(a, c, b, top + k)
+      @floats_find_side(a, b, c, top + k)
+    }
+  }
+
+  prove every k in 0..size {
+    if is_in_range { @is_span(triangle, top + k, from[k], to[k]) }
+  } by {
+    @sides_make_span(triangle, top + k)
+  }
+
+  Band { top, size, from, to }
 }
 
 // One channel across a triangle, in 2^-24ths of a level. It's meant to wrap: far from a thin
