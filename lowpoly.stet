@@ -85,6 +85,8 @@ export fn encode(
 // Draws a string, stretched to the size that's given. Returns rows from the top down, with a red,
 // green, blue and alpha byte for each pixel, as a canvas's ImageData has. Every pixel is opaque.
 export fn draw(text: Str, width: Int, height: Int) -> List<u8> fails Damaged | BadSize {
+  claim never panics
+  claim terminates
   claim if succeeds { result.size == 4 * width * height }
 
   (columns, rows) = sides(width, height)

@@ -44,7 +44,7 @@ pub spec fn is_in_reading_order(points: [Point]) -> Bool {
   }
 }
 
-pub spec fn Grid.has(self, point: Point) -> Bool { point.x <= @across and point.y <= @down }
+pub fn Grid.has(self, point: Point) -> Bool { point.x <= @across and point.y <= @down }
 
 // How many places there are for a point.
 pub fn Grid.places(self) -> Size { (@across + 1) * (@down + 1) }

@@ -140,21 +140,19 @@ inline fn columns(top: Offset, upper: Edge, bend: Offset, lower: Edge) -> Column
 // The same columns in whole numbers, for a canvas of any size. The side goes from the triangle's
 // top through `corner`, and on to `last` if that's lower.
 fn Canvas.exact_columns(self, top: Offset, first: Point, corner: Point, last: Point) -> Columns {
-  spec is_in_range =
-    @grid.has(first) and @grid.has(corner) and @grid.has(last) and @first_rows[first.y] <= top
+  require @grid.has(first), @grid.has(corner), @grid.has(last), @first_rows[first.y] <= top
   spec end = min(top + lanes, @first_rows[max(corner.y, last.y)])
-  claim if is_in_range {
-    every row in top..end { result[row - top] == @side_column(first, corner, last, row) }
-  }
+  claim never panics
+  claim every row in top..end { result[row - top] == @side_column(first, corner, last, row) }
 
   var found: Columns = [0; lanes]
   for row in top..min(top + lanes, @first_rows[max(corner.y, last.y)]) {
-    invariant if is_in_range {
-      every done in top..row { found[done - top] == @side_column(first, corner, last, done) }
+    invariant every done in top..row {
+      found[done - top] == @side_column(first, corner, last, done)
     }
 
     (upper, lower) = if row < @first_rows[corner.y] { (first, corner) } else { (corner, last) }
-    proof if is_in_range { @column_is_on_canvas(upper, lower, row) }
+    proof @column_is_on_canvas(upper, lower, row)
     run = Int(lower.x) - upper.x
     drop = Int(lower.y) - upper.y
 

@@ -27,6 +27,7 @@ pub fn triangles(points: [Point]) -> List<Triangle> {
   proved require points.size > 0, is_in_reading_order(points)
   claim never panics
   claim terminates
+  claim result.size <= max_sides
   claim every triangle in result { is_among(triangle, points) and triangle.is_proper() }
 
   var sweep = Sweep { points: proof_only(points) }
@@ -288,6 +289,7 @@ inline fn should_flip(from: Point, to: Point, latest: Point, beyond: Point) -> B
 fn Sweep.finished_triangles(self) -> List<Triangle> {
   proved require @is_sound()
   claim never panics
+  claim result.size <= @sides.size
   claim every triangle in result { is_among(triangle, @points) and triangle.is_proper() }
 
   var found = List<Triangle>()
