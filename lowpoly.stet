@@ -93,7 +93,7 @@ export fn draw(text: Str, width: Int, height: Int) -> List<u8> fails Damaged | B
   picture = format.read(text)
   paint.draw(
     Canvas.new(picture.grid, columns, rows),
-    sweep.triangles(picture.points),
+    sweep.triangles(picture.grid, picture.points),
     picture.palette,
   )
 }

@@ -1,11 +1,16 @@
 // Says which triangle a pixel belongs to, in exact arithmetic. Only claims use this module.
 
-import ./picture { Point }
+import ./picture { Grid, Point }
 import ./triangle { Triangle, turn }
 
 // A place between the grid's lines, such as a pixel's center. It's x / x_unit cells to the right,
 // and y / y_unit cells down.
 pub spec data Spot { x: Int, x_unit: Int, y: Int, y_unit: Int } where x_unit > 0 and y_unit > 0
+
+// Like a triangle, the grid has its left and top edges.
+pub spec fn Spot.is_on(self, grid: Grid) -> Bool {
+  0 <= @x < grid.across * @x_unit and 0 <= @y < grid.down * @y_unit
+}
 
 pub spec fn Spot.is_above(self, point: Point) -> Bool { @y < point.y * @y_unit }
 
@@ -43,6 +48,27 @@ pub spec fn Spot.crossing(self, from: Point, to: Point) -> Int {
 
 pub spec fn Spot.winding(self, a: Point, b: Point, c: Point) -> Int {
   @crossing(a, b) + @crossing(b, c) + @crossing(c, a)
+}
+
+pub proof fn Spot.cancels(self, a: Point, b: Point) {
+  claim @crossing(a, b) == -@crossing(b, a)
+
+  unfold @crossing(a, b)
+  unfold @crossing(b, a)
+}
+
+// Of the grid's border, only the right side crosses the ray.
+pub proof fn Spot.crosses_border(self, grid: Grid, from: Point, to: Point) {
+  require @is_on(grid), from.y <= to.y
+  claim if from.y == to.y or (from.x == 0 and to.x == 0) { @crossing(from, to) == 0 }
+  claim if from.x == grid.across and to.x == grid.across {
+    @crossing(from, to) == Int(@is_above(to)) - Int(@is_above(from))
+  }
+
+  mul_monotonic(from.y, to.y, @y_unit)
+  sign_of_product(Int(to.y) - from.y, @x - from.x * @x_unit)
+  sign_of_product((Int(to.y) - from.y) * (@x - from.x * @x_unit), @y_unit)
+  unfold @crossing(from, to)
 }
 
 // A clockwise triangle winds once around the spots that are in it, and not at all around the rest.

@@ -7,7 +7,7 @@ type SmallSide = Int where 1 <= it <= 70
 
 fn expect_plain_drawing(picture: Picture, width: Side, height: Side) {
   canvas = Canvas.new(picture.grid, width, height)
-  expect draw(canvas, sweep.triangles(picture.points), picture.palette)
+  expect draw(canvas, sweep.triangles(picture.grid, picture.points), picture.palette)
     == plain_raster.draw(picture, width, height)
 }
 

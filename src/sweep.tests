@@ -3,7 +3,7 @@ import ./picture { Grid, Picture }
 import ./samples { Percent, SmallGrid, in_order, random_picture }
 
 fn expect_triangles_of_mesh(picture: Picture) {
-  expect in_order(triangles(picture.points)) == in_order(Mesh.of(picture).triangles)
+  expect in_order(triangles(picture.grid, picture.points)) == in_order(Mesh.of(picture).triangles)
 }
 
 test "a sweep finds the mesh's triangles on a crowded grid" (
