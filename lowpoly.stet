@@ -4,12 +4,11 @@
 pub module
 
 import ./src/bits
+import ./src/decoder
 import ./src/format
-import ./src/paint
-import ./src/raster { Canvas, Side }
+import ./src/raster { Side }
 import ./src/search
 import ./src/start
-import ./src/sweep
 import ./src/photo { Photo }
 
 // The most pixels that a photo or a drawing can have along one side.
@@ -88,14 +87,12 @@ export fn draw(text: Str, width: Int, height: Int) -> List<u8> fails Damaged | B
   claim never panics
   claim terminates
   claim if succeeds { result.size == 4 * width * height }
+  claim if succeeds { decoder.is_drawing(result, format.read(text), width, height) }
+  claim succeeds
+    == (1 <= width <= 1 << 20 and 1 <= height <= 1 << 20 and format.read(text) succeeds)
 
   (columns, rows) = sides(width, height)
-  picture = format.read(text)
-  paint.draw(
-    Canvas.new(picture.grid, columns, rows),
-    sweep.triangles(picture.grid, picture.points),
-    picture.palette,
-  )
+  decoder.draw(format.read(text), columns, rows)
 }
 
 fn sides(width: Int, height: Int) -> (Side, Side) fails BadSize {

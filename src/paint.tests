@@ -1,14 +1,13 @@
+import ./decoder
 import ./picture { Grid, Picture }
 import ./plain_raster
+import ./raster { Side }
 import ./samples { Percent, random_picture }
-import ./sweep
 
 type SmallSide = Int where 1 <= it <= 70
 
 fn expect_plain_drawing(picture: Picture, width: Side, height: Side) {
-  canvas = Canvas.new(picture.grid, width, height)
-  expect draw(canvas, sweep.triangles(picture.grid, picture.points), picture.palette)
-    == plain_raster.draw(picture, width, height)
+  expect decoder.draw(picture, width, height) == plain_raster.draw(picture, width, height)
 }
 
 test "a drawing has the plain version's pixels" (

@@ -62,6 +62,8 @@ pub fn Canvas.new(grid: Grid, width: Side, height: Side) -> Canvas {
 
 // The middle of a pixel, once the grid is stretched over the canvas.
 pub spec fn Canvas.center(self, row: Int, column: Int) -> Spot {
+  opaque
+
   Spot {
     x: (2 * column + 1) * @grid.across,
     x_unit: 2 * @width,
@@ -189,9 +191,11 @@ pub inline fn Canvas.each_band(
 
 // The next of a triangle's rows, from `top` but not as far as `bottom`.
 pub inline fn Canvas.band(self, triangle: Triangle, top: Offset, bottom: Offset) -> Band {
-  require top < bottom
+  require @first_rows[triangle.a.y] <= top < bottom
+  require @grid.has(triangle.a), @grid.has(triangle.b), @grid.has(triangle.c)
   spec is_in_range =
     @can_draw(triangle) and @crosses(triangle, top) and @crosses(triangle, bottom - 1)
+  claim never panics
   claim result.top == top and result.size == min(bottom - top, lanes)
   claim if is_in_range {
     every k in 0..result.size { @is_span(triangle, top + k, result.from[k], result.to[k]) }
@@ -232,11 +236,35 @@ pub inline fn Canvas.band(self, triangle: Triangle, top: Offset, bottom: Offset)
 pub data Ramp { origin: u32, per_column: u32, per_row: u32 }
 
 pub inline fn Ramp.at(self, row: Int, column: Int) -> u32 {
+  claim result == @value_at(row, column) by { unfold @value_at(row, column) }
+
   @origin +% @per_row *% u32.wrap(row) +% @per_column *% u32.wrap(column)
+}
+
+// The same, for proofs that don't need its wrapping arithmetic.
+pub spec fn Ramp.value_at(self, row: Int, column: Int) -> u32 {
+  opaque
+
+  u32((Int(@origin) + Int(@per_row) * row + Int(@per_column) * column).floor_mod(1 << 32))
+}
+
+pub proof fn Ramp.steps_along(self, row: Int, column: Int, step: u32) {
+  claim @value_at(row, column) +% @per_column *% step == @value_at(row, column + step)
+
+  unfold @value_at(row, column)
+  unfold @value_at(row, column + step)
 }
 
 // The ramps of red, green and blue. The top byte of a ramp's value is the pixel's.
 pub inline fn Canvas.blend(self, triangle: Triangle, palette: [Color]) -> [Ramp; 3] {
+  require turn(triangle.a, triangle.b, triangle.c) > 0
+  require max(triangle.a.shade, max(triangle.b.shade, triangle.c.shade)) < palette.size
+  spec shade = triangle.a.shade
+  claim never panics
+  claim if triangle.b.shade == shade and triangle.c.shade == shade {
+    every channel in 0..3 { result[channel] == flat(palette[shade][channel]) }
+  }
+
   Triangle { a, b, c } = triangle
   area = turn(a, b, c)
 
@@ -253,11 +281,17 @@ pub inline fn Canvas.blend(self, triangle: Triangle, palette: [Color]) -> [Ramp;
   ]
 }
 
+pub spec fn flat(level: Level) -> Ramp {
+  Ramp { origin: u32((Int(brightness(level)) << 24) + (1 << 23)), per_column: 0, per_row: 0 }
+}
+
 type Scale = Int where 0 <= it <= max_cells << 40
 data Scales { per_cell: Int where 0 <= it <= 1 << 40, per_column: Scale, per_row: Scale }
 
 // As a loop over the channels, this would become slow multiplications of 64-bit lanes.
 inline fn ramp(triangle: Triangle, scales: Scales, at_a: Level, at_b: Level, at_c: Level) -> Ramp {
+  claim if at_b == at_a and at_c == at_a { result == flat(at_a) }
+
   Triangle { a, b, c } = triangle
   base = Int(brightness(at_a))
   rise_b = brightness(at_b) - base
@@ -275,6 +309,8 @@ inline fn ramp(triangle: Triangle, scales: Scales, at_a: Level, at_b: Level, at_
 
 // What a ramp adds across a vector of pixels.
 pub inline fn offsets_of(ramps: [Ramp; 3]) -> [[u32; lanes]; 3] {
+  claim are_offsets(result, ramps)
+
   var offsets = [[u32(0); lanes]; 3]
   for channel in 0..3 {
     for k in 0..lanes { offsets[channel][k] = ramps[channel].per_column *% u32(k) }
@@ -283,8 +319,20 @@ pub inline fn offsets_of(ramps: [Ramp; 3]) -> [[u32; lanes]; 3] {
   offsets
 }
 
+pub spec fn are_offsets(offsets: [[u32; lanes]; 3], ramps: [Ramp; 3]) -> Bool {
+  every channel in 0..3 {
+    every k in 0..lanes { offsets[channel][k] == ramps[channel].per_column *% u32(k) }
+  }
+}
+
 // The ramps' values at the first pixel of each row.
 pub inline fn Band.starts(self, ramps: [Ramp; 3]) -> [[u32; lanes]; 3] {
+  claim every channel in 0..3 {
+    every k in 0..lanes {
+      result[channel][k] == ramps[channel].value_at(@top + k, @from[k])
+    }
+  }
+
   var starts = [[u32(0); lanes]; 3]
   for channel in 0..3 {
     for k in 0..lanes { starts[channel][k] = ramps[channel].at(@top + k, @from[k]) }

@@ -44,6 +44,13 @@ spec fn Canvas.side_column(self, first: Point, corner: Point, last: Point, row: 
   }
 }
 
+pub proof fn Canvas.center_is_on_grid(self, row: Int, column: Int) {
+  require 0 <= row < @height, 0 <= column < @width
+  claim @center(row, column).is_on(@grid)
+
+  unfold @center(row, column)
+}
+
 proof fn Canvas.rows_above(self, point: Point, row: Int) {
   require @grid.has(point)
   claim (row < @first_rows[point.y]) == ((2 * row + 1) * @grid.down < point.y * (2 * @height))
@@ -90,6 +97,7 @@ proof fn Canvas.column_divides_row(self, top: Point, bottom: Point, row: Int, co
   claim @center(row, column).is_left_of(top, bottom)
     == (@edge_crosses(top, bottom, row) and column < @column_of(top, bottom, row))
 
+  unfold @center(row, column)
   @rows_above(top, row)
   @rows_above(bottom, row)
   if @edge_crosses(top, bottom, row) {
@@ -124,6 +132,13 @@ proof fn Canvas.is_between_sides(self, triangle: Triangle, row: Int, column: Int
   @edge_divides_row(b, c, row, column)
   @edge_divides_row(c, a, row, column)
   prove a.y <= b.y and a.y <= c.y
+}
+
+pub proof fn Canvas.is_in_its_rows(self, triangle: Triangle, row: Int, column: Int) {
+  require @can_draw(triangle)
+  claim if @center(row, column).is_in(triangle) { @crosses(triangle, row) }
+
+  @is_between_sides(triangle, row, column)
 }
 
 proof fn Canvas.edge_divides_row(self, from: Point, to: Point, row: Int, column: Int) {

@@ -1,0 +1,43 @@
+// Turns a picture into pixels.
+
+import ./paint { has_byte, shows }
+import ./picture { Picture }
+import ./raster { Canvas, Side }
+import ./sweep
+
+// Returns rows of red, green, blue and alpha bytes.
+pub fn draw(picture: Picture, width: Side, height: Side) -> List<u8> {
+  proved require picture.is_valid()
+  claim never panics
+  claim terminates
+  claim result.size == 4 * width * height
+  claim is_drawing(result, picture, width, height)
+
+  canvas = Canvas.new(picture.grid, width, height)
+  triangles = sweep.triangles(picture.grid, picture.points)
+  prove every at in 0..4 * width * height {
+    triangles.count(triangle => has_byte(canvas, triangle, at)) == 1
+  } by {
+    (row, column) = (at / 4 / width, at / 4 % width)
+    canvas.center_is_on_grid(row, column)
+    count_same(
+      triangles,
+      triangle => has_byte(canvas, triangle, at),
+      triangle => canvas.center(row, column).is_in(triangle),
+    )
+  }
+
+  paint.draw(canvas, triangles, picture.palette)
+}
+
+// Each pixel's center is in exactly one of the picture's triangles, and it has that one's blend.
+pub spec fn is_drawing(pixels: [u8], picture: Picture, width: Side, height: Side) -> Bool {
+  require picture.is_valid()
+
+  canvas = Canvas.new(picture.grid, width, height)
+  triangles = sweep.triangles(picture.grid, picture.points)
+  every at, value in pixels {
+    triangles.count(triangle => has_byte(canvas, triangle, at)) == 1
+      and shows(canvas, triangles, picture.palette, at, value)
+  }
+}
