@@ -12,6 +12,7 @@ pub type Draft {
   pub readonly error: Int,
   pub readonly scorer: Scorer,
 }
+  claim @picture.is_valid()
   claim format.length_of(@picture) <= @max_length
   claim every method {
     @error < old @error or (@error == old @error and @picture == old @picture)
@@ -19,6 +20,7 @@ pub type Draft {
 
 pub fn Draft.new(take picture: Picture, take thumbnail: Thumbnail, max_length: Int) -> Draft {
   require format.length_of(picture) <= max_length
+  proved require picture.is_valid()
   claim result.max_length == max_length
 
   scorer = Scorer.new(picture, thumbnail)

@@ -44,3 +44,16 @@ test "a move that changes no pixel isn't kept" {
   expect draft.gain(:add(Point { x: 2, y: 1, shade: 0 })) == 0
   expect not draft.try_move(:add(Point { x: 2, y: 1, shade: 0 }))
 }
+
+test "a move that's off the grid or the palette isn't kept" {
+  photo = Photo { pixels: noise(3, 1), width: 1, height: 1, channels: 3 }
+  start = random_picture(picture.Grid { across: 4, down: 4 }, 1, 0, 1)
+  var draft = Draft.new(start, Thumbnail.of(photo, [0, 0, 0], 8, 8), 100)
+  move = each(
+    Move.add(Point { x: 5, y: 1, shade: 0 }),
+    Move.add(Point { x: 1, y: 1, shade: 2 }),
+    Move.recolor(Point { x: 0, y: 0, shade: 2 }),
+    Move.remix(2, [0, 0, 0]),
+  )
+  expect not draft.try_move(move)
+}

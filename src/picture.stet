@@ -87,10 +87,22 @@ pub fn brightness(level: Level) -> u8 { level * 8 + level / 4 }
 
 // Where a point at this place is in the list, or would go.
 fn Picture.position_of(self, point: Point) -> Size {
+  claim if is_in_reading_order(@points) { is_position(@points, point, result) }
+
   @points.partition_point(other => other.rank() < point.rank())
 }
 
+spec fn is_position(points: [Point], point: Point, at: Int) -> Bool {
+  at <= points.size
+    and every index, other in points { (index < at) == (other.rank() < point.rank()) }
+}
+
+// The point is on the grid, and the palette has its shade.
+fn Picture.can_hold(self, point: Point) -> Bool { @grid.has(point) and point.shade < @palette.size }
+
 pub fn Picture.is_free(self, point: Point) -> Bool {
+  claim if is_in_reading_order(@points) { result == not @has_point_at(point) }
+
   not (@points.get(@position_of(point)) is some(other) and other.is_at(point))
 }
 
@@ -102,28 +114,66 @@ pub type Move =
   | recolor(Point)          // The point that's at this place gets this shade.
   | remix(u8, Color)        // This shade gets this color.
 
-// Whether a move would leave each point at a place of its own, and the grid's corners in place.
+// Whether a move would leave the picture valid.
 pub fn Picture.allows(self, move: Move) -> Bool {
   match move {
-    :add(point) => @is_free(point)
-    :remove(point) => not @is_free(point) and not @grid.is_corner(point)
-    :relocate(from, to) => not @is_free(from) and not @grid.is_corner(from) and @is_free(to)
-    :recolor(point) => not @is_free(point)
-    :remix(_, _) => true
+    :add(point) => @can_hold(point) and @is_free(point)
+    :remove(point) => @allows_removing(point)
+    :relocate(from, to) => @allows_removing(from) and @can_hold(to) and @is_free(to)
+    :recolor(point) => @can_hold(point) and not @is_free(point)
+    :remix(shade, _) => shade < @palette.size
   }
 }
 
+fn Picture.allows_removing(self, point: Point) -> Bool {
+  not @is_free(point) and not @grid.is_corner(point)
+}
+
 pub fn Picture.after(take self, move: Move) -> Picture {
+  claim if @is_valid() and @allows(move) { result.is_valid() }
+  claim result.grid == @grid
+
   match move {
-    :add(point) => @points.insert(@position_of(point), point)
-    :remove(point) => _ = @points.remove(@position_of(point))
+    :add(point) => @add(point)
+    :remove(point) => @remove(point)
     :relocate(from, to) => {
-      _ = @points.remove(@position_of(from))
-      @points.insert(@position_of(to), to)
+      @remove(from)
+      @add(to)
     }
-    :recolor(point) => @points[@position_of(point)] = point
+    :recolor(point) => @recolor(point)
     :remix(shade, color) => @palette[shade] = color
   }
 
   self
+}
+
+fn Picture.add(edit self, point: Point) {
+  claim if (old self).is_valid()
+      and (old self).can_hold(point)
+      and not (old self).has_point_at(point) {
+    @is_valid()
+  }
+
+  claim @grid == old @grid
+
+  @points.insert(@position_of(point), point)
+}
+
+fn Picture.remove(edit self, point: Point) {
+  claim if (old self).is_valid() and (old self).allows_removing(point) { @is_valid() }
+  claim every other in @points { (old @points).has(other) }
+  claim @grid == old @grid and @palette == old @palette
+
+  _ = @points.remove(@position_of(point))
+}
+
+fn Picture.recolor(edit self, point: Point) {
+  claim if (old self).is_valid() and (old self).allows(:recolor(point)) { @is_valid() }
+  claim @grid == old @grid
+
+  @points[@position_of(point)] = point
+}
+
+spec fn Picture.has_point_at(self, point: Point) -> Bool {
+  any other in @points { other.is_at(point) }
 }

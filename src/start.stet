@@ -7,7 +7,7 @@ import ./draft { Draft }
 import ./format
 import ./palette
 import ./photo { Photo, Rgb }
-import ./picture { Cells, Grid, Line, Picture, Point, ShadeBits, max_cells }
+import ./picture { Cells, Grid, Line, Picture, Point, ShadeBits, is_in_reading_order, max_cells }
 import ./raster { Side }
 import ./thumbnail { Thumbnail, side_for }
 
@@ -27,12 +27,16 @@ pub fn first_draft(photo: Photo, background: Rgb, max_length: Int) -> Draft {
   thumbnail =
     Thumbnail.of(photo, background, side_for(picture.grid.across), side_for(picture.grid.down))
   picture.palette = palette.choose(thumbnail, picture.palette.size)
+  spec blank = picture.points
   picture.points = picture.points.map(point => matching_point(picture, thumbnail, point.x, point.y))
+  prove every at, point in picture.points { point.x == blank[at].x and point.y == blank[at].y }
   Draft.new(picture, thumbnail, max_length)
 }
 
 // The point at a place, in the shade that's closest to the photo there.
 pub fn matching_point(picture: Picture, thumbnail: Thumbnail, x: Line, y: Line) -> Point {
+  claim result.x == x and result.y == y and result.shade < picture.palette.size
+
   column = x * (thumbnail.width - 1) / picture.grid.across
   row = y * (thumbnail.height - 1) / picture.grid.down
   Point { x, y, shade: palette.nearest(picture.palette, thumbnail.color_at(column, row)) }
@@ -40,6 +44,8 @@ pub fn matching_point(picture: Picture, thumbnail: Thumbnail, x: Line, y: Line) 
 
 // A black picture that fits. Coloring it won't change its length.
 fn blank_picture(width: Side, height: Side, max_length: Int) -> Picture {
+  claim result.is_valid()
+
   var budget: Budget = min(max_length, ample_length)
   loop {
     picture = lay_out(width, height, budget)
@@ -52,25 +58,67 @@ fn blank_picture(width: Side, height: Side, max_length: Int) -> Picture {
 
 // The numbers here and in the table did best on a set of sample pictures.
 fn lay_out(width: Side, height: Side, budget: Budget) -> Picture {
+  claim result.is_valid()
+
   (across, down) = divide(width, height, 14 * (budget - min_length), max_cells, max_cells)
   shade_bits = shade_bits_for(budget)
 
   // A point's place takes about six bits.
   room = (6 * (budget - min_length) - 15 * ((1 << shade_bits) - 1)) / (shade_bits + 6)
   (columns, rows) = divide(width, height, room * 2 / 3, across, down)
-  var points = List<Point>()
-  for row in 0..=rows {
-    for column in 0..=columns {
-      points.push(Point { x: u8(column * across / columns), y: u8(row * down / rows), shade: 0 })
-    }
-  }
-
+  grid = Grid { across, down }
   Picture {
-    grid: Grid { across, down },
+    grid,
     shade_bits,
     palette: List.filled(1 << shade_bits, [0, 0, 0]),
-    points,
+    points: lattice(grid, spread(across, columns), spread(down, rows)),
   }
+}
+
+// The lines that cut a side into that many nearly equal parts.
+fn spread(cells: Cells, parts: Cells) -> List<Line> {
+  proved require parts <= cells
+  claim spans(result, cells)
+
+  prove every j in 0..=parts {
+    every i in 0..j { i * cells / parts < j * cells / parts }
+  } by {
+    mul_monotonic(i + 1, j, cells)
+  }
+
+  List.filled_by(parts + 1, part => u8(part * cells / parts))
+}
+
+spec fn spans(lines: [Line], cells: Cells) -> Bool {
+  lines.size > 1 and lines[0] == 0 and lines[lines.size - 1] == cells and every j in 0..lines.size {
+    every i in 0..j { lines[i] < lines[j] }
+  }
+}
+
+// A point wherever two of the lines cross.
+fn lattice(grid: Grid, columns: [Line], rows: [Line]) -> List<Point> {
+  proved require spans(columns, grid.across), spans(rows, grid.down)
+  claim grid.is_spanned_by(result) and every point in result { point.shade == 0 }
+
+  var points = List<Point>()
+  for row, y in rows {
+    invariant is_in_reading_order(points)
+    invariant every point in points {
+      row > 0 and grid.has(point) and point.shade == 0 and point.y <= rows[row - 1]
+    }
+
+    invariant if row > 0 {
+      points.size >= columns.size
+        and points[0].rank() == 0
+        and points[columns.size - 1] == Point { x: u8(grid.across), y: 0, shade: 0 }
+        and points[points.size - columns.size] == Point { x: 0, y: rows[row - 1], shade: 0 }
+        and points[points.size - 1] == Point { x: u8(grid.across), y: rows[row - 1], shade: 0 }
+    }
+
+    points.append(columns.map(x => Point { x, y, shade: 0 }))
+  }
+
+  points
 }
 
 table shade_bits_for(budget: Budget) -> ShadeBits {
@@ -90,6 +138,8 @@ fn divide(
   max_across: Cells,
   max_down: Cells,
 ) -> (Cells, Cells) {
+  claim result.0 <= max_across and result.1 <= max_down
+
   across = (count * width / height).isqrt().clamp(1, max_across)
   down = (count / across).clamp(1, max_down)
   ((count / down).clamp(1, max_across), down)
