@@ -64,6 +64,7 @@ export fn encode(
 ) -> Text fails BadRequest | BadSize {
   claim if succeeds { result.size <= max_length }
   claim if succeeds { bits.is_safe(result.bytes) }
+  claim if succeeds { format.read(result) succeeds }
   claim succeeds
     == (max_length >= 7
       and 1 <= width <= 1 << 20

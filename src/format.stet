@@ -17,8 +17,12 @@
 //
 // There's no checksum, so a changed character may give another picture.
 
-import ./bits { Reader, Width, Writer }
-import ./picture { Cells, Color, Grid, Level, Picture, Point, is_in_reading_order, max_cells }
+part proofs/format
+
+import ./bits { Reader, Width, Writer, bits_of, spells, unary }
+import ./picture {
+  Cells, Color, Grid, Level, Picture, Point, ShadeBits, is_in_reading_order, max_cells,
+}
 
 const version = 0
 const header_bits = 21
@@ -26,6 +30,8 @@ const color_bits = 15
 const max_places = (max_cells + 1) * (max_cells + 1)
 
 type GapBits = Int where 0 <= it <= 7
+
+data Header { grid: Grid, shade_bits: ShadeBits, gap_bits: GapBits }
 
 // Why a string was refused.
 pub type Damaged =
@@ -68,43 +74,89 @@ pub fn may_fit_another(picture: Picture, max_length: Int) -> Bool {
 }
 
 pub fn write(picture: Picture) -> Text {
+  proved require picture.is_valid()
   claim result.size == length_of(picture)
   claim bits.is_safe(result.bytes)
+  claim read(result.bytes) == picture
 
   gaps = gaps_in(picture)
-  gap_bits = best_gap_bits(gaps)
-  var writer = Writer.new()
-  writer.put(version, 3)
-  writer.put(picture.shade_bits, 3)
-  writer.put(picture.grid.across, 6)
-  writer.put(picture.grid.down, 6)
-  writer.put(gap_bits, 3)
-  for index, color in picture.palette {
-    invariant writer.size() == header_bits + color_bits * index
-
-    for channel, level in color {
-      invariant writer.size() == header_bits + color_bits * index + 5 * channel
-
-      writer.put(level, 5)
-    }
+  header = Header {
+    grid: picture.grid,
+    shade_bits: picture.shade_bits,
+    gap_bits: best_gap_bits(gaps),
   }
 
-  writer.put(picture.points[0].shade, picture.shade_bits)
-  spec start = writer.size()
+  var writer = Writer.new()
+  write_header(edit writer, header)
+  write_palette(edit writer, picture.palette)
+  write_points(edit writer, header, picture.points, gaps)
+  prove writer.bits == Written { picture, gap_bits: header.gap_bits }.code()
+  writer.text()
+}
+
+fn write_header(edit writer: Writer, header: Header) {
+  claim writer.bits == old writer.bits + header_code(header)
+
+  writer.put(version, 3)
+  writer.put(header.shade_bits, 3)
+  writer.put(header.grid.across, 6)
+  writer.put(header.grid.down, 6)
+  writer.put(header.gap_bits, 3)
+}
+
+fn write_palette(edit writer: Writer, palette: [Color]) {
+  claim writer.size() == (old writer).size() + color_bits * palette.size
+  claim writer.bits == old writer.bits + palette_code(palette, 0)
+
+  for index, [red, green, blue] in palette {
+    invariant writer.size() == (old writer).size() + color_bits * index
+    invariant writer.bits + palette_code(palette, index)
+      == old writer.bits + palette_code(palette, 0)
+
+    writer.put(red, 5)
+    writer.put(green, 5)
+    writer.put(blue, 5)
+  }
+}
+
+fn write_points(edit writer: Writer, header: Header, points: [Point], gaps: [u16]) {
+  proved require points.size == gaps.size + 1
+  proved require every index, gap in gaps {
+    gap == gap_between(header.grid, points[index], points[index + 1])
+  }
+
+  claim writer.size()
+    == (old writer).size() + header.shade_bits * points.size + coded_size(gaps, header.gap_bits)
+  claim writer.bits == old writer.bits + all_points_code(header, points)
+
+  writer.put(points[0].shade, header.shade_bits)
+  spec start = writer.bits
   for index, gap in gaps {
     invariant writer.size()
-      == start + picture.shade_bits * index + coded_size(gaps[..index], gap_bits)
+      == start.size + header.shade_bits * index + coded_size(gaps[..index], header.gap_bits)
+    invariant writer.bits + points_code(header, points, index + 1)
+      == start + points_code(header, points, 1)
 
-    writer.put_unary(gap >> gap_bits)
-    writer.put(gap % (1 << gap_bits), gap_bits)
-    writer.put(picture.points[index + 1].shade, picture.shade_bits)
+    write_gap(edit writer, gap, header.gap_bits)
+    writer.put(points[index + 1].shade, header.shade_bits)
   }
+}
 
-  writer.text()
+inline fn write_gap(edit writer: Writer, gap: u16, gap_bits: GapBits) {
+  claim writer.size() == (old writer).size() + (Int(gap) >> gap_bits) + 1 + gap_bits
+  claim writer.bits == old writer.bits + gap_code(gap, gap_bits)
+
+  writer.put_unary(gap >> gap_bits)
+  writer.put(gap % (1 << gap_bits), gap_bits)
 }
 
 // The empty places between each point and the next.
 fn gaps_in(picture: Picture) -> List<u16> {
+  claim result.size == picture.points.size - 1
+  claim every index, gap in result {
+    gap == gap_between(picture.grid, picture.points[index], picture.points[index + 1])
+  }
+
   List.filled_by(picture.points.size - 1, index => {
     before = picture.grid.place_of(picture.points[index])
     u16(picture.grid.place_of(picture.points[index + 1]) - before - 1)
@@ -142,47 +194,174 @@ pub fn read(text: [u8]) -> Picture fails Damaged {
   claim never panics
   claim terminates
   claim if succeeds { result.is_valid() }
+  claim every written: Written {
+    if written.picture.is_valid() and spells(text, written.code()) {
+      succeeds and result == written.picture
+    }
+  }
 
   var reader = Reader.new(text) catch e { fail Damaged.bad_character(e.at) }
+  header = read_header(edit reader)
+  prove every written: Written {
+    if spells(text, written.code()) {
+      header == written.header()
+        and reader.unread() == palette_code(written.picture.palette, 0) + written.tail()
+    }
+  }
+
+  palette = read_palette(edit reader, header.shade_bits)
+  prove every written: Written {
+    if written.picture.is_valid() and spells(text, written.code()) {
+      palette == written.picture.palette and reader.unread() == written.tail()
+    }
+  }
+
+  spec tail = reader.unread()
+  points = read_points(edit reader, header)
+  prove every written: Written {
+    if written.picture.is_valid() and spells(text, written.code()) {
+      points == written.picture.points
+    }
+  } by {
+    prove header.can_hold(written.picture.points)
+    prove is_just(tail, all_points_code(header, written.picture.points))
+  }
+
+  if not reader.is_finished() { fail :trailing_data }
+  Picture { grid: header.grid, shade_bits: header.shade_bits, palette, points }
+}
+
+inline fn read_header(edit reader: Reader) -> Header fails Damaged {
+  claim every header: Header {
+    if header_code(header).is_prefix_of((old reader).unread()) {
+      succeeds
+        and result == header
+        and (old reader).unread() == header_code(header) + reader.unread()
+    }
+  }
+
   if field(edit reader, 3) != version { fail :unknown_version }
   shade_bits = Int(field(edit reader, 3))
   across = Cells.of(field(edit reader, 6)) else fail :bad_grid
   down = Cells.of(field(edit reader, 6)) else fail :bad_grid
-  grid = Grid { across, down }
-  gap_bits = Int(field(edit reader, 3))
+  Header { grid: Grid { across, down }, shade_bits, gap_bits: Int(field(edit reader, 3)) }
+}
 
-  var palette = List<Color>()
-  for index in 0..1 << shade_bits {
-    invariant palette.size == index
-
-    var color: Color = [0; 3]
-    for edit level in color { level = field(edit reader, 5) }
-    palette.push(color)
+inline fn read_palette(edit reader: Reader, shade_bits: ShadeBits) -> List<Color> fails Damaged {
+  spec all = (old reader).unread()
+  claim if succeeds { result.size == 1 << shade_bits }
+  claim every palette: List<Color> {
+    if palette.size == 1 << shade_bits and palette_code(palette, 0).is_prefix_of(all) {
+      succeeds and result == palette and all == palette_code(palette, 0) + reader.unread()
+    }
   }
 
-  var points: List<Point> = [grid.point_at(0, field(edit reader, shade_bits))]
+  var found = List<Color>()
+  for index in 0..1 << shade_bits {
+    invariant found.size == index
+    invariant every palette: List<Color> {
+      if palette.size == 1 << shade_bits and palette_code(palette, 0).is_prefix_of(all) {
+        found == palette[..index]
+          and reader.unread() == palette_code(palette, index) + all[palette_code(palette, 0).size..]
+      }
+    }
+
+    found.push(read_color(edit reader))
+  }
+
+  found
+}
+
+inline fn read_color(edit reader: Reader) -> Color fails Damaged {
+  claim every color: Color {
+    if color_code(color).is_prefix_of((old reader).unread()) {
+      succeeds and result == color and (old reader).unread() == color_code(color) + reader.unread()
+    }
+  }
+
+  red = field(edit reader, 5)
+  green = field(edit reader, 5)
+  [red, green, field(edit reader, 5)]
+}
+
+inline fn read_points(edit reader: Reader, header: Header) -> List<Point> fails Damaged {
+  spec all = (old reader).unread()
+  claim if succeeds { header.can_hold(result) }
+  claim every points: List<Point> {
+    if header.can_hold(points) and is_just(all, all_points_code(header, points)) {
+      succeeds and result == points and is_just(reader.unread(), [])
+    }
+  }
+
+  grid = header.grid
+  var found: List<Point> = [grid.point_at(0, field(edit reader, header.shade_bits))]
   var place = 0
   while place < grid.places() - 1 {
-    invariant points.size > 0 and points[0].rank() == 0 and is_in_reading_order(points)
-    invariant grid.place_of(points[points.size - 1]) == place
-    invariant every point in points { grid.has(point) and point.shade < palette.size }
+    invariant found.size > 0 and found[0].rank() == 0 and is_in_reading_order(found)
+    invariant grid.place_of(found[found.size - 1]) == place
+    invariant every point in found { grid.has(point) and point.shade < 1 << header.shade_bits }
+    invariant every points: List<Point> {
+      if header.can_hold(points) and is_just(all, all_points_code(header, points)) {
+        found.is_prefix_of(points)
+          and is_just(reader.unread(), points_code(header, points, found.size))
+      }
+    }
 
-    while place < grid.places() and field(edit reader, 1) == 1 { place += 1 << gap_bits }
-    place += field(edit reader, gap_bits) + 1
-    if place >= grid.places() { fail :bad_grid }
-    point = grid.point_at(place, field(edit reader, shade_bits))
-    proof grid.places_follow_ranks(points[points.size - 1], point)
-    points.push(point)
+    place += read_gap(edit reader, header.gap_bits, grid.places() - 1 - place) + 1
+    point = grid.point_at(place, field(edit reader, header.shade_bits))
+    proof grid.places_follow_ranks(found[found.size - 1], point)
+    found.push(point)
   }
 
-  if not points.any(point => point.x == across and point.y == 0) { fail :bad_grid }
-  if not points.any(point => point.x == 0 and point.y == down) { fail :bad_grid }
-  if not reader.is_finished() { fail :trailing_data }
-  Picture { grid, shade_bits, palette, points }
+  if not found.any(point => point.x == grid.across and point.y == 0) { fail :bad_grid }
+  if not found.any(point => point.x == 0 and point.y == grid.down) { fail :bad_grid }
+  found
+}
+
+// `room` is the number of places that are left.
+inline fn read_gap(edit reader: Reader, gap_bits: GapBits, room: Size) -> Size fails Damaged {
+  spec all = (old reader).unread()
+  proved require room < max_places
+  claim if succeeds { result < room }
+  claim every gap: u16 {
+    if gap < room and gap_code(gap, gap_bits).is_prefix_of(all) {
+      succeeds and result == gap and all == gap_code(gap, gap_bits) + reader.unread()
+    }
+  }
+
+  var ones = 0
+  while ones << gap_bits <= room and field(edit reader, 1) == 1 {
+    invariant 0 <= ones <= room + 1 and ones <= all.size and reader.unread() == all[ones..]
+    invariant every at in 0..ones { all[at] }
+    decreases room + 1 - ones
+
+    ones += 1
+  }
+
+  found = (ones << gap_bits) + field(edit reader, gap_bits)
+  if found >= room { fail :bad_grid }
+  found
 }
 
 inline fn field(edit reader: Reader, width: Width) -> u8 fails Damaged {
-  claim if succeeds { result < 1 << width }
+  spec all = (old reader).unread()
+  claim if succeeds {
+    result < 1 << width and all == bits_of(result, width) + reader.unread()
+  }
 
-  reader.next(width) else fail :truncated
+  claim if fails { all.size < width }
+  claim every number: u64 {
+    if number < 1 << width and bits_of(number, width).is_prefix_of(all) {
+      succeeds and result == number
+    }
+  }
+
+  found = reader.next(width) else fail :truncated
+  prove every number: u64 {
+    if number < 1 << width and bits_of(number, width).is_prefix_of(all) { found == number }
+  } by {
+    bits.same_bits_same_number(found, u8(number), width)
+  }
+
+  found
 }

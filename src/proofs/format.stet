@@ -1,0 +1,86 @@
+// The bits that a picture is written as, for the proof that it reads back.
+
+part of format
+
+spec fn header_code(header: Header) -> List<Bool> {
+  bits_of(version, 3)
+    + bits_of(u64(header.shade_bits), 3)
+    + bits_of(u64(header.grid.across), 6)
+    + bits_of(u64(header.grid.down), 6)
+    + bits_of(u64(header.gap_bits), 3)
+}
+
+spec fn color_code(color: Color) -> List<Bool> {
+  bits_of(color[0], 5) + bits_of(color[1], 5) + bits_of(color[2], 5)
+}
+
+// The colors from this one on.
+spec fn palette_code(palette: [Color], from: Int) -> List<Bool> {
+  require from >= 0
+  decreases palette.size - from
+
+  if from >= palette.size {
+    []
+  } else {
+    color_code(palette[from]) + palette_code(palette, from + 1)
+  }
+}
+
+spec fn gap_code(gap: u16, gap_bits: GapBits) -> List<Bool> {
+  opaque
+
+  unary(gap >> gap_bits) + bits_of(gap % (1 << gap_bits), gap_bits)
+}
+
+spec fn gap_between(grid: Grid, before: Point, point: Point) -> u16 {
+  u16.wrap(grid.place_of(point) - grid.place_of(before) - 1)
+}
+
+// The points from this one on, each with the gap before it.
+spec fn points_code(header: Header, points: [Point], from: Int) -> List<Bool> {
+  require from >= 1
+  decreases points.size - from
+
+  if from >= points.size { return [] }
+  gap_code(gap_between(header.grid, points[from - 1], points[from]), header.gap_bits)
+    + bits_of(points[from].shade, header.shade_bits)
+    + points_code(header, points, from + 1)
+}
+
+spec fn all_points_code(header: Header, points: [Point]) -> List<Bool> {
+  opaque
+
+  first = points.first() else return []
+  bits_of(first.shade, header.shade_bits) + points_code(header, points, 1)
+}
+
+// A picture, and the number of low bits that its gaps are written with.
+data Written { picture: Picture, gap_bits: GapBits }
+
+spec fn Written.header(self) -> Header {
+  Header { grid: @picture.grid, shade_bits: @picture.shade_bits, gap_bits: @gap_bits }
+}
+
+spec fn Written.code(self) -> List<Bool> {
+  header_code(@header())
+    + palette_code(@picture.palette, 0)
+    + all_points_code(@header(), @picture.points)
+}
+
+// What comes after the palette.
+spec fn Written.tail(self) -> List<Bool> {
+  all_points_code(@header(), @picture.points) + bits.padding(@code().size)
+}
+
+// Nothing but padding comes after the code.
+spec fn is_just(unread: [Bool], code: [Bool]) -> Bool {
+  code.is_prefix_of(unread)
+    and unread.size < code.size + 6
+    and every at in code.size..unread.size { not unread[at] }
+}
+
+spec fn Header.can_hold(self, points: [Point]) -> Bool {
+  opaque
+
+  @grid.is_spanned_by(points) and every point in points { point.shade < 1 << @shade_bits }
+}
