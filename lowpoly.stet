@@ -79,7 +79,7 @@ export fn encode(
   photo = Photo { pixels, width: columns, height: rows, channels }
   var draft = start.first_draft(photo, options.background, max_length)
   search.improve(edit draft, options.rounds)
-  format.write(draft.picture)
+  draft.text()
 }
 
 // Draws a string, stretched to the size that's given. Returns rows from the top down, with a red,

@@ -1,6 +1,12 @@
 // The picture that the search has so far. The search can propose what it likes, but only
 // `try_move` changes the picture, and it enforces the rules.
+//
+// A move is judged by the scorer, whose triangles aren't proved to be the decoder's. Decoding after
+// each move would take longer than the search, so the scorer's count is checked against the decoder
+// for the first picture and the last.
 
+import ./bits
+import ./decoder
 import ./format
 import ./picture { Move, Picture }
 import ./scorer { Scorer }
@@ -11,7 +17,12 @@ pub type Draft {
   pub readonly max_length: Int,
   pub readonly error: Int,
   pub readonly scorer: Scorer,
+  pub readonly first: ProofOnly<Picture>,
+  first_error: Int,
 }
+  claim @first.is_valid() and @first_error == decoded_error(@first, @scorer.thumbnail)
+  claim @error < @first_error or @picture == @first
+  claim @error <= @first_error
   claim @picture.is_valid()
   claim format.length_of(@picture) <= @max_length
   claim every method {
@@ -19,13 +30,41 @@ pub type Draft {
   }
 
 pub fn Draft.new(take picture: Picture, take thumbnail: Thumbnail, max_length: Int) -> Draft {
-  require format.length_of(picture) <= max_length
-  proved require picture.is_valid()
+  proved require picture.is_valid(), format.length_of(picture) <= max_length
   claim result.max_length == max_length
 
   scorer = Scorer.new(picture, thumbnail)
-  Draft { picture, max_length, error: scorer.errors.sum(), scorer }
+  error = decoded_error(picture, scorer.thumbnail)
+  if scorer.errors.sum() != error { miscounted() }
+  Draft { picture, max_length, error, scorer, first: proof_only(picture), first_error: error }
 }
+
+// How far the pixels that a visitor gets are from the photo, at the thumbnail's size.
+pub fn decoded_error(picture: Picture, thumbnail: Thumbnail) -> Int {
+  proved require picture.is_valid()
+  claim never panics
+  claim terminates
+
+  thumbnail.error_of(decoder.draw(picture, thumbnail.width, thumbnail.height))
+}
+
+fn miscounted() -> never { panic("the search's error isn't the decoded picture's") }
+
+pub fn Draft.text(self) -> Text {
+  spec thumbnail = @scorer.thumbnail
+  claim result.size <= @max_length and bits.is_safe(result.bytes)
+  claim format.read(result) == @picture
+  claim decoded_error(format.read(result), thumbnail) == @error
+
+  // If the search changed anything, what's decoded is closer to the photo than its start was.
+  claim format.read(result) == @first
+    or decoded_error(format.read(result), thumbnail) < decoded_error(@first, thumbnail)
+
+  if not @is_count_right() { miscounted() }
+  format.write(@picture)
+}
+
+fn Draft.is_count_right(self) -> Bool { decoded_error(@picture, @scorer.thumbnail) == @error }
 
 // How much a move would lower the error, if the picture allows it and that's more than `to_beat`.
 pub fn Draft.gain(edit self, move: Move, to_beat: Int = Int.min_value()) -> Int? {

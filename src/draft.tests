@@ -1,6 +1,6 @@
 import random
 import ./picture { Point }
-import ./samples { Percent, SmallGrid, decoded_error, noise, random_picture }
+import ./samples { Percent, SmallGrid, noise, random_picture }
 import ./photo { Photo }
 
 fn random_move(picture: Picture, edit rng: random.Rng) -> Move {
@@ -29,11 +29,11 @@ test "a move is kept exactly when the decoded string gets closer, and still fits
     before = copy draft.picture
     move = random_move(before, edit rng)
     after = if before.allows(move) { before.after(move) } else { before }
-    is_closer = decoded_error(after, thumbnail) < decoded_error(before, thumbnail)
+    is_closer = samples.decoded_error(after, thumbnail) < samples.decoded_error(before, thumbnail)
     should_keep = is_closer and format.write(after).size <= max_length
     expect draft.try_move(move) == should_keep
     expect draft.picture == if should_keep { after } else { before }
-    expect draft.error == decoded_error(draft.picture, thumbnail)
+    expect draft.error == samples.decoded_error(draft.picture, thumbnail)
   }
 }
 
@@ -56,4 +56,13 @@ test "a move that's off the grid or the palette isn't kept" {
     Move.remix(2, [0, 0, 0]),
   )
   expect not draft.try_move(move)
+}
+
+test "the last check notices a count that has drifted from the decoded picture's error" {
+  photo = Photo { pixels: noise(3, 1), width: 1, height: 1, channels: 3 }
+  start = random_picture(picture.Grid { across: 4, down: 4 }, 1, 50, 1)
+  var draft = Draft.new(start, Thumbnail.of(photo, [0, 0, 0], 8, 8), 100)
+  expect draft.text() == format.write(start)
+  draft.error -= 1
+  expect not draft.is_count_right()
 }

@@ -55,14 +55,29 @@ Damaged is Shown {
 
 // The number of characters that `write` would return.
 pub fn length_of(picture: Picture) -> Size {
+  proved require picture.is_valid()
+  claim never panics
+  claim terminates
+
   gaps = gaps_in(picture)
   point_bits = picture.shade_bits * picture.points.size + gaps_size(gaps, best_gap_bits(gaps))
   (header_bits + color_bits * picture.palette.size + point_bits).ceil_div(6)
 }
 
+// Colors and shades don't change a string's length.
+pub proof fn same_places_same_length(a: Picture, b: Picture) {
+  require a.is_valid(), b.is_valid(), a.grid == b.grid, a.shade_bits == b.shade_bits
+  require a.points.size == b.points.size, every at, point in a.points { point.is_at(b.points[at]) }
+  claim length_of(a) == length_of(b)
+
+  prove gaps_in(a) == gaps_in(b)
+}
+
 // False if the string would be too long with one more point, wherever that went. It would split a
 // gap, which saves at most one of the ones.
 pub fn may_fit_another(picture: Picture, max_length: Int) -> Bool {
+  proved require picture.is_valid()
+
   gaps = gaps_in(picture)
   fixed_bits =
     header_bits + color_bits * picture.palette.size + picture.shade_bits * (picture.points.size + 1)
@@ -152,9 +167,18 @@ inline fn write_gap(edit writer: Writer, gap: u16, gap_bits: GapBits) {
 
 // The empty places between each point and the next.
 fn gaps_in(picture: Picture) -> List<u16> {
-  claim result.size == picture.points.size - 1
+  proved require picture.is_valid()
+  claim never panics
+  claim result.size == picture.points.size - 1 and result.size < max_places
   claim every index, gap in result {
     gap == gap_between(picture.grid, picture.points[index], picture.points[index + 1])
+  }
+
+  prove every index in 0..picture.points.size { index <= picture.points[index].rank() }
+  prove every index in 1..picture.points.size {
+    picture.grid.place_of(picture.points[index - 1]) < picture.grid.place_of(picture.points[index])
+  } by {
+    picture.grid.places_follow_ranks(picture.points[index - 1], picture.points[index])
   }
 
   List.filled_by(picture.points.size - 1, index => {

@@ -1,12 +1,10 @@
 // Pictures, photos and plain versions for the other tests.
 
 import random
+import ./decoder
 import ./format
-import ./mesh { Mesh }
-import ./paint
 import ./photo { Photo }
 import ./picture { Color, Grid, Picture, ShadeBits }
-import ./raster { Canvas }
 import ./thumbnail { Thumbnail, side_for }
 import ./triangle { Triangle }
 
@@ -64,6 +62,5 @@ pub fn plain_error(drawing: [u8], thumbnail: Thumbnail) -> Int {
 // Goes the whole way round: to a string, back to a picture, and to every pixel.
 pub fn decoded_error(picture: Picture, thumbnail: Thumbnail) -> Int {
   decoded = format.read(format.write(picture))
-  canvas = Canvas.new(decoded.grid, thumbnail.width, thumbnail.height)
-  plain_error(paint.draw(canvas, Mesh.of(decoded).triangles, decoded.palette), thumbnail)
+  plain_error(decoder.draw(decoded, thumbnail.width, thumbnail.height), thumbnail)
 }

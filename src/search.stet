@@ -37,7 +37,7 @@ type Search {
 
 // Fills the string with points, and then improves them for a number of rounds.
 pub fn improve(edit draft: Draft, rounds: Size) {
-  claim draft.max_length == old draft.max_length
+  claim draft.max_length == old draft.max_length and draft.first == old draft.first
 
   var search = Search {
     // A fixed seed gives the same string for the same photo.

@@ -24,12 +24,16 @@ pub fn first_draft(photo: Photo, background: Rgb, max_length: Int) -> Draft {
   claim result.max_length == max_length
 
   var picture = blank_picture(photo.width, photo.height, max_length)
+  spec blank = picture
   thumbnail =
     Thumbnail.of(photo, background, side_for(picture.grid.across), side_for(picture.grid.down))
   picture.palette = palette.choose(thumbnail, picture.palette.size)
-  spec blank = picture.points
   picture.points = picture.points.map(point => matching_point(picture, thumbnail, point.x, point.y))
-  prove every at, point in picture.points { point.x == blank[at].x and point.y == blank[at].y }
+  prove every at, point in picture.points {
+    point.x == blank.points[at].x and point.y == blank.points[at].y
+  }
+
+  proof format.same_places_same_length(picture, blank)
   Draft.new(picture, thumbnail, max_length)
 }
 
@@ -44,7 +48,7 @@ pub fn matching_point(picture: Picture, thumbnail: Thumbnail, x: Line, y: Line) 
 
 // A black picture that fits. Coloring it won't change its length.
 fn blank_picture(width: Side, height: Side, max_length: Int) -> Picture {
-  claim result.is_valid()
+  claim result.is_valid() and format.length_of(result) <= max_length
 
   var budget: Budget = min(max_length, ample_length)
   loop {

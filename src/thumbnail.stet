@@ -20,6 +20,7 @@ pub type Thumbnail {
   pub readonly height: ThumbnailSide,
   pixels: List<u32>,
 }
+  claim @pixels.size == @width * @height + lanes
 
 // Each pixel is the mean of a box of the photo's. What's transparent shows the background.
 pub fn Thumbnail.of(
@@ -48,7 +49,23 @@ pub inline fn Thumbnail.vector_at(self, column: Int, row: Int) -> [u32; lanes] {
   vector
 }
 
-// The sum of squared differences between the pixels that a triangle paints and the thumbnail's.
+// The sum of squared differences in red, green and blue from a whole drawing of the same size.
+pub simd fn Thumbnail.error_of(self, drawing: [u8]) -> Int {
+  require drawing.size == 4 * @width * @height
+
+  var total = 0
+  for index, wanted in @pixels[..@width * @height] {
+    drawn = drawing.load_le32(4 * index)
+    for shift in [0, 8, 16] {
+      miss = i32((drawn >> shift) & 255) - i32((wanted >> shift) & 255)
+      total += miss * miss
+    }
+  }
+
+  total
+}
+
+// The same for just the pixels that a triangle paints.
 pub simd fn Thumbnail.error_in(self, canvas: Canvas, triangle: Triangle, palette: [Color]) -> Int {
   require canvas.width == @width, canvas.height == @height
 

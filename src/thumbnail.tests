@@ -31,7 +31,9 @@ test "the background shows through what's transparent" {
 fn expect_error_of_drawing(picture: Picture, thumbnail: Thumbnail) {
   canvas = Canvas.new(picture.grid, thumbnail.width, thumbnail.height)
   triangles = Mesh.of(picture).triangles
-  expected = plain_error(paint.draw(canvas, triangles, picture.palette), thumbnail)
+  drawing = paint.draw(canvas, triangles, picture.palette)
+  expected = plain_error(drawing, thumbnail)
+  expect thumbnail.error_of(drawing) == expected
   expect triangles.sum(triangle => thumbnail.error_in(canvas, triangle, picture.palette))
     == expected
 }
