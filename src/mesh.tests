@@ -109,3 +109,26 @@ test "a changed mesh is the one that a decoder would build" (
     expect in_order(mesh.triangles) == in_order(rebuilt.triangles)
   })
 }
+
+// Thin triangles have huge circles, whose disks lose the most to rounding.
+test "a triangle's disk has every place that's in its circle or on it" (
+  a: Point,
+  b: Point,
+  near: Point,
+) {
+  for c in [
+    near,
+    Point { x: u8((a.x + b.x) / 2), y: u8((a.y + b.y) / 2) ^ (near.y % 2), shade: 0 },
+  ] {
+    if area(a, b, c) == 0 { continue }
+    triangle = if area(a, b, c) > 0 { Triangle.of(a, b, c) } else { Triangle.of(b, a, c) }
+    var mesh = Mesh {}, found = List<Size>()
+    mesh.apply(Patch { added: [triangle] })
+    for place in 0..64 * 64 {
+      point = Grid { across: 63, down: 63 }.point_at(place, 0)
+      if in_circle(triangle.a, triangle.b, triangle.c, point) < 0 { continue }
+      mesh.find_reaching(point, false, edit found)
+      expect found == [0]
+    }
+  }
+}
