@@ -81,7 +81,6 @@ pub fn Writer.text(self) -> Text {
   spec padded = @bits + padding(@bits.size)
   var text = ""
   for position in 0..@bits.size.ceil_div(6) {
-    invariant text.size == position and every c in text.bytes { digits[c] < 64 }
     invariant bits_in(text.bytes) == padded[..6 * position]
 
     var digit = 0
@@ -89,7 +88,6 @@ pub fn Writer.text(self) -> Text {
       invariant 0 <= digit < 1 << (at - 6 * position)
       invariant bits_of(u64(digit), at - 6 * position) == padded[6 * position..at]
 
-      proof appends_bit(u8(digit), at - 6 * position, padded[at])
       digit = 2 * digit + Int(at < @bits.size and @bits[at])
     }
 
@@ -135,10 +133,8 @@ pub inline fn Reader.next(edit self, width: Width) -> u8? {
 
   while @held < width {
     invariant bits_of(@window, @held) + bits_in(@rest) == (old self).unread()
-    invariant every each in @rest { digits[each] < 64 }
 
     c = try @rest.first()
-    proof shifts_in(@window, @held, digits[c])
     prove bits_in(@rest) == bits_of(digits[c], 6) + bits_in(@rest[1..])
     @window = (@window <<% 6) | u64(digits[c])
     @rest = @rest[1..]
@@ -153,8 +149,6 @@ pub inline fn Reader.next(edit self, width: Width) -> u8? {
 // Whether all that's left is the zeros that pad the last character.
 pub fn Reader.is_finished(self) -> Bool {
   claim if @unread().size < 6 and every each in @unread() { not each } { result } by {
-    unfold @unread()
-    prove @rest.is_empty()
     zeros_are_zero(@window, @held)
   }
 

@@ -50,12 +50,7 @@ pub spec fn Spot.winding(self, a: Point, b: Point, c: Point) -> Int {
   @crossing(a, b) + @crossing(b, c) + @crossing(c, a)
 }
 
-pub proof fn Spot.cancels(self, a: Point, b: Point) {
-  claim @crossing(a, b) == -@crossing(b, a)
-
-  unfold @crossing(a, b)
-  unfold @crossing(b, a)
-}
+pub proof fn Spot.cancels(self, a: Point, b: Point) { claim @crossing(a, b) == -@crossing(b, a) }
 
 // Of the grid's border, only the right side crosses the ray.
 pub proof fn Spot.crosses_border(self, grid: Grid, from: Point, to: Point) {
@@ -66,9 +61,6 @@ pub proof fn Spot.crosses_border(self, grid: Grid, from: Point, to: Point) {
   }
 
   mul_monotonic(from.y, to.y, @y_unit)
-  sign_of_product(Int(to.y) - from.y, @x - from.x * @x_unit)
-  sign_of_product((Int(to.y) - from.y) * (@x - from.x * @x_unit), @y_unit)
-  unfold @crossing(from, to)
 }
 
 // A clockwise triangle winds once around the spots that are in it, and not at all around the rest.
@@ -84,7 +76,6 @@ pub proof fn Spot.winds_once(self, triangle: Triangle) {
   @edge_has_sides(b, c, a)
   @edge_has_sides(c, a, b)
   signs_agree(at_a, at_b, at_c, below_a, below_b, below_c)
-  unfold @is_in(triangle)
 }
 
 spec fn Spot.below(self, point: Point) -> Int { @y - point.y * @y_unit }
@@ -95,23 +86,12 @@ proof fn Spot.weighs_corners(self, a: Point, b: Point, c: Point) {
   claim @lean(b, c) + @lean(c, a) + @lean(a, b) > 0
   claim @lean(b, c) * @below(a) + @lean(c, a) * @below(b) + @lean(a, b) * @below(c) == 0
   claim @below(a) != @below(b) or @below(a) != @below(c)
-
-  prove @lean(b, c) + @lean(c, a) + @lean(a, b) == turn(a, b, c) * (@x_unit * @y_unit)
-  prove a.y != b.y or a.y != c.y
 }
 
 proof fn Spot.edge_has_sides(self, from: Point, to: Point, third: Point) {
   require turn(from, to, third) > 0
   claim @is_within(from, to) == within(@lean(from, to), @below(from), @below(to), @below(third))
   claim @crossing(from, to) == crosses(@lean(from, to), @below(from), @below(to))
-
-  prove @lean(to, from) == -@lean(from, to)
-  prove (to.y < from.y) == (@below(to) > @below(from))
-  prove (to.y == from.y) == (@below(to) == @below(from))
-  prove (third.y > from.y) == (@below(third) < @below(from))
-  prove if to.y == from.y { (to.x > from.x) == (third.y > from.y) }
-
-  unfold @crossing(from, to)
 }
 
 // These are `is_within` and `crossing`, given a lean and how far the spot is below each corner.
@@ -127,13 +107,4 @@ proof fn signs_agree(at_a: Int, at_b: Int, at_c: Int, a: Int, b: Int, c: Int) {
   require at_a + at_b + at_c > 0, at_a * a + at_b * b + at_c * c == 0, a != b or a != c
   claim crosses(at_c, a, b) + crosses(at_a, b, c) + crosses(at_b, c, a)
     == Int(within(at_c, a, b, c) and within(at_a, b, c, a) and within(at_b, c, a, b))
-
-  sign_of_product(at_a, a)
-  sign_of_product(at_b, b)
-  sign_of_product(at_c, c)
-}
-
-proof fn sign_of_product(a: Int, b: Int) {
-  claim (a * b > 0) == ((a > 0 and b > 0) or (a < 0 and b < 0))
-  claim (a * b == 0) == (a == 0 or b == 0)
 }

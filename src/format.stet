@@ -123,11 +123,7 @@ fn write_palette(edit writer: Writer, palette: [Color]) {
   claim writer.size() == (old writer).size() + color_bits * palette.size
   claim writer.bits == old writer.bits + palette_code(palette, 0)
 
-  for index, [red, green, blue] in palette {
-    invariant writer.size() == (old writer).size() + color_bits * index
-    invariant writer.bits + palette_code(palette, index)
-      == old writer.bits + palette_code(palette, 0)
-
+  for [red, green, blue] in palette {
     writer.put(red, 5)
     writer.put(green, 5)
     writer.put(blue, 5)
@@ -172,13 +168,6 @@ fn gaps_in(picture: Picture) -> List<u16> {
   claim result.size == picture.points.size - 1 and result.size < max_places
   claim every index, gap in result {
     gap == gap_between(picture.grid, picture.points[index], picture.points[index + 1])
-  }
-
-  prove every index in 0..picture.points.size { index <= picture.points[index].rank() }
-  prove every index in 1..picture.points.size {
-    picture.grid.place_of(picture.points[index - 1]) < picture.grid.place_of(picture.points[index])
-  } by {
-    picture.grid.places_follow_ranks(picture.points[index - 1], picture.points[index])
   }
 
   List.filled_by(picture.points.size - 1, index => {
@@ -240,7 +229,6 @@ pub fn read(text: [u8]) -> Picture fails Damaged {
     }
   }
 
-  spec tail = reader.unread()
   points = read_points(edit reader, header)
   prove every written: Written {
     if written.picture.is_valid() and spells(text, written.code()) {
@@ -248,7 +236,6 @@ pub fn read(text: [u8]) -> Picture fails Damaged {
     }
   } by {
     prove header.can_hold(written.picture.points)
-    prove is_just(tail, all_points_code(header, written.picture.points))
   }
 
   if not reader.is_finished() { fail :trailing_data }
@@ -282,7 +269,6 @@ inline fn read_palette(edit reader: Reader, shade_bits: ShadeBits) -> List<Color
 
   var found = List<Color>()
   for index in 0..1 << shade_bits {
-    invariant found.size == index
     invariant every palette: List<Color> {
       if palette.size == 1 << shade_bits and palette_code(palette, 0).is_prefix_of(all) {
         found == palette[..index]

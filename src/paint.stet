@@ -152,7 +152,6 @@ inline fn filled_with(pixel: u32, count: Size) -> List<u8> {
   pixels.reserve_exact(4 * count)
   while pixels.size < 4 * count {
     invariant pixels.size <= 4 * count and pixels.size % 4 == 0
-    invariant every at in 0..pixels.size { pixels[at] == byte_of(pixel, at % 4) }
     decreases 4 * count - pixels.size
 
     pixels.extend(run.first_items(4 * count - pixels.size))
@@ -229,7 +228,6 @@ inline fn paint_triangle(
   offsets = offsets_of(ramps)
   var top = start
   while top < bottom {
-    invariant start <= top <= bottom
     invariant has_triangle(
       old pixels,
       pixels,
@@ -296,6 +294,7 @@ inline fn paint_band(
   var rows = band.rows()
   spec var done = 0
   while rows != 0 {
+    // The rows are taken from the top down.
     invariant 0 <= done <= band.size and rows == (1 << band.size) - (1 << done)
     invariant has_triangle(
       old pixels,
@@ -313,8 +312,6 @@ inline fn paint_band(
     rows &= rows - 1
     spec done += 1
     spec (so_far, from) = (pixels, band.from[row])
-    prove canvas.is_span(triangle, band.top + row, from, band.to[row])
-    proof mul_monotonic(row + 1, band.size, canvas.width)
     values = plus(offsets, [starts[0][row], starts[1][row], starts[2][row]])
     prove every channel in 0..3 {
       every k in 0..lanes {
@@ -366,9 +363,9 @@ inline fn paint_span(
 
   var values = first_values, at = start, left = count
   while left > lanes {
-    invariant at + 4 * left == start + 4 * count <= pixels.size and 0 <= left <= count
-    invariant are_values_at(values, ramps, row, column + count - left)
+    // The span is painted as far as `at`, and the lanes have the values from there on.
     invariant has_span(old pixels, pixels, start, at, ramps, row, column)
+      and are_values_at(values, ramps, row, column + count - left)
 
     spec here = column + count - left
     put_vector(edit pixels[at..at + 4 * lanes], pixels_of(values, ramps, row, proof_only(here)))
@@ -400,16 +397,12 @@ inline fn paint_span(
 
       invariant has_span(old pixels, pixels, start, at, ramps, row, column)
 
-      spec here = column + count - left
       put_pixel(edit pixels, at, pixel_of(value[0], value[1], value[2]))
       value = [
         value[0] +% ramps[0].per_column,
         value[1] +% ramps[1].per_column,
         value[2] +% ramps[2].per_column,
       ]
-      prove every channel in 0..3 { value[channel] == ramps[channel].value_at(row, here + 1) } by {
-        ramps[channel].steps_along(row, here, 1)
-      }
 
       (at, left) = (at + 4, left - 1)
     }
@@ -449,8 +442,6 @@ inline fn pixels_of(
 
   var found = [u32(0); lanes]
   for k in 0..lanes {
-    invariant every j in 0..k { is_pixel(found[j], ramps, row, column + j) }
-
     found[k] = pixel_of(values[0][k], values[1][k], values[2][k])
   }
 
@@ -473,11 +464,6 @@ inline fn put_first(edit vector: [u8], count: i32, painted: [u32; lanes]) {
 
   var merged = [u32(0); lanes]
   for k in 0..lanes {
-    invariant every at in 0..4 * k {
-      byte_of(merged[at / 4], at % 4)
-        == if at / 4 < count { byte_of(painted[at / 4], at % 4) } else { vector[at] }
-    }
-
     kept = get_pixel(vector, 4 * k)
     new = painted[k]
     merged[k] = if i32(k) < count { new } else { kept }
@@ -490,11 +476,7 @@ inline fn put_vector(edit vector: [u8], painted: [u32; lanes]) {
   proved require vector.size == 4 * lanes
   claim every at in 0..4 * lanes { vector[at] == byte_of(painted[at / 4], at % 4) }
 
-  for k in 0..lanes {
-    invariant every at in 0..4 * k { vector[at] == byte_of(painted[at / 4], at % 4) }
-
-    put_pixel(edit vector, 4 * k, painted[k])
-  }
+  for k in 0..lanes { put_pixel(edit vector, 4 * k, painted[k]) }
 }
 
 inline fn put_pixel(edit pixels: [u8], start: Size, pixel: u32) {

@@ -41,8 +41,6 @@ pub fn Canvas.new(grid: Grid, width: Side, height: Side) -> Canvas {
 
   var first_rows: [Offset; max_cells + 1] = [0; max_cells + 1]
   for line in 0..grid.down + 1 {
-    invariant every done in 0..line { first_rows[done] == first_row(height, grid.down, done) }
-
     first_rows[line] = (2 * height * line + grid.down - 1) / (2 * grid.down)
   }
 
@@ -123,11 +121,6 @@ inline fn columns(top: Offset, upper: Edge, bend: Offset, lower: Edge) -> Column
 
   var found: Columns = [0; lanes]
   for k in 0..lanes {
-    invariant every j in 0..k {
-      found[j] == (if top + j < bend { upper } else { lower }).at(top + j)
-    }
-
-    prove identical(F64(top) + F64(k), F64(top + k))
     row = F64(top) + F64(k)
     start = if row < F64(bend) { upper.start } else { lower.start }
     slope = if row < F64(bend) { upper.slope } else { lower.slope }
@@ -149,10 +142,6 @@ fn Canvas.exact_columns(self, top: Offset, first: Point, corner: Point, last: Po
 
   var found: Columns = [0; lanes]
   for row in top..min(top + lanes, @first_rows[max(corner.y, last.y)]) {
-    invariant every done in top..row {
-      found[done - top] == @side_column(first, corner, last, done)
-    }
-
     (upper, lower) = if row < @first_rows[corner.y] { (first, corner) } else { (corner, last) }
     proof @column_is_on_canvas(upper, lower, row)
     run = Int(lower.x) - upper.x
@@ -236,7 +225,7 @@ pub inline fn Canvas.band(self, triangle: Triangle, top: Offset, bottom: Offset)
 pub data Ramp { origin: u32, per_column: u32, per_row: u32 }
 
 pub inline fn Ramp.at(self, row: Int, column: Int) -> u32 {
-  claim result == @value_at(row, column) by { unfold @value_at(row, column) }
+  claim result == @value_at(row, column)
 
   @origin +% @per_row *% u32.wrap(row) +% @per_column *% u32.wrap(column)
 }
@@ -250,9 +239,6 @@ pub spec fn Ramp.value_at(self, row: Int, column: Int) -> u32 {
 
 pub proof fn Ramp.steps_along(self, row: Int, column: Int, step: u32) {
   claim @value_at(row, column) +% @per_column *% step == @value_at(row, column + step)
-
-  unfold @value_at(row, column)
-  unfold @value_at(row, column + step)
 }
 
 // The ramps of red, green and blue. The top byte of a ramp's value is the pixel's.

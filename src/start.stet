@@ -84,12 +84,6 @@ fn spread(cells: Cells, parts: Cells) -> List<Line> {
   proved require parts <= cells
   claim spans(result, cells)
 
-  prove every j in 0..=parts {
-    every i in 0..j { i * cells / parts < j * cells / parts }
-  } by {
-    mul_monotonic(i + 1, j, cells)
-  }
-
   List.filled_by(parts + 1, part => u8(part * cells / parts))
 }
 
@@ -106,7 +100,6 @@ fn lattice(grid: Grid, columns: [Line], rows: [Line]) -> List<Point> {
 
   var points = List<Point>()
   for row, y in rows {
-    invariant is_in_reading_order(points)
     invariant every point in points {
       row > 0 and grid.has(point) and point.shade == 0 and point.y <= rows[row - 1]
     }

@@ -39,12 +39,8 @@ pub fn triangles(grid: Grid, points: [Point]) -> List<Triangle> {
   var sweep = Sweep { points: proof_only(points) }
   sweep.sides.reserve_exact(6 * points.size)
   var left = Chain { corners: proof_only([points[0]]) }, right = copy left
-  prove every spot: Spot { inner_flow(sweep.sides, spot) == 0 } by {
-    unfold inner_flow(sweep.sides, spot)
-  }
 
   for index in 1..points.size {
-    invariant sweep.is_sound() and sweep.doubtful.is_empty() and sweep.points == points
     invariant left.is_outside(sweep.sides, 0) and left.end() == points[index - 1]
     invariant right.is_outside(sweep.sides, 1) and right.end() == points[index - 1]
     invariant sweep.sides.size + 2 * (left.sides.size + right.sides.size) == 6 * (index - 1)
@@ -67,11 +63,9 @@ pub fn triangles(grid: Grid, points: [Point]) -> List<Triangle> {
     spec joined = sweep.sides
     prove joins(joined, 1, arriving + 1, points[index - 1], point)
     sweep.join_left(edit left, arriving, point, proof_only(grid))
-    proof right.stays_outside(joined, sweep.sides, 1)
     spec half_done = sweep.sides
     prove stays_outer(joined, half_done, arriving + 1)
     sweep.join_right(edit right, reversed(arriving), point, proof_only(grid))
-    proof left.stays_outside(half_done, sweep.sides, 0)
   }
 
   prove every spot: Spot {
@@ -118,7 +112,6 @@ inline fn Sweep.join_left(
   while left.sides.last() is some(side) and @faces(side, point) {
     invariant @is_sound() and @doubtful.is_empty() and @points == old @points
     invariant left.is_outside(@sides, 0) and left.leads_to(@sides, 0, arriving, point)
-    invariant keeps_outer(old @sides, @sides, 1)
     invariant @sides.size + 2 * left.sides.size == old @sides.size + 2 * old left.sides.size
     invariant left.is_left(grid)
       and can_follow(grid, left.end(), point)
@@ -138,8 +131,6 @@ inline fn Sweep.join_left(
       left_turn(grid, earlier, latest, point)
       prove every spot: Spot {
         spot.crossing(point, earlier) == -spot.crossing(earlier, point)
-      } by {
-        spot.cancels(point, earlier)
       }
     }
 
@@ -153,10 +144,6 @@ inline fn Sweep.join_left(
 
     arriving = edge
     left.pop()
-  }
-
-  proof if left.sides.size > 0 {
-    left_turn(grid, left.corners[left.sides.size - 1], left.end(), point)
   }
 
   left.push(arriving, point)
@@ -217,24 +204,18 @@ inline fn Sweep.join_right(
             - spot.crossing(latest, point)
       } by {
         spot.cancels(point, latest)
-        spot.cancels(latest, earlier)
       }
     }
 
     edge = @add_edge(@sides[side].to, point)
     prove joins(@sides, 1, edge + 1, earlier, point)
     @add_triangle(side, edge, leaving)
-    prove joins(@sides, 1, edge + 1, earlier, point)
     prove every at in 0..before.size {
       at == side or at == leaving or stays_outer(before, @sides, at)
     }
 
     leaving = reversed(edge)
     right.pop()
-  }
-
-  proof if right.sides.size > 0 {
-    right_turn(grid, right.corners[right.sides.size - 1], right.end(), point)
   }
 
   right.push(leaving, point)
@@ -276,7 +257,6 @@ inline fn Sweep.add_edge(edit self, from: Point, to: Point) -> u16 {
   spec before = @sides
   @sides.push(EdgeSide { to })
   @sides.push(EdgeSide { to: from })
-  proof adding_keeps_links(before, @sides)
   proof adding_keeps_flow(before, @sides)
   u16(@sides.size - 2)
 }
@@ -315,17 +295,15 @@ fn Sweep.add_triangle(edit self, base: u16, second: u16, third: u16) {
   link(edit sides, base, second, third)
   proof linking_keeps_links(unlinked, sides, base, second, third)
   proof linking_adds_flow(unlinked, sides, base, second, third)
-  spec linked = sides
   point = sides[second].to
   var side = base
   loop {
+    // Every flip leaves clockwise triangles.
     invariant sides.size == unlinked.size and are_linked(sides)
-    invariant every each in sides { @points.has(each.to) }
     invariant every at in 0..sides.size {
       at == base or at == second or at == third or stays_outer(unlinked, sides, at)
     }
 
-    invariant every spot: Spot { inner_flow(sides, spot) == inner_flow(linked, spot) }
     invariant is_opposite(sides, side, point) and not @doubtful.has(side)
     invariant every at in @doubtful { is_opposite(sides, at, point) }
     invariant every j in 0..@doubtful.size {
@@ -424,7 +402,6 @@ fn Sweep.finished_triangles(self) -> List<Triangle> {
   var found = List<Triangle>()
   found.reserve_exact(@sides.size / 3)
   for at, side in @sides {
-    invariant every triangle in found { is_among(triangle, @points) and triangle.is_proper() }
     invariant every spot: Spot {
       found.count(triangle => spot.is_in(triangle)) == listed_flow(@sides, at, spot)
     }

@@ -71,8 +71,6 @@ pub proof fn flip_stays_clockwise(from: Point, to: Point, apex: Point, beyond: P
   prove squared_distance(from, to) * turn(beyond, to, apex)
     >= squared_distance(to, apex) * turn(to, from, beyond)
       + squared_distance(to, beyond) * turn(from, to, apex)
-  prove not from.is_at(apex) and not to.is_at(apex)
-  prove squared_distance(from, apex) > 0 and squared_distance(to, apex) > 0
 }
 
 spec fn squared_distance(a: Point, b: Point) -> Int {

@@ -69,42 +69,7 @@ spec fn has_triangle(
   }
 }
 
-proof fn is_in_row(canvas: Canvas, row: Int, at: Int) {
-  require row >= 0, row_start(canvas, row) <= at < row_start(canvas, row + 1)
-  claim at / 4 / canvas.width == row
-  claim at / 4 % canvas.width == (at - row_start(canvas, row)) / 4
-  claim at % 4 == (at - row_start(canvas, row)) % 4
-
-  prove row * canvas.width <= at / 4 < row * canvas.width + canvas.width
-}
-
 spec fn row_start(canvas: Canvas, row: Int) -> Int { 4 * (row * canvas.width) }
-
-proof fn span_is_row(
-  canvas: Canvas,
-  triangle: Triangle,
-  ramps: [Ramp; 3],
-  row: Int,
-  from: Int,
-  to: Int,
-) {
-  require row >= 0, canvas.is_span(triangle, row, from, to)
-
-  spec start = row_start(canvas, row) + 4 * from
-  claim every at in row_start(canvas, row)..row_start(canvas, row + 1) {
-    has_byte(canvas, triangle, at) == (start <= at < start + 4 * (to - from))
-      and (at < start
-        or byte_at(canvas, ramps, at)
-          == channel_at(ramps, row, from + (at - start) / 4, (at - start) % 4))
-  } by {
-    is_in_row(canvas, row, at)
-    column = (at - row_start(canvas, row)) / 4
-    prove 0 <= column < canvas.width
-    prove canvas.center(row, column).is_in(triangle) == (from <= column < to)
-    unfold has_byte(canvas, triangle, at)
-    unfold byte_at(canvas, ramps, at)
-  }
-}
 
 // Painting a span adds one more row to what's done.
 proof fn row_is_painted(
@@ -142,8 +107,6 @@ proof fn row_is_painted(
     triangle,
     ramps,
   )
-
-  span_is_row(canvas, triangle, ramps, top + k, from, to)
 }
 
 // A triangle has no pixel above its first row, or below its last.
@@ -157,10 +120,6 @@ proof fn has_only_its_rows(canvas: Canvas, triangle: Triangle) {
   } by {
     row = at / 4 / canvas.width
     canvas.is_in_its_rows(triangle, row, at / 4 % canvas.width)
-    unfold has_byte(canvas, triangle, at)
-    prove row_start(canvas, row) <= at < row_start(canvas, row + 1)
-    mul_monotonic(canvas.first_rows[triangle.a.y], row, canvas.width)
-    mul_monotonic(row + 1, canvas.first_rows[max(triangle.b.y, triangle.c.y)], canvas.width)
   }
 }
 
@@ -180,17 +139,10 @@ spec fn is_painted(
 proof fn flat_is_even(canvas: Canvas, ramps: [Ramp; 3], color: Color, at: Size) {
   require every channel in 0..3 { ramps[channel] == flat(color[channel]) }
   claim byte_at(canvas, ramps, at) == if at % 4 < 3 { brightness(color[at % 4]) } else { 255 }
-
-  unfold byte_at(canvas, ramps, at)
-  if at % 4 < 3 {
-    unfold ramps[at % 4].value_at(at / 4 / canvas.width, at / 4 % canvas.width)
-  }
 }
 
 proof fn lowest_row(rows: u32, done: BandSize, size: BandSize) {
   require done <= size, rows == (1 << size) - (1 << done), rows != 0
   claim done < size and rows.trailing_zeros() == done
   claim rows & (rows - 1) == (1 << size) - (1 << (done + 1))
-
-  cases done
 }

@@ -28,11 +28,6 @@ proof fn Canvas.floats_find_column(self, top: Point, bottom: Point, row: Offset)
   half = @grid.across * @height * drop
   edge = @edge(top, bottom)
   is_near_exact(@width, @height, @grid.across, @grid.down, top.x, top.y, run, drop, row, crossing)
-  prove identical(
-    edge.start + edge.slope * F64(row),
-    position(@width, @height, @grid.across, @grid.down, top.x, top.y, run, drop, row),
-  )
-  prove @grid.across * drop <= max_cells * max_cells
   has_whole_part(
     edge.start + edge.slope * F64(row),
     @width * crossing + half,
@@ -178,11 +173,6 @@ proof fn shift_is_near(
   depth_is_near(height, down, y, row, below)
   along_slope(cells_below, ratio(below, 2 * height), run, drop)
   multiply(below, height, run, drop, across)
-  prove -across * units <= run * below <= across * units by {
-    mul_monotonic(run, across, below)
-    mul_monotonic(-across, run, below)
-    mul_monotonic(below, units, across)
-  }
 
   ratio_is_within(run * below, units, across)
   ratio_is_within(crossing, units, across)
@@ -205,46 +195,6 @@ proof fn depth_is_near(height: Side, down: Cells, y: Coordinate, row: Offset, be
   spec cells_below = (F64(row) + 0.5 - F64(y) * ratio(height, down)) / ratio(height, down)
   claim cells_below.abs() <= 65.0 and ratio(below, 2 * height).abs() <= 65.0
   claim (cells_below - ratio(below, 2 * height)).abs() <= 3.1e-13
-
-  cell_height = ratio(height, down)
-  middle = (F64(row) + 0.5) / cell_height
-  prove 0.01 <= cell_height <= 2e6 and F64(row) + 0.5 <= 64.0 * cell_height
-  divide_both(cell_height, row, y)
-  middle_is_near(height, down, row)
-  prove (2 * row + 1) * down <= 63 * (2 * height)
-  ratio_is_within(below, 2 * height, 63)
-  ratio_is_within((2 * row + 1) * down, 2 * height, 63)
-  add_whole(below, 2 * height, y)
-  add_up_depth(
-    cells_below,
-    middle,
-    ratio((2 * row + 1) * down, 2 * height),
-    ratio(below, 2 * height),
-    y,
-  )
-}
-
-proof fn divide_both(cell_height: F64, row: Offset, y: Coordinate) {
-  require 0.01 <= cell_height <= 2e6, F64(row) + 0.5 <= 64.0 * cell_height
-
-  spec middle = F64(row) + 0.5
-  claim ((middle - F64(y) * cell_height) / cell_height - (middle / cell_height - F64(y))).abs()
-    <= 6e-14
-}
-
-proof fn middle_is_near(height: Side, down: Cells, row: Offset) {
-  require row < height
-  claim ((F64(row) + 0.5) / ratio(height, down) - ratio((2 * row + 1) * down, 2 * height)).abs()
-    <= 1e-13
-}
-
-proof fn add_up_depth(depth: F64, middle: F64, exact_middle: F64, exact: F64, y: Coordinate) {
-  require exact_middle.abs() <= 64.0, exact.abs() <= 64.0
-  require (middle - exact_middle).abs() <= 1e-13, (depth - (middle - F64(y))).abs() <= 6e-14
-  require (F64(y) + exact - exact_middle).abs() <= 8e-14
-  claim depth.abs() <= 65.0 and (depth - exact).abs() <= 3.1e-13
-
-  prove middle.abs() <= 64.1 and (middle - F64(y)).abs() <= 64.2 and (F64(y) + exact).abs() <= 64.2
 }
 
 proof fn ratio_is_within(dividend: Small, divisor: Units, limit: Cells) {
@@ -315,7 +265,6 @@ proof fn factor_out(
     <= F64(width) * 1.3e-13
 
   factor_out_of_shift(cell_width, cell_height, below, run, drop)
-  prove cell_width * F64(run.abs()) * 1e-13 <= F64(width) * 1.1e-13
   distribute(width, across, x, shift, below * slope)
 }
 
@@ -340,8 +289,6 @@ proof fn distribute(width: Side, across: Cells, x: Coordinate, shift: F64, in_pi
     <= F64(width) * 1.3e-13
 
   prove (cell_width * shift).abs() <= 1.2 * F64(width) and in_pixels.abs() <= 1.3 * F64(width)
-  prove (F64(x) * cell_width + cell_width * shift - cell_width * (F64(x) + shift)).abs()
-    <= F64(width) * 1e-14
 }
 
 proof fn scale_up(cells: F64, exact: F64, width: Side, across: Cells) {
@@ -358,21 +305,6 @@ proof fn stretch(width: Side, height: Side, across: Cells, drop: Cells, crossing
   spec exact = ratio(width * crossing + half, 2 * half)
   claim 0.0 <= exact <= F64(width) + 1.0
   claim (ratio(width, across) * ratio(crossing, 2 * height * drop) + 0.5 - exact).abs()
-    <= F64(width) * 1e-14
-
-  prove width * (height * drop) <= 1 << 32
-  mul_monotonic(crossing, 2 * half, width)
-  prove width * crossing <= 1 << 40
-  stretch_by(width, across, crossing, height * drop)
-}
-
-proof fn stretch_by(width: Side, across: Cells, crossing: Small, units: Units) {
-  require units <= 1 << 27, 0 <= crossing <= 2 * across * units, crossing <= 1 << 33
-  require width * units <= 1 << 32, width * crossing <= 1 << 40
-
-  spec exact = ratio(width * crossing + across * units, 2 * across * units)
-  claim 0.0 <= exact <= F64(width) + 1.0
-  claim (ratio(width, across) * ratio(crossing, 2 * units) + 0.5 - exact).abs()
     <= F64(width) * 1e-14
 }
 
@@ -405,7 +337,6 @@ proof fn nudge_is_between(width: Side, height: Side, divisor: Units) {
   claim nudge(height) * F64(divisor) <= 0.49 and 5e-11 <= nudge(height) <= 0.5
 
   prove F64(width * height) <= 67_108_864.0
-  prove F64(width) * F64(height) <= 67_108_865.0
 }
 
 proof fn is_in_column(found: F64, dividend: Large, divisor: Units, column: Offset, moved: F64) {

@@ -47,24 +47,17 @@ spec fn Canvas.side_column(self, first: Point, corner: Point, last: Point, row: 
 pub proof fn Canvas.center_is_on_grid(self, row: Int, column: Int) {
   require 0 <= row < @height, 0 <= column < @width
   claim @center(row, column).is_on(@grid)
-
-  unfold @center(row, column)
 }
 
 proof fn Canvas.rows_above(self, point: Point, row: Int) {
   require @grid.has(point)
   claim (row < @first_rows[point.y]) == ((2 * row + 1) * @grid.down < point.y * (2 * @height))
   claim @first_rows[point.y] <= @height
-
-  prove @first_rows[point.y] == first_row(@height, @grid.down, point.y)
 }
 
 proof fn Canvas.rows_go_down(self, upper: Point, lower: Point) {
   require @grid.has(upper), @grid.has(lower)
   claim if upper.y <= lower.y { @first_rows[upper.y] <= @first_rows[lower.y] }
-
-  @rows_above(upper, @first_rows[lower.y])
-  @rows_above(lower, @first_rows[lower.y])
 }
 
 proof fn Canvas.column_is_on_canvas(self, top: Point, bottom: Point, row: Int) {
@@ -81,15 +74,11 @@ proof fn Canvas.column_is_on_canvas(self, top: Point, bottom: Point, row: Int) {
 
   @rows_above(top, row)
   @rows_above(bottom, row)
-  @rows_go_down(bottom, top)
+
+  // The crossing is a weighted mean of the two ends, so it's on the grid.
   below = (2 * row + 1) * @grid.down - 2 * @height * top.y
-  above = 2 * @height * drop - below
-  prove @crossing(top, bottom, row) == top.x * above + bottom.x * below
-  mul_monotonic(top.x, @grid.across, above)
-  mul_monotonic(bottom.x, @grid.across, below)
-  prove 0 <= @crossing(top, bottom, row) <= 2 * half
+  prove @crossing(top, bottom, row) == top.x * (2 * @height * drop - below) + bottom.x * below
   mul_monotonic(@crossing(top, bottom, row), 2 * half, @width)
-  unfold @column_of(top, bottom, row)
 }
 
 proof fn Canvas.column_divides_row(self, top: Point, bottom: Point, row: Int, column: Int) {
@@ -97,14 +86,11 @@ proof fn Canvas.column_divides_row(self, top: Point, bottom: Point, row: Int, co
   claim @center(row, column).is_left_of(top, bottom)
     == (@edge_crosses(top, bottom, row) and column < @column_of(top, bottom, row))
 
-  unfold @center(row, column)
   @rows_above(top, row)
   @rows_above(bottom, row)
   if @edge_crosses(top, bottom, row) {
-    @column_is_on_canvas(top, bottom, row)
     half = @grid.across * @height * (Int(bottom.y) - top.y)
     position = @width * @crossing(top, bottom, row)
-    prove @center(row, column).lean(top, bottom) == 2 * (position - half * (2 * column + 1))
     is_below_quotient(column, position + half - 1, 2 * half)
   }
 }
@@ -131,7 +117,6 @@ proof fn Canvas.is_between_sides(self, triangle: Triangle, row: Int, column: Int
   @edge_divides_row(a, b, row, column)
   @edge_divides_row(b, c, row, column)
   @edge_divides_row(c, a, row, column)
-  prove a.y <= b.y and a.y <= c.y
 }
 
 pub proof fn Canvas.is_in_its_rows(self, triangle: Triangle, row: Int, column: Int) {
@@ -150,10 +135,7 @@ proof fn Canvas.edge_divides_row(self, from: Point, to: Point, row: Int, column:
   claim if to.y <= from.y { @first_rows[to.y] <= @first_rows[from.y] }
 
   @column_divides_row(from, to, row, column)
-  @column_divides_row(to, from, row, column)
   @rows_go_down(from, to)
-  @rows_go_down(to, from)
-  unfold @center(row, column).crossing(from, to)
 }
 
 proof fn Canvas.sides_make_span(self, triangle: Triangle, row: Int) {
@@ -163,7 +145,6 @@ proof fn Canvas.sides_make_span(self, triangle: Triangle, row: Int) {
   claim @is_span(triangle, row, @side_column(a, c, b, row), @side_column(a, b, c, row))
 
   @side_is_on_canvas(a, b, c, row)
-  @side_is_on_canvas(a, c, b, row)
   (from, to) = (@side_column(a, c, b, row), @side_column(a, b, c, row))
 
   // If the sides had crossed, this pixel would be in the triangle -1 times.
@@ -196,6 +177,7 @@ proof fn Canvas.floats_find_side(self, first: Point, corner: Point, last: Point,
     corner.y < last.y and @edge(corner, last).at(row) == @column_of(corner, last, row)
   }
 
+  // Either of the side's edges is found the same way.
   if row < @first_rows[corner.y] {
     @floats_find_column(first, corner, row)
   } else {

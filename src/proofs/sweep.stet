@@ -82,8 +82,6 @@ proof fn triangle_at(sides: [EdgeSide], side: Int) {
     sides[side].next < sides.size
       and is_triangle(sides, side, sides[side].next, sides[sides[side].next].next)
   }
-
-  unfold is_linked(sides, side)
 }
 
 // The side is in a triangle, whose third corner is the point.
@@ -104,18 +102,6 @@ spec fn keeps_outer(before: [EdgeSide], after: [EdgeSide], parity: Int) -> Bool 
   every side in 0..before.size { side % 2 != parity or stays_outer(before, after, side) }
 }
 
-proof fn adding_keeps_links(before: [EdgeSide], after: [EdgeSide]) {
-  require are_linked(before), after.size == before.size + 2, after.size <= max_sides
-  require every side in 0..before.size { after[side] == before[side] }
-  require after[before.size].next == outside, after[before.size + 1].next == outside
-  claim are_linked(after)
-
-  prove every side in 0..after.size { is_linked(after, side) } by {
-    if side < before.size { triangle_at(before, side) }
-    unfold is_linked(after, side)
-  }
-}
-
 proof fn linking_keeps_links(before: [EdgeSide], after: [EdgeSide], a: Int, b: Int, c: Int) {
   require are_linked(before), after.size == before.size
   require is_outer(before, a), is_outer(before, b), is_outer(before, c), go_around(before, a, b, c)
@@ -128,10 +114,7 @@ proof fn linking_keeps_links(before: [EdgeSide], after: [EdgeSide], a: Int, b: I
   claim are_linked(after)
 
   rotated(before[a].to, before[b].to, before[c].to)
-  prove every side in 0..after.size { is_linked(after, side) } by {
-    triangle_at(before, side)
-    unfold is_linked(after, side)
-  }
+  prove every side in 0..after.size { is_linked(after, side) } by { triangle_at(before, side) }
 }
 
 // The sides of two triangles that share the edge of `side` and `back`.

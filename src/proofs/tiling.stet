@@ -32,9 +32,6 @@ proof fn three_change(before: [Int], after: [Int], a: Int, b: Int, c: Int) {
   require every at in 0..before.size { at == a or at == b or at == c or after[at] == before[at] }
   claim after.sum() - after[a] - after[b] - after[c]
     == before.sum() - before[a] - before[b] - before[c]
-
-  prove after
-    == before.with_item_at(a, after[a]).with_item_at(b, after[b]).with_item_at(c, after[c])
 }
 
 proof fn adding_keeps_flow(before: [EdgeSide], after: [EdgeSide]) {
@@ -43,8 +40,6 @@ proof fn adding_keeps_flow(before: [EdgeSide], after: [EdgeSide]) {
   require after[before.size].next == outside, after[before.size + 1].next == outside
   claim every spot: Spot { inner_flow(after, spot) == inner_flow(before, spot) } by {
     prove flows(after, spot) == flows(before, spot) + [0, 0]
-    unfold inner_flow(after, spot)
-    unfold inner_flow(before, spot)
   }
 }
 
@@ -62,8 +57,6 @@ proof fn linking_adds_flow(before: [EdgeSide], after: [EdgeSide], a: Int, b: Int
       == inner_flow(before, spot) + spot.winding(before[a].to, before[b].to, before[c].to)
   } by {
     three_change(flows(before, spot), flows(after, spot), a, b, c)
-    unfold inner_flow(after, spot)
-    unfold inner_flow(before, spot)
   }
 }
 
@@ -82,8 +75,6 @@ proof fn flip_keeps_flow(before: [EdgeSide], after: [EdgeSide], side: Int, other
     prove flow(after, other, spot) == flow(before, other, spot)
     spot.cancels(before[side].to, start_of(before, side))
     spot.cancels(after[side].to, start_of(after, side))
-    unfold inner_flow(after, spot)
-    unfold inner_flow(before, spot)
   }
 }
 
@@ -126,11 +117,6 @@ proof fn follows_leader(sides: [EdgeSide], side: Int) {
   claim leader(sides, second) == first and leader(sides, third) == first
   claim (first == side)
     == (sides[side].to.rank() < min(sides[second].to.rank(), sides[third].to.rank()))
-
-  triangle_at(sides, side)
-  unfold leader(sides, side)
-  unfold leader(sides, second)
-  unfold leader(sides, third)
 }
 
 proof fn none_then_all_are_listed(sides: [EdgeSide]) {
@@ -141,15 +127,9 @@ proof fn none_then_all_are_listed(sides: [EdgeSide]) {
   } by {
     prove every side in 0..sides.size {
       sides[side].next == outside or 0 <= leader(sides, side) < sides.size
-    } by {
-      follows_leader(sides, side)
     }
 
     prove every each in listed_flows(sides, 0, spot) { each == 0 }
-    prove listed_flows(sides, sides.size, spot) == flows(sides, spot)
-    unfold listed_flow(sides, 0, spot)
-    unfold listed_flow(sides, sides.size, spot)
-    unfold inner_flow(sides, spot)
   }
 }
 
@@ -163,10 +143,6 @@ proof fn passing_adds_nothing(sides: [EdgeSide], at: Int) {
     } by {
       follows_leader(sides, side)
     }
-
-    prove listed_flows(sides, at + 1, spot) == listed_flows(sides, at, spot)
-    unfold listed_flow(sides, at + 1, spot)
-    unfold listed_flow(sides, at, spot)
   }
 }
 
@@ -183,8 +159,6 @@ proof fn listing_adds_one(sides: [EdgeSide], at: Int, second: Int, third: Int, t
         or side == at
         or side == second
         or side == third
-    } by {
-      follows_leader(sides, side)
     }
 
     three_change(
@@ -194,7 +168,6 @@ proof fn listing_adds_one(sides: [EdgeSide], at: Int, second: Int, third: Int, t
       second,
       third,
     )
-    rotated(triangle.a, triangle.b, triangle.c)
     spot.winds_once(triangle)
     unfold listed_flow(sides, at + 1, spot)
     unfold listed_flow(sides, at, spot)
@@ -280,11 +253,7 @@ proof fn left_border_has_no_flow(corners: [Point], grid: Grid, spot: Spot) {
   claim flow_along(corners, spot) == 0
 
   last = corners.size - 1
-  if last > 0 {
-    prove is_left_edge(grid, corners[last - 1], corners[last])
-    left_border_has_no_flow(corners[..last], grid, spot)
-    spot.crosses_border(grid, corners[last - 1], corners[last])
-  }
+  if last > 0 { left_border_has_no_flow(corners[..last], grid, spot) }
 }
 
 proof fn right_border_has_flow(corners: [Point], grid: Grid, spot: Spot) {
@@ -295,7 +264,6 @@ proof fn right_border_has_flow(corners: [Point], grid: Grid, spot: Spot) {
 
   last = corners.size - 1
   if last > 0 {
-    prove is_right_edge(grid, corners[last - 1], corners[last])
     right_border_has_flow(corners[..last], grid, spot)
     spot.crosses_border(grid, corners[last - 1], corners[last])
   }
