@@ -312,7 +312,8 @@ inline fn paint_band(
     rows &= rows - 1
     spec done += 1
     spec (so_far, from) = (pixels, band.from[row])
-    values = plus(offsets, [starts[0][row], starts[1][row], starts[2][row]])
+    var values = offsets
+    add_to(edit values, [starts[0][row], starts[1][row], starts[2][row]])
     prove every channel in 0..3 {
       every k in 0..lanes {
         values[channel][k] == ramps[channel].value_at(band.top + row, from + k)
@@ -350,26 +351,27 @@ inline fn paint_span(
   edit pixels: [u8],
   start: Size,
   count: Int,
-  first_values: [[u32; lanes]; 3],
+  take values: [[u32; lanes]; 3],
   ramps: [Ramp; 3],
   row: ProofOnly<Int>,
   column: ProofOnly<Int>,
 ) {
   proved require 0 <= column <= max_side, 0 <= count <= max_side, start + 4 * count <= pixels.size
-  proved require are_values_at(first_values, ramps, row, column)
+  proved require are_values_at(values, ramps, row, column)
   claim never panics
   claim terminates
   claim has_span(old pixels, pixels, start, start + 4 * count, ramps, row, column)
 
-  var values = first_values, at = start, left = count
+  var at = start, left = count
   while left > lanes {
     // The span is painted as far as `at`, and the lanes have the values from there on.
     invariant has_span(old pixels, pixels, start, at, ramps, row, column)
       and are_values_at(values, ramps, row, column + count - left)
 
     spec here = column + count - left
-    put_vector(edit pixels[at..at + 4 * lanes], pixels_of(values, ramps, row, proof_only(here)))
-    values = plus(values, [
+    proof lanes_are_pixels(values, ramps, row, here)
+    put_all(edit pixels[at..at + 4 * lanes], values)
+    add_to(edit values, [
       ramps[0].per_column *% lanes,
       ramps[1].per_column *% lanes,
       ramps[2].per_column *% lanes,
@@ -410,42 +412,27 @@ inline fn paint_span(
     return
   }
 
-  put_first(
-    edit pixels[at..at + 4 * lanes],
-    i32(left),
-    pixels_of(values, ramps, row, proof_only(column + count - left)),
-  )
+  proof lanes_are_pixels(values, ramps, row, column + count - left)
+  put_first(edit pixels[at..at + 4 * lanes], i32(left), values)
 }
 
 // Adds a number to all the lanes of each channel.
-inline fn plus(values: [[u32; lanes]; 3], steps: [u32; 3]) -> [[u32; lanes]; 3] {
+inline fn add_to(edit values: [[u32; lanes]; 3], steps: [u32; 3]) {
   claim every channel in 0..3 {
-    every k in 0..lanes { result[channel][k] == values[channel][k] +% steps[channel] }
+    every k in 0..lanes {
+      values[channel][k] == (old values)[channel][k] +% steps[channel]
+    }
   }
 
-  var sums = [[u32(0); lanes]; 3]
   for channel in 0..3 {
-    for k in 0..lanes { sums[channel][k] = values[channel][k] +% steps[channel] }
+    for edit value in values[channel] { value +%= steps[channel] }
   }
-
-  sums
 }
 
-inline fn pixels_of(
-  values: [[u32; lanes]; 3],
-  ramps: [Ramp; 3],
-  row: ProofOnly<Int>,
-  column: ProofOnly<Int>,
-) -> [u32; lanes] {
-  proved require are_values_at(values, ramps, row, column)
-  claim every k in 0..lanes { is_pixel(result[k], ramps, row, column + k) }
+inline fn pixel_at(values: [[u32; lanes]; 3], k: Int) -> u32 {
+  require 0 <= k < lanes
 
-  var found = [u32(0); lanes]
-  for k in 0..lanes {
-    found[k] = pixel_of(values[0][k], values[1][k], values[2][k])
-  }
-
-  found
+  pixel_of(values[0][k], values[1][k], values[2][k])
 }
 
 inline fn pixel_of(red: u32, green: u32, blue: u32) -> u32 {
@@ -455,28 +442,29 @@ inline fn pixel_of(red: u32, green: u32, blue: u32) -> u32 {
   (red >> 24) | ((green >> 16) & 0xff00) | ((blue >> 8) & 0xff_0000) | 0xff00_0000
 }
 
+inline fn put_all(edit vector: [u8], values: [[u32; lanes]; 3]) {
+  proved require vector.size == 4 * lanes
+  claim every at in 0..4 * lanes { vector[at] == byte_of(pixel_at(values, at / 4), at % 4) }
+
+  for k in 0..lanes { put_pixel(edit vector, 4 * k, pixel_at(values, k)) }
+}
+
 // The pixels after the first `count` are put back as they were.
-inline fn put_first(edit vector: [u8], count: i32, painted: [u32; lanes]) {
+inline fn put_first(edit vector: [u8], count: i32, values: [[u32; lanes]; 3]) {
   proved require vector.size == 4 * lanes
   claim every at in 0..4 * lanes {
-    vector[at] == if at / 4 < count { byte_of(painted[at / 4], at % 4) } else { (old vector)[at] }
+    vector[at]
+      == if at / 4 < count { byte_of(pixel_at(values, at / 4), at % 4) } else { (old vector)[at] }
   }
 
   var merged = [u32(0); lanes]
   for k in 0..lanes {
     kept = get_pixel(vector, 4 * k)
-    new = painted[k]
-    merged[k] = if i32(k) < count { new } else { kept }
+    painted = pixel_at(values, k)
+    merged[k] = if i32(k) < count { painted } else { kept }
   }
 
-  put_vector(edit vector, merged)
-}
-
-inline fn put_vector(edit vector: [u8], painted: [u32; lanes]) {
-  proved require vector.size == 4 * lanes
-  claim every at in 0..4 * lanes { vector[at] == byte_of(painted[at / 4], at % 4) }
-
-  for k in 0..lanes { put_pixel(edit vector, 4 * k, painted[k]) }
+  for k in 0..lanes { put_pixel(edit vector, 4 * k, merged[k]) }
 }
 
 inline fn put_pixel(edit pixels: [u8], start: Size, pixel: u32) {

@@ -28,6 +28,11 @@ spec fn are_values_at(values: [[u32; lanes]; 3], ramps: [Ramp; 3], row: Int, col
   }
 }
 
+proof fn lanes_are_pixels(values: [[u32; lanes]; 3], ramps: [Ramp; 3], row: Int, column: Int) {
+  require are_values_at(values, ramps, row, column)
+  claim every k in 0..lanes { is_pixel(pixel_at(values, k), ramps, row, column + k) }
+}
+
 // The bytes from `start` up to `end` are a row's from `column` on, and the rest are as before.
 spec fn has_span(
   before: [u8],
