@@ -58,17 +58,25 @@ These times are from bench/main.stet, on four cores of a Xeon server with AVX-51
 bench/catalog.stet times a whole shop. It encodes 200 photos in 3 s, and then makes 11,000 drawings in 1.2 s.
 
 ## What's proved
-- A string from `encode` is never longer than you asked for. That the search's starting picture fits is checked on every call, and the rest is proved.
-- It has only the 64 safe characters.
-- `encode` refuses just a length below 7, a side that's out of range, and a wrong number of bytes.
-- The search changes its picture only when its running count of the error goes down. That this count is the decoded picture's error is only tested.
-- Parsing a string never panics, whatever its bytes are. A drawing has four bytes for each pixel.
+Of `draw`, for any string and any size:
+- It ends and never panics. It refuses just a side that's out of range, and a string that doesn't parse. It can still run out of memory, as a drawing takes four bytes for each pixel.
+- Each pixel's center is in exactly one triangle, and the pixel has that triangle's blend. So there are no cracks and no overlaps. That covers the triangulation, the edges' positions in floats, the vector loops, the strips and the backdrop. That the triangles are Delaunay's, and that the blend's formula is right, is only tested.
+
+Of a string that `encode` returns:
+- It's never longer than you asked for, and has only the 64 safe characters.
+- It reads back as the very picture that the search ended with, so `draw` accepts it.
+- `encode` refuses just a length below 7, a side that's out of range, and a wrong number of bytes. That it ends and doesn't panic is only tested.
+- The search changes its picture only when its running count of the error goes down.
+
+The proofs are of the source, with IEEE floats. Those of `encode` suppose that its own calls of the decoder return. The longer ones are in src/proofs/, and src/cover.stet says which triangle a pixel is in.
+
+## What's checked on every call
+`encode` draws the search's first picture and its last with the real decoder, and panics unless its count is that drawing's error. So the string is proved to decode closer to the thumbnail than the search's start did, unless it is the start. That takes about 1% of the time at the usual lengths. The moves in between are only tested.
 
 ## What's only tested
-- Every pixel belongs to exactly one triangle: on generated pictures, at every small size, and at the longest sides.
-- A move is kept exactly when it fits and lowers the error, as found by writing the string, reading it back and drawing all of it.
-- The triangles match a brute-force version of the rule after any changes, and the colors match exact arithmetic to within rounding (plus an eighth of a level at the longest sides).
-- The tuned code gives the answers of the plain versions in the tests: the thumbnail, the palette, the search's moves and the pixels. A move's true gain is within its bounds. If that failed, the search would miss a good move, but couldn't keep a bad one.
-- A picture reads back as it was written, and a stored string draws the same pixels, natively and in Wasm.
-- A damaged string is refused or draws a whole picture. There's no checksum, so it may be a wrong one.
-- The search, the triangulation and the painting end, and don't panic. Their indexes and sums are checked at run time, apart from the wrapping arithmetic in their vector loops.
+- A move is kept exactly when it fits and lowers the error, as found by writing the string, reading it back and drawing all of it. test/moves.stet tries 30,000 moves on small and large grids.
+- The triangles match a brute-force version of the rule, both in a drawing and after any of the search's changes. The colors match exact arithmetic to within rounding (plus an eighth of a level at the longest sides).
+- A stored string always draws the same pixels. A second decoder that shares no code with the package (src/version_0.tests) agrees on generated strings, and on which damaged ones are refused. golden/stored.txt pins 13 strings at 8 sizes, natively and (but for most of the largest drawings) in Wasm. There's no checksum, so a damaged string may draw a wrong picture.
+- The tuned code gives the answers of the plain versions in the tests: the thumbnail, the palette, the error, the search's moves and the pixels.
+- A move's true gain is within its bounds. test/bounds.stet tries 144,000 triangles, with photos that are made to strain them. The edges that they're summed along match whole-number arithmetic: test/edges.stet tries every edge of 36 grids, and slow/all_edges.sh those of every grid. If a bound failed, the search would miss a good move, but couldn't keep a bad one.
+- The search ends and doesn't panic. Its indexes and sums are checked at run time, apart from the wrapping arithmetic in its vector loops.
