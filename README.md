@@ -74,9 +74,9 @@ The proofs are of the source, with IEEE floats. Those of `encode` suppose that i
 `encode` draws the search's first picture and its last with the real decoder, and panics unless its count is that drawing's error. So the string is proved to decode closer to the thumbnail than the search's start did, unless it is the start. That takes about 1% of the time at the usual lengths. The moves in between are only tested.
 
 ## What's only tested
-- A move is kept exactly when it fits and lowers the error, as found by writing the string, reading it back and drawing all of it. test/moves.stet tries 30,000 moves on small and large grids.
+- A move is kept exactly when it fits and lowers the error, as found by writing the string, reading it back and drawing all of it. checks/moves.stet tries 30,000 moves on small and large grids.
 - The triangles match a brute-force version of the rule, both in a drawing and after any of the search's changes. The colors match exact arithmetic to within rounding (plus an eighth of a level at the longest sides).
 - A stored string always draws the same pixels. A second decoder that shares no code with the package (src/version_0.tests) agrees on generated strings, and on which damaged ones are refused. golden/stored.txt pins 13 strings at 8 sizes, natively and (but for most of the largest drawings) in Wasm. There's no checksum, so a damaged string may draw a wrong picture.
 - The tuned code gives the answers of the plain versions in the tests: the thumbnail, the palette, the error, the search's moves and the pixels.
-- A move's true gain is within its bounds. test/bounds.stet tries 144,000 triangles, with photos that are made to strain them. The edges that they're summed along match whole-number arithmetic: test/edges.stet tries every edge of 36 grids, and slow/all_edges.sh those of every grid. If a bound failed, the search would miss a good move, but couldn't keep a bad one.
+- A move's true gain is within its bounds. checks/bounds.stet tries 144,000 triangles, with photos that are made to strain them. The edges that they're summed along match whole-number arithmetic: checks/edges.stet tries every edge of 36 grids, and slow/all_edges.sh those of every grid. If a bound failed, the search would miss a good move, but couldn't keep a bad one.
 - The search ends and doesn't panic. Its indexes and sums are checked at run time, apart from the wrapping arithmetic in its vector loops.

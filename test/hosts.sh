@@ -24,7 +24,7 @@ assert(native.equals(pixels.filter((_, at) => at % 4 != 3)), "the pixels differ"
 assert.match(encode(pixels, 800, 600, 64), /^[A-Za-z0-9_-]{7,64}$/);
 assert.throws(() => draw(text.slice(0, -1), 8, 8), Damaged);
 
-// test/stored.stet describes this file, and checks it natively. The last size is slow here, so only
+// checks/stored.stet describes this file, and checks it natively. The last size is slow here, so only
 // the last string tries it.
 const [sizes, ...lines] = readFileSync("stored.txt", "utf8").trim().split("\n");
 for (let line = 0; line < lines.length; line += 2) {
