@@ -139,6 +139,18 @@ test "more rounds get closer to the photo" {
   expect misses[0] > misses[1] > misses[2]
 }
 
+// Neither pencil is under one of the points that the search starts from.
+test "a red pencil on a plain backdrop shows" {
+  (backdrop, left, right) = each((255, 100, 103), (245, 101, 103))
+  photo = List.filled_by(3 * 200 * 200, at => {
+    is_pencil = left <= at / 3 % 200 < right and 20 <= at / 3 / 200 < 180
+    u8(if is_pencil { [220, 30, 30][at % 3] } else { backdrop })
+  })
+
+  middle = draw(encode(photo, 200, 200, 200), 200, 200).chunk(100 * 200 + 102, 4)
+  expect Int(middle[0]) - middle[1] >= 40
+}
+
 test "the same photo gets the same string, with or without an alpha channel" {
   photo = product(30, 20)
   with_alpha = List.filled_by(4 * 30 * 20, at => if at % 4 == 3 {
