@@ -1,6 +1,7 @@
 import ./photo { Photo }
 import ./plain_palette
 import ./samples { noise }
+import ./thumbnail { ThumbnailSide }
 
 fn thumbnail_of(pixels: [u8]) -> Thumbnail {
   Thumbnail.of(
@@ -19,6 +20,18 @@ test "a small product on a white background gets its own colors" {
   pixels = List.filled(3 * 97, u8(255)) + [255, 0, 0, 0, 0, 255, 0, 0, 0]
   expect choose(thumbnail_of(pixels), 4).sorted()
     == [[0, 0, 0], [0, 0, 31], [31, 0, 0], [31, 31, 31]]
+}
+
+// With only two colors, both can go to the backdrop if the odd pixel is the first.
+test "no pixel is overlooked, wherever it is in a thumbnail of any size" (
+  width: ThumbnailSide,
+  height: ThumbnailSide,
+  place: u32,
+) {
+  var pixels = List.filled(3 * width * height, u8(255))
+  pixels[3 * (place % (width * height)) + 1] = 0
+  thumbnail = Thumbnail.of(Photo { pixels, width, height, channels: 3 }, [0, 0, 0], width, height)
+  expect choose(thumbnail, 4).any(color => color[1] < color[0])
 }
 
 test "a palette can be larger than the photo needs" {
