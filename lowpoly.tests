@@ -194,14 +194,14 @@ test "a stored string still draws the same pixels" {
     == [318672637, 3228598008, 2056088309]
 }
 
-// These came from the version before any tuning. A better search may change them, but a faster one
+// These came from src/plain_search.tests. A better search may change them, but a faster one
 // mustn't.
-test "a catalog's photos get the strings that they always did" {
+test "a catalog's photos get the strings that they did before" {
   (seed, backdrop, max_length, expected) = each(
-    (1, catalog.Backdrop.white, 200, 1802247092),
-    (2, catalog.Backdrop.light_gray, 64, 1058645131),
-    (3, catalog.Backdrop.busy, 400, 2260823604),
-    (4, catalog.Backdrop.transparent, 130, 2565161493),
+    (1, catalog.Backdrop.white, 200, 2237591565),
+    (2, catalog.Backdrop.light_gray, 64, 3140858512),
+    (3, catalog.Backdrop.busy, 400, 3932280060),
+    (4, catalog.Backdrop.transparent, 130, 1958461222),
   )
   photo = catalog.photo(seed, 240, 180, backdrop)
   expect fingerprint(encode(photo.pixels, 240, 180, max_length, Options { rounds: 3 })) == expected

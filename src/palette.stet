@@ -38,6 +38,9 @@ pub fn choose(thumbnail: Thumbnail, size: Size) -> List<Color> {
 // Each block has a row for each channel. The last may not be full.
 type Samples { count: Size = 0, blocks: List<[[u8; lanes]; 3]> = [] }
 
+// A sample is the mean of a square, so that a thin product can't fall between two. That also gives
+// it paler colors, which the search needs: among large triangles, a first point in its full color
+// would tint too much of the backdrop to be kept.
 fn sample(thumbnail: Thumbnail) -> Samples {
   step = (thumbnail.width * thumbnail.height / max_samples).isqrt() + 1
   var samples = Samples {}
@@ -45,7 +48,7 @@ fn sample(thumbnail: Thumbnail) -> Samples {
     for column in 0..thumbnail.width by step {
       if samples.count % lanes == 0 { samples.blocks.push([[0; lanes]; 3]) }
       edit block = samples.blocks[samples.count / lanes]
-      for channel, value in thumbnail.color_at(column, row) {
+      for channel, value in thumbnail.mean_of_square(column, row, step) {
         block[channel][samples.count % lanes] = value
       }
 

@@ -63,3 +63,10 @@ test "the palette is the plain version's" (
   rgb = thumbnail.color_at(0, 0)
   expect nearest(palette, rgb) == plain_palette.nearest(palette, rgb)
 }
+
+test "so is the palette of a thumbnail that has more pixels than samples" {
+  (width, height) = each((45, 45), (32, 189), (153, 156), (189, 189))
+  photo = Photo { pixels: noise(3 * 40 * 50, 1), width: 40, height: 50, channels: 3 }
+  thumbnail = Thumbnail.of(photo, [0, 0, 0], width, height)
+  expect choose(thumbnail, 8) == plain_palette.choose(thumbnail, 8)
+}

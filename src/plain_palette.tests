@@ -1,4 +1,4 @@
-// Choosing a palette as it was before it was tuned, a sample at a time.
+// Choosing a palette without the tuning, a sample at a time.
 
 import ./photo { Rgb }
 import ./picture { Color, brightness, max_level }
@@ -12,7 +12,7 @@ pub fn choose(thumbnail: Thumbnail, size: Size) -> List<Color> {
   require size >= 1
 
   samples = sample(thumbnail)
-  var palette: List<Color> = [quantize(samples[0])]
+  var palette: List<Color> = [quantize(thumbnail.color_at(0, 0))]
   var groups = refine(edit palette, samples)
   while palette.size < size {
     // Splitting several groups at a time keeps a large palette quick.
@@ -29,12 +29,18 @@ pub fn choose(thumbnail: Thumbnail, size: Size) -> List<Color> {
 
 fn sample(thumbnail: Thumbnail) -> List<Rgb> {
   step = (thumbnail.width * thumbnail.height / max_samples).isqrt() + 1
-  var samples = List<Rgb>()
-  for row in 0..thumbnail.height by step {
-    for column in 0..thumbnail.width by step { samples.push(thumbnail.color_at(column, row)) }
+  var squares = Map<(Int, Int), List<Rgb>>()
+  for row in 0..thumbnail.height {
+    for column in 0..thumbnail.width {
+      squares.get_or_insert((row / step, column / step), []).push(thumbnail.color_at(column, row))
+    }
   }
 
-  samples
+  squares.map((_, square) => [mean(square, 0), mean(square, 1), mean(square, 2)])
+}
+
+fn mean(pixels: [Rgb], channel: Int) -> u8 {
+  u8((pixels.sum(rgb => Int(rgb[channel])) + pixels.size / 2) / pixels.size)
 }
 
 // The samples that are nearest to one of the palette's colors.

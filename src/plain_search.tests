@@ -1,4 +1,4 @@
-// The search as it was before it was tuned. It draws every move that it thinks of, in full.
+// The search without its tuning. It draws every move that it thinks of, in full.
 
 import random
 import ./draft { Draft }
@@ -89,8 +89,11 @@ fn variations(draft: Draft, point: Point) -> List<Point> {
   colors = draft.picture.palette
   [red, green, blue] = colors[point.shade]
   own = [brightness(red), brightness(green), brightness(blue)]
-  var shades = List.filled_by(colors.size, shade => u8(shade))
-  _ = shades.swap_remove(point.shade)
+  var shades = List<u8>()
+  for shade, color in colors {
+    if color != [red, green, blue] { shades.push(u8(shade)) }
+  }
+
   shades.sort_by(shade => plain_palette.distance(colors[shade], own))
   var points = shades.first_items(shades_tried).map(shade => Point { ..point, shade })
   for (right, down) in neighbors {

@@ -127,7 +127,9 @@ fn similar_shades(colors: [Color]) -> List<List<u8>> {
     [red, green, blue] = colors[own]
     rgb = [brightness(red), brightness(green), brightness(blue)]
     var shades = List.filled_by(colors.size, shade => u8(shade))
-    _ = shades.swap_remove(own)
+
+    // A palette repeats its colors if the photo has few, and trying a repeat would change nothing.
+    shades.retain(shade => colors[shade] != colors[own])
     shades.sort_by(shade => palette.distance(colors[shade], rgb))
     copy shades.first_items(shades_tried)
   })

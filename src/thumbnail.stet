@@ -41,6 +41,24 @@ pub fn Thumbnail.color_at(self, column: Int, row: Int) -> Rgb {
   [red, green, blue]
 }
 
+// The square's top left pixel is given, and it's cut off at the thumbnail's edges.
+pub fn Thumbnail.mean_of_square(self, left: Int, top: Int, side: Int) -> Rgb {
+  require 0 <= left < @width, 0 <= top < @height, side >= 1
+
+  (columns, rows) = (min(side, @width - left), min(side, @height - top))
+  var red: u32 = 0, green: u32 = 0, blue: u32 = 0
+  for row in top..top + rows {
+    for pixel in @pixels[row * @width + left..][..columns] {
+      red += pixel & 255
+      green += (pixel >> 8) & 255
+      blue += (pixel >> 16) & 255
+    }
+  }
+
+  count = u32(columns * rows)
+  [u8((red + count / 2) / count), u8((green + count / 2) / count), u8((blue + count / 2) / count)]
+}
+
 // The pixels from this one on. They may run into the next row, or past the last.
 pub inline fn Thumbnail.vector_at(self, column: Int, row: Int) -> [u32; lanes] {
   source = @pixels[row * @width + column..][..lanes]
