@@ -1,9 +1,11 @@
 # Notes
 
 ## Open questions about the spec
-- **Is the string exactly the chosen length, or at most that?** The spec says both "of chosen length" and "never exceeds". It's at most that, and isn't padded. It's usually within two characters, and shorter if more points stop helping.
+- **Is the string exactly the chosen length, or at most that?** The spec says both "of chosen length" and "never exceeds". It's at most that, and isn't padded. Up to about 400 it's usually within two characters, and it's shorter if more points stop helping.
 - **Which alphabet is safe?** The 64 characters `A-Z a-z 0-9 - _`, which need no escaping in a URL, an HTML attribute, JSON or CSV.
 - **At what size is the error measured?** The string draws at any size, so one has to be chosen. It's the sum of squared differences in red, green and blue between a thumbnail of the photo and the decoded string, drawn at the thumbnail's size. The thumbnail has three pixels for each cell of the grid, and at least 32 a side. A kept move may raise the error slightly at another size.
+- **Does every product have to show?** A very thin or small one can still be left out, with no warning, when no single move toward it lowers the error. At 200 characters or more, that's under 1 in 1,000 rods that are 1% to 3% of the photo across, mostly on a backdrop that's between two of the five-bit levels. A speck that's 3% of the side is lost up to one time in six at 200 characters, and about half the time at 64. Starting the search with a point on the worst pixel finds nearly all the specks, but adds about 0.5% to the error of ordinary photos, so it isn't done.
+- **Should a drawing's area have a limit?** Only each side has one, so a caller who takes the size from a stranger has to limit it. A drawing that can't be allocated ends a Stet program, and throws an error in JavaScript or Python. A limit here would refuse a size that the spec allows.
 
 ## Rules that must always hold
 1. My string is never longer than I asked for.

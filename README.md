@@ -20,7 +20,7 @@ fn main() {
 
 - `encode(pixels, width, height, max_length, options)` needs a length of at least 7. `Options { background, rounds }` sets the color behind a transparent photo (white) and how long to search (8 rounds). Decode your JPEG or PNG first, since the package reads no files.
 - `draw(text, width, height)` fails with `Damaged` if the string is malformed. The string doesn't hold the photo's size, so keep that too.
-- A side can have from 1 to 1,048,576 pixels.
+- A side can have from 1 to 1,048,576 pixels. The area has no limit, so check a size that comes from a stranger before you draw it.
 - Shrinking a photo, and a drawing of 750,000 pixels or more, use all the cores that are idle. The answers are the same on any number.
 
 For a shop's pages, or for node, `stet build lowpoly.stet --lib wasm -o dist` makes an ES module (101 KB gzipped, or 79 KB with `--min`, which is about as fast):
@@ -38,7 +38,7 @@ It prints a string, and shows the picture if it's run in a terminal.
 
     stet build demo/main.stet -o tmp/demo
     tmp/demo --out tmp/mug.ppm              # a built-in mug, with the placeholder saved as a file
-    tmp/demo tmp/mug.ppm --length 64        # any binary PPM photo
+    tmp/demo tmp/mug.ppm --length 64        # a binary PPM photo, with 8 bits a channel
 
 ## How it works
 A string holds a small palette and some points on a grid of up to 64 by 64 (src/format.stet). The points are joined by Delaunay's rule, with a fixed tie-break (src/triangle.stet), and each triangle blends its corners' colors (src/raster.stet). The encoder spreads points evenly, and then adds, moves, removes and recolors them, and adjusts the palette (src/search.stet). A move is kept only after redrawing just the affected triangles against a thumbnail of the photo, with the decoder's own spans and colors (src/draft.stet).
@@ -71,9 +71,11 @@ Of a string that `encode` returns:
 The proofs are of the source, with IEEE floats. Those of `encode` suppose that its own calls of the decoder return. The longer ones are in src/proofs/, and src/cover.stet says which triangle a pixel is in.
 
 ## What's checked on every call
-`encode` draws the search's first picture and its last with the real decoder, and panics unless its count is that drawing's error. So the string is proved to decode closer to the thumbnail than the search's start did, unless it is the start. That takes about 1% of the time at the usual lengths. The moves in between are only tested.
+`encode` draws the search's first picture and its last with the real decoder, and panics unless its count is that drawing's error. So the string is proved to decode closer to the thumbnail than the search's start did, unless it is the start. That takes about 1% of the time at the usual lengths. The moves in between are only tested, and so are the thumbnail and the sum that measures the error.
 
 ## What's only tested
+- The string looks like the photo. A blank one would meet every claim above. checks/thin_products.stet tries 400 thin products, which are the easiest to lose, and allows two to be lost. NOTES.md says which can be.
+- A photo gets the same string natively and in Wasm, and on one core or several.
 - A move is kept exactly when it fits and lowers the error, as found by writing the string, reading it back and drawing all of it. checks/moves.stet tries 30,000 moves on small and large grids.
 - The triangles match a brute-force version of the rule, both in a drawing and after any of the search's changes. The colors match exact arithmetic to within rounding (plus an eighth of a level at the longest sides).
 - A stored string always draws the same pixels. A second decoder that shares no code with the package (src/version_0.tests) agrees on generated strings, and on which damaged ones are refused. golden/stored.txt pins 13 strings at 8 sizes, natively and (but for most of the largest drawings) in Wasm. There's no checksum, so a damaged string may draw a wrong picture.
