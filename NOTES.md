@@ -1,11 +1,7 @@
 # Notes
 
 ## Open questions about the spec
-- **Is the string exactly the chosen length, or at most that?** The spec says both "of chosen length" and "never exceeds". It's at most that, and isn't padded. Up to about 400 it's usually within two characters, and it's shorter if more points stop helping.
-- **Which alphabet is safe?** The 64 characters `A-Z a-z 0-9 - _`, which need no escaping in a URL, an HTML attribute, JSON or CSV.
-- **At what size is the error measured?** The string draws at any size, so one has to be chosen. It's the sum of squared differences in red, green and blue between a thumbnail of the photo and the decoded string, drawn at the thumbnail's size. The thumbnail has three pixels for each cell of the grid, and at least 32 a side. A kept move may raise the error slightly at another size.
-- **Does every product have to show?** A very thin or small one can still be left out, with no warning, when no single move toward it lowers the error. At 200 characters or more, that's under 1 in 1,000 rods that are 1% to 3% of the photo across, mostly on a backdrop that's between two of the five-bit levels. A speck that's 3% of the side is lost up to one time in six at 200 characters, and about half the time at 64. Starting the search with a point on the worst pixel finds nearly all the specks, but adds about 0.5% to the error of ordinary photos, so it isn't done.
-- **Should a drawing's area have a limit?** Only each side has one, so a caller who takes the size from a stranger has to limit it. A drawing that can't be allocated ends a Stet program, and throws an error in JavaScript or Python. A limit here would refuse a size that the spec allows.
+- **Must an inline picture be the very largest that fits?** It's taken as the ticket spells it out: it fits, one more pixel on its long side wouldn't, and a larger allowance never gives a smaller one. A larger drawing sometimes compresses better than a smaller one, so a size further up may fit too. Finding that one would mean compressing up to 128 drawings and not 7 or 8, which can't be done in a few milliseconds.
 
 ## Rules that must always hold
 1. My string is never longer than I asked for.
@@ -14,10 +10,31 @@
 4. The search never keeps a move unless the picture that my visitors decode gets closer to the photo.
 5. A string that I stored always draws the same picture.
 6. A damaged string never crashes my page. It's refused, or it draws some whole picture.
+7. An inline picture is a valid PNG, with exactly the pixels that drawing its string at that size gives.
+8. An inline picture is never longer than my allowance.
+9. No string, shape or allowance crashes the call for an inline picture, or makes it draw something huge.
 
 ## Other rules
+The owner has decided these five:
+- The length is a maximum, and a string isn't padded. Up to about 400 it's usually within two characters, and it's shorter if more points stop helping.
+- The alphabet is the 64 characters `A-Z a-z 0-9 - _`.
+- The error is measured on a thumbnail. It's the sum of squared differences in red, green and blue between that and the decoded string, drawn at the thumbnail's size. The thumbnail has three pixels for each cell of the grid, and at least 32 a side. A kept move may raise the error slightly at another size.
+- A very thin or tiny product may be left out, so long as README.md says so.
+- A drawing's area has no limit, so long as README.md says so.
+
+Strings:
 - The same photo, length and options always give the same string. A later version may give a better one, but has to draw the old ones as before.
 - A string never starts with `-`, so it's safe as a command's argument.
-- Below 10 characters, a placeholder is one flat color.
+- Below 10 characters, or 17 with the size kept, a placeholder is one flat color.
 - A string with spaces or a newline around it is refused, like any other character outside the alphabet.
 - Colors have five bits a channel, so a flat background can be off by a few levels. Pure white and black are exact.
+- A string holds its photo's exact size only if that was asked for. It then has the picture that 7 fewer characters would get without the size, and a length below 14 is refused.
+- A decoder from before sizes were kept refuses a string that holds one, as being from a later version.
+- Asking for a string's size refuses just the strings that drawing does. Holding none isn't a failure.
+
+Inline pictures:
+- The shape is the one that's given, or else the string's size. With neither, the call is refused.
+- The long side is at most 128 pixels, and at most the shape's. The short side is in proportion, rounded to the nearest pixel with halves going up, and is at least 1.
+- The allowance covers the whole answer. One below 128 is refused, and from 128 up every string that draws gets a picture.
+- A damaged string is refused as damaged, whatever else is wrong with the call.
+- The same arguments always give the same answer. A later version may compress better, and so give a larger picture.
