@@ -88,12 +88,15 @@ export fn draw(text: Str, width: Int, height: Int) -> List<u8> fails Damaged | B
   claim never panics
   claim terminates
   claim if succeeds { result.size == 4 * width * height }
-  claim if succeeds { decoder.is_drawing(result, format.read(text), width, height) }
+  claim if succeeds {
+    decoder.is_drawing(result, format.read(text).picture, width, height)
+  }
+
   claim succeeds
     == (1 <= width <= 1 << 20 and 1 <= height <= 1 << 20 and format.read(text) succeeds)
 
   (columns, rows) = sides(width, height)
-  decoder.draw(format.read(text), columns, rows)
+  decoder.draw(format.read(text).picture, columns, rows)
 }
 
 fn sides(width: Int, height: Int) -> (Side, Side) fails BadSize {

@@ -50,8 +50,8 @@ fn is_judged_right(edit draft: Draft, move: Move, edit kept: Int) -> Bool {
 }
 
 fn error_of(text: Str, draft: Draft) -> Int {
-  picture = format.read(text) catch _ { panic("a written string reads back") }
-  decoded_error(picture, draft.scorer.thumbnail)
+  contents = format.read(text) catch _ { panic("a written string reads back") }
+  decoded_error(contents.picture, draft.scorer.thumbnail)
 }
 
 // Places on or next to the border make the thinnest triangles and the largest circles.

@@ -7,7 +7,7 @@
 
 import ./bits
 import ./decoder
-import ./format
+import ./format { Contents, Shape }
 import ./picture { Move, Picture }
 import ./scorer { Scorer }
 import ./thumbnail { Thumbnail }
@@ -50,18 +50,19 @@ pub fn decoded_error(picture: Picture, thumbnail: Thumbnail) -> Int {
 
 fn miscounted() -> never { panic("the search's error isn't the decoded picture's") }
 
-pub fn Draft.text(self) -> Text {
+pub fn Draft.text(self, photo_size: Shape? = none) -> Text {
   spec thumbnail = @scorer.thumbnail
-  claim result.size <= @max_length and bits.is_safe(result.bytes)
-  claim format.read(result) == @picture
-  claim decoded_error(format.read(result), thumbnail) == @error
+  claim result.size <= @max_length + if photo_size is none { 0 } else { format.size_length }
+  claim bits.is_safe(result.bytes)
+  claim format.read(result) == Contents { picture: @picture, photo_size }
+  claim decoded_error(format.read(result).picture, thumbnail) == @error
 
   // If the search changed anything, what's decoded is closer to the photo than its start was.
-  claim format.read(result) == @first
-    or decoded_error(format.read(result), thumbnail) < decoded_error(@first, thumbnail)
+  claim format.read(result).picture == @first
+    or decoded_error(format.read(result).picture, thumbnail) < decoded_error(@first, thumbnail)
 
   if not @is_count_right() { miscounted() }
-  format.write(@picture)
+  format.write(@picture, photo_size)
 }
 
 fn Draft.is_count_right(self) -> Bool { decoded_error(@picture, @scorer.thumbnail) == @error }

@@ -1,7 +1,8 @@
 // Turns a picture into a string, and back. Shops store these strings, so any change to what one
 // means needs a new version number. The bits are:
 //
-//   3          the version, which is 0
+//   3          the version, which is 1 if the string holds the photo's size, and otherwise 0
+//   20, 20     in version 1 only, the photo's width and height, each less one
 //   3          s, the number of bits in a shade
 //   6, 6       the grid's cells across and down, each from 1 to 63
 //   3          g, the number of low bits in a gap
@@ -23,15 +24,24 @@ import ./bits { Reader, Width, Writer, bits_of, spells, unary }
 import ./picture {
   Cells, Color, Grid, Level, Picture, Point, ShadeBits, is_in_reading_order, max_cells,
 }
+import ./raster { Side }
 
-const version = 0
-const header_bits = 21
+// The most characters that the photo's size adds to a string.
+pub const size_length = size_bits.ceil_div(6)
+
+const header_bits = 21  // Without the photo's size.
+const size_bits = 40
 const color_bits = 15
 const max_places = (max_cells + 1) * (max_cells + 1)
 
 type GapBits = Int where 0 <= it <= 7
 
-data Header { grid: Grid, shade_bits: ShadeBits, gap_bits: GapBits }
+pub data Shape { width: Side, height: Side }
+
+// What a string holds.
+pub data Contents { picture: Picture, photo_size: Shape? }
+
+data Header { photo_size: Shape?, grid: Grid, shade_bits: ShadeBits, gap_bits: GapBits }
 
 // Why a string was refused.
 pub type Damaged =
@@ -53,7 +63,7 @@ Damaged is Shown {
   }
 }
 
-// The number of characters that `write` would return.
+// The number of characters that `write` would return, without the photo's size.
 pub fn length_of(picture: Picture) -> Size {
   proved require picture.is_valid()
   claim never panics
@@ -88,14 +98,16 @@ pub fn may_fit_another(picture: Picture, max_length: Int) -> Bool {
   false
 }
 
-pub fn write(picture: Picture) -> Text {
+pub fn write(picture: Picture, photo_size: Shape? = none) -> Text {
   proved require picture.is_valid()
-  claim result.size == length_of(picture)
+  claim if photo_size is none { result.size == length_of(picture) }
+  claim result.size <= length_of(picture) + size_length
   claim bits.is_safe(result.bytes)
-  claim read(result.bytes) == picture
+  claim read(result.bytes) == Contents { picture, photo_size }
 
   gaps = gaps_in(picture)
   header = Header {
+    photo_size,
     grid: picture.grid,
     shade_bits: picture.shade_bits,
     gap_bits: best_gap_bits(gaps),
@@ -105,18 +117,32 @@ pub fn write(picture: Picture) -> Text {
   write_header(edit writer, header)
   write_palette(edit writer, picture.palette)
   write_points(edit writer, header, picture.points, gaps)
-  prove writer.bits == Written { picture, gap_bits: header.gap_bits }.code()
+  prove writer.bits == Written { picture, photo_size, gap_bits: header.gap_bits }.code()
   writer.text()
 }
 
 fn write_header(edit writer: Writer, header: Header) {
   claim writer.bits == old writer.bits + header_code(header)
 
-  writer.put(version, 3)
+  writer.put(Int(header.photo_size is not none), 3)
+  if header.photo_size is some(size) {
+    write_side(edit writer, size.width)
+    write_side(edit writer, size.height)
+  }
+
   writer.put(header.shade_bits, 3)
   writer.put(header.grid.across, 6)
   writer.put(header.grid.down, 6)
   writer.put(header.gap_bits, 3)
+}
+
+// A field has at most eight bits, so a side takes three.
+fn write_side(edit writer: Writer, side: Side) {
+  claim writer.bits == old writer.bits + side_code(side)
+
+  writer.put((side - 1) / 65_536, 4)
+  writer.put((side - 1) / 256 % 256, 8)
+  writer.put((side - 1) % 256, 8)
 }
 
 fn write_palette(edit writer: Writer, palette: [Color]) {
@@ -203,13 +229,13 @@ fn best_gap_bits(gaps: [u16]) -> GapBits {
   7
 }
 
-pub fn read(text: [u8]) -> Picture fails Damaged {
+pub fn read(text: [u8]) -> Contents fails Damaged {
   claim never panics
   claim terminates
-  claim if succeeds { result.is_valid() }
+  claim if succeeds { result.picture.is_valid() }
   claim every written: Written {
     if written.picture.is_valid() and spells(text, written.code()) {
-      succeeds and result == written.picture
+      succeeds and result.picture == written.picture and result.photo_size == written.photo_size
     }
   }
 
@@ -239,7 +265,8 @@ pub fn read(text: [u8]) -> Picture fails Damaged {
   }
 
   if not reader.is_finished() { fail :trailing_data }
-  Picture { grid: header.grid, shade_bits: header.shade_bits, palette, points }
+  picture = Picture { grid: header.grid, shade_bits: header.shade_bits, palette, points }
+  Contents { picture, photo_size: header.photo_size }
 }
 
 inline fn read_header(edit reader: Reader) -> Header fails Damaged {
@@ -251,11 +278,45 @@ inline fn read_header(edit reader: Reader) -> Header fails Damaged {
     }
   }
 
-  if field(edit reader, 3) != version { fail :unknown_version }
+  photo_size = read_photo_size(edit reader)
   shade_bits = Int(field(edit reader, 3))
   across = Cells.of(field(edit reader, 6)) else fail :bad_grid
   down = Cells.of(field(edit reader, 6)) else fail :bad_grid
-  Header { grid: Grid { across, down }, shade_bits, gap_bits: Int(field(edit reader, 3)) }
+  Header {
+    photo_size,
+    grid: Grid { across, down },
+    shade_bits,
+    gap_bits: Int(field(edit reader, 3)),
+  }
+}
+
+// Reads the version too, since that says whether a size follows.
+inline fn read_photo_size(edit reader: Reader) -> Shape? fails Damaged {
+  claim every size: Shape? {
+    if photo_size_code(size).is_prefix_of((old reader).unread()) {
+      succeeds
+        and result == size
+        and (old reader).unread() == photo_size_code(size) + reader.unread()
+    }
+  }
+
+  match field(edit reader, 3) {
+    0 => none
+    1 => Shape { width: read_side(edit reader), height: read_side(edit reader) }
+    else => fail :unknown_version
+  }
+}
+
+inline fn read_side(edit reader: Reader) -> Side fails Damaged {
+  claim every side: Side {
+    if side_code(side).is_prefix_of((old reader).unread()) {
+      succeeds and result == side and (old reader).unread() == side_code(side) + reader.unread()
+    }
+  }
+
+  high = Int(field(edit reader, 4))
+  middle = Int(field(edit reader, 8))
+  65_536 * high + 256 * middle + field(edit reader, 8) + 1
 }
 
 inline fn read_palette(edit reader: Reader, shade_bits: ShadeBits) -> List<Color> fails Damaged {

@@ -14,7 +14,13 @@ test "the format, worked by hand" {
   // Palette  11111 00000 00000, 00000 00000 00001
   // Points   0, 10 1, 0 1, 10 0
   expect write(picture) == "BCBHwAAAKs"
-  expect read("BCBHwAAAKs") == picture
+  expect read("BCBHwAAAKs") == Contents { picture, photo_size: none }
+
+  // Version  001
+  // Size     00000000010010101111 00000000001110000011, and then the rest as above
+  photo_size = Shape { width: 1200, height: 900 }
+  expect write(picture, photo_size) == "IAleAHBkIEfAAAAqw"
+  expect read("IAleAHBkIEfAAAAqw") == Contents { picture, photo_size }
 }
 
 test "a picture reads back as it was written" (
@@ -22,24 +28,26 @@ test "a picture reads back as it was written" (
   shade_bits: ShadeBits,
   percent: Percent,
   seed: u32,
+  photo_size: Shape?,
 ) {
   picture = random_picture(grid, shade_bits, percent, seed)
-  expect read(write(picture)) == picture
+  expect read(write(picture, photo_size)) == Contents { picture, photo_size }
 }
 
 test "the largest grid reads back, both empty and full" {
   picture = random_picture(Grid { across: 63, down: 63 }, 7, each(0, 100), 1)
-  expect read(write(picture)) == picture
+  expect read(write(picture)) == Contents { picture, photo_size: none }
 }
 
 test "a string that's cut short anywhere is refused" {
-  text = write(random_picture(Grid { across: 12, down: 9 }, 3, 20, 1))
+  photo_size: Shape? = each(none, Shape { width: 1200, height: 900 })
+  text = write(random_picture(Grid { across: 12, down: 9 }, 3, 20, 1), photo_size)
   for size in 0..text.size { expect read(text[..size]) fails :truncated }
 }
 
 test "a refusal says what's wrong" {
   expect read("BCB HwAAAKs") fails :bad_character(3)
-  expect read("JCBHwAAAKs") fails :unknown_version
+  expect read("{each("R", "Z", "h", "p", "x", "5")}CBHwAAAKs") fails :unknown_version  // 2 to 7.
   expect read("BCBHwAAAKsA") fails :trailing_data
   expect read("BABHwAAAKs") fails :bad_grid  // There are no cells across.
   expect read("BCBHwAAAL_") fails :bad_grid  // The first gap runs past the end.

@@ -61,6 +61,6 @@ pub fn plain_error(drawing: [u8], thumbnail: Thumbnail) -> Int {
 
 // Goes the whole way round: to a string, back to a picture, and to every pixel.
 pub fn decoded_error(picture: Picture, thumbnail: Thumbnail) -> Int {
-  decoded = format.read(format.write(picture))
+  decoded = format.read(format.write(picture)).picture
   plain_error(decoder.draw(decoded, thumbnail.width, thumbnail.height), thumbnail)
 }

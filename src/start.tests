@@ -4,7 +4,7 @@ fn expect_start_fits(width: Side, height: Side, max_length: Size) {
   picture = blank_picture(width, height, max_length)
   text = format.write(picture)
   expect text.size <= max_length
-  expect format.read(text) == picture
+  expect format.read(text).picture == picture
 }
 
 test "every short length has a start that fits, whatever the photo's shape" {

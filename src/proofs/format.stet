@@ -2,8 +2,20 @@
 
 part of format
 
+spec fn side_code(side: Side) -> List<Bool> {
+  bits_of(u64((side - 1) / 65_536), 4)
+    + bits_of(u64((side - 1) / 256 % 256), 8)
+    + bits_of(u64((side - 1) % 256), 8)
+}
+
+// The version, and the size if there is one.
+spec fn photo_size_code(photo_size: Shape?) -> List<Bool> {
+  size = photo_size else return bits_of(0, 3)
+  bits_of(1, 3) + side_code(size.width) + side_code(size.height)
+}
+
 spec fn header_code(header: Header) -> List<Bool> {
-  bits_of(version, 3)
+  photo_size_code(header.photo_size)
     + bits_of(u64(header.shade_bits), 3)
     + bits_of(u64(header.grid.across), 6)
     + bits_of(u64(header.grid.down), 6)
@@ -54,11 +66,16 @@ spec fn all_points_code(header: Header, points: [Point]) -> List<Bool> {
   bits_of(first.shade, header.shade_bits) + points_code(header, points, 1)
 }
 
-// A picture, and the number of low bits that its gaps are written with.
-data Written { picture: Picture, gap_bits: GapBits }
+// A string's contents, and the number of low bits that its gaps are written with.
+data Written { picture: Picture, photo_size: Shape?, gap_bits: GapBits }
 
 spec fn Written.header(self) -> Header {
-  Header { grid: @picture.grid, shade_bits: @picture.shade_bits, gap_bits: @gap_bits }
+  Header {
+    photo_size: @photo_size,
+    grid: @picture.grid,
+    shade_bits: @picture.shade_bits,
+    gap_bits: @gap_bits,
+  }
 }
 
 spec fn Written.code(self) -> List<Bool> {
