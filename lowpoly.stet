@@ -5,7 +5,7 @@ pub module
 
 import ./src/bits
 import ./src/decoder
-import ./src/format
+import ./src/format { Shape }
 import ./src/raster { Side }
 import ./src/search
 import ./src/start
@@ -16,6 +16,12 @@ export const max_side = raster.max_side
 
 // The shortest length that can be asked for. It has room for one color.
 export const min_length = start.min_length
+
+// The same, if the string is to keep the photo's size.
+export const min_length_with_size: Int = min_length + format.size_length
+
+// A width and a height, in pixels.
+pub data Dimensions { width: Int, height: Int }
 
 // Why a string couldn't be drawn.
 pub type Damaged = format.Damaged
@@ -33,12 +39,15 @@ BadSize is Shown {
 pub type BadRequest =
   | length_too_short(Int)  // This is less than min_length.
   | wrong_byte_count(Int)  // This is neither three nor four bytes for each pixel.
+  | no_room_for_size(Int)  // The size is to be kept, and this is less than min_length_with_size.
 
 BadRequest is Shown {
   fn text(self) -> Text {
     match self {
       :length_too_short(length) => "a placeholder needs {min_length} characters, not {length}"
       :wrong_byte_count(count) => "{count} bytes is neither 3 nor 4 for each of the photo's pixels"
+      :no_room_for_size(length) =>
+        "a placeholder that keeps its size needs {min_length_with_size} characters, not {length}"
     }
   }
 }
@@ -48,6 +57,9 @@ pub data Options {
   background: [u8; 3] = [255, 255, 255],
   // How many times the search goes over the picture. More is slower, and gains little past 8.
   rounds: u16 = 8,
+  // Whether the string also holds the photo's width and height, which takes 7 of its characters.
+  // Decoders from before this option refuse such a string.
+  keep_size: Bool = false,
 }
 
 // Returns a string of at most max_length characters, all from A-Z, a-z, 0-9, - and _. About 200
@@ -65,21 +77,30 @@ export fn encode(
   claim if succeeds { result.size <= max_length }
   claim if succeeds { bits.is_safe(result.bytes) }
   claim if succeeds { format.read(result) succeeds }
+  claim if succeeds {
+    size_of(result) == if options.keep_size { some(Dimensions { width, height }) } else { none }
+  }
+
   claim succeeds
-    == (max_length >= 7
+    == (max_length >= (if options.keep_size { 14 } else { 7 })
       and 1 <= width <= 1 << 20
       and 1 <= height <= 1 << 20
       and (pixels.size == 3 * width * height or pixels.size == 4 * width * height))
 
   (columns, rows) = sides(width, height)
+  if options.keep_size and max_length < min_length_with_size {
+    fail BadRequest.no_room_for_size(max_length)
+  }
+
   if max_length < min_length { fail BadRequest.length_too_short(max_length) }
   channels = if pixels.size == 3 * columns * rows { 3 } else { 4 }
   if pixels.size != channels * columns * rows { fail BadRequest.wrong_byte_count(pixels.size) }
 
   photo = Photo { pixels, width: columns, height: rows, channels }
-  var draft = start.first_draft(photo, options.background, max_length)
+  picture_length = if options.keep_size { max_length - format.size_length } else { max_length }
+  var draft = start.first_draft(photo, options.background, picture_length)
   search.improve(edit draft, options.rounds)
-  draft.text()
+  draft.text(if options.keep_size { Shape { width: columns, height: rows } } else { none })
 }
 
 // Draws a string, stretched to the size that's given. Returns rows from the top down, with a red,
@@ -97,6 +118,16 @@ export fn draw(text: Str, width: Int, height: Int) -> List<u8> fails Damaged | B
 
   (columns, rows) = sides(width, height)
   decoder.draw(format.read(text).picture, columns, rows)
+}
+
+// Returns the size of a string's photo, or none if it was encoded without keep_size.
+export fn size_of(text: Str) -> Dimensions? fails Damaged {
+  claim never panics
+  claim terminates
+  claim succeeds == (format.read(text) succeeds)
+
+  size = try format.read(text).photo_size
+  Dimensions { width: size.width, height: size.height }
 }
 
 fn sides(width: Int, height: Int) -> (Side, Side) fails BadSize {

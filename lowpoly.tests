@@ -5,6 +5,9 @@ import ./src/version_0
 
 const alphabet = "ABCDEFGHIJKLMNOPQRSTUVWXYZabcdefghijklmnopqrstuvwxyz0123456789-_"
 
+const mug = "ChYne8DCP9lUYhgPiBlvUC0-MkdrUqQlhg5VKICTy2xAEL3EOHMiFTgK3qPQMEGA"
+const with_size = Options { keep_size: true }
+
 fn is_opaque(pixels: [u8]) -> Bool { pixels.chunks(4).all(pixel => pixel[3] == 255) }
 
 // The top left and bottom right corners are red (255, 0, 0), and the others nearly black (0, 0, 8).
@@ -189,7 +192,6 @@ fn fingerprint(pixels: [u8]) -> u32 {
 
 // Shops have strings like this stored. If these numbers change, the format needs a new version.
 test "a stored string still draws the same pixels" {
-  mug = "ChYne8DCP9lUYhgPiBlvUC0-MkdrUqQlhg5VKICTy2xAEL3EOHMiFTgK3qPQMEGA"
   expect [(32, 24), (401, 299), (3, 1000)].map(((w, h)) => fingerprint(draw(mug, w, h)))
     == [318672637, 3228598008, 2056088309]
 }
@@ -205,4 +207,73 @@ test "a catalog's photos get the strings that they did before" {
   )
   photo = catalog.photo(seed, 240, 180, backdrop)
   expect fingerprint(encode(photo.pixels, 240, 180, max_length, Options { rounds: 3 })) == expected
+}
+
+test "a string that keeps its size gives it back, and draws at any other" {
+  text = encode(product(1200, 900), 1200, 900, 200, with_size)
+  expect text.size <= 200 and text.bytes.all(c => alphabet.has(c))
+  expect size_of(text) == Dimensions { width: 1200, height: 900 }
+  expect is_opaque(draw(text, 400, 300)) and is_opaque(draw(text, 50, 700))
+
+  cut = text[..text.size - 1]
+  expect size_of(cut) fails Damaged.truncated
+  expect draw(cut, 400, 300) fails Damaged.truncated
+}
+
+test "the size is exact, and fits in the shortest length" {
+  side = each(1, 256, 257, 65_536, 65_537, max_side - 1, max_side)
+  (width, height) = each((side, 1), (1, side))
+  text = encode(List.filled(3 * side, u8(90)), width, height, 14, with_size)
+  expect text.size <= 14 and not text.starts_with("-")
+  expect size_of(text) == Dimensions { width, height }
+}
+
+test "keeping the size needs 14 characters, whatever the photo" {
+  width = each(1, max_side)
+  photo = List.filled(3 * width, u8(90))
+  expect encode(photo, width, 1, 13, with_size) fails BadRequest.no_room_for_size(13)
+  expect encode(photo, width, 1, Int.min_value(), with_size) fails BadRequest.no_room_for_size(_)
+  expect size_of(encode(photo, width, 1, 7)) is none
+}
+
+test "keeping the size takes just 7 characters from the picture" (
+  width: SmallSide,
+  height: SmallSide,
+  length: ShortLength,
+  seed: u32,
+) {
+  pixels = noise(3 * width * height, seed)
+  plain = encode(pixels, width, height, length, Options { rounds: 1 })
+  sized = encode(pixels, width, height, length + 7, Options { rounds: 1, keep_size: true })
+  expect sized.size <= length + 7 and sized.bytes.all(c => alphabet.has(c))
+  expect size_of(sized) == Dimensions { width, height }
+  expect version_0.draw(plain, 9, 7) == draw(sized, 9, 7)
+}
+
+test "a string without a size says so, and a damaged one is refused" {
+  expect size_of(mug) is none
+  expect size_of(mug[..mug.size - 1]) fails Damaged.truncated
+  expect size_of("{mug}\n") fails Damaged.bad_character(64)
+}
+
+// This is "BCBHwAAAKs", from a photo of 1200 by 900. src/format.tests has its bits.
+const sized_corners = "IAleAHBkIEfAAAAqw"
+
+test "a stored string with a size still has that size, and draws the same pixels" {
+  expect size_of(sized_corners) == Dimensions { width: 1200, height: 900 }
+  expect version_0.draw("BCBHwAAAKs", 31, 17) == draw(sized_corners, 31, 17)
+}
+
+fn damage(call: fn() fails Damaged | BadSize) -> Damaged? {
+  call() catch Damaged(reason) { return reason }
+  none
+}
+
+test "asking for the size refuses just what drawing does, and for the same reason" {
+  for at in 0..=sized_corners.size {
+    for c in "{alphabet} ".chars {
+      changed = "{sized_corners[..at]}{c}{sized_corners[min(at + 1, sized_corners.size)..]}"
+      expect damage(() => { _ = size_of(changed) }) == damage(() => { _ = draw(changed, 3, 2) })
+    }
+  }
 }
