@@ -4,6 +4,7 @@
 pub module
 
 import ./src/bits
+import ./src/data_url
 import ./src/decoder
 import ./src/format { Shape }
 import ./src/raster { Side }
@@ -19,6 +20,9 @@ export const min_length = start.min_length
 
 // The same, if the string is to keep the photo's size.
 export const min_length_with_size: Int = min_length + format.size_length
+
+// The smallest allowance for an inline picture. It has room for one pixel.
+export const min_allowance = data_url.min_allowance
 
 // A width and a height, in pixels.
 pub data Dimensions { width: Int, height: Int }
@@ -48,6 +52,21 @@ BadRequest is Shown {
       :wrong_byte_count(count) => "{count} bytes is neither 3 nor 4 for each of the photo's pixels"
       :no_room_for_size(length) =>
         "a placeholder that keeps its size needs {min_length_with_size} characters, not {length}"
+    }
+  }
+}
+
+// Why a string that draws couldn't be made into an inline picture.
+pub type BadInlineRequest =
+  | allowance_too_small(Int)  // This is less than min_allowance.
+  | no_shape                  // None was given, and the string holds no size.
+
+BadInlineRequest is Shown {
+  fn text(self) -> Text {
+    match self {
+      :allowance_too_small(allowance) =>
+        "an inline picture needs {min_allowance} characters, not {allowance}"
+      :no_shape => "the placeholder holds no size, so an inline picture needs a shape"
     }
   }
 }
@@ -128,6 +147,27 @@ export fn size_of(text: Str) -> Dimensions? fails Damaged {
 
   size = try format.read(text).photo_size
   Dimensions { width: size.width, height: size.height }
+}
+
+// Returns `data:image/png;base64,` and a PNG, in at most `allowance` characters, for an image's
+// `src` or a style's `url()`. The same arguments always give the same answer.
+//
+// The PNG is a small drawing for the browser to enlarge, in the shape that's given, or else in the
+// size that the string holds. It's as large as the allowance permits, but its long side is at most
+// 128 pixels, and at most the shape's.
+export fn inline_picture(text: Str, allowance: Int, shape: Dimensions? = none) -> Text
+    fails Damaged | BadSize | BadInlineRequest {
+  claim if succeeds { result.size <= allowance }
+
+  contents = format.read(text)
+  if allowance < min_allowance { fail BadInlineRequest.allowance_too_small(allowance) }
+  data_url.fitted(contents.picture, chosen_shape(shape, contents.photo_size), allowance)
+}
+
+fn chosen_shape(given: Dimensions?, photo_size: Shape?) -> Shape fails BadSize | BadInlineRequest {
+  shape = given else return photo_size else fail BadInlineRequest.no_shape
+  (width, height) = sides(shape.width, shape.height)
+  Shape { width, height }
 }
 
 fn sides(width: Int, height: Int) -> (Side, Side) fails BadSize {

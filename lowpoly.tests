@@ -1,5 +1,7 @@
+import codec
 import ./bench/product as catalog
 import ./src/picture { Grid }
+import ./src/plain_png { Image }
 import ./src/samples { noise, random_picture }
 import ./src/version_0
 
@@ -214,8 +216,11 @@ test "a string that keeps its size gives it back, and draws at any other" {
   expect text.size <= 200 and text.bytes.all(c => alphabet.has(c))
   expect size_of(text) == Dimensions { width: 1200, height: 900 }
   expect is_opaque(draw(text, 400, 300)) and is_opaque(draw(text, 50, 700))
+  expect inline_size(text, 1_000_000, none) == (128, 96)
+  expect inline_size(text, 1_000_000, shape_of(500, 500)) == (128, 128)
 
   cut = text[..text.size - 1]
+  expect inline_picture(cut, 2000) fails Damaged.truncated
   expect size_of(cut) fails Damaged.truncated
   expect draw(cut, 400, 300) fails Damaged.truncated
 }
@@ -226,6 +231,7 @@ test "the size is exact, and fits in the shortest length" {
   text = encode(List.filled(3 * side, u8(90)), width, height, 14, with_size)
   expect text.size <= 14 and not text.starts_with("-")
   expect size_of(text) == Dimensions { width, height }
+  expect inline_size(text, 1_000_000, none) == (min(width, 128), min(height, 128))
 }
 
 test "keeping the size needs 14 characters, whatever the photo" {
@@ -264,16 +270,108 @@ test "a stored string with a size still has that size, and draws the same pixels
   expect version_0.draw("BCBHwAAAKs", 31, 17) == draw(sized_corners, 31, 17)
 }
 
-fn damage(call: fn() fails Damaged | BadSize) -> Damaged? {
+fn damage(call: fn() fails Damaged | BadSize | BadInlineRequest) -> Damaged? {
   call() catch Damaged(reason) { return reason }
   none
 }
 
-test "asking for the size refuses just what drawing does, and for the same reason" {
+test "every call refuses just the strings that drawing does, and for the same reason" {
   for at in 0..=sized_corners.size {
     for c in "{alphabet} ".chars {
       changed = "{sized_corners[..at]}{c}{sized_corners[min(at + 1, sized_corners.size)..]}"
-      expect damage(() => { _ = size_of(changed) }) == damage(() => { _ = draw(changed, 3, 2) })
+      reason = damage(() => { _ = draw(changed, 3, 2) })
+      expect damage(() => { _ = size_of(changed) }) == reason
+      expect damage(() => { _ = inline_picture(changed, 128, shape_of(3, 2)) }) == reason
     }
   }
+}
+
+fn shape_of(width: Int, height: Int) -> Dimensions { Dimensions { width, height } }
+
+fn image_in(url: Str) -> Image {
+  encoded = url.strip_prefix("data:image/png;base64,") else panic("it's a data URL")
+  plain_png.read(codec.from_base64_exact(encoded, codec.base64_standard) else panic("it's base64"))
+}
+
+// The size of an inline picture, which has to fit and to have the pixels that `draw` gives.
+fn inline_size(text: Str, allowance: Int, shape: Dimensions?) -> (Int, Int) {
+  url = inline_picture(text, allowance, shape)
+  image = image_in(url)
+  expect url.size <= allowance and image.pixels == draw(text, image.width, image.height)
+  (image.width, image.height)
+}
+
+test "an inline picture is compressed" { expect inline_size(mug, 2000, shape_of(400, 300)).0 >= 44 }
+
+test "an inline picture has the shape's proportions, and isn't larger than it or 128" {
+  (shape, expected) = each(
+    (shape_of(300, 400), (96, 128)),
+    (shape_of(40, 30), (40, 30)),
+    (shape_of(256, 3), (128, 2)),
+    (shape_of(3, 257), (1, 128)),
+    (shape_of(1000, 1), (128, 1)),
+    (shape_of(max_side, max_side), (128, 128)),
+  )
+  expect inline_size(mug, each(1_000_000, Int.max_value()), shape) == expected
+}
+
+test "the smallest allowance has room for a pixel" {
+  expect image_in(inline_picture("ABBDGvA", 128, shape_of(1, 1)))
+    == Image { width: 1, height: 1, pixels: [99, 107, 123, 255] }
+  expect inline_picture("ABBDGvA", 127, shape_of(1, 1)) fails BadInlineRequest.allowance_too_small(
+    127
+  )
+  expect inline_picture(sized_corners, Int.min_value()) fails BadInlineRequest.allowance_too_small(
+    _
+  )
+}
+
+test "an inline picture needs a shape that's in range" {
+  expect inline_picture(mug, 2000) fails BadInlineRequest.no_shape
+
+  // A bad shape is refused even if there's a size to fall back on.
+  text = each(mug, sized_corners)
+  bad = each(0, -1, max_side + 1, Int.max_value())
+  expect inline_picture(text, 2000, shape_of(bad, 300)) fails BadSize { height: 300, .. }
+  expect inline_picture(text, 2000, shape_of(300, bad)) fails BadSize { width: 300, .. }
+}
+
+test "a damaged string gets no inline picture, with or without a shape" {
+  shape: Dimensions? = each(none, shape_of(400, 300))
+  expect inline_picture(mug[..mug.size - 1], 2000, shape) fails Damaged.truncated
+  expect inline_picture("{mug}\n", 2000, shape) fails Damaged.bad_character(64)
+}
+
+type SmallAllowance = Int where 128 <= it <= 600
+
+test "any string gets an inline picture in any shape" (
+  grid: Grid,
+  point_count: FewPoints,
+  seed: u32,
+  allowance: SmallAllowance,
+  width: Side,
+  height: Side,
+) {
+  text = version_0.random_string(grid.across, grid.down, point_count, seed)
+  (columns, rows) = inline_size(text, allowance, shape_of(width, height))
+  expect columns <= width and rows <= height
+}
+
+// In a square shape of that side, an ample allowance gives the picture of just that size.
+test "one more pixel wouldn't fit, and a larger allowance never gives a smaller picture" {
+  // Some of this string's drawings compress better than smaller ones.
+  text = "BHGa1JjCJvws"
+  lengths = List.filled_by(40, at => inline_picture(text, 1_000_000, shape_of(at + 1, at + 1)).size)
+  expect not lengths.is_sorted()
+
+  // The answer can only change at one of those lengths.
+  var last = 1
+  for allowance in lengths.flat_map(length => [length - 1, length]).sorted() {
+    if allowance < min_allowance { continue }
+    side = inline_size(text, allowance, shape_of(40, 40)).0
+    expect side >= last and (side == 40 or lengths[side] > allowance)
+    last = side
+  }
+
+  expect last == 40
 }
