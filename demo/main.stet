@@ -3,7 +3,9 @@
 import cli
 import io
 import lowpoly
+import ./bmp
 import ./mug
+import ./page
 import ./ppm { Image }
 
 // Prints a placeholder string for a photo.
@@ -11,6 +13,7 @@ data Demo {
   photo: cli.File?,   // a binary PPM file, in place of the built-in mug
   length: Int = 200,  // the most characters that the string may have
   out: cli.File?,     // save the placeholder here as a PPM file, at the photo's size
+  page: cli.File?,    // keep the size, and save index.html and photo.bmp in this folder
 }
 
 Demo is cli.Cli { photo as "PHOTO" }
@@ -23,7 +26,8 @@ fn main() -> u8 {
     Image { width: 800, height: 600, pixels: mug.photo(800, 600) }
   }
 
-  text = lowpoly.encode(photo.pixels, photo.width, photo.height, demo.length)
+  options = lowpoly.Options { keep_size: demo.page is not none }
+  text = lowpoly.encode(photo.pixels, photo.width, photo.height, demo.length, options)
   io.write_stdout("{text}\n")
   if Terminal.is_terminal(:output) {
     show(text, 64, (32 * photo.height / photo.width).clamp(1, 32))
@@ -33,6 +37,12 @@ fn main() -> u8 {
     rgba = lowpoly.draw(text, photo.width, photo.height)
     pixels = List.filled_by(photo.pixels.size, at => rgba[at / 3 * 4 + at % 3])
     io.save(file.path(), ppm.encode(Image { ..photo, pixels }))
+  }
+
+  if demo.page is some(folder) {
+    io.make_folders(folder.path())
+    io.save("{folder.path()}/photo.bmp", bmp.encode(photo))
+    io.save("{folder.path()}/index.html", page.html(text, "photo.bmp").text())
   }
 
   0
