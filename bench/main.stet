@@ -1,4 +1,4 @@
-// Times encoding and drawing, on the demo's mug.
+// Times encoding, drawing and inline pictures, on the demo's mug.
 
 import lowpoly
 import ../demo/mug
@@ -22,6 +22,13 @@ fn main() {
     var brightness = 0
     time = best_time(50, () => { brightness += lowpoly.draw(text, width, height)[0] })
     Console.print("draw {width} x {height}: {time} (checksum {brightness})")
+  }
+
+  shape = lowpoly.Dimensions { width: 1200, height: 900 }
+  for allowance in [2000, 1_000_000] {
+    var url = ""
+    time = best_time(50, () => { url = lowpoly.inline_picture(text, allowance, shape) })
+    Console.print("inline picture in {url.size} of {allowance} characters: {time}")
   }
 }
 
