@@ -18,7 +18,7 @@ export const max_side = raster.max_side
 // The shortest length that can be asked for. It has room for one color.
 export const min_length = start.min_length
 
-// The same, if the string is to keep the photo's size.
+// The shortest length for a string that keeps the photo's size.
 export const min_length_with_size: Int = min_length + format.size_length
 
 // The smallest allowance for an inline picture. It has room for one pixel.

@@ -5,6 +5,8 @@ import ./decoder
 import ./format { Shape }
 import ./picture { Picture }
 import ./png
+import ./sweep
+import ./triangle { Triangle }
 
 // This is enough for one pixel of any color.
 pub const min_allowance = 128
@@ -18,11 +20,12 @@ pub fn fitted(picture: Picture, shape: Shape, allowance: Int) -> Text {
   proved require picture.is_valid(), allowance >= min_allowance
   claim result.size <= allowance
 
+  triangles = sweep.triangles(picture.grid, picture.points)
   var fitting: png.Side = 1, too_large = longest_side(shape) + 1
-  var url = drawn(picture, shape, fitting)
+  var url = drawn(picture, triangles, shape, fitting)
   while too_large - fitting > 1 {
     middle = (fitting + too_large) / 2
-    larger = drawn(picture, shape, middle)
+    larger = drawn(picture, triangles, shape, middle)
     if larger.size <= allowance {
       fitting = middle
       url = larger
@@ -36,11 +39,12 @@ pub fn fitted(picture: Picture, shape: Shape, allowance: Int) -> Text {
 
 pub fn longest_side(shape: Shape) -> png.Side { min(max(shape.width, shape.height), png.max_side) }
 
-pub fn drawn(picture: Picture, shape: Shape, long_side: png.Side) -> Text {
-  proved require picture.is_valid()
+pub fn drawn(picture: Picture, triangles: [Triangle], shape: Shape, long_side: png.Side) -> Text {
+  proved require picture.is_valid(), triangles == sweep.triangles(picture.grid, picture.points)
 
   (width, height) = scaled(shape, long_side)
-  prefix + codec.base64(png.encode(decoder.draw(picture, width, height), width, height))
+  pixels = decoder.draw_with(picture, triangles, width, height)
+  prefix + codec.base64(png.encode(pixels, width, height))
 }
 
 // The short side is rounded to the nearest pixel, with halves going up.

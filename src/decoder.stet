@@ -4,6 +4,7 @@ import ./paint { has_byte, shows }
 import ./picture { Picture }
 import ./raster { Canvas, Side }
 import ./sweep
+import ./triangle { Triangle }
 
 // Returns rows of red, green, blue and alpha bytes.
 pub fn draw(picture: Picture, width: Side, height: Side) -> List<u8> {
@@ -13,8 +14,18 @@ pub fn draw(picture: Picture, width: Side, height: Side) -> List<u8> {
   claim result.size == 4 * width * height
   claim is_drawing(result, picture, width, height)
 
+  draw_with(picture, sweep.triangles(picture.grid, picture.points), width, height)
+}
+
+// The same, for a caller that draws at several sizes and so finds the triangles just once.
+pub fn draw_with(picture: Picture, triangles: [Triangle], width: Side, height: Side) -> List<u8> {
+  proved require picture.is_valid(), triangles == sweep.triangles(picture.grid, picture.points)
+  claim never panics
+  claim terminates
+  claim result.size == 4 * width * height
+  claim is_drawing(result, picture, width, height)
+
   canvas = Canvas.new(picture.grid, width, height)
-  triangles = sweep.triangles(picture.grid, picture.points)
   prove every at in 0..4 * width * height {
     triangles.count(triangle => has_byte(canvas, triangle, at)) == 1
   } by {
