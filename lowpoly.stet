@@ -157,7 +157,17 @@ export fn size_of(text: Str) -> Dimensions? fails Damaged {
 // 128 pixels, and at most the shape's.
 export fn inline_picture(text: Str, allowance: Int, shape: Dimensions? = none) -> Text
     fails Damaged | BadSize | BadInlineRequest {
+  claim never panics
+  claim terminates
   claim if succeeds { result.size <= allowance }
+  claim succeeds
+    == (allowance >= 128
+      and format.read(text) succeeds
+      and if shape is some(given) {
+        1 <= given.width <= 1 << 20 and 1 <= given.height <= 1 << 20
+      } else {
+        format.read(text).photo_size is not none
+      })
 
   contents = format.read(text)
   if allowance < min_allowance { fail BadInlineRequest.allowance_too_small(allowance) }

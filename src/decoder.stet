@@ -19,7 +19,7 @@ pub fn draw(picture: Picture, width: Side, height: Side) -> List<u8> {
 
 // The same, for a caller that draws at several sizes and so finds the triangles just once.
 pub fn draw_with(picture: Picture, triangles: [Triangle], width: Side, height: Side) -> List<u8> {
-  proved require picture.is_valid(), triangles == sweep.triangles(picture.grid, picture.points)
+  proved require picture.is_valid(), are_its_triangles(picture, triangles)
   claim never panics
   claim terminates
   claim result.size == 4 * width * height
@@ -39,6 +39,13 @@ pub fn draw_with(picture: Picture, triangles: [Triangle], width: Side, height: S
   }
 
   paint.draw(canvas, triangles, picture.palette)
+}
+
+pub spec fn are_its_triangles(picture: Picture, triangles: [Triangle]) -> Bool {
+  require picture.is_valid()
+
+  sweep.triangles(picture.grid, picture.points) returns _
+    and sweep.triangles(picture.grid, picture.points) == triangles
 }
 
 // Each pixel's center is in exactly one of the picture's triangles, and it has that one's blend.

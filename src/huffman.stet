@@ -15,29 +15,41 @@ data Item { weight: Int, is_symbol: Bool }
 // method. The limit has to leave room for a code for each symbol.
 pub fn best_lengths(counts: [u32], limit: Length) -> List<Length> {
   require 2 <= counts.size <= max_symbols
+  claim never panics
+  claim terminates
   claim result.size == counts.size
 
   symbols = rarest_first(counts)
   singles = symbols.map(symbol => Item { weight: counts[symbol], is_symbol: true })
   var levels = List<List<Item>>(), below = List<Item>()
-  for _ in 0..limit {
+  for level in 0..limit {
+    invariant below.size <= 2 * max_symbols
+    invariant every item in below { 0 <= item.weight <= 1 << (32 + level) }
+
     below = merge(singles, pairs_of(below))
     levels.push(below)
   }
 
-  // A symbol gets a bit for each level that it's chosen in.
-  var lengths = List<Length>.filled(counts.size, 0), wanted = 2 * symbols.size - 2
+  // Each level chooses some of the rarest symbols, and some pairs for the level below to supply.
+  var chosen = List<Size>(), wanted = 2 * symbols.size - 2
   for level in reverse levels {
-    chosen = level.first_items(wanted).count(item => item.is_symbol)
-    for symbol in symbols.first_items(chosen) { lengths[symbol] += 1 }
-    wanted = 2 * (wanted - chosen)
+    items = level.first_items(wanted)
+    symbol_count = items.count(item => item.is_symbol)
+    chosen.push(symbol_count)
+    wanted = 2 * (items.size - symbol_count)
   }
 
+  // A symbol gets a bit for each level that chose it.
+  var lengths = List<Length>.filled(counts.size, 0)
+  for rank, symbol in symbols { lengths[symbol] = chosen.count(count => rank < count) }
   lengths
 }
 
 // The symbols that get a code. Readers may refuse a code with fewer than two.
 fn rarest_first(counts: [u32]) -> List<Size> {
+  require 2 <= counts.size <= max_symbols
+  claim 2 <= result.size <= max_symbols and every symbol in result { symbol < counts.size }
+
   var symbols = List<Size>()
   for symbol, count in counts {
     if count > 0 { symbols.push(symbol) }
@@ -52,6 +64,12 @@ fn rarest_first(counts: [u32]) -> List<Size> {
 }
 
 fn pairs_of(items: [Item]) -> List<Item> {
+  require every item in items { 0 <= item.weight <= 1 << 48 }
+  claim result.size == items.size / 2
+  claim every pair, item in result {
+    item.weight == items[2 * pair].weight + items[2 * pair + 1].weight
+  }
+
   List.filled_by(items.size / 2, pair => {
     Item { weight: items[2 * pair].weight + items[2 * pair + 1].weight, is_symbol: false }
   })
@@ -59,6 +77,9 @@ fn pairs_of(items: [Item]) -> List<Item> {
 
 // Both lists and the result have their lightest items first.
 fn merge(singles: [Item], pairs: [Item]) -> List<Item> {
+  claim result.size == singles.size + pairs.size
+  claim every item in result { singles.has(item) or pairs.has(item) }
+
   var merged = List<Item>(), next = 0
   for single in singles {
     while next < pairs.size and pairs[next].weight < single.weight {
@@ -76,6 +97,8 @@ fn merge(singles: [Item], pairs: [Item]) -> List<Item> {
 // Counts up through the symbols, from the shortest codes to the longest.
 pub fn codes(lengths: [Length]) -> List<Code> {
   require lengths.size <= max_symbols
+  claim never panics
+  claim terminates
   claim result.size == lengths.size
 
   var found = List.filled(lengths.size, Code { bits: 0, length: 0 }), next = 0

@@ -13,6 +13,8 @@ const paeth_filter = 4
 // The pixels are as `draw` gives them. They're all opaque, so their alpha is left out.
 pub fn encode(pixels: [u8], width: Side, height: Side) -> List<u8> {
   require pixels.size == 4 * width * height
+  claim never panics
+  claim terminates
   claim result.size <= 68 + height * (1 + 3 * width)
 
   var header = List<u8>()
@@ -31,6 +33,9 @@ pub fn encode(pixels: [u8], width: Side, height: Side) -> List<u8> {
 }
 
 fn put_chunk(edit file: List<u8>, kind: [u8], contents: [u8]) {
+  require file.size <= 1 << 20, kind.size == 4, contents.size <= 1 << 20
+  claim file.size == old file.size + 12 + contents.size
+
   file.put_be32(u32(contents.size))
   file.extend(kind)
   file.extend(contents)
@@ -40,10 +45,17 @@ fn put_chunk(edit file: List<u8>, kind: [u8], contents: [u8]) {
 // Replaces each byte with its difference from a guess, which is small and regular inside a blend.
 // Choosing among PNG's five filters for each row would save only about 1% more.
 fn filtered(pixels: [u8], width: Side, height: Side) -> List<u8> {
+  require pixels.size == 4 * width * height
+  claim result.size == height * (1 + 3 * width)
+
   var rows = List<u8>()
   for row in 0..height {
+    invariant rows.size == row * (1 + 3 * width)
+
     rows.push(paeth_filter)
     for column in 0..width {
+      invariant rows.size == row * (1 + 3 * width) + 1 + 3 * column
+
       for channel in 0..3 {
         at = 4 * (row * width + column) + channel
         left = if column > 0 { pixels[at - 4] } else { 0 }

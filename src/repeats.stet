@@ -20,6 +20,9 @@ pub type Token = literal(u8) | repeat(Repeat)
 // Takes the longest repeat at each place, unless the next place has a longer one.
 pub fn tokens(bytes: [u8]) -> List<Token> {
   require bytes.size <= max_bytes
+  claim never panics
+  claim terminates
+  claim result.size <= bytes.size
 
   links = link_places(bytes)
   var found = List<Token>(), at = 0
@@ -46,8 +49,14 @@ pub fn tokens(bytes: [u8]) -> List<Token> {
 
 // For each place, the last one before it whose first three bytes have the same hash, or -1.
 fn link_places(bytes: [u8]) -> List<i32> {
+  require bytes.size <= max_bytes
+  claim result.size == bytes.size and every at, link in result { link < at }
+
   var links = List.filled(bytes.size, i32(-1)), latest = List.filled(1 << hash_bits, i32(-1))
   for at in 0..bytes.size - 2 {
+    invariant every place, link in links { link < place }
+    invariant every place in latest { place < at }
+
     three = u32(bytes[at]) | (u32(bytes[at + 1]) << 8) | (u32(bytes[at + 2]) << 16)
     hash = (three *% 0x9e37_79b1) >> (32 - hash_bits)
     links[at] = replace(edit latest[hash], i32(at))
@@ -58,6 +67,10 @@ fn link_places(bytes: [u8]) -> List<i32> {
 
 // Of those that are as long, it returns the nearest.
 fn longest_repeat(bytes: [u8], links: [i32], at: Size, to_beat: Size) -> Repeat? {
+  proved require at <= bytes.size == links.size, to_beat >= min_length - 1
+  proved require every place, link in links { link < place }
+  claim if result is some(repeat) { at + repeat.length <= bytes.size }
+
   wanted = bytes[at..].first_items(max_length)
   var best: Repeat? = none, best_length = to_beat, from: Int = at
   for _ in 0..places_tried {
@@ -78,6 +91,8 @@ fn longest_repeat(bytes: [u8], links: [i32], at: Size, to_beat: Size) -> Repeat?
 }
 
 fn common_length(wanted: [u8], earlier: [u8]) -> Size {
+  require wanted.size <= earlier.size
+
   for at, byte in wanted {
     if earlier[at] != byte { return at }
   }

@@ -9,15 +9,22 @@ const longest_repeat_symbol = 285
 const main_symbols = 286
 const distance_symbols = 30
 
+type HeaderSymbol = Int where 0 <= it < 19
+
 // The order in which a block gives the lengths of the code that its other lengths are in.
-const header_order = [16, 17, 18, 0, 8, 7, 9, 6, 10, 5, 11, 4, 12, 3, 13, 2, 14, 1, 15]
+const header_order: [HeaderSymbol; 19] = [
+  16, 17, 18, 0, 8, 7, 9, 6, 10, 5, 11, 4, 12, 3, 13, 2, 14, 1, 15,
+]
 
 // A symbol, and the plain bits that follow its code.
 data Symbol { number: Int, extra: Int = 0, extra_bits: Int = 0 }
+  where number >= 0 and 0 <= extra_bits <= 13
 
 // Uses whichever of the three kinds of block is shortest.
 pub fn compress(bytes: [u8]) -> List<u8> {
   require bytes.size <= repeats.max_bytes
+  claim never panics
+  claim terminates
   claim result.size <= bytes.size + 11
 
   tokens = repeats.tokens(bytes)
@@ -97,7 +104,12 @@ fn trimmed(lengths: [Length], fewest: Size) -> [Length] {
 fn put_lengths(edit writer: Writer, main: [Length], distances: [Length]) {
   symbols = length_symbols(main + distances)
   var counts = [u32(0); 19]
-  for symbol in symbols { counts[symbol.number] += 1 }
+  for done, symbol in symbols {
+    invariant every count in counts { count <= done }
+
+    counts[symbol.number] += 1
+  }
+
   lengths = huffman.best_lengths(counts, 7)
   in_order = header_order.map(number => lengths[number])
   listed = trimmed(in_order, 4)
@@ -112,6 +124,8 @@ fn put_lengths(edit writer: Writer, main: [Length], distances: [Length]) {
 
 // A length stands for itself. 16 repeats the one before, and 17 and 18 are runs of zeros.
 fn length_symbols(lengths: [Length]) -> List<Symbol> {
+  claim result.size <= lengths.size and every symbol in result { symbol.number < 19 }
+
   var symbols = List<Symbol>(), at = 0
   while at < lengths.size {
     length = lengths[at]
@@ -145,6 +159,8 @@ fn put_tokens(edit writer: Writer, tokens: [Token], main: [Code], distances: [Co
 }
 
 fn put_symbol(edit writer: Writer, symbol: Symbol, codes: [Code]) {
+  require symbol.number < codes.size
+
   code = codes[symbol.number]
   writer.put(code.bits, code.length)
   writer.put(symbol.extra, symbol.extra_bits)
