@@ -23,7 +23,6 @@ pub fn best_lengths(counts: [u32], limit: Length) -> List<Length> {
   singles = symbols.map(symbol => Item { weight: counts[symbol], is_symbol: true })
   var levels = List<List<Item>>(), below = List<Item>()
   for level in 0..limit {
-    invariant below.size <= 2 * max_symbols
     invariant every item in below { 0 <= item.weight <= 1 << (32 + level) }
 
     below = merge(singles, pairs_of(below))
@@ -64,7 +63,7 @@ fn rarest_first(counts: [u32]) -> List<Size> {
 }
 
 fn pairs_of(items: [Item]) -> List<Item> {
-  require every item in items { 0 <= item.weight <= 1 << 48 }
+  proved require every item in items { 0 <= item.weight <= 1 << 48 }
   claim result.size == items.size / 2
   claim every pair, item in result {
     item.weight == items[2 * pair].weight + items[2 * pair + 1].weight

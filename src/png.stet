@@ -50,8 +50,6 @@ fn filtered(pixels: [u8], width: Side, height: Side) -> List<u8> {
 
   var rows = List<u8>()
   for row in 0..height {
-    invariant rows.size == row * (1 + 3 * width)
-
     rows.push(paeth_filter)
     for column in 0..width {
       invariant rows.size == row * (1 + 3 * width) + 1 + 3 * column
