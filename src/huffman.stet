@@ -58,8 +58,10 @@ fn rarest_first(counts: [u32]) -> List<Size> {
     if symbols.size < 2 { symbols.push_unique(spare) }
   }
 
-  symbols.sort_by_int(symbol => counts[symbol])
-  symbols
+  // This isn't sort_by, since the proofs would then rest on a claim that std only assumes.
+  var ranked = symbols.map(symbol => (counts[symbol], symbol))
+  ranked.sort()
+  ranked.map(pair => pair.1)
 }
 
 fn pairs_of(items: [Item]) -> List<Item> {
