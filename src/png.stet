@@ -1,6 +1,5 @@
 // Writes a small drawing as a PNG file, with eight bits each of red, green and blue.
 
-import crc
 import ./zlib
 
 pub const max_side = 128
@@ -39,8 +38,24 @@ fn put_chunk(edit file: List<u8>, kind: [u8], contents: [u8]) {
   file.put_be32(u32(contents.size))
   file.extend(kind)
   file.extend(contents)
-  file.put_be32(crc.crc32(crc.crc32(0, kind), contents))
+  file.put_be32(crc32(file.last_items(kind.size + contents.size)))
 }
+
+// std's is faster, but its tables would add 23 KB to the module that pages load.
+fn crc32(bytes: [u8]) -> u32 {
+  var crc: u32 = 0xffff_ffff
+  for byte in bytes { crc = (crc >> 8) ^ crc_table[u8.wrap(crc) ^ byte] }
+  ~crc
+}
+
+const crc_table = List.filled_by(256, byte => {
+  var crc = u32(byte)
+  for _ in 0..8 {
+    crc = if crc & 1 == 1 { (crc >> 1) ^ 0xedb8_8320 } else { crc >> 1 }
+  }
+
+  crc
+})
 
 // Replaces each byte with its difference from a guess, which is small and regular inside a blend.
 // Choosing among PNG's five filters for each row would save only about 1% more.
