@@ -1,5 +1,5 @@
 # lowpoly
-Turns a product photo into a short string of colored triangle corners, to draw while the real picture loads. You choose the length, and about 200 characters makes most products recognizable. The string uses only `A-Z a-z 0-9 - _`, so it goes into an HTML attribute, a URL or JSON as it is, and it draws at any size.
+Turns a product photo into a short string of colored triangle corners, to draw while the real picture loads. You choose the length, and about 200 characters makes most products recognizable. The string uses only `A-Z a-z 0-9 - _`, so it goes into an HTML attribute, a URL or JSON as it is, and it draws at any size. A server can also turn it into a small PNG that shows in a page's first paint.
 
 ## Use it
 Add the package with `stet add DIR shop/lowpoly`, where DIR is this folder.
@@ -18,12 +18,16 @@ fn main() {
 }
 ```
 
-- `encode(pixels, width, height, max_length, options)` needs a length of at least 7. `Options { background, rounds }` sets the color behind a transparent photo (white) and how long to search (8 rounds). Decode your JPEG or PNG first, since the package reads no files.
-- `draw(text, width, height)` fails with `Damaged` if the string is malformed. The string doesn't hold the photo's size, so keep that too.
+- `encode(pixels, width, height, max_length, options)` needs a length of at least 7. The string may be shorter than you ask. `Options { background, rounds, keep_size }` sets the color behind a transparent photo (white), how long to search (8 rounds) and whether the string holds the photo's size (no). Decode your JPEG or PNG first, since the package reads no files.
+- Keeping the size takes 7 of the characters, so it needs a length of at least 14. Decoders from before this option refuse such a string, so update those on your pages first.
+- `draw(text, width, height)` fails with `Damaged` if the string is malformed.
+- `size_of(text)` returns the photo's `Dimensions { width, height }`, or none if the string holds no size.
+- `inline_picture(text, allowance, shape)` returns a PNG as a data URL, as the next section shows.
 - A side can have from 1 to 1,048,576 pixels. The area has no limit, so check a size that comes from a stranger before you draw it.
+- A very thin or tiny product may be left out, with no warning. At 200 characters or more, that's under 1 in 1,000 rods that are 1% to 3% of the photo across. A speck that's 3% of the side is lost up to one time in six at 200 characters, and about half the time at 64.
 - Shrinking a photo, and a drawing of 750,000 pixels or more, use all the cores that are idle. The answers are the same on any number.
 
-For a shop's pages, or for node, `stet build lowpoly.stet --lib wasm -o dist` makes an ES module (101 KB gzipped, or 79 KB with `--min`, which is about as fast):
+For a shop's pages, or for node, `stet build lowpoly.stet --lib wasm -o dist` makes an ES module (122 KB gzipped, or 92 KB with `--min`, which is about as fast):
 
 ```js
 import { draw } from "./dist/index.js";
@@ -33,17 +37,50 @@ const image = new ImageData(new Uint8ClampedArray(pixels), 400, 300);
 document.querySelector("canvas").getContext("2d").putImageData(image, 0, 0);
 ```
 
+## Put it straight into a page
+Encode with `keep_size`, and the string is all that your server has to store. The page then needs no script and no further request. In node:
+
+```js
+import { encode, inlinePicture, sizeOf } from "./dist/index.js";
+
+const text = encode(pixels, 1200, 900, 200, { keepSize: true });  // Once, when the photo is added.
+
+const { width, height } = sizeOf(text);
+const html = `
+  <div class="product">
+    <img class="placeholder" src="${inlinePicture(text, 2000)}" alt="">
+    <img class="photo" src="mug.jpg" width="${width}" height="${height}" alt="A teal mug">
+  </div>`;
+```
+
+```css
+.product { position: relative; max-width: 600px }
+.product .placeholder { position: absolute; width: 100%; height: 100% }
+.product .photo { position: relative; display: block; width: 100%; height: auto }
+```
+
+The photo's `width` and `height` give the box its shape before the photo arrives, so the page doesn't jump. The placeholder fills that box until the photo covers it. It would show through a transparent photo, so serve those flattened onto their background. If the page has a Content-Security-Policy, its `img-src` needs `data:`.
+
+- The answer is `data:image/png;base64,` and a compressed PNG, and also goes as it is into a style's `url()`. The allowance covers all of it, and has to be at least 128. At 2,000, a typical product is 30 to 60 pixels wide, and the browser enlarges it.
+- The shape is the `Dimensions` that you give, as in `inlinePicture(text, 2000, { width: 400, height: 300 })`, or else the size that the string holds. With neither, the call fails with `no_shape`. Another shape than the photo's stretches the picture.
+- The PNG's long side is at most 128 pixels, and at most the shape's. Within that, one more pixel wouldn't fit, and a larger allowance never gives a smaller picture.
+
 ## Try the demo
 It prints a string, and shows the picture if it's run in a terminal.
 
     stet build demo/main.stet -o tmp/demo
     tmp/demo --out tmp/mug.ppm              # a built-in mug, with the placeholder saved as a file
     tmp/demo tmp/mug.ppm --length 64        # a binary PPM photo, with 8 bits a channel
+    tmp/demo --page tmp/page                # the page above, as index.html and photo.bmp
+
+A photo on your own disk loads at once. To see the placeholder, serve that folder and slow the network in the browser's tools.
 
 ## How it works
 A string holds a small palette and some points on a grid of up to 64 by 64 (src/format.stet). The points are joined by Delaunay's rule, with a fixed tie-break (src/triangle.stet), and each triangle blends its corners' colors (src/raster.stet). The encoder spreads points evenly, and then adds, moves, removes and recolors them, and adjusts the palette (src/search.stet). A move is kept only after redrawing just the affected triangles against a thumbnail of the photo, with the decoder's own spans and colors (src/draft.stet).
 
 Most moves are ruled out before that. Sums along a triangle's edges (src/moments.stet) give bounds on its error (src/bounds.stet), and it's drawn only if those leave the choice open (src/shortlist.stet). So the string is the one that drawing every move would give. The table of sums takes up to 2.3 MB during a call, and is most of the encoder's memory.
+
+An inline picture's size is found by halving the range of sizes, and each one that's tried is drawn and compressed (src/data_url.stet). The package writes the PNG itself (src/png.stet and src/zlib.stet).
 
 These times are from bench/main.stet, on four cores of a Xeon server with AVX-512. With AVX2 alone, encoding takes about a fifth longer and drawing up to half as long again. Lengths past about 600 add little, since the grid gets no finer.
 
@@ -54,6 +91,8 @@ These times are from bench/main.stet, on four cores of a Xeon server with AVX-51
 | Encode to 5,000 characters | 0.35 s |
 | Draw 200 characters at 400 × 300 | 0.05 ms, or 0.2 ms in Wasm |
 | Draw them at 3840 × 2160 | 1 ms |
+| Make their inline picture in 2,000 characters | 1 ms, or 1.5 ms in Wasm |
+| Make it at the full 128 × 96 | 4 ms |
 
 bench/catalog.stet times a whole shop. It encodes 200 photos in 3 s, and then makes 11,000 drawings in 1.2 s.
 
@@ -65,20 +104,29 @@ Of `draw`, for any string and any size:
 Of a string that `encode` returns:
 - It's never longer than you asked for, and has only the 64 safe characters.
 - It reads back as the very picture that the search ended with, so `draw` accepts it.
-- `encode` refuses just a length below 7, a side that's out of range, and a wrong number of bytes. That it ends and doesn't panic is only tested.
+- `size_of` gives the photo's exact width and height if they were kept, and otherwise none.
+- `encode` refuses just a length below 7 (or 14 with the size kept), a side that's out of range, and a wrong number of bytes. That it ends and doesn't panic is only tested.
 - The search changes its picture only when its running count of the error goes down.
 
-The proofs are of the source, with IEEE floats. Those of `encode` suppose that its own calls of the decoder return. The longer ones are in src/proofs/, and src/cover.stet says which triangle a pixel is in.
+Of `size_of` and `inline_picture`, for any arguments:
+- They end and never panic, and refuse the strings that `draw` does. `size_of` refuses nothing else. `inline_picture` also refuses just an allowance below 128, and a shape that's missing or out of range.
+- An inline picture is never longer than your allowance.
+- Its sides are at most 128 and at most the shape's, and are in proportion to the nearest pixel. One more pixel on the long side wouldn't fit, or would pass those limits. These are proved of src/data_url.stet. That it's given the right shape, and that the PNG's header has those sides, is only tested.
+
+The proofs are of the source, with IEEE floats. Those of `encode` and `inline_picture` suppose that their own calls of the decoder return. The longer ones are in src/proofs/, and src/cover.stet says which triangle a pixel is in.
 
 ## What's checked on every call
 `encode` draws the search's first picture and its last with the real decoder, and panics unless its count is that drawing's error. So the string is proved to decode closer to the thumbnail than the search's start did, unless it is the start. That takes about 1% of the time at the usual lengths. The moves in between are only tested, and so are the thumbnail and the sum that measures the error.
 
 ## What's only tested
-- The string looks like the photo. A blank one would meet every claim above. checks/thin_products.stet tries 400 thin products, which are the easiest to lose, and allows two to be lost. NOTES.md says which can be.
-- A photo gets the same string natively and in Wasm, and on one core or several.
+- The string looks like the photo. A blank one would meet every claim above. checks/thin_products.stet tries 400 thin products, which are the easiest to lose, and allows two to be lost.
+- An inline picture is a valid PNG, with exactly the pixels that `draw` gives. The tests read it with a reader that shares no code with the package (src/plain_png.tests), and test/hosts.sh with node's zlib.
+- A larger allowance never gives a smaller picture. That's tried at every allowance where the answer can change, for a string whose larger drawings sometimes compress better.
+- A string that keeps its size has the picture that 7 fewer characters would get without it.
+- A photo gets the same string natively and in Wasm, and on one core or several. A string gets the same inline picture natively and in Wasm.
 - A move is kept exactly when it fits and lowers the error, as found by writing the string, reading it back and drawing all of it. checks/moves.stet tries 30,000 moves on small and large grids.
 - The triangles match a brute-force version of the rule, both in a drawing and after any of the search's changes. The colors match exact arithmetic to within rounding (plus an eighth of a level at the longest sides).
-- A stored string always draws the same pixels. A second decoder that shares no code with the package (src/version_0.tests) agrees on generated strings, and on which damaged ones are refused. golden/stored.txt pins 13 strings at 8 sizes, natively and (but for most of the largest drawings) in Wasm. There's no checksum, so a damaged string may draw a wrong picture.
+- A stored string always draws the same pixels. A second decoder that shares no code with the package (src/version_0.tests) agrees on generated strings without a size, and on which damaged ones are refused. lowpoly.tests pins one with a size. golden/stored.txt pins 13 strings at 8 sizes, natively and (but for most of the largest drawings) in Wasm. There's no checksum, so a damaged string may draw a wrong picture.
 - The tuned code gives the answers of the plain versions in the tests: the thumbnail, the palette, the error, the search's moves and the pixels.
 - A move's true gain is within its bounds. checks/bounds.stet tries 144,000 triangles, with photos that are made to strain them. The edges that they're summed along match whole-number arithmetic: checks/edges.stet tries every edge of 36 grids, and slow/all_edges.sh those of every grid. If a bound failed, the search would miss a good move, but couldn't keep a bad one.
 - The search ends and doesn't panic. Its indexes and sums are checked at run time, apart from the wrapping arithmetic in its vector loops.
