@@ -1,7 +1,7 @@
 # Notes
 
 ## Open questions about the spec
-- **Must an inline picture be the very largest that fits?** It's taken as the ticket spells it out: it fits, one more pixel on its long side wouldn't, and a larger allowance never gives a smaller one. A larger drawing sometimes compresses better than a smaller one, so a size further up may fit too. On generated photos one does for 1 allowance in 20, and is larger by 4 pixels on average and 12 at most. Compressing all 128 sizes to find it takes about 38 ms a call, and not 1 ms.
+None.
 
 ## Rules that must always hold
 1. My string is never longer than I asked for.
@@ -13,24 +13,35 @@
 7. An inline picture is a valid PNG, with exactly the pixels that drawing its string at that size gives.
 8. An inline picture is never longer than my allowance.
 9. No string, shape or allowance crashes the call for an inline picture, or makes it draw something huge.
+10. With the background kept, the string of a photo that's all my background color draws as exactly that color, in every pixel, at any size.
+11. Without it, every photo gets the string that it got before there was such an option.
 
 ## Other rules
-The owner has decided these five:
+The owner has decided these six:
 - The length is a maximum, and a string isn't padded. Up to about 400 it's usually within two characters, and it's shorter if more points stop helping.
 - The alphabet is the 64 characters `A-Z a-z 0-9 - _`.
 - The error is measured on a thumbnail. It's the sum of squared differences in red, green and blue between that and the decoded string, drawn at the thumbnail's size. The thumbnail has three pixels for each cell of the grid, and at least 32 a side. A kept move may raise the error slightly at another size.
 - A very thin or tiny product may be left out, so long as README.md says so.
 - A drawing's area has no limit, so long as README.md says so.
+- An inline picture needn't be the very largest that fits. It fits, one more pixel on its long side wouldn't, and a larger allowance never gives a smaller one.
 
 Strings:
-- The same photo, length and options always give the same string. A later version may give a better one, but has to draw the old ones as before.
+- The same photo, length and options always give the same string.
 - A string never starts with `-`, so it's safe as a command's argument.
 - Below 10 characters, or 17 with the size kept, a placeholder is one flat color.
 - A string with spaces or a newline around it is refused, like any other character outside the alphabet.
-- Colors have five bits a channel, so a flat background can be off by a few levels. Pure white and black are exact.
+- Colors have five bits a channel, so a flat background can be off by a few levels. Pure white and black are exact, and so is a background that's kept.
 - A string holds its photo's exact size only if that was asked for. It then has the picture that 7 fewer characters would get without the size, and a length below 14 is refused.
 - A decoder from before sizes were kept refuses a string that holds one, as being from a later version.
 - Asking for a string's size refuses just the strings that drawing does. Holding none isn't a failure.
+
+Keeping the background:
+- It's off unless it's asked for. The color is the one that shows through a transparent photo, and may be any red, green and blue.
+- The plain backdrop around a product draws as exactly that color, as well as a white one does without the option. It may be transparent, or opaque with up to two levels of noise in each channel.
+- The product looks about as good as it does without the option, and its own colors are no more exact.
+- A photo that doesn't show the color is accepted, and isn't tinted with it.
+- The shortest lengths are still 7, and 14 with the size kept.
+- The string holds the color, so no other call is told it. A decoder from before this option refuses such a string, as being from a later version.
 
 Inline pictures:
 - The shape is the one that's given, or else the string's size. With neither, the call is refused.
