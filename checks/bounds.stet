@@ -8,7 +8,7 @@ import ../src/decoder
 import ../src/format
 import ../src/moments { MomentTable, Moments, Task, Walker, lanes, minus, plus }
 import ../src/photo { Photo }
-import ../src/picture { Color, Grid, Point }
+import ../src/picture { Color, Grid, Point, brightness }
 import ../src/raster { Canvas }
 import ../src/thumbnail { Thumbnail, side_for }
 import ../src/triangle { Triangle, turn }
@@ -99,7 +99,7 @@ fn random_side(edit rng: random.Rng) -> Int { (rng.below(80) - 4).clamp(1, 63) }
 
 fn random_color(edit rng: random.Rng) -> Color {
   var color: Color = [0; 3]
-  for edit level in color { level = u8((rng.below(62) - 15).clamp(0, 31)) }
+  for edit value in color { value = brightness(u8((rng.below(62) - 15).clamp(0, 31))) }
   color
 }
 

@@ -6,7 +6,7 @@ import ../bench/product
 import ../src/draft { Draft, decoded_error }
 import ../src/format
 import ../src/photo { Photo }
-import ../src/picture { Move, Picture, Point }
+import ../src/picture { Move, Picture, Point, coarse_color }
 import ../src/start
 
 const moves_each = 500
@@ -65,7 +65,7 @@ fn random_move(picture: Picture, edit rng: random.Rng) -> Move {
     0 => :add(place)
     1 => :remove(existing)
     2 => :recolor(Point { ..existing, shade })
-    3 => :remix(shade, [u8(rng.below(32)), u8(rng.below(32)), u8(rng.below(32))])
+    3 => :remix(shade, coarse_color([u8(rng.below(32)), u8(rng.below(32)), u8(rng.below(32))]))
     else => :relocate(existing, place)
   }
 }

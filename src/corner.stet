@@ -1,10 +1,11 @@
 // A point with its actual color, in one word. The search handles these in place of points, since
 // they're quick to copy, to compare and to put in vectors.
 
-import ./picture { Color, Level, Line, Point }
+import ./picture { Color, Level, Line, Point, coarse_color, level_of }
 import ./triangle { Triangle }
 
-// The point's rank is in the high half, and its red, green and blue are in the low 15 bits.
+// The point's rank is in the high half, and its red, green and blue levels are in the low 15
+// bits.
 pub type Corner = u32
 
 // The corners go clockwise, and may start anywhere.
@@ -22,7 +23,8 @@ pub inline fn of(point: Point, palette: [Color]) -> Corner {
 }
 
 pub inline fn painted(corner: Corner, color: Color) -> Corner {
-  (corner & 0xffff_0000) | u32(color[0]) | (u32(color[1]) << 5) | (u32(color[2]) << 10)
+  (red, green, blue) = (level_of(color[0]), level_of(color[1]), level_of(color[2]))
+  (corner & 0xffff_0000) | u32(red) | (u32(green) << 5) | (u32(blue) << 10)
 }
 
 pub inline fn face_of(triangle: Triangle, palette: [Color]) -> Face {
@@ -37,9 +39,7 @@ pub inline fn y_of(corner: Corner) -> Line { u8((corner >> 22) & 63) }
 
 pub type Channel = Int where 0 <= it < 3
 
-pub inline fn level_of(corner: Corner, channel: Channel) -> Level {
-  u8((corner >> (5 * channel)) & 31)
-}
+inline fn level_in(corner: Corner, channel: Channel) -> Level { u8((corner >> (5 * channel)) & 31) }
 
 // The corner's place, with any shade.
 pub inline fn point_of(corner: Corner, shade: u8 = 0) -> Point {
@@ -55,5 +55,5 @@ pub inline fn unpack(face: Face) -> (Triangle, [Color; 3]) {
 }
 
 inline fn color_of(corner: Corner) -> Color {
-  [level_of(corner, 0), level_of(corner, 1), level_of(corner, 2)]
+  coarse_color([level_in(corner, 0), level_in(corner, 1), level_in(corner, 2)])
 }

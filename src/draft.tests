@@ -1,5 +1,5 @@
 import random
-import ./picture { Point }
+import ./picture { Point, coarse_color }
 import ./samples { Percent, SmallGrid, noise, random_picture }
 import ./photo { Photo }
 
@@ -10,7 +10,11 @@ fn random_move(picture: Picture, edit rng: random.Rng) -> Move {
     0 => :add(anywhere)
     1 => :remove(anywhere)
     2 => :recolor(anywhere)
-    3 => :remix(anywhere.shade, [u8(rng.below(32)), u8(rng.below(32)), u8(rng.below(32))])
+    3 => :remix(anywhere.shade, coarse_color([
+      u8(rng.below(32)),
+      u8(rng.below(32)),
+      u8(rng.below(32)),
+    ]))
     else => :relocate(existing, anywhere)
   }
 }
@@ -65,4 +69,12 @@ test "the last check notices a count that has drifted from the decoded picture's
   expect draft.text() == format.write(start)
   draft.error -= 1
   expect not draft.is_count_right()
+}
+
+test "a color that a string can't hold isn't kept, however close it is" {
+  photo = Photo { pixels: [243, 243, 243], width: 1, height: 1, channels: 3 }
+  start = random_picture(picture.Grid { across: 4, down: 4 }, 0, 0, 1)
+  var draft = Draft.new(start, Thumbnail.of(photo, [0, 0, 0], 8, 8), 100)
+  expect not draft.try_move(:remix(0, [243, 243, 243]))
+  expect draft.try_move(:remix(0, [247, 247, 247]))
 }

@@ -22,7 +22,8 @@ part proofs/format
 
 import ./bits { Reader, Width, Writer, bits_of, spells, unary }
 import ./picture {
-  Cells, Color, Grid, Level, Picture, Point, ShadeBits, is_in_reading_order, max_cells,
+  Cells, Color, Grid, Picture, Point, ShadeBits, coarse_color, is_coarse, is_in_reading_order,
+  level_of, max_cells,
 }
 import ./raster { Side }
 
@@ -150,9 +151,9 @@ fn write_palette(edit writer: Writer, palette: [Color]) {
   claim writer.bits == old writer.bits + palette_code(palette, 0)
 
   for [red, green, blue] in palette {
-    writer.put(red, 5)
-    writer.put(green, 5)
-    writer.put(blue, 5)
+    writer.put(level_of(red), 5)
+    writer.put(level_of(green), 5)
+    writer.put(level_of(blue), 5)
   }
 }
 
@@ -344,15 +345,16 @@ inline fn read_palette(edit reader: Reader, shade_bits: ShadeBits) -> List<Color
 }
 
 inline fn read_color(edit reader: Reader) -> Color fails Damaged {
+  claim if succeeds { is_coarse(result) }
   claim every color: Color {
-    if color_code(color).is_prefix_of((old reader).unread()) {
+    if is_coarse(color) and color_code(color).is_prefix_of((old reader).unread()) {
       succeeds and result == color and (old reader).unread() == color_code(color) + reader.unread()
     }
   }
 
   red = field(edit reader, 5)
   green = field(edit reader, 5)
-  [red, green, field(edit reader, 5)]
+  coarse_color([red, green, field(edit reader, 5)])
 }
 
 inline fn read_points(edit reader: Reader, header: Header) -> List<Point> fails Damaged {

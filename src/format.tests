@@ -6,7 +6,7 @@ test "the format, worked by hand" {
   picture = Picture {
     grid: Grid { across: 2, down: 1 },
     shade_bits: 1,
-    palette: [[31, 0, 0], [0, 0, 1]],
+    palette: [[255, 0, 0], [0, 0, 8]],
     points: corners.map(((x, y, shade)) => Point { x: u8(x), y: u8(y), shade: u8(shade) }),
   }
 

@@ -2,7 +2,7 @@
 
 part proofs/paint
 
-import ./picture { Color, brightness }
+import ./picture { Color }
 import ./raster {
   Band, BandSize, Canvas, Offset, Ramp, are_offsets, flat, lanes, max_side, offsets_of,
 }
@@ -112,8 +112,7 @@ fn draw_on_backdrop(canvas: Canvas, triangles: [Triangle], palette: [Color]) -> 
 
   backdrop = u8(areas.find_max_by(area => area) else panic("a palette has a color"))
   [red, green, blue] = palette[backdrop]
-  pixel =
-    pixel_of(u32(brightness(red)) << 24, u32(brightness(green)) << 24, u32(brightness(blue)) << 24)
+  pixel = pixel_of(u32(red) << 24, u32(green) << 24, u32(blue) << 24)
   var pixels = filled_with(pixel, canvas.width * canvas.height)
   prove every triangle in triangles {
     every at in 0..pixels.size {

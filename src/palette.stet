@@ -1,7 +1,7 @@
 // Chooses the palette that the search starts from.
 
 import ./photo { Rgb }
-import ./picture { Color, Level, brightness, max_level }
+import ./picture { Color, brightness, max_level }
 import ./thumbnail { Thumbnail }
 
 const max_samples = 2000
@@ -102,7 +102,10 @@ simd fn refine(edit palette: [Color], samples: Samples) -> List<Group> {
 
 fn quantize(rgb: Rgb) -> Color {
   var color: Color = [0; 3]
-  for channel, value in rgb { color[channel] = u8((Int(value) * max_level + 127) / 255) }
+  for channel, value in rgb {
+    color[channel] = brightness(u8((Int(value) * max_level + 127) / 255))
+  }
+
   color
 }
 
@@ -110,8 +113,8 @@ pub inline fn distance(color: Color, rgb: Rgb) -> u32 {
   square(color[0], rgb[0]) + square(color[1], rgb[1]) + square(color[2], rgb[2])
 }
 
-inline fn square(level: Level, value: u8) -> u32 {
-  miss = u16(max(brightness(level), value) - min(brightness(level), value))
+inline fn square(a: u8, b: u8) -> u32 {
+  miss = u16(max(a, b) - min(a, b))
   u32(miss * miss)
 }
 

@@ -13,13 +13,13 @@ fn thumbnail_of(pixels: [u8]) -> Thumbnail {
 }
 
 test "one color is the photo's mean" {
-  expect choose(thumbnail_of([0, 255, 0, 255, 255, 0]), 1) == [[15, 31, 0]]
+  expect choose(thumbnail_of([0, 255, 0, 255, 255, 0]), 1) == [[123, 255, 0]]
 }
 
 test "a small product on a white background gets its own colors" {
   pixels = List.filled(3 * 97, u8(255)) + [255, 0, 0, 0, 0, 255, 0, 0, 0]
   expect choose(thumbnail_of(pixels), 4).sorted()
-    == [[0, 0, 0], [0, 0, 31], [31, 0, 0], [31, 31, 31]]
+    == [[0, 0, 0], [0, 0, 255], [255, 0, 0], [255, 255, 255]]
 }
 
 // With only two colors, both can go to the backdrop if the odd pixel is the first.
@@ -35,13 +35,13 @@ test "no pixel is overlooked, wherever it is in a thumbnail of any size" (
 }
 
 test "a palette can be larger than the photo needs" {
-  expect choose(thumbnail_of([255, 0, 0]), 128).has([31, 0, 0])
+  expect choose(thumbnail_of([255, 0, 0]), 128).has([255, 0, 0])
 }
 
 test "every color survives being quantized again" {
   for level in 0..=max_level {
     value = brightness(u8(level))
-    expect quantize([value; 3]) == [u8(level); 3]
+    expect quantize([value; 3]) == [value; 3]
   }
 }
 

@@ -12,8 +12,8 @@ pub type ShadeBits = Int where 0 <= it <= max_shade_bits
 
 pub data Grid { across: Cells, down: Cells }
 
-// Red, green and blue, in five bits each.
-pub type Color = [Level; 3]
+// Red, green and blue, as they're drawn.
+pub type Color = [u8; 3]
 
 // The origin is the top left corner. A shade is a position in the palette.
 pub data Point { x: Line, y: Line, shade: u8 }
@@ -22,6 +22,7 @@ pub data Picture { grid: Grid, shade_bits: ShadeBits, palette: List<Color>, poin
 
 pub spec fn Picture.is_valid(self) -> Bool {
   @palette.size == 1 << @shade_bits
+    and (every color in @palette { is_coarse(color) })
     and (every point in @points { point.shade < @palette.size })
     and @grid.is_spanned_by(@points)
 }
@@ -85,6 +86,18 @@ pub fn Point.squares(self) -> Int { Int(@x) * @x + Int(@y) * @y }
 // Stretches five bits over a byte, so that 0 is black and 31 is pure white.
 pub fn brightness(level: Level) -> u8 { level * 8 + level / 4 }
 
+// The top five bits, which undoes `brightness`.
+pub fn level_of(value: u8) -> Level { value / 8 }
+
+pub fn coarse_color(levels: [Level; 3]) -> Color {
+  [brightness(levels[0]), brightness(levels[1]), brightness(levels[2])]
+}
+
+// Whether five bits a channel can hold a color.
+pub fn is_coarse(color: Color) -> Bool {
+  color == coarse_color([level_of(color[0]), level_of(color[1]), level_of(color[2])])
+}
+
 // Where a point at this place is in the list, or would go.
 fn Picture.position_of(self, point: Point) -> Size {
   claim if is_in_reading_order(@points) { is_position(@points, point, result) }
@@ -121,7 +134,7 @@ pub fn Picture.allows(self, move: Move) -> Bool {
     :remove(point) => @allows_removing(point)
     :relocate(from, to) => @allows_removing(from) and @can_hold(to) and @is_free(to)
     :recolor(point) => @can_hold(point) and not @is_free(point)
-    :remix(shade, _) => shade < @palette.size
+    :remix(shade, color) => shade < @palette.size and is_coarse(color)
   }
 }
 

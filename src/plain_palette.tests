@@ -77,14 +77,17 @@ fn refine(edit palette: [Color], samples: [Rgb]) -> List<Group> {
 
 fn quantize(rgb: Rgb) -> Color {
   var color: Color = [0; 3]
-  for channel, value in rgb { color[channel] = u8((Int(value) * max_level + 127) / 255) }
+  for channel, value in rgb {
+    color[channel] = brightness(u8((Int(value) * max_level + 127) / 255))
+  }
+
   color
 }
 
 pub fn distance(color: Color, rgb: Rgb) -> Int {
   var total = 0
   for channel in 0..3 {
-    miss = Int(brightness(color[channel])) - rgb[channel]
+    miss = Int(color[channel]) - rgb[channel]
     total += miss * miss
   }
 

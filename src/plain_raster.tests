@@ -1,7 +1,7 @@
 // Drawing as it was before it was tuned: a row and a pixel at a time, in whole numbers.
 
 import ./mesh { Mesh }
-import ./picture { Color, Grid, Picture, Point, brightness }
+import ./picture { Color, Grid, Picture, Point }
 import ./triangle { Triangle, turn }
 
 pub fn first_row(grid: Grid, height: Int, line: Int) -> Int {
@@ -59,7 +59,7 @@ pub fn each_value(
   bottom = first_row(grid, height, max(triangle.b.y, triangle.c.y))
   for channel in 0..3 {
     (origin, per_column, per_row) =
-      ramp(grid, width, height, triangle, corner => Int(brightness(palette[corner.shade][channel])))
+      ramp(grid, width, height, triangle, corner => Int(palette[corner.shade][channel]))
     for row in first_row(grid, height, triangle.a.y)..bottom {
       (from, to) = span(grid, width, height, triangle, row)
       for at in from..to {

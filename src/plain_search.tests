@@ -2,7 +2,7 @@
 
 import random
 import ./draft { Draft }
-import ./picture { Level, Move, Point, brightness }
+import ./picture { Level, Move, Point, brightness, level_of }
 import ./plain_palette
 import ./start
 
@@ -87,11 +87,10 @@ fn random_point(draft: Draft, edit rng: random.Rng) -> Point {
 // A point in a few similar shades, and then one step away in each direction.
 fn variations(draft: Draft, point: Point) -> List<Point> {
   colors = draft.picture.palette
-  [red, green, blue] = colors[point.shade]
-  own = [brightness(red), brightness(green), brightness(blue)]
+  own = colors[point.shade]
   var shades = List<u8>()
   for shade, color in colors {
-    if color != [red, green, blue] { shades.push(u8(shade)) }
+    if color != own { shades.push(u8(shade)) }
   }
 
   shades.sort_by(shade => plain_palette.distance(colors[shade], own))
@@ -130,8 +129,8 @@ fn adjust_palette(edit draft: Draft) {
     for channel in 0..3 {
       for step in [1, -1] {
         var color = draft.picture.palette[shade]
-        while Level.of(color[channel] + step) is some(level) {
-          color[channel] = level
+        while Level.of(level_of(color[channel]) + step) is some(level) {
+          color[channel] = brightness(level)
           if not draft.try_move(:remix(u8(shade), color)) { break }
         }
       }

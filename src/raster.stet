@@ -8,7 +8,7 @@
 part proofs/spans, proofs/rounding
 
 import ./cover { Spot }
-import ./picture { Cells, Color, Grid, Level, Point, brightness, max_cells }
+import ./picture { Cells, Color, Grid, Point, max_cells }
 import ./triangle { Triangle, turn }
 
 // A blend's step is off by at most 2^-24 of a level. Over sides this long that adds up to an eighth
@@ -267,21 +267,21 @@ pub inline fn Canvas.blend(self, triangle: Triangle, palette: [Color]) -> [Ramp;
   ]
 }
 
-pub spec fn flat(level: Level) -> Ramp {
-  Ramp { origin: u32((Int(brightness(level)) << 24) + (1 << 23)), per_column: 0, per_row: 0 }
+pub spec fn flat(value: u8) -> Ramp {
+  Ramp { origin: u32((Int(value) << 24) + (1 << 23)), per_column: 0, per_row: 0 }
 }
 
 type Scale = Int where 0 <= it <= max_cells << 40
 data Scales { per_cell: Int where 0 <= it <= 1 << 40, per_column: Scale, per_row: Scale }
 
 // As a loop over the channels, this would become slow multiplications of 64-bit lanes.
-inline fn ramp(triangle: Triangle, scales: Scales, at_a: Level, at_b: Level, at_c: Level) -> Ramp {
+inline fn ramp(triangle: Triangle, scales: Scales, at_a: u8, at_b: u8, at_c: u8) -> Ramp {
   claim if at_b == at_a and at_c == at_a { result == flat(at_a) }
 
   Triangle { a, b, c } = triangle
-  base = Int(brightness(at_a))
-  rise_b = brightness(at_b) - base
-  rise_c = brightness(at_c) - base
+  base = Int(at_a)
+  rise_b = at_b - base
+  rise_c = at_c - base
   slope_x = rise_b * (Int(c.y) - a.y) - rise_c * (Int(b.y) - a.y)
   slope_y = rise_c * (Int(b.x) - a.x) - rise_b * (Int(c.x) - a.x)
   step_x = (slope_x * scales.per_column + (1 << 15)) >> 16

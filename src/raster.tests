@@ -1,6 +1,6 @@
 import ./mesh { Mesh }
 import ./paint
-import ./picture { Picture }
+import ./picture { Picture, brightness }
 import ./plain_raster
 import ./samples { Percent, SmallGrid, random_picture }
 
@@ -51,7 +51,7 @@ fn expect_true_blend(picture: Picture, width: Side, height: Side, tolerance: F64
         for channel in 0..3 {
           var exact = 0.0
           for index, corner in triangle.corners() {
-            level = brightness(picture.palette[corner.shade][channel])
+            level = picture.palette[corner.shade][channel]
             exact += F64(level) * F64(shares[index]) / F64(shares.sum())
           }
 

@@ -4,7 +4,7 @@ import random
 import ./decoder
 import ./format
 import ./photo { Photo }
-import ./picture { Color, Grid, Picture, ShadeBits }
+import ./picture { Color, Grid, Picture, ShadeBits, brightness }
 import ./thumbnail { Thumbnail, side_for }
 import ./triangle { Triangle }
 
@@ -19,7 +19,7 @@ pub fn random_picture(grid: Grid, shade_bits: ShadeBits, percent: Percent, seed:
     var color: Color = [0; 3]
 
     // Half of the levels are extremes, where a blend is likeliest to overflow.
-    for edit level in color { level = u8((rng.below(62) - 15).clamp(0, 31)) }
+    for edit value in color { value = brightness(u8((rng.below(62) - 15).clamp(0, 31))) }
     picture.palette.push(color)
   }
 

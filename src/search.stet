@@ -8,7 +8,7 @@ import ./draft { Draft }
 import ./format
 import ./moments { MomentTable }
 import ./palette
-import ./picture { Color, Level, Line, Move, Point, brightness }
+import ./picture { Color, Level, Line, Move, Point, brightness, level_of }
 import ./scout { Scout }
 import ./shortlist { Shortlist }
 import ./start
@@ -124,13 +124,11 @@ fn Search.random_place(edit self, draft: Draft) -> (Line, Line) {
 
 fn similar_shades(colors: [Color]) -> List<List<u8>> {
   List.filled_by(colors.size, own => {
-    [red, green, blue] = colors[own]
-    rgb = [brightness(red), brightness(green), brightness(blue)]
     var shades = List.filled_by(colors.size, shade => u8(shade))
 
     // A palette repeats its colors if the photo has few, and trying a repeat would change nothing.
     shades.retain(shade => colors[shade] != colors[own])
-    shades.sort_by(shade => palette.distance(colors[shade], rgb))
+    shades.sort_by(shade => palette.distance(colors[shade], colors[own]))
     copy shades.first_items(shades_tried)
   })
 }
@@ -203,7 +201,7 @@ fn Search.adjust_color(edit self, edit draft: Draft, shade: u8) {
 }
 
 fn stepped(take color: Color, channel: Channel, step: Int) -> Color? {
-  color[channel] = try Level.of(color[channel] + step)
+  color[channel] = brightness(try Level.of(level_of(color[channel]) + step))
   color
 }
 

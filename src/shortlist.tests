@@ -1,7 +1,7 @@
 import random
 import ./draft { Draft }
 import ./photo { Photo }
-import ./picture { Color, Grid, Move, Picture, Point }
+import ./picture { Color, Grid, Move, Picture, Point, coarse_color }
 import ./plain_raster
 import ./samples { Percent, SmallGrid, noisy_thumbnail, random_picture }
 import ./scout { Scout }
@@ -76,7 +76,7 @@ fn expect_true_shortlists(picture: Picture, thumbnail: Thumbnail, seed: u32) {
       }
     }
 
-    colors: List<Color> = [picture.palette[0], [u8(rng.below(32)), 0, 31]]
+    colors: List<Color> = [picture.palette[0], coarse_color([u8(rng.below(32)), 0, 31])]
     scout.list_remixes(draft.scorer, point.shade, colors, edit shortlist)
     for color in colors { moves.push(:remix(point.shade, color)) }
 
@@ -127,7 +127,7 @@ test "they are when the photo is the drawing itself" (
 
 test "they are for the largest errors, the thinnest triangles and the most neighbors" {
   var picture = random_picture(Grid { across: 63, down: 63 }, 1, 0, 1)
-  picture.palette = [[31, 31, 31], each([31, 31, 31], [0, 0, 0])]
+  picture.palette = [[255, 255, 255], each([255, 255, 255], [0, 0, 0])]
   if each(false, true) {
     picture = picture.after(:add(Point { x: 31, y: 31, shade: 0 }))
     for x in 1..63 {
@@ -142,14 +142,14 @@ test "they are for the largest errors, the thinnest triangles and the most neigh
 test "a move that plainly helps, or plainly doesn't, isn't drawn" {
   grid = Grid { across: 20, down: 20 }
   var picture = random_picture(grid, 1, 0, 1)
-  picture.palette = [[16, 16, 16], [0, 0, 0]]
+  picture.palette = [[132, 132, 132], [0, 0, 0]]
   for edit point in picture.points { point.shade = 0 }
   photo = Photo { pixels: [200, 200, 200], width: 1, height: 1, channels: 3 }
   draft = Draft.new(picture, Thumbnail.of(photo, [0, 0, 0], 60, 60), 100)
   var scout = Scout.new(MomentTable.new(grid, draft.scorer.thumbnail)), shortlist = Shortlist.new()
   point = Point { x: 7, y: 9, shade: 1 }
   scout.list_placings(draft.scorer, none, point, [point], edit shortlist)
-  scout.list_remixes(draft.scorer, 0, [[17, 16, 16]], edit shortlist)
+  scout.list_remixes(draft.scorer, 0, [[140, 132, 132]], edit shortlist)
   scout.estimate(edit shortlist)
   expect not shortlist.gains(0, draft.scorer) and shortlist.gains(1, draft.scorer)
   expect shortlist.entries.all(entry => entry.looked_at == 0)

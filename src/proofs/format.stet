@@ -23,7 +23,7 @@ spec fn header_code(header: Header) -> List<Bool> {
 }
 
 spec fn color_code(color: Color) -> List<Bool> {
-  bits_of(color[0], 5) + bits_of(color[1], 5) + bits_of(color[2], 5)
+  bits_of(level_of(color[0]), 5) + bits_of(level_of(color[1]), 5) + bits_of(level_of(color[2]), 5)
 }
 
 // The colors from this one on.

@@ -143,7 +143,7 @@ spec fn is_painted(
 
 proof fn flat_is_even(canvas: Canvas, ramps: [Ramp; 3], color: Color, at: Size) {
   require every channel in 0..3 { ramps[channel] == flat(color[channel]) }
-  claim byte_at(canvas, ramps, at) == if at % 4 < 3 { brightness(color[at % 4]) } else { 255 }
+  claim byte_at(canvas, ramps, at) == if at % 4 < 3 { color[at % 4] } else { 255 }
 }
 
 proof fn lowest_row(rows: u32, done: BandSize, size: BandSize) {
