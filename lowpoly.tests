@@ -25,7 +25,8 @@ test "a size that's out of range is refused" {
 }
 
 test "a string with any one character changed is refused, or draws a whole picture" {
-  text = format.write(random_picture(Grid { across: 9, down: 7 }, 2, 25, 1))
+  backdrop: [u8; 3]? = each(none, some([250, 247, 240]))
+  text = format.write(random_picture(Grid { across: 9, down: 7 }, 2, 25, 1, backdrop))
   var drawn = 0
   for at in 0..text.size {
     for c in alphabet.chars {
@@ -270,15 +271,27 @@ test "a stored string with a size still has that size, and draws the same pixels
   expect version_0.draw("BCBHwAAAKs", 31, 17) == draw(sized_corners, 31, 17)
 }
 
+// The same, with a backdrop of 250, 247 and 240 in place of the red.
+const sized_on_cream = "YAleAHBkIEfXv4AAFWA"
+
+test "a stored string with a backdrop still draws the same pixels" {
+  text = each("RCBH17-AABVg", sized_on_cream)
+  expect draw(text, 1, 1) == [250, 247, 240, 255]
+  expect draw(text, 3, 1) == [167, 165, 163, 255, 250, 247, 240, 255, 167, 165, 163, 255]
+  expect draw("QH17-A", 2, 1) == [250, 247, 240, 255, 250, 247, 240, 255]
+  expect size_of(sized_on_cream) == Dimensions { width: 1200, height: 900 }
+}
+
 fn damage(call: fn() fails Damaged | BadSize | BadInlineRequest) -> Damaged? {
   call() catch Damaged(reason) { return reason }
   none
 }
 
 test "every call refuses just the strings that drawing does, and for the same reason" {
-  for at in 0..=sized_corners.size {
+  text = each(sized_corners, sized_on_cream)
+  for at in 0..=text.size {
     for c in "{alphabet} ".chars {
-      changed = "{sized_corners[..at]}{c}{sized_corners[min(at + 1, sized_corners.size)..]}"
+      changed = "{text[..at]}{c}{text[min(at + 1, text.size)..]}"
       reason = damage(() => { _ = draw(changed, 3, 2) })
       expect damage(() => { _ = size_of(changed) }) == reason
       expect damage(() => { _ = inline_picture(changed, 128, shape_of(3, 2)) }) == reason

@@ -1,8 +1,8 @@
 // Turns a picture into a string, and back. Shops store these strings, so any change to what one
 // means needs a new version number. The bits are:
 //
-//   3          the version, which is 1 if the string holds the photo's size, and otherwise 0
-//   20, 20     in version 1 only, the photo's width and height, each less one
+//   3          the version: 1 if the string holds the photo's size, plus 2 if it has a backdrop
+//   20, 20     with a size only, the photo's width and height, each less one
 //   3          s, the number of bits in a shade
 //   6, 6       the grid's cells across and down, each from 1 to 63
 //   3          g, the number of low bits in a gap
@@ -16,23 +16,28 @@
 //   g          the rest of the gap
 //   s          its shade
 //
+// A backdrop is the palette's first color, and has eight bits a channel. If it's the only color,
+// the grid is one cell and isn't written.
+//
 // There's no checksum, so a changed character may give another picture.
 
 part proofs/format
 
 import ./bits { Reader, Width, Writer, bits_of, spells, unary }
 import ./picture {
-  Cells, Color, Grid, Picture, Point, ShadeBits, coarse_color, is_coarse, is_in_reading_order,
-  level_of, max_cells,
+  Cells, Color, Grid, Picture, Point, ShadeBits, are_storable, coarse_color, has_own_grid,
+  is_backdrop, is_coarse, is_in_reading_order, one_cell, level_of, max_cells,
 }
 import ./raster { Side }
 
 // The most characters that the photo's size adds to a string.
 pub const size_length = size_bits.ceil_div(6)
 
-const header_bits = 21  // Without the photo's size.
+const header_bits = 9  // Without the photo's size or the grid.
+const grid_bits = 12
 const size_bits = 40
 const color_bits = 15
+const backdrop_bits = 24
 const max_places = (max_cells + 1) * (max_cells + 1)
 
 type GapBits = Int where 0 <= it <= 7
@@ -42,7 +47,13 @@ pub data Shape { width: Side, height: Side }
 // What a string holds.
 pub data Contents { picture: Picture, photo_size: Shape? }
 
-data Header { photo_size: Shape?, grid: Grid, shade_bits: ShadeBits, gap_bits: GapBits }
+data Header {
+  photo_size: Shape?,
+  has_backdrop: Bool,
+  grid: Grid,
+  shade_bits: ShadeBits,
+  gap_bits: GapBits,
+}
 
 // Why a string was refused.
 pub type Damaged =
@@ -72,12 +83,22 @@ pub fn length_of(picture: Picture) -> Size {
 
   gaps = gaps_in(picture)
   point_bits = picture.shade_bits * picture.points.size + gaps_size(gaps, best_gap_bits(gaps))
-  (header_bits + color_bits * picture.palette.size + point_bits).ceil_div(6)
+  (bits_before_points(picture) + point_bits).ceil_div(6)
+}
+
+fn bits_before_points(picture: Picture) -> Size {
+  proved require picture.is_valid()
+
+  header_bits
+    + grid_bits * Int(has_own_grid(picture.shade_bits, picture.has_backdrop))
+    + color_bits * picture.palette.size
+    + (backdrop_bits - color_bits) * Int(picture.has_backdrop)
 }
 
 // Colors and shades don't change a string's length.
 pub proof fn same_places_same_length(a: Picture, b: Picture) {
   require a.is_valid(), b.is_valid(), a.grid == b.grid, a.shade_bits == b.shade_bits
+  require a.has_backdrop == b.has_backdrop
   require a.points.size == b.points.size, every at, point in a.points { point.is_at(b.points[at]) }
   claim length_of(a) == length_of(b)
 
@@ -90,8 +111,7 @@ pub fn may_fit_another(picture: Picture, max_length: Int) -> Bool {
   proved require picture.is_valid()
 
   gaps = gaps_in(picture)
-  fixed_bits =
-    header_bits + color_bits * picture.palette.size + picture.shade_bits * (picture.points.size + 1)
+  fixed_bits = bits_before_points(picture) + picture.shade_bits * (picture.points.size + 1)
   for gap_bits in 0..=7 {
     if (fixed_bits + gaps_size(gaps, gap_bits) + gap_bits).ceil_div(6) <= max_length { return true }
   }
@@ -109,6 +129,7 @@ pub fn write(picture: Picture, photo_size: Shape? = none) -> Text {
   gaps = gaps_in(picture)
   header = Header {
     photo_size,
+    has_backdrop: picture.has_backdrop,
     grid: picture.grid,
     shade_bits: picture.shade_bits,
     gap_bits: best_gap_bits(gaps),
@@ -116,7 +137,7 @@ pub fn write(picture: Picture, photo_size: Shape? = none) -> Text {
 
   var writer = Writer.new()
   write_header(edit writer, header)
-  write_palette(edit writer, picture.palette)
+  write_palette(edit writer, picture.palette, picture.has_backdrop)
   write_points(edit writer, header, picture.points, gaps)
   prove writer.bits == Written { picture, photo_size, gap_bits: header.gap_bits }.code()
   writer.text()
@@ -125,15 +146,18 @@ pub fn write(picture: Picture, photo_size: Shape? = none) -> Text {
 fn write_header(edit writer: Writer, header: Header) {
   claim writer.bits == old writer.bits + header_code(header)
 
-  writer.put(Int(header.photo_size is not none), 3)
+  writer.put(2 * Int(header.has_backdrop) + Int(header.photo_size is not none), 3)
   if header.photo_size is some(size) {
     write_side(edit writer, size.width)
     write_side(edit writer, size.height)
   }
 
   writer.put(header.shade_bits, 3)
-  writer.put(header.grid.across, 6)
-  writer.put(header.grid.down, 6)
+  if has_own_grid(header.shade_bits, header.has_backdrop) {
+    writer.put(header.grid.across, 6)
+    writer.put(header.grid.down, 6)
+  }
+
   writer.put(header.gap_bits, 3)
 }
 
@@ -146,14 +170,24 @@ fn write_side(edit writer: Writer, side: Side) {
   writer.put((side - 1) % 256, 8)
 }
 
-fn write_palette(edit writer: Writer, palette: [Color]) {
-  claim writer.size() == (old writer).size() + color_bits * palette.size
-  claim writer.bits == old writer.bits + palette_code(palette, 0)
+fn write_palette(edit writer: Writer, palette: [Color], has_backdrop: Bool) {
+  claim writer.size()
+    == (old writer).size()
+      + color_bits * palette.size
+      + (backdrop_bits - color_bits) * Int(has_backdrop and palette.size > 0)
+  claim writer.bits == old writer.bits + palette_code(palette, has_backdrop, 0)
 
-  for [red, green, blue] in palette {
-    writer.put(level_of(red), 5)
-    writer.put(level_of(green), 5)
-    writer.put(level_of(blue), 5)
+  for shade, color in palette {
+    write_color(edit writer, color, is_backdrop(shade, has_backdrop))
+  }
+}
+
+fn write_color(edit writer: Writer, color: Color, is_exact: Bool) {
+  claim writer.size() == (old writer).size() + if is_exact { backdrop_bits } else { color_bits }
+  claim writer.bits == old writer.bits + color_code(color, is_exact)
+
+  for value in color {
+    if is_exact { writer.put(value, 8) } else { writer.put(level_of(value), 5) }
   }
 }
 
@@ -243,13 +277,14 @@ pub fn read(text: [u8]) -> Contents fails Damaged {
   var reader = Reader.new(text) catch e { fail Damaged.bad_character(e.at) }
   header = read_header(edit reader)
   prove every written: Written {
-    if spells(text, written.code()) {
+    if written.picture.is_valid() and spells(text, written.code()) {
       header == written.header()
-        and reader.unread() == palette_code(written.picture.palette, 0) + written.tail()
+        and reader.unread()
+          == palette_code(written.picture.palette, header.has_backdrop, 0) + written.tail()
     }
   }
 
-  palette = read_palette(edit reader, header.shade_bits)
+  palette = read_palette(edit reader, header)
   prove every written: Written {
     if written.picture.is_valid() and spells(text, written.code()) {
       palette == written.picture.palette and reader.unread() == written.tail()
@@ -266,46 +301,65 @@ pub fn read(text: [u8]) -> Contents fails Damaged {
   }
 
   if not reader.is_finished() { fail :trailing_data }
-  picture = Picture { grid: header.grid, shade_bits: header.shade_bits, palette, points }
+  picture = Picture {
+    grid: header.grid,
+    shade_bits: header.shade_bits,
+    palette,
+    points,
+    has_backdrop: header.has_backdrop,
+  }
+
   Contents { picture, photo_size: header.photo_size }
 }
 
 inline fn read_header(edit reader: Reader) -> Header fails Damaged {
+  claim if succeeds { result.is_storable() }
   claim every header: Header {
-    if header_code(header).is_prefix_of((old reader).unread()) {
+    if header.is_storable() and header_code(header).is_prefix_of((old reader).unread()) {
       succeeds
         and result == header
         and (old reader).unread() == header_code(header) + reader.unread()
     }
   }
 
-  photo_size = read_photo_size(edit reader)
+  (photo_size, has_backdrop) = read_version(edit reader)
   shade_bits = Int(field(edit reader, 3))
-  across = Cells.of(field(edit reader, 6)) else fail :bad_grid
-  down = Cells.of(field(edit reader, 6)) else fail :bad_grid
-  Header {
-    photo_size,
-    grid: Grid { across, down },
-    shade_bits,
-    gap_bits: Int(field(edit reader, 3)),
-  }
+  grid = if has_own_grid(shade_bits, has_backdrop) { read_grid(edit reader) } else { one_cell }
+  Header { photo_size, has_backdrop, grid, shade_bits, gap_bits: Int(field(edit reader, 3)) }
 }
 
-// Reads the version too, since that says whether a size follows.
-inline fn read_photo_size(edit reader: Reader) -> Shape? fails Damaged {
+// Returns the photo's size, if one follows the version, and whether there's a backdrop.
+inline fn read_version(edit reader: Reader) -> (Shape?, Bool) fails Damaged {
   claim every size: Shape? {
-    if photo_size_code(size).is_prefix_of((old reader).unread()) {
-      succeeds
-        and result == size
-        and (old reader).unread() == photo_size_code(size) + reader.unread()
+    every has_backdrop: Bool {
+      if version_code(size, has_backdrop).is_prefix_of((old reader).unread()) {
+        succeeds
+          and result == (size, has_backdrop)
+          and (old reader).unread() == version_code(size, has_backdrop) + reader.unread()
+      }
     }
   }
 
-  match field(edit reader, 3) {
-    0 => none
-    1 => Shape { width: read_side(edit reader), height: read_side(edit reader) }
+  version = field(edit reader, 3)
+  photo_size: Shape? = match version {
+    0 | 2 => none
+    1 | 3 => Shape { width: read_side(edit reader), height: read_side(edit reader) }
     else => fail :unknown_version
   }
+
+  (photo_size, version >= 2)
+}
+
+inline fn read_grid(edit reader: Reader) -> Grid fails Damaged {
+  claim every grid: Grid {
+    if grid_code(grid).is_prefix_of((old reader).unread()) {
+      succeeds and result == grid and (old reader).unread() == grid_code(grid) + reader.unread()
+    }
+  }
+
+  across = Cells.of(field(edit reader, 6)) else fail :bad_grid
+  down = Cells.of(field(edit reader, 6)) else fail :bad_grid
+  Grid { across, down }
 }
 
 inline fn read_side(edit reader: Reader) -> Side fails Damaged {
@@ -320,41 +374,51 @@ inline fn read_side(edit reader: Reader) -> Side fails Damaged {
   65_536 * high + 256 * middle + field(edit reader, 8) + 1
 }
 
-inline fn read_palette(edit reader: Reader, shade_bits: ShadeBits) -> List<Color> fails Damaged {
+inline fn read_palette(edit reader: Reader, header: Header) -> List<Color> fails Damaged {
   spec all = (old reader).unread()
-  claim if succeeds { result.size == 1 << shade_bits }
+  claim if succeeds { header.can_have(result) }
   claim every palette: List<Color> {
-    if palette.size == 1 << shade_bits and palette_code(palette, 0).is_prefix_of(all) {
-      succeeds and result == palette and all == palette_code(palette, 0) + reader.unread()
+    if header.can_have(palette)
+        and palette_code(palette, header.has_backdrop, 0).is_prefix_of(all) {
+      succeeds
+        and result == palette
+        and all == palette_code(palette, header.has_backdrop, 0) + reader.unread()
     }
   }
 
+  has_backdrop = header.has_backdrop
   var found = List<Color>()
-  for index in 0..1 << shade_bits {
+  for shade in 0..1 << header.shade_bits {
+    invariant found.size == shade and are_storable(found, has_backdrop)
     invariant every palette: List<Color> {
-      if palette.size == 1 << shade_bits and palette_code(palette, 0).is_prefix_of(all) {
-        found == palette[..index]
-          and reader.unread() == palette_code(palette, index) + all[palette_code(palette, 0).size..]
+      if header.can_have(palette) and palette_code(palette, has_backdrop, 0).is_prefix_of(all) {
+        found == palette[..shade]
+          and reader.unread()
+            == palette_code(palette, has_backdrop, shade)
+              + all[palette_code(palette, has_backdrop, 0).size..]
       }
     }
 
-    found.push(read_color(edit reader))
+    found.push(read_color(edit reader, is_backdrop(shade, has_backdrop)))
   }
 
   found
 }
 
-inline fn read_color(edit reader: Reader) -> Color fails Damaged {
-  claim if succeeds { is_coarse(result) }
+inline fn read_color(edit reader: Reader, is_exact: Bool) -> Color fails Damaged {
+  spec all = (old reader).unread()
+  claim if succeeds { is_exact or is_coarse(result) }
   claim every color: Color {
-    if is_coarse(color) and color_code(color).is_prefix_of((old reader).unread()) {
-      succeeds and result == color and (old reader).unread() == color_code(color) + reader.unread()
+    if (is_exact or is_coarse(color)) and color_code(color, is_exact).is_prefix_of(all) {
+      succeeds and result == color and all == color_code(color, is_exact) + reader.unread()
     }
   }
 
-  red = field(edit reader, 5)
-  green = field(edit reader, 5)
-  coarse_color([red, green, field(edit reader, 5)])
+  if is_exact {
+    return [field(edit reader, 8), field(edit reader, 8), field(edit reader, 8)]
+  }
+
+  coarse_color([field(edit reader, 5), field(edit reader, 5), field(edit reader, 5)])
 }
 
 inline fn read_points(edit reader: Reader, header: Header) -> List<Point> fails Damaged {

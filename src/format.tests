@@ -21,6 +21,23 @@ test "the format, worked by hand" {
   photo_size = Shape { width: 1200, height: 900 }
   expect write(picture, photo_size) == "IAleAHBkIEfAAAAqw"
   expect read("IAleAHBkIEfAAAAqw") == Contents { picture, photo_size }
+
+  // Header   010 001 000010 000001 000, or 011 and then the size
+  // Palette  11111010 11110111 11110000, 00000 00000 00001
+  on_cream = Picture { ..picture, palette: [[250, 247, 240], [0, 0, 8]], has_backdrop: true }
+  expect write(on_cream) == "RCBH17-AABVg"
+  expect read("RCBH17-AABVg") == Contents { picture: on_cream, photo_size: none }
+  expect write(on_cream, photo_size) == "YAleAHBkIEfXv4AAFWA"
+  expect read("YAleAHBkIEfXv4AAFWA") == Contents { picture: on_cream, photo_size }
+}
+
+// Header   010 000 000
+// Palette  11111010 11110111 11110000
+// Points   0, 0, 0
+test "a backdrop by itself has no grid" {
+  picture = random_picture(one_cell, 0, 0, 1, [250, 247, 240])
+  expect write(picture) == "QH17-A"
+  expect read("QH17-A") == Contents { picture, photo_size: none }
 }
 
 test "a picture reads back as it was written" (
@@ -29,8 +46,10 @@ test "a picture reads back as it was written" (
   percent: Percent,
   seed: u32,
   photo_size: Shape?,
+  backdrop: Color?,
 ) {
-  picture = random_picture(grid, shade_bits, percent, seed)
+  picture = random_picture(grid, shade_bits, percent, seed, backdrop)
+  expect write(picture).size == length_of(picture)
   expect read(write(picture, photo_size)) == Contents { picture, photo_size }
 }
 
@@ -41,13 +60,15 @@ test "the largest grid reads back, both empty and full" {
 
 test "a string that's cut short anywhere is refused" {
   photo_size: Shape? = each(none, Shape { width: 1200, height: 900 })
-  text = write(random_picture(Grid { across: 12, down: 9 }, 3, 20, 1), photo_size)
+  backdrop: Color? = each(none, some([250, 247, 240]))
+  text =
+    write(random_picture(Grid { across: 12, down: 9 }, each(0, 3), 20, 1, backdrop), photo_size)
   for size in 0..text.size { expect read(text[..size]) fails :truncated }
 }
 
 test "a refusal says what's wrong" {
   expect read("BCB HwAAAKs") fails :bad_character(3)
-  expect read("{each("R", "Z", "h", "p", "x", "5")}CBHwAAAKs") fails :unknown_version  // 2 to 7.
+  expect read("{each("h", "p", "x", "5")}CBHwAAAKs") fails :unknown_version  // 4 to 7.
   expect read("BCBHwAAAKsA") fails :trailing_data
   expect read("BABHwAAAKs") fails :bad_grid  // There are no cells across.
   expect read("BCBHwAAAL_") fails :bad_grid  // The first gap runs past the end.
@@ -65,10 +86,11 @@ test "a string that's said to be full has no room for a point anywhere" (
   shade_bits: ShadeBits,
   percent: Percent,
   seed: u32,
+  backdrop: Color?,
 ) {
-  picture = random_picture(grid, shade_bits, percent, seed)
-  for place in 0..grid.places() {
-    point = grid.point_at(place, 0)
+  picture = random_picture(grid, shade_bits, percent, seed, backdrop)
+  for place in 0..picture.grid.places() {
+    point = picture.grid.point_at(place, 0)
     if picture.is_free(point) {
       expect may_fit_another(picture, write(picture.after(:add(point))).size)
     }

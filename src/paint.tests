@@ -1,5 +1,5 @@
 import ./decoder
-import ./picture { Grid, Picture }
+import ./picture { Color, Grid, Picture }
 import ./plain_raster
 import ./raster { Side }
 import ./samples { Percent, random_picture }
@@ -16,8 +16,9 @@ test "a drawing has the plain version's pixels" (
   seed: u32,
   width: SmallSide,
   height: SmallSide,
+  backdrop: Color?,
 ) {
-  expect_plain_drawing(random_picture(grid, seed % 4, percent / 10, seed), width, height)
+  expect_plain_drawing(random_picture(grid, seed % 4, percent / 10, seed, backdrop), width, height)
 }
 
 test "so does one that's large enough to be painted in strips" {

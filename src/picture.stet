@@ -18,13 +18,34 @@ pub type Color = [u8; 3]
 // The origin is the top left corner. A shade is a position in the palette.
 pub data Point { x: Line, y: Line, shade: u8 }
 
-pub data Picture { grid: Grid, shade_bits: ShadeBits, palette: List<Color>, points: List<Point> }
+// With a backdrop, shade 0 is the shop's background, which may be any color. The rest are coarse.
+pub data Picture {
+  grid: Grid,
+  shade_bits: ShadeBits,
+  palette: List<Color>,
+  points: List<Point>,
+  has_backdrop: Bool = false,
+}
+
+pub const one_cell = Grid { across: 1, down: 1 }
 
 pub spec fn Picture.is_valid(self) -> Bool {
   @palette.size == 1 << @shade_bits
-    and (every color in @palette { is_coarse(color) })
+    and are_storable(@palette, @has_backdrop)
+    and (has_own_grid(@shade_bits, @has_backdrop) or @grid == one_cell)
     and (every point in @points { point.shade < @palette.size })
     and @grid.is_spanned_by(@points)
+}
+
+pub spec fn are_storable(palette: [Color], has_backdrop: Bool) -> Bool {
+  every shade, color in palette { is_backdrop(shade, has_backdrop) or is_coarse(color) }
+}
+
+pub fn is_backdrop(shade: Int, has_backdrop: Bool) -> Bool { has_backdrop and shade == 0 }
+
+// A backdrop by itself needs no grid, and the shortest strings have no room for both.
+pub fn has_own_grid(shade_bits: ShadeBits, has_backdrop: Bool) -> Bool {
+  shade_bits > 0 or not has_backdrop
 }
 
 // The points are in reading order, each at a place of its own, and include the grid's four corners.
@@ -127,14 +148,15 @@ pub type Move =
   | recolor(Point)          // The point that's at this place gets this shade.
   | remix(u8, Color)        // This shade gets this color.
 
-// Whether a move would leave the picture valid.
+// Whether a move would leave the picture valid, and its backdrop's color as it is.
 pub fn Picture.allows(self, move: Move) -> Bool {
   match move {
     :add(point) => @can_hold(point) and @is_free(point)
     :remove(point) => @allows_removing(point)
     :relocate(from, to) => @allows_removing(from) and @can_hold(to) and @is_free(to)
     :recolor(point) => @can_hold(point) and not @is_free(point)
-    :remix(shade, color) => shade < @palette.size and is_coarse(color)
+    :remix(shade, color) =>
+      shade < @palette.size and not is_backdrop(shade, @has_backdrop) and is_coarse(color)
   }
 }
 

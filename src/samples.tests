@@ -4,7 +4,7 @@ import random
 import ./decoder
 import ./format
 import ./photo { Photo }
-import ./picture { Color, Grid, Picture, ShadeBits, brightness }
+import ./picture { Color, Grid, Picture, ShadeBits, brightness, has_own_grid, one_cell }
 import ./thumbnail { Thumbnail, side_for }
 import ./triangle { Triangle }
 
@@ -12,9 +12,17 @@ pub type Percent = Int where 0 <= it <= 100
 pub type SmallGrid = Grid where it.across <= 6 and it.down <= 6
 
 // Each place has a point with a chance of `percent` in 100, so ties on a circle are common.
-pub fn random_picture(grid: Grid, shade_bits: ShadeBits, percent: Percent, seed: u32) -> Picture {
+pub fn random_picture(
+  wanted: Grid,
+  shade_bits: ShadeBits,
+  percent: Percent,
+  seed: u32,
+  backdrop: Color? = none,
+) -> Picture {
   var rng = random.new(seed)
-  var picture = Picture { grid, shade_bits, palette: [], points: [] }
+  has_backdrop = backdrop is not none
+  grid = if has_own_grid(shade_bits, has_backdrop) { wanted } else { one_cell }
+  var picture = Picture { grid, shade_bits, palette: [], points: [], has_backdrop }
   for _ in 0..1 << shade_bits {
     var color: Color = [0; 3]
 
@@ -23,6 +31,7 @@ pub fn random_picture(grid: Grid, shade_bits: ShadeBits, percent: Percent, seed:
     picture.palette.push(color)
   }
 
+  if backdrop is some(color) { picture.palette[0] = color }
   for place in 0..grid.places() {
     point = grid.point_at(place, u8(rng.below(1 << shade_bits)))
     if grid.is_corner(point) or rng.below(100) < percent { picture.points.push(point) }

@@ -9,33 +9,43 @@ spec fn side_code(side: Side) -> List<Bool> {
 }
 
 // The version, and the size if there is one.
-spec fn photo_size_code(photo_size: Shape?) -> List<Bool> {
-  size = photo_size else return bits_of(0, 3)
-  bits_of(1, 3) + side_code(size.width) + side_code(size.height)
+spec fn version_code(photo_size: Shape?, has_backdrop: Bool) -> List<Bool> {
+  size = photo_size else return bits_of(if has_backdrop { 2 } else { 0 }, 3)
+  bits_of(if has_backdrop { 3 } else { 1 }, 3) + side_code(size.width) + side_code(size.height)
+}
+
+spec fn grid_code(grid: Grid) -> List<Bool> {
+  bits_of(u64(grid.across), 6) + bits_of(u64(grid.down), 6)
 }
 
 spec fn header_code(header: Header) -> List<Bool> {
-  photo_size_code(header.photo_size)
+  version_code(header.photo_size, header.has_backdrop)
     + bits_of(u64(header.shade_bits), 3)
-    + bits_of(u64(header.grid.across), 6)
-    + bits_of(u64(header.grid.down), 6)
+    + (if has_own_grid(header.shade_bits, header.has_backdrop) {
+      grid_code(header.grid)
+    } else {
+      []
+    })
     + bits_of(u64(header.gap_bits), 3)
 }
 
-spec fn color_code(color: Color) -> List<Bool> {
-  bits_of(level_of(color[0]), 5) + bits_of(level_of(color[1]), 5) + bits_of(level_of(color[2]), 5)
+spec fn color_code(color: Color, is_exact: Bool) -> List<Bool> {
+  [red, green, blue] = color
+  if is_exact {
+    return bits_of(red, 8) + bits_of(green, 8) + bits_of(blue, 8)
+  }
+
+  bits_of(level_of(red), 5) + bits_of(level_of(green), 5) + bits_of(level_of(blue), 5)
 }
 
 // The colors from this one on.
-spec fn palette_code(palette: [Color], from: Int) -> List<Bool> {
+spec fn palette_code(palette: [Color], has_backdrop: Bool, from: Int) -> List<Bool> {
   require from >= 0
   decreases palette.size - from
 
-  if from >= palette.size {
-    []
-  } else {
-    color_code(palette[from]) + palette_code(palette, from + 1)
-  }
+  if from >= palette.size { return [] }
+  color_code(palette[from], has_backdrop and from == 0)
+    + palette_code(palette, has_backdrop, from + 1)
 }
 
 spec fn gap_code(gap: u16, gap_bits: GapBits) -> List<Bool> {
@@ -72,6 +82,7 @@ data Written { picture: Picture, photo_size: Shape?, gap_bits: GapBits }
 spec fn Written.header(self) -> Header {
   Header {
     photo_size: @photo_size,
+    has_backdrop: @picture.has_backdrop,
     grid: @picture.grid,
     shade_bits: @picture.shade_bits,
     gap_bits: @gap_bits,
@@ -80,7 +91,7 @@ spec fn Written.header(self) -> Header {
 
 spec fn Written.code(self) -> List<Bool> {
   header_code(@header())
-    + palette_code(@picture.palette, 0)
+    + palette_code(@picture.palette, @picture.has_backdrop, 0)
     + all_points_code(@header(), @picture.points)
 }
 
@@ -94,6 +105,14 @@ spec fn is_just(unread: [Bool], code: [Bool]) -> Bool {
   code.is_prefix_of(unread)
     and unread.size < code.size + 6
     and every at in code.size..unread.size { not unread[at] }
+}
+
+spec fn Header.is_storable(self) -> Bool {
+  has_own_grid(@shade_bits, @has_backdrop) or @grid == one_cell
+}
+
+spec fn Header.can_have(self, palette: [Color]) -> Bool {
+  palette.size == 1 << @shade_bits and are_storable(palette, @has_backdrop)
 }
 
 spec fn Header.can_hold(self, points: [Point]) -> Bool {
