@@ -19,7 +19,13 @@ fn main() -> u8 {
   var rng = random.new(1)
   for _ in 0..1500 {
     grid = Grid { across: random_side(edit rng), down: random_side(edit rng) }
-    palette = List.filled_by(3, _ => random_color(edit rng))
+    var palette = List.filled_by(3, _ => random_color(edit rng))
+
+    // The first color may be a backdrop.
+    if rng.chance(0.5) {
+      for edit value in palette[0] { value = u8(rng.below(256)) }
+    }
+
     triangles = List.filled_by(lanes, _ => random_triangle(grid, edit rng))
     for look in Look.all {
       thumbnail = thumbnail_for(look, grid, triangles[0], palette, edit rng)
@@ -56,7 +62,7 @@ fn first_out_of_bounds(
     }
   }
 
-  found = bounds.of(table.across, table.down, corners, sums)
+  found = bounds.of(table.across, table.down, corners, palette[0], sums)
   canvas = Canvas.new(grid, thumbnail.width, thumbnail.height)
   for k, triangle in triangles {
     error = F64(thumbnail.error_in(canvas, triangle, palette))

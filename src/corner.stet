@@ -5,8 +5,11 @@ import ./picture { Color, Level, Line, Point, coarse_color, level_of }
 import ./triangle { Triangle }
 
 // The point's rank is in the high half, and its red, green and blue levels are in the low 15
-// bits.
+// bits. Shade 0 may be a backdrop, which those can't hold. So it has a mark in their place, and its
+// color is passed beside the corners, as `first`.
 pub type Corner = u32
+
+pub const first_shade: u32 = 1 << 15
 
 // The corners go clockwise, and may start anywhere.
 pub type Face = [Corner; 3]
@@ -19,9 +22,11 @@ pub inline fn edge(from: Corner, to: Corner) -> Edge { (from & 0xffff_0000) | (t
 pub type Rank = Int where 0 <= it < 4096
 
 pub inline fn of(point: Point, palette: [Color]) -> Corner {
-  painted(u32(point.rank()) << 16, palette[point.shade])
+  place = u32(point.rank()) << 16
+  if point.shade == 0 { place | first_shade } else { painted(place, palette[point.shade]) }
 }
 
+// The color has to be coarse.
 pub inline fn painted(corner: Corner, color: Color) -> Corner {
   (red, green, blue) = (level_of(color[0]), level_of(color[1]), level_of(color[2]))
   (corner & 0xffff_0000) | u32(red) | (u32(green) << 5) | (u32(blue) << 10)
@@ -46,14 +51,16 @@ pub inline fn point_of(corner: Corner, shade: u8 = 0) -> Point {
   Point { x: x_of(corner), y: y_of(corner), shade }
 }
 
-// A face as a triangle, with a palette of its three colors.
-pub inline fn unpack(face: Face) -> (Triangle, [Color; 3]) {
-  (
-    Triangle.of(point_of(face[0], 0), point_of(face[1], 1), point_of(face[2], 2)),
-    [color_of(face[0]), color_of(face[1]), color_of(face[2])],
-  )
+// Its shades are positions in the face's `palette_of`.
+pub inline fn triangle_of(face: Face) -> Triangle {
+  Triangle.of(point_of(face[0], 0), point_of(face[1], 1), point_of(face[2], 2))
 }
 
-inline fn color_of(corner: Corner) -> Color {
+pub inline fn palette_of(face: Face, first: Color) -> [Color; 3] {
+  [color_of(face[0], first), color_of(face[1], first), color_of(face[2], first)]
+}
+
+inline fn color_of(corner: Corner, first: Color) -> Color {
+  if corner & first_shade != 0 { return first }
   coarse_color([level_in(corner, 0), level_in(corner, 1), level_in(corner, 2)])
 }

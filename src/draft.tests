@@ -1,5 +1,5 @@
 import random
-import ./picture { Point, coarse_color }
+import ./picture { Color, Point, coarse_color }
 import ./samples { Percent, SmallGrid, noise, random_picture }
 import ./photo { Photo }
 
@@ -23,10 +23,11 @@ test "a move is kept exactly when the decoded string gets closer, and still fits
   grid: SmallGrid,
   percent: Percent,
   seed: u32,
+  backdrop: Color?,
 ) {
   photo = Photo { pixels: noise(3 * 5 * 4, seed), width: 5, height: 4, channels: 3 }
   thumbnail = Thumbnail.of(photo, [0, 0, 0], 19, 12)
-  start = random_picture(grid, 2, percent, seed)
+  start = random_picture(grid, 2, percent, seed, backdrop)
   max_length = format.write(start).size + 1
   var draft = Draft.new(start, thumbnail, max_length), rng = random.new(seed)
   for _ in 0..30 {
@@ -77,4 +78,11 @@ test "a color that a string can't hold isn't kept, however close it is" {
   var draft = Draft.new(start, Thumbnail.of(photo, [0, 0, 0], 8, 8), 100)
   expect not draft.try_move(:remix(0, [243, 243, 243]))
   expect draft.try_move(:remix(0, [247, 247, 247]))
+}
+
+test "a backdrop keeps its color, even if another would be closer" {
+  photo = Photo { pixels: [0, 0, 0], width: 1, height: 1, channels: 3 }
+  start = random_picture(picture.one_cell, 0, 0, 1, [243, 243, 243])
+  var draft = Draft.new(start, Thumbnail.of(photo, [0, 0, 0], 8, 8), 100)
+  expect not draft.try_move(:remix(0, [0, 0, 0]))
 }

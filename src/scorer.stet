@@ -38,8 +38,7 @@ pub fn Scorer.new(picture: Picture, take thumbnail: Thumbnail) -> Scorer {
 
 // Draws one triangle, which needn't be in the mesh.
 pub fn Scorer.error_of(self, face: Face) -> Int {
-  (triangle, colors) = corner.unpack(face)
-  @thumbnail.error_in(@canvas, triangle, colors)
+  @thumbnail.error_in(@canvas, corner.triangle_of(face), corner.palette_of(face, @palette[0]))
 }
 
 // How much a move would lower the error, if that's more than `to_beat`. It stops drawing as soon as

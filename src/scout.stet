@@ -47,9 +47,9 @@ data Side { edge: Edge, lanes: Lanes, from: Corner, to: Corner }
 pub fn Scout.new(take table: MomentTable) -> Scout { Scout { sums: EdgeSums.new(table) } }
 
 // Gives bounds to the moves that were listed since the last call, which share one shortlist.
-pub fn Scout.estimate(edit self, edit shortlist: Shortlist) {
+pub fn Scout.estimate(edit self, scorer: Scorer, edit shortlist: Shortlist) {
   @sums.finish_batch()
-  shortlist.estimate(@sums)
+  shortlist.estimate(@sums, scorer.palette[0])
 }
 
 // Asks for the edges of a triangle.
@@ -125,7 +125,7 @@ inline fn Places.displacing(self, face: Face, circle: Circle) -> Lanes {
   var tied = u32(masks.bitmask_x16(k => powers[k] == 0)) & @all
   while tied != 0 {
     lane = tied.trailing_zeros()
-    inside |= u32(corner.unpack(face).0.loses_tie_to(@targets[lane])) << lane
+    inside |= u32(corner.triangle_of(face).loses_tie_to(@targets[lane])) << lane
     tied &= tied - 1
   }
 

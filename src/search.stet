@@ -8,7 +8,7 @@ import ./draft { Draft }
 import ./format
 import ./moments { MomentTable }
 import ./palette
-import ./picture { Color, Level, Line, Move, Point, brightness, level_of }
+import ./picture { Color, Level, Line, Move, Point, brightness, is_backdrop, level_of }
 import ./scout { Scout }
 import ./shortlist { Shortlist }
 import ./start
@@ -86,7 +86,7 @@ fn Search.find_new_point(edit self, draft: Draft) -> Size? {
     @scout.list_placings(draft.scorer, none, point, [point], edit @shortlist)
   }
 
-  @scout.estimate(edit @shortlist)
+  @scout.estimate(draft.scorer, edit @shortlist)
   rough = @targets[try @shortlist.take_best(draft.scorer)]
   @targets.clear()
   @targets.push(rough)
@@ -98,7 +98,7 @@ fn Search.find_new_point(edit self, draft: Draft) -> Size? {
 fn Search.list_targets(edit self, draft: Draft, leaving: Point?, center: Point) {
   @shortlist.clear()
   @scout.list_placings(draft.scorer, leaving, center, @targets, edit @shortlist)
-  @scout.estimate(edit @shortlist)
+  @scout.estimate(draft.scorer, edit @shortlist)
 }
 
 // A place in the worst of a few triangles.
@@ -169,9 +169,12 @@ fn Search.adjust_point(edit self, edit draft: Draft, point: Point) -> Point? {
   none
 }
 
-// Steps each channel of each color up or down, for as long as that helps.
+// Steps each channel of each color but a backdrop up or down, for as long as that helps.
 fn Search.adjust_palette(edit self, edit draft: Draft) {
-  for shade in 0..draft.picture.palette.size { @adjust_color(edit draft, u8(shade)) }
+  for shade in 0..draft.picture.palette.size {
+    if not is_backdrop(shade, draft.picture.has_backdrop) { @adjust_color(edit draft, u8(shade)) }
+  }
+
   @similar_shades = similar_shades(draft.picture.palette)
 }
 
@@ -188,7 +191,7 @@ fn Search.adjust_color(edit self, edit draft: Draft, shade: u8) {
 
   @shortlist.clear()
   @scout.list_remixes(draft.scorer, shade, colors, edit @shortlist)
-  @scout.estimate(edit @shortlist)
+  @scout.estimate(draft.scorer, edit @shortlist)
   var improved: Channel? = none
   for index, (channel, step) in steps {
     // A step back down would undo the last one up.
@@ -212,7 +215,7 @@ fn Search.relocate_points(edit self, edit draft: Draft) {
     draft.picture.points.reversed().into_filtered(point => not draft.picture.grid.is_corner(point))
   var removals = Shortlist.new()
   for point in spare { @scout.list_removal(draft.scorer, point, edit removals) }
-  @scout.estimate(edit removals)
+  @scout.estimate(draft.scorer, edit removals)
 
   var jumping: Point? = none
   for _ in 0..spare.size / 2 {

@@ -1,5 +1,5 @@
 import ./plain_search
-import ./samples { decoded_error, noise }
+import ./samples { SmallGrid, decoded_error, noise, noisy_thumbnail, random_picture }
 import ./photo { Photo }
 
 test "after a search, the error that it was going by is the decoded string's" {
@@ -16,8 +16,7 @@ test "after a search, the error that it was going by is the decoded string's" {
 type SmallSide = Int where 1 <= it <= 14
 type ShortLength = Int where 7 <= it <= 70
 
-fn expect_plain_search(photo: Photo, max_length: Int, rounds: Size) {
-  var draft = start.first_draft(photo, [255, 255, 255], max_length)
+fn expect_plain_search(take draft: Draft, rounds: Size) {
   var plain = copy draft
   improve(edit draft, rounds)
   plain_search.improve(edit plain, rounds)
@@ -34,5 +33,12 @@ test "the search keeps the moves that the plain one does" (
 ) {
   mask = u8([0xff, 0x80, 0x0f][look % 3])
   pixels = noise(3 * width * height, seed).map(value => value & mask)
-  expect_plain_search(Photo { pixels, width, height, channels: 3 }, max_length, 2)
+  photo = Photo { pixels, width, height, channels: 3 }
+  expect_plain_search(start.first_draft(photo, [255, 255, 255], max_length), 2)
+}
+
+test "it does with a backdrop" (grid: SmallGrid, backdrop: Color, seed: u32) {
+  picture = random_picture(grid, 2, 20, seed, backdrop)
+  max_length = format.length_of(picture) + 5
+  expect_plain_search(Draft.new(picture, noisy_thumbnail(grid, seed), max_length), 2)
 }

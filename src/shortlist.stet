@@ -4,6 +4,7 @@
 import ./bounds { Bounds }
 import ./edge_sums { EdgeSums }
 import ./moments { MomentTable, Moments, lanes, minus, plus }
+import ./picture { Color }
 import ./scorer { Scorer }
 
 // Errors are whole numbers, so their sums in floats are exact.
@@ -46,12 +47,12 @@ pub inline fn Shortlist.end_move(edit self, removed: F64) {
 }
 
 // Call this once, after the moves are listed and their edges summed, and before any question.
-pub simd fn Shortlist.estimate(edit self, sums: EdgeSums) {
+pub simd fn Shortlist.estimate(edit self, sums: EdgeSums, first: Color) {
   @pieces.grow_to(@pieces.size.round_up(lanes), [0; 8])
   @lows.grow_to(max(@pieces.size, @lows.size), 0.0)
   @highs.grow_to(max(@pieces.size, @highs.size), 0.0)
   for block in 0..@pieces.size / lanes {
-    found = bound_errors(sums.table, @pieces.chunk(block, lanes), sums.registers)
+    found = bound_errors(sums.table, @pieces.chunk(block, lanes), sums.registers, first)
     @lows.chunk(block, lanes).copy_from(found.lows)
     @highs.chunk(block, lanes).copy_from(found.highs)
   }
@@ -68,7 +69,12 @@ pub simd fn Shortlist.estimate(edit self, sums: EdgeSums) {
 }
 
 // Turns a block of pieces on its side, so that each is in a lane.
-inline fn bound_errors(table: MomentTable, pieces: [Piece], moments: [Moments]) -> Bounds {
+inline fn bound_errors(
+  table: MomentTable,
+  pieces: [Piece],
+  moments: [Moments],
+  first: Color,
+) -> Bounds {
   require pieces.size == lanes
 
   var inside: [Moments; lanes] = [[0; 16]; lanes]
@@ -85,7 +91,7 @@ inline fn bound_errors(table: MomentTable, pieces: [Piece], moments: [Moments]) 
     for k in 0..lanes { words[index][k] = pieces[k][index] }
   }
 
-  bounds.of(table.across, table.down, [words[0], words[1], words[2]], sums)
+  bounds.of(table.across, table.down, [words[0], words[1], words[2]], first, sums)
 }
 
 // Whether a move would lower the error.

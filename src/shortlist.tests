@@ -1,7 +1,7 @@
 import random
 import ./draft { Draft }
 import ./photo { Photo }
-import ./picture { Color, Grid, Move, Picture, Point, coarse_color }
+import ./picture { Color, Grid, Move, Picture, Point, coarse_color, is_backdrop }
 import ./plain_raster
 import ./samples { Percent, SmallGrid, noisy_thumbnail, random_picture }
 import ./scout { Scout }
@@ -76,11 +76,13 @@ fn expect_true_shortlists(picture: Picture, thumbnail: Thumbnail, seed: u32) {
       }
     }
 
-    colors: List<Color> = [picture.palette[0], coarse_color([u8(rng.below(32)), 0, 31])]
-    scout.list_remixes(draft.scorer, point.shade, colors, edit shortlist)
-    for color in colors { moves.push(:remix(point.shade, color)) }
+    if not is_backdrop(point.shade, picture.has_backdrop) {
+      colors: List<Color> = [picture.palette[1], coarse_color([u8(rng.below(32)), 0, 31])]
+      scout.list_remixes(draft.scorer, point.shade, colors, edit shortlist)
+      for color in colors { moves.push(:remix(point.shade, color)) }
+    }
 
-    scout.estimate(edit shortlist)
+    scout.estimate(draft.scorer, edit shortlist)
     expect shortlist.entries.size == moves.size
     expect_true_answers(edit shortlist, edit draft, moves)
   }
@@ -97,9 +99,14 @@ fn free_places_around(picture: Picture, center: Point) -> List<Point> {
   points.filter(point => picture.is_free(point))
 }
 
-test "a shortlist's answers are the draft's" (grid: Grid, percent: Percent, seed: u32) {
+test "a shortlist's answers are the draft's" (
+  grid: Grid,
+  percent: Percent,
+  seed: u32,
+  backdrop: Color?,
+) {
   expect_true_shortlists(
-    random_picture(grid, 2, percent / 10, seed),
+    random_picture(grid, 2, percent / 10, seed, backdrop),
     noisy_thumbnail(grid, seed),
     seed,
   )
@@ -118,8 +125,9 @@ test "they are when the photo is the drawing itself" (
   grid: SmallGrid,
   percent: Percent,
   seed: u32,
+  backdrop: Color?,
 ) {
-  picture = random_picture(grid, 2, percent, seed)
+  picture = random_picture(grid, 2, percent, seed, backdrop)
   (width, height) = (side_for(grid.across), side_for(grid.down))
   photo = Photo { pixels: plain_raster.draw(picture, width, height), width, height, channels: 4 }
   expect_true_shortlists(picture, Thumbnail.of(photo, [0, 0, 0], width, height), seed)
@@ -150,7 +158,7 @@ test "a move that plainly helps, or plainly doesn't, isn't drawn" {
   point = Point { x: 7, y: 9, shade: 1 }
   scout.list_placings(draft.scorer, none, point, [point], edit shortlist)
   scout.list_remixes(draft.scorer, 0, [[140, 132, 132]], edit shortlist)
-  scout.estimate(edit shortlist)
+  scout.estimate(draft.scorer, edit shortlist)
   expect not shortlist.gains(0, draft.scorer) and shortlist.gains(1, draft.scorer)
   expect shortlist.entries.all(entry => entry.looked_at == 0)
 }
