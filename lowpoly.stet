@@ -79,6 +79,9 @@ pub data Options {
   // Whether the string also holds the photo's width and height, which takes 7 of its characters.
   // Decoders from before this option refuse such a string.
   keep_size: Bool = false,
+  // Whether a plain backdrop in the background's color draws as exactly that color, be it opaque or
+  // transparent. Decoders from before this option refuse such a string.
+  keep_background: Bool = false,
 }
 
 // Returns a string of at most max_length characters, all from A-Z, a-z, 0-9, - and _. About 200
@@ -117,7 +120,7 @@ export fn encode(
 
   photo = Photo { pixels, width: columns, height: rows, channels }
   picture_length = if options.keep_size { max_length - format.size_length } else { max_length }
-  var draft = start.first_draft(photo, options.background, picture_length)
+  var draft = start.first_draft(photo, options.background, picture_length, options.keep_background)
   search.improve(edit draft, options.rounds)
   draft.text(if options.keep_size { Shape { width: columns, height: rows } } else { none })
 }

@@ -1,5 +1,6 @@
 import codec
 import ./bench/product as catalog
+import ./src/photo { Rgb }
 import ./src/picture { Grid }
 import ./src/plain_png { Image }
 import ./src/samples { noise, random_picture }
@@ -9,6 +10,10 @@ const alphabet = "ABCDEFGHIJKLMNOPQRSTUVWXYZabcdefghijklmnopqrstuvwxyz0123456789
 
 const mug = "ChYne8DCP9lUYhgPiBlvUC0-MkdrUqQlhg5VKICTy2xAEL3EOHMiFTgK3qPQMEGA"
 const with_size = Options { keep_size: true }
+
+const gray: Rgb = [243, 243, 243]
+const cream: Rgb = [250, 247, 240]
+const teal: Rgb = [20, 120, 130]
 
 fn is_opaque(pixels: [u8]) -> Bool { pixels.chunks(4).all(pixel => pixel[3] == 255) }
 
@@ -25,7 +30,7 @@ test "a size that's out of range is refused" {
 }
 
 test "a string with any one character changed is refused, or draws a whole picture" {
-  backdrop: [u8; 3]? = each(none, some([250, 247, 240]))
+  backdrop: Rgb? = each(none, cream)
   text = format.write(random_picture(Grid { across: 9, down: 7 }, 2, 25, 1, backdrop))
   var drawn = 0
   for at in 0..text.size {
@@ -112,9 +117,12 @@ test "any photo gets a safe string that fits and draws" (
   has_alpha: Bool,
   max_length: ShortLength,
   seed: u32,
+  background: Rgb,
+  keep_background: Bool,
 ) {
   pixels = noise((3 + Int(has_alpha)) * width * height, seed)
-  text = encode(pixels, width, height, max_length, Options { rounds: 1 })
+  text =
+    encode(pixels, width, height, max_length, Options { background, rounds: 1, keep_background })
   expect text.size <= max_length and text.bytes.all(c => alphabet.has(c))
   expect is_opaque(draw(text, 7, 5))
 }
@@ -387,4 +395,122 @@ test "one more pixel wouldn't fit, and a larger allowance never gives a smaller 
   }
 
   expect last == 40
+}
+
+fn keeping(background: Rgb) -> Options { Options { background, keep_background: true } }
+
+fn all_of(color: Rgb, width: Int, height: Int) -> List<u8> {
+  List.filled_by(3 * width * height, at => color[at % 3])
+}
+
+fn is_all(pixels: [u8], color: Rgb) -> Bool { pixels.chunks(4).all(pixel => pixel[..3] == color) }
+
+test "a photo that's all the background draws as exactly that" {
+  color: Rgb = each(gray, cream, [1, 2, 254])
+  text = encode(all_of(color, 400, 300), 400, 300, 200, keeping(color))
+  for (width, height) in [(1, 1), (400, 300), (50, 700)] {
+    expect is_all(draw(text, width, height), color)
+  }
+}
+
+test "it does in any color and shape, however transparent" (
+  color: Rgb,
+  width: SmallSide,
+  height: SmallSide,
+  length: ShortLength,
+  seed: u32,
+) {
+  var pixels = List<u8>()
+  for alpha in noise(width * height, seed) {
+    pixels.extend(if alpha < 99 { [alpha, 0, 9, 0] } else { [color[0], color[1], color[2], alpha] })
+  }
+
+  expect is_all(draw(encode(pixels, width, height, length, keeping(color)), 9, 7), color)
+}
+
+test "it does at every short length, with the size kept or not" {
+  (keep_size, shortest) = each((false, min_length), (true, min_length_with_size))
+  options = Options { ..keeping(cream), keep_size }
+  for length in shortest..shortest + 30 {
+    text = encode(all_of(cream, 4, 3), 4, 3, length, options)
+    expect text.size <= length and not text.starts_with("-")
+    expect is_all(draw(text, 9, 7), cream)
+    expect (size_of(text) == shape_of(4, 3)) == keep_size
+  }
+}
+
+// A photo of 400 by 300 with a teal rectangle. `behind` gives each of the backdrop's bytes.
+fn box(channels: Int, behind: fn(Int) -> u8) -> List<u8> {
+  List.filled_by(channels * 400 * 300, at => {
+    is_box = 120 <= at / channels % 400 < 280 and 90 <= at / channels / 400 < 210
+    if not is_box { behind(at) } else if at % channels < 3 { teal[at % channels] } else { 255 }
+  })
+}
+
+fn has_corners(pixels: [u8], width: Int, color: Rgb) -> Bool {
+  count = pixels.size / 4
+  [0, width - 1, count - width, count - 1].all(at => is_all(pixels.chunk(at, 4), color))
+}
+
+fn expect_box_on(photo: [u8], background: Rgb) {
+  drawing = draw(encode(photo, 400, 300, 200, keeping(background)), 400, 300)
+  expect has_corners(drawing, 400, background)
+
+  var rim = List<Bool>()
+  for at in 0..400 * 300 {
+    if at % 400 is 0 | 399 or at / 400 is 0 | 299 {
+      rim.push(is_all(drawing.chunk(at, 4), background))
+    }
+  }
+
+  expect 100 * rim.count(is_exact => is_exact) >= 95 * rim.size
+  middle = drawing.chunk(150 * 400 + 200, 4)
+  for channel, wanted in teal { expect (Int(middle[channel]) - wanted).abs() <= 12 }
+}
+
+test "the backdrop around a product is exact" { expect_box_on(box(3, _ => 243), gray) }
+
+test "it is with two levels of noise" {
+  bytes = noise(3 * 400 * 300, each(1, 2, 3))
+  expect_box_on(box(3, at => 241 + bytes[at] % 5), gray)
+}
+
+test "it is behind a transparent photo" { expect_box_on(box(4, _ => 0), each(cream, [27, 30, 36])) }
+
+test "a string keeps its size and its background together" {
+  options = Options { ..keeping(cream), keep_size: true }
+  text = encode(box(3, at => cream[at % 3]), 400, 300, 200, options)
+  expect text.size <= 200 and size_of(text) == shape_of(400, 300)
+  image = image_in(inline_picture(text, 2000))
+  expect has_corners(image.pixels, image.width, cream)
+  expect image.pixels == draw(text, image.width, image.height)
+
+  cut = text[..text.size - 1]
+  expect draw(cut, 400, 300) fails Damaged.truncated
+  expect size_of(cut) fails Damaged.truncated
+  expect inline_picture(cut, 2000) fails Damaged.truncated
+}
+
+test "a photo that doesn't show the background isn't tinted" {
+  text = encode(all_of([255, 0, 0], 400, 300), 400, 300, each(7, 12, 200), keeping(gray))
+  expect is_all(draw(text, 400, 300), [255, 0, 0])
+}
+
+test "it gets the string that it would without the option, even if it comes close" {
+  photo = each(product(40, 30), all_of([246, 243, 243], 40, 30))
+  length = each(7, 20, 64)
+  expect encode(photo, 40, 30, length, keeping(gray)) == encode(photo, 40, 30, length)
+}
+
+// The palette has no room for both the gray and the white.
+test "a shadow in the background's color doesn't tint a white backdrop" {
+  var photo = product(40, 30)
+  photo[3 * 40 * 26..3 * 40 * 28].fill(243)
+  expect encode(photo, 40, 30, 20, keeping(gray)) == encode(photo, 40, 30, 20)
+}
+
+test "without the option, a photo gets the string that it did before" {
+  text = encode(box(3, _ => 243), 400, 300, 64, Options { background: gray })
+  expect text == "ChYnveC58r473vHsJgn_zjiOJogEUBEgawDvBcKzjlvMAfIjTMsDFA0EYkzf_B4A"
+  expect draw(text, 400, 300)[..3] == [239, 239, 239]
 }

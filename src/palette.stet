@@ -1,7 +1,7 @@
 // Chooses the palette that the search starts from.
 
 import ./photo { Rgb }
-import ./picture { Color, brightness, max_level }
+import ./picture { Color, brightness, is_backdrop, max_level }
 import ./thumbnail { Thumbnail }
 
 const max_samples = 2000
@@ -9,13 +9,15 @@ const refining_passes = 4
 const lanes = 16
 
 // Groups the photo's colors by k-means. Each new group starts at the worst pixel of the worst one.
-pub fn choose(thumbnail: Thumbnail, size: Size) -> List<Color> {
+// A backdrop comes first, and stays as it is.
+pub fn choose(thumbnail: Thumbnail, size: Size, backdrop: Color? = none) -> List<Color> {
   require size >= 1
   claim result.size == size
 
   samples = sample(thumbnail)
-  var palette: List<Color> = [quantize(thumbnail.color_at(0, 0))]
-  var groups = refine(edit palette, samples)
+  has_backdrop = backdrop is not none
+  var palette: List<Color> = [backdrop else quantize(thumbnail.color_at(0, 0))]
+  var groups = refine(edit palette, samples, has_backdrop)
   while palette.size < size {
     // Splitting several groups at a time keeps a large palette quick.
     groups.sort_by(group => -group.error)
@@ -25,7 +27,7 @@ pub fn choose(thumbnail: Thumbnail, size: Size) -> List<Color> {
 
     for _ in 0..refining_passes {
       before = copy palette
-      groups = refine(edit palette, samples)
+      groups = refine(edit palette, samples, has_backdrop)
 
       // Another pass would find the same groups.
       if palette == before { break }
@@ -68,8 +70,8 @@ data Group {
   worst_error: Int = -1,
 }
 
-// Moves each color to the mean of its group.
-simd fn refine(edit palette: [Color], samples: Samples) -> List<Group> {
+// Moves each color but a backdrop to the mean of its group.
+simd fn refine(edit palette: [Color], samples: Samples, has_backdrop: Bool) -> List<Group> {
   var groups = List.filled(palette.size, Group {})
   for index, block in samples.blocks {
     var best = [u32.max_value(); lanes]
@@ -91,7 +93,7 @@ simd fn refine(edit palette: [Color], samples: Samples) -> List<Group> {
   }
 
   for shade, group in groups {
-    if group.count == 0 { continue }
+    if group.count == 0 or is_backdrop(shade, has_backdrop) { continue }
     [red, green, blue] = group.sums
     palette[shade] =
       quantize([u8(red / group.count), u8(green / group.count), u8(blue / group.count)])

@@ -54,12 +54,13 @@ test "the palette is the plain version's" (
   size: SmallSide,
   has_few_levels: Bool,
   seed: u32,
+  backdrop: Color?,
 ) {
   pixels =
     noise(3 * width * height, seed).map(value => if has_few_levels { value & 0xc0 } else { value })
   thumbnail = Thumbnail.of(Photo { pixels, width, height, channels: 3 }, [0, 0, 0], width, height)
-  palette = choose(thumbnail, size)
-  expect palette == plain_palette.choose(thumbnail, size)
+  palette = choose(thumbnail, size, backdrop)
+  expect palette == plain_palette.choose(thumbnail, size, backdrop)
   rgb = thumbnail.color_at(0, 0)
   expect nearest(palette, rgb) == plain_palette.nearest(palette, rgb)
 }

@@ -3,11 +3,14 @@
 // They're spread evenly, and use most of the string. Starting from the four corners alone is much
 // worse: one new point can't improve a large triangle over a busy area, so that area stays a smear.
 
+import ./backdrop
 import ./draft { Draft }
 import ./format
 import ./palette
 import ./photo { Photo, Rgb }
-import ./picture { Cells, Grid, Line, Picture, Point, ShadeBits, is_in_reading_order, max_cells }
+import ./picture {
+  Cells, Grid, Line, Picture, Point, ShadeBits, has_own_grid, is_in_reading_order, max_cells,
+}
 import ./raster { Side }
 import ./thumbnail { Thumbnail, side_for }
 
@@ -19,15 +22,34 @@ const ample_length = 12_500
 
 type Budget = Int where min_length <= it <= ample_length
 
-pub fn first_draft(photo: Photo, background: Rgb, max_length: Int) -> Draft {
+// A background that's to be kept becomes the picture's backdrop, if the photo shows it.
+pub fn first_draft(
+  photo: Photo,
+  background: Rgb,
+  max_length: Int,
+  keep_background: Bool = false,
+) -> Draft {
   require max_length >= min_length
   claim result.max_length == max_length
 
-  var picture = blank_picture(photo.width, photo.height, max_length)
+  if keep_background {
+    draft = even_draft(photo, background, max_length, has_backdrop: true)
+    if backdrop.is_shown(draft.picture.palette, draft.scorer.thumbnail) { return draft }
+  }
+
+  even_draft(photo, background, max_length, has_backdrop: false)
+}
+
+fn even_draft(photo: Photo, background: Rgb, max_length: Int, has_backdrop: Bool) -> Draft {
+  require max_length >= min_length
+  claim result.max_length == max_length
+
+  var picture = blank_picture(photo.width, photo.height, max_length, has_backdrop)
   spec blank = picture
   thumbnail =
     Thumbnail.of(photo, background, side_for(picture.grid.across), side_for(picture.grid.down))
-  picture.palette = palette.choose(thumbnail, picture.palette.size)
+  picture.palette =
+    palette.choose(thumbnail, picture.palette.size, if has_backdrop { background } else { none })
   picture.points = picture.points.map(point => matching_point(picture, thumbnail, point.x, point.y))
   prove every at, point in picture.points {
     point.x == blank.points[at].x and point.y == blank.points[at].y
@@ -47,25 +69,26 @@ pub fn matching_point(picture: Picture, thumbnail: Thumbnail, x: Line, y: Line) 
 }
 
 // A black picture that fits. Coloring it won't change its length.
-fn blank_picture(width: Side, height: Side, max_length: Int) -> Picture {
+fn blank_picture(width: Side, height: Side, max_length: Int, has_backdrop: Bool) -> Picture {
   claim result.is_valid() and format.length_of(result) <= max_length
 
   var budget: Budget = min(max_length, ample_length)
   loop {
-    picture = lay_out(width, height, budget)
+    picture = lay_out(width, height, budget, has_backdrop)
     if format.length_of(picture) <= max_length { return picture }
 
-    // Only the shortest strings get here, where the corners alone are most of the length.
+    // Only the shortest strings get here, where the corners and the colors are most of the length.
     budget -= 1
   }
 }
 
 // The numbers here and in the table did best on a set of sample pictures.
-fn lay_out(width: Side, height: Side, budget: Budget) -> Picture {
+fn lay_out(width: Side, height: Side, budget: Budget, has_backdrop: Bool) -> Picture {
   claim result.is_valid()
 
-  (across, down) = divide(width, height, 14 * (budget - min_length), max_cells, max_cells)
   shade_bits = shade_bits_for(budget)
+  most = if has_own_grid(shade_bits, has_backdrop) { max_cells } else { 1 }
+  (across, down) = divide(width, height, 14 * (budget - min_length), most, most)
 
   // A point's place takes about six bits.
   room = (6 * (budget - min_length) - 15 * ((1 << shade_bits) - 1)) / (shade_bits + 6)
@@ -76,6 +99,7 @@ fn lay_out(width: Side, height: Side, budget: Budget) -> Picture {
     shade_bits,
     palette: List.filled(1 << shade_bits, [0, 0, 0]),
     points: lattice(grid, spread(across, columns), spread(down, rows)),
+    has_backdrop,
   }
 }
 

@@ -1,10 +1,12 @@
 const shapes = [(1, 1), (4, 3), (2, 3), (20, 1), (1, 20), (1 << 20, 1), (1, 1 << 20)]
 
 fn expect_start_fits(width: Side, height: Side, max_length: Size) {
-  picture = blank_picture(width, height, max_length)
-  text = format.write(picture)
-  expect text.size <= max_length
-  expect format.read(text).picture == picture
+  for has_backdrop in [false, true] {
+    picture = blank_picture(width, height, max_length, has_backdrop)
+    text = format.write(picture)
+    expect text.size <= max_length
+    expect format.read(text).picture == picture
+  }
 }
 
 test "every short length has a start that fits, whatever the photo's shape" {
@@ -18,12 +20,12 @@ test "so does any other length" (width: Side, height: Side, extra: u16) {
 }
 
 test "the grid has the photo's shape" {
-  expect blank_picture(800, 800, 200).grid == Grid { across: 51, down: 52 }
-  expect blank_picture(1200, 600, 100).grid == Grid { across: 52, down: 25 }
+  expect blank_picture(800, 800, 200, false).grid == Grid { across: 51, down: 52 }
+  expect blank_picture(1200, 600, 100, false).grid == Grid { across: 52, down: 25 }
 }
 
 test "an ample length has a point at every place" {
-  expect blank_picture(800, 800, ample_length).points.size == 64 * 64
+  expect blank_picture(800, 800, ample_length, false).points.size == 64 * 64
 }
 
 test "each point starts in the photo's color" {
