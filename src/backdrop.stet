@@ -7,8 +7,11 @@ import ./thumbnail { Thumbnail }
 // How far off each channel of an opaque photo's backdrop may be.
 const max_noise = 2
 
-fn is_like(color: Color, backdrop: Color) -> Bool {
-  [0, 1, 2].all(channel => (Int(color[channel]) - backdrop[channel]).abs() <= max_noise)
+// A value that's this close to the backdrop's may just be the nearest that five bits can hold.
+const max_rounding = 4
+
+fn is_within(levels: Int, color: Color, backdrop: Color) -> Bool {
+  [0, 1, 2].all(channel => (Int(color[channel]) - backdrop[channel]).abs() <= levels)
 }
 
 // Whether most of the pixels that a palette would give its first color really have it. If not, a
@@ -18,7 +21,7 @@ pub fn is_shown(colors: [Color], thumbnail: Thumbnail) -> Bool {
   for row in 0..thumbnail.height {
     for column in 0..thumbnail.width {
       rgb = thumbnail.color_at(column, row)
-      if is_like(rgb, colors[0]) {
+      if is_within(max_noise, rgb, colors[0]) {
         lead += 1
       } else if palette.nearest(colors, rgb) == 0 {
         lead -= 1
@@ -27,4 +30,17 @@ pub fn is_shown(colors: [Color], thumbnail: Thumbnail) -> Bool {
   }
 
   lead > 0
+}
+
+// Whether the search may step another color this way. It would use one that's just beside the
+// backdrop's, or beyond it, to shape a product's edge, and leave a halo. White has no such colors.
+pub fn allows_step(from: Color, to: Color, backdrop: Color) -> Bool {
+  not is_within(max_rounding, to, backdrop)
+    and not [0, 1, 2].any(channel => overshoots(from[channel], to[channel], backdrop[channel]))
+}
+
+// The step ends beyond the backdrop's value, and didn't start plainly beyond it.
+fn overshoots(from: Int, to: Int, backdrop: Int) -> Bool {
+  direction = (to - from).sign()
+  (to - backdrop) * direction > 0 and (from - backdrop) * direction <= max_rounding
 }

@@ -130,7 +130,18 @@ fn adjust_palette(edit draft: Draft) {
       for step in [1, -1] {
         var color = draft.picture.palette[shade]
         while Level.of(level_of(color[channel]) + step) is some(level) {
+          before = color[channel]
           color[channel] = brightness(level)
+          if draft.picture.has_backdrop {
+            // No step passes a backdrop, or ends next to it.
+            backdrop = draft.picture.palette[0]
+            misses =
+              [0, 1, 2].map(each_channel => Int(color[each_channel]) - backdrop[each_channel])
+            was_beyond = (Int(before) - backdrop[channel]) * step > 4
+            if misses[channel] * step > 0 and not was_beyond { break }
+            if misses.all(miss => miss.abs() <= 4) { break }
+          }
+
           if not draft.try_move(:remix(u8(shade), color)) { break }
         }
       }

@@ -3,12 +3,13 @@
 // rules those out more cheaply than the draft can.
 
 import random
+import ./backdrop
 import ./corner { Channel }
 import ./draft { Draft }
 import ./format
 import ./moments { MomentTable }
 import ./palette
-import ./picture { Color, Level, Line, Move, Point, brightness, is_backdrop, level_of }
+import ./picture { Color, Level, Line, Move, Picture, Point, brightness, is_backdrop, level_of }
 import ./scout { Scout }
 import ./shortlist { Shortlist }
 import ./start
@@ -196,11 +197,17 @@ fn Search.adjust_color(edit self, edit draft: Draft, shade: u8) {
   for index, (channel, step) in steps {
     // A step back down would undo the last one up.
     if improved == channel or not @shortlist.gains(index, draft.scorer) { continue }
-    improved = channel
     while stepped(draft.picture.palette[shade], channel, step) is some(color) {
+      if not may_step(draft.picture, shade, color) { break }
       if not draft.try_move(:remix(shade, color)) { break }
+      improved = channel
     }
   }
+}
+
+fn may_step(picture: Picture, shade: u8, color: Color) -> Bool {
+  not picture.has_backdrop
+    or backdrop.allows_step(picture.palette[shade], color, picture.palette[0])
 }
 
 fn stepped(take color: Color, channel: Channel, step: Int) -> Color? {
