@@ -475,6 +475,18 @@ test "it is with two levels of noise" {
   expect_box_on(box(3, at => 241 + bytes[at] % 5), gray)
 }
 
+// Shrinking doesn't even these out.
+test "it is where the noise is in patches, or all one way" {
+  (background, patch) = each((gray, 16), (cream, 16), ([246, 246, 246], 16), (cream, 400))
+  bytes = if patch == 400 { List.filled(3, u8(0)) } else { noise(3 * 25 * 19, 1) }
+  photo = box(3, at => {
+    index = at / 3 / 400 / patch * 25 + at / 3 % 400 / patch
+    background[at % 3] - 2 + bytes[3 * index + at % 3] % 5
+  })
+
+  expect_box_on(photo, background)
+}
+
 test "it is behind a transparent photo" { expect_box_on(box(4, _ => 0), each(cream, [27, 30, 36])) }
 
 test "a string keeps its size and its background together" {

@@ -1,6 +1,7 @@
 // Encodes products on a background that's kept. As much of the backdrop has to be exact as of a
 // white one without the option, and the product has to be as close as it is without the option.
 
+import arrays
 import lowpoly { Options }
 import random
 import ../bench/product
@@ -46,11 +47,13 @@ fn main() -> u8 {
   u8(not is_good)
 }
 
-// A cutout is a product on a transparent backdrop.
+// A cutout is a product on a transparent backdrop. With the option, every other one is made noisy.
 fn tally(cutouts: [List<u8>], length: Int, options: Options) -> Tally {
   var total = Tally {}
-  for cutout in cutouts {
-    drawing = lowpoly.draw(lowpoly.encode(cutout, width, height, length, options), width, height)
+  for seed, cutout in cutouts {
+    is_noisy = options.keep_background and seed % 2 == 1
+    photo = if is_noisy { shot_on(options.background, cutout, seed) } else { copy cutout }
+    drawing = lowpoly.draw(lowpoly.encode(photo, width, height, length, options), width, height)
     for at in 0..cutout.size by 4 {
       if cutout[at + 3] == 0 {
         total.backdrop_pixels += 1
@@ -62,6 +65,22 @@ fn tally(cutouts: [List<u8>], length: Int, options: Options) -> Tally {
   }
 
   total
+}
+
+// An opaque photo, whose backdrop is off by up to two levels in squares of 16 pixels, like a
+// JPEG's.
+fn shot_on(background: Rgb, take cutout: List<u8>, seed: Int) -> List<u8> {
+  var rng = random.new(seed)
+  squares = List.filled_by(width / 16 * height / 16, _ => {
+    arrays.map(background, value => u8(value + rng.below(5) - 2))
+  })
+
+  for at in 0..width * height {
+    [red, green, blue] = squares[at / width / 16 * (width / 16) + at % width / 16]
+    if cutout[4 * at + 3] == 0 { cutout.chunk(at, 4).copy_from([red, green, blue, 255]) }
+  }
+
+  cutout
 }
 
 fn parts(seed: Int) -> List<u8> {

@@ -14,6 +14,12 @@ fn is_within(levels: Int, color: Color, backdrop: Color) -> Bool {
   [0, 1, 2].all(channel => (Int(color[channel]) - backdrop[channel]).abs() <= levels)
 }
 
+// A JPEG's noise comes in patches, which shrinking doesn't even out, and the search would draw
+// them.
+pub fn without_noise(take thumbnail: Thumbnail, backdrop: Color) -> Thumbnail {
+  thumbnail.repainted(backdrop, rgb => is_within(max_noise, rgb, backdrop))
+}
+
 // Whether most of the pixels that a palette would give its first color really have it. If not, a
 // backdrop there would tint the photo, or take the place of a color that it needs.
 pub fn is_shown(colors: [Color], thumbnail: Thumbnail) -> Bool {

@@ -5,6 +5,7 @@
 // each move would take longer than the search, so the scorer's count is checked against the decoder
 // for the first picture and the last.
 
+import ./backdrop
 import ./bits
 import ./decoder
 import ./format { Contents, Shape }
@@ -19,6 +20,8 @@ pub type Draft {
   pub readonly scorer: Scorer,
   pub readonly first: ProofOnly<Picture>,
   first_error: Int,
+  // With a backdrop, a second scorer whose thumbnail is without its noise. A move has to help both.
+  clean_scorer: Scorer?,
 }
   claim @first.is_valid() and @first_error == decoded_error(@first, @scorer.thumbnail)
   claim @error < @first_error or @picture == @first
@@ -36,7 +39,21 @@ pub fn Draft.new(take picture: Picture, take thumbnail: Thumbnail, max_length: I
   scorer = Scorer.new(picture, thumbnail)
   error = decoded_error(picture, scorer.thumbnail)
   if scorer.errors.sum() != error { miscounted() }
-  Draft { picture, max_length, error, scorer, first: proof_only(picture), first_error: error }
+  clean_scorer = if picture.has_backdrop {
+    some(Scorer.new(picture, backdrop.without_noise(scorer.thumbnail, picture.palette[0])))
+  } else {
+    none
+  }
+
+  Draft {
+    picture,
+    max_length,
+    error,
+    scorer,
+    first: proof_only(picture),
+    first_error: error,
+    clean_scorer,
+  }
 }
 
 // How far the pixels that a visitor gets are from the photo, at the thumbnail's size.
@@ -67,20 +84,30 @@ pub fn Draft.text(self, photo_size: Shape? = none) -> Text {
 
 fn Draft.is_count_right(self) -> Bool { decoded_error(@picture, @scorer.thumbnail) == @error }
 
-// How much a move would lower the error, if the picture allows it and that's more than `to_beat`.
+// The scorer that the search looks for moves with.
+pub fn Draft.guide(self) -> read Scorer {
+  if @clean_scorer is some(clean) { clean } else { @scorer }
+}
+
+// How much a move would lower the guide's error, if the picture allows it and that's more than
+// `to_beat`.
 pub fn Draft.gain(edit self, move: Move, to_beat: Int = Int.min_value()) -> Int? {
   if not @picture.allows(move) { return none }
+  if edit @clean_scorer is some(clean) { return clean.gain(move, to_beat) }
   @scorer.gain(move, to_beat)
 }
 
-// Keeps a move if it lowers the error, and the string still fits. Returns whether it did.
+// Keeps a move if it lowers the error and the guide's, and the string still fits. Returns whether
+// it did.
 pub fn Draft.try_move(edit self, move: Move) -> Bool {
   claim if result { @error < old @error } else { @error == old @error and @picture == old @picture }
 
-  gain = @gain(move, to_beat: 0) else return false
+  var gain = @gain(move, to_beat: 0) else return false
+  if @clean_scorer is not none { gain = @scorer.gain(move, 0) else return false }
   changed = @picture.after(move)
   if format.length_of(changed) > @max_length { return false }
   @scorer.keep()
+  if edit @clean_scorer is some(clean) { clean.keep() }
   @picture = changed
   @error -= gain
   true

@@ -1,5 +1,5 @@
 import random
-import ./picture { Color, Point, coarse_color }
+import ./picture { Point, coarse_color }
 import ./samples { Percent, SmallGrid, noise, random_picture }
 import ./photo { Photo }
 
@@ -23,18 +23,40 @@ test "a move is kept exactly when the decoded string gets closer, and still fits
   grid: SmallGrid,
   percent: Percent,
   seed: u32,
-  backdrop: Color?,
 ) {
   photo = Photo { pixels: noise(3 * 5 * 4, seed), width: 5, height: 4, channels: 3 }
+  expect_kept_when_closer(random_picture(grid, 2, percent, seed), photo, photo, seed)
+}
+
+test "with a backdrop, it also has to get closer to the photo without its noise" (
+  grid: SmallGrid,
+  percent: Percent,
+  seed: u32,
+) {
+  pixels = noise(3 * 5 * 4, seed).map(value => value % 6 + 1)
+  var clean = copy pixels
+  for at in 0..5 * 4 {
+    if not clean.chunk(at, 3).has(6) { clean.chunk(at, 3).fill(3) }
+  }
+
+  var start = random_picture(grid, 2, percent, seed, [3, 3, 3])
+  start.palette = [[3, 3, 3], [0, 0, 0], [8, 8, 8], [0, 8, 0]]
+  photo = Photo { pixels, width: 5, height: 4, channels: 3 }
+  expect_kept_when_closer(start, photo, Photo { ..photo, pixels: clean }, seed)
+}
+
+fn expect_kept_when_closer(start: Picture, photo: Photo, clean: Photo, seed: u32) {
   thumbnail = Thumbnail.of(photo, [0, 0, 0], 19, 12)
-  start = random_picture(grid, 2, percent, seed, backdrop)
+  thumbnails: List<Thumbnail> = [thumbnail, Thumbnail.of(clean, [0, 0, 0], 19, 12)]
   max_length = format.write(start).size + 1
   var draft = Draft.new(start, thumbnail, max_length), rng = random.new(seed)
   for _ in 0..30 {
     before = copy draft.picture
     move = random_move(before, edit rng)
     after = if before.allows(move) { before.after(move) } else { before }
-    is_closer = samples.decoded_error(after, thumbnail) < samples.decoded_error(before, thumbnail)
+    is_closer = thumbnails.all(
+      target => samples.decoded_error(after, target) < samples.decoded_error(before, target)
+    )
     should_keep = is_closer and format.write(after).size <= max_length
     expect draft.try_move(move) == should_keep
     expect draft.picture == if should_keep { after } else { before }

@@ -61,7 +61,7 @@ fn best_addition(edit draft: Draft, candidates: [Point]) -> Point? {
 
 // A place in the worst of a few triangles, in the shade that the photo has there.
 fn random_point(draft: Draft, edit rng: random.Rng) -> Point {
-  errors = draft.scorer.errors
+  errors = draft.guide().errors
   var slot = rng.below(errors.size)
   for _ in 1..triangles_compared {
     rival = rng.below(errors.size)
@@ -69,7 +69,7 @@ fn random_point(draft: Draft, edit rng: random.Rng) -> Point {
   }
 
   var x = 0, y = 0, total = 0
-  for corner in draft.scorer.mesh.triangles[slot].corners() {
+  for corner in draft.guide().mesh.triangles[slot].corners() {
     weight = 1 + rng.below(16).pow(2)
     x += weight * corner.x
     y += weight * corner.y
@@ -78,7 +78,7 @@ fn random_point(draft: Draft, edit rng: random.Rng) -> Point {
 
   start.matching_point(
     draft.picture,
-    draft.scorer.thumbnail,
+    draft.guide().thumbnail,
     u8((x + total / 2) / total),
     u8((y + total / 2) / total),
   )

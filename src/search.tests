@@ -1,6 +1,7 @@
 import ./plain_search
 import ./samples { SmallGrid, decoded_error, noise, noisy_thumbnail, random_picture }
 import ./photo { Photo }
+import ./thumbnail { Thumbnail, side_for }
 
 test "after a search, the error that it was going by is the decoded string's" {
   photo = Photo { pixels: noise(3 * 9 * 7, each(1, 2)), width: 9, height: 7, channels: 3 }
@@ -41,4 +42,13 @@ test "it does with a backdrop" (grid: SmallGrid, backdrop: Color, seed: u32) {
   picture = random_picture(grid, 2, 20, seed, backdrop)
   max_length = format.length_of(picture) + 5
   expect_plain_search(Draft.new(picture, noisy_thumbnail(grid, seed), max_length), 2)
+}
+
+test "it does where the backdrop's noise is most of the error" (grid: SmallGrid, seed: u32) {
+  var picture = random_picture(grid, 2, 20, seed, [3, 3, 3])
+  picture.palette = [[3, 3, 3], [0, 0, 0], [16, 8, 8], [0, 16, 0]]
+  pixels = noise(3 * 9 * 7, seed).map(value => value % 6 + 1)
+  photo = Photo { pixels, width: 9, height: 7, channels: 3 }
+  thumbnail = Thumbnail.of(photo, [0, 0, 0], side_for(grid.across), side_for(grid.down))
+  expect_plain_search(Draft.new(picture, thumbnail, format.length_of(picture) + 5), 2)
 }

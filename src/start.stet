@@ -9,7 +9,7 @@ import ./format
 import ./palette
 import ./photo { Photo, Rgb }
 import ./picture {
-  Cells, Grid, Line, Picture, Point, ShadeBits, has_own_grid, is_in_reading_order, max_cells,
+  Cells, Color, Grid, Line, Picture, Point, ShadeBits, has_own_grid, is_in_reading_order, max_cells,
 }
 import ./raster { Side }
 import ./thumbnail { Thumbnail, side_for }
@@ -44,19 +44,32 @@ fn even_draft(photo: Photo, background: Rgb, max_length: Int, has_backdrop: Bool
   require max_length >= min_length
   claim result.max_length == max_length
 
-  var picture = blank_picture(photo.width, photo.height, max_length, has_backdrop)
-  spec blank = picture
+  blank = blank_picture(photo.width, photo.height, max_length, has_backdrop)
   thumbnail =
-    Thumbnail.of(photo, background, side_for(picture.grid.across), side_for(picture.grid.down))
-  picture.palette =
-    palette.choose(thumbnail, picture.palette.size, if has_backdrop { background } else { none })
+    Thumbnail.of(photo, background, side_for(blank.grid.across), side_for(blank.grid.down))
+  picture = if has_backdrop {
+    colored(blank, backdrop.without_noise(thumbnail, background), background)
+  } else {
+    colored(blank, thumbnail, none)
+  }
+
+  Draft.new(picture, thumbnail, max_length)
+}
+
+// Gives a picture its palette, and each point the shade that the photo has there.
+fn colored(blank: Picture, thumbnail: Thumbnail, backdrop_color: Color?) -> Picture {
+  proved require blank.is_valid(), blank.has_backdrop == (backdrop_color is not none)
+  claim result.is_valid() and format.length_of(result) == format.length_of(blank)
+
+  var picture = copy blank
+  picture.palette = palette.choose(thumbnail, picture.palette.size, backdrop_color)
   picture.points = picture.points.map(point => matching_point(picture, thumbnail, point.x, point.y))
   prove every at, point in picture.points {
     point.x == blank.points[at].x and point.y == blank.points[at].y
   }
 
   proof format.same_places_same_length(picture, blank)
-  Draft.new(picture, thumbnail, max_length)
+  picture
 }
 
 // The point at a place, in the shade that's closest to the photo there.

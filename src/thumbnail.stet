@@ -34,6 +34,18 @@ pub fn Thumbnail.of(
   Thumbnail { width, height, pixels }
 }
 
+// Gives a color to each pixel that `matches` accepts.
+pub fn Thumbnail.repainted(take self, color: Rgb, matches: fn(Rgb) -> Bool) -> Thumbnail {
+  for edit pixel in @pixels[..@width * @height] {
+    [red, green, blue, _] = pixel.le_bytes()
+    if matches([red, green, blue]) {
+      pixel = u32(color[0]) | (u32(color[1]) << 8) | (u32(color[2]) << 16)
+    }
+  }
+
+  self
+}
+
 pub fn Thumbnail.color_at(self, column: Int, row: Int) -> Rgb {
   require 0 <= column < @width, 0 <= row < @height
 
