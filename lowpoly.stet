@@ -103,6 +103,11 @@ export fn encode(
     size_of(result) == if options.keep_size { some(Dimensions { width, height }) } else { none }
   }
 
+  // A string only has a backdrop if that was asked for, and then it's exactly the background.
+  claim if succeeds and format.read(result).picture.backdrop() is some(color) {
+    options.keep_background and color == options.background
+  }
+
   claim succeeds
     == (max_length >= (if options.keep_size { 14 } else { 7 })
       and 1 <= width <= 1 << 20

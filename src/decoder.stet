@@ -59,3 +59,26 @@ pub spec fn is_drawing(pixels: [u8], picture: Picture, width: Side, height: Side
       and shows(canvas, triangles, picture.palette, at, value)
   }
 }
+
+// Wherever a triangle's corners are all the backdrop, a drawing of any size has exactly that color.
+pub proof fn backdrop_is_exact(picture: Picture, width: Side, height: Side, at: Size) {
+  require picture.is_valid(), picture.has_backdrop, at < 4 * width * height, at % 4 < 3
+
+  spec canvas = Canvas.new(picture.grid, width, height)
+  spec triangles = sweep.triangles(picture.grid, picture.points)
+
+  require every triangle in triangles {
+    if has_byte(canvas, triangle, at) { triangle.corners().all(corner => corner.shade == 0) }
+  }
+
+  claim draw(picture, width, height)[at] == picture.palette[0][at % 4]
+
+  paint.one_shade_is_exact(
+    canvas,
+    triangles,
+    picture.palette,
+    at,
+    draw(picture, width, height)[at],
+    0,
+  )
+}

@@ -26,7 +26,7 @@ pub type Draft {
   claim @first.is_valid() and @first_error == decoded_error(@first, @scorer.thumbnail)
   claim @error < @first_error or @picture == @first
   claim @error <= @first_error
-  claim @picture.is_valid()
+  claim @picture.is_valid() and @picture.backdrop() == @first.backdrop()
   claim format.length_of(@picture) <= @max_length
   claim every method {
     @error < old @error or (@error == old @error and @picture == old @picture)
@@ -34,7 +34,7 @@ pub type Draft {
 
 pub fn Draft.new(take picture: Picture, take thumbnail: Thumbnail, max_length: Int) -> Draft {
   proved require picture.is_valid(), format.length_of(picture) <= max_length
-  claim result.max_length == max_length
+  claim result.max_length == max_length and result.picture == picture
 
   scorer = Scorer.new(picture, thumbnail)
   error = decoded_error(picture, scorer.thumbnail)

@@ -1,7 +1,7 @@
 // Chooses the palette that the search starts from.
 
 import ./photo { Rgb }
-import ./picture { Color, brightness, is_backdrop, max_level }
+import ./picture { Color, are_storable, is_coarse, brightness, is_backdrop, max_level }
 import ./thumbnail { Thumbnail }
 
 const max_samples = 2000
@@ -12,7 +12,8 @@ const lanes = 16
 // A backdrop comes first, and stays as it is.
 pub fn choose(thumbnail: Thumbnail, size: Size, backdrop: Color? = none) -> List<Color> {
   require size >= 1
-  claim result.size == size
+  claim result.size == size and are_storable(result, backdrop is not none)
+  claim if backdrop is some(color) { result[0] == color }
 
   samples = sample(thumbnail)
   has_backdrop = backdrop is not none
@@ -72,6 +73,9 @@ data Group {
 
 // Moves each color but a backdrop to the mean of its group.
 simd fn refine(edit palette: [Color], samples: Samples, has_backdrop: Bool) -> List<Group> {
+  claim if are_storable(old palette, has_backdrop) { are_storable(palette, has_backdrop) }
+  claim if has_backdrop { palette.first() == (old palette).first() }
+
   var groups = List.filled(palette.size, Group {})
   for index, block in samples.blocks {
     var best = [u32.max_value(); lanes]
@@ -103,6 +107,8 @@ simd fn refine(edit palette: [Color], samples: Samples, has_backdrop: Bool) -> L
 }
 
 fn quantize(rgb: Rgb) -> Color {
+  claim is_coarse(result)
+
   var color: Color = [0; 3]
   for channel, value in rgb {
     color[channel] = brightness(u8((Int(value) * max_level + 127) / 255))

@@ -43,6 +43,10 @@ pub spec fn are_storable(palette: [Color], has_backdrop: Bool) -> Bool {
 
 pub fn is_backdrop(shade: Int, has_backdrop: Bool) -> Bool { has_backdrop and shade == 0 }
 
+pub spec fn Picture.backdrop(self) -> Color? {
+  if @has_backdrop { @palette.first() } else { none }
+}
+
 // A backdrop by itself needs no grid, and the shortest strings have no room for both.
 pub fn has_own_grid(shade_bits: ShadeBits, has_backdrop: Bool) -> Bool {
   shade_bits > 0 or not has_backdrop
@@ -166,6 +170,7 @@ fn Picture.allows_removing(self, point: Point) -> Bool {
 
 pub fn Picture.after(take self, move: Move) -> Picture {
   claim if @is_valid() and @allows(move) { result.is_valid() }
+  claim if @allows(move) { result.backdrop() == @backdrop() }
   claim result.grid == @grid
 
   match move {

@@ -31,6 +31,7 @@ pub fn first_draft(
 ) -> Draft {
   require max_length >= min_length
   claim result.max_length == max_length
+  claim if result.picture.backdrop() is some(color) { keep_background and color == background }
 
   if keep_background {
     draft = even_draft(photo, background, max_length, has_backdrop: true)
@@ -43,6 +44,7 @@ pub fn first_draft(
 fn even_draft(photo: Photo, background: Rgb, max_length: Int, has_backdrop: Bool) -> Draft {
   require max_length >= min_length
   claim result.max_length == max_length
+  claim result.picture.backdrop() == if has_backdrop { some(background) } else { none }
 
   blank = blank_picture(photo.width, photo.height, max_length, has_backdrop)
   thumbnail =
@@ -60,6 +62,7 @@ fn even_draft(photo: Photo, background: Rgb, max_length: Int, has_backdrop: Bool
 fn colored(blank: Picture, thumbnail: Thumbnail, backdrop_color: Color?) -> Picture {
   proved require blank.is_valid(), blank.has_backdrop == (backdrop_color is not none)
   claim result.is_valid() and format.length_of(result) == format.length_of(blank)
+  claim result.backdrop() == backdrop_color
 
   var picture = copy blank
   picture.palette = palette.choose(thumbnail, picture.palette.size, backdrop_color)
@@ -84,6 +87,7 @@ pub fn matching_point(picture: Picture, thumbnail: Thumbnail, x: Line, y: Line) 
 // A black picture that fits. Coloring it won't change its length.
 fn blank_picture(width: Side, height: Side, max_length: Int, has_backdrop: Bool) -> Picture {
   claim result.is_valid() and format.length_of(result) <= max_length
+  claim result.has_backdrop == has_backdrop
 
   var budget: Budget = min(max_length, ample_length)
   loop {
@@ -97,7 +101,7 @@ fn blank_picture(width: Side, height: Side, max_length: Int, has_backdrop: Bool)
 
 // The numbers here and in the table did best on a set of sample pictures.
 fn lay_out(width: Side, height: Side, budget: Budget, has_backdrop: Bool) -> Picture {
-  claim result.is_valid()
+  claim result.is_valid() and result.has_backdrop == has_backdrop
 
   shade_bits = shade_bits_for(budget)
   most = if has_own_grid(shade_bits, has_backdrop) { max_cells } else { 1 }

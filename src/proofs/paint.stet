@@ -151,3 +151,28 @@ proof fn lowest_row(rows: u32, done: BandSize, size: BandSize) {
   claim done < size and rows.trailing_zeros() == done
   claim rows & (rows - 1) == (1 << size) - (1 << (done + 1))
 }
+
+// A triangle whose corners have one shade paints exactly that shade's color.
+pub proof fn one_shade_is_exact(
+  canvas: Canvas,
+  triangles: [Triangle],
+  palette: [Color],
+  at: Size,
+  value: u8,
+  shade: u8,
+) {
+  require shows(canvas, triangles, palette, at, value), at % 4 < 3
+  require every triangle in triangles {
+    if has_byte(canvas, triangle, at) { triangle.corners().all(corner => corner.shade == shade) }
+  }
+
+  claim value == palette[shade][at % 4]
+
+  prove every triangle in triangles {
+    if is_paintable(canvas, triangle, palette) and is_all(triangle, shade) {
+      byte_at(canvas, canvas.blend(triangle, palette), at) == palette[shade][at % 4]
+    }
+  } by {
+    flat_is_even(canvas, canvas.blend(triangle, palette), palette[shade], at)
+  }
+}
