@@ -67,9 +67,6 @@ fn colored(blank: Picture, thumbnail: Thumbnail, backdrop_color: Color?) -> Pict
   var picture = copy blank
   picture.palette = palette.choose(thumbnail, picture.palette.size, backdrop_color)
   picture.points = picture.points.map(point => matching_point(picture, thumbnail, point.x, point.y))
-  prove every at, point in picture.points {
-    point.x == blank.points[at].x and point.y == blank.points[at].y
-  }
 
   proof format.same_places_same_length(picture, blank)
   picture

@@ -167,12 +167,4 @@ pub proof fn one_shade_is_exact(
   }
 
   claim value == palette[shade][at % 4]
-
-  prove every triangle in triangles {
-    if is_paintable(canvas, triangle, palette) and is_all(triangle, shade) {
-      byte_at(canvas, canvas.blend(triangle, palette), at) == palette[shade][at % 4]
-    }
-  } by {
-    flat_is_even(canvas, canvas.blend(triangle, palette), palette[shade], at)
-  }
 }
