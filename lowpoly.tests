@@ -503,6 +503,21 @@ test "a string keeps its size and its background together" {
   expect inline_picture(cut, 2000) fails Damaged.truncated
 }
 
+test "the size then still takes just 7 characters from the picture" {
+  (photo, length) = (product(40, 30), each(7, 13, 14, 64))
+  options = keeping([255, 255, 255])
+  plain = encode(photo, 40, 30, length, options)
+  sized = encode(photo, 40, 30, length + 7, Options { ..options, keep_size: true })
+  expect format.read(sized).picture == format.read(plain).picture
+  expect format.read(sized).picture.has_backdrop
+}
+
+// test/hosts.sh expects the same in Wasm.
+test "a photo gets the same string with a kept background on every host" {
+  photo: List<u8> = [0, 0, 0, 0, 20, 120, 130, 255, 248, 249, 240, 255]
+  expect encode(photo, 3, 1, 40, keeping(cream)) == "SkMn17-AXPG-AnQFgFKEUQ3v_-SATGZ9VMKAqUAs"
+}
+
 test "a photo that doesn't show the background isn't tinted" {
   text = encode(all_of([255, 0, 0], 400, 300), 400, 300, each(7, 12, 200), keeping(gray))
   expect is_all(draw(text, 400, 300), [255, 0, 0])

@@ -21,7 +21,9 @@ data Tally { backdrop_pixels: Int = 0, exact_pixels: Int = 0, error: Int = 0 }
 fn Tally.exact_percent(self) -> F64 { 100.0 * F64(@exact_pixels) / F64(@backdrop_pixels) }
 
 fn main() -> u8 {
-  var is_good = true
+  var is_good = [(6000, 4000), (lowpoly.max_side, 4), (4, lowpoly.max_side)].all(
+    ((columns, rows)) => is_bare_exact(columns, rows)
+  )
   for (kind, cutouts) in [
     ("boxes", List.filled_by(photos, seed => box(seed))),
     ("parts", List.filled_by(photos, seed => parts(seed))),
@@ -45,6 +47,19 @@ fn main() -> u8 {
   }
 
   u8(not is_good)
+}
+
+// Whether a photo that's nothing but the background draws as that, at its own size.
+fn is_bare_exact(columns: Int, rows: Int) -> Bool {
+  background = backgrounds[1]
+  photo = List.filled_by(3 * columns * rows, at => background[at % 3])
+  text = lowpoly.encode(photo, columns, rows, 20_000, Options { background, keep_background: true })
+  is_exact = lowpoly.draw(text, columns, rows).chunks(4).all(pixel => pixel[..3] == background)
+  if not is_exact {
+    Console.print("a bare photo of {columns} by {rows} isn't exact")
+  }
+
+  is_exact
 }
 
 // A cutout is a product on a transparent backdrop. With the option, every other one is made noisy.

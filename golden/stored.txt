@@ -23,5 +23,11 @@ C_BLkqtaBQ8g0IRiAkBmRmBkJGBgBCIkRmICYCRiJGYmRCAEIkREJgBiP____8g
 4456474 2770406478 2917855965 2772741450 3567975405 4198352422 1455640745 1972316781
 GB_c8UXabSJPcoT5_ZdXqse6qhxmdunRY8RwHhcd4HoTMFFfDaoI0WtW1PKdj_Hfhv4hJBcus2yf6V4f9o3_cAqJlovSezZpT-6SeIDkeZI1Gat6BvVYPOYr-QeI9_Eyo3uxhxaSEgyQ87dm_iEwOFZdVyElGj8KwxlRgZCXLMppZFFK0vJDF7IItpTFRJMo5EFdLUMg
 2144556 2250587248 4206098655 2431903662 2568040664 1620607613 3461125866 2447389630
+QH17-A
+7692812 3612595620 1336627736 2492117060 2990536276 2709520384 2709520384 3962613568
+ShYnn5-abdYtAixMB_IHJAKRKjJ1HE8Rfxo5XLbi6DwMG8HgwWH2U2eDhJRB_xGA
+3038100 3794798472 3805059352 355649727 1451940889 572802176 742280055 3941671294
+YAMeACVvKaDY8SIv2KGKIh0jmjZTikJMcI___zh4rAAEhJCIkphUZr9JzEZWdyEz2oELOX1Aq2kfh95by8gzMMFMP3URCxowBMALxMLGMlPAwMFNX3UkNlCzj4MqXgIPA4H4-GZuT7R3DnH__-AcI
+3782689 3661700755 4141346368 3519027986 1057101200 4214266871 3523000686 3646986673
 H_-wOrMP44zGnMyBniQDeHp17862VuI4_IM3H3U4IIMXEuASRkAOX6w__VELdZI-UdIMPVAZCjOu6l-pvq2gdtdYtibJepbwWz6D186hFe_yp_wLeuY1UXgKyMS2hQ3fwDg51RJVTeJBNzvXfReLxamwEDpPh4LKvLFon1Oep01lFQ7qPYMMVcGYX4jgEgKv5hNjjoJhlH30mms7WSfQtslCUs_mn_U3IQyt8_HQpPEfxAvsltrGm7WeuigBpLRR8mrQ3rDrRkfGicf9cHk6rd193oqliljc5lqnqitCSYdtwUOx-9Stv3HqMOwJkMLICtjuN8pwffgr_BWuCT8F14JnwXrgpHBNeCQcE44KRwRvgi3BOuC2cE24KZwX7gh8HgfNA
 3355013 75020401 1907517231 3030531199 1206828219 338630127 4243334078 206610104
