@@ -1,7 +1,6 @@
 // Encodes products on a background that's kept. As much of the backdrop has to be exact as of a
 // white one without the option, and the product has to be as close as it is without the option.
 
-import arrays
 import lowpoly { Options }
 import random
 import ../bench/product
@@ -86,13 +85,13 @@ fn tally(cutouts: [List<u8>], length: Int, options: Options) -> Tally {
 // JPEG's.
 fn shot_on(background: Rgb, take cutout: List<u8>, seed: Int) -> List<u8> {
   var rng = random.new(seed)
-  squares = List.filled_by(width / 16 * height / 16, _ => {
-    arrays.map(background, value => u8(value + rng.below(5) - 2))
-  })
-
+  squares =
+    List.filled_by(3 * width / 16 * height / 16, at => u8(background[at % 3] + rng.below(5) - 2))
   for at in 0..width * height {
-    [red, green, blue] = squares[at / width / 16 * (width / 16) + at % width / 16]
-    if cutout[4 * at + 3] == 0 { cutout.chunk(at, 4).copy_from([red, green, blue, 255]) }
+    color = squares.chunk(at / width / 16 * (width / 16) + at % width / 16, 3)
+    if cutout[4 * at + 3] == 0 {
+      cutout.chunk(at, 4).copy_from([color[0], color[1], color[2], 255])
+    }
   }
 
   cutout

@@ -26,7 +26,7 @@ part proofs/format
 import ./bits { Reader, Width, Writer, bits_of, spells, unary }
 import ./picture {
   Cells, Color, Grid, Picture, Point, ShadeBits, are_storable, coarse_color, has_own_grid,
-  is_backdrop, is_coarse, is_in_reading_order, one_cell, level_of, max_cells,
+  is_backdrop, is_coarse, is_in_reading_order, level_of, max_cells, one_cell,
 }
 import ./raster { Side }
 

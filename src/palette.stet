@@ -1,7 +1,7 @@
 // Chooses the palette that the search starts from.
 
 import ./photo { Rgb }
-import ./picture { Color, are_storable, is_coarse, brightness, is_backdrop, max_level }
+import ./picture { Color, are_storable, brightness, is_backdrop, is_coarse, max_level }
 import ./thumbnail { Thumbnail }
 
 const max_samples = 2000
