@@ -39,8 +39,9 @@ Keeping the background:
 - It's off unless it's asked for. The color is the one that shows through a transparent photo, and may be any red, green and blue.
 - The plain backdrop around a product draws as exactly that color, as well as a white one does without the option. It may be transparent, or opaque with up to two levels of noise in each channel.
 - The product looks about as good as it does without the option, and its own colors are no more exact.
-- A photo that doesn't show the color is accepted, and isn't tinted with it.
-- The shortest lengths are still 7, and 14 with the size kept.
+- A photo that doesn't show the color is accepted, and gets the string that it would without the option. It shows the color if most of what would be drawn in that color is within two levels of it.
+- The shortest lengths are still 7, and 14 with the size kept. The color takes about two characters, so below about 14, or 21 with the size kept, a photo that's mostly backdrop is drawn as just that.
+- Rule 4 is still measured on the thumbnail as it is, with its noise. A move also has to get closer to the thumbnail without that noise.
 - The string holds the color, so no other call is told it. A decoder from before this option refuses such a string, as being from a later version.
 
 Inline pictures:

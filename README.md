@@ -18,16 +18,16 @@ fn main() {
 }
 ```
 
-- `encode(pixels, width, height, max_length, options)` needs a length of at least 7. The string may be shorter than you ask. `Options { background, rounds, keep_size }` sets the color behind a transparent photo (white), how long to search (8 rounds) and whether the string holds the photo's size (no). Decode your JPEG or PNG first, since the package reads no files.
+- `encode(pixels, width, height, max_length, options)` needs a length of at least 7. The string may be shorter than you ask. `Options { background, rounds, keep_size, keep_background }` sets the color behind a transparent photo (white), how long to search (8 rounds), whether the string holds the photo's size (no) and whether that color draws exactly (no). Decode your JPEG or PNG first, since the package reads no files.
 - Keeping the size takes 7 of the characters, so it needs a length of at least 14. Decoders from before this option refuse such a string, so update those on your pages first.
 - `draw(text, width, height)` fails with `Damaged` if the string is malformed.
 - `size_of(text)` returns the photo's `Dimensions { width, height }`, or none if the string holds no size.
-- `inline_picture(text, allowance, shape)` returns a PNG as a data URL, as the next section shows.
+- `inline_picture(text, allowance, shape)` returns a PNG as a data URL, as "Put it straight into a page" shows.
 - A side can have from 1 to 1,048,576 pixels. The area has no limit, so check a size that comes from a stranger before you draw it.
 - A very thin or tiny product may be left out, with no warning. At 200 characters or more, that's under 1 in 1,000 rods that are 1% to 3% of the photo across. A speck that's 3% of the side is lost up to one time in six at 200 characters, and about half the time at 64.
 - Shrinking a photo, and a drawing of 750,000 pixels or more, use all the cores that are idle. The answers are the same on any number.
 
-For a shop's pages, or for node, `stet build lowpoly.stet --lib wasm -o dist` makes an ES module (122 KB gzipped, or 92 KB with `--min`, which is about as fast):
+For a shop's pages, or for node, `stet build lowpoly.stet --lib wasm -o dist` makes an ES module (127 KB gzipped, or 94 KB with `--min`, which is about as fast):
 
 ```js
 import { draw } from "./dist/index.js";
@@ -36,6 +36,19 @@ const pixels = draw("ChYne8DCP9lUYhgPiBlvUC0-MkdrUqQlhg5VKICTy2xAEL3EOHMiFTgK3qP
 const image = new ImageData(new Uint8ClampedArray(pixels), 400, 300);
 document.querySelector("canvas").getContext("2d").putImageData(image, 0, 0);
 ```
+
+## Match your shop's background
+Colors have five bits a channel, so the gray #f3f3f3 comes out as 239 or 247, and shows as a tinted box on a page of that gray. Turn on `keep_background` if your products are transparent or shot on one house color, and the page has that color too. You don't need it for pure white or black.
+
+```js
+const text = encode(pixels, 1200, 900, 200, { background: Uint8Array.of(250, 247, 240), keepBackground: true });
+```
+
+- **Update the decoders on your pages first.** Those from before this option refuse such a string. An inline picture needs no decoder there.
+- The plain backdrop then draws as exactly that color, about as much of it as of a white one. Next to the product it still blends into the product's colors.
+- An opaque photo's backdrop may be off by up to two levels in each channel. One that's further off, as with uneven lighting, doesn't count as the color.
+- It's safe to turn on for a whole catalog. A photo that doesn't show the color gets the string that it would without the option. So may one that shows just a sliver, such as 1% of the photo at 200 characters.
+- The string holds the color, so the other calls aren't told it. That takes about two characters and one of the palette's colors, but the shortest lengths are the same, with the size kept or not.
 
 ## Put it straight into a page
 Encode with `keep_size`, and the string is all that your server has to store. The page then needs no script and no further request. In node:
@@ -80,6 +93,8 @@ A string holds a small palette and some points on a grid of up to 64 by 64 (src/
 
 Most moves are ruled out before that. Sums along a triangle's edges (src/moments.stet) give bounds on its error (src/bounds.stet), and it's drawn only if those leave the choice open (src/shortlist.stet). So the string is the one that drawing every move would give. The table of sums takes up to 2.3 MB during a call, and is most of the encoder's memory.
 
+A background that's kept is the palette's first color, with all eight bits a channel, and the search never changes it. The search also looks past its noise, and keeps the other colors from making a halo on it (src/backdrop.stet).
+
 An inline picture's size is found by halving the range of sizes, and each one that's tried is drawn and compressed (src/data_url.stet). The package writes the PNG itself (src/png.stet and src/zlib.stet).
 
 These times are from bench/main.stet, on four cores of a Xeon server with AVX-512. With AVX2 alone, encoding takes about a fifth longer and drawing up to half as long again. Lengths past about 600 add little, since the grid gets no finer.
@@ -105,6 +120,7 @@ Of a string that `encode` returns:
 - It's never longer than you asked for, and has only the 64 safe characters.
 - It reads back as the very picture that the search ended with, so `draw` accepts it.
 - `size_of` gives the photo's exact width and height if they were kept, and otherwise none.
+- If it holds an exact color, you asked to keep the background, and the color is that background. A pixel whose triangle has that color at all three corners is exactly that color, at any size. Which photos and which corners get it is only tested.
 - `encode` refuses just a length below 7 (or 14 with the size kept), a side that's out of range, and a wrong number of bytes. That it ends and doesn't panic is only tested.
 - The search changes its picture only when its running count of the error goes down.
 
@@ -120,13 +136,16 @@ The proofs are of the source, with IEEE floats. Those of `encode` and `inline_pi
 
 ## What's only tested
 - The string looks like the photo. A blank one would meet every claim above. checks/thin_products.stet tries 400 thin products, which are the easiest to lose, and allows two to be lost.
+- With the background kept, a photo that's all that color draws as exactly that. It's tried in generated colors, at every short length and on the largest photos.
+- A kept backdrop is about as exact as a white one, and the product about as close as without the option. checks/backdrops.stet tries 80 products on four colors, half of them with noise. At 200 characters the share that's exact has to be within 0.75 points of white's, and at 64 within 2.
+- A photo that doesn't show the color isn't tinted. Without the option, a few photos are pinned to the strings that they got before it.
 - An inline picture is a valid PNG, with exactly the pixels that `draw` gives. The tests read it with a reader that shares no code with the package (src/plain_png.tests), and test/hosts.sh with node's zlib.
 - A larger allowance never gives a smaller picture. That's tried at every allowance where the answer can change, for a string whose larger drawings sometimes compress better.
 - A string that keeps its size has the picture that 7 fewer characters would get without it.
 - A photo gets the same string natively and in Wasm, and on one core or several. A string gets the same inline picture natively and in Wasm.
-- A move is kept exactly when it fits and lowers the error, as found by writing the string, reading it back and drawing all of it. checks/moves.stet tries 30,000 moves on small and large grids.
+- A move is kept exactly when it fits and lowers the error (with a kept background, both with its noise and without), as found by writing the string, reading it back and drawing all of it. checks/moves.stet tries 30,000 moves on small and large grids, without that option.
 - The triangles match a brute-force version of the rule, both in a drawing and after any of the search's changes. The colors match exact arithmetic to within rounding (plus an eighth of a level at the longest sides).
-- A stored string always draws the same pixels. A second decoder that shares no code with the package (src/version_0.tests) agrees on generated strings without a size, and on which damaged ones are refused. lowpoly.tests pins one with a size. golden/stored.txt pins 13 strings at 8 sizes, natively and (but for most of the largest drawings) in Wasm. There's no checksum, so a damaged string may draw a wrong picture.
+- A stored string always draws the same pixels. A second decoder that shares no code with the package (src/version_0.tests) agrees on generated strings without a size or an exact color, and on which damaged ones are refused. lowpoly.tests pins some with those. golden/stored.txt pins 16 strings at 8 sizes, natively and (but for most of the largest drawings) in Wasm. There's no checksum, so a damaged string may draw a wrong picture.
 - The tuned code gives the answers of the plain versions in the tests: the thumbnail, the palette, the error, the search's moves and the pixels.
 - A move's true gain is within its bounds. checks/bounds.stet tries 144,000 triangles, with photos that are made to strain them. The edges that they're summed along match whole-number arithmetic: checks/edges.stet tries every edge of 36 grids, and slow/all_edges.sh those of every grid. If a bound failed, the search would miss a good move, but couldn't keep a bad one.
 - The search ends and doesn't panic. Its indexes and sums are checked at run time, apart from the wrapping arithmetic in its vector loops.
