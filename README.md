@@ -113,26 +113,27 @@ bench/catalog.stet times a whole shop. It encodes 200 photos in 3 s, and then ma
 
 ## What's proved
 Of `draw`, for any string and any size:
-- It ends and never panics. It refuses just a side that's out of range, and a string that doesn't parse. It can still run out of memory, as a drawing takes four bytes for each pixel.
-- Each pixel's center is in exactly one triangle, and the pixel has that triangle's blend. So there are no cracks and no overlaps. That covers the triangulation, the edges' positions in floats, the vector loops, the strips and the backdrop. That the triangles are Delaunay's, and that the blend's formula is right, is only tested.
+- It ends and never panics. It can still run out of memory, as a drawing takes four bytes for each pixel.
+- It refuses just a side that's out of range, and a string that it finds damaged. Which strings count as damaged is only tested.
+- There are no cracks and no overlaps: each pixel's center is in exactly one triangle, and the pixel has that triangle's blend. That the triangles are Delaunay's, and that the blend's formula is right, is only tested.
 
-Of a string that `encode` returns:
-- It's never longer than you asked for, and has only the 64 safe characters.
-- It reads back as the very picture that the search ended with, so `draw` accepts it.
+Of `encode`:
+- It refuses just a length below 7 (or 14 with the size kept), a side that's out of range, and a wrong number of bytes. That it ends and doesn't panic is only tested.
+- The string is never longer than you asked for, and has only the 64 safe characters.
+- The string reads back as the very picture that the search ended with, so `draw` accepts it.
 - `size_of` gives the photo's exact width and height if they were kept, and otherwise none.
-- If it holds an exact color, you asked to keep the background, and the color is that background. A pixel whose triangle has that color at all three corners is exactly that color, at any size. Which photos and which corners get it is only tested.
-- `encode` refuses just a length below 7 (or 14 with the size kept), a side that's out of range, and a wrong number of bytes. That it ends and doesn't panic is only tested.
-- The search changes its picture only when its running count of the error goes down.
+- A string holds an exact color only if you asked to keep the background, and the color is then that background. A triangle with it at all three corners draws as exactly that, at any size. That your photo's backdrop gets the color at all is only tested, even if the photo is nothing else.
+- The search keeps a move only if its own count of the error goes down. That this count is the decoded picture's error is checked for the first picture and the last (see below), and only tested in between.
 
 Of `size_of` and `inline_picture`, for any arguments:
 - They end and never panic, and refuse the strings that `draw` does. `size_of` refuses nothing else. `inline_picture` also refuses just an allowance below 128, and a shape that's missing or out of range.
 - An inline picture is never longer than your allowance.
-- Its sides are at most 128 and at most the shape's, and are in proportion to the nearest pixel. One more pixel on the long side wouldn't fit, or would pass those limits. These are proved of src/data_url.stet. That it's given the right shape, and that the PNG's header has those sides, is only tested.
+- Its sides are at most 128 and at most the shape's, and are in proportion to the nearest pixel. One more pixel on the long side wouldn't fit, or would pass those limits. That's proved of the code that chooses the size (src/data_url.stet). That it's given the right shape, and that the PNG's header has those sides, is only tested.
 
-The proofs are of the source, with IEEE floats. Those of `encode` and `inline_picture` suppose that their own calls of the decoder return. The longer ones are in src/proofs/, and src/cover.stet says which triangle a pixel is in.
+The proofs are of the source, with IEEE floats. Those of `encode` and `inline_picture` suppose that the drawings they make along the way finish. The longer proofs are in src/proofs/, and src/cover.stet says which triangle a pixel is in.
 
 ## What's checked on every call
-`encode` draws the search's first picture and its last with the real decoder, and panics unless its count is that drawing's error. So the string is proved to decode closer to the thumbnail than the search's start did, unless it is the start. That takes about 1% of the time at the usual lengths. The moves in between are only tested, and so are the thumbnail and the sum that measures the error.
+`encode` draws the search's first picture and its last with the real decoder, and panics unless its count is that drawing's error. So a string that's returned is either the search's start, or decodes closer to the thumbnail than that did. That takes about 1% of the time at the usual lengths. The thumbnail, and the sum that measures the error, are only tested.
 
 ## What's only tested
 - The string looks like the photo. A blank one would meet every claim above. checks/thin_products.stet tries 400 thin products, which are the easiest to lose, and allows two to be lost.
