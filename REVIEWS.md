@@ -16,7 +16,7 @@ One bug was found.
 | 250, 247, 240 | white | 255, 255, 247 | 255, 255, 247 | 0 |
 | 27, 30, 36 | black | 8, 16, 16 | 24, 33, 33 | 0 |
 
-- These are from a native build, and Wasm gives the same pixels. All three are right without the print, or at 400 characters. The black product on white, without the option, has an exact rim at 200.
+- These are from a native build, and Wasm gives the same top left pixels. All three are right without the print, or at 400 characters. The black product on white, without the option, has an exact rim at 200.
 - On the gray, it still fails when the backdrop is 45% of the photo, and is right at 48%. At 64 or 128 characters, a plain red print is enough.
 - With 20 random prints of twelve colors on a white or near-white product, at 200 characters, 19 lost the gray and all 20 the cream. With the product shaded too, 3 and 15 did.
 
