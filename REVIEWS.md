@@ -33,3 +33,45 @@ These found nothing. All but the demo went through the Wasm module.
 - Strings that were cut, doubled, padded or changed. 6,670 inline pictures, read with node's zlib, compared with `draw` and checked for growing with the allowance.
 - Photos of 1,048,576 by 3, 3 by 1,048,576 and 8,000 by 6,000, a huge length and allowance, and 0 and 65,535 rounds.
 - The demo, with a file that's cut short, empty, commented or also its own output.
+
+## 2027-01-07, a second review, at 644a123
+One more bug was found. The code hasn't changed since the review above, so its bug is still open.
+
+### Bug: with the default options, a pure white backdrop turns gray around a pale product
+**Input.** A photo of 400 by 300 with a backdrop of 255, 255, 255. A product of 230, 230, 230 covers columns 80 to 319 of rows 60 to 239, so the backdrop is 64% of the photo. Its print covers columns 140 to 259 of rows 105 to 194, in four upright stripes of 30 pixels: pure red, green, blue and cyan. Encode it to 64 or 128 with no options, and draw it at 400 by 300.
+
+**The right answer.** The corners and nearly all of the rim are 255, 255, 255. NOTES.md says "Pure white and black are exact", TICKET.md says "White is already exact", and README.md says of `keep_background`, "You don't need it for pure white or black".
+
+**What it did.** The top left pixel is 247, 247, 247, and not one pixel is white, so the placeholder is a gray box on a white page. There's no warning. A transparent backdrop gives the same. With `keep_background` on, the whole rim is white at both lengths, so README.md advises against the option that this photo needs.
+
+A larger product, over columns 40 to 359 of rows 30 to 269 and with the same print, can fail at 200 too. These are the top left pixels. Where one is wrong, no pixel is the backdrop's color, with the option or without.
+
+| Backdrop | Product | At 64 or 128 | At 200 | At 400 |
+|-|-|-|-|-|
+| white | 245, 245, 245 | 247, 247, 247 | 247, 247, 247 | right |
+| white | 230, 230, 230 | 239, 239, 239 | right | right |
+| white | 250, 240, 220 | 255, 247, 231 | right | right |
+| black | 10, 10, 10 | 8, 8, 8 | 8, 8, 8 | right |
+
+- The table is from a native build. The first photo was tried natively and in Wasm.
+- Of 200 random pale products on white, most of them with a print, 26 lost the white at 64 characters, 28 at 128 and none at 200. The option brought back all but one at each length. Of 200 strongly colored products, none lost it from 64 up.
+- This isn't the bug above, which needs the option. Also, TICKET.md requires that without the option every photo keeps today's string, so the promise and that rule conflict for these photos.
+
+### For the owner to decide
+- **Is it all right that a thin product is lost far more often in a wide photo?** You allowed such losses so long as README.md says so. It gives under 1 in 1,000, at 200 characters or more, for rods that are "1% to 3% of the photo across", and says nothing of the photo's shape. The table has 1,000 level rods on white for each shape, at 200 characters. They're 60% of the width long and 1% to 3% of the height thick, and "lost" is as in checks/thin_products.stet. For example, a white photo of 1200 by 200 with 20, 120, 130 in columns 240 to 959 of rows 70 to 73 draws as plain white. Upright rods were lost at most once in 1,000. This isn't listed as a bug, since "across" may mean the long side.
+
+  | Photo | 900 × 900 | 1200 × 900 | 1600 × 900 | 1200 × 400 | 1200 × 200 | 2000 × 200 |
+  |-|-:|-:|-:|-:|-:|-:|
+  | Lost | 0 | 2 | 7 | 15 | 197 | 396 |
+  | Of those, drawn as plain white | 0 | 2 | 0 | 3 | 129 | 272 |
+
+- **Is two levels enough for a compressed JPEG?** This adds to the question on uneven lighting. Go's JPEG encoder at quality 60 turns a backdrop of 200, 215, 230 into 201, 216, 233, and all 25 such photos lost the kept color. The cream did at quality 40. At 75 and 90, five colors were all kept.
+
+### What else was tried
+These found no bug.
+- The ticket's BOX on 1,500 random backgrounds, with random product colors and noise. Shaded products with prints on mid-tone backgrounds, and busy ones with narrow margins.
+- Photos that don't show the kept color. A few whose edges blend through it get another string than without the option, though README.md says that they get the same. Those that were looked at weren't tinted.
+- One photo at rising lengths and rounds, and shapes up to 60 to 1. A longer string isn't always closer: 26 characters had up to 2.4 times the error of 25. One real photograph, and its inline picture's time.
+- The Python build, from 16 threads, after a fork and for 1,500 rounds of calls with no growth in memory. A drawing and a photo of 40,000 by 30,000.
+- The `--min` Wasm module against the plain one, and the demo under valgrind, which has no AVX-512, against a native run. Strings, pixels and inline pictures were the same.
+- Wrong and extreme arguments from JavaScript and Python, and calls after one that ran out of memory. The demo through a pipe and a link, and with odd PPM headers.
