@@ -11,6 +11,7 @@ const alphabet = "ABCDEFGHIJKLMNOPQRSTUVWXYZabcdefghijklmnopqrstuvwxyz0123456789
 const mug = "ChYne8DCP9lUYhgPiBlvUC0-MkdrUqQlhg5VKICTy2xAEL3EOHMiFTgK3qPQMEGA"
 const with_size = Options { keep_size: true }
 
+const white: Rgb = [255, 255, 255]
 const gray: Rgb = [243, 243, 243]
 const cream: Rgb = [250, 247, 240]
 const teal: Rgb = [20, 120, 130]
@@ -540,4 +541,35 @@ test "without the option, a photo gets the string that it did before" {
   text = encode(box(3, _ => 243), 400, 300, 64, Options { background: gray })
   expect text == "ChYnveC58r473vHsJgn_zjiOJogEUBEgawDvBcKzjlvMAfIjTMsDFA0EYkzf_B4A"
   expect draw(text, 400, 300)[..3] == [239, 239, 239]
+}
+
+data Area { left: Int, right: Int, top: Int, bottom: Int }
+
+fn Area.has(self, column: Int, row: Int) -> Bool {
+  @left <= column < @right and @top <= row < @bottom
+}
+
+fn photo_of(width: Int, height: Int, color_at: fn(Int, Int) -> Rgb) -> List<u8> {
+  var pixels = List<u8>()
+  for at in 0..width * height { pixels.extend(color_at(at % width, at / width)) }
+  pixels
+}
+
+test "a rod shows in a wide photo, and in a tall one" {
+  (width, height, rod) = each(
+    (1200, 200, Area { left: 240, right: 960, top: 70, bottom: 74 }),
+    (200, 1200, Area { left: 70, right: 74, top: 240, bottom: 960 }),
+  )
+  photo = photo_of(width, height, (column, row) => if rod.has(column, row) { teal } else { white })
+  drawing = draw(encode(photo, width, height, 200), width, height)
+  var error = 0, bare_error = 0
+  for at in 0..width * height {
+    if not rod.has(at % width, at / width) { continue }
+    for channel, wanted in teal {
+      error += (Int(drawing[4 * at + channel]) - wanted).pow(2)
+      bare_error += (255 - Int(wanted)).pow(2)
+    }
+  }
+
+  expect 2 * error <= bare_error
 }
