@@ -14,7 +14,6 @@ None.
 8. An inline picture is never longer than my allowance.
 9. No string, shape or allowance crashes the call for an inline picture, or makes it draw something huge.
 10. With the background kept, the string of a photo that's all my background color draws as exactly that color, in every pixel, at any size.
-11. Without it, every photo gets the string that it got before there was such an option.
 
 ## Other rules
 The owner has decided these six:

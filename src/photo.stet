@@ -32,17 +32,30 @@ pub fn Photo.shrink_into(self, edit pixels: [u32], width: Side, background: Rgb)
   })
 }
 
-// The photo's rows or columns that one of the small copy's stands for.
-data Range { from: Offset, to: Offset }
+// The slices of the photo's rows or columns that one of the small copy's stands for. Each row or
+// column is cut into 2^shift slices.
+data Range { from: Offset, to: Offset, shift: Shift }
 
-// A small photo repeats its rows and columns.
+type Shift = Int where 0 <= it <= 3
+
+// If boxes had just one row or two, a thin product would count for half as much in some places.
+const min_slices = 4
+
+// A tiny photo just repeats its rows and columns.
 fn box(index: Int, count: Int, photo_count: Side) -> Range {
-  if photo_count < count {
+  if 2 * photo_count <= count {
     nearest = (2 * index + 1) * photo_count / (2 * count)
-    return Range { from: nearest, to: nearest + 1 }
+    return Range { from: nearest, to: nearest + 1, shift: 0 }
   }
 
-  Range { from: index * photo_count / count, to: (index + 1) * photo_count / count }
+  var shift: Shift = 0
+  while photo_count << shift < min_slices * count { shift += 1 }
+  slices = photo_count << shift
+  Range {
+    from: (index * slices + count / 2) / count,
+    to: ((index + 1) * slices + count / 2) / count,
+    shift,
+  }
 }
 
 simd fn Photo.shrink_row(
@@ -59,7 +72,7 @@ simd fn Photo.shrink_row(
   for top in rows.from..rows.to by max_summed_rows {
     sums.fill(0)
     for row in top..min(top + max_summed_rows, rows.to) {
-      rest = @pixels[row * row_size..]
+      rest = @pixels[(row >> rows.shift) * row_size..]
       if @channels == 3 {
         add_opaque(rest, edit sums[..row_size])
       } else {
@@ -70,7 +83,7 @@ simd fn Photo.shrink_row(
     for column, range in boxes {
       var total = [0; 4]
       for source in range.from..range.to {
-        four = sums[source * @channels..][..4]
+        four = sums[(source >> range.shift) * @channels..][..4]
         for channel in 0..4 { total[channel] += Int(four[channel]) }
       }
 

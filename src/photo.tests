@@ -2,22 +2,19 @@ import ./samples { noise }
 
 type SmallSide = Int where 1 <= it <= 50
 
-fn plain_box(index: Int, count: Int, photo_count: Int) -> (Int, Int) {
-  nearest = (2 * index + 1) * photo_count / (2 * count)
-  if photo_count < count { return (nearest, nearest + 1) }
-  (index * photo_count / count, (index + 1) * photo_count / count)
+// The photo's row or column for each of a box's slices.
+fn plain_box(index: Int, count: Int, photo_count: Int) -> List<Int> {
+  if 2 * photo_count <= count { return [(2 * index + 1) * photo_count / (2 * count)] }
+  var cuts = 1
+  while cuts * photo_count < 4 * count { cuts *= 2 }
+  edges = [index, index + 1].map(edge => (2 * edge * cuts * photo_count + count) / (2 * count))
+  List.filled_by(edges[1] - edges[0], slice => (edges[0] + slice) / cuts)
 }
 
-fn plain_mean(
-  photo: Photo,
-  rows: (Int, Int),
-  columns: (Int, Int),
-  channel: Int,
-  behind: u8,
-) -> Int {
+fn plain_mean(photo: Photo, rows: [Int], columns: [Int], channel: Int, behind: u8) -> Int {
   var total = 0, count = 0
-  for row in rows.0..rows.1 {
-    for column in columns.0..columns.1 {
+  for row in rows {
+    for column in columns {
       pixel = photo.pixels.chunk(row * photo.width + column, photo.channels)
       alpha = Int(pixel.get(3) else 255)
       total += (pixel[channel] * alpha + behind * (255 - alpha) + 127) / 255
@@ -58,4 +55,15 @@ test "a tall box of white doesn't wrap its sums" {
   height = each(256, 257, 258, 600)
   pixels = List.filled(channels * 23 * height, u8(255))
   expect_plain_means(Photo { pixels, width: 23, height, channels }, 2, 1, [0, 0, 0])
+}
+
+test "a thin line counts for about as much wherever it is" {
+  height = each(100, 200, 300)
+  for line in 0..height {
+    pixels = List.filled_by(3 * height, at => if at / 3 == line { u8(255) } else { 0 })
+    var small = List.filled(189, u32(0))
+    Photo { pixels, width: 1, height, channels: 3 }.shrink_into(edit small, 1, [0, 0, 0])
+    percent = 100 * small.sum(pixel => Int(pixel & 255)) * height / (255 * 189)
+    expect 80 <= percent <= 120
+  }
 }

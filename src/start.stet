@@ -11,7 +11,6 @@ import ./photo { Photo, Rgb }
 import ./picture {
   Cells, Color, Grid, Line, Picture, Point, ShadeBits, has_own_grid, is_in_reading_order, max_cells,
 }
-import ./raster { Side }
 import ./thumbnail { Thumbnail, side_for }
 
 // The length of a single color on a grid of one cell.
@@ -46,7 +45,7 @@ fn even_draft(photo: Photo, background: Rgb, max_length: Int, has_backdrop: Bool
   claim result.max_length == max_length
   claim result.picture.backdrop() == if has_backdrop { some(background) } else { none }
 
-  blank = blank_picture(photo.width, photo.height, max_length, has_backdrop)
+  blank = blank_picture(max_length, has_backdrop)
   thumbnail =
     Thumbnail.of(photo, background, side_for(blank.grid.across), side_for(blank.grid.down))
   picture = if has_backdrop {
@@ -82,13 +81,13 @@ pub fn matching_point(picture: Picture, thumbnail: Thumbnail, x: Line, y: Line) 
 }
 
 // A black picture that fits. Coloring it won't change its length.
-fn blank_picture(width: Side, height: Side, max_length: Int, has_backdrop: Bool) -> Picture {
+fn blank_picture(max_length: Int, has_backdrop: Bool) -> Picture {
   claim result.is_valid() and format.length_of(result) <= max_length
   claim result.has_backdrop == has_backdrop
 
   var budget: Budget = min(max_length, ample_length)
   loop {
-    picture = lay_out(width, height, budget, has_backdrop)
+    picture = lay_out(budget, has_backdrop)
     if format.length_of(picture) <= max_length { return picture }
 
     // Only the shortest strings get here, where the corners and the colors are most of the length.
@@ -97,22 +96,25 @@ fn blank_picture(width: Side, height: Side, max_length: Int, has_backdrop: Bool)
 }
 
 // The numbers here and in the table did best on a set of sample pictures.
-fn lay_out(width: Side, height: Side, budget: Budget, has_backdrop: Bool) -> Picture {
+//
+// The grid is square whatever the photo's shape. A thin product needs as many lines across a short
+// side as a long one, and at 200 characters that's all 63.
+fn lay_out(budget: Budget, has_backdrop: Bool) -> Picture {
   claim result.is_valid() and result.has_backdrop == has_backdrop
 
   shade_bits = shade_bits_for(budget)
   most = if has_own_grid(shade_bits, has_backdrop) { max_cells } else { 1 }
-  (across, down) = divide(width, height, 14 * (budget - min_length), most, most)
+  cells = (21 * (budget - min_length)).isqrt().clamp(1, most)
 
   // A point's place takes about six bits.
   room = (6 * (budget - min_length) - 15 * ((1 << shade_bits) - 1)) / (shade_bits + 6)
-  (columns, rows) = divide(width, height, room * 2 / 3, across, down)
-  grid = Grid { across, down }
+  (columns, rows) = divide(room * 2 / 3, cells)
+  grid = Grid { across: cells, down: cells }
   Picture {
     grid,
     shade_bits,
     palette: List.filled(1 << shade_bits, [0, 0, 0]),
-    points: lattice(grid, spread(across, columns), spread(down, rows)),
+    points: lattice(grid, spread(cells, columns), spread(cells, rows)),
     has_backdrop,
   }
 }
@@ -165,17 +167,10 @@ table shade_bits_for(budget: Budget) -> ShadeBits {
   else       => 5
 }
 
-// Cuts the photo into at most that many cells, as square as the limits on each side allow.
-fn divide(
-  width: Side,
-  height: Side,
-  count: Size,
-  max_across: Cells,
-  max_down: Cells,
-) -> (Cells, Cells) {
-  claim result.0 <= max_across and result.1 <= max_down
+// Cuts a square into at most that many parts, with nearly as many across as down.
+fn divide(count: Size, most: Cells) -> (Cells, Cells) {
+  claim result.0 <= most and result.1 <= most
 
-  across = (count * width / height).isqrt().clamp(1, max_across)
-  down = (count / across).clamp(1, max_down)
-  ((count / down).clamp(1, max_across), down)
+  down = count.isqrt().clamp(1, most)
+  ((count / down).clamp(1, most), down)
 }
