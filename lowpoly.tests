@@ -12,6 +12,8 @@ const mug = "ChYne8DCP9lUYhgPiBlvUC0-MkdrUqQlhg5VKICTy2xAEL3EOHMiFTgK3qPQMEGA"
 const with_size = Options { keep_size: true }
 
 const white: Rgb = [255, 255, 255]
+const black: Rgb = [0, 0, 0]
+const dark: Rgb = [27, 30, 36]
 const gray: Rgb = [243, 243, 243]
 const cream: Rgb = [250, 247, 240]
 const teal: Rgb = [20, 120, 130]
@@ -453,18 +455,20 @@ fn has_corners(pixels: [u8], width: Int, color: Rgb) -> Bool {
   [0, width - 1, count - width, count - 1].all(at => is_all(pixels.chunk(at, 4), color))
 }
 
+// How much of the rim of a drawing of 400 by 300 is exactly that color, rounded down.
+fn rim_percent(drawing: [u8], color: Rgb) -> Int {
+  var rim = List<Bool>()
+  for at in 0..400 * 300 {
+    if at % 400 is 0 | 399 or at / 400 is 0 | 299 { rim.push(is_all(drawing.chunk(at, 4), color)) }
+  }
+
+  100 * rim.count(is_exact => is_exact) / rim.size
+}
+
 fn expect_box_on(photo: [u8], background: Rgb) {
   drawing = draw(encode(photo, 400, 300, 200, keeping(background)), 400, 300)
   expect has_corners(drawing, 400, background)
-
-  var rim = List<Bool>()
-  for at in 0..400 * 300 {
-    if at % 400 is 0 | 399 or at / 400 is 0 | 299 {
-      rim.push(is_all(drawing.chunk(at, 4), background))
-    }
-  }
-
-  expect 100 * rim.count(is_exact => is_exact) >= 95 * rim.size
+  expect rim_percent(drawing, background) >= 95
   middle = drawing.chunk(150 * 400 + 200, 4)
   for channel, wanted in teal { expect (Int(middle[channel]) - wanted).abs() <= 12 }
 }
@@ -571,4 +575,65 @@ test "a rod shows in a wide photo, and in a tall one" {
   }
 
   expect 2 * error <= bare_error
+}
+
+const small = Area { left: 80, right: 320, top: 60, bottom: 240 }
+const large = Area { left: 40, right: 360, top: 30, bottom: 270 }
+const print = Area { left: 140, right: 260, top: 105, bottom: 195 }
+const stripes: List<Rgb> = [[255, 0, 0], [0, 255, 0], [0, 0, 255], [0, 255, 255]]
+
+// A photo of 400 by 300 whose product has a striped print. With no backdrop, it's transparent.
+fn printed(product: Area, color: Rgb, backdrop: Rgb?) -> List<u8> {
+  var pixels = List<u8>()
+  for at in 0..400 * 300 {
+    (column, row) = (at % 400, at / 400)
+    if product.has(column, row) {
+      pixels.extend(if print.has(column, row) { stripes[(column - 140) / 30] } else { color })
+    } else {
+      pixels.extend(backdrop else black)
+    }
+
+    if backdrop is none {
+      pixels.push(if product.has(column, row) { 255 } else { 0 })
+    }
+  }
+
+  pixels
+}
+
+fn redrawn(photo: [u8], length: Int, options: Options = Options {}) -> List<u8> {
+  draw(encode(photo, 400, 300, length, options), 400, 300)
+}
+
+test "a printed product doesn't lose a background that's kept" {
+  (color, background) = each((white, gray), (white, cream), (black, dark))
+  backdrop: Rgb? = each(none, background)
+  length = each(64, 128, 200)
+  drawing = redrawn(printed(large, color, backdrop), length, keeping(background))
+  expect rim_percent(drawing, background) >= 90
+  if length < 200 { return }
+  for index, stripe in stripes {
+    drawn = drawing.chunk(150 * 400 + 155 + 30 * index, 4)
+    for channel, wanted in stripe { expect (Int(drawn[channel]) - wanted).abs() <= 24 }
+  }
+}
+
+test "white stays white around a pale product" {
+  backdrop: Rgb? = each(white, none)
+  expect rim_percent(redrawn(printed(small, [230; 3], backdrop), each(64, 128)), white) >= 90
+}
+
+test "it does around a larger, paler one, with the background kept or not" {
+  options = each(Options {}, keeping(white))
+  drawing = redrawn(printed(large, [245; 3], white), each(64, 128, 200), options)
+  expect rim_percent(drawing, white) >= 90
+}
+
+test "black stays black" {
+  color: Rgb = each([10, 10, 10], teal)
+  expect rim_percent(redrawn(printed(large, color, black), each(64, 128, 200)), black) >= 90
+}
+
+test "a backdrop that's nearly white doesn't turn white" {
+  expect rim_percent(redrawn(printed(small, white, [247; 3]), each(64, 200)), [247; 3]) >= 90
 }
