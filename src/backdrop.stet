@@ -1,8 +1,17 @@
-// What the encoder does for a backdrop: the shop's background, which is to draw as exactly that.
+// What the encoder does for a backdrop that's to draw as exactly its color: the shop's background,
+// or pure white or black.
 
+import ./format
 import ./palette
+import ./photo { Photo, Rgb }
 import ./picture { Color }
 import ./thumbnail { Thumbnail }
+
+// From this length on, a plain backdrop is exact. It's what a string of 64 has beside the size.
+pub const min_length: Int = 64 - format.size_length
+
+pub const white: Color = [255, 255, 255]
+pub const black: Color = [0, 0, 0]
 
 // How far off each channel of an opaque photo's backdrop may be.
 const max_noise = 2
@@ -10,14 +19,39 @@ const max_noise = 2
 // A value that's this close to the backdrop's may just be the nearest that five bits can hold.
 const max_rounding = 4
 
-fn is_within(levels: Int, color: Color, backdrop: Color) -> Bool {
-  [0, 1, 2].all(channel => (Int(color[channel]) - backdrop[channel]).abs() <= levels)
+inline fn is_within(levels: u8, color: Color, backdrop: Color) -> Bool {
+  var furthest: u8 = 0
+  for k in 0..3 {
+    furthest = max(furthest, max(color[k], backdrop[k]) - min(color[k], backdrop[k]))
+  }
+
+  furthest <= levels
+}
+
+// Whether a color fills at least half of the photo's rim and a quarter of its area. A thumbnail
+// can't tell, since it blends a narrow margin with the product.
+pub fn is_plain(color: Color, photo: Photo, background: Rgb) -> Bool {
+  var lead = 0
+  for row in 0..photo.height {
+    step = if row == 0 or row == photo.height - 1 { 1 } else { max(photo.width - 1, 1) }
+    for column in 0..photo.width by step {
+      rgb = photo.color_at(row * photo.width + column, background)
+      lead += if is_within(max_noise, rgb, color) { 1 } else { -1 }
+    }
+  }
+
+  quarter = (photo.width * photo.height).ceil_div(4)
+  lead >= 0 and photo.has_at_least(quarter, background, rgb => is_within(max_noise, rgb, color))
 }
 
 // A JPEG's noise comes in patches, which shrinking doesn't even out, and the search would draw
 // them.
-pub fn without_noise(take thumbnail: Thumbnail, backdrop: Color) -> Thumbnail {
-  thumbnail.repainted(backdrop, rgb => is_within(max_noise, rgb, backdrop))
+pub fn without_noise(take thumbnail: Thumbnail, backdrops: [Color]) -> Thumbnail {
+  for backdrop in backdrops {
+    thumbnail = thumbnail.repainted(backdrop, rgb => is_within(max_noise, rgb, backdrop))
+  }
+
+  thumbnail
 }
 
 // Whether most of the pixels that a palette would give its first color really have it. If not, a

@@ -19,28 +19,40 @@ pub type Draft {
   pub readonly error: Int,
   pub readonly scorer: Scorer,
   pub readonly first: ProofOnly<Picture>,
+  // This many of the palette's first colors are those of backdrops, and never change.
+  pub readonly fixed_shades: Size,
   first_error: Int,
-  // With a backdrop, a second scorer whose thumbnail is without its noise. A move has to help both.
+  // With any, a second scorer whose thumbnail is without their noise. A move has to help both.
   clean_scorer: Scorer?,
 }
   claim @first.is_valid() and @first_error == decoded_error(@first, @scorer.thumbnail)
   claim @error < @first_error or @picture == @first
   claim @error <= @first_error
   claim @picture.is_valid() and @picture.backdrop() == @first.backdrop()
+  claim @picture.palette.size == @first.palette.size and @fixed_shades <= @first.palette.size
+  claim every shade in 0..@fixed_shades { @picture.palette[shade] == @first.palette[shade] }
   claim format.length_of(@picture) <= @max_length
   claim every method {
     @error < old @error or (@error == old @error and @picture == old @picture)
   }
 
-pub fn Draft.new(take picture: Picture, take thumbnail: Thumbnail, max_length: Int) -> Draft {
+pub fn Draft.new(
+  take picture: Picture,
+  take thumbnail: Thumbnail,
+  max_length: Int,
+  fixed_shades: Size = 0,
+) -> Draft {
   proved require picture.is_valid(), format.length_of(picture) <= max_length
+  require Int(picture.has_backdrop) <= fixed_shades <= picture.palette.size
   claim result.max_length == max_length and result.picture == picture
+  claim result.fixed_shades == fixed_shades
 
   scorer = Scorer.new(picture, thumbnail)
   error = decoded_error(picture, scorer.thumbnail)
   if scorer.errors.sum() != error { miscounted() }
-  clean_scorer = if picture.has_backdrop {
-    some(Scorer.new(picture, backdrop.without_noise(scorer.thumbnail, picture.palette[0])))
+  clean_scorer = if fixed_shades > 0 {
+    backdrops = picture.palette[..fixed_shades]
+    some(Scorer.new(picture, backdrop.without_noise(scorer.thumbnail, backdrops)))
   } else {
     none
   }
@@ -51,6 +63,7 @@ pub fn Draft.new(take picture: Picture, take thumbnail: Thumbnail, max_length: I
     error,
     scorer,
     first: proof_only(picture),
+    fixed_shades,
     first_error: error,
     clean_scorer,
   }
@@ -89,10 +102,11 @@ pub fn Draft.guide(self) -> read Scorer {
   if @clean_scorer is some(clean) { clean } else { @scorer }
 }
 
-// How much a move would lower the guide's error, if the picture allows it and that's more than
+// How much a move would lower the guide's error, if it's allowed and that's more than
 // `to_beat`.
 pub fn Draft.gain(edit self, move: Move, to_beat: Int = Int.min_value()) -> Int? {
   if not @picture.allows(move) { return none }
+  if move is :remix(shade, _) and shade < @fixed_shades { return none }
   if edit @clean_scorer is some(clean) { return clean.gain(move, to_beat) }
   @scorer.gain(move, to_beat)
 }

@@ -49,7 +49,8 @@ fn expect_kept_when_closer(start: Picture, photo: Photo, clean: Photo, seed: u32
   thumbnail = Thumbnail.of(photo, [0, 0, 0], 19, 12)
   thumbnails: List<Thumbnail> = [thumbnail, Thumbnail.of(clean, [0, 0, 0], 19, 12)]
   max_length = format.write(start).size + 1
-  var draft = Draft.new(start, thumbnail, max_length), rng = random.new(seed)
+  var draft = Draft.new(start, thumbnail, max_length, Int(start.has_backdrop))
+  var rng = random.new(seed)
   for _ in 0..30 {
     before = copy draft.picture
     move = random_move(before, edit rng)
@@ -104,7 +105,11 @@ test "a color that a string can't hold isn't kept, however close it is" {
 
 test "a backdrop keeps its color, even if another would be closer" {
   photo = Photo { pixels: [0, 0, 0], width: 1, height: 1, channels: 3 }
-  start = random_picture(picture.one_cell, 0, 0, 1, [243, 243, 243])
-  var draft = Draft.new(start, Thumbnail.of(photo, [0, 0, 0], 8, 8), 100)
+  var start = random_picture(picture.one_cell, 0, 0, 1, [243, 243, 243])
+  if each(false, true) {
+    start = Picture { ..start, palette: [[255; 3]], has_backdrop: false }
+  }
+
+  var draft = Draft.new(start, Thumbnail.of(photo, [0, 0, 0], 8, 8), 100, fixed_shades: 1)
   expect not draft.try_move(:remix(0, [0, 0, 0]))
 }

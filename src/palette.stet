@@ -1,7 +1,7 @@
 // Chooses the palette that the search starts from.
 
 import ./photo { Rgb }
-import ./picture { Color, are_storable, brightness, is_backdrop, is_coarse, max_level }
+import ./picture { Color, brightness, is_coarse, max_level }
 import ./thumbnail { Thumbnail }
 
 const max_samples = 2000
@@ -9,16 +9,18 @@ const refining_passes = 4
 const lanes = 16
 
 // Groups the photo's colors by k-means. Each new group starts at the worst pixel of the worst one.
-// A backdrop comes first, and stays as it is.
-pub fn choose(thumbnail: Thumbnail, size: Size, backdrop: Color? = none) -> List<Color> {
-  require size >= 1
-  claim result.size == size and are_storable(result, backdrop is not none)
-  claim if backdrop is some(color) { result[0] == color }
+// The fixed colors come first, and stay as they are.
+pub fn choose(thumbnail: Thumbnail, size: Size, fixed: [Color] = []) -> List<Color> {
+  require size >= max(fixed.size, 1)
+  claim result.size == size
+  claim every shade, color in result {
+    if shade < fixed.size { color == fixed[shade] } else { is_coarse(color) }
+  }
 
   samples = sample(thumbnail)
-  has_backdrop = backdrop is not none
-  var palette: List<Color> = [backdrop else quantize(thumbnail.color_at(0, 0))]
-  var groups = refine(edit palette, samples, has_backdrop)
+  var palette = copy fixed
+  if palette.is_empty() { palette.push(quantize(thumbnail.color_at(0, 0))) }
+  var groups = refine(edit palette, samples, fixed.size)
   while palette.size < size {
     // Splitting several groups at a time keeps a large palette quick.
     groups.sort_by(group => -group.error)
@@ -28,7 +30,7 @@ pub fn choose(thumbnail: Thumbnail, size: Size, backdrop: Color? = none) -> List
 
     for _ in 0..refining_passes {
       before = copy palette
-      groups = refine(edit palette, samples, has_backdrop)
+      groups = refine(edit palette, samples, fixed.size)
 
       // Another pass would find the same groups.
       if palette == before { break }
@@ -71,10 +73,11 @@ data Group {
   worst_error: Int = -1,
 }
 
-// Moves each color but a backdrop to the mean of its group.
-simd fn refine(edit palette: [Color], samples: Samples, has_backdrop: Bool) -> List<Group> {
-  claim if are_storable(old palette, has_backdrop) { are_storable(palette, has_backdrop) }
-  claim if has_backdrop { palette.first() == (old palette).first() }
+// Moves each color but the fixed ones to the mean of its group.
+simd fn refine(edit palette: [Color], samples: Samples, fixed_shades: Size) -> List<Group> {
+  claim every shade, color in palette {
+    color == (old palette)[shade] or (shade >= fixed_shades and is_coarse(color))
+  }
 
   var groups = List.filled(palette.size, Group {})
   for index, block in samples.blocks {
@@ -97,7 +100,7 @@ simd fn refine(edit palette: [Color], samples: Samples, has_backdrop: Bool) -> L
   }
 
   for shade, group in groups {
-    if group.count == 0 or is_backdrop(shade, has_backdrop) { continue }
+    if group.count == 0 or shade < fixed_shades { continue }
     [red, green, blue] = group.sums
     palette[shade] =
       quantize([u8(red / group.count), u8(green / group.count), u8(blue / group.count)])

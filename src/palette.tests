@@ -54,13 +54,14 @@ test "the palette is the plain version's" (
   size: SmallSide,
   has_few_levels: Bool,
   seed: u32,
-  backdrop: Color?,
+  backdrops: List<Color>,
 ) {
   pixels =
     noise(3 * width * height, seed).map(value => if has_few_levels { value & 0xc0 } else { value })
   thumbnail = Thumbnail.of(Photo { pixels, width, height, channels: 3 }, [0, 0, 0], width, height)
-  palette = choose(thumbnail, size, backdrop)
-  expect palette == plain_palette.choose(thumbnail, size, backdrop)
+  fixed = backdrops.first_items(min(size, 3))
+  palette = choose(thumbnail, size, fixed)
+  expect palette == plain_palette.choose(thumbnail, size, fixed)
   rgb = thumbnail.color_at(0, 0)
   expect nearest(palette, rgb) == plain_palette.nearest(palette, rgb)
 }

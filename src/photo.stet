@@ -12,9 +12,55 @@ pub data Photo { pixels: [u8], width: Side, height: Side, channels: Int }
 const max_summed_rows = 256
 const lanes = 32
 
+// Pixels are counted in 16 bits too, this many at a time.
+const block_pixels = 4096
+
 // Each core reads a strip of the photo, as one core alone can't keep the memory busy.
 const max_strips = 16
 const min_strip_rows = 16
+
+// The color that a pixel shows. They're numbered in reading order.
+pub inline fn Photo.color_at(self, index: Size, background: Rgb) -> Rgb {
+  color_of(@pixels.chunk(index, @channels), background)
+}
+
+inline fn color_of(pixel: [u8], background: Rgb) -> Rgb {
+  if pixel.size == 3 { return [pixel[0], pixel[1], pixel[2]] }
+  [
+    u8(mix(pixel[0], pixel[3], background[0])),
+    u8(mix(pixel[1], pixel[3], background[1])),
+    u8(mix(pixel[2], pixel[3], background[2])),
+  ]
+}
+
+// Whether at least that many pixels show a color that `matches` accepts.
+pub simd fn Photo.has_at_least(
+  self,
+  count: Size,
+  background: Rgb,
+  matches: fn(Rgb) -> Bool,
+) -> Bool {
+  var found = 0
+  for block in @pixels.chunks(block_pixels * @channels) {
+    if found >= count { break }
+
+    // A loop is only vectorized if it knows a pixel's size.
+    var in_block: u16 = 0
+    if @channels == 3 {
+      for at in 0..block.size / 3 {
+        in_block +%= u16(matches(color_of(block[3 * at..][..3], background)))
+      }
+    } else {
+      for at in 0..block.size / 4 {
+        in_block +%= u16(matches(color_of(block[4 * at..][..4], background)))
+      }
+    }
+
+    found += in_block
+  }
+
+  found >= count
+}
 
 // Makes each pixel the mean of a box of the photo's, with red in its lowest byte.
 pub fn Photo.shrink_into(self, edit pixels: [u32], width: Side, background: Rgb) {

@@ -67,3 +67,23 @@ test "a thin line counts for about as much wherever it is" {
     expect 80 <= percent <= 120
   }
 }
+
+type SeveralBlocks = Int where 1 <= it <= 3 * block_pixels
+
+test "pixels are counted by the color that they show" (
+  width: SeveralBlocks,
+  has_alpha: Bool,
+  background: Rgb,
+  seed: u32,
+) {
+  channels = 3 + Int(has_alpha)
+  photo = Photo { pixels: noise(channels * width, seed), width, height: 1, channels }
+  var count = 0
+  for column in 0..width {
+    shown = [0, 1, 2].map(channel => plain_mean(photo, [0], [column], channel, background[channel]))
+    count += Int(shown.is_sorted())
+  }
+
+  expect photo.has_at_least(count, background, rgb => rgb.is_sorted())
+  expect not photo.has_at_least(count + 1, background, rgb => rgb.is_sorted())
+}

@@ -171,7 +171,10 @@ fn Picture.allows_removing(self, point: Point) -> Bool {
 pub fn Picture.after(take self, move: Move) -> Picture {
   claim if @is_valid() and @allows(move) { result.is_valid() }
   claim if @allows(move) { result.backdrop() == @backdrop() }
-  claim result.grid == @grid
+  claim result.grid == @grid and result.palette.size == @palette.size
+  claim every shade, color in @palette {
+    result.palette[shade] == color or (move is :remix(changed, _) and changed == shade)
+  }
 
   match move {
     :add(point) => @add(point)

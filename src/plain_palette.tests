@@ -8,12 +8,13 @@ const max_samples = 2000
 const refining_passes = 4
 
 // Groups the photo's colors by k-means. Each new group starts at the worst pixel of the worst one.
-pub fn choose(thumbnail: Thumbnail, size: Size, backdrop: Color? = none) -> List<Color> {
+pub fn choose(thumbnail: Thumbnail, size: Size, fixed: [Color] = []) -> List<Color> {
   require size >= 1
 
   samples = sample(thumbnail)
-  var palette: List<Color> = [backdrop else quantize(thumbnail.color_at(0, 0))]
-  var groups = refine(edit palette, samples, backdrop)
+  var palette = copy fixed
+  if palette.is_empty() { palette.push(quantize(thumbnail.color_at(0, 0))) }
+  var groups = refine(edit palette, samples, fixed)
   while palette.size < size {
     // Splitting several groups at a time keeps a large palette quick.
     groups.sort_by(group => -group.error)
@@ -21,7 +22,7 @@ pub fn choose(thumbnail: Thumbnail, size: Size, backdrop: Color? = none) -> List
       palette.push(quantize(group.worst))
     }
 
-    for _ in 0..refining_passes { groups = refine(edit palette, samples, backdrop) }
+    for _ in 0..refining_passes { groups = refine(edit palette, samples, fixed) }
   }
 
   palette
@@ -52,8 +53,8 @@ data Group {
   worst_error: Int = -1,
 }
 
-// Moves each color to the mean of its group, and then puts a backdrop back.
-fn refine(edit palette: [Color], samples: [Rgb], backdrop: Color?) -> List<Group> {
+// Moves each color to the mean of its group, and then puts the fixed ones back.
+fn refine(edit palette: [Color], samples: [Rgb], fixed: [Color]) -> List<Group> {
   var groups = List.filled(palette.size, Group {})
   for rgb in samples {
     shade = nearest(palette, rgb)
@@ -72,7 +73,7 @@ fn refine(edit palette: [Color], samples: [Rgb], backdrop: Color?) -> List<Group
       quantize([u8(red / group.count), u8(green / group.count), u8(blue / group.count)])
   }
 
-  if backdrop is some(color) { palette[0] = color }
+  for shade, color in fixed { palette[shade] = color }
   groups
 }
 

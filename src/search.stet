@@ -9,7 +9,7 @@ import ./draft { Draft }
 import ./format
 import ./moments { MomentTable }
 import ./palette
-import ./picture { Color, Level, Line, Move, Picture, Point, brightness, is_backdrop, level_of }
+import ./picture { Color, Level, Line, Move, Picture, Point, brightness, level_of }
 import ./scout { Scout }
 import ./shortlist { Shortlist }
 import ./start
@@ -39,6 +39,7 @@ type Search {
 // Fills the string with points, and then improves them for a number of rounds.
 pub fn improve(edit draft: Draft, rounds: Size) {
   claim draft.max_length == old draft.max_length and draft.first == old draft.first
+  claim draft.fixed_shades == old draft.fixed_shades
 
   var search = Search {
     // A fixed seed gives the same string for the same photo.
@@ -170,10 +171,10 @@ fn Search.adjust_point(edit self, edit draft: Draft, point: Point) -> Point? {
   none
 }
 
-// Steps each channel of each color but a backdrop up or down, for as long as that helps.
+// Steps each channel of each color but the fixed ones up or down, for as long as that helps.
 fn Search.adjust_palette(edit self, edit draft: Draft) {
-  for shade in 0..draft.picture.palette.size {
-    if not is_backdrop(shade, draft.picture.has_backdrop) { @adjust_color(edit draft, u8(shade)) }
+  for shade in draft.fixed_shades..draft.picture.palette.size {
+    @adjust_color(edit draft, u8(shade))
   }
 
   @similar_shades = similar_shades(draft.picture.palette)

@@ -41,7 +41,7 @@ test "the search keeps the moves that the plain one does" (
 test "it does with a backdrop" (grid: SmallGrid, backdrop: Color, seed: u32) {
   picture = random_picture(grid, 2, 20, seed, backdrop)
   max_length = format.length_of(picture) + 5
-  expect_plain_search(Draft.new(picture, noisy_thumbnail(grid, seed), max_length), 2)
+  expect_plain_search(Draft.new(picture, noisy_thumbnail(grid, seed), max_length, 1), 2)
 }
 
 test "it does where the backdrop's noise is most of the error" (grid: SmallGrid, seed: u32) {
@@ -50,5 +50,5 @@ test "it does where the backdrop's noise is most of the error" (grid: SmallGrid,
   pixels = noise(3 * 9 * 7, seed).map(value => value % 6 + 1)
   photo = Photo { pixels, width: 9, height: 7, channels: 3 }
   thumbnail = Thumbnail.of(photo, [0, 0, 0], side_for(grid.across), side_for(grid.down))
-  expect_plain_search(Draft.new(picture, thumbnail, format.length_of(picture) + 5), 2)
+  expect_plain_search(Draft.new(picture, thumbnail, format.length_of(picture) + 5, 1), 2)
 }

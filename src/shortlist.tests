@@ -45,7 +45,7 @@ fn expect_true_bounds(shortlist: Shortlist, at: Size, scorer: Scorer) {
 // Tries each kind of move, at random places.
 fn expect_true_shortlists(picture: Picture, thumbnail: Thumbnail, seed: u32) {
   grid = picture.grid
-  var draft = Draft.new(picture, thumbnail, Int.max_value())
+  var draft = Draft.new(picture, thumbnail, Int.max_value(), Int(picture.has_backdrop))
   var scout = Scout.new(MomentTable.new(grid, draft.guide().thumbnail)), rng = random.new(seed)
   for _ in 0..3 {
     var shortlist = Shortlist.new(), moves = List<Move>()

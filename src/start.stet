@@ -9,7 +9,8 @@ import ./format
 import ./palette
 import ./photo { Photo, Rgb }
 import ./picture {
-  Cells, Color, Grid, Line, Picture, Point, ShadeBits, has_own_grid, is_in_reading_order, max_cells,
+  Cells, Color, Grid, Line, Picture, Point, ShadeBits, are_storable, has_own_grid,
+  is_in_reading_order, max_cells,
 }
 import ./thumbnail { Thumbnail, side_for }
 
@@ -21,7 +22,8 @@ const ample_length = 12_500
 
 type Budget = Int where min_length <= it <= ample_length
 
-// A background that's to be kept becomes the picture's backdrop, if the photo shows it.
+// A background that's to be kept becomes the picture's backdrop, if the photo shows it. A plain
+// backdrop of pure white or black gets a fixed color too, which any string can hold.
 pub fn first_draft(
   photo: Photo,
   background: Rgb,
@@ -32,39 +34,60 @@ pub fn first_draft(
   claim result.max_length == max_length
   claim if result.picture.backdrop() is some(color) { keep_background and color == background }
 
+  // Whatever else is in the photo, a plain backdrop has a color that the search can't change.
+  claim if max_length >= 57 {
+    every color in (if keep_background { [background] } else { [[255; 3], [0; 3]] }) {
+      if backdrop.is_plain(color, photo, background) {
+        result.picture.palette[..result.fixed_shades].has(color)
+      }
+    }
+  }
+
+  is_long = max_length >= backdrop.min_length
+  if keep_background and is_long and backdrop.is_plain(background, photo, background) {
+    return even_draft(photo, background, max_length, [background], has_backdrop: true)
+  }
+
+  var pure = List<Color>()
+  for color in [backdrop.white, backdrop.black] {
+    if is_long and backdrop.is_plain(color, photo, background) { pure.push(color) }
+  }
+
   if keep_background {
-    draft = even_draft(photo, background, max_length, has_backdrop: true)
+    draft = even_draft(photo, background, max_length, [background] + pure, has_backdrop: true)
     if backdrop.is_shown(draft.picture.palette, draft.scorer.thumbnail) { return draft }
   }
 
-  even_draft(photo, background, max_length, has_backdrop: false)
+  even_draft(photo, background, max_length, pure, has_backdrop: false)
 }
 
-fn even_draft(photo: Photo, background: Rgb, max_length: Int, has_backdrop: Bool) -> Draft {
+fn even_draft(
+  photo: Photo,
+  background: Rgb,
+  max_length: Int,
+  fixed: [Color],
+  has_backdrop: Bool,
+) -> Draft {
   require max_length >= min_length
-  claim result.max_length == max_length
-  claim result.picture.backdrop() == if has_backdrop { some(background) } else { none }
+  proved require are_storable(fixed, has_backdrop), fixed.size >= Int(has_backdrop)
+  claim result.max_length == max_length and result.picture.has_backdrop == has_backdrop
+  claim result.fixed_shades == fixed.size and fixed.is_prefix_of(result.picture.palette)
 
   blank = blank_picture(max_length, has_backdrop)
   thumbnail =
     Thumbnail.of(photo, background, side_for(blank.grid.across), side_for(blank.grid.down))
-  picture = if has_backdrop {
-    colored(blank, backdrop.without_noise(thumbnail, background), background)
-  } else {
-    colored(blank, thumbnail, none)
-  }
-
-  Draft.new(picture, thumbnail, max_length)
+  picture = colored(blank, backdrop.without_noise(thumbnail, fixed), fixed)
+  Draft.new(picture, thumbnail, max_length, fixed.size)
 }
 
 // Gives a picture its palette, and each point the shade that the photo has there.
-fn colored(blank: Picture, thumbnail: Thumbnail, backdrop_color: Color?) -> Picture {
-  proved require blank.is_valid(), blank.has_backdrop == (backdrop_color is not none)
+fn colored(blank: Picture, thumbnail: Thumbnail, fixed: [Color]) -> Picture {
+  proved require blank.is_valid(), are_storable(fixed, blank.has_backdrop)
   claim result.is_valid() and format.length_of(result) == format.length_of(blank)
-  claim result.backdrop() == backdrop_color
+  claim result.has_backdrop == blank.has_backdrop and fixed.is_prefix_of(result.palette)
 
   var picture = copy blank
-  picture.palette = palette.choose(thumbnail, picture.palette.size, backdrop_color)
+  picture.palette = palette.choose(thumbnail, picture.palette.size, fixed)
   picture.points = picture.points.map(point => matching_point(picture, thumbnail, point.x, point.y))
 
   proof format.same_places_same_length(picture, blank)
