@@ -214,10 +214,10 @@ test "a stored string still draws the same pixels" {
 // mustn't.
 test "a catalog's photos get the strings that they did before" {
   (seed, backdrop, max_length, expected) = each(
-    (1, catalog.Backdrop.white, 200, 3814961932),
+    (1, catalog.Backdrop.white, 200, 2581855285),
     (2, catalog.Backdrop.light_gray, 64, 3835826342),
     (3, catalog.Backdrop.busy, 400, 2549141666),
-    (4, catalog.Backdrop.transparent, 130, 1700609956),
+    (4, catalog.Backdrop.transparent, 130, 3024695208),
   )
   photo = catalog.photo(seed, 240, 180, backdrop)
   expect fingerprint(encode(photo.pixels, 240, 180, max_length, Options { rounds: 3 })) == expected
@@ -636,4 +636,24 @@ test "black stays black" {
 
 test "a backdrop that's nearly white doesn't turn white" {
   expect rim_percent(redrawn(printed(small, white, [247; 3]), each(64, 200)), [247; 3]) >= 90
+}
+
+test "the narrowest plain backdrop is exact, in a string that keeps its size and with no search" {
+  product = Area { left: 27, right: 373, top: 20, bottom: 280 }
+  options = each(with_size, Options { rounds: 0 })
+  expect rim_percent(redrawn(printed(product, [245; 3], white), 64, options), white) == 100
+}
+
+test "a photo can have a white backdrop and a black one" {
+  var photo = printed(small, [128; 3], white)
+  for at in 400 * 150..400 * 300 {
+    if not small.has(at % 400, at / 400) { photo.chunk(at, 3).fill(0) }
+  }
+
+  drawing = redrawn(photo, each(64, 200))
+  expect rim_percent(drawing, white) >= 45 and rim_percent(drawing, black) >= 45
+}
+
+test "white stays white around a product in the color that's kept" {
+  expect rim_percent(redrawn(printed(large, gray, white), 64, keeping(gray)), white) >= 90
 }

@@ -1,5 +1,6 @@
 // Encodes products on a background that's kept. As much of the backdrop has to be exact as of a
-// white one without the option, and the product has to be as close as it is without the option.
+// white one without the option, and the product has to be about as close as it is without the
+// option.
 
 import lowpoly { Options }
 import random
@@ -39,8 +40,9 @@ fn main() -> u8 {
         )
 
         // At 64 characters, the color's nine more bits are a point or two that white has to spare.
-        margin = if length == 64 { 2.0 } else { 0.75 }
-        if kept.exact_percent() < on_white - margin or error_ratio > 1.1 { is_good = false }
+        // An exact rim takes a few more from a product that's close to it.
+        (margin, max_ratio) = if length == 64 { (2.0, 1.2) } else { (0.75, 1.1) }
+        if kept.exact_percent() < on_white - margin or error_ratio > max_ratio { is_good = false }
       }
     }
   }

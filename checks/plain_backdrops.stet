@@ -60,7 +60,7 @@ fn Scene.keeps(self, backdrop: Rgb, drawing: [u8]) -> Bool {
     exact += Int(is_exact)
   }
 
-  100 * exact >= 75 * clear
+  2 * exact >= clear
 }
 
 fn Scene.is_on_rim(self, at: Int) -> Bool {

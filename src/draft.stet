@@ -10,6 +10,7 @@ import ./bits
 import ./decoder
 import ./format { Contents, Shape }
 import ./picture { Move, Picture }
+import ./rim { Stretch }
 import ./scorer { Scorer }
 import ./thumbnail { Thumbnail }
 
@@ -24,6 +25,8 @@ pub type Draft {
   first_error: Int,
   // With any, a second scorer whose thumbnail is without their noise. A move has to help both.
   clean_scorer: Scorer?,
+  // Where no move may tint the rim.
+  stretches: List<Stretch>,
 }
   claim @first.is_valid() and @first_error == decoded_error(@first, @scorer.thumbnail)
   claim @error < @first_error or @picture == @first
@@ -41,6 +44,7 @@ pub fn Draft.new(
   take thumbnail: Thumbnail,
   max_length: Int,
   fixed_shades: Size = 0,
+  take stretches: List<Stretch> = [],
 ) -> Draft {
   proved require picture.is_valid(), format.length_of(picture) <= max_length
   require Int(picture.has_backdrop) <= fixed_shades <= picture.palette.size
@@ -66,6 +70,7 @@ pub fn Draft.new(
     fixed_shades,
     first_error: error,
     clean_scorer,
+    stretches,
   }
 }
 
@@ -111,12 +116,13 @@ pub fn Draft.gain(edit self, move: Move, to_beat: Int = Int.min_value()) -> Int?
   @scorer.gain(move, to_beat)
 }
 
-// Keeps a move if it lowers the error and the guide's, and the string still fits. Returns whether
-// it did.
+// Keeps a move if it lowers the error and the guide's, doesn't tint the rim, and the string still
+// fits. Returns whether it did.
 pub fn Draft.try_move(edit self, move: Move) -> Bool {
   claim if result { @error < old @error } else { @error == old @error and @picture == old @picture }
 
   var gain = @gain(move, to_beat: 0) else return false
+  if @guide().patch.added.any(triangle => rim.is_tinted_by(@stretches, triangle)) { return false }
   if @clean_scorer is not none { gain = @scorer.gain(move, 0) else return false }
   changed = @picture.after(move)
   if format.length_of(changed) > @max_length { return false }

@@ -16,7 +16,7 @@ pub type Scorer {
   pub readonly palette: List<Color>,
   canvas: Canvas,
   // What the last move that was scored would change.
-  patch: Patch = Patch.new(),
+  pub readonly patch: Patch = Patch.new(),
   added_errors: List<Int> = [],
   new_palette: List<Color> = [],
 }

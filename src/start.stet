@@ -12,6 +12,7 @@ import ./picture {
   Cells, Color, Grid, Line, Picture, Point, ShadeBits, are_storable, has_own_grid,
   is_in_reading_order, max_cells,
 }
+import ./rim
 import ./thumbnail { Thumbnail, side_for }
 
 // The length of a single color on a grid of one cell.
@@ -76,8 +77,17 @@ fn even_draft(
   blank = blank_picture(max_length, has_backdrop)
   thumbnail =
     Thumbnail.of(photo, background, side_for(blank.grid.across), side_for(blank.grid.down))
-  picture = colored(blank, backdrop.without_noise(thumbnail, fixed), fixed)
-  Draft.new(picture, thumbnail, max_length, fixed.size)
+  clean = backdrop.without_noise(thumbnail, fixed)
+
+  // A shorter string has no points to spare for its rim.
+  stretches = if max_length >= backdrop.min_length {
+    rim.stretches(blank.grid, clean, fixed)
+  } else {
+    []
+  }
+
+  picture = rim.framed(colored(blank, clean, fixed), stretches, max_length)
+  Draft.new(picture, thumbnail, max_length, fixed.size, stretches)
 }
 
 // Gives a picture its palette, and each point the shade that the photo has there.

@@ -8,7 +8,7 @@ import ./triangle { Triangle }
 
 pub type ThumbnailSide = Int where 1 <= it <= 256
 
-const pixels_per_cell = 3
+pub const pixels_per_cell = 3
 const min_side = 32
 
 // The size that the search uses for a side of the grid. MomentTable's precision depends on it.
