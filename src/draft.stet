@@ -9,7 +9,7 @@ import ./backdrop
 import ./bits
 import ./decoder
 import ./format { Contents, Shape }
-import ./picture { Move, Picture }
+import ./picture { Move, Picture, Point }
 import ./rim { Stretch }
 import ./scorer { Scorer }
 import ./thumbnail { Thumbnail }
@@ -122,7 +122,7 @@ pub fn Draft.try_move(edit self, move: Move) -> Bool {
   claim if result { @error < old @error } else { @error == old @error and @picture == old @picture }
 
   var gain = @gain(move, to_beat: 0) else return false
-  if @guide().patch.added.any(triangle => rim.is_tinted_by(@stretches, triangle)) { return false }
+  if @would_tint_rim() { return false }
   if @clean_scorer is not none { gain = @scorer.gain(move, 0) else return false }
   changed = @picture.after(move)
   if format.length_of(changed) > @max_length { return false }
@@ -131,4 +131,14 @@ pub fn Draft.try_move(edit self, move: Move) -> Bool {
   @picture = changed
   @error -= gain
   true
+}
+
+// Whether the rim would be tinted without this point.
+pub fn Draft.shields_rim(edit self, point: Point) -> Bool {
+  not @stretches.is_empty() and @gain(:remove(point)) is not none and @would_tint_rim()
+}
+
+// This is about the move that `gain` last scored.
+fn Draft.would_tint_rim(self) -> Bool {
+  @guide().patch.added.any(triangle => rim.is_tinted_by(@stretches, triangle))
 }

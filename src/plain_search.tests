@@ -159,7 +159,11 @@ fn relocate_points(edit draft: Draft, edit rng: random.Rng) {
   spare.sort_by(((gain, _)) => gain)
   for _ in 0..spare.size / 2 {
     (_, point) = spare.last() else return
-    if draft.try_move(:remove(point)) or try_jump(edit draft, point, edit rng) { _ = spare.pop() }
+    if draft.try_move(:remove(point))
+        or draft.shields_rim(point)
+        or try_jump(edit draft, point, edit rng) {
+      _ = spare.pop()
+    }
   }
 }
 

@@ -229,7 +229,9 @@ fn Search.relocate_points(edit self, edit draft: Draft) {
   for _ in 0..spare.size / 2 {
     if jumping is none {
       point = spare[removals.take_best(draft.guide()) else return]
-      if draft.try_move(:remove(point)) { continue }
+
+      // A point that shields the rim can't jump either, and would use up the round's tries.
+      if draft.try_move(:remove(point)) or draft.shields_rim(point) { continue }
       jumping = point
     }
 

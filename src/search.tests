@@ -52,3 +52,15 @@ test "it does where the backdrop's noise is most of the error" (grid: SmallGrid,
   thumbnail = Thumbnail.of(photo, [0, 0, 0], side_for(grid.across), side_for(grid.down))
   expect_plain_search(Draft.new(picture, thumbnail, format.length_of(picture) + 5, 1), 2)
 }
+
+test "it does around a plate that nearly touches the rim" {
+  pixels = List.filled_by(3 * 60 * 60, at => {
+    is_plate = (at / 3 % 60 - 30).pow(2) + (at / 3 / 60 - 30).pow(2) < 28 * 28
+    u8(if is_plate { 2 * (at / 3 % 60) } else { 255 })
+  })
+
+  photo = Photo { pixels, width: 60, height: 60, channels: 3 }
+  var draft = start.first_draft(photo, [255, 255, 255], each(64, 100))
+  expect (copy draft.picture.points).any(point => draft.shields_rim(point))
+  expect_plain_search(draft, 2)
+}
