@@ -657,3 +657,14 @@ test "a photo can have a white backdrop and a black one" {
 test "white stays white around a product in the color that's kept" {
   expect rim_percent(redrawn(printed(large, gray, white), 64, keeping(gray)), white) >= 90
 }
+
+// At some of these lengths, the thumbnail blends the product's edge into the color that's kept.
+test "a color that's only between two of the photo's doesn't change its string" {
+  product = Area { left: 147, right: 253, top: 90, bottom: 210 }
+  photo = photo_of(400, 300, (column, row) => {
+    if product.has(column, row) { [242, 33, 6] } else { [121, 66, 189] }
+  })
+
+  length = each(64, 128, 200)
+  expect encode(photo, 400, 300, length, keeping([181, 49, 97])) == encode(photo, 400, 300, length)
+}
