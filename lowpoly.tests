@@ -668,3 +668,30 @@ test "a color that's only between two of the photo's doesn't change its string" 
   length = each(64, 128, 200)
   expect encode(photo, 400, 300, length, keeping([181, 49, 97])) == encode(photo, 400, 300, length)
 }
+
+type SearchLength = Int where 7 <= it <= 80
+
+// Shrinking mixes rows of the two colors into the one that's kept. White or black may be plain.
+test "nor does any color that no pixel is within two levels of" (
+  colors: [Rgb; 2],
+  mixed_rows: SmallSide,
+  length: SearchLength,
+) {
+  first: Rgb = each(colors[0], white)
+  var between = first
+  for channel in 0..3 {
+    between[channel] = u8((Int(first[channel]) + colors[1][channel] + 1) / 2)
+  }
+
+  for color in [first, colors[1]] {
+    if [0, 1, 2].all(channel => (Int(color[channel]) - between[channel]).abs() <= 2) { return }
+  }
+
+  photo = photo_of(2, 2000, (_, row) => {
+    if row < 150 * mixed_rows and row % 2 == 1 { colors[1] } else { first }
+  })
+
+  options = Options { rounds: 0 }
+  expect encode(photo, 2, 2000, length, Options { ..keeping(between), rounds: 0 })
+    == encode(photo, 2, 2000, length, options)
+}
