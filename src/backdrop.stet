@@ -44,6 +44,11 @@ pub fn is_plain(color: Color, photo: Photo, background: Rgb) -> Bool {
   lead >= 0 and photo.has_at_least(quarter, background, rgb => is_within(max_noise, rgb, color))
 }
 
+// Whether any pixel has a color. A thumbnail's may just be a mix of others.
+pub fn appears(color: Color, photo: Photo, background: Rgb) -> Bool {
+  photo.has_at_least(1, background, rgb => is_within(max_noise, rgb, color))
+}
+
 // A JPEG's noise comes in patches, which shrinking doesn't even out, and the search would draw
 // them.
 pub fn without_noise(take thumbnail: Thumbnail, backdrops: [Color]) -> Thumbnail {

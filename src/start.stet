@@ -56,7 +56,10 @@ pub fn first_draft(
 
   if keep_background {
     draft = even_draft(photo, background, max_length, [background] + pure, has_backdrop: true)
-    if backdrop.is_shown(draft.picture.palette, draft.scorer.thumbnail) { return draft }
+    if backdrop.is_shown(draft.picture.palette, draft.scorer.thumbnail)
+        and backdrop.appears(background, photo, background) {
+      return draft
+    }
   }
 
   even_draft(photo, background, max_length, pure, has_backdrop: false)
