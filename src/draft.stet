@@ -23,7 +23,7 @@ pub type Draft {
   // This many of the palette's first colors are those of backdrops, and never change.
   pub readonly fixed_shades: Size,
   first_error: Int,
-  // With any, a second scorer whose thumbnail is without their noise. A move has to help both.
+  // If they have noise, a second scorer whose thumbnail is without it. A move has to help both.
   clean_scorer: Scorer?,
   // Where no move may tint the rim.
   stretches: List<Stretch>,
@@ -54,13 +54,8 @@ pub fn Draft.new(
   scorer = Scorer.new(picture, thumbnail)
   error = decoded_error(picture, scorer.thumbnail)
   if scorer.errors.sum() != error { miscounted() }
-  clean_scorer = if fixed_shades > 0 {
-    backdrops = picture.palette[..fixed_shades]
-    some(Scorer.new(picture, backdrop.without_noise(scorer.thumbnail, backdrops)))
-  } else {
-    none
-  }
-
+  clean = backdrop.without_noise(scorer.thumbnail, picture.palette[..fixed_shades])
+  clean_scorer = if clean != scorer.thumbnail { some(Scorer.new(picture, clean)) } else { none }
   Draft {
     picture,
     max_length,

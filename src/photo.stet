@@ -1,5 +1,6 @@
 // The caller's photo, and how it's shrunk.
 
+import parallel
 import ./raster { Offset, Side }
 
 pub type Rgb = [u8; 3]
@@ -12,8 +13,9 @@ pub data Photo { pixels: [u8], width: Side, height: Side, channels: Int }
 const max_summed_rows = 256
 const lanes = 32
 
-// Pixels are counted in 16 bits too, this many at a time.
-const block_pixels = 4096
+// Pixels are counted a batch at a time until there are enough, and a batch's blocks on all cores.
+const batches = 10
+const block_pixels = 32_768
 
 // Each core reads a strip of the photo, as one core alone can't keep the memory busy.
 const max_strips = 16
@@ -27,39 +29,52 @@ pub inline fn Photo.color_at(self, index: Size, background: Rgb) -> Rgb {
 inline fn color_of(pixel: [u8], background: Rgb) -> Rgb {
   if pixel.size == 3 { return [pixel[0], pixel[1], pixel[2]] }
   [
-    u8(mix(pixel[0], pixel[3], background[0])),
-    u8(mix(pixel[1], pixel[3], background[1])),
-    u8(mix(pixel[2], pixel[3], background[2])),
+    u8.wrap(mix(pixel[0], pixel[3], background[0])),
+    u8.wrap(mix(pixel[1], pixel[3], background[1])),
+    u8.wrap(mix(pixel[2], pixel[3], background[2])),
   ]
 }
 
 // Whether at least that many pixels show a color that `matches` accepts.
-pub simd fn Photo.has_at_least(
+pub fn Photo.has_at_least(
   self,
   count: Size,
   background: Rgb,
-  matches: fn(Rgb) -> Bool,
+  matches: pure fn(Rgb) -> Bool,
 ) -> Bool {
+  block_size = block_pixels * @channels
   var found = 0
-  for block in @pixels.chunks(block_pixels * @channels) {
+  for batch in @pixels.chunks((@width * @height).ceil_div(batches) * @channels) {
     if found >= count { break }
+    counts = parallel.filled_by(batch.size.ceil_div(block_size), index => {
+      count_in(batch[index * block_size..].first_items(block_size), @channels, background, matches)
+    })
 
-    // A loop is only vectorized if it knows a pixel's size.
-    var in_block: u16 = 0
-    if @channels == 3 {
-      for at in 0..block.size / 3 {
-        in_block +%= u16(matches(color_of(block[3 * at..][..3], background)))
-      }
-    } else {
-      for at in 0..block.size / 4 {
-        in_block +%= u16(matches(color_of(block[4 * at..][..4], background)))
-      }
-    }
-
-    found += in_block
+    found += counts.sum()
   }
 
   found >= count
+}
+
+// The loops are only vectorized if they know a pixel's size. No count wraps, given block_pixels.
+simd fn count_in(
+  block: [u8],
+  channels: Int,
+  background: Rgb,
+  matches: pure fn(Rgb) -> Bool,
+) -> u16 {
+  var count: u16 = 0
+  if channels == 3 {
+    for at in 0..block.size / 3 {
+      count +%= u16(matches(color_of(block[3 * at..][..3], background)))
+    }
+  } else {
+    for at in 0..block.size / 4 {
+      count +%= u16(matches(color_of(block[4 * at..][..4], background)))
+    }
+  }
+
+  count
 }
 
 // Makes each pixel the mean of a box of the photo's, with red in its lowest byte.

@@ -68,10 +68,8 @@ test "a thin line counts for about as much wherever it is" {
   }
 }
 
-type SeveralBlocks = Int where 1 <= it <= 3 * block_pixels
-
 test "pixels are counted by the color that they show" (
-  width: SeveralBlocks,
+  width: SmallSide,
   has_alpha: Bool,
   background: Rgb,
   seed: u32,
@@ -86,4 +84,11 @@ test "pixels are counted by the color that they show" (
 
   expect photo.has_at_least(count, background, rgb => rgb.is_sorted())
   expect not photo.has_at_least(count + 1, background, rgb => rgb.is_sorted())
+}
+
+test "they are in a photo whose batches have several blocks" {
+  (width, channels) = (batches * block_pixels + 999, each(3, 4))
+  photo = Photo { pixels: List.filled(channels * width, u8(255)), width, height: 1, channels }
+  expect photo.has_at_least(width, [0; 3], rgb => rgb == [255; 3])
+  expect not photo.has_at_least(width + 1, [0; 3], rgb => rgb == [255; 3])
 }
