@@ -214,10 +214,10 @@ test "a stored string still draws the same pixels" {
 // mustn't.
 test "a catalog's photos get the strings that they did before" {
   (seed, backdrop, max_length, expected) = each(
-    (1, catalog.Backdrop.white, 200, 1453032346),
-    (2, catalog.Backdrop.light_gray, 64, 3835826342),
-    (3, catalog.Backdrop.busy, 400, 2549141666),
-    (4, catalog.Backdrop.transparent, 130, 3024695208),
+    (1, catalog.Backdrop.white, 200, 3761852094),
+    (2, catalog.Backdrop.light_gray, 64, 1146055764),
+    (3, catalog.Backdrop.busy, 400, 918520362),
+    (4, catalog.Backdrop.transparent, 130, 2402238809),
   )
   photo = catalog.photo(seed, 240, 180, backdrop)
   expect fingerprint(encode(photo.pixels, 240, 180, max_length, Options { rounds: 3 })) == expected
@@ -520,7 +520,7 @@ test "the size then still takes just 7 characters from the picture" {
 // test/hosts.sh expects the same in Wasm.
 test "a photo gets the same string with a kept background on every host" {
   photo: List<u8> = [0, 0, 0, 0, 20, 120, 130, 255, 248, 249, 240, 255]
-  expect encode(photo, 3, 1, 40, keeping(cream)) == "SZZv17-AGu97g3wB4DGQAc__OAEXAQD9gHAEbAhw"
+  expect encode(photo, 3, 1, 40, keeping(cream)) == "Saav17-AFtE-A3wBghBBz5QBbGAfnbJ9QHAMeABw"
 }
 
 test "a photo that doesn't show the background isn't tinted" {

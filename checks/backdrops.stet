@@ -40,9 +40,8 @@ fn main() -> u8 {
         )
 
         // At 64 characters, the color's nine more bits are a point or two that white has to spare.
-        // An exact rim takes a few more from a product that's close to it.
-        (margin, max_ratio) = if length == 64 { (2.0, 1.2) } else { (0.75, 1.1) }
-        if kept.exact_percent() < on_white - margin or error_ratio > max_ratio { is_good = false }
+        margin = if length == 64 { 2.0 } else { 0.75 }
+        if kept.exact_percent() < on_white - margin or error_ratio > 1.1 { is_good = false }
       }
     }
   }

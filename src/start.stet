@@ -144,13 +144,13 @@ fn lay_out(budget: Budget, has_backdrop: Bool) -> Picture {
 
   // A point's place takes about six bits.
   room = (6 * (budget - min_length) - 15 * ((1 << shade_bits) - 1)) / (shade_bits + 6)
-  (columns, rows) = divide(room * 2 / 3, cells)
+  lines = spread(cells, ((room * 9 / 10).isqrt() - 1).clamp(1, cells))
   grid = Grid { across: cells, down: cells }
   Picture {
     grid,
     shade_bits,
     palette: List.filled(1 << shade_bits, [0, 0, 0]),
-    points: lattice(grid, spread(cells, columns), spread(cells, rows)),
+    points: lattice(grid, lines, lines),
     has_backdrop,
   }
 }
@@ -201,12 +201,4 @@ table shade_bits_for(budget: Budget) -> ShadeBits {
   130..=349  => 3
   350..=1499 => 4
   else       => 5
-}
-
-// Cuts a square into at most that many parts, with nearly as many across as down.
-fn divide(count: Size, most: Cells) -> (Cells, Cells) {
-  claim result.0 <= most and result.1 <= most
-
-  down = count.isqrt().clamp(1, most)
-  ((count / down).clamp(1, most), down)
 }

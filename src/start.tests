@@ -14,7 +14,7 @@ test "every short length has a start that fits" {
 test "so does any other length" (extra: u16) { expect_start_fits(min_length + extra) }
 
 test "the grid gets finer with the length, and is finest by 200" {
-  expect blank_picture(64, false).grid == Grid { across: 33, down: 33 }
+  expect blank_picture(64, false).grid == Grid { across: 34, down: 34 }
   expect blank_picture(200, false).grid == Grid { across: 63, down: 63 }
 }
 

@@ -42,7 +42,7 @@ assert.throws(() => inlinePicture(sized, 2000, { width: 0, height: 300 }), BadSi
 // lowpoly.tests has the same photo and string.
 const cutout = Uint8Array.of(0, 0, 0, 0, 20, 120, 130, 255, 248, 249, 240, 255);
 const onCream = encode(cutout, 3, 1, 40, { background: Uint8Array.of(250, 247, 240), keepBackground: true });
-assert.equal(onCream, "SZZv17-AGu97g3wB4DGQAc__OAEXAQD9gHAEbAhw");
+assert.equal(onCream, "Saav17-AFtE-A3wBghBBz5QBbGAfnbJ9QHAMeABw");
 
 // A drawing that can't fit in memory ends only its own call. The rest of this script draws after it.
 assert.throws(() => draw(text, 1 << 20, 1 << 20), Aborted);
