@@ -3,6 +3,7 @@
 
 pub module
 
+import ./src/backdrop
 import ./src/bits
 import ./src/data_url
 import ./src/decoder
@@ -80,7 +81,8 @@ pub data Options {
   // Decoders from before this option refuse such a string.
   keep_size: Bool = false,
   // Whether a plain backdrop in the background's color draws as exactly that color, be it opaque or
-  // transparent. Decoders from before this option refuse such a string.
+  // transparent. Pure white and black don't need it. Decoders from before this option refuse such a
+  // string.
   keep_background: Bool = false,
 }
 
@@ -106,6 +108,26 @@ export fn encode(
   // A string only has a backdrop if that was asked for, and then it's exactly the background.
   claim if succeeds and format.read(result).picture.backdrop() is some(color) {
     options.keep_background and color == options.background
+  }
+
+  // From 64 characters up, no product takes a plain backdrop's color out of the palette.
+  claim if succeeds and max_length >= 64 {
+    shown = Photo {
+      pixels,
+      width,
+      height,
+      channels: if pixels.size == 3 * width * height { 3 } else { 4 },
+    }
+
+    every color in (if options.keep_background {
+      [options.background]
+    } else {
+      [[255; 3], [0; 3]]
+    }) {
+      if backdrop.is_plain(color, shown, options.background) {
+        format.read(result).picture.palette.has(color)
+      }
+    }
   }
 
   claim succeeds
