@@ -24,10 +24,10 @@ fn main() {
 - `size_of(text)` returns the photo's `Dimensions { width, height }`, or none if the string holds no size.
 - `inline_picture(text, allowance, shape)` returns a PNG as a data URL, as "Put it straight into a page" shows.
 - A side can have from 1 to 1,048,576 pixels. The area has no limit, so check a size that comes from a stranger before you draw it.
-- A very thin or tiny product may be left out, with no warning. At 200 characters or more, that's under 1 in 1,000 rods that are 1% to 3% of the photo across. A speck that's 3% of the side is lost up to one time in six at 200 characters, and about half the time at 64.
+- A very thin or tiny product may be left out, with no warning. At 200 characters, 1 to 2 in 1,000 rods were lost, in shapes from square to 10 to 1 either way. Those lie along the long side, are 60% of it long, and are 1% to 3% of the short side thick. A speck that's 3% of the side is lost up to one time in six at 200 characters, and about half the time at 64.
 - Shrinking a photo, and a drawing of 750,000 pixels or more, use all the cores that are idle. The answers are the same on any number.
 
-For a shop's pages, or for node, `stet build lowpoly.stet --lib wasm -o dist` makes an ES module (127 KB gzipped, or 94 KB with `--min`, which is about as fast):
+For a shop's pages, or for node, `stet build lowpoly.stet --lib wasm -o dist` makes an ES module (134 KB gzipped, or 99 KB with `--min`, which is about as fast):
 
 ```js
 import { draw } from "./dist/index.js";
@@ -40,15 +40,18 @@ document.querySelector("canvas").getContext("2d").putImageData(image, 0, 0);
 ## Match your shop's background
 Colors have five bits a channel, so the gray #f3f3f3 comes out as 239 or 247, and shows as a tinted box on a page of that gray. Turn on `keep_background` if your products are transparent or shot on one house color, and the page has that color too. You don't need it for pure white or black.
 
+A photo has a *plain backdrop* if one color, give or take two levels in each channel, fills at least half of its rim (its outermost rows and columns) and a quarter of its area. From 64 characters up, that backdrop draws as exactly the color, whatever the product's colors, if it's the background that you keep or, when you keep none, pure white or pure black. It may still blend next to the product, and at short lengths that blend can cross most of a narrow margin. A product of nearly that color may merge into it at short lengths. A smaller backdrop is often exact too, but that isn't promised.
+
 ```js
 const text = encode(pixels, 1200, 900, 200, { background: Uint8Array.of(250, 247, 240), keepBackground: true });
 ```
 
 - **Update the decoders on your pages first.** Those from before this option refuse such a string. An inline picture needs no decoder there.
-- The plain backdrop then draws as exactly that color, about as much of it as of a white one. Next to the product it still blends into the product's colors.
-- An opaque photo's backdrop may be off by up to two levels in each channel. One that's further off, as with uneven lighting, doesn't count as the color.
-- It's safe to turn on for a whole catalog. A photo that doesn't show the color gets the string that it would without the option. So may one that shows just a sliver, such as 1% of the photo at 200 characters.
+- Transparent pixels count as the background, and about as much of the backdrop is exact as of a white one.
+- An opaque photo's backdrop may be off by up to two levels in each channel. One that's further off, as with uneven lighting, doesn't count as the color. A JPEG of quality 60 or less can pass that limit.
+- It's safe to turn on for a whole catalog. A photo with no pixel within two levels of the color gets the string that it would without the option. So may one that shows just a sliver, such as 1% of the photo at 200 characters.
 - The string holds the color, so the other calls aren't told it. That takes about two characters and one of the palette's colors, but the shortest lengths are the same, with the size kept or not.
+- Keeping the background may cost the product some accuracy at short lengths.
 
 ## Put it straight into a page
 Encode with `keep_size`, and the string is all that your server has to store. The page then needs no script and no further request. In node:
@@ -89,11 +92,11 @@ It prints a string, and shows the picture if it's run in a terminal.
 A photo on your own disk loads at once. To see the placeholder, serve that folder and slow the network in the browser's tools.
 
 ## How it works
-A string holds a small palette and some points on a grid of up to 64 by 64 (src/format.stet). The points are joined by Delaunay's rule, with a fixed tie-break (src/triangle.stet), and each triangle blends its corners' colors (src/raster.stet). The encoder spreads points evenly, and then adds, moves, removes and recolors them, and adjusts the palette (src/search.stet). A move is kept only after redrawing just the affected triangles against a thumbnail of the photo, with the decoder's own spans and colors (src/draft.stet).
+A string holds a small palette and some points on a grid of up to 64 by 64 (src/format.stet), which the encoder makes square whatever the photo's shape. The points are joined by Delaunay's rule, with a fixed tie-break (src/triangle.stet), and each triangle blends its corners' colors (src/raster.stet). The encoder spreads points evenly, and then adds, moves, removes and recolors them, and adjusts the palette (src/search.stet). A move is kept only after redrawing just the affected triangles against a thumbnail of the photo, with the decoder's own spans and colors (src/draft.stet).
 
 Most moves are ruled out before that. Sums along a triangle's edges (src/moments.stet) give bounds on its error (src/bounds.stet), and it's drawn only if those leave the choice open (src/shortlist.stet). So the string is the one that drawing every move would give. The table of sums takes up to 2.3 MB during a call, and is most of the encoder's memory.
 
-A background that's kept is the palette's first color, with all eight bits a channel, and the search never changes it. The search also looks past its noise, and keeps the other colors from making a halo on it (src/backdrop.stet).
+A background that's kept is the palette's first color, with all eight bits a channel, and a plain backdrop of white or black gets a place there too. The search never changes those colors, and looks past their noise. It keeps the others from making a halo on a kept background (src/backdrop.stet), and from 64 characters up, from reaching the rim where that's backdrop (src/rim.stet).
 
 An inline picture's size is found by halving the range of sizes, and each one that's tried is drawn and compressed (src/data_url.stet). The package writes the PNG itself (src/png.stet and src/zlib.stet).
 
@@ -101,8 +104,8 @@ These times are from bench/main.stet, on four cores of a Xeon server with AVX-51
 
 | Job | Time |
 |-|-:|
-| Encode 1200 × 900 to 64, 200 or 600 characters | 3.5, 12 or 46 ms |
-| Encode 6000 × 4000 to 200 characters | 14 ms |
+| Encode 1200 × 900 to 64, 200 or 600 characters | 3.5, 13 or 46 ms |
+| Encode 6000 × 4000 to 200 characters | 15 ms |
 | Encode to 5,000 characters | 0.35 s |
 | Draw 200 characters at 400 × 300 | 0.05 ms, or 0.2 ms in Wasm |
 | Draw them at 3840 × 2160 | 1 ms |
@@ -122,7 +125,8 @@ Of `encode`:
 - The string is never longer than you asked for, and has only the 64 safe characters.
 - The string reads back as the very picture that the search ended with, so `draw` accepts it.
 - `size_of` gives the photo's exact width and height if they were kept, and otherwise none.
-- A string holds an exact color only if you asked to keep the background, and the color is then that background. A triangle with it at all three corners draws as exactly that, at any size. That your photo's backdrop gets the color at all is only tested, even if the photo is nothing else.
+- A string holds an exact color only if you asked to keep the background, and the color is then that background. A triangle with it at all three corners draws as exactly that, at any size.
+- From 64 characters up, if it finds a plain backdrop of the background that you keep, or of white or black when you keep none, the string's palette has exactly that color. Finding it is only tested, and so is that the backdrop's pixels get the color, even if the photo is nothing else.
 - The search keeps a move only if its own count of the error goes down. That this count is the decoded picture's error is checked for the first picture and the last (see below), and only tested in between.
 
 Of `size_of` and `inline_picture`, for any arguments:
@@ -136,15 +140,16 @@ The proofs are of the source, with IEEE floats. Those of `encode` and `inline_pi
 `encode` draws the search's first picture and its last with the real decoder, and panics unless its count is that drawing's error. So a string that's returned is either the search's start, or decodes closer to the thumbnail than that did. That takes about 1% of the time at the usual lengths. The thumbnail, and the sum that measures the error, are only tested.
 
 ## What's only tested
-- The string looks like the photo. A blank one would meet every claim above. checks/thin_products.stet tries 400 thin products, which are the easiest to lose, and allows two to be lost.
+- The string looks like the photo. A blank one would meet every claim above. checks/thin_products.stet tries thin products, which are the easiest to lose: 400 at any angle, and 400 along each of five shapes. It allows two of each 400 to be lost.
+- A plain backdrop draws as its color. checks/plain_backdrops.stet tries 1,500 products. Beyond a sixteenth of the photo's side from the product, all of the rim has to be exact, and at least half of the backdrop.
 - With the background kept, a photo that's all that color draws as exactly that. It's tried in generated colors, at every short length and on the largest photos.
 - A kept backdrop is about as exact as a white one, and the product about as close as without the option. checks/backdrops.stet tries 80 products on four colors, half of them with noise. At 200 characters the share that's exact has to be within 0.75 points of white's, and at 64 within 2.
-- A photo that doesn't show the color isn't tinted. Without the option, a few photos are pinned to the strings that they got before it.
+- A photo with no pixel near the kept color gets the string that it would without the option.
 - An inline picture is a valid PNG, with exactly the pixels that `draw` gives. The tests read it with a reader that shares no code with the package (src/plain_png.tests), and test/hosts.sh with node's zlib.
 - A larger allowance never gives a smaller picture. That's tried at every allowance where the answer can change, for a string whose larger drawings sometimes compress better.
 - A string that keeps its size has the picture that 7 fewer characters would get without it.
 - A photo gets the same string natively and in Wasm, and on one core or several. A string gets the same inline picture natively and in Wasm.
-- A move is kept exactly when it fits and lowers the error (with a kept background, both with its noise and without), as found by writing the string, reading it back and drawing all of it. checks/moves.stet tries 30,000 moves on small and large grids, without that option.
+- A move is kept exactly when it fits and lowers the error (with an exact backdrop, both with its noise and without), as found by writing the string, reading it back and drawing all of it. checks/moves.stet tries 30,000 moves on small and large grids, without such a backdrop. A move that would change its color or tint its rim is refused too.
 - The triangles match a brute-force version of the rule, both in a drawing and after any of the search's changes. The colors match exact arithmetic to within rounding (plus an eighth of a level at the longest sides).
 - A stored string always draws the same pixels. A second decoder that shares no code with the package (src/version_0.tests) agrees on generated strings without a size or an exact color, and on which damaged ones are refused. lowpoly.tests pins some with those. golden/stored.txt pins 16 strings at 8 sizes, natively and (but for most of the largest drawings) in Wasm. There's no checksum, so a damaged string may draw a wrong picture.
 - The tuned code gives the answers of the plain versions in the tests: the thumbnail, the palette, the error, the search's moves and the pixels.

@@ -1,4 +1,5 @@
 # Reviews
+The bugs in the two reviews of 2027-01-07 are fixed, and NOTES.md has the owner's answers to their questions.
 
 ## 2027-01-07, at 18c0545
 One bug was found.
