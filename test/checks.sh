@@ -1,10 +1,15 @@
 #!/bin/sh
-# Runs each program in checks/. They're built here since a script in Stet wouldn't be optimized, and
-# they take ten times as long that way.
+# Runs the programs in checks/, side by side. They're built here since a script in Stet wouldn't be
+# optimized, and they take ten times as long that way.
 set -e
 work=$(mktemp -d)
-trap 'rm -rf "$work"' EXIT
+trap 'wait; rm -rf "$work"' EXIT
+running=
 for check in checks/*.stet; do
-  stet build "$check" -o "$work/check"
-  "$work/check"
+  program="$work/$(basename "$check" .stet)"
+  stet build "$check" -o "$program"
+  "$program" &
+  running="$running $!"
 done
+
+for pid in $running; do wait "$pid"; done
