@@ -5,18 +5,12 @@ import ./src/picture { Grid }
 import ./src/plain_png { Image }
 import ./src/samples { noise, random_picture }
 import ./src/version_0
+import ./tests/helpers { ShortLength, SmallSide, has_corners, keeping, shape_of, with_size }
+import ./tests/photos { box, cream, teal, white }
 
 const alphabet = "ABCDEFGHIJKLMNOPQRSTUVWXYZabcdefghijklmnopqrstuvwxyz0123456789-_"
 
 const mug = "ChYne8DCP9lUYhgPiBlvUC0-MkdrUqQlhg5VKICTy2xAEL3EOHMiFTgK3qPQMEGA"
-const with_size = Options { keep_size: true }
-
-const white: Rgb = [255, 255, 255]
-const black: Rgb = [0, 0, 0]
-const dark: Rgb = [27, 30, 36]
-const gray: Rgb = [243, 243, 243]
-const cream: Rgb = [250, 247, 240]
-const teal: Rgb = [20, 120, 130]
 
 fn is_opaque(pixels: [u8]) -> Bool { pixels.chunks(4).all(pixel => pixel[3] == 255) }
 
@@ -110,9 +104,6 @@ fn typical_miss(text: Str, photo: [u8], width: Int, height: Int) -> Int {
   for at, wanted in photo { total += (Int(drawing[at / 3 * 4 + at % 3]) - wanted).pow(2) }
   (total / photo.size).isqrt()
 }
-
-type SmallSide = Int where 1 <= it <= 12
-type ShortLength = Int where 7 <= it <= 40
 
 test "any photo gets a safe string that fits and draws" (
   width: SmallSide,
@@ -310,8 +301,6 @@ test "every call refuses just the strings that drawing does, and for the same re
   }
 }
 
-fn shape_of(width: Int, height: Int) -> Dimensions { Dimensions { width, height } }
-
 fn image_in(url: Str) -> Image {
   encoded = url.strip_prefix("data:image/png;base64,") else panic("it's a data URL")
   plain_png.read(codec.from_base64_exact(encoded, codec.base64_standard) else panic("it's base64"))
@@ -400,103 +389,9 @@ test "one more pixel wouldn't fit, and a larger allowance never gives a smaller 
   expect last == 40
 }
 
-fn keeping(background: Rgb) -> Options { Options { background, keep_background: true } }
-
-fn all_of(color: Rgb, width: Int, height: Int) -> List<u8> {
-  List.filled_by(3 * width * height, at => color[at % 3])
-}
-
-fn is_all(pixels: [u8], color: Rgb) -> Bool { pixels.chunks(4).all(pixel => pixel[..3] == color) }
-
-test "a photo that's all the background draws as exactly that" {
-  color: Rgb = each(gray, cream, [1, 2, 254])
-  text = encode(all_of(color, 400, 300), 400, 300, 200, keeping(color))
-  for (width, height) in [(1, 1), (400, 300), (50, 700)] {
-    expect is_all(draw(text, width, height), color)
-  }
-}
-
-test "it does in any color and shape, however transparent" (
-  color: Rgb,
-  width: SmallSide,
-  height: SmallSide,
-  length: ShortLength,
-  seed: u32,
-) {
-  var pixels = List<u8>()
-  for alpha in noise(width * height, seed) {
-    pixels.extend(if alpha < 99 { [alpha, 0, 9, 0] } else { [color[0], color[1], color[2], alpha] })
-  }
-
-  expect is_all(draw(encode(pixels, width, height, length, keeping(color)), 9, 7), color)
-}
-
-test "it does at every short length, with the size kept or not" {
-  (keep_size, shortest) = each((false, min_length), (true, min_length_with_size))
-  options = Options { ..keeping(cream), keep_size }
-  for length in shortest..shortest + 30 {
-    text = encode(all_of(cream, 4, 3), 4, 3, length, options)
-    expect text.size <= length and not text.starts_with("-")
-    expect is_all(draw(text, 9, 7), cream)
-    expect (size_of(text) == shape_of(4, 3)) == keep_size
-  }
-}
-
-// A photo of 400 by 300 with a teal rectangle. `behind` gives each of the backdrop's bytes.
-fn box(channels: Int, behind: fn(Int) -> u8) -> List<u8> {
-  List.filled_by(channels * 400 * 300, at => {
-    is_box = 120 <= at / channels % 400 < 280 and 90 <= at / channels / 400 < 210
-    if not is_box { behind(at) } else if at % channels < 3 { teal[at % channels] } else { 255 }
-  })
-}
-
-fn has_corners(pixels: [u8], width: Int, color: Rgb) -> Bool {
-  count = pixels.size / 4
-  [0, width - 1, count - width, count - 1].all(at => is_all(pixels.chunk(at, 4), color))
-}
-
-// How much of the rim of a drawing of 400 by 300 is exactly that color, rounded down.
-fn rim_percent(drawing: [u8], color: Rgb) -> Int {
-  var rim = List<Bool>()
-  for at in 0..400 * 300 {
-    if at % 400 is 0 | 399 or at / 400 is 0 | 299 { rim.push(is_all(drawing.chunk(at, 4), color)) }
-  }
-
-  100 * rim.count(is_exact => is_exact) / rim.size
-}
-
-fn expect_box_on(photo: [u8], background: Rgb) {
-  drawing = draw(encode(photo, 400, 300, 200, keeping(background)), 400, 300)
-  expect has_corners(drawing, 400, background)
-  expect rim_percent(drawing, background) >= 95
-  middle = drawing.chunk(150 * 400 + 200, 4)
-  for channel, wanted in teal { expect (Int(middle[channel]) - wanted).abs() <= 12 }
-}
-
-test "the backdrop around a product is exact" { expect_box_on(box(3, _ => 243), gray) }
-
-test "it is with two levels of noise" {
-  bytes = noise(3 * 400 * 300, each(1, 2, 3))
-  expect_box_on(box(3, at => 241 + bytes[at] % 5), gray)
-}
-
-// Shrinking doesn't even these out.
-test "it is where the noise is in patches, or all one way" {
-  (background, patch) = each((gray, 16), (cream, 16), ([246, 246, 246], 16), (cream, 400))
-  bytes = if patch == 400 { List.filled(3, u8(0)) } else { noise(3 * 25 * 19, 1) }
-  photo = box(3, at => {
-    index = at / 3 / 400 / patch * 25 + at / 3 % 400 / patch
-    background[at % 3] - 2 + bytes[3 * index + at % 3] % 5
-  })
-
-  expect_box_on(photo, background)
-}
-
-test "it is behind a transparent photo" { expect_box_on(box(4, _ => 0), each(cream, [27, 30, 36])) }
-
 test "a string keeps its size and its background together" {
   options = Options { ..keeping(cream), keep_size: true }
-  text = encode(box(3, at => cream[at % 3]), 400, 300, 200, options)
+  text = box(teal, (_, _) => cream).encode(200, options)
   expect text.size <= 200 and size_of(text) == shape_of(400, 300)
   image = image_in(inline_picture(text, 2000))
   expect has_corners(image.pixels, image.width, cream)
@@ -521,24 +416,6 @@ test "the size then still takes just 7 characters from the picture" {
 test "a photo gets the same string with a kept background on every host" {
   photo: List<u8> = [0, 0, 0, 0, 20, 120, 130, 255, 248, 249, 240, 255]
   expect encode(photo, 3, 1, 40, keeping(cream)) == "Saav17-AFtE-A3wBghBBz5QBbGAfnbJ9QHAMeABw"
-}
-
-test "a photo that doesn't show the background isn't tinted" {
-  text = encode(all_of([255, 0, 0], 400, 300), 400, 300, each(7, 12, 200), keeping(gray))
-  expect is_all(draw(text, 400, 300), [255, 0, 0])
-}
-
-test "it gets the string that it would without the option, even if it comes close" {
-  photo = each(product(40, 30), all_of([246, 243, 243], 40, 30))
-  length = each(7, 20, 64)
-  expect encode(photo, 40, 30, length, keeping(gray)) == encode(photo, 40, 30, length)
-}
-
-// The palette has no room for both the gray and the white.
-test "a shadow in the background's color doesn't tint a white backdrop" {
-  var photo = product(40, 30)
-  photo[3 * 40 * 26..3 * 40 * 28].fill(243)
-  expect encode(photo, 40, 30, 20, keeping(gray)) == encode(photo, 40, 30, 20)
 }
 
 test "a string from before that option still has its rounded backdrop" {
@@ -575,123 +452,4 @@ test "a rod shows in a wide photo, and in a tall one" {
   }
 
   expect 2 * error <= bare_error
-}
-
-const small = Area { left: 80, right: 320, top: 60, bottom: 240 }
-const large = Area { left: 40, right: 360, top: 30, bottom: 270 }
-const print = Area { left: 140, right: 260, top: 105, bottom: 195 }
-const stripes: List<Rgb> = [[255, 0, 0], [0, 255, 0], [0, 0, 255], [0, 255, 255]]
-
-// A photo of 400 by 300 whose product has a striped print. With no backdrop, it's transparent.
-fn printed(product: Area, color: Rgb, backdrop: Rgb?) -> List<u8> {
-  var pixels = List<u8>()
-  for at in 0..400 * 300 {
-    (column, row) = (at % 400, at / 400)
-    if product.has(column, row) {
-      pixels.extend(if print.has(column, row) { stripes[(column - 140) / 30] } else { color })
-    } else {
-      pixels.extend(backdrop else black)
-    }
-
-    if backdrop is none {
-      pixels.push(if product.has(column, row) { 255 } else { 0 })
-    }
-  }
-
-  pixels
-}
-
-fn redrawn(photo: [u8], length: Int, options: Options = Options {}) -> List<u8> {
-  draw(encode(photo, 400, 300, length, options), 400, 300)
-}
-
-test "a printed product doesn't lose a background that's kept" {
-  (color, background) = each((white, gray), (white, cream), (black, dark))
-  backdrop: Rgb? = each(none, background)
-  length = each(64, 128, 200)
-  drawing = redrawn(printed(large, color, backdrop), length, keeping(background))
-  expect rim_percent(drawing, background) >= 90
-  if length < 200 { return }
-  for index, stripe in stripes {
-    drawn = drawing.chunk(150 * 400 + 155 + 30 * index, 4)
-    for channel, wanted in stripe { expect (Int(drawn[channel]) - wanted).abs() <= 24 }
-  }
-}
-
-test "white stays white around a pale product" {
-  backdrop: Rgb? = each(white, none)
-  expect rim_percent(redrawn(printed(small, [230; 3], backdrop), each(64, 128)), white) >= 90
-}
-
-test "it does around a larger, paler one, with the background kept or not" {
-  options = each(Options {}, keeping(white))
-  drawing = redrawn(printed(large, [245; 3], white), each(64, 128, 200), options)
-  expect rim_percent(drawing, white) >= 90
-}
-
-test "black stays black" {
-  color: Rgb = each([10, 10, 10], teal)
-  expect rim_percent(redrawn(printed(large, color, black), each(64, 128, 200)), black) >= 90
-}
-
-test "a backdrop that's nearly white doesn't turn white" {
-  expect rim_percent(redrawn(printed(small, white, [247; 3]), each(64, 200)), [247; 3]) >= 90
-}
-
-test "the narrowest plain backdrop is exact, in a string that keeps its size and with no search" {
-  product = Area { left: 27, right: 373, top: 20, bottom: 280 }
-  options = each(with_size, Options { rounds: 0 })
-  expect rim_percent(redrawn(printed(product, [245; 3], white), 64, options), white) == 100
-}
-
-test "a photo can have a white backdrop and a black one" {
-  var photo = printed(small, [128; 3], white)
-  for at in 400 * 150..400 * 300 {
-    if not small.has(at % 400, at / 400) { photo.chunk(at, 3).fill(0) }
-  }
-
-  drawing = redrawn(photo, each(64, 200))
-  expect rim_percent(drawing, white) >= 45 and rim_percent(drawing, black) >= 45
-}
-
-test "white stays white around a product in the color that's kept" {
-  expect rim_percent(redrawn(printed(large, gray, white), 64, keeping(gray)), white) >= 90
-}
-
-// At some of these lengths, the thumbnail blends the product's edge into the color that's kept.
-test "a color that's only between two of the photo's doesn't change its string" {
-  product = Area { left: 147, right: 253, top: 90, bottom: 210 }
-  photo = photo_of(400, 300, (column, row) => {
-    if product.has(column, row) { [242, 33, 6] } else { [121, 66, 189] }
-  })
-
-  length = each(64, 128, 200)
-  expect encode(photo, 400, 300, length, keeping([181, 49, 97])) == encode(photo, 400, 300, length)
-}
-
-type SearchLength = Int where 7 <= it <= 80
-
-// Shrinking mixes rows of the two colors into the one that's kept. White or black may be plain.
-test "nor does any color that no pixel is within two levels of" (
-  colors: [Rgb; 2],
-  mixed_rows: SmallSide,
-  length: SearchLength,
-) {
-  first: Rgb = each(colors[0], white)
-  var between = first
-  for channel in 0..3 {
-    between[channel] = u8((Int(first[channel]) + colors[1][channel] + 1) / 2)
-  }
-
-  for color in [first, colors[1]] {
-    if [0, 1, 2].all(channel => (Int(color[channel]) - between[channel]).abs() <= 2) { return }
-  }
-
-  photo = photo_of(2, 2000, (_, row) => {
-    if row < 150 * mixed_rows and row % 2 == 1 { colors[1] } else { first }
-  })
-
-  options = Options { rounds: 0 }
-  expect encode(photo, 2, 2000, length, Options { ..keeping(between), rounds: 0 })
-    == encode(photo, 2, 2000, length, options)
 }

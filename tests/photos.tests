@@ -43,6 +43,21 @@ pub fn Area.has(self, column: Int, row: Int) -> Bool {
   @left <= column < @right and @top <= row < @bottom
 }
 
+pub fn all_of(color: Color, width: Int, height: Int) -> Photo {
+  photo_of(width, height, (_, _) => color)
+}
+
+// A red disk with a dark blue square in it, on white.
+pub fn disk_color(column: Int, row: Int, width: Int, height: Int) -> Color {
+  (x, y) = (200 * column / width - 100, 200 * row / height - 100)
+  if 0 < x < 40 and -40 < y < 10 { return [20, 30, 120] }
+  if x * x + y * y < 70 * 70 { [220, 40, 30] } else { white }
+}
+
+pub fn disk(width: Int, height: Int) -> Photo {
+  photo_of(width, height, (column, row) => disk_color(column, row, width, height))
+}
+
 // The photos from here on are 400 by 300, and `backdrop_at` gives what's behind their product.
 
 const box_area = Area { left: 120, right: 280, top: 90, bottom: 210 }
