@@ -5,6 +5,7 @@ import ./src/picture { Grid }
 import ./src/plain_png { Image }
 import ./src/samples { noise, random_picture }
 import ./src/version_0
+import ./tests/common { fingerprint }
 import ./tests/helpers { ShortLength, SmallSide, has_corners, keeping, shape_of, with_size }
 import ./tests/photos { box, cream, teal, white }
 
@@ -187,12 +188,6 @@ test "a request that makes no sense is refused" {
   expect encode([1, 2, 3, 4, 5, 6, 7], 2, 1, 20) fails BadRequest.wrong_byte_count(7)
   expect encode([], 0, 0, 20) fails BadSize { width: 0, height: 0 }
   expect encode([1, 2, 3], -1, -1, 20) fails BadSize { width: -1, height: -1 }
-}
-
-fn fingerprint(pixels: [u8]) -> u32 {
-  var hash: u32 = 0
-  for value in pixels { hash = hash *% 31 +% u32(value) }
-  hash
 }
 
 // Shops have strings like this stored. If these numbers change, the format needs a new version.

@@ -6,8 +6,9 @@ import ../bench/product
 import ../src/draft { Draft, decoded_error }
 import ../src/format
 import ../src/photo { Photo }
-import ../src/picture { Move, Picture, Point, coarse_color }
+import ../src/picture { Move }
 import ../src/start
+import ../tests/common { random_move }
 
 const moves_each = 500
 
@@ -52,20 +53,4 @@ fn is_judged_right(edit draft: Draft, move: Move, edit kept: Int) -> Bool {
 fn error_of(text: Str, draft: Draft) -> Int {
   contents = format.read(text) catch _ { panic("a written string reads back") }
   decoded_error(contents.picture, draft.scorer.thumbnail)
-}
-
-// Places on or next to the border make the thinnest triangles and the largest circles.
-fn random_move(picture: Picture, edit rng: random.Rng) -> Move {
-  grid = picture.grid
-  shade = u8(rng.below(picture.palette.size))
-  existing = picture.points[rng.below(picture.points.size)]
-  var place = grid.point_at(rng.below(grid.places()), shade)
-  if rng.below(4) == 0 { place.y = u8(rng.below(2)) }
-  match rng.below(6) {
-    0 => :add(place)
-    1 => :remove(existing)
-    2 => :recolor(Point { ..existing, shade })
-    3 => :remix(shade, coarse_color([u8(rng.below(32)), u8(rng.below(32)), u8(rng.below(32))]))
-    else => :relocate(existing, place)
-  }
 }

@@ -4,14 +4,14 @@
 
 import lowpoly { Options }
 import random
+import ../src/picture { Color }
+import ../tests/common { any_color }
 
 const sizes = [(400, 300), (240, 240), (120, 160), (800, 80), (96, 640)]
 const lengths = [64, 64, 65, 90, 128, 136, 200, 400]
 
 // A pixel is next to the product if it's within this part of the photo's side.
 const reach = 16
-
-type Rgb = [u8; 3]
 
 // A rectangle, or the oval in it. It may run off the photo.
 data Product { left: Int, right: Int, top: Int, bottom: Int, is_oval: Bool }
@@ -23,7 +23,7 @@ fn main() -> u8 {
   var lost = 0
   for seed in 0..count {
     var rng = random.new(seed)
-    backdrop: Rgb = [[255; 3], [0; 3], [243; 3], any_color(edit rng)][seed % 4]
+    backdrop: Color = [[255; 3], [0; 3], [243; 3], any_color(edit rng)][seed % 4]
     options = Options {
       background: backdrop,
       keep_background: seed % 4 >= 2 or rng.chance(0.2),
@@ -44,7 +44,7 @@ fn main() -> u8 {
   u8(lost > 0)
 }
 
-fn Scene.keeps(self, backdrop: Rgb, drawing: [u8]) -> Bool {
+fn Scene.keeps(self, backdrop: Color, drawing: [u8]) -> Bool {
   (across, down) = (@width / reach, @height / reach)
   var clear = 0, exact = 0
   for at in 0..@width * @height {
@@ -101,7 +101,7 @@ fn any_scene(edit rng: random.Rng) -> Scene {
 
 // The product is often close to the backdrop's color, and has a print whose colors crowd the
 // palette. The backdrop is transparent, or opaque with or without patches of noise.
-fn Scene.photo(self, backdrop: Rgb, edit rng: random.Rng) -> List<u8> {
+fn Scene.photo(self, backdrop: Color, edit rng: random.Rng) -> List<u8> {
   color = near(backdrop, [12, 30, 60, 255][rng.below(4)], edit rng)
   stripes = List.filled_by(1 + rng.below(12), _ => any_color(edit rng))
   noise = [0, 2][rng.below(2)]
@@ -127,14 +127,10 @@ fn Scene.photo(self, backdrop: Rgb, edit rng: random.Rng) -> List<u8> {
   pixels
 }
 
-fn near(take color: Rgb, levels: Int, edit rng: random.Rng) -> Rgb {
+fn near(take color: Color, levels: Int, edit rng: random.Rng) -> Color {
   for edit value in color {
     value = u8((value + rng.below(2 * levels + 1) - levels).clamp(0, 255))
   }
 
   color
-}
-
-fn any_color(edit rng: random.Rng) -> Rgb {
-  [u8(rng.below(256)), u8(rng.below(256)), u8(rng.below(256))]
 }

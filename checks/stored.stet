@@ -6,6 +6,7 @@
 // was new. Shops have strings like these stored, so if one changes, the format needs a new version.
 
 import lowpoly
+import ../tests/common { fingerprint }
 
 const stored: Str = embed "../golden/stored.txt"
 
@@ -24,10 +25,4 @@ fn main() -> u8 {
   }
 
   u8(wrong > 0)
-}
-
-fn fingerprint(pixels: [u8]) -> u32 {
-  var hash: u32 = 0
-  for value in pixels { hash = hash *% 31 +% u32(value) }
-  hash
 }

@@ -5,6 +5,8 @@
 
 import lowpoly
 import random
+import ../src/picture { Color }
+import ../tests/common { any_color }
 
 const side = 300
 
@@ -14,8 +16,6 @@ const shapes = [(200, 200), (400, 300), (900, 300), (1200, 200), (2000, 200)]
 // The search makes one move at a time, so it can't promise to find every product. README.md says
 // how many it misses.
 const photos_per_loss = 200
-
-type Rgb = [Int; 3]
 
 // Which of a photo's pixels a product covers.
 data Outline { width: Int, height: Int, covers: List<Bool> }
@@ -49,9 +49,9 @@ fn main() -> u8 {
 }
 
 // Where the product is, the drawing has at most half the error that the bare backdrop would.
-fn shows(product: Outline, color: Rgb, backdrop: Rgb, length: Int) -> Bool {
+fn shows(product: Outline, color: Color, backdrop: Color, length: Int) -> Bool {
   photo = List.filled_by(3 * product.covers.size, at => {
-    u8(if product.covers[at / 3] { color[at % 3] } else { backdrop[at % 3] })
+    if product.covers[at / 3] { color[at % 3] } else { backdrop[at % 3] }
   })
 
   text = lowpoly.encode(photo, product.width, product.height, length)
@@ -61,7 +61,7 @@ fn shows(product: Outline, color: Rgb, backdrop: Rgb, length: Int) -> Bool {
     if not is_product { continue }
     for channel, wanted in color {
       error += (Int(drawing[4 * index + channel]) - wanted).pow(2)
-      bare_error += (backdrop[channel] - wanted).pow(2)
+      bare_error += (Int(backdrop[channel]) - wanted).pow(2)
     }
   }
 
@@ -99,14 +99,12 @@ fn lengthwise_rod(long: Int, short: Int, is_upright: Bool, edit rng: random.Rng)
 }
 
 // A product's color, and a backdrop that's white, nearly white or anything. They differ plainly.
-fn any_colors(edit rng: random.Rng) -> (Rgb, Rgb) {
-  backdrop = [[255; 3], [230 + rng.below(25); 3], any_color(edit rng)][rng.below(3)]
+fn any_colors(edit rng: random.Rng) -> (Color, Color) {
+  backdrop: Color = [[255; 3], [u8(230 + rng.below(25)); 3], any_color(edit rng)][rng.below(3)]
   loop {
     color = any_color(edit rng)
-    if [0, 1, 2].any(channel => (color[channel] - backdrop[channel]).abs() >= 100) {
+    if [0, 1, 2].any(channel => (Int(color[channel]) - backdrop[channel]).abs() >= 100) {
       return (color, backdrop)
     }
   }
 }
-
-fn any_color(edit rng: random.Rng) -> Rgb { [rng.below(256), rng.below(256), rng.below(256)] }

@@ -1,23 +1,7 @@
 import random
-import ./picture { Point, coarse_color }
+import ../tests/common { random_move }
 import ./samples { Percent, SmallGrid, noise, random_picture }
 import ./photo { Photo }
-
-fn random_move(picture: Picture, edit rng: random.Rng) -> Move {
-  anywhere = picture.grid.point_at(rng.below(picture.grid.places()), u8(rng.below(4)))
-  existing = picture.points[rng.below(picture.points.size)]
-  match rng.below(6) {
-    0 => :add(anywhere)
-    1 => :remove(anywhere)
-    2 => :recolor(anywhere)
-    3 => :remix(anywhere.shade, coarse_color([
-      u8(rng.below(32)),
-      u8(rng.below(32)),
-      u8(rng.below(32)),
-    ]))
-    else => :relocate(existing, anywhere)
-  }
-}
 
 test "a move is kept exactly when the decoded string gets closer, and still fits" (
   grid: SmallGrid,
@@ -53,7 +37,7 @@ fn expect_kept_when_closer(start: Picture, photo: Photo, clean: Photo, seed: u32
   var rng = random.new(seed)
   for _ in 0..30 {
     before = copy draft.picture
-    move = random_move(before, edit rng)
+    move = random_move(before, edit rng, is_blind: true)
     after = if before.allows(move) { before.after(move) } else { before }
     is_closer = thumbnails.all(
       target => samples.decoded_error(after, target) < samples.decoded_error(before, target)
