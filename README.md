@@ -151,7 +151,7 @@ The proofs are of the source, with IEEE floats. Those of `encode` and `inline_pi
 - A photo gets the same string natively and in Wasm, and on one core or several. A string gets the same inline picture natively and in Wasm.
 - A move is kept exactly when it fits and lowers the error (with an exact backdrop, both with its noise and without), as found by writing the string, reading it back and drawing all of it. checks/moves.stet tries 30,000 moves on small and large grids, without such a backdrop. A move that would change its color or tint its rim is refused too.
 - The triangles match a brute-force version of the rule, both in a drawing and after any of the search's changes. The colors match exact arithmetic to within rounding (plus an eighth of a level at the longest sides).
-- A stored string always draws the same pixels. A second decoder that shares no code with the package (src/version_0.tests) agrees on generated strings without a size or an exact color, and on which damaged ones are refused. lowpoly.tests pins some with those. golden/stored.txt pins 16 strings at 8 sizes, natively and (but for most of the largest drawings) in Wasm. There's no checksum, so a damaged string may draw a wrong picture.
+- A stored string always draws the same pixels. A second decoder that shares no code with the package (src/version_0.tests) agrees on generated strings without a size or an exact color, and on which damaged ones are refused. tests/pinned.tests pins some with those. golden/stored.txt pins 16 strings at 8 sizes, natively and (but for most of the largest drawings) in Wasm. There's no checksum, so a damaged string may draw a wrong picture.
 - The tuned code gives the answers of the plain versions in the tests: the thumbnail, the palette, the error, the search's moves and the pixels.
 - A move's true gain is within its bounds. checks/bounds.stet tries 144,000 triangles, with photos that are made to strain them. The edges that they're summed along match whole-number arithmetic: checks/edges.stet tries every edge of 36 grids, and slow/all_edges.sh those of every grid. If a bound failed, the search would miss a good move, but couldn't keep a bad one.
 - The search ends and doesn't panic. Its indexes and sums are checked at run time, apart from the wrapping arithmetic in its vector loops.

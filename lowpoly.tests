@@ -1,30 +1,21 @@
 import codec
-import ./bench/product as catalog
 import ./src/photo { Rgb }
 import ./src/picture { Grid }
 import ./src/plain_png { Image }
 import ./src/samples { noise, random_picture }
 import ./src/version_0
-import ./tests/common { fingerprint }
 import ./tests/helpers { ShortLength, SmallSide, has_corners, keeping, shape_of, with_size }
 import ./tests/photos { box, cream, teal, white }
+import ./tests/pinned { corners, flat, mug, sized_corners, sized_on_cream }
 
 const alphabet = "ABCDEFGHIJKLMNOPQRSTUVWXYZabcdefghijklmnopqrstuvwxyz0123456789-_"
 
-const mug = "ChYne8DCP9lUYhgPiBlvUC0-MkdrUqQlhg5VKICTy2xAEL3EOHMiFTgK3qPQMEGA"
-
 fn is_opaque(pixels: [u8]) -> Bool { pixels.chunks(4).all(pixel => pixel[3] == 255) }
-
-// The top left and bottom right corners are red (255, 0, 0), and the others nearly black (0, 0, 8).
-test "a drawing, worked by hand" {
-  expect draw("BCBHwAAAKs", 1, 1) == [255, 0, 0, 255]
-  expect draw("BCBHwAAAKs", 2, 1) == [191, 0, 2, 255, 191, 0, 2, 255]
-}
 
 test "a size that's out of range is refused" {
   bad = each(0, -1, max_side + 1, Int.max_value())
-  expect draw("BCBHwAAAKs", bad, 1) fails BadSize { .. }
-  expect draw("BCBHwAAAKs", 1, bad) fails BadSize { .. }
+  expect draw(corners, bad, 1) fails BadSize { .. }
+  expect draw(corners, 1, bad) fails BadSize { .. }
 }
 
 test "a string with any one character changed is refused, or draws a whole picture" {
@@ -190,25 +181,6 @@ test "a request that makes no sense is refused" {
   expect encode([1, 2, 3], -1, -1, 20) fails BadSize { width: -1, height: -1 }
 }
 
-// Shops have strings like this stored. If these numbers change, the format needs a new version.
-test "a stored string still draws the same pixels" {
-  expect [(32, 24), (401, 299), (3, 1000)].map(((w, h)) => fingerprint(draw(mug, w, h)))
-    == [318672637, 3228598008, 2056088309]
-}
-
-// These came from src/plain_search.tests. A better search may change them, but a faster one
-// mustn't.
-test "a catalog's photos get the strings that they did before" {
-  (seed, backdrop, max_length, expected) = each(
-    (1, catalog.Backdrop.white, 200, 3761852094),
-    (2, catalog.Backdrop.light_gray, 64, 1146055764),
-    (3, catalog.Backdrop.busy, 400, 918520362),
-    (4, catalog.Backdrop.transparent, 130, 2402238809),
-  )
-  photo = catalog.photo(seed, 240, 180, backdrop)
-  expect fingerprint(encode(photo.pixels, 240, 180, max_length, Options { rounds: 3 })) == expected
-}
-
 test "a string that keeps its size gives it back, and draws at any other" {
   text = encode(product(1200, 900), 1200, 900, 200, with_size)
   expect text.size <= 200 and text.bytes.all(c => alphabet.has(c))
@@ -260,25 +232,6 @@ test "a string without a size says so, and a damaged one is refused" {
   expect size_of("{mug}\n") fails Damaged.bad_character(64)
 }
 
-// This is "BCBHwAAAKs", from a photo of 1200 by 900. src/format.tests has its bits.
-const sized_corners = "IAleAHBkIEfAAAAqw"
-
-test "a stored string with a size still has that size, and draws the same pixels" {
-  expect size_of(sized_corners) == Dimensions { width: 1200, height: 900 }
-  expect version_0.draw("BCBHwAAAKs", 31, 17) == draw(sized_corners, 31, 17)
-}
-
-// The same, with a backdrop of 250, 247 and 240 in place of the red.
-const sized_on_cream = "YAleAHBkIEfXv4AAFWA"
-
-test "a stored string with a backdrop still draws the same pixels" {
-  text = each("RCBH17-AABVg", sized_on_cream)
-  expect draw(text, 1, 1) == [250, 247, 240, 255]
-  expect draw(text, 3, 1) == [167, 165, 163, 255, 250, 247, 240, 255, 167, 165, 163, 255]
-  expect draw("QH17-A", 2, 1) == [250, 247, 240, 255, 250, 247, 240, 255]
-  expect size_of(sized_on_cream) == Dimensions { width: 1200, height: 900 }
-}
-
 fn damage(call: fn() fails Damaged | BadSize | BadInlineRequest) -> Damaged? {
   call() catch Damaged(reason) { return reason }
   none
@@ -324,11 +277,9 @@ test "an inline picture has the shape's proportions, and isn't larger than it or
 }
 
 test "the smallest allowance has room for a pixel" {
-  expect image_in(inline_picture("ABBDGvA", 128, shape_of(1, 1)))
+  expect image_in(inline_picture(flat, 128, shape_of(1, 1)))
     == Image { width: 1, height: 1, pixels: [99, 107, 123, 255] }
-  expect inline_picture("ABBDGvA", 127, shape_of(1, 1)) fails BadInlineRequest.allowance_too_small(
-    127
-  )
+  expect inline_picture(flat, 127, shape_of(1, 1)) fails BadInlineRequest.allowance_too_small(127)
   expect inline_picture(sized_corners, Int.min_value()) fails BadInlineRequest.allowance_too_small(
     _
   )
@@ -405,17 +356,6 @@ test "the size then still takes just 7 characters from the picture" {
   sized = encode(photo, 40, 30, length + 7, Options { ..options, keep_size: true })
   expect format.read(sized).picture == format.read(plain).picture
   expect format.read(sized).picture.has_backdrop
-}
-
-// test/hosts.sh expects the same in Wasm.
-test "a photo gets the same string with a kept background on every host" {
-  photo: List<u8> = [0, 0, 0, 0, 20, 120, 130, 255, 248, 249, 240, 255]
-  expect encode(photo, 3, 1, 40, keeping(cream)) == "Saav17-AFtE-A3wBghBBz5QBbGAfnbJ9QHAMeABw"
-}
-
-test "a string from before that option still has its rounded backdrop" {
-  text = "ChYnveC58r473vHsJgn_zjiOJogEUBEgawDvBcKzjlvMAfIjTMsDFA0EYkzf_B4A"
-  expect draw(text, 400, 300)[..3] == [239, 239, 239]
 }
 
 data Area { left: Int, right: Int, top: Int, bottom: Int }

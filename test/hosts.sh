@@ -39,7 +39,7 @@ assert(readFileSync("page/index.html", "utf8").includes(`"${inlinePicture(sized,
 assert.throws(() => inlinePicture(text, 2000), BadInlineRequest);
 assert.throws(() => inlinePicture(sized, 2000, { width: 0, height: 300 }), BadSize);
 
-// lowpoly.tests has the same photo and string.
+// tests/pinned.tests has the same photo and string.
 const cutout = Uint8Array.of(0, 0, 0, 0, 20, 120, 130, 255, 248, 249, 240, 255);
 const onCream = encode(cutout, 3, 1, 40, { background: Uint8Array.of(250, 247, 240), keepBackground: true });
 assert.equal(onCream, "Saav17-AFtE-A3wBghBBz5QBbGAfnbJ9QHAMeABw");

@@ -2,6 +2,7 @@
 
 import lowpoly { BadInlineRequest, BadRequest, BadSize, Damaged, draw, encode, inline_picture }
 import ./helpers { shape_of, with_size }
+import ./pinned { flat }
 
 // What a call is refused with, as its caller reads it.
 fn message(call: fn() fails Damaged | BadSize | BadRequest | BadInlineRequest) -> Text? {
@@ -27,8 +28,8 @@ test "of several faults, drawing names the size before the damage" {
 test "of several faults, an inline picture names the damage, then the allowance, then the shape" {
   expect message(() => { _ = inline_picture("", 127, shape_of(0, 1)) })
     == "the placeholder is cut short"
-  expect message(() => { _ = inline_picture("ABBDGvA", 127, shape_of(0, 1)) })
+  expect message(() => { _ = inline_picture(flat, 127, shape_of(0, 1)) })
     == "an inline picture needs 128 characters, not 127"
-  expect message(() => { _ = inline_picture("ABBDGvA", 128) })
+  expect message(() => { _ = inline_picture(flat, 128) })
     == "the placeholder holds no size, so an inline picture needs a shape"
 }
