@@ -13,6 +13,9 @@ import ./photos { black, box, cream, gray, large, printed, teal, white }
 
 pub const mug = "ChYne8DCP9lUYhgPiBlvUC0-MkdrUqQlhg5VKICTy2xAEL3EOHMiFTgK3qPQMEGA"
 
+// Some of this string's drawings compress better than smaller ones.
+pub const uneven = "BHGa1JjCJvws"
+
 // One color, which is 99, 107 and 123.
 pub const flat = "ABBDGvA"
 
