@@ -1,4 +1,4 @@
-// The photos that the tests in this folder encode. `photo_of` builds them all.
+// The made-up photos that the tests in this folder encode. Each is built by `photo_of`.
 
 import lowpoly { Options }
 import ../src/picture { Color }
