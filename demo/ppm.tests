@@ -9,7 +9,7 @@ test "a header may have comments" {
     == Image { width: 1, height: 1, pixels: [97, 98, 99] }
 }
 
-test "anything else is refused" {
+test "a file that isn't a binary PPM of the right size is refused" {
   expect decode(
     each("", "P3 1 1 255 abc", "P6 1 1 255", "P6 1 1 255 ab", "P6 1 1 65535 abc")
   ) fails NotPpm {}

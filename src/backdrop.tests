@@ -7,7 +7,7 @@ test "a color can step toward the backdrop's, but not next to it or past it" {
   expect not allows_step([247, 0, 0], [255, 0, 0], gray)
 }
 
-test "one that's plainly lighter or darker can step further away" {
+test "a color that's plainly lighter or darker than the backdrop's can step further away" {
   expect allows_step([140, 0, 0], [148, 0, 0], [131, 131, 131])
   expect allows_step([123, 0, 0], [115, 0, 0], [131, 131, 131])
 }
@@ -39,7 +39,7 @@ test "a plain backdrop fills half of the rim, give or take two levels" {
   expect not is_plain_in(["#.#"], channels) and not is_plain_in(["#", ".", "#"], channels)
 }
 
-test "it also fills a quarter of the area" {
+test "a plain backdrop fills a quarter of the area" {
   channels = each(3, 4)
   var rows: List<Str> = ["........", ".######.", ".######.", ".######."]
   rows.grow_to(8, "########")

@@ -12,7 +12,7 @@ test "a move is kept exactly when the decoded string gets closer, and still fits
   expect_kept_when_closer(random_picture(grid, 2, percent, seed), photo, photo, seed)
 }
 
-test "with a backdrop, it also has to get closer to the photo without its noise" (
+test "with a noisy backdrop, a move also has to get closer to the photo without the noise" (
   grid: SmallGrid,
   percent: Percent,
   seed: u32,

@@ -21,7 +21,7 @@ fn plain_total_bits(counts: [u32]) -> Int {
 }
 
 // RFC 1951 has these as 010, 011, 100, 101, 110, 00, 1110 and 1111, with the first bit on the left.
-test "the standard's example" {
+test "the lengths in the standard's example get its codes" {
   expect codes([3, 3, 3, 3, 3, 2, 4, 4]).map(code => code.bits)
     == [0b010, 0b110, 0b001, 0b101, 0b011, 0b00, 0b0111, 0b1111]
 }

@@ -44,7 +44,11 @@ test "an edge has the moments of the pixels to its left" (grid: Grid, seed: u32)
 }
 
 // A short side has more than three pixels to a cell, so edges pass closer to their centers.
-test "it does on a grid with a short side" (grid: Grid, small: SmallGrid, seed: u32) {
+test "an edge has the moments of the pixels to its left, on a grid with a short side" (
+  grid: Grid,
+  small: SmallGrid,
+  seed: u32,
+) {
   for mixed in [Grid { ..grid, across: small.across + 4 }, Grid { ..grid, down: small.down + 4 }] {
     expect_plain_moments(mixed, seed, (edit rng) => mixed.point_at(rng.below(mixed.places()), 0))
   }

@@ -21,7 +21,7 @@ test "a drawing has the plain version's pixels" (
   expect_plain_drawing(random_picture(grid, seed % 4, percent / 10, seed, backdrop), width, height)
 }
 
-test "so does one that's large enough to be painted in strips" {
+test "a drawing that's painted in strips has the plain version's pixels" {
   (width, height) = each((1001, 751), (250_001, 3))
   expect 4 * width * height >= min_shared_bytes
   expect_plain_drawing(random_picture(Grid { across: 51, down: 52 }, 3, 4, 1), width, height)

@@ -66,7 +66,7 @@ test "the palette is the plain version's" (
   expect nearest(palette, rgb) == plain_palette.nearest(palette, rgb)
 }
 
-test "so is the palette of a thumbnail that has more pixels than samples" {
+test "the palette is the plain version's for a thumbnail that has more pixels than samples" {
   (width, height) = each((45, 45), (32, 189), (153, 156), (189, 189))
   photo = Photo { pixels: noise(3 * 40 * 50, 1), width: 40, height: 50, channels: 3 }
   thumbnail = Thumbnail.of(photo, [0, 0, 0], width, height)

@@ -86,7 +86,7 @@ test "pixels are counted by the color that they show" (
   expect not photo.has_at_least(count + 1, background, rgb => rgb.is_sorted())
 }
 
-test "they are in a photo whose batches have several blocks" {
+test "pixels are counted in a photo whose batches have several blocks" {
   (width, channels) = (batches * block_pixels + 999, each(3, 4))
   photo = Photo { pixels: List.filled(channels * width, u8(255)), width, height: 1, channels }
   expect photo.has_at_least(width, [0; 3], rgb => rgb == [255; 3])

@@ -25,7 +25,7 @@ test "the pixels read back as they were" (width: SmallSide, height: SmallSide, s
   expect plain_png.read(encode(pixels, width, height)) == Image { width, height, pixels }
 }
 
-test "they do at the longest sides" {
+test "the pixels read back at the longest sides" {
   (width, height) = each((1, max_side), (max_side, 1), (max_side, max_side))
   pixels = opaque_noise(width, height, each(1, 4, 256), 1)
   expect plain_png.read(encode(pixels, width, height)) == Image { width, height, pixels }

@@ -26,13 +26,13 @@ test "a margin of one cell is a stretch from corner to corner" {
   expect spans_on(each(Side.all), thumbnail) == [(0, 32)]
 }
 
-test "a product that runs off a side splits it" {
+test "a product that runs off the photo splits a stretch" {
   thumbnail = thumbnail_of((x, y) => 10 <= x < 20 and y >= 8)
   expect spans_on(:bottom, thumbnail) == [(0, 9), (21, 32)]
   expect spans_on(each(Side.top, Side.left, Side.right), thumbnail) == [(0, 32)]
 }
 
-test "so does a thin one that lies next to it" {
+test "a thin product that lies next to the rim splits a stretch" {
   expect spans_on(:right, thumbnail_of((x, y) => x == 30 and 5 <= y < 25)) == [(0, 4), (26, 32)]
 }
 

@@ -38,13 +38,20 @@ test "the search keeps the moves that the plain one does" (
   expect_plain_search(start.first_draft(photo, [255, 255, 255], max_length), 2)
 }
 
-test "it does with a backdrop" (grid: SmallGrid, backdrop: Color, seed: u32) {
+test "the search keeps the plain one's moves with a kept background" (
+  grid: SmallGrid,
+  backdrop: Color,
+  seed: u32,
+) {
   picture = random_picture(grid, 2, 20, seed, backdrop)
   max_length = format.length_of(picture) + 5
   expect_plain_search(Draft.new(picture, noisy_thumbnail(grid, seed), max_length, 1), 2)
 }
 
-test "it does where the backdrop's noise is most of the error" (grid: SmallGrid, seed: u32) {
+test "the search keeps the plain one's moves where a backdrop's noise is most of the error" (
+  grid: SmallGrid,
+  seed: u32,
+) {
   var picture = random_picture(grid, 2, 20, seed, [3, 3, 3])
   picture.palette = [[3, 3, 3], [0, 0, 0], [16, 8, 8], [0, 16, 0]]
   pixels = noise(3 * 9 * 7, seed).map(value => value % 6 + 1)
@@ -53,7 +60,7 @@ test "it does where the backdrop's noise is most of the error" (grid: SmallGrid,
   expect_plain_search(Draft.new(picture, thumbnail, format.length_of(picture) + 5, 1), 2)
 }
 
-test "it does around a plate that nearly touches the rim" {
+test "the search keeps the plain one's moves around a plate that nearly touches the rim" {
   pixels = List.filled_by(3 * 60 * 60, at => {
     is_plate = (at / 3 % 60 - 30).pow(2) + (at / 3 / 60 - 30).pow(2) < 28 * 28
     u8(if is_plate { 2 * (at / 3 % 60) } else { 255 })

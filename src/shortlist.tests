@@ -112,7 +112,7 @@ test "a shortlist's answers are the draft's" (
   )
 }
 
-test "they are on a crowded grid, where circles tie" (
+test "a shortlist is right on a crowded grid, where circles tie" (
   grid: SmallGrid,
   percent: Percent,
   seed: u32,
@@ -121,7 +121,7 @@ test "they are on a crowded grid, where circles tie" (
 }
 
 // The error is then nothing but rounding.
-test "they are when the photo is the drawing itself" (
+test "a shortlist is right when the photo is the drawing itself" (
   grid: SmallGrid,
   percent: Percent,
   seed: u32,
@@ -133,7 +133,7 @@ test "they are when the photo is the drawing itself" (
   expect_true_shortlists(picture, Thumbnail.of(photo, [0, 0, 0], width, height), seed)
 }
 
-test "they are for the largest errors, the thinnest triangles and the most neighbors" {
+test "a shortlist is right for the largest errors, the thinnest triangles and the most neighbors" {
   var picture = random_picture(Grid { across: 63, down: 63 }, 1, 0, 1)
   picture.palette = [[255, 255, 255], each([255, 255, 255], [0, 0, 0])]
   if each(false, true) {

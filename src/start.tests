@@ -11,7 +11,7 @@ test "every short length has a start that fits" {
   for max_length in min_length..=400 { expect_start_fits(max_length) }
 }
 
-test "so does any other length" (extra: u16) { expect_start_fits(min_length + extra) }
+test "any length has a start that fits" (extra: u16) { expect_start_fits(min_length + extra) }
 
 test "the grid gets finer with the length, and is finest by 200" {
   expect blank_picture(64, false).grid == Grid { across: 34, down: 34 }

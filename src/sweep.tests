@@ -14,10 +14,14 @@ test "a sweep finds the mesh's triangles on a crowded grid" (
   expect_triangles_of_mesh(random_picture(grid, 2, percent, seed))
 }
 
-test "and on a sparse one" (grid: Grid, percent: Percent, seed: u32) {
+test "a sweep finds the mesh's triangles on a sparse grid" (
+  grid: Grid,
+  percent: Percent,
+  seed: u32,
+) {
   expect_triangles_of_mesh(random_picture(grid, 2, percent / 8, seed))
 }
 
-test "and on the largest, both empty and full" {
+test "a sweep finds the mesh's triangles on the largest grid, both empty and full" {
   expect_triangles_of_mesh(random_picture(Grid { across: 63, down: 63 }, 2, each(0, 100), 1))
 }
