@@ -5,15 +5,14 @@
 import lowpoly { Options }
 import random
 import ../bench/product
+import ../src/picture { Color }
 
 const width = 320
 const height = 240
 const photos = 40
 
-type Rgb = [u8; 3]
-
 // The last is one level from a color that any string can hold.
-const backgrounds: List<Rgb> = [[243, 243, 243], [250, 247, 240], [27, 30, 36], [246, 246, 246]]
+const backgrounds: List<Color> = [[243, 243, 243], [250, 247, 240], [27, 30, 36], [246, 246, 246]]
 
 // Totals over some photos. `error` is the sum of squared differences on the products.
 data Tally { backdrop_pixels: Int = 0, exact_pixels: Int = 0, error: Int = 0 }
@@ -84,7 +83,7 @@ fn tally(cutouts: [List<u8>], length: Int, options: Options) -> Tally {
 
 // An opaque photo, whose backdrop is off by up to two levels in squares of 16 pixels, like a
 // JPEG's.
-fn shot_on(background: Rgb, take cutout: List<u8>, seed: Int) -> List<u8> {
+fn shot_on(background: Color, take cutout: List<u8>, seed: Int) -> List<u8> {
   var rng = random.new(seed)
   squares =
     List.filled_by(3 * width / 16 * height / 16, at => u8(background[at % 3] + rng.below(5) - 2))

@@ -3,7 +3,7 @@
 
 import ./format
 import ./palette
-import ./photo { Photo, Rgb }
+import ./photo { Photo }
 import ./picture { Color }
 import ./thumbnail { Thumbnail }
 
@@ -30,7 +30,7 @@ inline fn is_within(levels: u8, color: Color, backdrop: Color) -> Bool {
 
 // Whether a color fills at least half of the photo's rim and a quarter of its area. A thumbnail
 // can't tell, since it blends a narrow margin with the product.
-pub fn is_plain(color: Color, photo: Photo, background: Rgb) -> Bool {
+pub fn is_plain(color: Color, photo: Photo, background: Color) -> Bool {
   var lead = 0
   for row in 0..photo.height {
     step = if row == 0 or row == photo.height - 1 { 1 } else { max(photo.width - 1, 1) }
@@ -45,7 +45,7 @@ pub fn is_plain(color: Color, photo: Photo, background: Rgb) -> Bool {
 }
 
 // Whether any pixel has a color. A thumbnail's may just be a mix of others.
-pub fn appears(color: Color, photo: Photo, background: Rgb) -> Bool {
+pub fn appears(color: Color, photo: Photo, background: Color) -> Bool {
   photo.has_at_least(1, background, rgb => is_within(max_noise, rgb, color))
 }
 

@@ -1,6 +1,5 @@
 // Chooses the palette that the search starts from.
 
-import ./photo { Rgb }
 import ./picture { Color, brightness, is_coarse, max_level }
 import ./thumbnail { Thumbnail }
 
@@ -69,7 +68,7 @@ data Group {
   count: Int = 0,
   sums: [Int; 3] = [0; 3],
   error: Int = 0,
-  worst: Rgb = [0; 3],
+  worst: Color = [0; 3],
   worst_error: Int = -1,
 }
 
@@ -109,7 +108,7 @@ simd fn refine(edit palette: [Color], samples: Samples, fixed_shades: Size) -> L
   groups
 }
 
-fn quantize(rgb: Rgb) -> Color {
+fn quantize(rgb: Color) -> Color {
   claim is_coarse(result)
 
   var color: Color = [0; 3]
@@ -120,7 +119,7 @@ fn quantize(rgb: Rgb) -> Color {
   color
 }
 
-pub inline fn distance(color: Color, rgb: Rgb) -> u32 {
+pub inline fn distance(color: Color, rgb: Color) -> u32 {
   square(color[0], rgb[0]) + square(color[1], rgb[1]) + square(color[2], rgb[2])
 }
 
@@ -130,11 +129,11 @@ inline fn square(a: u8, b: u8) -> u32 {
 }
 
 // The distance, and then the shade in the low byte. The least is the first of the nearest shades.
-inline fn ranking(color: Color, shade: u8, rgb: Rgb) -> u32 {
+inline fn ranking(color: Color, shade: u8, rgb: Color) -> u32 {
   (distance(color, rgb) << 8) | u32(shade)
 }
 
-pub fn nearest(palette: [Color], rgb: Rgb) -> u8 {
+pub fn nearest(palette: [Color], rgb: Color) -> u8 {
   require palette.size >= 1
 
   var best = u32.max_value()

@@ -1,9 +1,8 @@
 // The caller's photo, and how it's shrunk.
 
 import parallel
+import ./picture { Color }
 import ./raster { Offset, Side }
-
-pub type Rgb = [u8; 3]
 
 // Rows of red, green and blue bytes. If there's a fourth channel it's alpha, not premultiplied.
 pub data Photo { pixels: [u8], width: Side, height: Side, channels: Int }
@@ -22,11 +21,11 @@ const max_strips = 16
 const min_strip_rows = 16
 
 // The color that a pixel shows. They're numbered in reading order.
-pub inline fn Photo.color_at(self, index: Size, background: Rgb) -> Rgb {
+pub inline fn Photo.color_at(self, index: Size, background: Color) -> Color {
   color_of(@pixels.chunk(index, @channels), background)
 }
 
-inline fn color_of(pixel: [u8], background: Rgb) -> Rgb {
+inline fn color_of(pixel: [u8], background: Color) -> Color {
   if pixel.size == 3 { return [pixel[0], pixel[1], pixel[2]] }
   [
     u8.wrap(mix(pixel[0], pixel[3], background[0])),
@@ -39,8 +38,8 @@ inline fn color_of(pixel: [u8], background: Rgb) -> Rgb {
 pub fn Photo.has_at_least(
   self,
   count: Size,
-  background: Rgb,
-  matches: pure fn(Rgb) -> Bool,
+  background: Color,
+  matches: pure fn(Color) -> Bool,
 ) -> Bool {
   block_size = block_pixels * @channels
   var found = 0
@@ -60,8 +59,8 @@ pub fn Photo.has_at_least(
 simd fn count_in(
   block: [u8],
   channels: Int,
-  background: Rgb,
-  matches: pure fn(Rgb) -> Bool,
+  background: Color,
+  matches: pure fn(Color) -> Bool,
 ) -> u16 {
   var count: u16 = 0
   if channels == 3 {
@@ -78,7 +77,7 @@ simd fn count_in(
 }
 
 // Makes each pixel the mean of a box of the photo's, with red in its lowest byte.
-pub fn Photo.shrink_into(self, edit pixels: [u32], width: Side, background: Rgb) {
+pub fn Photo.shrink_into(self, edit pixels: [u32], width: Side, background: Color) {
   height = pixels.size / width
   strips = (@height / min_strip_rows).clamp(1, max_strips)
   boxes = List.filled_by(width, column => box(column, width, @width))
@@ -124,7 +123,7 @@ simd fn Photo.shrink_row(
   edit pixels: [u32],
   rows: Range,
   boxes: [Range],
-  background: Rgb,
+  background: Color,
   edit sums: [u16],
   edit totals: [[Int; 4]],
 ) {
@@ -181,7 +180,7 @@ inline fn add_opaque(bytes: [u8], edit sums: [u16]) {
 }
 
 // The same for a photo with alpha. Its own sums, in the fourth channel, aren't used.
-inline fn add_over(bytes: [u8], background: Rgb, edit sums: [u16]) {
+inline fn add_over(bytes: [u8], background: Color, edit sums: [u16]) {
   require sums.size <= bytes.size
 
   var behind = [u8(0); lanes], at = 0

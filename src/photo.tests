@@ -25,7 +25,7 @@ fn plain_mean(photo: Photo, rows: [Int], columns: [Int], channel: Int, behind: u
   (total + count / 2) / count
 }
 
-fn expect_plain_means(photo: Photo, width: Side, height: Side, background: Rgb) {
+fn expect_plain_means(photo: Photo, width: Side, height: Side, background: Color) {
   var pixels = List.filled(width * height, u32(0))
   photo.shrink_into(edit pixels, width, background)
   for index, pixel in pixels {
@@ -41,7 +41,7 @@ fn expect_plain_means(photo: Photo, width: Side, height: Side, background: Rgb) 
 test "a photo shrinks or stretches to the plain means" (
   sides: [SmallSide; 4],
   has_alpha: Bool,
-  background: Rgb,
+  background: Color,
   seed: u32,
 ) {
   channels = 3 + Int(has_alpha)
@@ -71,7 +71,7 @@ test "a thin line counts for about as much wherever it is" {
 test "pixels are counted by the color that they show" (
   width: SmallSide,
   has_alpha: Bool,
-  background: Rgb,
+  background: Color,
   seed: u32,
 ) {
   channels = 3 + Int(has_alpha)

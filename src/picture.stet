@@ -12,7 +12,7 @@ pub type ShadeBits = Int where 0 <= it <= max_shade_bits
 
 pub data Grid { across: Cells, down: Cells }
 
-// Red, green and blue, as they're drawn.
+// Red, green and blue, in a photo or in a drawing.
 pub type Color = [u8; 3]
 
 // The origin is the top left corner. A shade is a position in the palette.

@@ -1,6 +1,5 @@
 // Choosing a palette without the tuning, a sample at a time.
 
-import ./photo { Rgb }
 import ./picture { Color, brightness, max_level }
 import ./thumbnail { Thumbnail }
 
@@ -28,9 +27,9 @@ pub fn choose(thumbnail: Thumbnail, size: Size, fixed: [Color] = []) -> List<Col
   palette
 }
 
-fn sample(thumbnail: Thumbnail) -> List<Rgb> {
+fn sample(thumbnail: Thumbnail) -> List<Color> {
   step = (thumbnail.width * thumbnail.height / max_samples).isqrt() + 1
-  var squares = Map<(Int, Int), List<Rgb>>()
+  var squares = Map<(Int, Int), List<Color>>()
   for row in 0..thumbnail.height {
     for column in 0..thumbnail.width {
       squares.get_or_insert((row / step, column / step), []).push(thumbnail.color_at(column, row))
@@ -40,7 +39,7 @@ fn sample(thumbnail: Thumbnail) -> List<Rgb> {
   squares.map((_, square) => [mean(square, 0), mean(square, 1), mean(square, 2)])
 }
 
-fn mean(pixels: [Rgb], channel: Int) -> u8 {
+fn mean(pixels: [Color], channel: Int) -> u8 {
   u8((pixels.sum(rgb => Int(rgb[channel])) + pixels.size / 2) / pixels.size)
 }
 
@@ -49,12 +48,12 @@ data Group {
   count: Int = 0,
   sums: [Int; 3] = [0; 3],
   error: Int = 0,
-  worst: Rgb = [0; 3],
+  worst: Color = [0; 3],
   worst_error: Int = -1,
 }
 
 // Moves each color to the mean of its group, and then puts the fixed ones back.
-fn refine(edit palette: [Color], samples: [Rgb], fixed: [Color]) -> List<Group> {
+fn refine(edit palette: [Color], samples: [Color], fixed: [Color]) -> List<Group> {
   var groups = List.filled(palette.size, Group {})
   for rgb in samples {
     shade = nearest(palette, rgb)
@@ -77,7 +76,7 @@ fn refine(edit palette: [Color], samples: [Rgb], fixed: [Color]) -> List<Group> 
   groups
 }
 
-fn quantize(rgb: Rgb) -> Color {
+fn quantize(rgb: Color) -> Color {
   var color: Color = [0; 3]
   for channel, value in rgb {
     color[channel] = brightness(u8((Int(value) * max_level + 127) / 255))
@@ -86,7 +85,7 @@ fn quantize(rgb: Rgb) -> Color {
   color
 }
 
-pub fn distance(color: Color, rgb: Rgb) -> Int {
+pub fn distance(color: Color, rgb: Color) -> Int {
   var total = 0
   for channel in 0..3 {
     miss = Int(color[channel]) - rgb[channel]
@@ -96,6 +95,6 @@ pub fn distance(color: Color, rgb: Rgb) -> Int {
   total
 }
 
-pub fn nearest(palette: [Color], rgb: Rgb) -> u8 {
+pub fn nearest(palette: [Color], rgb: Color) -> u8 {
   u8(palette.find_min_by(color => distance(color, rgb)) else panic("a palette has a color"))
 }

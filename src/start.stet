@@ -7,7 +7,7 @@ import ./backdrop
 import ./draft { Draft }
 import ./format
 import ./palette
-import ./photo { Photo, Rgb }
+import ./photo { Photo }
 import ./picture {
   Cells, Color, Grid, Line, Picture, Point, ShadeBits, are_storable, has_own_grid,
   is_in_reading_order, max_cells,
@@ -27,7 +27,7 @@ type Budget = Int where min_length <= it <= ample_length
 // backdrop of pure white or black gets a fixed color too, which any string can hold.
 pub fn first_draft(
   photo: Photo,
-  background: Rgb,
+  background: Color,
   max_length: Int,
   keep_background: Bool = false,
 ) -> Draft {
@@ -67,7 +67,7 @@ pub fn first_draft(
 
 fn even_draft(
   photo: Photo,
-  background: Rgb,
+  background: Color,
   max_length: Int,
   fixed: [Color],
   has_backdrop: Bool,

@@ -1,7 +1,7 @@
 // A small copy of the photo, which the search compares its picture with.
 
 import masks
-import ./photo { Photo, Rgb }
+import ./photo { Photo }
 import ./picture { Cells, Color }
 import ./raster { Canvas, lanes, offsets_of }
 import ./triangle { Triangle }
@@ -25,7 +25,7 @@ pub type Thumbnail {
 // Each pixel is the mean of a box of the photo's. What's transparent shows the background.
 pub fn Thumbnail.of(
   photo: Photo,
-  background: Rgb,
+  background: Color,
   width: ThumbnailSide,
   height: ThumbnailSide,
 ) -> Thumbnail {
@@ -35,7 +35,7 @@ pub fn Thumbnail.of(
 }
 
 // Gives a color to each pixel that `matches` accepts.
-pub fn Thumbnail.repainted(take self, color: Rgb, matches: fn(Rgb) -> Bool) -> Thumbnail {
+pub fn Thumbnail.repainted(take self, color: Color, matches: fn(Color) -> Bool) -> Thumbnail {
   for edit pixel in @pixels[..@width * @height] {
     [red, green, blue, _] = pixel.le_bytes()
     if matches([red, green, blue]) {
@@ -46,7 +46,7 @@ pub fn Thumbnail.repainted(take self, color: Rgb, matches: fn(Rgb) -> Bool) -> T
   self
 }
 
-pub fn Thumbnail.color_at(self, column: Int, row: Int) -> Rgb {
+pub fn Thumbnail.color_at(self, column: Int, row: Int) -> Color {
   require 0 <= column < @width, 0 <= row < @height
 
   [red, green, blue, _] = @pixels[row * @width + column].le_bytes()
@@ -54,7 +54,7 @@ pub fn Thumbnail.color_at(self, column: Int, row: Int) -> Rgb {
 }
 
 // The square's top left pixel is given, and it's cut off at the thumbnail's edges.
-pub fn Thumbnail.mean_of_square(self, left: Int, top: Int, side: Int) -> Rgb {
+pub fn Thumbnail.mean_of_square(self, left: Int, top: Int, side: Int) -> Color {
   require 0 <= left < @width, 0 <= top < @height, side >= 1
 
   (columns, rows) = (min(side, @width - left), min(side, @height - top))

@@ -3,7 +3,7 @@ import ./paint
 import ./picture { Grid, Picture }
 import ./samples { Percent, SmallGrid, noise, plain_error, random_picture }
 
-const white: Rgb = [255, 255, 255]
+const white: Color = [255, 255, 255]
 
 type SmallSide = Int where 1 <= it <= 40
 
