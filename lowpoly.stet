@@ -105,8 +105,8 @@ export fn encode(
     size_of(result) == if options.keep_size { some(Dimensions { width, height }) } else { none }
   }
 
-  // A string only has a backdrop if that was asked for, and then it's exactly the background.
-  claim if succeeds and format.read(result).picture.backdrop() is some(color) {
+  // A string only keeps a background if that was asked for, and then it's exactly that color.
+  claim if succeeds and format.read(result).picture.kept_background() is some(color) {
     options.keep_background and color == options.background
   }
 

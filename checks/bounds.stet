@@ -21,7 +21,7 @@ fn main() -> u8 {
     grid = Grid { across: random_side(edit rng), down: random_side(edit rng) }
     var palette = List.filled_by(3, _ => random_color(edit rng))
 
-    // The first color may be a backdrop.
+    // The first color may be a kept background.
     if rng.chance(0.5) {
       for edit value in palette[0] { value = u8(rng.below(256)) }
     }

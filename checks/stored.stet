@@ -2,8 +2,9 @@
 // larger sizes are painted on all cores, and the largest finds its edges in whole numbers.
 //
 // The file has a line of sizes, and then for each string, a line with it and a line with its
-// fingerprints. Those are from before any tuning, or for a string with a backdrop, from when that
-// was new. Shops have strings like these stored, so if one changes, the format needs a new version.
+// fingerprints. Those are from before any tuning, or for a string that keeps a background, from
+// when that was new. Shops have strings like these stored, so if one changes, the format needs a
+// new version.
 
 import lowpoly
 import ../tests/common { fingerprint }

@@ -5,8 +5,8 @@ import ./picture { Color, Level, Line, Point, coarse_color, level_of }
 import ./triangle { Triangle }
 
 // The point's rank is in the high half, and its red, green and blue levels are in the low 15
-// bits. Shade 0 may be a backdrop, which those can't hold. So it has a mark in their place, and its
-// color is passed beside the corners, as `first`.
+// bits. Shade 0 may be a kept background, which those can't hold. So it has a mark in their place,
+// and its color is passed beside the corners, as `first`.
 pub type Corner = u32
 
 pub const first_shade: u32 = 1 << 15

@@ -60,9 +60,9 @@ pub spec fn is_drawing(pixels: [u8], picture: Picture, width: Side, height: Side
   }
 }
 
-// Wherever a triangle's corners are all the backdrop, a drawing of any size has exactly that color.
-pub proof fn backdrop_is_exact(picture: Picture, width: Side, height: Side, at: Size) {
-  require picture.is_valid(), picture.has_backdrop, at < 4 * width * height, at % 4 < 3
+// Where a triangle's corners are all the kept background, any drawing has exactly that color.
+pub proof fn background_is_exact(picture: Picture, width: Side, height: Side, at: Size) {
+  require picture.is_valid(), picture.has_background, at < 4 * width * height, at % 4 < 3
 
   spec canvas = Canvas.new(picture.grid, width, height)
   spec triangles = sweep.triangles(picture.grid, picture.points)

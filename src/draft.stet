@@ -31,7 +31,7 @@ pub type Draft {
   claim @first.is_valid() and @first_error == decoded_error(@first, @scorer.thumbnail)
   claim @error < @first_error or @picture == @first
   claim @error <= @first_error
-  claim @picture.is_valid() and @picture.backdrop() == @first.backdrop()
+  claim @picture.is_valid() and @picture.kept_background() == @first.kept_background()
   claim @picture.palette.size == @first.palette.size and @fixed_shades <= @first.palette.size
   claim every shade in 0..@fixed_shades { @picture.palette[shade] == @first.palette[shade] }
   claim format.length_of(@picture) <= @max_length
@@ -47,7 +47,7 @@ pub fn Draft.new(
   take stretches: List<Stretch> = [],
 ) -> Draft {
   proved require picture.is_valid(), format.length_of(picture) <= max_length
-  require Int(picture.has_backdrop) <= fixed_shades <= picture.palette.size
+  require Int(picture.has_background) <= fixed_shades <= picture.palette.size
   claim result.max_length == max_length and result.picture == picture
   claim result.fixed_shades == fixed_shades
 

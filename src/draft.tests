@@ -33,7 +33,7 @@ fn expect_kept_when_closer(start: Picture, photo: Photo, clean: Photo, seed: u32
   thumbnail = Thumbnail.of(photo, [0, 0, 0], 19, 12)
   thumbnails: List<Thumbnail> = [thumbnail, Thumbnail.of(clean, [0, 0, 0], 19, 12)]
   max_length = format.write(start).size + 1
-  var draft = Draft.new(start, thumbnail, max_length, Int(start.has_backdrop))
+  var draft = Draft.new(start, thumbnail, max_length, Int(start.has_background))
   var rng = random.new(seed)
   for _ in 0..30 {
     before = copy draft.picture
@@ -91,7 +91,7 @@ test "a backdrop keeps its color, even if another would be closer" {
   photo = Photo { pixels: [0, 0, 0], width: 1, height: 1, channels: 3 }
   var start = random_picture(picture.one_cell, 0, 0, 1, [243, 243, 243])
   if each(false, true) {
-    start = Picture { ..start, palette: [[255; 3]], has_backdrop: false }
+    start = Picture { ..start, palette: [[255; 3]], has_background: false }
   }
 
   var draft = Draft.new(start, Thumbnail.of(photo, [0, 0, 0], 8, 8), 100, fixed_shades: 1)

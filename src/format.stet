@@ -1,7 +1,7 @@
 // Turns a picture into a string, and back. Shops store these strings, so any change to what one
 // means needs a new version number. The bits are:
 //
-//   3          the version: 1 if the string holds the photo's size, plus 2 if it has a backdrop
+//   3          the version: 1 if the string keeps the photo's size, plus 2 if it keeps a background
 //   20, 20     with a size only, the photo's width and height, each less one
 //   3          s, the number of bits in a shade
 //   6, 6       the grid's cells across and down, each from 1 to 63
@@ -16,8 +16,8 @@
 //   g          the rest of the gap
 //   s          its shade
 //
-// A backdrop is the palette's first color, and has eight bits a channel. If it's the only color,
-// the grid is one cell and isn't written.
+// A kept background is the palette's first color, and has eight bits a channel. If it's the only
+// color, the grid is one cell and isn't written.
 //
 // There's no checksum, so a changed character may give another picture.
 
@@ -26,7 +26,7 @@ part proofs/format
 import ./bits { Reader, Width, Writer, bits_of, spells, unary }
 import ./picture {
   Cells, Color, Grid, Picture, Point, ShadeBits, are_storable, coarse_color, has_own_grid,
-  is_backdrop, is_coarse, is_in_reading_order, level_of, max_cells, one_cell,
+  is_background, is_coarse, is_in_reading_order, level_of, max_cells, one_cell,
 }
 import ./raster { Side }
 
@@ -37,7 +37,7 @@ const header_bits = 9  // Without the photo's size or the grid.
 const grid_bits = 12
 const size_bits = 40
 const color_bits = 15
-const backdrop_bits = 24
+const background_bits = 24
 const max_places = (max_cells + 1) * (max_cells + 1)
 
 type GapBits = Int where 0 <= it <= 7
@@ -49,7 +49,7 @@ pub data Contents { picture: Picture, photo_size: Shape? }
 
 data Header {
   photo_size: Shape?,
-  has_backdrop: Bool,
+  has_background: Bool,
   grid: Grid,
   shade_bits: ShadeBits,
   gap_bits: GapBits,
@@ -90,15 +90,15 @@ fn bits_before_points(picture: Picture) -> Size {
   proved require picture.is_valid()
 
   header_bits
-    + grid_bits * Int(has_own_grid(picture.shade_bits, picture.has_backdrop))
+    + grid_bits * Int(has_own_grid(picture.shade_bits, picture.has_background))
     + color_bits * picture.palette.size
-    + (backdrop_bits - color_bits) * Int(picture.has_backdrop)
+    + (background_bits - color_bits) * Int(picture.has_background)
 }
 
 // Colors and shades don't change a string's length.
 pub proof fn same_places_same_length(a: Picture, b: Picture) {
   require a.is_valid(), b.is_valid(), a.grid == b.grid, a.shade_bits == b.shade_bits
-  require a.has_backdrop == b.has_backdrop
+  require a.has_background == b.has_background
   require a.points.size == b.points.size, every at, point in a.points { point.is_at(b.points[at]) }
   claim length_of(a) == length_of(b)
 
@@ -129,7 +129,7 @@ pub fn write(picture: Picture, photo_size: Shape? = none) -> Text {
   gaps = gaps_in(picture)
   header = Header {
     photo_size,
-    has_backdrop: picture.has_backdrop,
+    has_background: picture.has_background,
     grid: picture.grid,
     shade_bits: picture.shade_bits,
     gap_bits: best_gap_bits(gaps),
@@ -137,7 +137,7 @@ pub fn write(picture: Picture, photo_size: Shape? = none) -> Text {
 
   var writer = Writer.new()
   write_header(edit writer, header)
-  write_palette(edit writer, picture.palette, picture.has_backdrop)
+  write_palette(edit writer, picture.palette, picture.has_background)
   write_points(edit writer, header, picture.points, gaps)
   prove writer.bits == Written { picture, photo_size, gap_bits: header.gap_bits }.code()
   writer.text()
@@ -146,14 +146,14 @@ pub fn write(picture: Picture, photo_size: Shape? = none) -> Text {
 fn write_header(edit writer: Writer, header: Header) {
   claim writer.bits == old writer.bits + header_code(header)
 
-  writer.put(2 * Int(header.has_backdrop) + Int(header.photo_size is not none), 3)
+  writer.put(2 * Int(header.has_background) + Int(header.photo_size is not none), 3)
   if header.photo_size is some(size) {
     write_side(edit writer, size.width)
     write_side(edit writer, size.height)
   }
 
   writer.put(header.shade_bits, 3)
-  if has_own_grid(header.shade_bits, header.has_backdrop) {
+  if has_own_grid(header.shade_bits, header.has_background) {
     writer.put(header.grid.across, 6)
     writer.put(header.grid.down, 6)
   }
@@ -170,20 +170,20 @@ fn write_side(edit writer: Writer, side: Side) {
   writer.put((side - 1) % 256, 8)
 }
 
-fn write_palette(edit writer: Writer, palette: [Color], has_backdrop: Bool) {
+fn write_palette(edit writer: Writer, palette: [Color], has_background: Bool) {
   claim writer.size()
     == (old writer).size()
       + color_bits * palette.size
-      + (backdrop_bits - color_bits) * Int(has_backdrop and palette.size > 0)
-  claim writer.bits == old writer.bits + palette_code(palette, has_backdrop, 0)
+      + (background_bits - color_bits) * Int(has_background and palette.size > 0)
+  claim writer.bits == old writer.bits + palette_code(palette, has_background, 0)
 
   for shade, color in palette {
-    write_color(edit writer, color, is_backdrop(shade, has_backdrop))
+    write_color(edit writer, color, is_background(shade, has_background))
   }
 }
 
 fn write_color(edit writer: Writer, color: Color, is_exact: Bool) {
-  claim writer.size() == (old writer).size() + if is_exact { backdrop_bits } else { color_bits }
+  claim writer.size() == (old writer).size() + if is_exact { background_bits } else { color_bits }
   claim writer.bits == old writer.bits + color_code(color, is_exact)
 
   for value in color {
@@ -280,7 +280,7 @@ pub fn read(text: [u8]) -> Contents fails Damaged {
     if written.picture.is_valid() and spells(text, written.code()) {
       header == written.header()
         and reader.unread()
-          == palette_code(written.picture.palette, header.has_backdrop, 0) + written.tail()
+          == palette_code(written.picture.palette, header.has_background, 0) + written.tail()
     }
   }
 
@@ -306,7 +306,7 @@ pub fn read(text: [u8]) -> Contents fails Damaged {
     shade_bits: header.shade_bits,
     palette,
     points,
-    has_backdrop: header.has_backdrop,
+    has_background: header.has_background,
   }
 
   Contents { picture, photo_size: header.photo_size }
@@ -322,20 +322,20 @@ inline fn read_header(edit reader: Reader) -> Header fails Damaged {
     }
   }
 
-  (photo_size, has_backdrop) = read_version(edit reader)
+  (photo_size, has_background) = read_version(edit reader)
   shade_bits = Int(field(edit reader, 3))
-  grid = if has_own_grid(shade_bits, has_backdrop) { read_grid(edit reader) } else { one_cell }
-  Header { photo_size, has_backdrop, grid, shade_bits, gap_bits: Int(field(edit reader, 3)) }
+  grid = if has_own_grid(shade_bits, has_background) { read_grid(edit reader) } else { one_cell }
+  Header { photo_size, has_background, grid, shade_bits, gap_bits: Int(field(edit reader, 3)) }
 }
 
-// Returns the photo's size, if one follows the version, and whether there's a backdrop.
+// Returns the photo's size, if one follows the version, and whether a background is kept.
 inline fn read_version(edit reader: Reader) -> (Shape?, Bool) fails Damaged {
   claim every size: Shape? {
-    every has_backdrop: Bool {
-      if version_code(size, has_backdrop).is_prefix_of((old reader).unread()) {
+    every has_background: Bool {
+      if version_code(size, has_background).is_prefix_of((old reader).unread()) {
         succeeds
-          and result == (size, has_backdrop)
-          and (old reader).unread() == version_code(size, has_backdrop) + reader.unread()
+          and result == (size, has_background)
+          and (old reader).unread() == version_code(size, has_background) + reader.unread()
       }
     }
   }
@@ -379,27 +379,27 @@ inline fn read_palette(edit reader: Reader, header: Header) -> List<Color> fails
   claim if succeeds { header.can_have(result) }
   claim every palette: List<Color> {
     if header.can_have(palette)
-        and palette_code(palette, header.has_backdrop, 0).is_prefix_of(all) {
+        and palette_code(palette, header.has_background, 0).is_prefix_of(all) {
       succeeds
         and result == palette
-        and all == palette_code(palette, header.has_backdrop, 0) + reader.unread()
+        and all == palette_code(palette, header.has_background, 0) + reader.unread()
     }
   }
 
-  has_backdrop = header.has_backdrop
+  has_background = header.has_background
   var found = List<Color>()
   for shade in 0..1 << header.shade_bits {
-    invariant found.size == shade and are_storable(found, has_backdrop)
+    invariant found.size == shade and are_storable(found, has_background)
     invariant every palette: List<Color> {
-      if header.can_have(palette) and palette_code(palette, has_backdrop, 0).is_prefix_of(all) {
+      if header.can_have(palette) and palette_code(palette, has_background, 0).is_prefix_of(all) {
         found == palette[..shade]
           and reader.unread()
-            == palette_code(palette, has_backdrop, shade)
-              + all[palette_code(palette, has_backdrop, 0).size..]
+            == palette_code(palette, has_background, shade)
+              + all[palette_code(palette, has_background, 0).size..]
       }
     }
 
-    found.push(read_color(edit reader, is_backdrop(shade, has_backdrop)))
+    found.push(read_color(edit reader, is_background(shade, has_background)))
   }
 
   found

@@ -24,7 +24,7 @@ test "the format, worked by hand" {
 
   // Header   010 001 000010 000001 000, or 011 and then the size
   // Palette  11111010 11110111 11110000, 00000 00000 00001
-  on_cream = Picture { ..picture, palette: [[250, 247, 240], [0, 0, 8]], has_backdrop: true }
+  on_cream = Picture { ..picture, palette: [[250, 247, 240], [0, 0, 8]], has_background: true }
   expect write(on_cream) == "RCBH17-AABVg"
   expect read("RCBH17-AABVg") == Contents { picture: on_cream, photo_size: none }
   expect write(on_cream, photo_size) == "YAleAHBkIEfXv4AAFWA"
@@ -34,7 +34,7 @@ test "the format, worked by hand" {
 // Header   010 000 000
 // Palette  11111010 11110111 11110000
 // Points   0, 0, 0
-test "a backdrop by itself has no grid" {
+test "a kept background by itself has no grid" {
   picture = random_picture(one_cell, 0, 0, 1, [250, 247, 240])
   expect write(picture) == "QH17-A"
   expect read("QH17-A") == Contents { picture, photo_size: none }
@@ -46,9 +46,9 @@ test "a picture reads back as it was written" (
   percent: Percent,
   seed: u32,
   photo_size: Shape?,
-  backdrop: Color?,
+  background: Color?,
 ) {
-  picture = random_picture(grid, shade_bits, percent, seed, backdrop)
+  picture = random_picture(grid, shade_bits, percent, seed, background)
   expect write(picture).size == length_of(picture)
   expect read(write(picture, photo_size)) == Contents { picture, photo_size }
 }
@@ -60,9 +60,9 @@ test "the largest grid reads back, both empty and full" {
 
 test "a string that's cut short anywhere is refused" {
   photo_size: Shape? = each(none, Shape { width: 1200, height: 900 })
-  backdrop: Color? = each(none, some([250, 247, 240]))
+  background: Color? = each(none, some([250, 247, 240]))
   text =
-    write(random_picture(Grid { across: 12, down: 9 }, each(0, 3), 20, 1, backdrop), photo_size)
+    write(random_picture(Grid { across: 12, down: 9 }, each(0, 3), 20, 1, background), photo_size)
   for size in 0..text.size { expect read(text[..size]) fails :truncated }
 }
 
@@ -86,9 +86,9 @@ test "a string that's said to be full has no room for a point anywhere" (
   shade_bits: ShadeBits,
   percent: Percent,
   seed: u32,
-  backdrop: Color?,
+  background: Color?,
 ) {
-  picture = random_picture(grid, shade_bits, percent, seed, backdrop)
+  picture = random_picture(grid, shade_bits, percent, seed, background)
   for place in 0..picture.grid.places() {
     point = picture.grid.point_at(place, 0)
     if picture.is_free(point) {

@@ -13,7 +13,7 @@ import ./triangle { Triangle, turn }
 const min_shared_bytes = 3_000_000
 const strips = 16
 
-// How much of a backdrop is copied at once.
+// How much of a base coat is copied at once.
 const run_pixels = 512
 
 pub spec fn can_paint(canvas: Canvas, triangles: [Triangle], palette: [Color]) -> Bool {
@@ -73,7 +73,7 @@ pub fn draw(canvas: Canvas, triangles: [Triangle], palette: [Color]) -> List<u8>
 
   row_size = 4 * canvas.width
   if row_size * canvas.height < min_shared_bytes {
-    return draw_on_backdrop(canvas, triangles, palette)
+    return draw_on_base_coat(canvas, triangles, palette)
   }
 
   var pixels = List.filled(row_size * canvas.height, u8(0))
@@ -90,9 +90,10 @@ pub fn draw(canvas: Canvas, triangles: [Triangle], palette: [Color]) -> List<u8>
   pixels
 }
 
-// The pixels have to start as something, and one color costs little more than zeros. Then the
-// triangles that are all that color are done, and behind a product they're much of the picture.
-fn draw_on_backdrop(canvas: Canvas, triangles: [Triangle], palette: [Color]) -> List<u8> {
+// The pixels have to start as something, and a base coat of the commonest color costs little more
+// than zeros. Then the triangles that are all that color are done, and they're often much of the
+// picture.
+fn draw_on_base_coat(canvas: Canvas, triangles: [Triangle], palette: [Color]) -> List<u8> {
   proved require can_paint(canvas, triangles, palette), triangles.size < 1 << 16
   proved require canvas.width * canvas.height < min_shared_bytes
   claim never panics
@@ -110,25 +111,25 @@ fn draw_on_backdrop(canvas: Canvas, triangles: [Triangle], palette: [Color]) -> 
       * Int(is_all(triangle, triangle.a.shade))
   }
 
-  backdrop = u8(areas.find_max_by(area => area) else panic("a palette has a color"))
-  [red, green, blue] = palette[backdrop]
+  base_shade = u8(areas.find_max_by(area => area) else panic("a palette has a color"))
+  [red, green, blue] = palette[base_shade]
   pixel = pixel_of(u32(red) << 24, u32(green) << 24, u32(blue) << 24)
   var pixels = filled_with(pixel, canvas.width * canvas.height)
   prove every triangle in triangles {
     every at in 0..pixels.size {
-      if is_all(triangle, backdrop) {
+      if is_all(triangle, base_shade) {
         byte_at(canvas, canvas.blend(triangle, palette), at) == pixels[at]
       }
     }
   } by {
-    flat_is_even(canvas, canvas.blend(triangle, palette), palette[backdrop], at)
+    flat_is_even(canvas, canvas.blend(triangle, palette), palette[base_shade], at)
   }
 
   paint_rows(
     canvas,
     edit pixels,
     0,
-    triangles.filter(triangle => not is_all(triangle, backdrop)),
+    triangles.filter(triangle => not is_all(triangle, base_shade)),
     palette,
   )
   pixels

@@ -16,9 +16,13 @@ test "a drawing has the plain version's pixels" (
   seed: u32,
   width: SmallSide,
   height: SmallSide,
-  backdrop: Color?,
+  background: Color?,
 ) {
-  expect_plain_drawing(random_picture(grid, seed % 4, percent / 10, seed, backdrop), width, height)
+  expect_plain_drawing(
+    random_picture(grid, seed % 4, percent / 10, seed, background),
+    width,
+    height,
+  )
 }
 
 test "a drawing that's painted in strips has the plain version's pixels" {

@@ -18,38 +18,38 @@ pub type Color = [u8; 3]
 // The origin is the top left corner. A shade is a position in the palette.
 pub data Point { x: Line, y: Line, shade: u8 }
 
-// With a backdrop, shade 0 is the shop's background, which may be any color. The rest are coarse.
+// If it has a kept background, that's shade 0, which may be any color. The rest are coarse.
 pub data Picture {
   grid: Grid,
   shade_bits: ShadeBits,
   palette: List<Color>,
   points: List<Point>,
-  has_backdrop: Bool = false,
+  has_background: Bool = false,
 }
 
 pub const one_cell = Grid { across: 1, down: 1 }
 
 pub spec fn Picture.is_valid(self) -> Bool {
   @palette.size == 1 << @shade_bits
-    and are_storable(@palette, @has_backdrop)
-    and (has_own_grid(@shade_bits, @has_backdrop) or @grid == one_cell)
+    and are_storable(@palette, @has_background)
+    and (has_own_grid(@shade_bits, @has_background) or @grid == one_cell)
     and (every point in @points { point.shade < @palette.size })
     and @grid.is_spanned_by(@points)
 }
 
-pub spec fn are_storable(palette: [Color], has_backdrop: Bool) -> Bool {
-  every shade, color in palette { is_backdrop(shade, has_backdrop) or is_coarse(color) }
+pub spec fn are_storable(palette: [Color], has_background: Bool) -> Bool {
+  every shade, color in palette { is_background(shade, has_background) or is_coarse(color) }
 }
 
-pub fn is_backdrop(shade: Int, has_backdrop: Bool) -> Bool { has_backdrop and shade == 0 }
+pub fn is_background(shade: Int, has_background: Bool) -> Bool { has_background and shade == 0 }
 
-pub spec fn Picture.backdrop(self) -> Color? {
-  if @has_backdrop { @palette.first() } else { none }
+pub spec fn Picture.kept_background(self) -> Color? {
+  if @has_background { @palette.first() } else { none }
 }
 
-// A backdrop by itself needs no grid, and the shortest strings have no room for both.
-pub fn has_own_grid(shade_bits: ShadeBits, has_backdrop: Bool) -> Bool {
-  shade_bits > 0 or not has_backdrop
+// A kept background by itself needs no grid, and the shortest strings have no room for both.
+pub fn has_own_grid(shade_bits: ShadeBits, has_background: Bool) -> Bool {
+  shade_bits > 0 or not has_background
 }
 
 // The points are in reading order, each at a place of its own, and include the grid's four corners.
@@ -152,7 +152,7 @@ pub type Move =
   | recolor(Point)          // The point that's at this place gets this shade.
   | remix(u8, Color)        // This shade gets this color.
 
-// Whether a move would leave the picture valid, and its backdrop's color as it is.
+// Whether a move would leave the picture valid, and a kept background as it is.
 pub fn Picture.allows(self, move: Move) -> Bool {
   match move {
     :add(point) => @can_hold(point) and @is_free(point)
@@ -160,7 +160,7 @@ pub fn Picture.allows(self, move: Move) -> Bool {
     :relocate(from, to) => @allows_removing(from) and @can_hold(to) and @is_free(to)
     :recolor(point) => @can_hold(point) and not @is_free(point)
     :remix(shade, color) =>
-      shade < @palette.size and not is_backdrop(shade, @has_backdrop) and is_coarse(color)
+      shade < @palette.size and not is_background(shade, @has_background) and is_coarse(color)
   }
 }
 
@@ -170,7 +170,7 @@ fn Picture.allows_removing(self, point: Point) -> Bool {
 
 pub fn Picture.after(take self, move: Move) -> Picture {
   claim if @is_valid() and @allows(move) { result.is_valid() }
-  claim if @allows(move) { result.backdrop() == @backdrop() }
+  claim if @allows(move) { result.kept_background() == @kept_background() }
   claim result.grid == @grid and result.palette.size == @palette.size
   claim every shade, color in @palette {
     result.palette[shade] == color or (move is :remix(changed, _) and changed == shade)

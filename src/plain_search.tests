@@ -132,12 +132,12 @@ fn adjust_palette(edit draft: Draft) {
         while Level.of(level_of(color[channel]) + step) is some(level) {
           before = color[channel]
           color[channel] = brightness(level)
-          if draft.picture.has_backdrop {
-            // No step passes a backdrop, or ends next to it.
-            backdrop = draft.picture.palette[0]
+          if draft.picture.has_background {
+            // No step passes a kept background, or ends next to it.
+            background = draft.picture.palette[0]
             misses =
-              [0, 1, 2].map(each_channel => Int(color[each_channel]) - backdrop[each_channel])
-            was_beyond = (Int(before) - backdrop[channel]) * step > 4
+              [0, 1, 2].map(each_channel => Int(color[each_channel]) - background[each_channel])
+            was_beyond = (Int(before) - background[channel]) * step > 4
             if misses[channel] * step > 0 and not was_beyond { break }
             if misses.all(miss => miss.abs() <= 4) { break }
           }

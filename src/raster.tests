@@ -92,9 +92,9 @@ test "a pixel is the blend of its triangle's corners, rounded" (
   seed: u32,
   width: SmallSide,
   height: SmallSide,
-  backdrop: Color?,
+  background: Color?,
 ) {
-  expect_true_blend(random_picture(grid, 3, percent, seed, backdrop), width, height, 0.5001)
+  expect_true_blend(random_picture(grid, 3, percent, seed, background), width, height, 0.5001)
 }
 
 test "at the longest sides, a blend drifts by at most an eighth of a level" {

@@ -121,7 +121,7 @@ fn Stretch.point(self, along: Int, depth: Int) -> Point {
 pub fn framed(take picture: Picture, rim: [Stretch], max_length: Int) -> Picture {
   proved require picture.is_valid(), format.length_of(picture) <= max_length
   claim result.is_valid() and format.length_of(result) <= max_length
-  claim result.palette == picture.palette and result.has_backdrop == picture.has_backdrop
+  claim result.palette == picture.palette and result.has_background == picture.has_background
 
   if rim.is_empty() { return picture }
 
@@ -163,7 +163,8 @@ fn attempt(edit picture: Picture, move: Move, max_length: Int) {
     format.length_of(picture) <= max_length,
     move is not :remix(_, _)
   claim picture.is_valid() and format.length_of(picture) <= max_length
-  claim picture.palette == old picture.palette and picture.has_backdrop == old picture.has_backdrop
+  claim picture.palette == old picture.palette
+    and picture.has_background == old picture.has_background
 
   if not picture.allows(move) { return }
   changed = picture.after(move)

@@ -17,12 +17,12 @@ pub fn random_picture(
   shade_bits: ShadeBits,
   percent: Percent,
   seed: u32,
-  backdrop: Color? = none,
+  background: Color? = none,
 ) -> Picture {
   var rng = random.new(seed)
-  has_backdrop = backdrop is not none
-  grid = if has_own_grid(shade_bits, has_backdrop) { wanted } else { one_cell }
-  var picture = Picture { grid, shade_bits, palette: [], points: [], has_backdrop }
+  has_background = background is not none
+  grid = if has_own_grid(shade_bits, has_background) { wanted } else { one_cell }
+  var picture = Picture { grid, shade_bits, palette: [], points: [], has_background }
   for _ in 0..1 << shade_bits {
     var color: Color = [0; 3]
 
@@ -31,7 +31,7 @@ pub fn random_picture(
     picture.palette.push(color)
   }
 
-  if backdrop is some(color) { picture.palette[0] = color }
+  if background is some(color) { picture.palette[0] = color }
   for place in 0..grid.places() {
     point = grid.point_at(place, u8(rng.below(1 << shade_bits)))
     if grid.is_corner(point) or rng.below(100) < percent { picture.points.push(point) }

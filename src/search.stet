@@ -207,7 +207,7 @@ fn Search.adjust_color(edit self, edit draft: Draft, shade: u8) {
 }
 
 fn may_step(picture: Picture, shade: u8, color: Color) -> Bool {
-  not picture.has_backdrop
+  not picture.has_background
     or backdrop.allows_step(picture.palette[shade], color, picture.palette[0])
 }
 

@@ -40,10 +40,10 @@ test "the search keeps the moves that the plain one does" (
 
 test "the search keeps the plain one's moves with a kept background" (
   grid: SmallGrid,
-  backdrop: Color,
+  background: Color,
   seed: u32,
 ) {
-  picture = random_picture(grid, 2, 20, seed, backdrop)
+  picture = random_picture(grid, 2, 20, seed, background)
   max_length = format.length_of(picture) + 5
   expect_plain_search(Draft.new(picture, noisy_thumbnail(grid, seed), max_length, 1), 2)
 }

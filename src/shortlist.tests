@@ -1,7 +1,7 @@
 import random
 import ./draft { Draft }
 import ./photo { Photo }
-import ./picture { Color, Grid, Move, Picture, Point, coarse_color, is_backdrop }
+import ./picture { Color, Grid, Move, Picture, Point, coarse_color, is_background }
 import ./plain_raster
 import ./samples { Percent, SmallGrid, noisy_thumbnail, random_picture }
 import ./scout { Scout }
@@ -45,7 +45,7 @@ fn expect_true_bounds(shortlist: Shortlist, at: Size, scorer: Scorer) {
 // Tries each kind of move, at random places.
 fn expect_true_shortlists(picture: Picture, thumbnail: Thumbnail, seed: u32) {
   grid = picture.grid
-  var draft = Draft.new(picture, thumbnail, Int.max_value(), Int(picture.has_backdrop))
+  var draft = Draft.new(picture, thumbnail, Int.max_value(), Int(picture.has_background))
   var scout = Scout.new(MomentTable.new(grid, draft.guide().thumbnail)), rng = random.new(seed)
   for _ in 0..3 {
     var shortlist = Shortlist.new(), moves = List<Move>()
@@ -76,7 +76,7 @@ fn expect_true_shortlists(picture: Picture, thumbnail: Thumbnail, seed: u32) {
       }
     }
 
-    if not is_backdrop(point.shade, picture.has_backdrop) {
+    if not is_background(point.shade, picture.has_background) {
       colors: List<Color> = [picture.palette[1], coarse_color([u8(rng.below(32)), 0, 31])]
       scout.list_remixes(draft.guide(), point.shade, colors, edit shortlist)
       for color in colors { moves.push(:remix(point.shade, color)) }
@@ -103,10 +103,10 @@ test "a shortlist's answers are the draft's" (
   grid: Grid,
   percent: Percent,
   seed: u32,
-  backdrop: Color?,
+  background: Color?,
 ) {
   expect_true_shortlists(
-    random_picture(grid, 2, percent / 10, seed, backdrop),
+    random_picture(grid, 2, percent / 10, seed, background),
     noisy_thumbnail(grid, seed),
     seed,
   )
@@ -125,9 +125,9 @@ test "a shortlist is right when the photo is the drawing itself" (
   grid: SmallGrid,
   percent: Percent,
   seed: u32,
-  backdrop: Color?,
+  background: Color?,
 ) {
-  picture = random_picture(grid, 2, percent, seed, backdrop)
+  picture = random_picture(grid, 2, percent, seed, background)
   (width, height) = (side_for(grid.across), side_for(grid.down))
   photo = Photo { pixels: plain_raster.draw(picture, width, height), width, height, channels: 4 }
   expect_true_shortlists(picture, Thumbnail.of(photo, [0, 0, 0], width, height), seed)

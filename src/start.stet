@@ -23,7 +23,7 @@ const ample_length = 12_500
 
 type Budget = Int where min_length <= it <= ample_length
 
-// A background that's to be kept becomes the picture's backdrop, if the photo shows it. A plain
+// A background that's to be kept goes into the picture, if the photo shows it. A plain
 // backdrop of pure white or black gets a fixed color too, which any string can hold.
 pub fn first_draft(
   photo: Photo,
@@ -33,7 +33,9 @@ pub fn first_draft(
 ) -> Draft {
   require max_length >= min_length
   claim result.max_length == max_length
-  claim if result.picture.backdrop() is some(color) { keep_background and color == background }
+  claim if result.picture.kept_background() is some(color) {
+    keep_background and color == background
+  }
 
   // Whatever else is in the photo, a plain backdrop has a color that the search can't change.
   claim if max_length >= 57 {
@@ -46,7 +48,7 @@ pub fn first_draft(
 
   is_long = max_length >= backdrop.min_length
   if keep_background and is_long and backdrop.is_plain(background, photo, background) {
-    return even_draft(photo, background, max_length, [background], has_backdrop: true)
+    return even_draft(photo, background, max_length, [background], has_background: true)
   }
 
   var pure = List<Color>()
@@ -55,14 +57,14 @@ pub fn first_draft(
   }
 
   if keep_background {
-    draft = even_draft(photo, background, max_length, [background] + pure, has_backdrop: true)
+    draft = even_draft(photo, background, max_length, [background] + pure, has_background: true)
     if backdrop.is_shown(draft.picture.palette, draft.scorer.thumbnail)
         and backdrop.appears(background, photo, background) {
       return draft
     }
   }
 
-  even_draft(photo, background, max_length, pure, has_backdrop: false)
+  even_draft(photo, background, max_length, pure, has_background: false)
 }
 
 fn even_draft(
@@ -70,14 +72,14 @@ fn even_draft(
   background: Color,
   max_length: Int,
   fixed: [Color],
-  has_backdrop: Bool,
+  has_background: Bool,
 ) -> Draft {
   require max_length >= min_length
-  proved require are_storable(fixed, has_backdrop), fixed.size >= Int(has_backdrop)
-  claim result.max_length == max_length and result.picture.has_backdrop == has_backdrop
+  proved require are_storable(fixed, has_background), fixed.size >= Int(has_background)
+  claim result.max_length == max_length and result.picture.has_background == has_background
   claim result.fixed_shades == fixed.size and fixed.is_prefix_of(result.picture.palette)
 
-  blank = blank_picture(max_length, has_backdrop)
+  blank = blank_picture(max_length, has_background)
   thumbnail =
     Thumbnail.of(photo, background, side_for(blank.grid.across), side_for(blank.grid.down))
   clean = backdrop.without_noise(thumbnail, fixed)
@@ -95,9 +97,9 @@ fn even_draft(
 
 // Gives a picture its palette, and each point the shade that the photo has there.
 fn colored(blank: Picture, thumbnail: Thumbnail, fixed: [Color]) -> Picture {
-  proved require blank.is_valid(), are_storable(fixed, blank.has_backdrop)
+  proved require blank.is_valid(), are_storable(fixed, blank.has_background)
   claim result.is_valid() and format.length_of(result) == format.length_of(blank)
-  claim result.has_backdrop == blank.has_backdrop and fixed.is_prefix_of(result.palette)
+  claim result.has_background == blank.has_background and fixed.is_prefix_of(result.palette)
 
   var picture = copy blank
   picture.palette = palette.choose(thumbnail, picture.palette.size, fixed)
@@ -117,13 +119,13 @@ pub fn matching_point(picture: Picture, thumbnail: Thumbnail, x: Line, y: Line) 
 }
 
 // A black picture that fits. Coloring it won't change its length.
-fn blank_picture(max_length: Int, has_backdrop: Bool) -> Picture {
+fn blank_picture(max_length: Int, has_background: Bool) -> Picture {
   claim result.is_valid() and format.length_of(result) <= max_length
-  claim result.has_backdrop == has_backdrop
+  claim result.has_background == has_background
 
   var budget: Budget = min(max_length, ample_length)
   loop {
-    picture = lay_out(budget, has_backdrop)
+    picture = lay_out(budget, has_background)
     if format.length_of(picture) <= max_length { return picture }
 
     // Only the shortest strings get here, where the corners and the colors are most of the length.
@@ -135,11 +137,11 @@ fn blank_picture(max_length: Int, has_backdrop: Bool) -> Picture {
 //
 // The grid is square whatever the photo's shape. A thin product needs as many lines across a short
 // side as a long one, and at 200 characters that's all 63.
-fn lay_out(budget: Budget, has_backdrop: Bool) -> Picture {
-  claim result.is_valid() and result.has_backdrop == has_backdrop
+fn lay_out(budget: Budget, has_background: Bool) -> Picture {
+  claim result.is_valid() and result.has_background == has_background
 
   shade_bits = shade_bits_for(budget)
-  most = if has_own_grid(shade_bits, has_backdrop) { max_cells } else { 1 }
+  most = if has_own_grid(shade_bits, has_background) { max_cells } else { 1 }
   cells = (21 * (budget - min_length)).isqrt().clamp(1, most)
 
   // A point's place takes about six bits.
@@ -151,7 +153,7 @@ fn lay_out(budget: Budget, has_backdrop: Bool) -> Picture {
     shade_bits,
     palette: List.filled(1 << shade_bits, [0, 0, 0]),
     points: lattice(grid, lines, lines),
-    has_backdrop,
+    has_background,
   }
 }
 

@@ -1,6 +1,6 @@
 fn expect_start_fits(max_length: Size) {
-  for has_backdrop in [false, true] {
-    picture = blank_picture(max_length, has_backdrop)
+  for has_background in [false, true] {
+    picture = blank_picture(max_length, has_background)
     text = format.write(picture)
     expect text.size <= max_length
     expect format.read(text).picture == picture

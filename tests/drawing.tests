@@ -44,8 +44,8 @@ test "a string with a changed character is refused or drawn just as version 0 sa
 }
 
 test "a string with any one character changed is refused, or draws a whole picture" {
-  backdrop: Color? = each(none, cream)
-  text = format.write(random_picture(Grid { across: 9, down: 7 }, 2, 25, 1, backdrop))
+  background: Color? = each(none, cream)
+  text = format.write(random_picture(Grid { across: 9, down: 7 }, 2, 25, 1, background))
   var drawn = 0
   for at in 0..text.size {
     for c in alphabet.chars {

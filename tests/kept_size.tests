@@ -60,7 +60,7 @@ test "keeping the size takes just 7 characters from a picture with a kept backgr
   plain = photo.encode(length, options)
   sized = photo.encode(length + 7, Options { ..options, keep_size: true })
   expect format.read(sized).picture == format.read(plain).picture
-  expect format.read(sized).picture.has_backdrop
+  expect format.read(sized).picture.has_background
 }
 
 test "a string keeps its size and its background together" {

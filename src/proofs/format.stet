@@ -9,9 +9,9 @@ spec fn side_code(side: Side) -> List<Bool> {
 }
 
 // The version, and the size if there is one.
-spec fn version_code(photo_size: Shape?, has_backdrop: Bool) -> List<Bool> {
-  size = photo_size else return bits_of(if has_backdrop { 2 } else { 0 }, 3)
-  bits_of(if has_backdrop { 3 } else { 1 }, 3) + side_code(size.width) + side_code(size.height)
+spec fn version_code(photo_size: Shape?, has_background: Bool) -> List<Bool> {
+  size = photo_size else return bits_of(if has_background { 2 } else { 0 }, 3)
+  bits_of(if has_background { 3 } else { 1 }, 3) + side_code(size.width) + side_code(size.height)
 }
 
 spec fn grid_code(grid: Grid) -> List<Bool> {
@@ -19,9 +19,9 @@ spec fn grid_code(grid: Grid) -> List<Bool> {
 }
 
 spec fn header_code(header: Header) -> List<Bool> {
-  version_code(header.photo_size, header.has_backdrop)
+  version_code(header.photo_size, header.has_background)
     + bits_of(u64(header.shade_bits), 3)
-    + (if has_own_grid(header.shade_bits, header.has_backdrop) {
+    + (if has_own_grid(header.shade_bits, header.has_background) {
       grid_code(header.grid)
     } else {
       []
@@ -39,13 +39,13 @@ spec fn color_code(color: Color, is_exact: Bool) -> List<Bool> {
 }
 
 // The colors from this one on.
-spec fn palette_code(palette: [Color], has_backdrop: Bool, from: Int) -> List<Bool> {
+spec fn palette_code(palette: [Color], has_background: Bool, from: Int) -> List<Bool> {
   require from >= 0
   decreases palette.size - from
 
   if from >= palette.size { return [] }
-  color_code(palette[from], has_backdrop and from == 0)
-    + palette_code(palette, has_backdrop, from + 1)
+  color_code(palette[from], has_background and from == 0)
+    + palette_code(palette, has_background, from + 1)
 }
 
 spec fn gap_code(gap: u16, gap_bits: GapBits) -> List<Bool> {
@@ -82,7 +82,7 @@ data Written { picture: Picture, photo_size: Shape?, gap_bits: GapBits }
 spec fn Written.header(self) -> Header {
   Header {
     photo_size: @photo_size,
-    has_backdrop: @picture.has_backdrop,
+    has_background: @picture.has_background,
     grid: @picture.grid,
     shade_bits: @picture.shade_bits,
     gap_bits: @gap_bits,
@@ -91,7 +91,7 @@ spec fn Written.header(self) -> Header {
 
 spec fn Written.code(self) -> List<Bool> {
   header_code(@header())
-    + palette_code(@picture.palette, @picture.has_backdrop, 0)
+    + palette_code(@picture.palette, @picture.has_background, 0)
     + all_points_code(@header(), @picture.points)
 }
 
@@ -108,11 +108,11 @@ spec fn is_just(unread: [Bool], code: [Bool]) -> Bool {
 }
 
 spec fn Header.is_storable(self) -> Bool {
-  has_own_grid(@shade_bits, @has_backdrop) or @grid == one_cell
+  has_own_grid(@shade_bits, @has_background) or @grid == one_cell
 }
 
 spec fn Header.can_have(self, palette: [Color]) -> Bool {
-  palette.size == 1 << @shade_bits and are_storable(palette, @has_backdrop)
+  palette.size == 1 << @shade_bits and are_storable(palette, @has_background)
 }
 
 spec fn Header.can_hold(self, points: [Point]) -> Bool {
