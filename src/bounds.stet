@@ -2,7 +2,7 @@
 // plane, whose error is a polynomial in the triangle's moments. Rounding then moves each value by
 // at most half a level.
 
-import ./corner { Channel, Corner, first_shade }
+import ./corner { Channel, Corner, shade_zero_mark }
 import ./moments {
   Axis, Moments, count, lanes, sum_t, sum_tt, sum_x, sum_xt, sum_xx, sum_xy, sum_y, sum_yt, sum_yy,
 }
@@ -25,7 +25,7 @@ pub inline fn of(
   across: Axis,
   down: Axis,
   corners: [[Corner; lanes]; 3],
-  first: Color,
+  shade_zero: Color,
   sums: [[i32; lanes]; 16],
 ) -> Bounds {
   var bounds = Bounds { lows: [0.0; lanes], highs: [0.0; lanes] }
@@ -51,7 +51,7 @@ pub inline fn of(
     vv = sums[sum_yy][k] -% row *% (sums[sum_y][k] +% v)
     var dd = sums[sum_tt][k], squares = F32(0), products = F32(0), rounded = F32(0)
     for channel in 0..3 {
-      base = brightness_of(a, channel, first)
+      base = brightness_of(a, channel, shade_zero)
       t = sums[sum_t + channel][k]
       d = t -% base *% n
       du = sums[sum_xt + channel][k] -% column *% t -% base *% u
@@ -59,8 +59,8 @@ pub inline fn of(
       dd -%= base *% (t +% d)
 
       // The plane is base + level + along_u * u + along_v * v.
-      rise_b = brightness_of(b, channel, first) - base
-      rise_c = brightness_of(c, channel, first) - base
+      rise_b = brightness_of(b, channel, shade_zero) - base
+      rise_c = brightness_of(c, channel, shade_zero) - base
       along_u = (F32(rise_b) * cy - F32(rise_c) * by) * per_column
       along_v = (F32(rise_c) * bx - F32(rise_b) * cx) * per_row
       level = along_u * right + along_v * below
@@ -102,7 +102,7 @@ inline fn x_of(corner: Corner) -> F32 { F32(i32((corner >> 16) & 63)) }
 
 inline fn y_of(corner: Corner) -> F32 { F32(i32((corner >> 22) & 63)) }
 
-inline fn brightness_of(corner: Corner, channel: Channel, first: Color) -> i32 {
+inline fn brightness_of(corner: Corner, channel: Channel, shade_zero: Color) -> i32 {
   level = i32((corner >> (5 * channel)) & 31)
-  if corner & first_shade != 0 { i32(first[channel]) } else { (level << 3) | (level >> 2) }
+  if corner & shade_zero_mark != 0 { i32(shade_zero[channel]) } else { (level << 3) | (level >> 2) }
 }

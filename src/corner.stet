@@ -6,10 +6,10 @@ import ./triangle { Triangle }
 
 // The point's rank is in the high half, and its red, green and blue levels are in the low 15
 // bits. Shade 0 may be a kept background, which those can't hold. So it has a mark in their place,
-// and its color is passed beside the corners, as `first`.
+// and its color is passed beside the corners, as `shade_zero`.
 pub type Corner = u32
 
-pub const first_shade: u32 = 1 << 15
+pub const shade_zero_mark: u32 = 1 << 15
 
 // The corners go clockwise, and may start anywhere.
 pub type Face = [Corner; 3]
@@ -23,7 +23,7 @@ pub type Rank = Int where 0 <= it < 4096
 
 pub inline fn of(point: Point, palette: [Color]) -> Corner {
   place = u32(point.rank()) << 16
-  if point.shade == 0 { place | first_shade } else { painted(place, palette[point.shade]) }
+  if point.shade == 0 { place | shade_zero_mark } else { painted(place, palette[point.shade]) }
 }
 
 // The color has to be coarse.
@@ -56,11 +56,11 @@ pub inline fn triangle_of(face: Face) -> Triangle {
   Triangle.of(point_of(face[0], 0), point_of(face[1], 1), point_of(face[2], 2))
 }
 
-pub inline fn palette_of(face: Face, first: Color) -> [Color; 3] {
-  [color_of(face[0], first), color_of(face[1], first), color_of(face[2], first)]
+pub inline fn palette_of(face: Face, shade_zero: Color) -> [Color; 3] {
+  [color_of(face[0], shade_zero), color_of(face[1], shade_zero), color_of(face[2], shade_zero)]
 }
 
-inline fn color_of(corner: Corner, first: Color) -> Color {
-  if corner & first_shade != 0 { return first }
+inline fn color_of(corner: Corner, shade_zero: Color) -> Color {
+  if corner & shade_zero_mark != 0 { return shade_zero }
   coarse_color([level_in(corner, 0), level_in(corner, 1), level_in(corner, 2)])
 }

@@ -52,7 +52,7 @@ pub spec fn Spot.winding(self, a: Point, b: Point, c: Point) -> Int {
 
 pub proof fn Spot.cancels(self, a: Point, b: Point) { claim @crossing(a, b) == -@crossing(b, a) }
 
-// Of the grid's border, only the right side crosses the ray.
+// Of the grid's rim, only the right border crosses the ray.
 pub proof fn Spot.crosses_border(self, grid: Grid, from: Point, to: Point) {
   require @is_on(grid), from.y <= to.y
   claim if from.y == to.y or (from.x == 0 and to.x == 0) { @crossing(from, to) == 0 }

@@ -19,21 +19,22 @@ pub type Draft {
   pub readonly max_length: Int,
   pub readonly error: Int,
   pub readonly scorer: Scorer,
-  pub readonly first: ProofOnly<Picture>,
+  // The picture that the search started from.
+  pub readonly start: ProofOnly<Picture>,
   // This many of the palette's first colors are those of backdrops, and never change.
   pub readonly fixed_shades: Size,
-  first_error: Int,
+  start_error: Int,
   // If they have noise, a second scorer whose thumbnail is without it. A move has to help both.
   clean_scorer: Scorer?,
   // Where no move may tint the rim.
   stretches: List<Stretch>,
 }
-  claim @first.is_valid() and @first_error == decoded_error(@first, @scorer.thumbnail)
-  claim @error < @first_error or @picture == @first
-  claim @error <= @first_error
-  claim @picture.is_valid() and @picture.kept_background() == @first.kept_background()
-  claim @picture.palette.size == @first.palette.size and @fixed_shades <= @first.palette.size
-  claim every shade in 0..@fixed_shades { @picture.palette[shade] == @first.palette[shade] }
+  claim @start.is_valid() and @start_error == decoded_error(@start, @scorer.thumbnail)
+  claim @error < @start_error or @picture == @start
+  claim @error <= @start_error
+  claim @picture.is_valid() and @picture.kept_background() == @start.kept_background()
+  claim @picture.palette.size == @start.palette.size and @fixed_shades <= @start.palette.size
+  claim every shade in 0..@fixed_shades { @picture.palette[shade] == @start.palette[shade] }
   claim format.length_of(@picture) <= @max_length
   claim every method {
     @error < old @error or (@error == old @error and @picture == old @picture)
@@ -61,9 +62,9 @@ pub fn Draft.new(
     max_length,
     error,
     scorer,
-    first: proof_only(picture),
+    start: proof_only(picture),
     fixed_shades,
-    first_error: error,
+    start_error: error,
     clean_scorer,
     stretches,
   }
@@ -88,8 +89,8 @@ pub fn Draft.text(self, photo_size: Shape? = none) -> Text {
   claim decoded_error(format.read(result).picture, thumbnail) == @error
 
   // If the search changed anything, what's decoded is closer to the photo than its start was.
-  claim format.read(result).picture == @first
-    or decoded_error(format.read(result).picture, thumbnail) < decoded_error(@first, thumbnail)
+  claim format.read(result).picture == @start
+    or decoded_error(format.read(result).picture, thumbnail) < decoded_error(@start, thumbnail)
 
   if not @is_count_right() { miscounted() }
   format.write(@picture, photo_size)

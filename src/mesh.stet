@@ -35,7 +35,7 @@ type DiskBlock {
 pub type Patch {
   pub readonly removed: List<Size> = [],
   pub readonly added: List<Triangle> = [],
-  rim: List<Edge> = [],  // The edges of the hole that's being filled, which is on their right.
+  outline: List<Edge> = [],  // The edges of the hole that's being filled, which is on their right.
   found: List<Size> = [],  // Scratch space.
   neighbors: List<Point> = [],  // Scratch space.
 }
@@ -130,9 +130,9 @@ pub inline fn Mesh.find_reaching(self, point: Point, or_neighbors: Bool, edit fo
 }
 
 // Extends a patch so that it also adds a point, at a place that the patched mesh has free. It takes
-// out the triangles that the point displaces, and joins the point to the rim of the hole.
+// out the triangles that the point displaces, and joins the point to the outline of the hole.
 pub simd fn Mesh.plan_insertion(self, point: Point, edit patch: Patch) {
-  patch.rim.clear()
+  patch.outline.clear()
   for index in reverse 0..patch.added.size {
     if patch.added[index].is_displaced_by(point) { patch.open(patch.added.swap_remove(index)) }
   }
@@ -146,8 +146,8 @@ pub simd fn Mesh.plan_insertion(self, point: Point, edit patch: Patch) {
     }
   }
 
-  for edge in patch.rim {
-    // A point on the picture's border is in line with one edge, which it splits.
+  for edge in patch.outline {
+    // A point on the picture's rim is in line with one edge, which it splits.
     if turn(edge.from, edge.to, point) > 0 {
       patch.added.push(Triangle.of(edge.from, edge.to, point))
     }
@@ -155,24 +155,24 @@ pub simd fn Mesh.plan_insertion(self, point: Point, edit patch: Patch) {
 }
 
 // Plans to take out a point, which isn't one of the grid's corners. Its triangles leave a hole, and
-// each edge of the rim gets the neighbor that the rule prefers, until the hole is filled.
+// each edge of the outline gets the neighbor that the rule prefers, until the hole is filled.
 pub fn Mesh.plan_removal(self, point: Point, edit patch: Patch) {
   @take_triangles_at(point, edit patch)
-  patch.rim.clear()
+  patch.outline.clear()
   patch.neighbors.clear()
   for slot in patch.removed {
     (from, to) = @triangles[slot].edge_opposite(point)
-    patch.rim.push(Edge { from, to })
+    patch.outline.push(Edge { from, to })
     patch.neighbors.push_unique(from)
     patch.neighbors.push_unique(to)
   }
 
-  while patch.rim.pop() is some(edge) {
-    // Only an edge on the picture's border has nothing beyond it.
+  while patch.outline.pop() is some(edge) {
+    // Only an edge on the picture's rim has nothing beyond it.
     apex = best_apex(edge, patch.neighbors) else continue
     patch.added.push(Triangle.of(edge.from, edge.to, apex))
-    patch.join_rim(apex, edge.to)
-    patch.join_rim(edge.from, apex)
+    patch.join_outline(apex, edge.to)
+    patch.join_outline(edge.from, apex)
   }
 }
 
@@ -222,16 +222,16 @@ simd fn Mesh.take_triangles_at(self, point: Point, edit patch: Patch) {
 
 // Makes a triangle part of the hole.
 fn Patch.open(edit self, triangle: Triangle) {
-  @join_rim(triangle.a, triangle.b)
-  @join_rim(triangle.b, triangle.c)
-  @join_rim(triangle.c, triangle.a)
+  @join_outline(triangle.a, triangle.b)
+  @join_outline(triangle.b, triangle.c)
+  @join_outline(triangle.c, triangle.a)
 }
 
 // An edge and its reverse cancel out.
-fn Patch.join_rim(edit self, from: Point, to: Point) {
-  if @rim.find_where(edge => edge.from.is_at(to) & edge.to.is_at(from)) is some(index) {
-    _ = @rim.swap_remove(index)
+fn Patch.join_outline(edit self, from: Point, to: Point) {
+  if @outline.find_where(edge => edge.from.is_at(to) & edge.to.is_at(from)) is some(index) {
+    _ = @outline.swap_remove(index)
   } else {
-    @rim.push(Edge { from, to })
+    @outline.push(Edge { from, to })
   }
 }

@@ -89,8 +89,8 @@ pub fn Grid.is_corner(self, point: Point) -> Bool {
   (point.x == 0 or point.x == @across) and (point.y == 0 or point.y == @down)
 }
 
-// Whether both points are on the same side of the grid's border.
-pub fn Grid.is_on_border(self, a: Point, b: Point) -> Bool {
+// Whether both points are on the same one of the rim's four borders.
+pub fn Grid.are_on_one_border(self, a: Point, b: Point) -> Bool {
   (a.x == b.x and (a.x == 0 or a.x == @across)) or (a.y == b.y and (a.y == 0 or a.y == @down))
 }
 

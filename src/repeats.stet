@@ -1,4 +1,4 @@
-// Finds the stretches of bytes that repeat earlier ones, within DEFLATE's limits.
+// Finds the bytes that repeat earlier ones, within DEFLATE's limits.
 
 // As much as one of DEFLATE's stored blocks can hold.
 pub const max_bytes = 65_535

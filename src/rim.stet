@@ -10,44 +10,45 @@ import ./picture { Color, Grid, Move, Picture, Point }
 import ./thumbnail { Thumbnail, pixels_per_cell }
 import ./triangle { Triangle }
 
-// What's within this part of a side is next to the product, and may blend.
+// What's within this part of the photo's side is next to the product, and may blend.
 const reach = 16
 
 // All of a shorter stretch is next to the product.
 const min_cells = 2
 
-table Side | is_level: Bool | is_far: Bool {
-  top      | true           | false
-  bottom   | true           | true
-  left     | false          | false
-  right    | false          | true
+// The rim is the picture's outer edge, and these are its four straight parts.
+table Border | is_level: Bool | is_far: Bool {
+  top        | true           | false
+  bottom     | true           | true
+  left       | false          | false
+  right      | false          | true
 }
 
-// Puts a width and a height in the order along this side and away from it, or back again.
-fn Side.turned(self, x: Int, y: Int) -> (Int, Int) {
+// Puts a width and a height in the order along this border and away from it, or back again.
+fn Border.turned(self, x: Int, y: Int) -> (Int, Int) {
   if @is_level { (x, y) } else { (y, x) }
 }
 
-// Turns a depth from this side into one of the rows or columns up to `last`, or back again.
-fn Side.flipped(self, depth: Int, last: Int) -> Int {
+// Turns a depth from this border into one of the rows or columns up to `last`, or back again.
+fn Border.flipped(self, depth: Int, last: Int) -> Int {
   if @is_far { last - depth } else { depth }
 }
 
-// The grid's places from `from` to `to` along a side, where the photo has one backdrop.
-pub type Stretch { grid: Grid, side: Side, from: Int, to: Int, shade: u8 }
+// The grid's places from `from` to `to` along a border, where the photo has one backdrop.
+pub type Stretch { grid: Grid, border: Border, from: Int, to: Int, shade: u8 }
 
 // The backdrops are the palette's first colors, and the thumbnail is without their noise.
 pub fn stretches(grid: Grid, thumbnail: Thumbnail, backdrops: [Color]) -> List<Stretch> {
   var found = List<Stretch>()
   for shade, color in backdrops {
-    for side in Side.all {
-      (cells, _) = side.turned(grid.across, grid.down)
+    for border in Border.all {
+      (cells, _) = border.turned(grid.across, grid.down)
       var from = 0
       for place in 0..=cells + 1 {
-        if place <= cells and is_clear(thumbnail, side, place, cells, color) { continue }
+        if place <= cells and is_clear(thumbnail, border, place, cells, color) { continue }
         to = place - 1
         if to - from >= min_cells {
-          found.push(Stretch { grid, side, from, to, shade: u8(shade) })
+          found.push(Stretch { grid, border, from, to, shade: u8(shade) })
         }
 
         from = place + 1
@@ -60,15 +61,15 @@ pub fn stretches(grid: Grid, thumbnail: Thumbnail, backdrops: [Color]) -> List<S
 
 // Whether the backdrop is at least a cell deep, for half a cell each way from a place. It's not
 // clear either if a product there is mostly next to the rim, since a thin one would be lost.
-fn is_clear(thumbnail: Thumbnail, side: Side, place: Int, cells: Int, backdrop: Color) -> Bool {
-  (length, height) = side.turned(thumbnail.width, thumbnail.height)
+fn is_clear(thumbnail: Thumbnail, border: Border, place: Int, cells: Int, backdrop: Color) -> Bool {
+  (length, height) = border.turned(thumbnail.width, thumbnail.height)
   first = max((2 * place - 1) * length / (2 * cells), 0)
   end = min((2 * place + 1) * length / (2 * cells), length)
   band = height / reach
   var lead = 0
   for along in first..end {
     for depth in 0..2 * band {
-      (column, row) = side.turned(along, side.flipped(depth, height - 1))
+      (column, row) = border.turned(along, border.flipped(depth, height - 1))
       if thumbnail.color_at(column, row) == backdrop { continue }
       if depth < pixels_per_cell { return false }
       lead += if depth < band { 1 } else { -1 }
@@ -104,16 +105,16 @@ fn Stretch.touches(self, triangle: Triangle) -> Bool {
   is_before_end and is_after_start
 }
 
-// How far a point is along the side, and in from it.
+// How far a point is along the border, and in from it.
 fn Stretch.position_of(self, point: Point) -> (Int, Int) {
-  (_, last) = @side.turned(@grid.across, @grid.down)
-  (along, line) = @side.turned(point.x, point.y)
-  (along, @side.flipped(line, last))
+  (_, last) = @border.turned(@grid.across, @grid.down)
+  (along, line) = @border.turned(point.x, point.y)
+  (along, @border.flipped(line, last))
 }
 
 fn Stretch.point(self, along: Int, depth: Int) -> Point {
-  (_, last) = @side.turned(@grid.across, @grid.down)
-  (x, y) = @side.turned(along, @side.flipped(depth, last))
+  (_, last) = @border.turned(@grid.across, @grid.down)
+  (x, y) = @border.turned(along, @border.flipped(depth, last))
   Point { x: u8(x), y: u8(y), shade: @shade }
 }
 
@@ -134,7 +135,7 @@ pub fn framed(take picture: Picture, rim: [Stretch], max_length: Int) -> Picture
 
   for stretch in rim {
     (from, to) = (stretch.from, stretch.to)
-    (cells, _) = stretch.side.turned(picture.grid.across, picture.grid.down)
+    (cells, _) = stretch.border.turned(picture.grid.across, picture.grid.down)
     for along in [from, to] {
       attempt(edit picture, :add(stretch.point(along, 0)), max_length)
     }

@@ -16,20 +16,20 @@ fn thumbnail_of(is_product: fn(Int, Int) -> Bool) -> Thumbnail {
   Thumbnail.of(Photo { pixels, width: 96, height: 96, channels: 3 }, backdrop, 96, 96)
 }
 
-fn spans_on(side: Side, thumbnail: Thumbnail) -> List<(Int, Int)> {
-  found = stretches(grid, thumbnail, [backdrop]).filter(stretch => stretch.side == side)
+fn spans_on(border: Border, thumbnail: Thumbnail) -> List<(Int, Int)> {
+  found = stretches(grid, thumbnail, [backdrop]).filter(stretch => stretch.border == border)
   found.map(stretch => (stretch.from, stretch.to))
 }
 
 test "a margin of one cell is a stretch from corner to corner" {
   thumbnail = thumbnail_of((x, y) => 1 <= x < 31 and 1 <= y < 31)
-  expect spans_on(each(Side.all), thumbnail) == [(0, 32)]
+  expect spans_on(each(Border.all), thumbnail) == [(0, 32)]
 }
 
 test "a product that runs off the photo splits a stretch" {
   thumbnail = thumbnail_of((x, y) => 10 <= x < 20 and y >= 8)
   expect spans_on(:bottom, thumbnail) == [(0, 9), (21, 32)]
-  expect spans_on(each(Side.top, Side.left, Side.right), thumbnail) == [(0, 32)]
+  expect spans_on(each(Border.top, Border.left, Border.right), thumbnail) == [(0, 32)]
 }
 
 test "a thin product that lies next to the rim splits a stretch" {
@@ -61,7 +61,7 @@ fn expect_exact(picture: Picture, rim: [Stretch]) {
   for stretch in rim {
     for along in 2 * stretch.from..2 * stretch.to {
       for depth in 0..2 {
-        (column, row) = stretch.side.turned(along, stretch.side.flipped(depth, 63))
+        (column, row) = stretch.border.turned(along, stretch.border.flipped(depth, 63))
         expect drawing.chunk(64 * row + column, 4)[..3] == backdrop
       }
     }

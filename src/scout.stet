@@ -25,14 +25,15 @@ pub type Scout {
   // The neighbors of a point that's taken out, clockwise, and the triangles that fill its hole.
   ring: List<Corner> = [],
   fill: List<Face> = [],
-  stretches: List<(Size, Size)> = [],
+  arcs: List<(Size, Size)> = [],
   // The fill's triangles that some lane leaves in place.
   survivors: List<(Piece, Lanes)> = [],
-  // The sides of the triangles that any lane displaces.
-  sides: List<Side> = [],
-  // The sides that are on the rim of some lane's hole, as triangles that lack their last corner.
-  rim: List<Piece> = [],
-  rim_lanes: List<Lanes> = [],
+  // The edges of the triangles that any lane displaces.
+  edges: List<DisplacedEdge> = [],
+  // The edges that are on the outline of some lane's hole, as triangles that lack their last
+  // corner.
+  outline: List<Piece> = [],
+  outline_lanes: List<Lanes> = [],
   // A note for each corner, by its rank. The last item takes writes that aren't wanted.
   notes: Notes = [0; nowhere + 1],
 }
@@ -42,7 +43,8 @@ const nowhere = 4096
 
 type Notes = [u32; nowhere + 1]
 
-data Side { edge: Edge, lanes: Lanes, from: Corner, to: Corner }
+// An edge of a triangle, and the lanes that displace that triangle.
+data DisplacedEdge { edge: Edge, lanes: Lanes, from: Corner, to: Corner }
 
 pub fn Scout.new(take table: MomentTable) -> Scout { Scout { sums: EdgeSums.new(table) } }
 
@@ -80,7 +82,7 @@ pub simd fn Scout.list_placings(
   }
 
   scorer.mesh.find_reaching(center, targets.size > 1 or not targets[0].is_at(center), edit @found)
-  @sides.clear()
+  @edges.clear()
   @survivors.clear()
   var removed = [0.0; lanes], gone = nowhere
   if leaving is some(point) {
@@ -93,14 +95,14 @@ pub simd fn Scout.list_placings(
     if touches(face, gone) { continue }
     displacing = places.displacing(face, scorer.mesh.circles[slot])
     if displacing == 0 { continue }
-    add_sides(edit @sides, face, displacing)
+    add_edges(edit @edges, face, displacing)
     error = F64(scorer.errors[slot])
     for k in 0..lanes {
       removed[k] += if (displacing >> k) & 1 == 1 { error } else { 0.0 }
     }
   }
 
-  @find_rim(if targets.size == 1 { 1 } else { lanes })
+  @find_outline(if targets.size == 1 { 1 } else { lanes })
   for lane, target in targets {
     apex = corner.of(target, scorer.palette)
     is_repeat = lane > 0 and target.is_at(targets[0])
@@ -136,10 +138,10 @@ inline fn touches(face: Face, rank: Int) -> Bool {
   (rank_of(face[0]) == rank) | (rank_of(face[1]) == rank) | (rank_of(face[2]) == rank)
 }
 
-inline fn add_sides(edit sides: List<Side>, face: Face, displacing: Lanes) {
+inline fn add_edges(edit edges: List<DisplacedEdge>, face: Face, displacing: Lanes) {
   for k in 0..3 {
     (from, to) = (face[k], face[(k + 1) % 3])
-    sides.push(Side { edge: corner.edge(from, to), lanes: displacing, from, to })
+    edges.push(DisplacedEdge { edge: corner.edge(from, to), lanes: displacing, from, to })
   }
 }
 
@@ -156,7 +158,7 @@ inline fn Scout.open_hole(
     var error = 0
     for slot in @found {
       if not touches(scorer.faces[slot], point.rank()) { continue }
-      add_sides(edit @sides, scorer.faces[slot], places.all)
+      add_edges(edit @edges, scorer.faces[slot], places.all)
       error += scorer.errors[slot]
     }
 
@@ -167,7 +169,7 @@ inline fn Scout.open_hole(
   if not is_here { scorer.mesh.find_reaching(point, false, edit @elsewhere) }
   error =
     find_ring(scorer, point, if is_here { @found } else { @elsewhere }, edit @notes, edit @ring)
-  fill_ring(@ring, edit @stretches, edit @fill)
+  fill_ring(@ring, edit @arcs, edit @fill)
   for face in @fill {
     circle = Triangle {
       a: corner.point_of(face[0]),
@@ -176,7 +178,7 @@ inline fn Scout.open_hole(
     }.circle()
 
     displacing = places.displacing(face, circle)
-    add_sides(edit @sides, face, displacing)
+    add_edges(edit @edges, face, displacing)
     if displacing != places.all { @survivors.push((piece_of(face, edit @sums), ~displacing)) }
   }
 
@@ -206,13 +208,13 @@ inline fn find_ring(
     count += Int(is_its)
   }
 
-  // On the picture's border the neighbors don't go all the way round, so start from the first.
+  // On the picture's rim the neighbors don't go all the way round, so start from the first.
   if ends != 0 {
     count += 1
     for slot in slots {
       [a, b, c] = scorer.faces[slot]
       for (at, next) in [(a, b), (b, c), (c, a)] {
-        if rank_of(at) == rank and scorer.grid.is_on_border(point, corner.point_of(next)) {
+        if rank_of(at) == rank and scorer.grid.are_on_one_border(point, corner.point_of(next)) {
           start = next
         }
       }
@@ -228,12 +230,12 @@ inline fn find_ring(
   error
 }
 
-// Cuts a ring into triangles. Each stretch of it is closed by an edge, which gets the neighbor that
-// the rule prefers, and that leaves two shorter stretches.
-inline fn fill_ring(ring: [Corner], edit stretches: List<(Size, Size)>, edit fill: List<Face>) {
+// Cuts a ring into triangles. Each arc of it is closed by an edge, which gets the neighbor that
+// the rule prefers, and that leaves two shorter arcs.
+inline fn fill_ring(ring: [Corner], edit arcs: List<(Size, Size)>, edit fill: List<Face>) {
   fill.clear()
-  stretches.push((0, ring.size - 1))
-  while stretches.pop() is some((first, last)) {
+  arcs.push((0, ring.size - 1))
+  while arcs.pop() is some((first, last)) {
     (from, to) = (corner.point_of(ring[last]), corner.point_of(ring[first]))
 
     // The rule prefers the widest angle, which has the least cotangent: along / across.
@@ -252,55 +254,60 @@ inline fn fill_ring(ring: [Corner], edit stretches: List<(Size, Size)>, edit fil
     }
 
     fill.push([ring[last], ring[first], ring[best]])
-    if best - first > 1 { stretches.push((first, best)) }
-    if last - best > 1 { stretches.push((best, last)) }
+    if best - first > 1 { arcs.push((first, best)) }
+    if last - best > 1 { arcs.push((best, last)) }
   }
 }
 
-// A side is on the rim of a lane's hole unless that lane also displaces the triangle across it.
-inline fn Scout.find_rim(edit self, lane_count: u32) {
-  @rim.clear()
-  @rim_lanes.clear()
-  count = @sides.size
-  @sides.grow_to(count.round_up(lanes), Side { edge: 0, lanes: 0, from: 0, to: 0 })
-  for block in 0..@sides.size / lanes {
-    sides = @sides.chunk(block, lanes)
-    var reversed = [u32(0); lanes], on_rim = [u32(0); lanes]
+// An edge is on the outline of a lane's hole unless that lane also displaces the triangle across
+// it.
+inline fn Scout.find_outline(edit self, lane_count: u32) {
+  @outline.clear()
+  @outline_lanes.clear()
+  count = @edges.size
+  @edges.grow_to(count.round_up(lanes), DisplacedEdge { edge: 0, lanes: 0, from: 0, to: 0 })
+  for block in 0..@edges.size / lanes {
+    edges = @edges.chunk(block, lanes)
+    var reversed = [u32(0); lanes], on_outline = [u32(0); lanes]
     for k in 0..lanes {
-      reversed[k] = sides[k].edge.rotate_left(16)
-      on_rim[k] = sides[k].lanes
+      reversed[k] = edges[k].edge.rotate_left(16)
+      on_outline[k] = edges[k].lanes
     }
 
-    for other in @sides[..count] {
+    for other in @edges[..count] {
       for k in 0..lanes {
-        on_rim[k] = if reversed[k] == other.edge { on_rim[k] & ~other.lanes } else { on_rim[k] }
+        on_outline[k] = if reversed[k] == other.edge {
+          on_outline[k] & ~other.lanes
+        } else {
+          on_outline[k]
+        }
       }
     }
 
-    var left = u32(masks.bitmask_x16(k => on_rim[k] != 0))
+    var left = u32(masks.bitmask_x16(k => on_outline[k] != 0))
     while left != 0 {
       k = left.trailing_zeros() % lanes
       left &= left - 1
-      side = sides[k]
+      displaced = edges[k]
 
-      // The side has a register, and its start has one for the spoke from each lane.
-      register = @sums.register_of(side.edge)
-      @notes[rank_of(side.from)] = @sums.take_registers(lane_count)
-      @rim.push([side.from, side.to, 0, 0, register, 0, 0, 0])
-      @rim_lanes.push(on_rim[k])
+      // The edge has a register, and its start has one for the spoke from each lane.
+      register = @sums.register_of(displaced.edge)
+      @notes[rank_of(displaced.from)] = @sums.take_registers(lane_count)
+      @outline.push([displaced.from, displaced.to, 0, 0, register, 0, 0, 0])
+      @outline_lanes.push(on_outline[k])
     }
   }
 
-  // Where several sides start at one corner, they all use the last one's registers.
-  for edit piece in @rim {
+  // Where several edges start at one corner, they all use the last one's registers.
+  for edit piece in @outline {
     piece[3] = @notes[rank_of(piece[0])]
     piece[5] = @notes[rank_of(piece[1])]
   }
 
-  @rim_lanes.grow_to(@rim.size.round_up(lanes), 0)
+  @outline_lanes.grow_to(@outline.size.round_up(lanes), 0)
 }
 
-// Joins a point to the rim of its lane's hole. On the picture's border, one triangle has no area.
+// Joins a point to the outline of its lane's hole. On the picture's rim, one triangle has no area.
 // Its spokes have been asked for already if another shade was listed at the same place.
 inline fn Scout.add_fan(
   edit self,
@@ -311,16 +318,18 @@ inline fn Scout.add_fan(
 ) {
   bit = u32(1) << lane
   own: Piece = [0, 0, apex, u32(lane), 0, u32(lane), 0, 0]
-  for block in 0..@rim_lanes.size / lanes {
-    rim_lanes = @rim_lanes.chunk(block, lanes)
-    var left = u32(masks.bitmask_x16(k => rim_lanes[k] & bit != 0))
+  for block in 0..@outline_lanes.size / lanes {
+    outline_lanes = @outline_lanes.chunk(block, lanes)
+    var left = u32(masks.bitmask_x16(k => outline_lanes[k] & bit != 0))
     while left != 0 {
-      side = @rim[block * lanes + left.trailing_zeros()]
+      partial = @outline[block * lanes + left.trailing_zeros()]
       left &= left - 1
       var piece: Piece = [0; 8]
-      for k in 0..8 { piece[k] = side[k] | own[k] }
+      for k in 0..8 { piece[k] = partial[k] | own[k] }
       shortlist.add_piece(piece)
-      if not has_spokes { @sums.ask(corner.edge(apex, side[0]), side[3] | u32(lane)) }
+      if not has_spokes {
+        @sums.ask(corner.edge(apex, partial[0]), partial[3] | u32(lane))
+      }
     }
   }
 
@@ -333,7 +342,7 @@ inline fn Scout.add_fan(
 pub simd fn Scout.list_removal(edit self, scorer: Scorer, point: Point, edit shortlist: Shortlist) {
   scorer.mesh.find_reaching(point, false, edit @found)
   error = find_ring(scorer, point, @found, edit @notes, edit @ring)
-  fill_ring(@ring, edit @stretches, edit @fill)
+  fill_ring(@ring, edit @arcs, edit @fill)
   for face in @fill { shortlist.add_piece(piece_of(face, edit @sums)) }
   shortlist.end_move(F64(error))
 }

@@ -38,7 +38,7 @@ type Search {
 
 // Fills the string with points, and then improves them for a number of rounds.
 pub fn improve(edit draft: Draft, rounds: Size) {
-  claim draft.max_length == old draft.max_length and draft.first == old draft.first
+  claim draft.max_length == old draft.max_length and draft.start == old draft.start
   claim draft.fixed_shades == old draft.fixed_shades
 
   var search = Search {
@@ -151,8 +151,8 @@ fn Search.add_variations(edit self, draft: Draft, point: Point) {
 
 // Gives each point its first variation that helps, for as long as one does.
 fn Search.adjust_points(edit self, edit draft: Draft) {
-  for first in copy draft.picture.points {
-    var point = first
+  for original in copy draft.picture.points {
+    var point = original
     while @adjust_point(edit draft, point) is some(better) { point = better }
   }
 }

@@ -47,12 +47,12 @@ pub inline fn Shortlist.end_move(edit self, removed: F64) {
 }
 
 // Call this once, after the moves are listed and their edges summed, and before any question.
-pub simd fn Shortlist.estimate(edit self, sums: EdgeSums, first: Color) {
+pub simd fn Shortlist.estimate(edit self, sums: EdgeSums, shade_zero: Color) {
   @pieces.grow_to(@pieces.size.round_up(lanes), [0; 8])
   @lows.grow_to(max(@pieces.size, @lows.size), 0.0)
   @highs.grow_to(max(@pieces.size, @highs.size), 0.0)
   for block in 0..@pieces.size / lanes {
-    found = bound_errors(sums.table, @pieces.chunk(block, lanes), sums.registers, first)
+    found = bound_errors(sums.table, @pieces.chunk(block, lanes), sums.registers, shade_zero)
     @lows.chunk(block, lanes).copy_from(found.lows)
     @highs.chunk(block, lanes).copy_from(found.highs)
   }
@@ -73,7 +73,7 @@ inline fn bound_errors(
   table: MomentTable,
   pieces: [Piece],
   moments: [Moments],
-  first: Color,
+  shade_zero: Color,
 ) -> Bounds {
   require pieces.size == lanes
 
@@ -91,7 +91,7 @@ inline fn bound_errors(
     for k in 0..lanes { words[index][k] = pieces[k][index] }
   }
 
-  bounds.of(table.across, table.down, [words[0], words[1], words[2]], first, sums)
+  bounds.of(table.across, table.down, [words[0], words[1], words[2]], shade_zero, sums)
 }
 
 // Whether a move would lower the error.

@@ -2,7 +2,7 @@
 //
 // A triangle has a spot if the crossings of its three sides add up to 1, and otherwise they add up
 // to 0. Where two triangles share an edge, its crossings cancel. So the sum over all of them is
-// just that of the hull, and that ends up as the grid's border, which goes around the spot once.
+// just that of the hull, and that ends up as the grid's rim, which goes around the spot once.
 
 part of sweep
 
@@ -182,14 +182,14 @@ spec fn flow_along(corners: [Point], spot: Spot) -> Int {
   flow_along(corners[..last], spot) + spot.crossing(corners[last - 1], corners[last])
 }
 
-// The left chain runs down the border, and then to the right.
+// The left chain runs down the rim, and then to the right.
 spec fn is_left_edge(grid: Grid, from: Point, to: Point) -> Bool {
   can_follow(grid, from, to)
     and (from.x < to.x or (from.x == 0 and to.x == 0))
     and keeps_bottom_left(grid, from, to)
 }
 
-// The right one runs along the border, and then down to the left.
+// The right one runs along the rim, and then down to the left.
 spec fn is_right_edge(grid: Grid, from: Point, to: Point) -> Bool {
   can_follow(grid, from, to)
     and (to.y == 0
