@@ -8,6 +8,7 @@ import ./src/bits
 import ./src/data_url
 import ./src/decoder
 import ./src/format { Shape }
+import ./src/layout
 import ./src/raster { Side }
 import ./src/search
 import ./src/start
@@ -17,7 +18,7 @@ import ./src/photo { Photo }
 export const max_side = raster.max_side
 
 // The shortest length that can be asked for. It has room for one color.
-export const min_length = start.min_length
+export const min_length = layout.min_length
 
 // The shortest length for a string that keeps the photo's size.
 export const min_length_with_size: Int = min_length + format.size_length
