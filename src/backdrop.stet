@@ -1,17 +1,9 @@
-// What the encoder does for a backdrop that's to draw as exactly its color: the shop's background,
-// or pure white or black.
+// Tells whether a photo has a backdrop of some color. src/exact.stet decides what to do about it.
 
-import ./format
 import ./palette
 import ./photo { Photo }
 import ./picture { Color }
 import ./thumbnail { Thumbnail }
-
-// From this length on, a plain backdrop is exact. It's what a string of 64 has beside the size.
-pub const min_length: Int = 64 - format.size_length
-
-pub const white: Color = [255, 255, 255]
-pub const black: Color = [0, 0, 0]
 
 // How far off each channel of an opaque photo's backdrop may be.
 const max_noise = 2
@@ -44,7 +36,7 @@ pub fn is_plain(color: Color, photo: Photo, background: Color) -> Bool {
   lead >= 0 and photo.has_at_least(quarter, background, rgb => is_within(max_noise, rgb, color))
 }
 
-// Whether any pixel has a color. A thumbnail's may just be a mix of others.
+// Whether any pixel has a color.
 pub fn appears(color: Color, photo: Photo, background: Color) -> Bool {
   photo.has_at_least(1, background, rgb => is_within(max_noise, rgb, color))
 }
@@ -59,8 +51,7 @@ pub fn without_noise(take thumbnail: Thumbnail, backdrops: [Color]) -> Thumbnail
   thumbnail
 }
 
-// Whether most of the pixels that a palette would give its first color really have it. If not, a
-// backdrop there would tint the photo, or take the place of a color that it needs.
+// Whether most of the pixels that a palette would give its first color really have it.
 pub fn is_shown(colors: [Color], thumbnail: Thumbnail) -> Bool {
   var lead = 0
   for row in 0..thumbnail.height {

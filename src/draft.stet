@@ -5,9 +5,9 @@
 // each move would take longer than the search, so the scorer's count is checked against the decoder
 // for the first picture and the last.
 
-import ./backdrop
 import ./bits
 import ./decoder
+import ./exact { ExactColors, Target }
 import ./format { Contents, Shape }
 import ./picture { Move, Picture, Point }
 import ./rim { Stretch }
@@ -21,10 +21,9 @@ pub type Draft {
   pub readonly scorer: Scorer,
   // The picture that the search started from.
   pub readonly start: ProofOnly<Picture>,
-  // This many of the palette's first colors are those of backdrops, and never change.
-  pub readonly fixed_shades: Size,
+  pub readonly exact: ExactColors,
   start_error: Int,
-  // If they have noise, a second scorer whose thumbnail is without it. A move has to help both.
+  // If those have noise, a second scorer whose thumbnail is without it. A move has to help both.
   clean_scorer: Scorer?,
   // Where no move may tint the rim.
   stretches: List<Stretch>,
@@ -33,40 +32,33 @@ pub type Draft {
   claim @error < @start_error or @picture == @start
   claim @error <= @start_error
   claim @picture.is_valid() and @picture.kept_background() == @start.kept_background()
-  claim @picture.palette.size == @start.palette.size and @fixed_shades <= @start.palette.size
-  claim every shade in 0..@fixed_shades { @picture.palette[shade] == @start.palette[shade] }
+  claim @picture.palette.size == @start.palette.size and @exact.are_in(@picture)
   claim format.length_of(@picture) <= @max_length
   claim every method {
     @error < old @error or (@error == old @error and @picture == old @picture)
   }
 
-pub fn Draft.new(
-  take picture: Picture,
-  take thumbnail: Thumbnail,
-  max_length: Int,
-  fixed_shades: Size = 0,
-  take stretches: List<Stretch> = [],
-) -> Draft {
+pub fn Draft.new(take picture: Picture, target: Target, max_length: Int) -> Draft {
   proved require picture.is_valid(), format.length_of(picture) <= max_length
-  require Int(picture.has_background) <= fixed_shades <= picture.palette.size
+  proved require target.exact.are_in(picture)
   claim result.max_length == max_length and result.picture == picture
-  claim result.fixed_shades == fixed_shades
+  claim result.exact == target.exact
 
-  scorer = Scorer.new(picture, thumbnail)
+  has_noise = target.clean != target.thumbnail
+  clean_scorer = if has_noise { some(Scorer.new(picture, target.clean)) } else { none }
+  scorer = Scorer.new(picture, target.thumbnail)
   error = decoded_error(picture, scorer.thumbnail)
   if scorer.errors.sum() != error { miscounted() }
-  clean = backdrop.without_noise(scorer.thumbnail, picture.palette[..fixed_shades])
-  clean_scorer = if clean != scorer.thumbnail { some(Scorer.new(picture, clean)) } else { none }
   Draft {
     picture,
     max_length,
     error,
     scorer,
     start: proof_only(picture),
-    fixed_shades,
+    exact: target.exact,
     start_error: error,
     clean_scorer,
-    stretches,
+    stretches: target.stretches,
   }
 }
 
@@ -107,7 +99,7 @@ pub fn Draft.guide(self) -> read Scorer {
 // `to_beat`.
 pub fn Draft.gain(edit self, move: Move, to_beat: Int = Int.min_value()) -> Int? {
   if not @picture.allows(move) { return none }
-  if move is :remix(shade, _) and shade < @fixed_shades { return none }
+  if move is :remix(shade, _) and shade < @exact.colors.size { return none }
   if edit @clean_scorer is some(clean) { return clean.gain(move, to_beat) }
   @scorer.gain(move, to_beat)
 }

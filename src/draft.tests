@@ -1,6 +1,6 @@
 import random
 import ../tests/common { random_move }
-import ./samples { Percent, SmallGrid, noise, random_picture }
+import ./samples { Percent, SmallGrid, draft_of, noise, random_picture }
 import ./photo { Photo }
 
 test "a move is kept exactly when the decoded string gets closer, and still fits" (
@@ -33,7 +33,7 @@ fn expect_kept_when_closer(start: Picture, photo: Photo, clean: Photo, seed: u32
   thumbnail = Thumbnail.of(photo, [0, 0, 0], 19, 12)
   thumbnails: List<Thumbnail> = [thumbnail, Thumbnail.of(clean, [0, 0, 0], 19, 12)]
   max_length = format.write(start).size + 1
-  var draft = Draft.new(start, thumbnail, max_length, Int(start.has_background))
+  var draft = draft_of(start, thumbnail, max_length)
   var rng = random.new(seed)
   for _ in 0..30 {
     before = copy draft.picture
@@ -52,7 +52,7 @@ fn expect_kept_when_closer(start: Picture, photo: Photo, clean: Photo, seed: u32
 test "a move that changes no pixel isn't kept" {
   photo = Photo { pixels: noise(3, 1), width: 1, height: 1, channels: 3 }
   start = random_picture(picture.Grid { across: 4, down: 4 }, 0, 0, 1)
-  var draft = Draft.new(start, Thumbnail.of(photo, [0, 0, 0], 8, 8), 100)
+  var draft = draft_of(start, Thumbnail.of(photo, [0, 0, 0], 8, 8), 100)
   expect draft.gain(:add(Point { x: 2, y: 1, shade: 0 })) == 0
   expect not draft.try_move(:add(Point { x: 2, y: 1, shade: 0 }))
 }
@@ -60,7 +60,7 @@ test "a move that changes no pixel isn't kept" {
 test "a move that's off the grid or the palette isn't kept" {
   photo = Photo { pixels: noise(3, 1), width: 1, height: 1, channels: 3 }
   start = random_picture(picture.Grid { across: 4, down: 4 }, 1, 0, 1)
-  var draft = Draft.new(start, Thumbnail.of(photo, [0, 0, 0], 8, 8), 100)
+  var draft = draft_of(start, Thumbnail.of(photo, [0, 0, 0], 8, 8), 100)
   move = each(
     Move.add(Point { x: 5, y: 1, shade: 0 }),
     Move.add(Point { x: 1, y: 1, shade: 2 }),
@@ -73,7 +73,7 @@ test "a move that's off the grid or the palette isn't kept" {
 test "the last check notices a count that has drifted from the decoded picture's error" {
   photo = Photo { pixels: noise(3, 1), width: 1, height: 1, channels: 3 }
   start = random_picture(picture.Grid { across: 4, down: 4 }, 1, 50, 1)
-  var draft = Draft.new(start, Thumbnail.of(photo, [0, 0, 0], 8, 8), 100)
+  var draft = draft_of(start, Thumbnail.of(photo, [0, 0, 0], 8, 8), 100)
   expect draft.text() == format.write(start)
   draft.error -= 1
   expect not draft.is_count_right()
@@ -82,18 +82,21 @@ test "the last check notices a count that has drifted from the decoded picture's
 test "a color that a string can't hold isn't kept, however close it is" {
   photo = Photo { pixels: [243, 243, 243], width: 1, height: 1, channels: 3 }
   start = random_picture(picture.Grid { across: 4, down: 4 }, 0, 0, 1)
-  var draft = Draft.new(start, Thumbnail.of(photo, [0, 0, 0], 8, 8), 100)
+  var draft = draft_of(start, Thumbnail.of(photo, [0, 0, 0], 8, 8), 100)
   expect not draft.try_move(:remix(0, [243, 243, 243]))
   expect draft.try_move(:remix(0, [247, 247, 247]))
 }
 
-test "a backdrop keeps its color, even if another would be closer" {
+test "an exact color stays as it is, even if another would be closer" {
   photo = Photo { pixels: [0, 0, 0], width: 1, height: 1, channels: 3 }
   var start = random_picture(picture.one_cell, 0, 0, 1, [243, 243, 243])
+  var exact = ExactColors.new(start.palette[0])
   if each(false, true) {
     start = Picture { ..start, palette: [[255; 3]], has_background: false }
+    exact = ExactColors.new(none, start.palette)
   }
 
-  var draft = Draft.new(start, Thumbnail.of(photo, [0, 0, 0], 8, 8), 100, fixed_shades: 1)
+  target = Target.new(start.grid, Thumbnail.of(photo, [0, 0, 0], 8, 8), exact)
+  var draft = Draft.new(start, target, 100)
   expect not draft.try_move(:remix(0, [0, 0, 0]))
 }

@@ -8,18 +8,18 @@ const refining_passes = 4
 const lanes = 16
 
 // Groups the photo's colors by k-means. Each new group starts at the worst pixel of the worst one.
-// The fixed colors come first, and stay as they are.
-pub fn choose(thumbnail: Thumbnail, size: Size, fixed: [Color] = []) -> List<Color> {
-  require size >= max(fixed.size, 1)
+// The exact colors come first, and stay as they are.
+pub fn choose(thumbnail: Thumbnail, size: Size, exact: [Color] = []) -> List<Color> {
+  require size >= max(exact.size, 1)
   claim result.size == size
   claim every shade, color in result {
-    if shade < fixed.size { color == fixed[shade] } else { is_coarse(color) }
+    if shade < exact.size { color == exact[shade] } else { is_coarse(color) }
   }
 
   samples = sample(thumbnail)
-  var palette = copy fixed
+  var palette = copy exact
   if palette.is_empty() { palette.push(quantize(thumbnail.color_at(0, 0))) }
-  var groups = refine(edit palette, samples, fixed.size)
+  var groups = refine(edit palette, samples, exact.size)
   while palette.size < size {
     // Splitting several groups at a time keeps a large palette quick.
     groups.sort_by(group => -group.error)
@@ -29,7 +29,7 @@ pub fn choose(thumbnail: Thumbnail, size: Size, fixed: [Color] = []) -> List<Col
 
     for _ in 0..refining_passes {
       before = copy palette
-      groups = refine(edit palette, samples, fixed.size)
+      groups = refine(edit palette, samples, exact.size)
 
       // Another pass would find the same groups.
       if palette == before { break }
@@ -72,10 +72,10 @@ data Group {
   worst_error: Int = -1,
 }
 
-// Moves each color but the fixed ones to the mean of its group.
-simd fn refine(edit palette: [Color], samples: Samples, fixed_shades: Size) -> List<Group> {
+// Moves each color but the exact ones to the mean of its group.
+simd fn refine(edit palette: [Color], samples: Samples, exact_shades: Size) -> List<Group> {
   claim every shade, color in palette {
-    color == (old palette)[shade] or (shade >= fixed_shades and is_coarse(color))
+    color == (old palette)[shade] or (shade >= exact_shades and is_coarse(color))
   }
 
   var groups = List.filled(palette.size, Group {})
@@ -99,7 +99,7 @@ simd fn refine(edit palette: [Color], samples: Samples, fixed_shades: Size) -> L
   }
 
   for shade, group in groups {
-    if group.count == 0 or shade < fixed_shades { continue }
+    if group.count == 0 or shade < exact_shades { continue }
     [red, green, blue] = group.sums
     palette[shade] =
       quantize([u8(red / group.count), u8(green / group.count), u8(blue / group.count)])

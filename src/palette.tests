@@ -59,9 +59,9 @@ test "the palette is the plain version's" (
   pixels =
     noise(3 * width * height, seed).map(value => if has_few_levels { value & 0xc0 } else { value })
   thumbnail = Thumbnail.of(Photo { pixels, width, height, channels: 3 }, [0, 0, 0], width, height)
-  fixed = backdrops.first_items(min(size, 3))
-  palette = choose(thumbnail, size, fixed)
-  expect palette == plain_palette.choose(thumbnail, size, fixed)
+  exact = backdrops.first_items(min(size, 3))
+  palette = choose(thumbnail, size, exact)
+  expect palette == plain_palette.choose(thumbnail, size, exact)
   rgb = thumbnail.color_at(0, 0)
   expect nearest(palette, rgb) == plain_palette.nearest(palette, rgb)
 }

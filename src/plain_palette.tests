@@ -7,13 +7,13 @@ const max_samples = 2000
 const refining_passes = 4
 
 // Groups the photo's colors by k-means. Each new group starts at the worst pixel of the worst one.
-pub fn choose(thumbnail: Thumbnail, size: Size, fixed: [Color] = []) -> List<Color> {
+pub fn choose(thumbnail: Thumbnail, size: Size, exact: [Color] = []) -> List<Color> {
   require size >= 1
 
   samples = sample(thumbnail)
-  var palette = copy fixed
+  var palette = copy exact
   if palette.is_empty() { palette.push(quantize(thumbnail.color_at(0, 0))) }
-  var groups = refine(edit palette, samples, fixed)
+  var groups = refine(edit palette, samples, exact)
   while palette.size < size {
     // Splitting several groups at a time keeps a large palette quick.
     groups.sort_by(group => -group.error)
@@ -21,7 +21,7 @@ pub fn choose(thumbnail: Thumbnail, size: Size, fixed: [Color] = []) -> List<Col
       palette.push(quantize(group.worst))
     }
 
-    for _ in 0..refining_passes { groups = refine(edit palette, samples, fixed) }
+    for _ in 0..refining_passes { groups = refine(edit palette, samples, exact) }
   }
 
   palette
@@ -52,8 +52,8 @@ data Group {
   worst_error: Int = -1,
 }
 
-// Moves each color to the mean of its group, and then puts the fixed ones back.
-fn refine(edit palette: [Color], samples: [Color], fixed: [Color]) -> List<Group> {
+// Moves each color to the mean of its group, and then puts the exact ones back.
+fn refine(edit palette: [Color], samples: [Color], exact: [Color]) -> List<Group> {
   var groups = List.filled(palette.size, Group {})
   for rgb in samples {
     shade = nearest(palette, rgb)
@@ -72,7 +72,7 @@ fn refine(edit palette: [Color], samples: [Color], fixed: [Color]) -> List<Group
       quantize([u8(red / group.count), u8(green / group.count), u8(blue / group.count)])
   }
 
-  for shade, color in fixed { palette[shade] = color }
+  for shade, color in exact { palette[shade] = color }
   groups
 }
 

@@ -39,7 +39,7 @@ type Search {
 // Fills the string with points, and then improves them for a number of rounds.
 pub fn improve(edit draft: Draft, rounds: Size) {
   claim draft.max_length == old draft.max_length and draft.start == old draft.start
-  claim draft.fixed_shades == old draft.fixed_shades
+  claim draft.exact == old draft.exact
 
   var search = Search {
     // A fixed seed gives the same string for the same photo.
@@ -171,9 +171,9 @@ fn Search.adjust_point(edit self, edit draft: Draft, point: Point) -> Point? {
   none
 }
 
-// Steps each channel of each color but the fixed ones up or down, for as long as that helps.
+// Steps each channel of each color but the exact ones up or down, for as long as that helps.
 fn Search.adjust_palette(edit self, edit draft: Draft) {
-  for shade in draft.fixed_shades..draft.picture.palette.size {
+  for shade in draft.exact.colors.size..draft.picture.palette.size {
     @adjust_color(edit draft, u8(shade))
   }
 

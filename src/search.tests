@@ -1,5 +1,5 @@
 import ./plain_search
-import ./samples { SmallGrid, decoded_error, noise, noisy_thumbnail, random_picture }
+import ./samples { SmallGrid, decoded_error, draft_of, noise, noisy_thumbnail, random_picture }
 import ./photo { Photo }
 import ./thumbnail { Thumbnail, side_for }
 
@@ -45,7 +45,7 @@ test "the search keeps the plain one's moves with a kept background" (
 ) {
   picture = random_picture(grid, 2, 20, seed, background)
   max_length = format.length_of(picture) + 5
-  expect_plain_search(Draft.new(picture, noisy_thumbnail(grid, seed), max_length, 1), 2)
+  expect_plain_search(draft_of(picture, noisy_thumbnail(grid, seed), max_length), 2)
 }
 
 test "the search keeps the plain one's moves where a backdrop's noise is most of the error" (
@@ -57,7 +57,7 @@ test "the search keeps the plain one's moves where a backdrop's noise is most of
   pixels = noise(3 * 9 * 7, seed).map(value => value % 6 + 1)
   photo = Photo { pixels, width: 9, height: 7, channels: 3 }
   thumbnail = Thumbnail.of(photo, [0, 0, 0], side_for(grid.across), side_for(grid.down))
-  expect_plain_search(Draft.new(picture, thumbnail, format.length_of(picture) + 5, 1), 2)
+  expect_plain_search(draft_of(picture, thumbnail, format.length_of(picture) + 5), 2)
 }
 
 test "the search keeps the plain one's moves around a plate that nearly touches the rim" {

@@ -3,7 +3,7 @@ import ./draft { Draft }
 import ./photo { Photo }
 import ./picture { Color, Grid, Move, Picture, Point, coarse_color, is_background }
 import ./plain_raster
-import ./samples { Percent, SmallGrid, noisy_thumbnail, random_picture }
+import ./samples { Percent, SmallGrid, draft_of, noisy_thumbnail, random_picture }
 import ./scout { Scout }
 import ./thumbnail { Thumbnail, side_for }
 import ./triangle
@@ -45,7 +45,7 @@ fn expect_true_bounds(shortlist: Shortlist, at: Size, scorer: Scorer) {
 // Tries each kind of move, at random places.
 fn expect_true_shortlists(picture: Picture, thumbnail: Thumbnail, seed: u32) {
   grid = picture.grid
-  var draft = Draft.new(picture, thumbnail, Int.max_value(), Int(picture.has_background))
+  var draft = draft_of(picture, thumbnail, Int.max_value())
   var scout = Scout.new(MomentTable.new(grid, draft.guide().thumbnail)), rng = random.new(seed)
   for _ in 0..3 {
     var shortlist = Shortlist.new(), moves = List<Move>()
@@ -153,7 +153,7 @@ test "a move that plainly helps, or plainly doesn't, isn't drawn" {
   picture.palette = [[132, 132, 132], [0, 0, 0]]
   for edit point in picture.points { point.shade = 0 }
   photo = Photo { pixels: [200, 200, 200], width: 1, height: 1, channels: 3 }
-  draft = Draft.new(picture, Thumbnail.of(photo, [0, 0, 0], 60, 60), 100)
+  draft = draft_of(picture, Thumbnail.of(photo, [0, 0, 0], 60, 60), 100)
   var scout = Scout.new(MomentTable.new(grid, draft.guide().thumbnail)), shortlist = Shortlist.new()
   point = Point { x: 7, y: 9, shade: 1 }
   scout.list_placings(draft.guide(), none, point, [point], edit shortlist)
