@@ -8,10 +8,8 @@ import ./thumbnail { Thumbnail }
 // How far off each channel of an opaque photo's backdrop may be.
 const max_noise = 2
 
-// A value that's this close to the backdrop's may just be the nearest that five bits can hold.
-const max_rounding = 4
-
-inline fn is_within(levels: u8, color: Color, backdrop: Color) -> Bool {
+// Whether no channel is off by more than that many levels.
+pub inline fn is_within(levels: u8, color: Color, backdrop: Color) -> Bool {
   var furthest: u8 = 0
   for k in 0..3 {
     furthest = max(furthest, max(color[k], backdrop[k]) - min(color[k], backdrop[k]))
@@ -66,17 +64,4 @@ pub fn is_shown(colors: [Color], thumbnail: Thumbnail) -> Bool {
   }
 
   lead > 0
-}
-
-// Whether the search may step another color this way. It would use one that's just beside the
-// backdrop's, or beyond it, to shape a product's edge, and leave a halo. White has no such colors.
-pub fn allows_step(from: Color, to: Color, backdrop: Color) -> Bool {
-  not is_within(max_rounding, to, backdrop)
-    and not [0, 1, 2].any(channel => overshoots(from[channel], to[channel], backdrop[channel]))
-}
-
-// The step ends beyond the backdrop's value, and didn't start plainly beyond it.
-fn overshoots(from: Int, to: Int, backdrop: Int) -> Bool {
-  direction = (to - from).sign()
-  (to - backdrop) * direction > 0 and (from - backdrop) * direction <= max_rounding
 }

@@ -1,17 +1,5 @@
 const gray: Color = [243, 243, 243]
 
-test "a color can step toward the backdrop's, but not next to it or past it" {
-  expect allows_step([222, 239, 239], [231, 239, 239], gray)
-  expect not allows_step([231, 239, 239], [239, 239, 239], gray)
-  expect not allows_step([239, 0, 0], [247, 0, 0], gray)
-  expect not allows_step([247, 0, 0], [255, 0, 0], gray)
-}
-
-test "a color that's plainly lighter or darker than the backdrop's can step further away" {
-  expect allows_step([140, 0, 0], [148, 0, 0], [131, 131, 131])
-  expect allows_step([123, 0, 0], [115, 0, 0], [131, 131, 131])
-}
-
 // Each character is a pixel: gray, gray with the most noise or just more than that, or a product.
 fn is_plain_in(rows: [Str], channels: Int) -> Bool {
   var pixels = List<u8>()

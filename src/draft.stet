@@ -99,7 +99,7 @@ pub fn Draft.guide(self) -> read Scorer {
 // `to_beat`.
 pub fn Draft.gain(edit self, move: Move, to_beat: Int = Int.min_value()) -> Int? {
   if not @picture.allows(move) { return none }
-  if move is :remix(shade, _) and shade < @exact.colors.size { return none }
+  if move is :remix(shade, _) and not @exact.can_change(shade) { return none }
   if edit @clean_scorer is some(clean) { return clean.gain(move, to_beat) }
   @scorer.gain(move, to_beat)
 }

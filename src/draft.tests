@@ -38,7 +38,13 @@ fn expect_kept_when_closer(start: Picture, photo: Photo, clean: Photo, seed: u32
   for _ in 0..30 {
     before = copy draft.picture
     move = random_move(before, edit rng, is_blind: true)
-    after = if before.allows(move) { before.after(move) } else { before }
+    is_background_remix = before.has_background and move is :remix(0, _)
+    after = if before.allows(move) and not is_background_remix {
+      before.after(move)
+    } else {
+      before
+    }
+
     is_closer = thumbnails.all(
       target => samples.decoded_error(after, target) < samples.decoded_error(before, target)
     )

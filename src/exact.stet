@@ -19,6 +19,9 @@ const long_length: Int = 64 - format.size_length
 // Five bits a channel can hold these, so any string can have them.
 const pure_colors: [Color; 2] = [[255, 255, 255], [0, 0, 0]]
 
+// A value that's this close to a kept background's may just be the nearest that five bits can hold.
+const max_rounding = 4
+
 pub type ExactColors {
   pub readonly colors: List<Color>,
   // Whether the first is the shop's background, which the string then keeps in full.
@@ -43,6 +46,25 @@ pub fn ExactColors.new(
 
 pub spec fn ExactColors.are_in(self, picture: Picture) -> Bool {
   @colors.is_prefix_of(picture.palette) and @has_background == picture.has_background
+}
+
+// Whether a shade may get another color at all. The draft enforces this.
+pub fn ExactColors.can_change(self, shade: Int) -> Bool { shade >= @colors.size }
+
+// Whether the search may step a changeable color this way. It would use one that's just beside a
+// kept background, or beyond it, to shape a product's edge, and leave a halo. Pure white and black
+// have no such colors.
+pub fn ExactColors.allows_step(self, from: Color, to: Color) -> Bool {
+  if not @has_background { return true }
+  background = @colors[0]
+  not backdrop.is_within(max_rounding, to, background)
+    and not [0, 1, 2].any(channel => overshoots(from[channel], to[channel], background[channel]))
+}
+
+// The step ends beyond the background's value, and didn't start plainly beyond it.
+fn overshoots(from: Int, to: Int, background: Int) -> Bool {
+  direction = (to - from).sign()
+  (to - background) * direction > 0 and (from - background) * direction <= max_rounding
 }
 
 // What the search aims at. Only the exact colors and the thumbnail are given, and the rest follows.

@@ -152,15 +152,14 @@ pub type Move =
   | recolor(Point)          // The point that's at this place gets this shade.
   | remix(u8, Color)        // This shade gets this color.
 
-// Whether a move would leave the picture valid, and a kept background as it is.
+// Whether a move would leave the picture valid, so that a string can hold it.
 pub fn Picture.allows(self, move: Move) -> Bool {
   match move {
     :add(point) => @can_hold(point) and @is_free(point)
     :remove(point) => @allows_removing(point)
     :relocate(from, to) => @allows_removing(from) and @can_hold(to) and @is_free(to)
     :recolor(point) => @can_hold(point) and not @is_free(point)
-    :remix(shade, color) =>
-      shade < @palette.size and not is_background(shade, @has_background) and is_coarse(color)
+    :remix(shade, color) => shade < @palette.size and is_coarse(color)
   }
 }
 
@@ -170,7 +169,7 @@ fn Picture.allows_removing(self, point: Point) -> Bool {
 
 pub fn Picture.after(take self, move: Move) -> Picture {
   claim if @is_valid() and @allows(move) { result.is_valid() }
-  claim if @allows(move) { result.kept_background() == @kept_background() }
+  claim result.has_background == @has_background
   claim result.grid == @grid and result.palette.size == @palette.size
   claim every shade, color in @palette {
     result.palette[shade] == color or (move is :remix(changed, _) and changed == shade)

@@ -3,13 +3,12 @@
 // rules those out more cheaply than the draft can.
 
 import random
-import ./backdrop
 import ./corner { Channel }
 import ./draft { Draft }
 import ./format
 import ./moments { MomentTable }
 import ./palette
-import ./picture { Color, Level, Line, Move, Picture, Point, brightness, level_of }
+import ./picture { Color, Level, Line, Move, Point, brightness, level_of }
 import ./scout { Scout }
 import ./shortlist { Shortlist }
 import ./start
@@ -173,8 +172,8 @@ fn Search.adjust_point(edit self, edit draft: Draft, point: Point) -> Point? {
 
 // Steps each channel of each color but the exact ones up or down, for as long as that helps.
 fn Search.adjust_palette(edit self, edit draft: Draft) {
-  for shade in draft.exact.colors.size..draft.picture.palette.size {
-    @adjust_color(edit draft, u8(shade))
+  for shade in 0..draft.picture.palette.size {
+    if draft.exact.can_change(shade) { @adjust_color(edit draft, u8(shade)) }
   }
 
   @similar_shades = similar_shades(draft.picture.palette)
@@ -199,16 +198,11 @@ fn Search.adjust_color(edit self, edit draft: Draft, shade: u8) {
     // A step back down would undo the last one up.
     if improved == channel or not @shortlist.gains(index, draft.guide()) { continue }
     while stepped(draft.picture.palette[shade], channel, step) is some(color) {
-      if not may_step(draft.picture, shade, color) { break }
+      if not draft.exact.allows_step(draft.picture.palette[shade], color) { break }
       if not draft.try_move(:remix(shade, color)) { break }
       improved = channel
     }
   }
-}
-
-fn may_step(picture: Picture, shade: u8, color: Color) -> Bool {
-  not picture.has_background
-    or backdrop.allows_step(picture.palette[shade], color, picture.palette[0])
 }
 
 fn stepped(take color: Color, channel: Channel, step: Int) -> Color? {
