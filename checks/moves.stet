@@ -45,12 +45,12 @@ fn is_judged_right(edit draft: Draft, move: Move, edit kept: Int) -> Bool {
   gain = error_of(before, draft) - error_of(after, draft)
   should_keep = gain > 0 and after.size <= draft.max_length
   kept += Int(should_keep)
-  draft.gain(move) == gain
+  draft.clean_gain(move) == gain
     and draft.try_move(move) == should_keep
     and draft.text() == if should_keep { after } else { before }
 }
 
 fn error_of(text: Str, draft: Draft) -> Int {
   contents = format.read(text) catch _ { panic("a written string reads back") }
-  decoded_error(contents.picture, draft.scorer.thumbnail)
+  decoded_error(contents.picture, draft.scorer.actual.thumbnail)
 }

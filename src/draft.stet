@@ -11,7 +11,7 @@ import ./exact { ExactColors, Target }
 import ./format { Contents, Shape }
 import ./picture { Move, Picture, Point }
 import ./rim { Stretch }
-import ./scorer { Scorer }
+import ./scorer { Change, Scorer }
 import ./thumbnail { Thumbnail }
 
 pub type Draft {
@@ -23,12 +23,10 @@ pub type Draft {
   pub readonly start: ProofOnly<Picture>,
   pub readonly exact: ExactColors,
   start_error: Int,
-  // If those have noise, a second scorer whose thumbnail is without it. A move has to help both.
-  clean_scorer: Scorer?,
   // Where no move may tint the rim.
   stretches: List<Stretch>,
 }
-  claim @start.is_valid() and @start_error == decoded_error(@start, @scorer.thumbnail)
+  claim @start.is_valid() and @start_error == decoded_error(@start, @scorer.actual.thumbnail)
   claim @error < @start_error or @picture == @start
   claim @error <= @start_error
   claim @picture.is_valid() and @picture.kept_background() == @start.kept_background()
@@ -44,11 +42,9 @@ pub fn Draft.new(take picture: Picture, target: Target, max_length: Int) -> Draf
   claim result.max_length == max_length and result.picture == picture
   claim result.exact == target.exact
 
-  has_noise = target.clean != target.thumbnail
-  clean_scorer = if has_noise { some(Scorer.new(picture, target.clean)) } else { none }
-  scorer = Scorer.new(picture, target.thumbnail)
-  error = decoded_error(picture, scorer.thumbnail)
-  if scorer.errors.sum() != error { miscounted() }
+  scorer = Scorer.new(picture, target.thumbnail, target.clean)
+  error = decoded_error(picture, scorer.actual.thumbnail)
+  if scorer.actual.errors.sum() != error { miscounted() }
   Draft {
     picture,
     max_length,
@@ -57,10 +53,46 @@ pub fn Draft.new(take picture: Picture, target: Target, max_length: Int) -> Draf
     start: proof_only(picture),
     exact: target.exact,
     start_error: error,
-    clean_scorer,
     stretches: target.stretches,
   }
 }
+
+// Keeps a move if it's allowed, lowers the error both with the backdrop's noise and without,
+// doesn't tint the rim, and leaves a string that fits. Returns whether it did.
+pub fn Draft.try_move(edit self, move: Move) -> Bool {
+  claim if result { @error < old @error } else { @error == old @error and @picture == old @picture }
+
+  change = @plan(move) else return false
+  improvement = @scorer.judge(change) else return false
+  if @tints_rim(improvement.change) { return false }
+  changed = @picture.after(move)
+  if format.length_of(changed) > @max_length { return false }
+
+  @picture = changed
+  @error -= improvement.gain()
+  @scorer.keep(improvement)
+  true
+}
+
+// Returns none for a move that a string couldn't hold, or that would change an exact color.
+fn Draft.plan(self, move: Move) -> Change? {
+  if not @picture.allows(move) { return none }
+  if move is :remix(shade, _) and not @exact.can_change(shade) { return none }
+  @scorer.plan(move)
+}
+
+fn Draft.tints_rim(self, change: Change) -> Bool {
+  change.patch.added.any(triangle => rim.is_tinted_by(@stretches, triangle))
+}
+
+// Whether the rim would be tinted without this point.
+pub fn Draft.shields_rim(self, point: Point) -> Bool {
+  not @stretches.is_empty() and @plan(:remove(point)) is some(change) and @tints_rim(change)
+}
+
+// How much a move would lower the error without the noise, or none if it isn't allowed. A shortlist
+// has to agree with this.
+pub fn Draft.clean_gain(self, move: Move) -> Int? { @scorer.clean_gain(try @plan(move)) }
 
 // How far the pixels that a visitor gets are from the photo, at the thumbnail's size.
 pub fn decoded_error(picture: Picture, thumbnail: Thumbnail) -> Int {
@@ -74,7 +106,7 @@ pub fn decoded_error(picture: Picture, thumbnail: Thumbnail) -> Int {
 fn miscounted() -> never { panic("the search's error isn't the decoded picture's") }
 
 pub fn Draft.text(self, photo_size: Shape? = none) -> Text {
-  spec thumbnail = @scorer.thumbnail
+  spec thumbnail = @scorer.actual.thumbnail
   claim result.size <= @max_length + if photo_size is none { 0 } else { format.size_length }
   claim bits.is_safe(result.bytes)
   claim format.read(result) == Contents { picture: @picture, photo_size }
@@ -88,45 +120,6 @@ pub fn Draft.text(self, photo_size: Shape? = none) -> Text {
   format.write(@picture, photo_size)
 }
 
-fn Draft.is_count_right(self) -> Bool { decoded_error(@picture, @scorer.thumbnail) == @error }
-
-// The scorer that the search looks for moves with.
-pub fn Draft.guide(self) -> read Scorer {
-  if @clean_scorer is some(clean) { clean } else { @scorer }
-}
-
-// How much a move would lower the guide's error, if it's allowed and that's more than
-// `to_beat`.
-pub fn Draft.gain(edit self, move: Move, to_beat: Int = Int.min_value()) -> Int? {
-  if not @picture.allows(move) { return none }
-  if move is :remix(shade, _) and not @exact.can_change(shade) { return none }
-  if edit @clean_scorer is some(clean) { return clean.gain(move, to_beat) }
-  @scorer.gain(move, to_beat)
-}
-
-// Keeps a move if it lowers the error and the guide's, doesn't tint the rim, and the string still
-// fits. Returns whether it did.
-pub fn Draft.try_move(edit self, move: Move) -> Bool {
-  claim if result { @error < old @error } else { @error == old @error and @picture == old @picture }
-
-  var gain = @gain(move, to_beat: 0) else return false
-  if @would_tint_rim() { return false }
-  if @clean_scorer is not none { gain = @scorer.gain(move, 0) else return false }
-  changed = @picture.after(move)
-  if format.length_of(changed) > @max_length { return false }
-  @scorer.keep()
-  if edit @clean_scorer is some(clean) { clean.keep() }
-  @picture = changed
-  @error -= gain
-  true
-}
-
-// Whether the rim would be tinted without this point.
-pub fn Draft.shields_rim(edit self, point: Point) -> Bool {
-  not @stretches.is_empty() and @gain(:remove(point)) is not none and @would_tint_rim()
-}
-
-// This is about the move that `gain` last scored.
-fn Draft.would_tint_rim(self) -> Bool {
-  @guide().patch.added.any(triangle => rim.is_tinted_by(@stretches, triangle))
+fn Draft.is_count_right(self) -> Bool {
+  decoded_error(@picture, @scorer.actual.thumbnail) == @error
 }

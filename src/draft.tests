@@ -59,7 +59,7 @@ test "a move that changes no pixel isn't kept" {
   photo = Photo { pixels: noise(3, 1), width: 1, height: 1, channels: 3 }
   start = random_picture(picture.Grid { across: 4, down: 4 }, 0, 0, 1)
   var draft = draft_of(start, Thumbnail.of(photo, [0, 0, 0], 8, 8), 100)
-  expect draft.gain(:add(Point { x: 2, y: 1, shade: 0 })) == 0
+  expect draft.clean_gain(:add(Point { x: 2, y: 1, shade: 0 })) == 0
   expect not draft.try_move(:add(Point { x: 2, y: 1, shade: 0 }))
 }
 

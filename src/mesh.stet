@@ -33,7 +33,7 @@ type DiskBlock {
 
 // The slots of the triangles that a change takes out, and the triangles that cover the same ground.
 pub type Patch {
-  pub readonly removed: List<Size> = [],
+  pub readonly removed: List<Size> = [],  // In rising order.
   pub readonly added: List<Triangle> = [],
   outline: List<Edge> = [],  // The edges of the hole that's being filled, which is on their right.
   found: List<Size> = [],  // Scratch space.
@@ -42,7 +42,18 @@ pub type Patch {
 
 data Edge { from: Point, to: Point }
 
-pub fn Patch.new() -> Patch { Patch {} }
+// Each move that's tried gets a new patch, and most fit in this without growing it.
+const usual_patch_size = 16
+
+pub fn Patch.new() -> Patch {
+  var patch = Patch {}
+  patch.removed.reserve_exact(usual_patch_size)
+  patch.added.reserve_exact(usual_patch_size)
+  patch.outline.reserve_exact(usual_patch_size)
+  patch.found.reserve_exact(usual_patch_size)
+  patch.neighbors.reserve_exact(usual_patch_size)
+  patch
+}
 
 pub fn Patch.clear(edit self) {
   @removed.clear()
@@ -51,7 +62,7 @@ pub fn Patch.clear(edit self) {
 
 // Changes a list that has an item for each slot, as applying the patch changes the triangles.
 pub fn Patch.splice<T: Copy + Owned>(self, edit items: List<T>, added: [T]) {
-  for slot in reverse @removed.sorted() { _ = items.swap_remove(slot) }
+  for slot in reverse @removed { _ = items.swap_remove(slot) }
   items.extend(added)
 }
 
@@ -73,7 +84,7 @@ pub fn Mesh.of(picture: Picture) -> Mesh {
 }
 
 pub fn Mesh.apply(edit self, patch: Patch) {
-  for slot in reverse patch.removed.sorted() {
+  for slot in reverse patch.removed {
     for point in @triangles.swap_remove(slot).corners() { @taken[point.y] &= ~(u64(1) << point.x) }
     _ = @circles.swap_remove(slot)
     last = @triangles.size
@@ -146,6 +157,7 @@ pub simd fn Mesh.plan_insertion(self, point: Point, edit patch: Patch) {
     }
   }
 
+  patch.removed.sort()
   for edge in patch.outline {
     // A point on the picture's rim is in line with one edge, which it splits.
     if turn(edge.from, edge.to, point) > 0 {

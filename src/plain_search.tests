@@ -35,24 +35,24 @@ pub fn improve(edit draft: Draft, rounds: Size) {
 fn add_points(edit draft: Draft, edit rng: random.Rng) {
   var misses = 0
   while misses < 8 + draft.picture.points.size / 8 {
-    target = find_new_point(edit draft, edit rng)
+    target = find_new_point(draft, edit rng)
     if target is some(point) and draft.try_move(:add(point)) { misses = 0 } else { misses += 1 }
   }
 }
 
 // The best of a few places in triangles that fit badly, or a variation of it that's better still.
-fn find_new_point(edit draft: Draft, edit rng: random.Rng) -> Point? {
+fn find_new_point(draft: Draft, edit rng: random.Rng) -> Point? {
   var places = List<Point>()
   for _ in 0..places_tried { places.push(random_point(draft, edit rng)) }
-  rough = try best_addition(edit draft, places)
-  best_addition(edit draft, [rough] + variations(draft, rough))
+  rough = try best_addition(draft, places)
+  best_addition(draft, [rough] + variations(draft, rough))
 }
 
 // Returns none if all their places are taken.
-fn best_addition(edit draft: Draft, candidates: [Point]) -> Point? {
+fn best_addition(draft: Draft, candidates: [Point]) -> Point? {
   var best: Point? = none, best_gain = Int.min_value()
   for point in candidates {
-    gain = draft.gain(:add(point)) else continue
+    gain = draft.clean_gain(:add(point)) else continue
     if gain > best_gain { (best, best_gain) = (some(point), gain) }
   }
 
@@ -61,7 +61,7 @@ fn best_addition(edit draft: Draft, candidates: [Point]) -> Point? {
 
 // A place in the worst of a few triangles, in the shade that the photo has there.
 fn random_point(draft: Draft, edit rng: random.Rng) -> Point {
-  errors = draft.guide().errors
+  errors = draft.scorer.clean.errors
   var slot = rng.below(errors.size)
   for _ in 1..triangles_compared {
     rival = rng.below(errors.size)
@@ -69,7 +69,7 @@ fn random_point(draft: Draft, edit rng: random.Rng) -> Point {
   }
 
   var x = 0, y = 0, total = 0
-  for corner in draft.guide().mesh.triangles[slot].corners() {
+  for corner in draft.scorer.mesh.triangles[slot].corners() {
     weight = 1 + rng.below(16).pow(2)
     x += weight * corner.x
     y += weight * corner.y
@@ -78,7 +78,7 @@ fn random_point(draft: Draft, edit rng: random.Rng) -> Point {
 
   start.matching_point(
     draft.picture,
-    draft.guide().thumbnail,
+    draft.scorer.clean.thumbnail,
     u8((x + total / 2) / total),
     u8((y + total / 2) / total),
   )
@@ -152,8 +152,8 @@ fn adjust_palette(edit draft: Draft) {
 // Offers the points that would be missed least a jump to where one is needed.
 fn relocate_points(edit draft: Draft, edit rng: random.Rng) {
   var spare = List<(Int, Point)>()
-  for point in copy draft.picture.points {
-    if draft.gain(:remove(point)) is some(gain) { spare.push((gain, point)) }
+  for point in draft.picture.points {
+    if draft.clean_gain(:remove(point)) is some(gain) { spare.push((gain, point)) }
   }
 
   spare.sort_by(((gain, _)) => gain)
@@ -168,5 +168,5 @@ fn relocate_points(edit draft: Draft, edit rng: random.Rng) {
 }
 
 fn try_jump(edit draft: Draft, point: Point, edit rng: random.Rng) -> Bool {
-  find_new_point(edit draft, edit rng) is some(target) and draft.try_move(:relocate(point, target))
+  find_new_point(draft, edit rng) is some(target) and draft.try_move(:relocate(point, target))
 }

@@ -96,7 +96,7 @@ pub simd fn Scout.list_placings(
     displacing = places.displacing(face, scorer.mesh.circles[slot])
     if displacing == 0 { continue }
     add_edges(edit @edges, face, displacing)
-    error = F64(scorer.errors[slot])
+    error = F64(scorer.clean.errors[slot])
     for k in 0..lanes {
       removed[k] += if (displacing >> k) & 1 == 1 { error } else { 0.0 }
     }
@@ -159,7 +159,7 @@ inline fn Scout.open_hole(
     for slot in @found {
       if not touches(scorer.faces[slot], point.rank()) { continue }
       add_edges(edit @edges, scorer.faces[slot], places.all)
-      error += scorer.errors[slot]
+      error += scorer.clean.errors[slot]
     }
 
     return error
@@ -204,7 +204,7 @@ inline fn find_ring(
     following[if is_its { rank_of(from) } else { nowhere }] = to
     start = if is_its { from } else { start }
     ends ^= if is_its { from ^ to } else { 0 }
-    error += scorer.errors[slot] * Int(is_its)
+    error += scorer.clean.errors[slot] * Int(is_its)
     count += Int(is_its)
   }
 
@@ -362,7 +362,7 @@ pub simd fn Scout.list_remixes(
     for k, point in triangle.corners() { using |= u32(point.shade == shade) << k }
     if using == 0 { continue }
     affected.push((piece_of(scorer.faces[slot], edit @sums), using))
-    error += scorer.errors[slot]
+    error += scorer.clean.errors[slot]
   }
 
   for color in colors {

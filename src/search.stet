@@ -43,7 +43,7 @@ pub fn improve(edit draft: Draft, rounds: Size) {
   var search = Search {
     // A fixed seed gives the same string for the same photo.
     rng: random.new(0),
-    scout: Scout.new(MomentTable.new(draft.picture.grid, draft.guide().thumbnail)),
+    scout: Scout.new(MomentTable.new(draft.picture.grid, draft.scorer.clean.thumbnail)),
     similar_shades: similar_shades(draft.picture.palette),
   }
 
@@ -66,7 +66,7 @@ fn Search.add_points(edit self, edit draft: Draft) {
       // The random numbers are still used up, so that the rest of the search goes the same way.
       for _ in 0..places_tried { _ = @random_place(draft) }
     } else if @find_new_point(draft) is some(move)
-        and @shortlist.gains(move, draft.guide())
+        and @shortlist.gains(move, draft.scorer)
         and draft.try_move(:add(@targets[move])) {
       misses = 0
       has_room = format.may_fit_another(draft.picture, draft.max_length)
@@ -81,30 +81,30 @@ fn Search.find_new_point(edit self, draft: Draft) -> Size? {
   @targets.clear()
   for _ in 0..places_tried {
     (x, y) = @random_place(draft)
-    if not draft.guide().mesh.is_free(Point { x, y, shade: 0 }) { continue }
-    point = start.matching_point(draft.picture, draft.guide().thumbnail, x, y)
+    if not draft.scorer.mesh.is_free(Point { x, y, shade: 0 }) { continue }
+    point = start.matching_point(draft.picture, draft.scorer.clean.thumbnail, x, y)
     @targets.push(point)
-    @scout.list_placings(draft.guide(), none, point, [point], edit @shortlist)
+    @scout.list_placings(draft.scorer, none, point, [point], edit @shortlist)
   }
 
-  @scout.estimate(draft.guide(), edit @shortlist)
-  rough = @targets[try @shortlist.take_best(draft.guide())]
+  @scout.estimate(draft.scorer, edit @shortlist)
+  rough = @targets[try @shortlist.take_best(draft.scorer)]
   @targets.clear()
   @targets.push(rough)
   @add_variations(draft, rough)
   @list_targets(draft, none, rough)
-  @shortlist.take_best(draft.guide())
+  @shortlist.take_best(draft.scorer)
 }
 
 fn Search.list_targets(edit self, draft: Draft, leaving: Point?, center: Point) {
   @shortlist.clear()
-  @scout.list_placings(draft.guide(), leaving, center, @targets, edit @shortlist)
-  @scout.estimate(draft.guide(), edit @shortlist)
+  @scout.list_placings(draft.scorer, leaving, center, @targets, edit @shortlist)
+  @scout.estimate(draft.scorer, edit @shortlist)
 }
 
 // A place in the worst of a few triangles.
 fn Search.random_place(edit self, draft: Draft) -> (Line, Line) {
-  errors = draft.guide().errors
+  errors = draft.scorer.clean.errors
   var slot = @rng.below(errors.size)
   for _ in 1..triangles_compared {
     rival = @rng.below(errors.size)
@@ -112,7 +112,7 @@ fn Search.random_place(edit self, draft: Draft) -> (Line, Line) {
   }
 
   var x = 0, y = 0, total = 0
-  for corner in draft.guide().mesh.triangles[slot].corners() {
+  for corner in draft.scorer.mesh.triangles[slot].corners() {
     root = @rng.below(16)
     weight = 1 + root * root
     x += weight * corner.x
@@ -144,7 +144,7 @@ fn Search.add_variations(edit self, draft: Draft, point: Point) {
     y = point.y + down
     if not (0 <= x <= grid.across and 0 <= y <= grid.down) { continue }
     moved = Point { ..point, x: u8(x), y: u8(y) }
-    if draft.guide().mesh.is_free(moved) { @targets.push(moved) }
+    if draft.scorer.mesh.is_free(moved) { @targets.push(moved) }
   }
 }
 
@@ -162,7 +162,7 @@ fn Search.adjust_point(edit self, edit draft: Draft, point: Point) -> Point? {
   if @targets.is_empty() { return none }
   @list_targets(draft, point, point)
   for index, other in @targets {
-    if not @shortlist.gains(index, draft.guide()) { continue }
+    if not @shortlist.gains(index, draft.scorer) { continue }
     move: Move = if other.is_at(point) { :recolor(other) } else { :relocate(point, other) }
     if draft.try_move(move) { return other }
   }
@@ -191,12 +191,12 @@ fn Search.adjust_color(edit self, edit draft: Draft, shade: u8) {
   }
 
   @shortlist.clear()
-  @scout.list_remixes(draft.guide(), shade, colors, edit @shortlist)
-  @scout.estimate(draft.guide(), edit @shortlist)
+  @scout.list_remixes(draft.scorer, shade, colors, edit @shortlist)
+  @scout.estimate(draft.scorer, edit @shortlist)
   var improved: Channel? = none
   for index, (channel, step) in steps {
     // A step back down would undo the last one up.
-    if improved == channel or not @shortlist.gains(index, draft.guide()) { continue }
+    if improved == channel or not @shortlist.gains(index, draft.scorer) { continue }
     while stepped(draft.picture.palette[shade], channel, step) is some(color) {
       if not draft.exact.allows_step(draft.picture.palette[shade], color) { break }
       if not draft.try_move(:remix(shade, color)) { break }
@@ -216,13 +216,13 @@ fn Search.relocate_points(edit self, edit draft: Draft) {
   spare =
     draft.picture.points.reversed().into_filtered(point => not draft.picture.grid.is_corner(point))
   var removals = Shortlist.new()
-  for point in spare { @scout.list_removal(draft.guide(), point, edit removals) }
-  @scout.estimate(draft.guide(), edit removals)
+  for point in spare { @scout.list_removal(draft.scorer, point, edit removals) }
+  @scout.estimate(draft.scorer, edit removals)
 
   var jumping: Point? = none
   for _ in 0..spare.size / 2 {
     if jumping is none {
-      point = spare[removals.take_best(draft.guide()) else return]
+      point = spare[removals.take_best(draft.scorer) else return]
 
       // A point that shields the rim can't jump either, and would use up the round's tries.
       if draft.try_move(:remove(point)) or draft.shields_rim(point) { continue }
@@ -238,5 +238,5 @@ fn Search.try_jump(edit self, edit draft: Draft, point: Point) -> Bool {
   @targets.clear()
   @targets.push(target)
   @list_targets(draft, point, target)
-  @shortlist.gains(0, draft.guide()) and draft.try_move(:relocate(point, target))
+  @shortlist.gains(0, draft.scorer) and draft.try_move(:relocate(point, target))
 }

@@ -9,7 +9,7 @@ test "after a search, the error that it was going by is the decoded string's" {
   for _ in 0..3 {
     before = draft.error
     improve(edit draft, 1)
-    expect draft.error == decoded_error(draft.picture, draft.scorer.thumbnail)
+    expect draft.error == decoded_error(draft.picture, draft.scorer.actual.thumbnail)
     expect draft.error <= before
   }
 }
@@ -67,7 +67,7 @@ test "the search keeps the plain one's moves around a plate that nearly touches 
   })
 
   photo = Photo { pixels, width: 60, height: 60, channels: 3 }
-  var draft = start.first_draft(photo, [255, 255, 255], each(64, 100))
-  expect (copy draft.picture.points).any(point => draft.shields_rim(point))
+  draft = start.first_draft(photo, [255, 255, 255], each(64, 100))
+  expect draft.picture.points.any(point => draft.shields_rim(point))
   expect_plain_search(draft, 2)
 }

@@ -141,7 +141,7 @@ fn Shortlist.narrow(edit self, move: Size, scorer: Scorer) {
     }
 
     piece = @pieces[index]
-    error = F64(scorer.error_of([piece[0], piece[1], piece[2]]))
+    error = F64(scorer.clean_error_of([piece[0], piece[1], piece[2]]))
     entry.least += @highs[index] - error
     entry.most -= error - @lows[index]
     (@lows[index], @highs[index]) = (error, error)

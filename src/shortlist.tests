@@ -10,24 +10,24 @@ import ./triangle
 import ./corner
 
 // Checks a shortlist of these moves against the draft, which draws them.
-fn expect_true_answers(edit shortlist: Shortlist, edit draft: Draft, moves: [Move]) {
+fn expect_true_answers(edit shortlist: Shortlist, draft: Draft, moves: [Move]) {
   var gains = List<Int>()
   for move in moves {
-    gains.push(draft.gain(move) else panic("the move is allowed"))
+    gains.push(draft.clean_gain(move) else panic("the move is allowed"))
   }
 
   for index, entry in shortlist.entries {
     expect entry.least <= F64(gains[index]) <= entry.most
-    for at in entry.first..entry.end { expect_true_bounds(shortlist, at, draft.guide()) }
+    for at in entry.first..entry.end { expect_true_bounds(shortlist, at, draft.scorer) }
   }
 
   var other = copy shortlist
-  for index, gain in gains { expect other.gains(index, draft.guide()) == (gain > 0) }
+  for index, gain in gains { expect other.gains(index, draft.scorer) == (gain > 0) }
   for index in List.filled_by(moves.size, index => index).sorted_by(index => -gains[index]) {
-    expect shortlist.take_best(draft.guide()) == index
+    expect shortlist.take_best(draft.scorer) == index
   }
 
-  expect shortlist.take_best(draft.guide()) is none
+  expect shortlist.take_best(draft.scorer) is none
 }
 
 fn expect_true_bounds(shortlist: Shortlist, at: Size, scorer: Scorer) {
@@ -38,15 +38,15 @@ fn expect_true_bounds(shortlist: Shortlist, at: Size, scorer: Scorer) {
     return
   }
 
-  expect low <= F64(scorer.error_of([a, b, c])) <= high
+  expect low <= F64(scorer.clean_error_of([a, b, c])) <= high
   if a & 0xffff == b & 0xffff and a & 0xffff == c & 0xffff { expect low == high }
 }
 
 // Tries each kind of move, at random places.
 fn expect_true_shortlists(picture: Picture, thumbnail: Thumbnail, seed: u32) {
   grid = picture.grid
-  var draft = draft_of(picture, thumbnail, Int.max_value())
-  var scout = Scout.new(MomentTable.new(grid, draft.guide().thumbnail)), rng = random.new(seed)
+  draft = draft_of(picture, thumbnail, Int.max_value())
+  var scout = Scout.new(MomentTable.new(grid, draft.scorer.clean.thumbnail)), rng = random.new(seed)
   for _ in 0..3 {
     var shortlist = Shortlist.new(), moves = List<Move>()
     point = picture.points[rng.below(picture.points.size)]
@@ -55,7 +55,7 @@ fn expect_true_shortlists(picture: Picture, thumbnail: Thumbnail, seed: u32) {
     // A point in other shades, and a step away.
     var targets = [Point { ..point, shade: 0 }, Point { ..point, shade: 1 }].list()
     if not grid.is_corner(point) { targets.append(free_places_around(picture, point)) }
-    scout.list_placings(draft.guide(), point, point, targets, edit shortlist)
+    scout.list_placings(draft.scorer, point, point, targets, edit shortlist)
     for to in targets {
       moves.push(if to.is_at(point) { :recolor(to) } else { :relocate(point, to) })
     }
@@ -63,28 +63,28 @@ fn expect_true_shortlists(picture: Picture, thumbnail: Thumbnail, seed: u32) {
     // New points, and a jump.
     targets = free_places_around(picture, anywhere)
     if not targets.is_empty() {
-      scout.list_placings(draft.guide(), none, anywhere, targets, edit shortlist)
+      scout.list_placings(draft.scorer, none, anywhere, targets, edit shortlist)
       for to in targets { moves.push(:add(to)) }
     }
 
     if not grid.is_corner(point) {
-      scout.list_removal(draft.guide(), point, edit shortlist)
+      scout.list_removal(draft.scorer, point, edit shortlist)
       moves.push(:remove(point))
       if picture.is_free(anywhere) {
-        scout.list_placings(draft.guide(), point, anywhere, [anywhere], edit shortlist)
+        scout.list_placings(draft.scorer, point, anywhere, [anywhere], edit shortlist)
         moves.push(:relocate(point, anywhere))
       }
     }
 
     if not is_background(point.shade, picture.has_background) {
       colors: List<Color> = [picture.palette[1], coarse_color([u8(rng.below(32)), 0, 31])]
-      scout.list_remixes(draft.guide(), point.shade, colors, edit shortlist)
+      scout.list_remixes(draft.scorer, point.shade, colors, edit shortlist)
       for color in colors { moves.push(:remix(point.shade, color)) }
     }
 
-    scout.estimate(draft.guide(), edit shortlist)
+    scout.estimate(draft.scorer, edit shortlist)
     expect shortlist.entries.size == moves.size
-    expect_true_answers(edit shortlist, edit draft, moves)
+    expect_true_answers(edit shortlist, draft, moves)
   }
 }
 
@@ -154,11 +154,12 @@ test "a move that plainly helps, or plainly doesn't, isn't drawn" {
   for edit point in picture.points { point.shade = 0 }
   photo = Photo { pixels: [200, 200, 200], width: 1, height: 1, channels: 3 }
   draft = draft_of(picture, Thumbnail.of(photo, [0, 0, 0], 60, 60), 100)
-  var scout = Scout.new(MomentTable.new(grid, draft.guide().thumbnail)), shortlist = Shortlist.new()
+  var scout = Scout.new(MomentTable.new(grid, draft.scorer.clean.thumbnail))
+  var shortlist = Shortlist.new()
   point = Point { x: 7, y: 9, shade: 1 }
-  scout.list_placings(draft.guide(), none, point, [point], edit shortlist)
-  scout.list_remixes(draft.guide(), 0, [[140, 132, 132]], edit shortlist)
-  scout.estimate(draft.guide(), edit shortlist)
-  expect not shortlist.gains(0, draft.guide()) and shortlist.gains(1, draft.guide())
+  scout.list_placings(draft.scorer, none, point, [point], edit shortlist)
+  scout.list_remixes(draft.scorer, 0, [[140, 132, 132]], edit shortlist)
+  scout.estimate(draft.scorer, edit shortlist)
+  expect not shortlist.gains(0, draft.scorer) and shortlist.gains(1, draft.scorer)
   expect shortlist.entries.all(entry => entry.looked_at == 0)
 }
