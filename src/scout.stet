@@ -8,8 +8,9 @@ import ./corner { Corner, Edge, Face, rank_of }
 import ./edge_sums { EdgeSums }
 import ./moments { MomentTable }
 import ./picture { Color, Point }
+import ./piece { Piece, c_to_a, c_to_b, corner_a, corner_b, piece_with, piece_words }
 import ./scorer { Scorer }
-import ./shortlist { Piece, Shortlist }
+import ./shortlist { Shortlist }
 import ./triangle { Circle, Triangle, turn }
 
 const lanes = 16
@@ -57,9 +58,10 @@ pub fn Scout.estimate(edit self, scorer: Scorer, edit shortlist: Shortlist) {
 // Asks for the edges of a triangle.
 inline fn piece_of(face: Face, edit sums: EdgeSums) -> Piece {
   [a, b, c] = face
-  first = sums.register_of(corner.edge(c, a))
-  second = sums.register_of(corner.edge(a, b))
-  [a, b, c, first, second, sums.register_of(corner.edge(c, b)), 0, 0]
+  from_c_to_a = sums.register_of(corner.edge(c, a))
+  from_a_to_b = sums.register_of(corner.edge(a, b))
+  from_c_to_b = sums.register_of(corner.edge(c, b))
+  piece_with(face, from_c_to_a, from_a_to_b, from_c_to_b)
 }
 
 // Lists a move for each target, which puts a point there, after taking out `leaving` if it's given.
@@ -293,15 +295,15 @@ inline fn Scout.find_outline(edit self, lane_count: u32) {
       // The edge has a register, and its start has one for the spoke from each lane.
       register = @sums.register_of(displaced.edge)
       @notes[rank_of(displaced.from)] = @sums.take_registers(lane_count)
-      @outline.push([displaced.from, displaced.to, 0, 0, register, 0, 0, 0])
+      @outline.push(piece_with([displaced.from, displaced.to, 0], from_a_to_b: register))
       @outline_lanes.push(on_outline[k])
     }
   }
 
   // Where several edges start at one corner, they all use the last one's registers.
   for edit piece in @outline {
-    piece[3] = @notes[rank_of(piece[0])]
-    piece[5] = @notes[rank_of(piece[1])]
+    piece[c_to_a] = @notes[rank_of(piece[corner_a])]
+    piece[c_to_b] = @notes[rank_of(piece[corner_b])]
   }
 
   @outline_lanes.grow_to(@outline.size.round_up(lanes), 0)
@@ -317,18 +319,20 @@ inline fn Scout.add_fan(
   edit shortlist: Shortlist,
 ) {
   bit = u32(1) << lane
-  own: Piece = [0, 0, apex, u32(lane), 0, u32(lane), 0, 0]
+
+  // What an outline's piece lacks: the apex, and this lane's place among the spokes' registers.
+  own = piece_with([0, 0, apex], from_c_to_a: u32(lane), from_c_to_b: u32(lane))
   for block in 0..@outline_lanes.size / lanes {
     outline_lanes = @outline_lanes.chunk(block, lanes)
     var left = u32(masks.bitmask_x16(k => outline_lanes[k] & bit != 0))
     while left != 0 {
       partial = @outline[block * lanes + left.trailing_zeros()]
       left &= left - 1
-      var piece: Piece = [0; 8]
-      for k in 0..8 { piece[k] = partial[k] | own[k] }
+      var piece: Piece = [0; piece_words]
+      for k in 0..piece_words { piece[k] = partial[k] | own[k] }
       shortlist.add_piece(piece)
       if not has_spokes {
-        @sums.ask(corner.edge(apex, partial[0]), partial[3] | u32(lane))
+        @sums.ask(corner.edge(apex, partial[corner_a]), partial[c_to_a] | u32(lane))
       }
     }
   }
@@ -355,11 +359,11 @@ pub simd fn Scout.list_remixes(
   colors: [Color],
   edit shortlist: Shortlist,
 ) {
-  // Each triangle that has the shade, with a bit for each corner that does.
+  // Each triangle that has the shade, with a bit at the position of each corner that does.
   var affected = List<(Piece, u32)>(), error = 0
   for slot, triangle in scorer.mesh.triangles {
     var using: u32 = 0
-    for k, point in triangle.corners() { using |= u32(point.shade == shade) << k }
+    for k, point in triangle.corners() { using |= u32(point.shade == shade) << (corner_a + k) }
     if using == 0 { continue }
     affected.push((piece_of(scorer.faces[slot], edit @sums), using))
     error += scorer.clean.errors[slot]
@@ -367,8 +371,8 @@ pub simd fn Scout.list_remixes(
 
   for color in colors {
     for (before, using) in affected {
-      var piece: Piece = [0; 8]
-      for k in 0..8 {
+      var piece: Piece = [0; piece_words]
+      for k in 0..piece_words {
         piece[k] = if (using >> k) & 1 == 1 { corner.painted(before[k], color) } else { before[k] }
       }
 

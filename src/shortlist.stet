@@ -5,6 +5,7 @@ import ./bounds { Bounds }
 import ./edge_sums { EdgeSums }
 import ./moments { MomentTable, Moments, lanes, minus, plus }
 import ./picture { Color }
+import ./piece { Piece, a_to_b, c_to_a, c_to_b, corner_a, corner_b, corner_c, face_of, piece_words }
 import ./scorer { Scorer }
 
 // Errors are whole numbers, so their sums in floats are exact.
@@ -15,10 +16,6 @@ pub type Shortlist {
   lows: List<F64> = [],
   highs: List<F64> = [],
 }
-
-// A triangle's three corners, and then the registers of its edges: from the last corner to the
-// first, from the first to the second, and from the last to the second. The rest isn't read.
-pub type Piece = [u32; 8]
 
 // A move adds the triangles from `first` up to `end`, and gains from `least` to `most`.
 data Entry {
@@ -48,7 +45,7 @@ pub inline fn Shortlist.end_move(edit self, removed: F64) {
 
 // Call this once, after the moves are listed and their edges summed, and before any question.
 pub simd fn Shortlist.estimate(edit self, sums: EdgeSums, shade_zero: Color) {
-  @pieces.grow_to(@pieces.size.round_up(lanes), [0; 8])
+  @pieces.grow_to(@pieces.size.round_up(lanes), [0; piece_words])
   @lows.grow_to(max(@pieces.size, @lows.size), 0.0)
   @highs.grow_to(max(@pieces.size, @highs.size), 0.0)
   for block in 0..@pieces.size / lanes {
@@ -79,19 +76,23 @@ inline fn bound_errors(
 
   var inside: [Moments; lanes] = [[0; 16]; lanes]
   for k in 0..lanes {
-    inside[k] = minus(plus(moments[pieces[k][3]], moments[pieces[k][4]]), moments[pieces[k][5]])
+    inside[k] = minus(
+      plus(moments[pieces[k][c_to_a]], moments[pieces[k][a_to_b]]),
+      moments[pieces[k][c_to_b]],
+    )
   }
 
-  var sums = [[i32(0); lanes]; 16], words = [[u32(0); lanes]; 8]
+  var sums = [[i32(0); lanes]; 16], words = [[u32(0); lanes]; piece_words]
   for index in 0..16 {
     for k in 0..lanes { sums[index][k] = inside[k][index] }
   }
 
-  for index in 0..8 {
+  for index in 0..piece_words {
     for k in 0..lanes { words[index][k] = pieces[k][index] }
   }
 
-  bounds.of(table.across, table.down, [words[0], words[1], words[2]], shade_zero, sums)
+  corners = [words[corner_a], words[corner_b], words[corner_c]]
+  bounds.of(table.across, table.down, corners, shade_zero, sums)
 }
 
 // Whether a move would lower the error.
@@ -140,8 +141,7 @@ fn Shortlist.narrow(edit self, move: Size, scorer: Scorer) {
       continue
     }
 
-    piece = @pieces[index]
-    error = F64(scorer.clean_error_of([piece[0], piece[1], piece[2]]))
+    error = F64(scorer.clean_error_of(face_of(@pieces[index])))
     entry.least += @highs[index] - error
     entry.most -= error - @lows[index]
     (@lows[index], @highs[index]) = (error, error)

@@ -31,7 +31,7 @@ fn expect_true_answers(edit shortlist: Shortlist, draft: Draft, moves: [Move]) {
 }
 
 fn expect_true_bounds(shortlist: Shortlist, at: Size, scorer: Scorer) {
-  [a, b, c, ..] = shortlist.pieces[at]
+  [a, b, c] = face_of(shortlist.pieces[at])
   (low, high) = (shortlist.lows[at], shortlist.highs[at])
   if triangle.turn(corner.point_of(a), corner.point_of(b), corner.point_of(c)) == 0 {
     expect low == 0.0 and high == 0.0
