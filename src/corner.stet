@@ -1,7 +1,7 @@
 // A point with its actual color, in one word. The search handles these in place of points, since
 // they're quick to copy, to compare and to put in vectors.
 
-import ./picture { Color, Level, Line, Point, coarse_color, level_of }
+import ./picture { Color, Level, Line, Point, coarse_color, level_of, max_places }
 import ./triangle { Triangle }
 
 // The point's rank is in the high half, and its red, green and blue levels are in the low 15
@@ -19,7 +19,7 @@ pub type Edge = u32
 
 pub inline fn edge(from: Corner, to: Corner) -> Edge { (from & 0xffff_0000) | (to >> 16) }
 
-pub type Rank = Int where 0 <= it < 4096
+pub type Rank = Int where 0 <= it < max_places
 
 pub inline fn of(point: Point, palette: [Color]) -> Corner {
   place = u32(point.rank()) << 16
@@ -36,7 +36,7 @@ pub inline fn face_of(triangle: Triangle, palette: [Color]) -> Face {
   [of(triangle.a, palette), of(triangle.b, palette), of(triangle.c, palette)]
 }
 
-pub inline fn rank_of(corner: Corner) -> Rank { Int((corner >> 16) & 0xfff) }
+pub inline fn rank_of(corner: Corner) -> Rank { Int((corner >> 16) & (max_places - 1)) }
 
 pub inline fn x_of(corner: Corner) -> Line { u8((corner >> 16) & 63) }
 

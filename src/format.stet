@@ -26,7 +26,7 @@ part proofs/format
 import ./bits { Reader, Width, Writer, bits_of, spells, unary }
 import ./picture {
   Cells, Color, Grid, Picture, Point, ShadeBits, are_storable, coarse_color, has_own_grid,
-  is_background, is_coarse, is_in_reading_order, level_of, max_cells, one_cell,
+  is_background, is_coarse, is_in_reading_order, level_of, max_places, one_cell,
 }
 import ./raster { Side }
 
@@ -38,7 +38,6 @@ const grid_bits = 12
 const size_bits = 40
 const color_bits = 15
 const background_bits = 24
-const max_places = (max_cells + 1) * (max_cells + 1)
 
 type GapBits = Int where 0 <= it <= 7
 

@@ -4,7 +4,7 @@
 
 import ./corner { Edge }
 import ./picture { Grid }
-import ./thumbnail { Thumbnail, side_for }
+import ./thumbnail { Thumbnail, largest_side, side_for }
 
 // Sums over pixels, where x is the column, y is the row, and t is a channel's value. They wrap, and
 // their user takes differences that fit.
@@ -109,9 +109,6 @@ const step = 3
 
 // How many rows of an edge are listed at once.
 const stride = lanes / step * step
-
-// A thumbnail has at most 189 rows.
-const max_rows = 189
 
 // An edge, and where its moments go.
 pub data Task { edge: Edge, register: u32 }
@@ -219,8 +216,8 @@ inline fn MomentTable.paths_of(self, edges: [Edge; lanes]) -> Paths {
     (x, y) = (F32(top & 63), F32(top >> 6))
     run = F32(bottom & 63) - x
     drop = F32(max((bottom >> 6) - (top >> 6), 1))
-    first_row = i32((y * cell_height + nearly_half).to_int_clamped(0, max_rows))
-    end_row = i32((F32(bottom >> 6) * cell_height + nearly_half).to_int_clamped(0, max_rows))
+    first_row = i32((y * cell_height + nearly_half).to_int_clamped(0, largest_side))
+    end_row = i32((F32(bottom >> 6) * cell_height + nearly_half).to_int_clamped(0, largest_side))
     slope = run * (cell_width / cell_height) / drop
 
     // How far the first row's middle is below the line, in rows. The difference is exact.

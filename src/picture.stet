@@ -1,6 +1,7 @@
 // What a string holds: a grid, a palette, and colored points where the grid's lines cross.
 
 pub const max_cells = 63
+pub const max_places = (max_cells + 1) * (max_cells + 1)
 pub const max_level = 31
 pub const max_shade_bits = 7
 

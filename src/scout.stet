@@ -7,7 +7,7 @@ import masks
 import ./corner { Corner, Edge, Face, rank_of }
 import ./edge_sums { EdgeSums }
 import ./moments { MomentTable }
-import ./picture { Color, Point }
+import ./picture { Color, Point, max_places }
 import ./piece { Piece, c_to_a, c_to_b, corner_a, corner_b, piece_with, piece_words }
 import ./scorer { Scorer }
 import ./shortlist { Shortlist }
@@ -40,7 +40,7 @@ pub type Scout {
 }
 
 // A rank that no corner has.
-const nowhere = 4096
+const nowhere = max_places
 
 type Notes = [u32; nowhere + 1]
 

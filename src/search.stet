@@ -63,7 +63,8 @@ fn Search.add_points(edit self, edit draft: Draft) {
   while misses < 8 + draft.picture.points.size / 8 {
     misses += 1
     if not has_room {
-      // The random numbers are still used up, so that the rest of the search goes the same way.
+      // No point can fit, so looking for one is skipped. Its random numbers are still used up, or
+      // the later moves would differ from those of src/plain_search.tests, which does look.
       for _ in 0..places_tried { _ = @random_place(draft) }
     } else if @find_new_point(draft) is some(move)
         and @shortlist.gains(move, draft.scorer)

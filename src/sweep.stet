@@ -7,16 +7,16 @@
 part proofs/sweep, proofs/tiling
 
 import ./cover { Spot }
-import ./picture { Grid, Point }
+import ./picture { Grid, Point, max_places }
 import ./triangle { Triangle, flip_stays_clockwise, is_in_circle, turn }
 
 // An edge has two sides, whose positions differ in the lowest bit. Each side points to one end, and
 // `next` goes clockwise around the triangle that's on its right.
 data EdgeSide { to: Point, next: u16 = outside }
 
-// A side with no triangle. A grid has at most 4,096 points, and so under 24,576 sides.
+// A side with no triangle. There are under three edges for each point, and so under six sides.
 const outside: u16 = 0xffff
-const max_sides = 24_576
+const max_sides = 6 * max_places
 
 type Sweep { sides: List<EdgeSide> = [], doubtful: List<u16> = [], points: ProofOnly<List<Point>> }
 

@@ -2,7 +2,7 @@
 
 import masks
 import ./photo { Photo }
-import ./picture { Cells, Color }
+import ./picture { Cells, Color, max_cells }
 import ./raster { Canvas, lanes, offsets_of }
 import ./triangle { Triangle }
 
@@ -10,6 +10,9 @@ pub type ThumbnailSide = Int where 1 <= it <= 256
 
 pub const pixels_per_cell = 3
 const min_side = 32
+
+// The most that `side_for` gives.
+pub const largest_side = pixels_per_cell * max_cells
 
 // The size that the search uses for a side of the grid. MomentTable's precision depends on it.
 pub fn side_for(cells: Cells) -> ThumbnailSide { max(pixels_per_cell * cells, min_side) }
