@@ -7,7 +7,7 @@
 
 import ./bits
 import ./decoder
-import ./exact { ExactColors, Target }
+import ./exact { ExactColors, Goal }
 import ./format { Contents, Shape }
 import ./picture { Move, Picture, Point }
 import ./rim { Stretch }
@@ -36,13 +36,13 @@ pub type Draft {
     @error < old @error or (@error == old @error and @picture == old @picture)
   }
 
-pub fn Draft.new(take picture: Picture, target: Target, max_length: Int) -> Draft {
+pub fn Draft.new(take picture: Picture, goal: Goal, max_length: Int) -> Draft {
   proved require picture.is_valid(), format.length_of(picture) <= max_length
-  proved require target.exact.are_in(picture)
+  proved require goal.exact.are_in(picture)
   claim result.max_length == max_length and result.picture == picture
-  claim result.exact == target.exact
+  claim result.exact == goal.exact
 
-  scorer = Scorer.new(picture, target.thumbnail, target.clean)
+  scorer = Scorer.new(picture, goal.thumbnail, goal.clean)
   error = decoded_error(picture, scorer.actual.thumbnail)
   if scorer.actual.errors.sum() != error { miscounted() }
   Draft {
@@ -51,9 +51,9 @@ pub fn Draft.new(take picture: Picture, target: Target, max_length: Int) -> Draf
     error,
     scorer,
     start: proof_only(picture),
-    exact: target.exact,
+    exact: goal.exact,
     start_error: error,
-    stretches: target.stretches,
+    stretches: goal.stretches,
   }
 }
 

@@ -102,7 +102,7 @@ test "an exact color stays as it is, even if another would be closer" {
     exact = ExactColors.new(none, start.palette)
   }
 
-  target = Target.new(start.grid, Thumbnail.of(photo, [0, 0, 0], 8, 8), exact)
-  var draft = Draft.new(start, target, 100)
+  goal = Goal.new(start.grid, Thumbnail.of(photo, [0, 0, 0], 8, 8), exact)
+  var draft = Draft.new(start, goal, 100)
   expect not draft.try_move(:remix(0, [0, 0, 0]))
 }

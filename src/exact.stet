@@ -67,8 +67,8 @@ fn overshoots(from: Int, to: Int, background: Int) -> Bool {
   (to - background) * direction > 0 and (from - background) * direction <= max_rounding
 }
 
-// What the search aims at. Only the exact colors and the thumbnail are given, and the rest follows.
-pub type Target {
+// What the search aims at. It's given the exact colors and the thumbnail, and the rest follows.
+pub type Goal {
   pub readonly exact: ExactColors,
   pub readonly thumbnail: Thumbnail,
   // The thumbnail without the exact colors' noise.
@@ -77,28 +77,28 @@ pub type Target {
   pub readonly stretches: List<Stretch>,
 }
 
-pub fn Target.new(grid: Grid, take thumbnail: Thumbnail, take exact: ExactColors) -> Target {
+pub fn Goal.new(grid: Grid, take thumbnail: Thumbnail, take exact: ExactColors) -> Goal {
   clean = backdrop.without_noise(thumbnail, exact.colors)
   stretches = if exact.guards_rim { rim.stretches(grid, clean, exact.colors) } else { [] }
-  Target { exact, thumbnail, clean, stretches }
+  Goal { exact, thumbnail, clean, stretches }
 }
 
-// A target, and a picture for it that has its palette, but all its points still in shade 0.
-pub data Plan { blank: Picture, target: Target }
+// A goal, and a picture for it that has its palette, but all its points still in shade 0.
+pub data Sketch { blank: Picture, goal: Goal }
 
-spec fn Plan.fits(self, max_length: Int) -> Bool {
-  @blank.is_valid() and format.length_of(@blank) <= max_length and @target.exact.are_in(@blank)
+spec fn Sketch.fits(self, max_length: Int) -> Bool {
+  @blank.is_valid() and format.length_of(@blank) <= max_length and @goal.exact.are_in(@blank)
 }
 
-// This is the decision. It returns a whole plan since one of its tests needs that plan's palette,
-// and the photo shouldn't be shrunk a second time.
-pub fn choose(photo: Photo, background: Color, max_length: Int, keep_background: Bool) -> Plan {
+// This is the decision. It returns a whole sketch, because telling whether a photo shows the
+// background takes one, and the photo shouldn't then be shrunk a second time.
+pub fn choose(photo: Photo, background: Color, max_length: Int, keep_background: Bool) -> Sketch {
   require max_length >= layout.min_length
   claim result.fits(max_length)
   claim if result.blank.kept_background() is some(color) { keep_background and color == background }
   claim if max_length >= long_length {
     every color in (if keep_background { [background] } else { pure_colors }) {
-      if backdrop.is_plain(color, photo, background) { result.target.exact.colors.has(color) }
+      if backdrop.is_plain(color, photo, background) { result.goal.exact.colors.has(color) }
     }
   }
 
@@ -112,11 +112,11 @@ pub fn choose(photo: Photo, background: Color, max_length: Int, keep_background:
   // A background that isn't plain is kept only if the photo shows it. Otherwise it would tint the
   // photo, or take the place of a color that the photo needs.
   if keep_background {
-    kept = plan(photo, background, max_length, ExactColors.new(background, pure, is_long))
+    kept = sketch(photo, background, max_length, ExactColors.new(background, pure, is_long))
     if is_kept_plain or kept.shows_background(photo) { return kept }
   }
 
-  plan(photo, background, max_length, ExactColors.new(none, pure, is_long))
+  sketch(photo, background, max_length, ExactColors.new(none, pure, is_long))
 }
 
 fn plain_pure_colors(photo: Photo, background: Color) -> List<Color> {
@@ -135,23 +135,23 @@ fn plain_pure_colors(photo: Photo, background: Color) -> List<Color> {
 
 // A thumbnail can mix two other colors into the background, so one of the photo's own pixels has to
 // have it too.
-fn Plan.shows_background(self, photo: Photo) -> Bool {
+fn Sketch.shows_background(self, photo: Photo) -> Bool {
   background = @blank.palette[0]
-  backdrop.is_shown(@blank.palette, @target.thumbnail)
+  backdrop.is_shown(@blank.palette, @goal.thumbnail)
     and backdrop.appears(background, photo, background)
 }
 
-fn plan(photo: Photo, background: Color, max_length: Int, take exact: ExactColors) -> Plan {
+fn sketch(photo: Photo, background: Color, max_length: Int, take exact: ExactColors) -> Sketch {
   require max_length >= layout.min_length
-  claim result.fits(max_length) and result.target.exact == exact
+  claim result.fits(max_length) and result.goal.exact == exact
 
   var blank = layout.blank_picture(max_length, exact.has_background)
   spec black = blank
   grid = blank.grid
   thumbnail = Thumbnail.of(photo, background, side_for(grid.across), side_for(grid.down))
-  target = Target.new(grid, thumbnail, exact)
-  blank.palette = palette.choose(target.clean, blank.palette.size, target.exact.colors)
+  goal = Goal.new(grid, thumbnail, exact)
+  blank.palette = palette.choose(goal.clean, blank.palette.size, goal.exact.colors)
 
   proof format.same_places_same_length(blank, black)
-  Plan { blank, target }
+  Sketch { blank, goal }
 }

@@ -3,7 +3,7 @@ import ./photo { Photo }
 import ./samples { Percent, random_picture }
 import ./search
 import ./draft { Draft }
-import ./exact { ExactColors, Target }
+import ./exact { ExactColors, Goal }
 
 const backdrop: Color = [255, 255, 255]
 const grid = Grid { across: 32, down: 32 }
@@ -48,11 +48,11 @@ test "the cells along a stretch are exact, in the first picture and after a sear
   seed: u32,
 ) {
   thumbnail = thumbnail_of((x, y) => edges[0] <= x < edges[1] and edges[2] <= y < edges[3])
-  target = Target.new(grid, thumbnail, ExactColors.new(backdrop, guards_rim: true))
+  goal = Goal.new(grid, thumbnail, ExactColors.new(backdrop, guards_rim: true))
   rim = stretches(grid, thumbnail, [backdrop])
   blank = random_picture(grid, 2, percent, seed, backdrop)
   max_length = format.length_of(blank) + room
-  var draft = Draft.new(framed(blank, rim, max_length), target, max_length)
+  var draft = Draft.new(framed(blank, rim, max_length), goal, max_length)
   expect_exact(draft.picture, rim)
   search.improve(edit draft, 1)
   expect_exact(draft.picture, rim)

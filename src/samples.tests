@@ -3,7 +3,7 @@
 import random
 import ./decoder
 import ./draft { Draft }
-import ./exact { ExactColors, Target }
+import ./exact { ExactColors, Goal }
 import ./format
 import ./photo { Photo }
 import ./picture { Color, Grid, Picture, ShadeBits, brightness, has_own_grid, one_cell }
@@ -45,7 +45,7 @@ pub fn random_picture(
 // A draft whose only exact color is the picture's kept background, if it has one.
 pub fn draft_of(picture: Picture, thumbnail: Thumbnail, max_length: Int) -> Draft {
   background: Color? = if picture.has_background { picture.palette[0] } else { none }
-  Draft.new(picture, Target.new(picture.grid, thumbnail, ExactColors.new(background)), max_length)
+  Draft.new(picture, Goal.new(picture.grid, thumbnail, ExactColors.new(background)), max_length)
 }
 
 pub fn in_order(triangles: [Triangle]) -> List<Triangle> {

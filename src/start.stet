@@ -3,7 +3,7 @@
 
 import ./backdrop
 import ./draft { Draft }
-import ./exact { Plan }
+import ./exact { Sketch }
 import ./format
 import ./layout
 import ./palette
@@ -32,9 +32,9 @@ pub fn first_draft(
     }
   }
 
-  Plan { blank, target } = exact.choose(photo, background, max_length, keep_background)
-  picture = rim.framed(shaded(blank, target.clean), target.stretches, max_length)
-  Draft.new(picture, target, max_length)
+  Sketch { blank, goal } = exact.choose(photo, background, max_length, keep_background)
+  picture = rim.framed(shaded(blank, goal.clean), goal.stretches, max_length)
+  Draft.new(picture, goal, max_length)
 }
 
 // Gives each point the shade that the photo has there.
